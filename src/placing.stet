@@ -1,0 +1,94 @@
+// Places speakers by majority.
+import ./ballots { Ballot, TimeLimits, TimedSpeech, ranks_exactly }
+
+// `size` ballots have the speaker at `place` or better. That's more than half of them, and no
+// better place has as many as that.
+pub data Majority { place: Int, size: Int }
+
+pub data Placing { speaker_id: Int, place: Int, majority: Majority }
+
+// ## The rule, in the brief's words
+
+spec fn is_at_or_above(ballot: [Int], speaker: Int, place: Int) -> Bool {
+  any at, id in ballot { at < place and id == speaker }
+}
+
+spec fn votes(counted: [Ballot], speaker: Int, place: Int) -> Int {
+  counted.count(ballot => is_at_or_above(ballot, speaker, place))
+}
+
+spec fn is_best_majority(counted: [Ballot], speaker: Int, majority: Majority) -> Bool {
+  majority.place >= 1
+    and majority.size == votes(counted, speaker, majority.place)
+    and 2 * majority.size > counted.size
+    and every better in 1..majority.place { 2 * votes(counted, speaker, better) <= counted.size }
+}
+
+spec fn is_ahead(a: Majority, b: Majority) -> Bool {
+  a.place < b.place or (a.place == b.place and a.size > b.size)
+}
+
+// Each speaker has their best majority, and comes just after all those who are ahead of them.
+spec fn follows_majorities(placings: [Placing], counted: [Ballot]) -> Bool {
+  every placing in placings {
+    is_best_majority(counted, placing.speaker_id, placing.majority)
+      and placing.place == 1 + placings.count(other => is_ahead(other.majority, placing.majority))
+  }
+}
+
+// ## Counting
+
+fn find_majority(counted: [Ballot], speaker: Int) -> Majority {
+  proved require not counted.is_empty(), every ballot in counted { ballot.has(speaker) }
+  claim is_best_majority(counted, speaker, result)
+
+  var place = 1
+  loop {
+    invariant place >= 1
+    invariant every better in 1..place { 2 * votes(counted, speaker, better) <= counted.size }
+
+    size = counted.count(ballot => ballot.first_items(place).has(speaker))
+    if 2 * size > counted.size { return Majority { place, size } }
+    place += 1
+  }
+}
+
+fn Majority.beats(self, other: Majority) -> Bool {
+  if @place == other.place { @size > other.size } else { @place < other.place }
+}
+
+// Returns a placing for each speaker, in the order that they're given.
+fn place_by_majority(speakers: [Int], counted: [Ballot]) -> List<Placing> {
+  proved require not counted.is_empty(), every ballot in counted { ranks_exactly(ballot, speakers) }
+  claim result.size == speakers.size
+  claim every at, placing in result { placing.speaker_id == speakers[at] }
+  claim follows_majorities(result, counted)
+
+  majorities = speakers.map(speaker => (speaker, find_majority(counted, speaker)))
+  majorities.map(((speaker_id, majority)) => {
+    ahead = majorities.count(((_, other)) => other.beats(majority))
+    Placing { speaker_id, place: ahead + 1, majority }
+  })
+}
+
+// Returns the placings of those who kept to time, from the ballots as the judges cast them.
+pub fn decide(speeches: [TimedSpeech], limits: TimeLimits, cast: [Ballot]) -> List<Placing> {
+  require not cast.is_empty()
+  require cast.all(ballot => {
+    speeches.all(speech => ballot.count(id => id == speech.speaker_id) == 1)
+  })
+
+  // Everyone who kept to time is placed, and nobody else is.
+  claim every id: Int {
+    result.any(placing => placing.speaker_id == id) == any speech in speeches {
+      speech.speaker_id == id and limits.min_seconds <= speech.seconds <= limits.max_seconds
+    }
+  }
+
+  // The places come from all of the ballots, with only the placed speakers left on them.
+  spec in_time = ballots.eligible_speakers(speeches, limits)
+  claim follows_majorities(result, cast.map(ballot => ballot.filter(id => in_time.has(id))))
+
+  eligible = ballots.eligible_speakers(speeches, limits)
+  place_by_majority(eligible, cast.map(ballot => ballots.close_up(ballot, eligible)))
+}
