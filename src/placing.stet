@@ -9,6 +9,10 @@ pub data Placing { speaker_id: Int, place: Int, majority: Majority }
 
 // ## The rule, in the brief's words
 
+spec fn closed_up(cast: [Ballot], eligible: [Int]) -> [Ballot] {
+  cast.map(ballot => ballot.filter(id => eligible.has(id)))
+}
+
 spec fn is_at_or_above(ballot: [Int], speaker: Int, place: Int) -> Bool {
   any at, id in ballot { at < place and id == speaker }
 }
@@ -87,8 +91,98 @@ pub fn decide(speeches: [TimedSpeech], limits: TimeLimits, cast: [Ballot]) -> Li
 
   // The places come from all of the ballots, with only the placed speakers left on them.
   spec in_time = ballots.eligible_speakers(speeches, limits)
-  claim follows_majorities(result, cast.map(ballot => ballot.filter(id => in_time.has(id))))
+  claim follows_majorities(result, closed_up(cast, in_time))
+
+  // A speaker who kept to time, and whom more than half the judges put first, wins alone.
+  claim every favourite in in_time {
+    if 2 * votes(cast, favourite, 1) > cast.size {
+      every placing in result { (placing.place == 1) == (placing.speaker_id == favourite) }
+    }
+  }
 
   eligible = ballots.eligible_speakers(speeches, limits)
-  place_by_majority(eligible, cast.map(ballot => ballots.close_up(ballot, eligible)))
+  counted = cast.map(ballot => ballots.close_up(ballot, eligible))
+  prove identical(counted, closed_up(cast, eligible))
+  placings = place_by_majority(eligible, counted)
+  prove every favourite in eligible {
+    if 2 * votes(cast, favourite, 1) > cast.size {
+      every placing in placings { (placing.place == 1) == (placing.speaker_id == favourite) }
+    }
+  } by {
+    closing_up_keeps_firsts(cast, eligible, favourite)
+    favourite_wins(placings, counted, favourite)
+  }
+
+  placings
+}
+
+// ## What must never happen
+
+proof fn closing_up_keeps_firsts(cast: [Ballot], eligible: [Int], speaker: Int) {
+  require eligible.has(speaker)
+  claim votes(closed_up(cast, eligible), speaker, 1) >= votes(cast, speaker, 1)
+}
+
+proof fn one_favourite(counted: [Ballot], a: Int, b: Int) {
+  claim if 2 * votes(counted, a, 1) > counted.size and 2 * votes(counted, b, 1) > counted.size {
+    a == b
+  }
+
+  counts_overlap(
+    counted,
+    ballot => is_at_or_above(ballot, a, 1),
+    ballot => is_at_or_above(ballot, b, 1),
+  )
+}
+
+proof fn favourite_wins(placings: [Placing], counted: [Ballot], favourite: Int) {
+  require follows_majorities(placings, counted)
+  require any placing in placings { placing.speaker_id == favourite }
+  claim if 2 * votes(counted, favourite, 1) > counted.size {
+    every placing in placings { (placing.place == 1) == (placing.speaker_id == favourite) }
+  }
+
+  prove if 2 * votes(counted, favourite, 1) > counted.size {
+    every placing in placings {
+      (placing.majority.place == 1) == (placing.speaker_id == favourite)
+    }
+  } by {
+    prove every placing in placings {
+      if placing.majority.place == 1 { placing.speaker_id == favourite }
+    } by {
+      one_favourite(counted, favourite, placing.speaker_id)
+    }
+  }
+}
+
+// Whatever one judge writes, a speaker's majority place is no worse than the worst that the other
+// judges gave them, and no better than the best.
+pub proof fn one_judge_cannot_swing(
+  counted: [Ballot],
+  judge: Int,
+  speaker: Int,
+  majority: Majority,
+  place: Int,
+) {
+  require counted.size >= 3, 0 <= judge < counted.size
+  require is_best_majority(counted, speaker, majority)
+  claim if every at, ballot in counted { at == judge or is_at_or_above(ballot, speaker, place) } {
+    majority.place <= place
+  }
+
+  claim if every at, ballot in counted {
+    at == judge or not is_at_or_above(ballot, speaker, place)
+  } {
+    majority.place > place
+  }
+}
+
+// The order of the ballots leaves no trace in the placings, so those can't show who cast which.
+pub proof fn judges_are_interchangeable(
+  placings: [Placing],
+  counted: [Ballot],
+  shuffled: [Ballot],
+) {
+  require is_permutation(counted, shuffled)
+  claim follows_majorities(placings, counted) == follows_majorities(placings, shuffled)
 }

@@ -35,3 +35,45 @@ test "ballots are closed up before majorities are found" {
 test "if everyone is out of time, nobody is placed" {
   expect outcome([0, 451], [[1, 2], [2, 1], [1, 2]]).is_empty()
 }
+
+// ## A plain model, which finds each majority place as the middle of a speaker's sorted ranks
+
+fn model(lengths: [ballots.Seconds], cast: [Ballot]) -> List<(Int, Int, Int, Int)> {
+  var keys = List<(Int, (Int, Int))>()
+  for at, seconds in lengths {
+    if not (270 <= seconds <= 450) { continue }
+    var ranks = List<Int>()
+    for ballot in cast {
+      var rank = 0
+      for id in ballot {
+        if 270 <= lengths[id - 1] <= 450 { rank += 1 }
+        if id == at + 1 { ranks.push(rank) }
+      }
+    }
+
+    middle = ranks.sorted()[ranks.size / 2]
+    keys.push((at + 1, (middle, -ranks.count(rank => rank <= middle))))
+  }
+
+  in_order = keys.map(((_, key)) => key).sorted()
+  keys.map(((id, key)) => (id, (in_order.find(key) else panic("it's listed")) + 1, key.0, -key.1))
+}
+
+// A judge's marks for five speakers, who are ranked in order of them.
+type Marks = [u8; 5]
+
+test "placings agree with the plain model" (first: Marks, others: List<Marks>, is_late: [Bool; 5]) {
+  lengths = List<ballots.Seconds>.filled_by(5, at => if is_late[at] { 451 } else { 450 })
+  var cast = List<Ballot>()
+  for marks in [first] + others { cast.push([1, 2, 3, 4, 5].sorted_by(id => marks[id - 1])) }
+  expect outcome(lengths, cast) == model(lengths, cast)
+}
+
+test "every way for four judges to rank three speakers agrees with the plain model" {
+  orders: List<Ballot> = [[1, 2, 3], [1, 3, 2], [2, 1, 3], [2, 3, 1], [3, 1, 2], [3, 2, 1]]
+  for n in 0..6.pow(4) {
+    cast = List.filled_by(4, judge => copy orders[n / 6.pow(judge) % 6])
+    expect outcome([300, 300, 300], cast) == model([300, 300, 300], cast)
+    expect outcome([300, 200, 300], cast) == model([300, 200, 300], cast)
+  }
+}
