@@ -1,10 +1,11 @@
 // Who is calling, and which rows they may reach. A statement takes each table from one of these
 // functions, and those that allow a write ask for the caller who may make it.
 
+import json { Json }
 import keys
-import sql
+import sql { Row }
 import server/auth
-import server/http { Staff }
+import server/http { SignedIn, Staff }
 import server/tables
 
 // ## Callers
@@ -15,12 +16,25 @@ pub type Role = member | secretary
 // The club's secretary is whoever holds ADMIN_TOKEN. They organize things, but aren't a member.
 pub type Secretary = Staff<Text>
 
+// A member or the secretary.
+pub type Reader = SignedIn<Text>
+
+data TokenOwner is Row { id: Int }
+
+// The secretary's token is a setting. A member's is stored, as its hash.
 pub fn sign_in(request: http.SignInRequest, admin_token: keys.Key) -> auth.SignIn<Text> {
   proof = auth.verify_key("ADMIN_TOKEN", request.bearer(), admin_token) catch e {
     return auth.key_unavailable(e)
   }
 
-  auth.by_proof_lookup(proof, _ => :found("secretary", Int(Role.secretary)))
+  if proof is not none {
+    return auth.by_proof_lookup(proof, _ => :found("secretary", Int(Role.secretary)))
+  }
+
+  auth.by_hash(request.bearer(), hash => {
+    owner = Members.whole().find_by_token<TokenOwner>("token_hash", hash) else return :unknown
+    :found("{owner.id}", Int(Role.member))
+  })
 }
 
 // ## Tables
@@ -28,4 +42,7 @@ pub fn sign_in(request: http.SignInRequest, admin_token: keys.Key) -> auth.SignI
 pub type Members {}
 Members is tables.Shared { name = "member" }
 
+pub data Member is Json, Row { id: Int, name: Text }
+
+pub fn members() -> sql.Rows<Member> { "select id, name from {Members.rows()}" }
 pub fn members_for_secretary(_: Secretary) -> sql.Writable<Members, sql.Everyone> { Members.rows() }

@@ -1,4 +1,5 @@
 // These tests run the real server beside an empty database, on a simulated network and clock.
+import json
 import keys { FakeKeys }
 import server/db { Schema }
 import server/scenarios { TestClient, anonymous, as_user }
@@ -20,6 +21,14 @@ fn with_token(name: Str, token: Str) -> TestClient {
 
 fn secretary() -> TestClient { with_token("secretary", admin_token) }
 
+data Person { id: Int, client: TestClient }
+
+fn add_member(name: Str) -> Person {
+  id = secretary().post("/members", json.object().put("name", name).finish()).int_at("id")
+  token = secretary().post("/members/{id}/token", "").text_at("token")
+  Person { id, client: with_token(name, token) }
+}
+
 // ## Members
 
 test "the secretary adds members, who need a name" {
@@ -27,5 +36,23 @@ test "the secretary adds members, who need a name" {
     expect secretary().post("/members", `{"name":"Amina"}`).status() == 201
     expect secretary().post("/members", `{"name":"  "}`).status() == 400
     expect anonymous().post("/members", `{"name":"Brian"}`).status() == 401
+  })
+}
+
+test "a member signs in with their latest token, until it's revoked" {
+  with_server(() => {
+    amina = add_member("Amina")
+    expect amina.client.get("/members").json_at("items") == `[{"id":1,"name":"Amina"}]`
+    expect anonymous().get("/members").status() == 401
+    expect amina.client.post("/members", `{"name":"Brian"}`).status() == 403
+    expect amina.client.post("/members/1/token", "").status() == 403
+    expect amina.client.delete("/members/1/token").status() == 403
+    expect secretary().post("/members/2/token", "").status() == 404
+
+    renewed = with_token("Amina", secretary().post("/members/1/token", "").text_at("token"))
+    expect amina.client.get("/members").status() == 401
+    expect renewed.get("/members").status() == 200
+    expect secretary().delete("/members/1/token").status() == 204
+    expect renewed.get("/members").status() == 401
   })
 }

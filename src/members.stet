@@ -1,27 +1,44 @@
-// The club's members.
+// The club's members, and the tokens that they sign in with.
 import json { Json }
-import sql { Row }
-import unicode
-import server/db { Tx }
+import server/auth
+import server/db { Page, Tx }
 import server/http { Created }
 import server/row
 import server/verbs { Verbs }
-import ./access { Secretary }
+import ./access { Member, Reader, Secretary }
+import ./wire { Added, Name, Paging }
 
-pub fn add_routes(edit router: http.Router<Text>) { router.change("POST /members", add_member) }
+pub fn add_routes(edit router: http.Router<Text>) {
+  router.read("GET /members", list_members)
+  router.change("POST /members", add_member)
 
-type Name = Text
-  where it.char_count() <= 200 and not unicode.trim(it).is_empty(), "must have 1 to 200 characters"
+  // A token is never stored, so a retry can't be sent the same one. It gets a new one.
+  router.change("POST /members/:id/token", replace_token, key: :ignored)
+  router.change("DELETE /members/:id/token", revoke_token)
+}
+
+fn list_members(_: Reader, paging: Paging) -> Page<Member> {
+  db.page<Member>(access.members(), "id", paging.page())
+}
 
 data NewMember is Json { name: Name }
-data Added is Json, Row { id: Int }
 
 fn add_member(secretary: Secretary, edit tx: Tx, new: NewMember) -> Created<Added> {
-  Created(
-    row.required(
-      tx.execute_one<Added>(
-        "insert into {access.members_for_secretary(secretary)} (name) values ({new.name}) returning *"
-      )
-    )
-  )
+  members = access.members_for_secretary(secretary)
+  added = tx.execute_one<Added>("insert into {members} (name) values ({new.name}) returning *")
+  Created(row.required(added))
+}
+
+// The member's last token stops working.
+fn replace_token(secretary: Secretary, edit tx: Tx, id: Int) -> http.Response {
+  token = auth.new_token()
+  members = access.members_for_secretary(secretary)
+  tx.must_change("update {members} set token_hash = {token.hash} where id = {id}")
+  http.json_with_token(201, "token", token)
+}
+
+// For someone who has left. Their results stay.
+fn revoke_token(secretary: Secretary, edit tx: Tx, id: Int) {
+  members = access.members_for_secretary(secretary)
+  tx.must_change("update {members} set token_hash = null where id = {id}")
 }

@@ -1,0 +1,13 @@
+// Types that several routes read or send.
+import json { Json }
+import sql { Row }
+import unicode
+import server/owned
+
+pub type Name = Text
+  where it.char_count() <= 200 and not unicode.trim(it).is_empty(), "must have 1 to 200 characters"
+
+// Reads a list's `after` and `limit` from the query string.
+pub type Paging = owned.Wanted<100>
+
+pub data Added is Json, Row { id: Int }
