@@ -46,3 +46,15 @@ pub data Member is Json, Row { id: Int, name: Text }
 
 pub fn members() -> sql.Rows<Member> { "select id, name from {Members.rows()}" }
 pub fn members_for_secretary(_: Secretary) -> sql.Writable<Members, sql.Everyone> { Members.rows() }
+
+pub type Seasons {}
+
+Seasons is tables.Shared {
+  name = "season"
+  fixed = ["best_of"]
+}
+
+pub data Season is Json, Row { id: Int, name: Text, best_of: Size }
+
+pub fn seasons() -> sql.Rows<Seasons> { Seasons.rows().read_only() }
+pub fn seasons_for_secretary(_: Secretary) -> sql.Writable<Seasons, sql.Everyone> { Seasons.rows() }

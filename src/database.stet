@@ -15,5 +15,14 @@ pub Migrations is db.Schema {
       "create_member",
       "create table member (id bigserial primary key, name text not null, token_hash bytea unique)",
     ),
+    db.step(
+      "create_season",
+      """
+        create table season (
+          id bigserial primary key,
+          name text not null unique,
+          best_of integer not null check (best_of >= 1))
+        """,
+    ),
   ]
 }

@@ -11,9 +11,11 @@ import server/http
 import ./access { Role }
 import ./database
 import ./members
+import ./seasons
 
 fn add_routes(edit router: http.Router<Text>) {
   members.add_routes(edit router)
+  seasons.add_routes(edit router)
   router.health("/healthz", () => true)
 }
 

@@ -2,7 +2,7 @@
 import json
 import keys { FakeKeys }
 import server/db { Schema }
-import server/scenarios { TestClient, anonymous, as_user }
+import server/scenarios { Reply, TestClient, anonymous, as_user }
 import server/test_db
 
 with scenarios
@@ -29,6 +29,9 @@ fn add_member(name: Str) -> Person {
   Person { id, client: with_token(name, token) }
 }
 
+// Returns the status of a refusal, and its code.
+fn refusal(reply: Reply) -> Text { "{reply.status()} {reply.text_at("code")}" }
+
 // ## Members
 
 test "the secretary adds members, who need a name" {
@@ -54,5 +57,22 @@ test "a member signs in with their latest token, until it's revoked" {
     expect renewed.get("/members").status() == 200
     expect secretary().delete("/members/1/token").status() == 204
     expect renewed.get("/members").status() == 401
+  })
+}
+
+// ## Seasons
+
+test "the secretary starts a season, in which three contests count unless they say otherwise" {
+  with_server(() => {
+    amina = add_member("Amina").client
+    expect secretary().post("/seasons", `{"name":"2027"}`).status() == 201
+    expect secretary().post("/seasons", `{"name":"2028","best_of":2}`).status() == 201
+    expect secretary().post("/seasons", `{"name":"2029","best_of":0}`).status() == 400
+    expect refusal(secretary().post("/seasons", `{"name":"2027"}`)) == "409 name_taken"
+    expect amina.post("/seasons", `{"name":"2029"}`).status() == 403
+
+    listed = amina.get("/seasons")
+    expect listed.int_at("items.size") == 2
+    expect listed.int_at("items.0.best_of") == 3 and listed.int_at("items.1.best_of") == 2
   })
 }
