@@ -4,9 +4,11 @@
 import json { Json }
 import keys
 import sql { Row }
+import time { Date }
 import server/auth
 import server/http { SignedIn, Staff }
 import server/tables
+import ./ballots { TimeLimits }
 
 // ## Callers
 
@@ -37,6 +39,11 @@ pub fn sign_in(request: http.SignInRequest, admin_token: keys.Key) -> auth.SignI
   })
 }
 
+// Someone who may change the line-up of a contest.
+pub check Organizer { pub readonly contest: Contest }
+
+pub fn organizer_of(_: Secretary, take contest: Contest) -> Organizer { Organizer { contest } }
+
 // ## Tables
 
 pub type Members {}
@@ -58,3 +65,45 @@ pub data Season is Json, Row { id: Int, name: Text, best_of: Size }
 
 pub fn seasons() -> sql.Rows<Seasons> { Seasons.rows().read_only() }
 pub fn seasons_for_secretary(_: Secretary) -> sql.Writable<Seasons, sql.Everyone> { Seasons.rows() }
+
+pub type Contests {}
+
+Contests is tables.Shared {
+  name = "contest"
+  fixed = ["season_id", "min_seconds", "max_seconds"]
+}
+
+pub data Contest is Json, Row {
+  id: Int,
+  season_id: Int,
+  title: Text,
+  held_on: Date,
+  limits: TimeLimits,
+  chair_id: Int,
+  timer_id: Int,
+  is_closed: Bool,
+}
+
+pub fn contests() -> sql.Rows<Contests> { Contests.rows().read_only() }
+
+pub fn contests_for_secretary(_: Secretary) -> sql.Writable<Contests, sql.Everyone> {
+  Contests.rows()
+}
+
+pub type Judges {}
+Judges is tables.Shared { name = "judge" }
+
+pub fn judges() -> sql.Rows<Judges> { Judges.rows().read_only() }
+
+pub fn Organizer.judges(self) -> sql.Writable<Judges, sql.Everyone> {
+  Judges.rows().restrict_to("contest_id = {@contest.id}")
+}
+
+pub type Speeches {}
+Speeches is tables.Shared { name = "speech" }
+
+pub fn speeches() -> sql.Rows<Speeches> { Speeches.rows().read_only() }
+
+pub fn Organizer.speeches(self) -> sql.Writable<Speeches, sql.Everyone> {
+  Speeches.rows().restrict_to("contest_id = {@contest.id}")
+}

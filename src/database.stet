@@ -24,5 +24,32 @@ pub Migrations is db.Schema {
           best_of integer not null check (best_of >= 1))
         """,
     ),
+    db.step(
+      "create_contest",
+      """
+        create table contest (
+          id bigserial primary key,
+          season_id bigint not null references season,
+          title text not null,
+          held_on date not null,
+          min_seconds integer not null,
+          max_seconds integer not null,
+          chair_id bigint not null references member,
+          timer_id bigint not null references member,
+          is_closed boolean not null default false,
+          check (0 <= min_seconds and min_seconds <= max_seconds));
+        create index contest_by_season on contest (season_id, id);
+        create table judge (
+          contest_id bigint not null references contest on delete cascade,
+          judge_id bigint not null references member,
+          primary key (contest_id, judge_id));
+        create table speech (
+          contest_id bigint not null references contest on delete cascade,
+          speaker_id bigint not null references member,
+          turn integer not null,
+          seconds integer check (seconds >= 0),
+          primary key (contest_id, speaker_id))
+        """,
+    ),
   ]
 }

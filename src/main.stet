@@ -9,6 +9,7 @@ import server/config
 import server/db { Db }
 import server/http
 import ./access { Role }
+import ./contests
 import ./database
 import ./members
 import ./seasons
@@ -16,6 +17,7 @@ import ./seasons
 fn add_routes(edit router: http.Router<Text>) {
   members.add_routes(edit router)
   seasons.add_routes(edit router)
+  contests.add_routes(edit router)
   router.health("/healthz", () => true)
 }
 

@@ -76,3 +76,92 @@ test "the secretary starts a season, in which three contests count unless they s
     expect listed.int_at("items.0.best_of") == 3 and listed.int_at("items.1.best_of") == 2
   })
 }
+
+// ## Contests
+
+// The members of a club, who all have a duty in `People {}` but for the visitor. Its season is 1.
+data Club {
+  speakers: List<Person>,
+  judges: List<Person>,
+  chair: Person,
+  timer: Person,
+  visitor: Person,
+}
+
+// The speakers' ids are 1 to 3, and the judges' are 4 to 6.
+fn new_club() -> Club {
+  expect secretary().post("/seasons", `{"name":"2027","best_of":2}`).int_at("id") == 1
+  Club {
+    speakers: ["Amina", "Brian", "Chebet"].map(name => add_member(name)),
+    judges: ["Juma", "Kamau", "Lulu"].map(name => add_member(name)),
+    chair: add_member("Wanjiru"),
+    timer: add_member("Otieno"),
+    visitor: add_member("Zawadi"),
+  }
+}
+
+data People is json.Json {
+  chair_id: Int = 7,
+  timer_id: Int = 8,
+  judge_ids: List<Int> = [4, 5, 6],
+  speaker_ids: List<Int> = [1, 2, 3],
+}
+
+fn contest_body(people: People = People {}, season_id: Int = 1, max_seconds: Int = 450) -> Text {
+  json.object()
+    .put("season_id", season_id)
+    .put("title", "Humorous speeches")
+    .put("held_on", "2027-03-02")
+    .object("limits", json.object().put("min_seconds", 270).put("max_seconds", max_seconds))
+    .put("lineup", people)
+    .finish()
+}
+
+// Returns the new contest's path.
+fn add_contest(people: People = People {}, season_id: Int = 1) -> Text {
+  "/contests/{secretary().post("/contests", contest_body(people, season_id)).int_at("id")}"
+}
+
+test "the secretary sets a contest up, and any member can see it" {
+  with_server(() => {
+    club = new_club()
+    expect club.chair.client.post("/contests", contest_body()).status() == 403
+    contest = add_contest(People { speaker_ids: [3, 1] })
+
+    shown = club.visitor.client.get(contest)
+    expect shown.text_at("title") == "Humorous speeches"
+    expect shown.json_at("limits") == `{"min_seconds":270,"max_seconds":450}`
+    expect shown.int_at("judges.size") == 3
+    expect shown.json_at("speakers")
+      == `[{"id":3,"name":"Chebet","seconds":null},{"id":1,"name":"Amina","seconds":null}]`
+
+    expect club.visitor.client.get("/contests?season_id=1").int_at("items.size") == 1
+    expect club.visitor.client.get("/contests?season_id=2").int_at("items.size") == 0
+    expect club.visitor.client.get("/contests/2").status() == 404
+    expect anonymous().get(contest).status() == 401
+  })
+}
+
+test "a contest needs a season, fair limits, three judges and one duty for each member" {
+  with_server(() => {
+    _ = new_club()
+    for (body, expected) in [
+      (contest_body(season_id: 2), "400 unknown_season"),
+      (contest_body(max_seconds: 269), "400 bad_limits"),
+      (contest_body(People { speaker_ids: [1, 10] }), "400 unknown_member"),
+      (contest_body(People { speaker_ids: [1, 1] }), "400 two_duties"),
+      (contest_body(People { judge_ids: [4, 5, 5] }), "400 two_duties"),
+      (contest_body(People { judge_ids: [4, 5, 1] }), "400 two_duties"),
+      (contest_body(People { timer_id: 4 }), "400 two_duties"),
+      (contest_body(People { chair_id: 1 }), "400 two_duties"),
+    ] {
+      expect refusal(secretary().post("/contests", body)) == expected
+    }
+
+    for people in [People { judge_ids: [4, 5] }, People { speaker_ids: [] }] {
+      expect secretary().post("/contests", contest_body(people)).status() == 400
+    }
+
+    expect secretary().get("/contests").int_at("items.size") == 0
+  })
+}

@@ -1,0 +1,116 @@
+// Sets contests up, and shows how they stand.
+import error
+import format
+import json { Json }
+import sql { Row }
+import time { Date }
+import server/db { Page, Tx }
+import server/http { Created }
+import server/row
+import server/verbs { Verbs }
+import ./access { Contest, Reader, Season, Secretary }
+import ./ballots { Seconds, TimeLimits }
+import ./lineup { Lineup }
+import ./seasons { max_contests }
+import ./wire { Added, Name, Paging }
+
+pub fn add_routes(edit router: http.Router<Text>) {
+  router.read("GET /contests", list_contests)
+  router.change("POST /contests", add_contest)
+  router.query("GET /contests/:id", show_contest)
+}
+
+// ## Showing
+
+data Filter is http.Query { season_id: Int? = none }
+
+fn list_contests(_: Reader, filter: Filter, paging: Paging) -> Page<Contest> {
+  var rows = access.contests()
+  if filter.season_id is some(season_id) { rows = rows.where("season_id = {season_id}") }
+  db.page<Contest>(rows, "id", paging.page())
+}
+
+data JudgeView is Json, Row { id: Int, name: Text }
+data SpeakerView is Row { id: Int, name: Text, seconds: Seconds? }
+SpeakerView is Json { writes_null = true }
+
+data ContestView is Json {
+  contest: format.Flat<Contest>,
+  judges: List<JudgeView>,
+  speakers: List<SpeakerView>,
+}
+
+fn show_contest(_: Reader, edit tx: Tx, id: Int) -> ContestView {
+  contest = error.found(tx.find<Contest>(access.contests(), id))
+  judges = tx.all<JudgeView>("""
+    select id, name from {access.judges()} join {access.members()} as member on id = judge_id
+    where contest_id = {id} order by id
+    """)
+  speakers = tx.all<SpeakerView>("""
+    select id, name, seconds from {access.speeches()} join {access.members()} as member on id = speaker_id
+    where contest_id = {id} order by turn
+    """)
+  ContestView { contest: format.Flat(contest), judges, speakers }
+}
+
+// ## Setting up
+
+data NewContest is Json {
+  season_id: Int,
+  title: Name,
+  held_on: Date,
+  limits: TimeLimits,
+  lineup: Lineup,
+}
+
+fn add_contest(secretary: Secretary, edit tx: Tx, new: NewContest) -> Created<Added> {
+  NewContest { season_id, title, held_on, limits, lineup: people } = new
+  error.check(
+    limits.min_seconds <= limits.max_seconds,
+    "min_seconds is over max_seconds.",
+    code: "bad_limits",
+  )
+  check_lineup(edit tx, people)
+  check_season_has_room(edit tx, season_id)
+
+  contest = row.required(tx.execute_one<Contest>("""
+    insert into {access.contests_for_secretary(secretary)}
+      (season_id, title, held_on, min_seconds, max_seconds, chair_id, timer_id)
+    values ({season_id}, {title}, {held_on}, {limits.min_seconds}, {limits.max_seconds},
+      {people.chair_id}, {people.timer_id})
+    returning *
+    """))
+  save_judges_and_speakers(edit tx, access.organizer_of(secretary, contest), people)
+  Created(Added { id: contest.id })
+}
+
+fn check_season_has_room(edit tx: Tx, season_id: Int) {
+  season = tx.find<Season>(access.seasons(), season_id)
+    else fail error.bad_request("There's no such season.", code: "unknown_season")
+  held = tx.one<Int>("select count(*) from {access.contests()} where season_id = {season.id}")
+  if row.required(held) >= max_contests {
+    fail error.conflict("A season has at most {max_contests} contests.", code: "season_full")
+  }
+}
+
+fn check_lineup(edit tx: Tx, people: Lineup) {
+  error.check(people.has_one_duty_each(), "Nobody may be in a line-up twice.", code: "two_duties")
+  everyone = people.everyone()
+  known = tx.all<Int>("select id from {access.members()} as member where id = any({everyone})")
+  if everyone.first_where(id => not known.has(id)) is some(id) {
+    fail error.bad_request("There's no member {id}.", code: "unknown_member")
+  }
+}
+
+fn save_judges_and_speakers(edit tx: Tx, organizer: access.Organizer, people: Lineup) {
+  id = organizer.contest.id
+  tx.execute("""
+    insert into {organizer.judges()} (contest_id, judge_id)
+    select {id}, judge_id from unnest({people.judge_ids}::bigint[]) as listed (judge_id)
+    """)
+  tx.execute("""
+    insert into {organizer.speeches()} (contest_id, speaker_id, turn)
+    select {id}, speaker_id, turn
+    from unnest({people.speaker_ids}::bigint[]) with ordinality as listed (speaker_id, turn)
+    """)
+}
