@@ -1,14 +1,17 @@
 // Who is calling, and which rows they may reach. A statement takes each table from one of these
 // functions, and those that allow a write ask for the caller who may make it.
 
+import error
 import json { Json }
 import keys
 import sql { Row }
 import time { Date }
 import server/auth
+import server/db { Tx }
 import server/http { SignedIn, Staff }
 import server/tables
-import ./ballots { TimeLimits }
+import server/verbs
+import ./ballots { Seconds, TimeLimits }
 
 // ## Callers
 
@@ -37,6 +40,35 @@ pub fn sign_in(request: http.SignInRequest, admin_token: keys.Key) -> auth.SignI
     owner = Members.whole().find_by_token<TokenOwner>("token_hash", hash) else return :unknown
     :found("{owner.id}", Int(Role.member))
   })
+}
+
+// ## Duties
+// Each of these callers has a duty in the contest that the path names, and that contest is open.
+
+data InContest { id: Int }
+
+fn find_contest(edit tx: Tx, given: InContest) -> Contest {
+  error.found(tx.find<Contest>(contests(), given.id))
+}
+
+fn is_member(caller: Reader, member_id: Int) -> Bool { caller.id == "{member_id}" }
+
+fn check_open(contest: Contest) {
+  if contest.is_closed {
+    fail error.conflict("The contest is closed.", code: "contest_closed")
+  }
+}
+
+pub check Timer { pub readonly contest: Contest }
+
+pub Timer is verbs.Caller<Text> {
+  checks = ["timer"]
+  fn admit(take by: Reader, given: InContest, edit tx: Tx) -> Timer {
+    contest = find_contest(edit tx, given)
+    if not is_member(by, contest.timer_id) { fail error.forbidden("Only its timer may do that.") }
+    check_open(contest)
+    Timer { contest }
+  }
 }
 
 // Someone who may change the line-up of a contest.
@@ -106,4 +138,11 @@ pub fn speeches() -> sql.Rows<Speeches> { Speeches.rows().read_only() }
 
 pub fn Organizer.speeches(self) -> sql.Writable<Speeches, sql.Everyone> {
   Speeches.rows().restrict_to("contest_id = {@contest.id}")
+}
+
+pub fn Timer.record(self, speaker_id: Int, seconds: Seconds) -> sql.Statement {
+  """
+    update {Speeches.rows()} set seconds = {seconds}
+    where contest_id = {@contest.id} and speaker_id = {speaker_id}
+    """
 }

@@ -1,4 +1,4 @@
-// Sets contests up, and shows how they stand.
+// Sets contests up, times their speeches, and shows how they stand.
 import error
 import format
 import json { Json }
@@ -8,7 +8,7 @@ import server/db { Page, Tx }
 import server/http { Created }
 import server/row
 import server/verbs { Verbs }
-import ./access { Contest, Reader, Season, Secretary }
+import ./access { Contest, Reader, Season, Secretary, Timer }
 import ./ballots { Seconds, TimeLimits }
 import ./lineup { Lineup }
 import ./seasons { max_contests }
@@ -18,6 +18,7 @@ pub fn add_routes(edit router: http.Router<Text>) {
   router.read("GET /contests", list_contests)
   router.change("POST /contests", add_contest)
   router.query("GET /contests/:id", show_contest)
+  router.change("PUT /contests/:id/times/:speaker_id", record_time)
 }
 
 // ## Showing
@@ -113,4 +114,13 @@ fn save_judges_and_speakers(edit tx: Tx, organizer: access.Organizer, people: Li
     select {id}, speaker_id, turn
     from unnest({people.speaker_ids}::bigint[]) with ordinality as listed (speaker_id, turn)
     """)
+}
+
+// ## Timing
+
+data Length is Json { seconds: Seconds }
+
+// The timer can correct a length until the contest is closed.
+fn record_time(timer: Timer, edit tx: Tx, speaker_id: Int, length: Length) {
+  tx.must_change(timer.record(speaker_id, length.seconds))
 }

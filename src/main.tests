@@ -165,3 +165,29 @@ test "a contest needs a season, fair limits, three judges and one duty for each 
     expect secretary().get("/contests").int_at("items.size") == 0
   })
 }
+
+// ## Timing
+
+fn Person.time(self, contest: Str, speaker_id: Int, seconds: Int) -> Reply {
+  @client.put("{contest}/times/{speaker_id}", json.object().put("seconds", seconds).finish())
+}
+
+test "only the contest's timer records a length, and they can correct it" {
+  with_server(() => {
+    (club, contest) = (new_club(), add_contest())
+    other = add_contest(People { timer_id: 9 })
+    expect club.timer.time(contest, 2, 30).status() == 204
+    expect club.timer.time(contest, 2, 300).status() == 204
+    expect club.timer.time(contest, 2, -1).status() == 400
+    expect club.timer.time(contest, 9, 300).status() == 404
+    expect club.timer.time(other, 2, 300).status() == 403
+    for person in [club.speakers[1], club.judges[0], club.chair, club.visitor] {
+      expect person.time(contest, 2, 400).status() == 403
+    }
+
+    expect secretary().put("{contest}/times/2", `{"seconds":400}`).status() == 403
+    expect secretary().get(contest).json_at("speakers.0.seconds") == "null"
+    expect secretary().get(contest).json_at("speakers.1.seconds") == "300"
+    expect secretary().get(other).json_at("speakers.1.seconds") == "null"
+  })
+}
