@@ -5,6 +5,6 @@ limits src/main.stet
   may listen on ($HOST or 127.0.0.1):($PORT or 8080)
   may connect to $DATABASE_URL
 
-  // One file says which rows a statement can reach. Plain SQL can reach any (stet doc POSTGRES).
-  only src/access may use server/tables
+  // Two files say which rows a statement can reach: one for the ballots, and one for the rest.
+  only src/access, src/ballot_box may use server/tables
   nobody may use db.unchecked

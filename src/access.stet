@@ -71,6 +71,20 @@ pub Timer is verbs.Caller<Text> {
   }
 }
 
+pub check Judge { pub readonly contest: Contest, pub readonly id: Int }
+
+pub Judge is verbs.Caller<Text> {
+  checks = ["judge"]
+  fn admit(take by: Reader, given: InContest, edit tx: Tx) -> Judge {
+    contest = find_contest(edit tx, given)
+    panel = tx.all<Int>("select judge_id from {judges()} where contest_id = {contest.id}")
+    id = panel.first_where(judge_id => is_member(by, judge_id))
+      else fail error.forbidden("Only its judges may do that.")
+    check_open(contest)
+    Judge { contest, id }
+  }
+}
+
 // Someone who may change the line-up of a contest.
 pub check Organizer { pub readonly contest: Contest }
 

@@ -9,6 +9,7 @@ import server/http { Created }
 import server/row
 import server/verbs { Verbs }
 import ./access { Contest, Reader, Season, Secretary, Timer }
+import ./ballot_box
 import ./ballots { Seconds, TimeLimits }
 import ./lineup { Lineup }
 import ./seasons { max_contests }
@@ -31,7 +32,7 @@ fn list_contests(_: Reader, filter: Filter, paging: Paging) -> Page<Contest> {
   db.page<Contest>(rows, "id", paging.page())
 }
 
-data JudgeView is Json, Row { id: Int, name: Text }
+data JudgeView is Json, Row { id: Int, name: Text, has_voted: Bool }
 data SpeakerView is Row { id: Int, name: Text, seconds: Seconds? }
 SpeakerView is Json { writes_null = true }
 
@@ -43,12 +44,15 @@ data ContestView is Json {
 
 fn show_contest(_: Reader, edit tx: Tx, id: Int) -> ContestView {
   contest = error.found(tx.find<Contest>(access.contests(), id))
+  voters = ballot_box.voters(edit tx, id)
   judges = tx.all<JudgeView>("""
-    select id, name from {access.judges()} join {access.members()} as member on id = judge_id
+    select id, name, id = any({voters}) as has_voted
+    from {access.judges()} join {access.members()} as member on id = judge_id
     where contest_id = {id} order by id
     """)
   speakers = tx.all<SpeakerView>("""
-    select id, name, seconds from {access.speeches()} join {access.members()} as member on id = speaker_id
+    select id, name, seconds
+    from {access.speeches()} join {access.members()} as member on id = speaker_id
     where contest_id = {id} order by turn
     """)
   ContestView { contest: format.Flat(contest), judges, speakers }

@@ -1,5 +1,6 @@
 // The tables, and the rules that the database keeps whichever route writes to it.
 import server/db
+import server/db_rules
 import server/idempotency_sql
 
 pub type Migrations {}
@@ -49,6 +50,26 @@ pub Migrations is db.Schema {
           turn integer not null,
           seconds integer check (seconds >= 0),
           primary key (contest_id, speaker_id))
+        """,
+    ),
+    db.step(
+      "create_ballot",
+      """
+        create table ballot (
+          contest_id bigint not null references contest on delete cascade,
+          judge_id bigint not null,
+          ranking bigint[] not null,
+          primary key (contest_id, judge_id),
+          foreign key (contest_id, judge_id) references judge deferrable initially deferred)
+        """,
+    ),
+    db_rules.always(
+      "ballot_ranks_each_speaker_once",
+      "ballot",
+      """
+        not exists (
+          select 1 from speech where speech.contest_id = ballot.contest_id
+            and cardinality(array_positions(ballot.ranking, speech.speaker_id)) <> 1)
         """,
     ),
   ]

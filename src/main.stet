@@ -9,6 +9,7 @@ import server/config
 import server/db { Db }
 import server/http
 import ./access { Role }
+import ./ballot_box
 import ./contests
 import ./database
 import ./members
@@ -18,6 +19,7 @@ fn add_routes(edit router: http.Router<Text>) {
   members.add_routes(edit router)
   seasons.add_routes(edit router)
   contests.add_routes(edit router)
+  ballot_box.add_routes(edit router)
   router.health("/healthz", () => true)
 }
 

@@ -1,0 +1,42 @@
+// The secret ballots. Their table's line is private, so no other module can reach it. Nothing here
+// returns a ballot, even to its judge, since the secretary can make a token for any member.
+import error
+import json { Json }
+import server/db { Tx }
+import server/http
+import server/tables
+import server/verbs { Verbs }
+import ./access { Judge }
+import ./ballots { Ballot }
+
+pub fn add_routes(edit router: http.Router<Text>) {
+  // A key would be stored with a hash of the request, from which a ballot is easy to guess.
+  router.change("PUT /contests/:id/ballot", cast, key: :ignored)
+}
+
+type Ballots {}
+Ballots is tables.Shared { name = "ballot" }
+
+data NewBallot is Json { ranking: Ballot }
+
+// A judge ranks even those who are out of time, since the timer may still correct a length. A
+// second ballot replaces the first.
+fn cast(judge: Judge, edit tx: Tx, new: NewBallot) {
+  contest_id = judge.contest.id
+  speakers =
+    tx.all<Int>("select speaker_id from {access.speeches()} where contest_id = {contest_id}")
+  if not ballots.is_complete(new.ranking, speakers) {
+    fail error.bad_request("Rank each speaker exactly once, and nobody else.", code: "bad_ranking")
+  }
+
+  tx.execute("""
+    insert into {Ballots.rows()} (contest_id, judge_id, ranking)
+    values ({contest_id}, {judge.id}, {new.ranking}::bigint[])
+    on conflict (contest_id, judge_id) do update set ranking = excluded.ranking
+    """)
+}
+
+// Returns the judges whose ballots are in the box.
+pub fn voters(edit tx: Tx, contest_id: Int) -> List<Int> {
+  tx.all<Int>("select judge_id from {Ballots.rows()} where contest_id = {contest_id}")
+}
