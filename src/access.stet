@@ -85,6 +85,18 @@ pub Judge is verbs.Caller<Text> {
   }
 }
 
+pub check Chair { pub readonly contest: Contest }
+
+pub Chair is verbs.Caller<Text> {
+  checks = ["chair"]
+  fn admit(take by: Reader, given: InContest, edit tx: Tx) -> Chair {
+    contest = find_contest(edit tx, given)
+    if not is_member(by, contest.chair_id) { fail error.forbidden("Only its chair may do that.") }
+    check_open(contest)
+    Chair { contest }
+  }
+}
+
 // Someone who may change the line-up of a contest.
 pub check Organizer { pub readonly contest: Contest }
 
@@ -136,6 +148,10 @@ pub fn contests_for_secretary(_: Secretary) -> sql.Writable<Contests, sql.Everyo
   Contests.rows()
 }
 
+pub fn Chair.close(self) -> sql.Statement {
+  "update {Contests.rows()} set is_closed = true where id = {@contest.id}"
+}
+
 pub type Judges {}
 Judges is tables.Shared { name = "judge" }
 
@@ -159,4 +175,13 @@ pub fn Timer.record(self, speaker_id: Int, seconds: Seconds) -> sql.Statement {
     update {Speeches.rows()} set seconds = {seconds}
     where contest_id = {@contest.id} and speaker_id = {speaker_id}
     """
+}
+
+pub type Placements {}
+Placements is tables.Shared { name = "placement" }
+
+pub fn placements() -> sql.Rows<Placements> { Placements.rows().read_only() }
+
+pub fn Chair.placements(self) -> sql.Writable<Placements, sql.Everyone> {
+  Placements.rows().restrict_to("contest_id = {@contest.id}")
 }

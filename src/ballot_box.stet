@@ -6,8 +6,9 @@ import server/db { Tx }
 import server/http
 import server/tables
 import server/verbs { Verbs }
-import ./access { Judge }
-import ./ballots { Ballot }
+import ./access { Chair, Judge }
+import ./ballots { Ballot, TimedSpeech }
+import ./placing { Placing }
 
 pub fn add_routes(edit router: http.Router<Text>) {
   // A key would be stored with a hash of the request, from which a ballot is easy to guess.
@@ -39,4 +40,12 @@ fn cast(judge: Judge, edit tx: Tx, new: NewBallot) {
 // Returns the judges whose ballots are in the box.
 pub fn voters(edit tx: Tx, contest_id: Int) -> List<Int> {
   tx.all<Int>("select judge_id from {Ballots.rows()} where contest_id = {contest_id}")
+}
+
+// The ballots are deleted as they're counted, so that only the placings are left.
+pub fn count_and_destroy(edit tx: Tx, chair: Chair, speeches: [TimedSpeech]) -> List<Placing> {
+  rankings = tx.execute_all<Ballot>(
+    "delete from {Ballots.rows()} where contest_id = {chair.contest.id} returning ranking"
+  )
+  placing.decide(speeches, chair.contest.limits, rankings)
 }

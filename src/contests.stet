@@ -44,9 +44,11 @@ data ContestView is Json {
 
 fn show_contest(_: Reader, edit tx: Tx, id: Int) -> ContestView {
   contest = error.found(tx.find<Contest>(access.contests(), id))
+
+  // A closed contest has no ballots left, but it could only close once every judge had voted.
   voters = ballot_box.voters(edit tx, id)
   judges = tx.all<JudgeView>("""
-    select id, name, id = any({voters}) as has_voted
+    select id, name, {contest.is_closed} or id = any({voters}) as has_voted
     from {access.judges()} join {access.members()} as member on id = judge_id
     where contest_id = {id} order by id
     """)

@@ -72,5 +72,18 @@ pub Migrations is db.Schema {
             and cardinality(array_positions(ballot.ranking, speech.speaker_id)) <> 1)
         """,
     ),
+    db.step(
+      "create_placement",
+      """
+        create table placement (
+          contest_id bigint not null,
+          speaker_id bigint not null,
+          place integer not null check (place >= 1),
+          majority_place integer not null,
+          majority_size integer not null,
+          primary key (contest_id, speaker_id),
+          foreign key (contest_id, speaker_id) references speech)
+        """,
+    ),
   ]
 }

@@ -13,6 +13,7 @@ import ./ballot_box
 import ./contests
 import ./database
 import ./members
+import ./results
 import ./seasons
 
 fn add_routes(edit router: http.Router<Text>) {
@@ -20,6 +21,7 @@ fn add_routes(edit router: http.Router<Text>) {
   seasons.add_routes(edit router)
   contests.add_routes(edit router)
   ballot_box.add_routes(edit router)
+  results.add_routes(edit router)
   router.health("/healthz", () => true)
 }
 

@@ -253,3 +253,69 @@ test "the database refuses a ballot that misses a speaker or has no judge" {
     expect is_refused_by_database("delete from judge where judge_id = 4")
   })
 }
+
+// ## Closing
+
+fn Person.close(self, contest: Str) -> Reply { @client.post("{contest}/close", "") }
+
+// Casts a ballot for each judge, and times speakers 1, 2 and so on.
+fn Club.hold(self, contest: Str, cast: [List<Int>], lengths: [Int] = [300, 300, 300]) {
+  for at, ranking in cast { expect @judges[at].vote(contest, ranking).status() == 204 }
+  for at, seconds in lengths { expect @timer.time(contest, at + 1, seconds).status() == 204 }
+}
+
+// Returns one field of each item in a reply's list.
+fn column(reply: Reply, list: Str, field: Str) -> List<Int> {
+  List.filled_by(Size(reply.int_at("{list}.size")), at => reply.int_at("{list}.{at}.{field}"))
+}
+
+test "closing places the speakers who kept to time, and destroys that contest's ballots" {
+  with_server(() => {
+    (club, contest, other) = (new_club(), add_contest(), add_contest())
+    club.hold(other, [[1, 2, 3]])
+    club.hold(contest, [[3, 2, 1], [3, 2, 1], [1, 3, 2]], [270, 450, 451])
+    expect refusal(club.chair.client.get("{contest}/results")) == "409 contest_open"
+    expect club.chair.close(contest).status() == 204
+
+    results = club.visitor.client.get("{contest}/results")
+    expect results.int_at("ballots") == 3
+    expect column(results, "placings", "speaker_id") == [2, 1]
+    expect column(results, "placings", "place") == [1, 2]
+    expect column(results, "placings", "majority_place") == [1, 2]
+    expect column(results, "placings", "majority_size") == [2, 3]
+    expect column(results, "disqualified", "speaker_id") == [3]
+    expect stored_ballots() == [["4", `{1,2,3}`]]
+    expect anonymous().get("{contest}/results").status() == 401
+  })
+}
+
+test "only the chair closes, once every speech is timed and every judge has voted" {
+  with_server(() => {
+    (club, contest) = (new_club(), add_contest())
+    club.hold(contest, [[1, 2, 3], [1, 2, 3]], [300, 300])
+    expect refusal(club.chair.close(contest)) == "409 time_missing"
+    _ = club.timer.time(contest, 3, 300)
+    expect refusal(club.chair.close(contest)) == "409 ballots_missing"
+    _ = club.judges[2].vote(contest, [1, 2, 3])
+    for person in [club.speakers[0], club.judges[0], club.timer, club.visitor] {
+      expect person.close(contest).status() == 403
+    }
+
+    expect secretary().post("{contest}/close", "").status() == 403
+    expect club.chair.close(contest).status() == 204
+    expect secretary().get(contest).json_at("judges.2.has_voted") == "true"
+    expect refusal(club.chair.close(contest)) == "409 contest_closed"
+    expect refusal(club.timer.time(contest, 1, 10)) == "409 contest_closed"
+    expect refusal(club.judges[0].vote(contest, [3, 2, 1])) == "409 contest_closed"
+  })
+}
+
+test "a contest in which nobody kept to time closes with no placings" {
+  with_server(() => {
+    (club, contest) = (new_club(), add_contest())
+    club.hold(contest, [[1, 2, 3], [1, 2, 3], [1, 2, 3]], [0, 269, 451])
+    expect club.chair.close(contest).status() == 204
+    results = secretary().get("{contest}/results")
+    expect results.int_at("placings.size") == 0 and results.int_at("disqualified.size") == 3
+  })
+}

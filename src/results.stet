@@ -1,0 +1,101 @@
+// Closes contests, and shows their results.
+import error
+import json { Json }
+import sql { Row }
+import server/db { Tx }
+import server/http
+import server/row
+import server/verbs { Verbs }
+import ./access { Chair, Contest, Reader }
+import ./ballot_box
+import ./ballots { Seconds, TimedSpeech }
+
+pub fn add_routes(edit router: http.Router<Text>) {
+  router.change("POST /contests/:id/close", close)
+  router.query("GET /contests/:id/results", show_results)
+}
+
+// ## Closing
+
+data Speech is Row { speaker_id: Int, seconds: Seconds? }
+
+fn timed_speeches(edit tx: Tx, contest_id: Int) -> List<TimedSpeech> {
+  speeches = tx.all<Speech>(
+    "select * from {access.speeches()} where contest_id = {contest_id} order by turn"
+  )
+  speeches.map(speech => {
+    seconds = speech.seconds
+      else fail error.conflict("Speaker {speech.speaker_id} has no time yet.", code: "time_missing")
+    TimedSpeech { speaker_id: speech.speaker_id, seconds }
+  })
+}
+
+fn count_judges(edit tx: Tx, contest_id: Int) -> Int {
+  row.required(
+    tx.one<Int>("select count(*) from {access.judges()} where contest_id = {contest_id}")
+  )
+}
+
+data NewPlacement is Row {
+  contest_id: Int,
+  speaker_id: Int,
+  place: Int,
+  majority_place: Int,
+  majority_size: Int,
+}
+
+fn close(chair: Chair, edit tx: Tx) {
+  contest_id = chair.contest.id
+  speeches = timed_speeches(edit tx, contest_id)
+  missing = count_judges(edit tx, contest_id) - ballot_box.voters(edit tx, contest_id).size
+  if missing > 0 {
+    fail error.conflict("{missing} of the judges still have to vote.", code: "ballots_missing")
+  }
+
+  placements = ballot_box.count_and_destroy(edit tx, chair, speeches).map(placing => NewPlacement {
+    contest_id,
+    speaker_id: placing.speaker_id,
+    place: placing.place,
+    majority_place: placing.majority.place,
+    majority_size: placing.majority.size,
+  })
+
+  _ = tx.insert_all(chair.placements(), placements)
+  tx.must_change(chair.close())
+}
+
+// ## Showing
+
+data Speaker is Json, Row { speaker_id: Int, name: Text, seconds: Seconds }
+
+data Placed is Json, Row {
+  place: Int,
+  speaker_id: Int,
+  name: Text,
+  seconds: Seconds,
+  majority_place: Int,
+  majority_size: Int,
+}
+
+data Results is Json { ballots: Int, placings: List<Placed>, disqualified: List<Speaker> }
+
+fn show_results(_: Reader, edit tx: Tx, id: Int) -> Results {
+  contest = error.found(tx.find<Contest>(access.contests(), id))
+  if not contest.is_closed {
+    fail error.conflict("There are no results until the contest is closed.", code: "contest_open")
+  }
+
+  speakers: sql.Rows<Speaker> = """
+    select speaker_id, name, seconds
+    from {access.speeches()} join {access.members()} as member on id = speaker_id
+    where contest_id = {id} and seconds is not null
+    """
+  placings = tx.all<Placed>("""
+    select place, speaker_id, name, seconds, majority_place, majority_size
+    from {access.placements()} join {speakers} as speaker using (speaker_id)
+    where contest_id = {id} order by place, speaker_id
+    """)
+  disqualified = tx.all<Speaker>("select * from {speakers} as speaker order by speaker_id")
+    .filter(speaker => contest.limits.timing(speaker.seconds) is not :in_time)
+  Results { ballots: count_judges(edit tx, id), placings, disqualified }
+}
