@@ -85,5 +85,35 @@ pub Migrations is db.Schema {
           foreign key (contest_id, speaker_id) references speech)
         """,
     ),
+    db_rules.on_update("closed_contest_is_final", "contest", "not old.is_closed"),
+    db_rules.on_delete("closed_contest_stays", "contest", "not old.is_closed"),
+    db_rules.on_update("placement_is_final", "placement", "false"),
+    db_rules.on_update(
+      "closed_time_is_final",
+      "speech",
+      """
+        exists (select 1 from contest where id = old.contest_id and not is_closed)
+        """,
+    ),
+    db_rules.always(
+      "placed_once_closed_if_in_time",
+      "speech",
+      """
+        exists (
+          select 1 from placement
+          where contest_id = speech.contest_id and speaker_id = speech.speaker_id)
+        = exists (
+          select 1 from contest
+          where id = speech.contest_id and is_closed
+            and speech.seconds between min_seconds and max_seconds)
+        """,
+    ),
+    db_rules.always(
+      "no_ballot_outlasts_closing",
+      "ballot",
+      """
+        exists (select 1 from contest where id = ballot.contest_id and not is_closed)
+        """,
+    ),
   ]
 }

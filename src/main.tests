@@ -2,8 +2,9 @@
 import json
 import keys { FakeKeys }
 import sql
+import tasks
 import server/db { Schema }
-import server/scenarios { Reply, TestClient, anonymous, as_user }
+import server/scenarios { Reply, TestClient, anonymous, as_user, becomes_true }
 import server/test_db
 
 with scenarios
@@ -317,5 +318,88 @@ test "a contest in which nobody kept to time closes with no placings" {
     expect club.chair.close(contest).status() == 204
     results = secretary().get("{contest}/results")
     expect results.int_at("placings.size") == 0 and results.int_at("disqualified.size") == 3
+  })
+}
+
+test "the database refuses to change a result" {
+  with_server(() => {
+    (club, contest) = (new_club(), add_contest())
+    club.hold(contest, [[1, 2, 3], [1, 2, 3], [1, 2, 3]], [300, 300, 500])
+    expect is_refused_by_database("insert into placement values (1, 1, 1, 1, 3)")
+    expect is_refused_by_database("update contest set is_closed = true")
+
+    expect club.chair.close(contest).status() == 204
+    expect is_refused_by_database("update contest set chair_id = 9")
+    expect is_refused_by_database("delete from contest")
+    expect is_refused_by_database("update speech set seconds = 301 where speaker_id = 1")
+    expect is_refused_by_database("update placement set place = 1")
+    expect is_refused_by_database("delete from placement where speaker_id = 1")
+    expect is_refused_by_database("insert into placement values (1, 3, 3, 3, 3)")
+    expect is_refused_by_database("insert into ballot values (1, 4, array[1, 2, 3])")
+  })
+}
+
+fn winners(contest: Str) -> List<Int> {
+  results = secretary().get("{contest}/results")
+  column(results, "placings", "speaker_id")
+    .first_items(column(results, "placings", "place").count(place => place == 1))
+    .sorted()
+}
+
+test "a ballot or a time that races the close is either counted or refused" {
+  with_server(() => {
+    (club, contest) = (new_club(), add_contest())
+    club.hold(contest, [[1, 2, 3], [1, 2, 3], [2, 1, 3]])
+    statuses = simulate(only: [], () => tasks.map_index(4, at => match at {
+      0 => club.judges[0].vote(contest, [2, 1, 3]).status()
+      1 => club.timer.time(contest, 3, 500).status()
+      else => club.chair.close(contest).status()
+    }))
+
+    expect statuses.all(status => status == 204 or status == 409)
+    expect statuses[2..].sorted() == [204, 409]
+    expect winners(contest) == [if statuses[0] == 204 { 2 } else { 1 }]
+    expect secretary().get("{contest}/results").int_at("disqualified.size")
+      == Int(statuses[1] == 204)
+    expect stored_ballots().is_empty()
+  })
+}
+
+test "whatever fails during a close, the ballots aren't lost before they're counted" {
+  set_time_limit(5m)
+  with_server(() => {
+    (club, contest) = (new_club(), add_contest())
+    club.hold(contest, [[2, 1, 3], [1, 2, 3], [2, 1, 3]])
+    _ = simulate(() => club.chair.close(contest))
+    expect becomes_true(5m, () => club.chair.close(contest).end is :status(409))
+    expect winners(contest) == [2]
+    expect stored_ballots().is_empty()
+  })
+}
+
+// ## Secrecy
+
+// Returns every reply that anyone can get about a contest, before and after it's closed.
+fn all_that_is_shown(club: Club, cast: [List<Int>]) -> Text {
+  contest = add_contest()
+  club.hold(contest, cast)
+  var shown = ""
+  for is_closed in [false, true] {
+    if is_closed { expect club.chair.close(contest).status() == 204 }
+    for client in [secretary(), club.chair.client, club.judges[0].client, club.speakers[0].client] {
+      for path in ["", "/results", "/ballot"] { shown.add(client.get(contest + path).body) }
+    }
+  }
+
+  shown
+}
+
+test "nothing that's shown changes if the judges swap ballots" {
+  with_server(() => {
+    club = new_club()
+    first = all_that_is_shown(club, [[1, 2, 3], [2, 3, 1], [1, 3, 2]])
+    second = all_that_is_shown(club, [[2, 3, 1], [1, 3, 2], [1, 2, 3]])
+    expect first.contains(`"placings"`)
+    expect first == second.replace(`{"id":2,"season_id"`, `{"id":1,"season_id"`)
   })
 }
