@@ -53,7 +53,7 @@ fn find_contest(edit tx: Tx, given: InContest) -> Contest {
 
 fn is_member(caller: Reader, member_id: Int) -> Bool { caller.id == "{member_id}" }
 
-fn check_open(contest: Contest) {
+pub fn check_open(contest: Contest) {
   if contest.is_closed {
     fail error.conflict("The contest is closed.", code: "contest_closed")
   }
@@ -97,10 +97,26 @@ pub Chair is verbs.Caller<Text> {
   }
 }
 
-// Someone who may change the line-up of a contest.
+// The secretary or the contest's chair, either of whom may change its line-up.
 pub check Organizer { pub readonly contest: Contest }
 
-pub fn organizer_of(_: Secretary, take contest: Contest) -> Organizer { Organizer { contest } }
+pub Organizer is verbs.Caller<Text> {
+  checks = ["secretary or chair"]
+  fn admit(take by: Reader, given: InContest, edit tx: Tx) -> Organizer {
+    contest = find_contest(edit tx, given)
+    if by.role != Int(Role.secretary) and not is_member(by, contest.chair_id) {
+      fail error.forbidden("Only the secretary or its chair may do that.")
+    }
+
+    check_open(contest)
+    Organizer { contest }
+  }
+}
+
+pub fn organizer_of(_: Secretary, take contest: Contest) -> Organizer {
+  check_open(contest)
+  Organizer { contest }
+}
 
 // ## Tables
 
@@ -146,6 +162,10 @@ pub fn contests() -> sql.Rows<Contests> { Contests.rows().read_only() }
 
 pub fn contests_for_secretary(_: Secretary) -> sql.Writable<Contests, sql.Everyone> {
   Contests.rows()
+}
+
+pub fn Organizer.appoint(self, chair_id: Int, timer_id: Int) -> sql.Statement {
+  "update {Contests.rows()} set chair_id = {chair_id}, timer_id = {timer_id} where id = {@contest.id}"
 }
 
 pub fn Chair.close(self) -> sql.Statement {

@@ -8,7 +8,7 @@ import server/db { Page, Tx }
 import server/http { Created }
 import server/row
 import server/verbs { Verbs }
-import ./access { Contest, Reader, Season, Secretary, Timer }
+import ./access { Contest, Organizer, Reader, Season, Secretary, Timer }
 import ./ballot_box
 import ./ballots { Seconds, TimeLimits }
 import ./lineup { Lineup }
@@ -19,6 +19,8 @@ pub fn add_routes(edit router: http.Router<Text>) {
   router.read("GET /contests", list_contests)
   router.change("POST /contests", add_contest)
   router.query("GET /contests/:id", show_contest)
+  router.change("DELETE /contests/:id", cancel)
+  router.change("PUT /contests/:id/lineup", change_lineup)
   router.change("PUT /contests/:id/times/:speaker_id", record_time)
 }
 
@@ -109,17 +111,56 @@ fn check_lineup(edit tx: Tx, people: Lineup) {
   }
 }
 
-fn save_judges_and_speakers(edit tx: Tx, organizer: access.Organizer, people: Lineup) {
+// Those who stay keep their ballots and their times.
+fn save_judges_and_speakers(edit tx: Tx, organizer: Organizer, people: Lineup) {
   id = organizer.contest.id
+  tx.execute("delete from {organizer.judges()} where judge_id <> all({people.judge_ids})")
   tx.execute("""
     insert into {organizer.judges()} (contest_id, judge_id)
     select {id}, judge_id from unnest({people.judge_ids}::bigint[]) as listed (judge_id)
+    on conflict (contest_id, judge_id) do nothing
     """)
+  tx.execute("delete from {organizer.speeches()} where speaker_id <> all({people.speaker_ids})")
   tx.execute("""
     insert into {organizer.speeches()} (contest_id, speaker_id, turn)
     select {id}, speaker_id, turn
     from unnest({people.speaker_ids}::bigint[]) with ordinality as listed (speaker_id, turn)
+    on conflict (contest_id, speaker_id) do update set turn = excluded.turn
     """)
+}
+
+// ## Changing plans
+
+fn change_lineup(organizer: Organizer, edit tx: Tx, people: Lineup) {
+  check_lineup(edit tx, people)
+  id = organizer.contest.id
+  speeches = access.speeches().where("contest_id = {id}")
+  progress = lineup.Progress {
+    speakers: tx.all<Int>("select speaker_id from {speeches}"),
+    timed: tx.all<Int>("select speaker_id from {speeches} where seconds is not null"),
+    voters: ballot_box.voters(edit tx, id),
+  }
+
+  if progress.refusal(people) is some(refusal) { fail refusal_error(refusal) }
+
+  tx.must_change(organizer.appoint(people.chair_id, people.timer_id))
+  save_judges_and_speakers(edit tx, organizer, people)
+}
+
+fn refusal_error(refusal: lineup.Refusal) -> error.Error {
+  reason: error.Sentence = match refusal {
+    :judge_has_voted => "A judge who has voted can't be removed."
+    :speaker_has_spoken => "A speaker who has been timed can't be removed."
+    :voting_has_begun => "A speaker can't be added once a ballot has been cast."
+  }
+
+  error.conflict(reason, code: "{refusal}")
+}
+
+// Its times and ballots go with it.
+fn cancel(secretary: Secretary, edit tx: Tx, id: Int) {
+  access.check_open(error.found(tx.find<Contest>(access.contests(), id)))
+  tx.must_change("delete from {access.contests_for_secretary(secretary)} where id = {id}")
 }
 
 // ## Timing

@@ -1,5 +1,6 @@
 // Who does what in a contest.
 import json { Json }
+import ./ballots
 
 // With fewer than three, one judge can swing the result, and the result gives the ballots away.
 type Judges = List<Int> where 3 <= it.size <= 100, "must have 3 to 100 members"
@@ -24,4 +25,33 @@ pub fn Lineup.has_one_duty_each(self) -> Bool {
 
   everyone = @everyone()
   everyone.all(member => everyone.count(id => id == member) == 1)
+}
+
+pub type Refusal = judge_has_voted | speaker_has_spoken | voting_has_begun
+
+// How far an open contest has got: who is down to speak, who has been timed and who has voted.
+pub data Progress { speakers: List<Int>, timed: List<Int>, voters: List<Int> }
+
+// Says why it's too late to change to this line-up, if it is.
+pub fn Progress.refusal(self, new: Lineup) -> Refusal? {
+  // No ballot is thrown away, and no speech is.
+  claim if result is none {
+    every judge in @voters { new.judge_ids.has(judge) }
+  }
+
+  claim if result is none {
+    every speaker in @timed { new.speaker_ids.has(speaker) }
+  }
+
+  // A ballot that's been cast still ranks each speaker exactly once.
+  claim every ballot: List<Int> {
+    if result is none and not @voters.is_empty() and ballots.covers(ballot, @speakers) {
+      ballots.covers(ballot, new.speaker_ids)
+    }
+  }
+
+  if not @voters.all(judge => new.judge_ids.has(judge)) { return :judge_has_voted }
+  if not @timed.all(speaker => new.speaker_ids.has(speaker)) { return :speaker_has_spoken }
+  adds_speaker = new.speaker_ids.any(speaker => not @speakers.has(speaker))
+  if adds_speaker and not @voters.is_empty() { :voting_has_begun } else { none }
 }

@@ -377,6 +377,79 @@ test "whatever fails during a close, the ballots aren't lost before they're coun
   })
 }
 
+// ## Changing plans
+
+fn Person.line_up(self, contest: Str, people: People) -> Reply {
+  @client.put("{contest}/lineup", json.encode(people))
+}
+
+test "the secretary or the chair changes a line-up" {
+  with_server(() => {
+    (club, contest, other) = (new_club(), add_contest(), add_contest())
+    for person in [club.speakers[0], club.judges[0], club.timer, club.visitor] {
+      expect person.line_up(contest, People { speaker_ids: [1] }).status() == 403
+    }
+
+    expect refusal(club.chair.line_up(contest, People { speaker_ids: [1, 4] })) == "400 two_duties"
+    expect club.chair.line_up(contest, People { speaker_ids: [9, 3, 1] }).status() == 204
+    expect column(secretary().get(contest), "speakers", "id") == [9, 3, 1]
+    expect column(secretary().get(other), "speakers", "id") == [1, 2, 3]
+
+    swapped = People { chair_id: 4, timer_id: 9, judge_ids: [5, 6, 7] }
+    expect secretary().put("{contest}/lineup", json.encode(swapped)).status() == 204
+    expect club.chair.close(contest).status() == 403
+    expect club.timer.time(contest, 1, 300).status() == 403
+    expect club.judges[0].vote(contest, [1, 2, 3]).status() == 403
+    expect club.chair.vote(contest, [1, 2, 3]).status() == 204
+  })
+}
+
+test "absentees can be dropped, but no ballot or speech can, and nobody joins late" {
+  with_server(() => {
+    (club, contest) = (new_club(), add_contest(People { judge_ids: [4, 5, 6, 9] }))
+    club.hold(contest, [[3, 2, 1], [3, 2, 1], [1, 2, 3]], [300, 300])
+    for (people, expected) in [
+      (People { judge_ids: [5, 6, 9] }, "409 judge_has_voted"),
+      (People { speaker_ids: [1, 3] }, "409 speaker_has_spoken"),
+      (People { speaker_ids: [1, 2, 3, 9] }, "409 voting_has_begun"),
+    ] {
+      expect refusal(club.chair.line_up(contest, people)) == expected
+    }
+
+    expect club.chair.line_up(contest, People { speaker_ids: [1, 2] }).status() == 204
+    expect club.chair.close(contest).status() == 204
+    results = secretary().get("{contest}/results")
+    expect column(results, "placings", "speaker_id") == [2, 1]
+    expect column(results, "placings", "majority_place") == [1, 2]
+    expect refusal(club.chair.line_up(contest, People {})) == "409 contest_closed"
+  })
+}
+
+test "of a first ballot and a late speaker that race, only one is accepted" {
+  with_server(() => {
+    (club, contest) = (new_club(), add_contest())
+    statuses = simulate(only: [], () => tasks.map_index(2, at => match at {
+      0 => club.judges[0].vote(contest, [1, 2, 3]).status()
+      else => club.chair.line_up(contest, People { speaker_ids: [1, 2, 3, 9] }).status()
+    }))
+
+    expect statuses == [204, 409] or statuses == [400, 204]
+  })
+}
+
+test "the secretary cancels a contest, unless it's closed" {
+  with_server(() => {
+    (club, contest, closed) = (new_club(), add_contest(), add_contest())
+    for path in [contest, closed] { club.hold(path, [[1, 2, 3], [1, 2, 3], [1, 2, 3]]) }
+    expect club.chair.close(closed).status() == 204
+    expect refusal(secretary().delete(closed)) == "409 contest_closed"
+    expect club.chair.client.delete(contest).status() == 403
+    expect secretary().delete(contest).status() == 204
+    expect secretary().get(contest).status() == 404
+    expect stored_ballots().is_empty()
+  })
+}
+
 // ## Secrecy
 
 // Returns every reply that anyone can get about a contest, before and after it's closed.
