@@ -285,6 +285,10 @@ test "closing places the speakers who kept to time, and destroys that contest's 
     expect column(results, "placings", "majority_place") == [1, 2]
     expect column(results, "placings", "majority_size") == [2, 3]
     expect column(results, "disqualified", "speaker_id") == [3]
+    expect results.text_at("placings.0.explanation")
+      == "With disqualified speakers removed, 2 of 3 judges ranked Brian 1st, which is a majority."
+    expect results.text_at("disqualified.0.explanation")
+      == "Chebet spoke for 7:31, which is over the maximum of 7:30."
     expect stored_ballots() == [["4", `{1,2,3}`]]
     expect anonymous().get("{contest}/results").status() == 401
   })

@@ -1,5 +1,6 @@
 // Closes contests, and shows their results.
 import error
+import format { Flat }
 import json { Json }
 import sql { Row }
 import server/db { Tx }
@@ -9,6 +10,7 @@ import server/verbs { Verbs }
 import ./access { Chair, Contest, Reader }
 import ./ballot_box
 import ./ballots { Seconds, TimedSpeech }
+import ./explain { Placed, Speaker }
 
 pub fn add_routes(edit router: http.Router<Text>) {
   router.change("POST /contests/:id/close", close)
@@ -66,18 +68,9 @@ fn close(chair: Chair, edit tx: Tx) {
 
 // ## Showing
 
-data Speaker is Json, Row { speaker_id: Int, name: Text, seconds: Seconds }
-
-data Placed is Json, Row {
-  place: Int,
-  speaker_id: Int,
-  name: Text,
-  seconds: Seconds,
-  majority_place: Int,
-  majority_size: Int,
-}
-
-data Results is Json { ballots: Int, placings: List<Placed>, disqualified: List<Speaker> }
+data Placing is Json { placed: Flat<Placed>, explanation: Text }
+data Disqualified is Json { speaker: Flat<Speaker>, explanation: Text }
+data Results is Json { ballots: Int, placings: List<Placing>, disqualified: List<Disqualified> }
 
 fn show_results(_: Reader, edit tx: Tx, id: Int) -> Results {
   contest = error.found(tx.find<Contest>(access.contests(), id))
@@ -90,12 +83,23 @@ fn show_results(_: Reader, edit tx: Tx, id: Int) -> Results {
     from {access.speeches()} join {access.members()} as member on id = speaker_id
     where contest_id = {id} and seconds is not null
     """
-  placings = tx.all<Placed>("""
+  field = tx.all<Placed>("""
     select place, speaker_id, name, seconds, majority_place, majority_size
     from {access.placements()} join {speakers} as speaker using (speaker_id)
     where contest_id = {id} order by place, speaker_id
     """)
-  disqualified = tx.all<Speaker>("select * from {speakers} as speaker order by speaker_id")
-    .filter(speaker => contest.limits.timing(speaker.seconds) is not :in_time)
-  Results { ballots: count_judges(edit tx, id), placings, disqualified }
+  everyone = tx.all<Speaker>("select * from {speakers} as speaker order by speaker_id")
+  judges = count_judges(edit tx, id)
+
+  disqualified = everyone.filter_map(speaker => {
+    explanation = try explain.disqualification(speaker, contest.limits)
+    Disqualified { speaker: Flat(speaker), explanation }
+  })
+
+  placings = field.map(own => {
+    explanation = explain.placing(own, field, judges, has_disqualified: not disqualified.is_empty())
+    Placing { placed: Flat(own), explanation }
+  })
+
+  Results { ballots: judges, placings, disqualified }
 }

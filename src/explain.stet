@@ -1,0 +1,78 @@
+// Puts a result into words. It's given only what every member may see, and never a ballot.
+import json { Json }
+import sql { Row }
+import ./ballots { Seconds, TimeLimits }
+
+pub data Speaker is Json, Row { speaker_id: Int, name: Text, seconds: Seconds }
+
+pub data Placed is Json, Row {
+  place: Int,
+  speaker_id: Int,
+  name: Text,
+  seconds: Seconds,
+  majority_place: Int,
+  majority_size: Int,
+}
+
+// `field` is everyone who was placed, in order of place.
+pub fn placing(own: Placed, field: [Placed], judges: Int, has_disqualified: Bool) -> Text {
+  var words = if has_disqualified { "With disqualified speakers removed, " } else { "" }
+  words.add(
+    "{own.majority_size} of {judges} judges ranked {own.name} {ordinal(own.majority_place)}"
+  )
+  words.add(
+    if own.majority_place == 1 {
+      ", which is a majority."
+    } else {
+      " or better, and there's no majority for a better place."
+    }
+  )
+
+  if field.last_where(other => other.place < own.place) is some(above) {
+    words.add(
+      if above.majority_place == own.majority_place {
+        " That's behind {above.name}, whose majority at that place is larger ({above.majority_size})."
+      } else {
+        " That's behind {above.name}, who has a majority at {ordinal(above.majority_place)}."
+      }
+    )
+  }
+
+  if field.first_where(other => other.place > own.place) is some(below)
+      and below.majority_place == own.majority_place {
+    words.add(
+      " It's ahead of {below.name}, whose majority at that place is smaller ({below.majority_size})."
+    )
+  }
+
+  level = field.filter(other => other.place == own.place and other.speaker_id != own.speaker_id)
+  if not level.is_empty() {
+    others = if level is [only] { copy only.name } else { "{level.size} others" }
+    words.add(" It's level with {others} on both counts, so {ordinal(own.place)} place is shared.")
+  }
+
+  words
+}
+
+// Returns none for a speaker who kept to time.
+pub fn disqualification(speaker: Speaker, limits: TimeLimits) -> Text? {
+  fault = match limits.timing(speaker.seconds) {
+    :in_time => return none
+    :too_short => "under the minimum of {minutes(limits.min_seconds)}"
+    :too_long => "over the maximum of {minutes(limits.max_seconds)}"
+  }
+
+  "{speaker.name} spoke for {minutes(speaker.seconds)}, which is {fault}."
+}
+
+fn minutes(seconds: Seconds) -> Text { "{seconds / 60}:{(seconds % 60).zero_pad(2)}" }
+
+table suffix(tens: Int, units: Int) -> Str {
+  1 | _ => "th"
+  _ | 1 => "st"
+  _ | 2 => "nd"
+  _ | 3 => "rd"
+  _ | _ => "th"
+}
+
+fn ordinal(n: Int) -> Text { "{n}{suffix(n / 10 % 10, n % 10)}" }
