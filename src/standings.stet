@@ -1,0 +1,101 @@
+// Builds a season's table from each speaker's best few contests.
+import json { Json }
+import sql { Row }
+
+pub type Place = Int where it >= 1
+
+pub table points_for(place: Place) -> u8 {
+  1    => 10
+  2    => 8
+  3    => 6
+  4    => 5
+  5    => 4
+  6    => 3
+  7    => 2
+  else => 1
+}
+
+pub proof fn better_places_earn_no_less(better: Place, worse: Place) {
+  claim if better <= worse { points_for(better) >= points_for(worse) }
+}
+
+pub data Finish is Json, Row { contest_id: Int, place: Place }
+
+// One speaker's season.
+pub type Score {
+  pub readonly speaker_id: Int,
+  pub readonly points: Int,
+  pub readonly counted: List<Finish>,
+  pub readonly dropped: List<Finish>,
+}
+
+pub fn Score.new(speaker_id: Int, finishes: [Finish], best_of: Size) -> Score {
+  claim result.speaker_id == speaker_id
+
+  // Each contest is either counted or dropped, and no dropped one was better than a counted one.
+  claim is_permutation(result.counted + result.dropped, finishes)
+  claim result.counted.size == min(best_of, finishes.size)
+  claim every kept in result.counted {
+    every dropped in result.dropped { kept.place <= dropped.place }
+  }
+
+  claim result.points == result.counted.sum(finish => Int(points_for(finish.place)))
+
+  var counted = finishes.sorted_by(finish => finish.place)
+  dropped = counted.split_off(min(best_of, counted.size))
+  points = counted.sum(finish => Int(points_for(finish.place)))
+  Score { speaker_id, points, counted, dropped }
+}
+
+// Orders speakers who are level on points: the one with more wins is greater, then the one with
+// more second places, and so on. It includes dropped contests, so a run-off can settle a tie.
+fn Score.countback(self) -> List<Int> { (@counted + @dropped).map(finish => -finish.place) }
+
+pub data Standing { rank: Int, score: Score }
+
+// Returns the table from the top down. Speakers who can't be told apart share a rank.
+pub fn rank(scores: [Score]) -> List<Standing> {
+  // Everyone is listed once, and nobody is above someone with more points.
+  claim is_permutation(result.map(standing => standing.score), scores)
+  claim every at, lower in result {
+    every higher in result[..at] { higher.score.points >= lower.score.points }
+  }
+
+  var in_order = copy scores
+  in_order.sort_with((a, b) => a.countback() > b.countback())
+  in_order.sort_by(score => -score.points)
+
+  var table = List<Standing>()
+  for at, score in in_order {
+    invariant identical(table.map(standing => standing.score), in_order[..at])
+
+    place = if table.last() is some(above) and above.score.is_level_with(score) {
+      above.rank
+    } else {
+      at + 1
+    }
+
+    table.push(Standing { rank: place, score })
+  }
+
+  table
+}
+
+fn Score.is_level_with(self, other: Score) -> Bool {
+  @points == other.points and @countback() == other.countback()
+}
+
+// Returns whoever is alone at the top of a table.
+pub fn leader(table: [Standing]) -> Int? {
+  top = try table.first()
+  if table.get(1) is some(next) and next.rank == top.rank { none } else { top.score.speaker_id }
+}
+
+// Nobody with fewer points represents the club ahead of a speaker.
+pub proof fn leader_has_most_points(scores: [Score]) {
+  claim if leader(rank(scores)) is some(id) {
+    any best in scores {
+      best.speaker_id == id and every other in scores { other.points <= best.points }
+    }
+  }
+}
