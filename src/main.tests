@@ -480,3 +480,39 @@ test "nothing that's shown changes if the judges swap ballots" {
     expect first == second.replace(`{"id":2,"season_id"`, `{"id":1,"season_id"`)
   })
 }
+
+// ## The season table
+
+// Holds and closes a contest in which the judges agree.
+fn Club.play(self, ranking: [Int], lengths: [Int] = [300, 300, 300], season_id: Int = 1) {
+  contest = add_contest(season_id: season_id)
+  @hold(contest, List.filled(3, copy ranking), lengths)
+  expect @chair.close(contest).status() == 204
+}
+
+test "the table adds up each speaker's best closed contests of that season" {
+  with_server(() => {
+    club = new_club()
+    expect club.visitor.client.get("/seasons/1/table").json_at("leader_id") == "null"
+    club.play([1, 2, 3])
+    club.play([3, 2, 1], [300, 300, 451])
+    club.play([2, 3, 1])
+
+    // Neither an open contest nor another season's counts.
+    club.hold(add_contest(), [[3, 1, 2], [3, 1, 2], [3, 1, 2]])
+    _ = secretary().post("/seasons", `{"name":"2028"}`)
+    club.play([3, 1, 2], season_id: 2)
+
+    table = club.visitor.client.get("/seasons/1/table")
+    expect table.int_at("leader_id") == 2
+    expect column(table, "standings", "speaker_id") == [2, 1, 3]
+    expect column(table, "standings", "rank") == [1, 2, 3]
+    expect column(table, "standings", "points") == [20, 18, 14]
+    expect table.text_at("standings.0.name") == "Brian"
+    expect column(table, "standings.0.counted", "contest_id") == [2, 3]
+    expect table.json_at("standings.0.dropped") == `[{"contest_id":1,"place":2}]`
+    expect table.json_at("standings.2.dropped") == "[]"
+    expect club.visitor.client.get("/seasons/3/table").status() == 404
+    expect anonymous().get("/seasons/1/table").status() == 401
+  })
+}

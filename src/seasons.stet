@@ -1,15 +1,19 @@
-// Seasons, which group the contests.
+// Seasons, which group the contests, and their tables.
 import error
+import format { Flat }
 import json { Json }
+import sql { Row }
 import server/db { Page, Tx }
 import server/http { Created }
 import server/verbs { Verbs }
-import ./access { Reader, Season, Secretary }
+import ./access { Member, Reader, Season, Secretary }
+import ./standings { Finish, Score, Standing }
 import ./wire { Added, Name, Paging }
 
 pub fn add_routes(edit router: http.Router<Text>) {
   router.read("GET /seasons", list_seasons)
   router.change("POST /seasons", add_season)
+  router.query("GET /seasons/:id/table", show_table)
 }
 
 pub const max_contests = 200
@@ -29,4 +33,56 @@ fn add_season(secretary: Secretary, edit tx: Tx, new: NewSeason) -> Created<Adde
     values ({new.name}, {new.best_of}) on conflict (name) do nothing returning *
     """)
   Created(added else fail error.conflict("A season has that name already.", code: "name_taken"))
+}
+
+// ## The table
+
+data SpeakerFinish is Row { speaker_id: Int, finish: Finish }
+
+// Only a closed contest has placements.
+fn load_table(edit tx: Tx, season: Season) -> List<Standing> {
+  rows = tx.all<SpeakerFinish>("""
+    select speaker_id, contest_id, place
+    from {access.placements()} join {access.contests()} on id = contest_id
+    where season_id = {season.id} order by speaker_id, contest_id
+    """)
+  scores = rows.group_by(row => row.speaker_id).map((speaker_id, own) => {
+    Score(speaker_id, own.map(row => row.finish), season.best_of)
+  })
+
+  standings.rank(scores)
+}
+
+data TableRow is Json {
+  rank: Int,
+  speaker_id: Int,
+  name: Text,
+  points: Int,
+  counted: List<Finish>,
+  dropped: List<Finish>,
+}
+
+data Table { season: Flat<Season>, leader_id: Int?, standings: List<TableRow> }
+Table is Json { writes_null = true }
+
+fn show_table(_: Reader, edit tx: Tx, id: Int) -> Table {
+  season = error.found(tx.find<Season>(access.seasons(), id))
+  table = load_table(edit tx, season)
+  ids = table.map(standing => standing.score.speaker_id)
+  members = tx.all<Member>("select * from {access.members()} as member where id = any({ids})")
+  names = Map.of(members, member => (member.id, member.name))
+
+  rows = table.map(standing => {
+    score = standing.score
+    TableRow {
+      rank: standing.rank,
+      speaker_id: score.speaker_id,
+      name: names.get(score.speaker_id) else panic("a foreign key makes each speaker a member"),
+      points: score.points,
+      counted: score.counted,
+      dropped: score.dropped,
+    }
+  })
+
+  Table { season: Flat(season), leader_id: standings.leader(table), standings: rows }
 }
