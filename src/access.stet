@@ -135,7 +135,9 @@ Seasons is tables.Shared {
   fixed = ["best_of"]
 }
 
-pub data Season is Json, Row { id: Int, name: Text, best_of: Size }
+// A season is closed once it has a representative.
+pub data Season is Row { id: Int, name: Text, best_of: Size, representative_id: Int? }
+pub Season is Json { writes_null = true }
 
 pub fn seasons() -> sql.Rows<Seasons> { Seasons.rows().read_only() }
 pub fn seasons_for_secretary(_: Secretary) -> sql.Writable<Seasons, sql.Everyone> { Seasons.rows() }

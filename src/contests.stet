@@ -96,6 +96,7 @@ fn add_contest(secretary: Secretary, edit tx: Tx, new: NewContest) -> Created<Ad
 fn check_season_has_room(edit tx: Tx, season_id: Int) {
   season = tx.find<Season>(access.seasons(), season_id)
     else fail error.bad_request("There's no such season.", code: "unknown_season")
+  seasons.check_open(season)
   held = tx.one<Int>("select count(*) from {access.contests()} where season_id = {season.id}")
   if row.required(held) >= max_contests {
     fail error.conflict("A season has at most {max_contests} contests.", code: "season_full")

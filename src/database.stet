@@ -115,5 +115,10 @@ pub Migrations is db.Schema {
         exists (select 1 from contest where id = ballot.contest_id and not is_closed)
         """,
     ),
+    db.step(
+      "add_representative",
+      "alter table season add column representative_id bigint references member",
+    ),
+    db_rules.on_update("representative_is_final", "season", "old.representative_id is null"),
   ]
 }

@@ -516,3 +516,40 @@ test "the table adds up each speaker's best closed contests of that season" {
     expect anonymous().get("/seasons/1/table").status() == 401
   })
 }
+
+fn close_season() -> Reply { secretary().post("/seasons/1/close", "") }
+
+test "closing a season names its leader as the representative, for good" {
+  with_server(() => {
+    club = new_club()
+    expect refusal(close_season()) == "409 no_leader"
+    club.play([1, 2, 3])
+    club.play([2, 1, 3])
+    expect refusal(close_season()) == "409 no_leader"
+
+    run_off = add_contest(People { speaker_ids: [1, 2] })
+    club.hold(run_off, [[2, 1], [2, 1], [1, 2]], [300, 300])
+    expect refusal(close_season()) == "409 contest_open"
+    expect club.chair.close(run_off).status() == 204
+    expect club.chair.client.post("/seasons/1/close", "").status() == 403
+    expect club.visitor.client.get("/seasons/1/table").json_at("representative_id") == "null"
+
+    expect close_season().int_at("representative_id") == 2
+    expect club.visitor.client.get("/seasons/1/table").int_at("representative_id") == 2
+    expect refusal(close_season()) == "409 season_closed"
+    expect refusal(secretary().post("/contests", contest_body())) == "409 season_closed"
+    expect is_refused_by_database("update season set representative_id = 1")
+  })
+}
+
+test "a season never closes with a contest that was added at the same time" {
+  with_server(() => {
+    new_club().play([1, 2, 3])
+    statuses = simulate(only: [], () => tasks.map_index(2, at => match at {
+      0 => close_season().status()
+      else => secretary().post("/contests", contest_body()).status()
+    }))
+
+    expect statuses == [200, 409] or statuses == [409, 201]
+  })
+}

@@ -1,4 +1,4 @@
-// Seasons, which group the contests, and their tables.
+// Seasons, which group the contests, and the tables that decide who represents the club.
 import error
 import format { Flat }
 import json { Json }
@@ -14,6 +14,7 @@ pub fn add_routes(edit router: http.Router<Text>) {
   router.read("GET /seasons", list_seasons)
   router.change("POST /seasons", add_season)
   router.query("GET /seasons/:id/table", show_table)
+  router.change("POST /seasons/:id/close", close)
 }
 
 pub const max_contests = 200
@@ -85,4 +86,33 @@ fn show_table(_: Reader, edit tx: Tx, id: Int) -> Table {
   })
 
   Table { season: Flat(season), leader_id: standings.leader(table), standings: rows }
+}
+
+// ## Closing
+
+pub fn check_open(season: Season) {
+  if season.representative_id is not none {
+    fail error.conflict("The season is closed.", code: "season_closed")
+  }
+}
+
+data Chosen is Json { representative_id: Int }
+
+fn close(secretary: Secretary, edit tx: Tx, id: Int) -> Chosen {
+  season = error.found(tx.find<Season>(access.seasons(), id))
+  check_open(season)
+  open = tx.one<Int>(
+    "select id from {access.contests()} where season_id = {id} and not is_closed order by id limit 1"
+  )
+  if open is some(contest_id) {
+    fail error.conflict("Close or cancel contest {contest_id} first.", code: "contest_open")
+  }
+
+  representative_id = standings.leader(load_table(edit tx, season)) else fail error.conflict(
+    "Nobody is alone at the top, so hold another contest.",
+    code: "no_leader",
+  )
+  seasons = access.seasons_for_secretary(secretary)
+  tx.must_change("update {seasons} set representative_id = {representative_id} where id = {id}")
+  Chosen { representative_id }
 }
