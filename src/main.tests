@@ -1,9 +1,12 @@
 // These tests run the real server beside an empty database, on a simulated network and clock.
 import json
 import keys { FakeKeys }
+import sim
 import sql
 import tasks
+import server/access_test { Customer }
 import server/db { Schema }
+import server/request_search
 import server/scenarios { Reply, TestClient, anonymous, as_user, becomes_true }
 import server/test_db
 
@@ -552,4 +555,54 @@ test "a season never closes with a contest that was added at the same time" {
 
     expect statuses == [200, 409] or statuses == [409, 201]
   })
+}
+
+// ## Every route
+
+// Makes a season with one closed contest, and one that's ready to close.
+fn set_up_season(name: Str) -> Customer {
+  speakers = List.filled_by(2, n => add_member("{name} speaker {n}"))
+  judges = List.filled_by(3, n => add_member("{name} judge {n}"))
+  (chair, timer) = (add_member("{name} chair"), add_member("{name} timer"))
+  season_id = secretary().post("/seasons", json.object().put("name", name).finish()).int_at("id")
+  people = People {
+    chair_id: chair.id,
+    timer_id: timer.id,
+    judge_ids: judges.map(judge => judge.id),
+    speaker_ids: speakers.map(speaker => speaker.id),
+  }
+
+  for is_closed in [true, false] {
+    contest = add_contest(people, season_id)
+    expect chair.line_up(contest, people).status() == 204
+    for speaker in speakers { expect timer.time(contest, speaker.id, 300).status() == 204 }
+    for judge in judges {
+      expect judge.vote(contest, people.speaker_ids).status() == 204
+    }
+
+    if is_closed { expect chair.close(contest).status() == 204 }
+  }
+
+  Customer {
+    people: [chair.client, timer.client, judges[0].client, speakers[0].client],
+    staff: [secretary()],
+    staff_only: [
+      "POST DELETE /members/*",
+      "POST /seasons/*",
+      "POST /contests",
+      "DELETE /contests/:id",
+    ],
+    refused: [(speakers[0].client, "POST PUT DELETE /*")],
+  }
+}
+
+// This finds each route by itself, including any that's added later.
+test "each route refuses those whose job it isn't" {
+  set_time_limit(10m)
+  access_test.run(with_server, set_up_season, [:shared("/*")])
+}
+
+test "no sequence of requests breaks a rule of the database, or gets a 500" (seed: sim.Seed) {
+  set_time_limit(10m)
+  request_search.run(with_server, seed, set_up_season)
 }

@@ -1,0 +1,122 @@
+#!/usr/bin/env python3
+"""Runs the built server at its limits: a contest of 50 speakers whose 100 judges vote at once, and
+a season of 200 contests. The results are compared with ones worked out here."""
+import json
+import os
+import random
+import subprocess
+import time
+import urllib.error
+import urllib.request
+from concurrent.futures import ThreadPoolExecutor
+
+SECRETARY = "the-secretary's-token-for-this-script"
+LIMITS = {"min_seconds": 270, "max_seconds": 450}
+POINTS = [10, 8, 6, 5, 4, 3, 2]
+BEST_OF = 5
+rng = random.Random(1)
+pool = ThreadPoolExecutor(100)
+tokens = {"secretary": SECRETARY}
+
+
+def call(who, method, path, body=None, expected=(200, 201, 204)):
+    request = urllib.request.Request(
+        os.environ["URL"] + path,
+        method=method,
+        data=None if body is None else json.dumps(body).encode(),
+        headers={"authorization": f"Bearer {tokens[who]}", "content-type": "application/json"},
+    )
+    try:
+        reply = urllib.request.urlopen(request, timeout=60)
+    except urllib.error.HTTPError as refusal:
+        reply = refusal
+    text = reply.read()
+    assert reply.status in expected, (method, path, reply.status, text)
+    return json.loads(text) if text else None
+
+
+def start():
+    server = subprocess.Popen([os.environ["PROGRAM"]], env={**os.environ, "ADMIN_TOKEN": SECRETARY})
+    for _ in range(600):
+        try:
+            call("secretary", "GET", "/seasons")
+            return server
+        except OSError:
+            time.sleep(0.1)
+    server.kill()
+    raise SystemExit("the server didn't start")
+
+
+def add_member(n):
+    member = call("secretary", "POST", "/members", {"name": f"{n} ".ljust(200, "ũ")})["id"]
+    tokens[member] = call("secretary", "POST", f"/members/{member}/token")["token"]
+    return member
+
+
+def expected_places(lengths, ballots):
+    eligible = [speaker for speaker, seconds in lengths.items() if 270 <= seconds <= 450]
+    closed_up = [[speaker for speaker in ballot if speaker in eligible] for ballot in ballots]
+    keys = {}
+    for speaker in eligible:
+        ranks = sorted(ballot.index(speaker) + 1 for ballot in closed_up)
+        middle = ranks[len(ranks) // 2]
+        keys[speaker] = (middle, -sum(rank <= middle for rank in ranks))
+    return {speaker: 1 + sum(other < key for other in keys.values()) for speaker, key in keys.items()}
+
+
+def new_contest(lineup):
+    return {"season_id": 1, "title": "Final", "held_on": "2027-03-02", "limits": LIMITS, "lineup": lineup}
+
+
+def hold(lineup):
+    """Holds a contest, with its ballots and times all sent at once, and returns the places."""
+    contest = f"/contests/{call('secretary', 'POST', '/contests', new_contest(lineup))['id']}"
+    speakers = lineup["speaker_ids"]
+    lengths = {speaker: rng.randint(265, 455) for speaker in speakers}
+    ballots = {judge: rng.sample(speakers, len(speakers)) for judge in lineup["judge_ids"]}
+    writes = [(judge, "PUT", f"{contest}/ballot", {"ranking": ballot}) for judge, ballot in ballots.items()]
+    for speaker, seconds in lengths.items():
+        writes.append((lineup["timer_id"], "PUT", f"{contest}/times/{speaker}", {"seconds": seconds}))
+    list(pool.map(lambda write: call(*write), writes))
+
+    call(lineup["chair_id"], "POST", f"{contest}/close")
+    results = call(speakers[0], "GET", f"{contest}/results")
+    places = {row["speaker_id"]: row["place"] for row in results["placings"]}
+    assert places == expected_places(lengths, ballots.values())
+    assert len(places) + len(results["disqualified"]) == len(speakers)
+    return places
+
+
+def play_season():
+    chair, timer, *others = [add_member(n) for n in range(402)]
+    judges, speakers = others[:100], others[100:]
+    call("secretary", "POST", "/seasons", {"name": "2027", "best_of": BEST_OF})
+    earned = {}
+    for n in range(200):
+        lineup = {
+            "chair_id": chair,
+            "timer_id": timer,
+            "judge_ids": judges if n == 0 else judges[:3],
+            "speaker_ids": rng.sample(speakers, 50 if n < 5 else 4),
+        }
+        for speaker, place in hold(lineup).items():
+            earned.setdefault(speaker, []).append(POINTS[place - 1] if place <= len(POINTS) else 1)
+
+    assert call("secretary", "POST", "/contests", new_contest(lineup), [409])["code"] == "season_full"
+    return {speaker: sum(sorted(points)[-BEST_OF:]) for speaker, points in earned.items()}
+
+
+server = start()
+try:
+    totals = play_season()
+    server.kill()
+    server.wait()
+    server = start()
+
+    table = call("secretary", "GET", "/seasons/1/table")["standings"]
+    assert {row["speaker_id"]: row["points"] for row in table} == totals
+    chosen = call("secretary", "POST", "/seasons/1/close")["representative_id"]
+    assert totals[chosen] == max(totals.values())
+finally:
+    server.kill()
+    server.wait()
