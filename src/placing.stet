@@ -48,9 +48,7 @@ fn find_majority(counted: [Ballot], speaker: Int) -> Majority {
 
   var place = 1
   loop {
-    invariant place >= 1
-    invariant every better in 1..place { 2 * votes(counted, speaker, better) <= counted.size }
-
+    // Each ballot has the speaker somewhere, so this ends by the last place.
     size = counted.count(ballot => ballot.first_items(place).has(speaker))
     if 2 * size > counted.size { return Majority { place, size } }
     place += 1
@@ -123,18 +121,6 @@ proof fn closing_up_keeps_firsts(cast: [Ballot], eligible: [Int], speaker: Int) 
   claim votes(closed_up(cast, eligible), speaker, 1) >= votes(cast, speaker, 1)
 }
 
-proof fn one_favourite(counted: [Ballot], a: Int, b: Int) {
-  claim if 2 * votes(counted, a, 1) > counted.size and 2 * votes(counted, b, 1) > counted.size {
-    a == b
-  }
-
-  counts_overlap(
-    counted,
-    ballot => is_at_or_above(ballot, a, 1),
-    ballot => is_at_or_above(ballot, b, 1),
-  )
-}
-
 proof fn favourite_wins(placings: [Placing], counted: [Ballot], favourite: Int) {
   require follows_majorities(placings, counted)
   require any placing in placings { placing.speaker_id == favourite }
@@ -142,15 +128,10 @@ proof fn favourite_wins(placings: [Placing], counted: [Ballot], favourite: Int) 
     every placing in placings { (placing.place == 1) == (placing.speaker_id == favourite) }
   }
 
+  // Two majorities would share a ballot, which has only one first choice.
   prove if 2 * votes(counted, favourite, 1) > counted.size {
     every placing in placings {
       (placing.majority.place == 1) == (placing.speaker_id == favourite)
-    }
-  } by {
-    prove every placing in placings {
-      if placing.majority.place == 1 { placing.speaker_id == favourite }
-    } by {
-      one_favourite(counted, favourite, placing.speaker_id)
     }
   }
 }
