@@ -20,6 +20,12 @@ service does until the club says otherwise.
 5. **Who represents the club if the table is level at the top?** Whoever has more wins, then more
    second places, and so on, over all of their contests that season. If that's level too, nobody
    does yet, and the club holds another contest.
+6. **How far are the officials trusted?** The secretary can make a token for any member, and so could
+   vote in a judge's name. The chair chooses the judges, and can drop one who hasn't voted or a
+   speaker who hasn't been timed. Neither can read a ballot, but whoever runs the database can, until
+   the contest closes, and afterwards in any backup from that time.
+7. **Can a result be appealed?** No. Ballots are deleted when they're counted, so there's no recount,
+   and a wrong time has to be corrected before the chair closes.
 
 ## Rules that must always hold
 1. Every ballot that's counted ranks each eligible speaker exactly once, and no judge counts twice.
@@ -32,3 +38,22 @@ service does until the club says otherwise.
    closed, its result never changes.
 7. Only my best few contests add to my season's points, and nobody with fewer points represents the
    club ahead of me.
+
+## Other rules
+- A speech that's exactly on a time limit is in time. Lengths are whole seconds, and there's no grace
+  period, so put any in the limits.
+- Each member has at most one duty in a contest: speaker, judge, timer or chair.
+- A ballot ranks every speaker in the line-up, even one who is already out of time.
+- Nobody can read a ballot back, not even its judge.
+- A contest closes only once every speaker is timed and every judge has voted, and shows no results
+  before that. If nobody kept to time, it closes with no placings.
+- No speaker can be added once a ballot is cast. One who is dropped is removed from the ballots, as
+  if disqualified, but isn't in the results.
+- A contest's season, title, date and limits can't be edited. Cancel it and set it up again.
+- Speakers who share a place each get its full points. A disqualification earns nothing, and isn't
+  in the season table, which lists only those who have been placed.
+- A season closes only when it has no open contest, and then takes no more contests.
+- A member whose token is ended keeps their results, and can still be the representative.
+- Two seasons can't share a name, but two members can.
+- A contest has 1 to 50 speakers and 3 to 100 judges, and a season has up to 200 contests. A name or a
+  title has up to 200 characters, and a length or a limit is at most a day.

@@ -2,3 +2,85 @@
 
 An HTTP service for a speaking club. It turns judges' ranked ballots into placings by majority, and
 builds a season table that decides who represents the club. It keeps its data in Postgres.
+
+## Running it
+Build it with `stet release`, which writes the server to out/. It needs Postgres 14 or later, and
+creates its own tables. It listens on 127.0.0.1:8080, unless you set HOST or PORT.
+
+    export ADMIN_TOKEN=$(openssl rand -hex 16)
+    DATABASE_URL=postgres://localhost/club out/main
+
+## A contest from start to finish
+Whoever holds ADMIN_TOKEN is the club's secretary. They add members and hand each a token. This
+uses bash, curl and jq, on an empty database.
+
+    as() { curl -s -H "Authorization: Bearer $1" -X "$2" "127.0.0.1:8080$3" ${4:+--json "$4"}; }
+    for name in Amina Brian Chebet Juma Kamau Lulu Wanjiru Otieno; do
+      id=$(as $ADMIN_TOKEN POST /members "{\"name\": \"$name\"}" | jq .id)
+      token[$id]=$(as $ADMIN_TOKEN POST /members/$id/token | jq -r .token)
+    done
+    as $ADMIN_TOKEN POST /seasons '{"name": "2027", "best_of": 3}'
+    as $ADMIN_TOKEN POST /contests '{"season_id": 1, "title": "Humour", "held_on": "2027-03-02",
+      "limits": {"min_seconds": 270, "max_seconds": 450},
+      "lineup": {"speaker_ids": [1, 2, 3], "judge_ids": [4, 5, 6], "chair_id": 7, "timer_id": 8}}'
+
+    as ${token[8]} PUT /contests/1/times/1 '{"seconds": 402}'
+    as ${token[8]} PUT /contests/1/times/2 '{"seconds": 388}'
+    as ${token[8]} PUT /contests/1/times/3 '{"seconds": 451}'
+    as ${token[4]} PUT /contests/1/ballot '{"ranking": [3, 2, 1]}'
+    as ${token[5]} PUT /contests/1/ballot '{"ranking": [2, 3, 1]}'
+    as ${token[6]} PUT /contests/1/ballot '{"ranking": [1, 3, 2]}'
+    as ${token[7]} POST /contests/1/close
+
+    as ${token[1]} GET /contests/1/results | jq -r '(.placings + .disqualified)[].explanation'
+    as ${token[1]} GET /seasons/1/table
+
+Brian wins, and is told: "With disqualified speakers removed, 2 of 3 judges ranked Brian 1st, which
+is a majority."
+
+## Routes
+"Anyone" is any member or the secretary.
+
+| Route | Who | What it does |
+|-|-|-|
+| `GET /members`, `/seasons`, `/contests` | Anyone | Lists `items`, a page at a time. Pass a page's `next` as `?after=`. Contests take `?season_id=` |
+| `POST /members` | Secretary | Adds a member |
+| `POST`, `DELETE /members/:id/token` | Secretary | Gives a member a new token, or ends theirs |
+| `POST /seasons` | Secretary | Starts a season, in which each speaker's `best_of` contests count |
+| `POST /contests` | Secretary | Sets a contest up |
+| `DELETE /contests/:id` | Secretary | Cancels an open contest |
+| `GET /contests/:id` | Anyone | Shows its line-up, its times and who has voted |
+| `PUT /contests/:id/lineup` | Secretary, or its chair | Replaces the whole `lineup`, as to drop an absentee |
+| `PUT /contests/:id/times/:speaker_id` | Its timer | Records or corrects a length |
+| `PUT /contests/:id/ballot` | Its judges | Casts or replaces a ballot, best speaker first |
+| `POST /contests/:id/close` | Its chair | Counts the ballots, and deletes them |
+| `GET /contests/:id/results` | Anyone | Shows placings and disqualifications, with explanations |
+| `GET /seasons/:id/table` | Anyone | Shows the standings, and who leads |
+| `POST /seasons/:id/close` | Secretary | Makes the leader the club's representative |
+
+A refusal is JSON with an `error`, and a `code` or a `field` where one applies. To retry adding a
+member, a season or a contest safely, send an `idempotency-key` header. `GET /healthz` says whether
+the server is up. NOTES.md has the points, the tie-breaks and the other rules.
+
+## How sure it is
+**Proved,** of the code that counts, for any ballots and times that it's given:
+- Everyone who kept to time is placed, and nobody else is.
+- Closing up keeps each judge's order, and leaves each eligible speaker on each ballot exactly once.
+- Places go by the best place at which a speaker has a majority, and then by that majority's size.
+- A speaker who kept to time, and whom more than half the judges put first, wins alone.
+- With three or more ballots, one judge can't move a speaker's majority place outside the range of
+  places that the other judges gave them. One judge can still decide a close contest.
+- The placings are the same whichever judge cast which ballot.
+- A speaker's points are those of their best contests, up to the season's number, and a better place
+  never earns less. Nobody is listed above, or leads the table ahead of, someone with more points.
+- A line-up that passes its checks has no speaker as a judge, the timer or the chair. A change that
+  passes them drops no judge who has voted or speaker who has been timed, and leaves no ballot short
+  of a speaker.
+
+**Checked at run time:** that each ballot has every speaker exactly once, when it's cast, at each
+commit and again before the count. The database also refuses a second ballot from a judge, a ballot
+that outlasts its contest's closing, and a change to a placing or a representative.
+
+**Only tested:** the routes and their SQL, which feed that code and save its answers; who may do
+what; that no reply shows who cast which ballot; the wording of explanations; the points for each
+place and the season's tie-break; and races, crashes and the largest contest.
