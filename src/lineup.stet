@@ -23,6 +23,17 @@ pub fn Lineup.has_one_duty_each(self) -> Bool {
     }
   }
 
+  // There are three different judges, and so there will be three ballots.
+  claim if result { Set.of(@judge_ids).size >= 3 }
+
+  // It passes exactly when nobody is listed twice, whether for one duty or for two.
+  claim result
+    == (@chair_id != @timer_id
+      and @judge_ids.all_distinct(id => id)
+      and @speaker_ids.all_distinct(id => id)
+      and @judge_ids.all(id => id != @chair_id and id != @timer_id)
+      and @speaker_ids.all(id => id != @chair_id and id != @timer_id and not @judge_ids.has(id)))
+
   everyone = @everyone()
   everyone.all(member => everyone.count(id => id == member) == 1)
 }
@@ -47,6 +58,16 @@ pub fn Progress.refusal(self, new: Lineup) -> Refusal? {
   claim every ballot: List<Int> {
     if result is none and not @voters.is_empty() and ballots.covers(ballot, @speakers) {
       ballots.covers(ballot, new.speaker_ids)
+    }
+  }
+
+  // A change is refused only for a reason that's true.
+  claim if result is some(reason) {
+    match reason {
+      :judge_has_voted => any judge in @voters { not new.judge_ids.has(judge) }
+      :speaker_has_spoken => any speaker in @timed { not new.speaker_ids.has(speaker) }
+      :voting_has_begun => not @voters.is_empty()
+        and any speaker in new.speaker_ids { not @speakers.has(speaker) }
     }
   }
 
