@@ -27,6 +27,8 @@ pub fn eligible_speakers(speeches: [TimedSpeech], limits: TimeLimits) -> List<In
     }
   }
 
+  claim if speeches.all_distinct(speech => speech.speaker_id) { result.all_distinct(id => id) }
+
   speeches
     .filter(speech => limits.timing(speech.seconds) is :in_time)
     .map(speech => speech.speaker_id)

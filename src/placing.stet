@@ -76,6 +76,7 @@ fn place_by_majority(speakers: [Int], counted: [Ballot]) -> List<Placing> {
 // Returns the placings of those who kept to time, from the ballots as the judges cast them.
 pub fn decide(speeches: [TimedSpeech], limits: TimeLimits, cast: [Ballot]) -> List<Placing> {
   require not cast.is_empty()
+  require speeches.all(own => speeches.count(other => other.speaker_id == own.speaker_id) == 1)
   require cast.all(ballot => {
     speeches.all(speech => ballot.count(id => id == speech.speaker_id) == 1)
   })
@@ -87,9 +88,15 @@ pub fn decide(speeches: [TimedSpeech], limits: TimeLimits, cast: [Ballot]) -> Li
     }
   }
 
+  // Nobody is placed twice, so nobody pushes those behind them down by two places.
+  claim result.all_distinct(placing => placing.speaker_id)
+
   // The places come from all of the ballots, with only the placed speakers left on them.
   spec in_time = ballots.eligible_speakers(speeches, limits)
   claim follows_majorities(result, closed_up(cast, in_time))
+
+  // The list is in speaking order, whatever the ballots say.
+  claim result.map(placing => placing.speaker_id) == in_time
 
   // A speaker who kept to time, and whom more than half the judges put first, wins alone.
   claim every favourite in in_time {
@@ -98,6 +105,7 @@ pub fn decide(speeches: [TimedSpeech], limits: TimeLimits, cast: [Ballot]) -> Li
     }
   }
 
+  prove speeches.all_distinct(speech => speech.speaker_id)
   eligible = ballots.eligible_speakers(speeches, limits)
   counted = cast.map(ballot => ballots.close_up(ballot, eligible))
   prove identical(counted, closed_up(cast, eligible))
@@ -166,4 +174,38 @@ pub proof fn judges_are_interchangeable(
 ) {
   require is_permutation(counted, shuffled)
   claim follows_majorities(placings, counted) == follows_majorities(placings, shuffled)
+}
+
+// Nor does it leave one in anything else that the count returns, such as the order of its list.
+pub proof fn count_hides_who_cast_which(
+  speeches: [TimedSpeech],
+  limits: TimeLimits,
+  cast: [Ballot],
+  shuffled: [Ballot],
+) {
+  require is_permutation(cast, shuffled), not cast.is_empty()
+  require speeches.all_distinct(speech => speech.speaker_id)
+  require every ballot in cast {
+    every speech in speeches { ballot.count(id => id == speech.speaker_id) == 1 }
+  }
+
+  claim decide(speeches, limits, cast) == decide(speeches, limits, shuffled)
+
+  eligible = ballots.eligible_speakers(speeches, limits)
+  (first, second) = (decide(speeches, limits, cast), decide(speeches, limits, shuffled))
+  permutation_map(cast, shuffled, ballot => ballot.filter(id => eligible.has(id)))
+  judges_are_interchangeable(second, closed_up(cast, eligible), closed_up(shuffled, eligible))
+  rule_has_one_answer(first, second, closed_up(cast, eligible))
+}
+
+proof fn rule_has_one_answer(first: [Placing], second: [Placing], counted: [Ballot]) {
+  require follows_majorities(first, counted), follows_majorities(second, counted)
+  require first.map(placing => placing.speaker_id) == second.map(placing => placing.speaker_id)
+  claim first == second
+
+  prove first.size == second.size
+  prove every at, placing in first { placing.speaker_id == second[at].speaker_id }
+  prove every at, placing in first { placing.majority == second[at].majority }
+  prove first.map(placing => placing.majority) == second.map(placing => placing.majority)
+  prove every at, placing in first { placing.place == second[at].place }
 }
