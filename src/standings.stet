@@ -1,4 +1,6 @@
 // Builds a season's table from each speaker's best few contests.
+part standings_proofs
+
 import json { Json }
 import sql { Row }
 
@@ -27,29 +29,55 @@ pub type Score {
   pub readonly points: Int,
   pub readonly counted: List<Finish>,
   pub readonly dropped: List<Finish>,
+
+  // Orders speakers who are level on points: the one with more wins is greater, then the one with
+  // more second places, and so on. It includes dropped contests, so a run-off can settle a tie.
+  countback: List<Int>,
 }
+  // No dropped contest was better than a counted one.
+  claim is_best_first(@counted + @dropped)
+  claim @countback == negated(@counted + @dropped)
+
+spec fn is_best_first(finishes: [Finish]) -> Bool { finishes.sorted((a, b) => a.place < b.place) }
+spec fn negated(finishes: [Finish]) -> [Int] { finishes.map(finish => -finish.place) }
 
 pub fn Score.new(speaker_id: Int, finishes: [Finish], best_of: Size) -> Score {
   claim result.speaker_id == speaker_id
 
-  // Each contest is either counted or dropped, and no dropped one was better than a counted one.
+  // Each contest is either counted or dropped.
   claim is_permutation(result.counted + result.dropped, finishes)
   claim result.counted.size == min(best_of, finishes.size)
-  claim every kept in result.counted {
-    every dropped in result.dropped { kept.place <= dropped.place }
-  }
-
   claim result.points == result.counted.sum(finish => Int(points_for(finish.place)))
 
   var counted = finishes.sorted_by(finish => finish.place)
+  countback = counted.map(finish => -finish.place)
   dropped = counted.split_off(min(best_of, counted.size))
   points = counted.sum(finish => Int(points_for(finish.place)))
-  Score { speaker_id, points, counted, dropped }
+  Score { speaker_id, points, counted, dropped, countback }
 }
 
-// Orders speakers who are level on points: the one with more wins is greater, then the one with
-// more second places, and so on. It includes dropped contests, so a run-off can settle a tie.
-fn Score.countback(self) -> List<Int> { (@counted + @dropped).map(finish => -finish.place) }
+// ## The table's order, in the club's words
+
+spec fn times(finishes: [Finish], place: Int) -> Int {
+  finishes.count(finish => finish.place == place)
+}
+
+// `a` took this place more often than `b` did, and each better place just as often.
+spec fn wins_at(a: [Finish], b: [Finish], place: Int) -> Bool {
+  times(a, place) > times(b, place)
+    and every better in 1..place { times(a, better) == times(b, better) }
+}
+
+spec fn wins_countback(a: [Finish], b: [Finish]) -> Bool {
+  any finish in a { wins_at(a, b, finish.place) }
+}
+
+spec fn is_ahead(a: Score, b: Score) -> Bool {
+  a.points > b.points
+    or (a.points == b.points and wins_countback(a.counted + a.dropped, b.counted + b.dropped))
+}
+
+// ## Ranking
 
 pub data Standing { rank: Int, score: Score }
 
@@ -61,14 +89,29 @@ pub fn rank(scores: [Score]) -> List<Standing> {
     every higher in result[..at] { higher.score.points >= lower.score.points }
   }
 
+  // Each speaker comes just after all those who are ahead of them, and the list is in that order.
+  claim every standing in result {
+    standing.rank == 1 + scores.count(other => is_ahead(other, standing.score))
+  }
+
+  claim result.sorted((a, b) => a.rank < b.rank)
+
   var in_order = copy scores
-  in_order.sort_with((a, b) => a.countback() > b.countback())
+  in_order.sort_with((a, b) => a.countback > b.countback)
+  prove in_order.sorted((a, b) => a.countback > b.countback)
   in_order.sort_by(score => -score.points)
+  prove in_order.sorted((a, b) => sorts_before(a, b))
 
   var table = List<Standing>()
   for at, score in in_order {
     invariant identical(table.map(standing => standing.score), in_order[..at])
+    invariant every standing in table { standing.rank <= at }
+    invariant table.sorted((a, b) => a.rank < b.rank)
+    invariant every standing in table {
+      standing.rank == 1 + in_order.count(other => is_ahead(other, standing.score))
+    }
 
+    proof count_ahead(in_order, at)
     place = if table.last() is some(above) and above.score.is_level_with(score) {
       above.rank
     } else {
@@ -82,7 +125,7 @@ pub fn rank(scores: [Score]) -> List<Standing> {
 }
 
 fn Score.is_level_with(self, other: Score) -> Bool {
-  @points == other.points and @countback() == other.countback()
+  @points == other.points and @countback == other.countback
 }
 
 // Returns whoever is alone at the top of a table.

@@ -1,0 +1,81 @@
+// The lemmas which show that sorting by `Score.countback` gives the club's order.
+part of standings
+
+spec fn sorts_before(a: Score, b: Score) -> Bool {
+  a.points > b.points or (a.points == b.points and a.countback > b.countback)
+}
+
+proof fn greater_key_wins(a: [Finish], b: [Finish]) {
+  require is_best_first(a), is_best_first(b), negated(a) > negated(b)
+  claim wins_countback(a, b)
+
+  prove a.size > 0
+
+  if b.size > 0 and a[0].place == b[0].place {
+    prove negated(a[1..]) == negated(a)[1..] and negated(b[1..]) == negated(b)[1..]
+    greater_key_wins(a[1..], b[1..])
+    prove every finish in a[1..] {
+      if wins_at(a[1..], b[1..], finish.place) { wins_at(a, b, finish.place) }
+    }
+  } else {
+    prove every finish in b { finish.place > a[0].place }
+    prove wins_at(a, b, a[0].place)
+  }
+}
+
+proof fn equal_keys_are_level(a: [Finish], b: [Finish], place: Int) {
+  require negated(a) == negated(b)
+  claim times(a, place) == times(b, place)
+
+  prove times(a, place) == negated(a).count(n => n == -place)
+  prove times(b, place) == negated(b).count(n => n == -place)
+}
+
+proof fn keys_decide_countback(a: [Finish], b: [Finish]) {
+  require is_best_first(a), is_best_first(b)
+  claim wins_countback(a, b) == (negated(a) > negated(b))
+
+  if negated(a) > negated(b) {
+    greater_key_wins(a, b)
+  } else if negated(b) > negated(a) {
+    greater_key_wins(b, a)
+  } else {
+    prove every finish in a { times(a, finish.place) == times(b, finish.place) } by {
+      equal_keys_are_level(a, b, finish.place)
+    }
+  }
+}
+
+proof fn sorting_follows_the_rule(a: Score, b: Score) {
+  claim is_ahead(a, b) == sorts_before(a, b)
+
+  keys_decide_countback(a.counted + a.dropped, b.counted + b.dropped)
+}
+
+// In a sorted list, everyone above a speaker is ahead of them, unless the last of those is level.
+proof fn count_ahead(in_order: [Score], at: Int) {
+  require in_order.sorted((a, b) => sorts_before(a, b)), 0 <= at < in_order.size
+  claim in_order.count(other => is_ahead(other, in_order[at]))
+    == if at > 0
+        and in_order[at - 1].points == in_order[at].points
+        and in_order[at - 1].countback == in_order[at].countback {
+          in_order.count(other => is_ahead(other, in_order[at - 1]))
+        } else {
+          at
+        }
+
+  own = in_order[at]
+  prove every other in in_order { is_ahead(other, own) == sorts_before(other, own) } by {
+    sorting_follows_the_rule(other, own)
+  }
+
+  if at > 0
+      and in_order[at - 1].points == own.points
+      and in_order[at - 1].countback == own.countback {
+    prove every other in in_order { is_ahead(other, own) == is_ahead(other, in_order[at - 1]) } by {
+      sorting_follows_the_rule(other, in_order[at - 1])
+    }
+  } else {
+    prove every i, other in in_order { sorts_before(other, own) == (i < at) }
+  }
+}
