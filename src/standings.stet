@@ -134,6 +134,38 @@ pub fn leader(table: [Standing]) -> Int? {
   if table.get(1) is some(next) and next.rank == top.rank { none } else { top.score.speaker_id }
 }
 
+// Nobody is ahead of themselves, so this is everyone else.
+spec fn is_ahead_of_the_rest(best: Score, scores: [Score]) -> Bool {
+  scores.count(other => is_ahead(best, other)) == scores.size - 1
+}
+
+// Whoever is ahead of everyone else is named, and nobody else is. So of two who are level, neither
+// is.
+pub proof fn leader_is_ahead_of_the_rest(scores: [Score], id: Int) {
+  claim (leader(rank(scores)) == some(id))
+    == any best in scores { best.speaker_id == id and is_ahead_of_the_rest(best, scores) }
+
+  table = rank(scores)
+  listed = table.map(standing => standing.score)
+  prove every standing in table {
+    standing.rank == 1 + listed.count(other => is_ahead(other, standing.score))
+  }
+
+  prove every at, best in listed {
+    is_ahead_of_the_rest(best, listed)
+      == (at == 0 and (table.size == 1 or table[1].rank != table[0].rank))
+  } by {
+    only_the_top_can_lead(table, listed, at)
+  }
+
+  prove every best in listed {
+    is_ahead_of_the_rest(best, listed) == is_ahead_of_the_rest(best, scores)
+  }
+
+  prove (leader(table) == some(id))
+    == any best in listed { best.speaker_id == id and is_ahead_of_the_rest(best, scores) }
+}
+
 // Nobody with fewer points represents the club ahead of a speaker.
 pub proof fn leader_has_most_points(scores: [Score]) {
   claim if leader(rank(scores)) is some(id) {

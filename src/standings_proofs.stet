@@ -79,3 +79,48 @@ proof fn count_ahead(in_order: [Score], at: Int) {
     prove every i, other in in_order { sorts_before(other, own) == (i < at) }
   }
 }
+
+proof fn ahead_means_better_rank(scores: [Score], a: Int, b: Int) {
+  require 0 <= a < scores.size, 0 <= b < scores.size
+  claim is_ahead(scores[a], scores[b])
+    == (scores.count(other => is_ahead(other, scores[a]))
+      < scores.count(other => is_ahead(other, scores[b])))
+
+  prove every other in scores {
+    is_ahead(other, scores[a]) == sorts_before(other, scores[a])
+      and is_ahead(other, scores[b]) == sorts_before(other, scores[b])
+  } by {
+    sorting_follows_the_rule(other, scores[a])
+    sorting_follows_the_rule(other, scores[b])
+  }
+
+  if is_ahead(scores[a], scores[b]) {
+    prove not is_ahead(scores[a], scores[a])
+    prove every other in scores {
+      if is_ahead(other, scores[a]) { is_ahead(other, scores[b]) }
+    }
+  } else {
+    prove every other in scores {
+      if is_ahead(other, scores[b]) { is_ahead(other, scores[a]) }
+    }
+  }
+}
+
+proof fn only_the_top_can_lead(table: [Standing], listed: [Score], at: Int) {
+  require identical(listed, table.map(standing => standing.score)), 0 <= at < table.size
+  require table.sorted((a, b) => a.rank < b.rank)
+  require every standing in table {
+    standing.rank == 1 + listed.count(other => is_ahead(other, standing.score))
+  }
+
+  claim is_ahead_of_the_rest(listed[at], listed)
+    == (at == 0 and (table.size == 1 or table[1].rank != table[0].rank))
+
+  prove every i, other in listed {
+    is_ahead(listed[at], other) == (table[at].rank < table[i].rank)
+  } by {
+    ahead_means_better_rank(listed, at, i)
+  }
+
+  prove not is_ahead(listed[at], listed[at]) and not is_ahead(listed[at], listed[0])
+}
