@@ -120,5 +120,32 @@ pub Migrations is db.Schema {
       "alter table season add column representative_id bigint references member",
     ),
     db_rules.on_update("representative_is_final", "season", "old.representative_id is null"),
+    // Results are read afresh from a contest's judges and speeches, so those are final too. The
+    // rules ask that the contest isn't closed, and not that it's open, since a cancelled one is
+    // gone.
+    db_rules.on_insert(
+      "closed_contest_gains_no_judge",
+      "judge",
+      "not exists (select 1 from contest where id = new.contest_id and is_closed)",
+    ),
+    db_rules.on_delete(
+      "closed_contest_loses_no_judge",
+      "judge",
+      "not exists (select 1 from contest where id = old.contest_id and is_closed)",
+    ),
+    db_rules.on_update("judge_is_never_edited", "judge", "false"),
+    db_rules.on_insert(
+      "closed_contest_gains_no_speech",
+      "speech",
+      "not exists (select 1 from contest where id = new.contest_id and is_closed)",
+    ),
+    db_rules.on_delete(
+      "closed_contest_loses_no_speech",
+      "speech",
+      "not exists (select 1 from contest where id = old.contest_id and is_closed)",
+    ),
+    db_rules.on_update("speech_stays_in_its_contest", "speech", "new.contest_id = old.contest_id"),
+    // Otherwise a placing could be changed by deleting it and adding another.
+    db_rules.on_delete("placement_stays", "placement", "false"),
   ]
 }

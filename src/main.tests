@@ -216,6 +216,20 @@ fn is_refused_by_database(statement: sql.Statement) -> Bool {
   false
 }
 
+// Sends these in one transaction, and returns the name of the rule that refuses them, if any does.
+fn broken_rule(statements: [sql.Statement]) -> Text? {
+  with db.Pool = db.new_pool(), db.Db = test_db.of_scene() {
+    db.transaction(tx => {
+      for statement in statements { tx.execute(statement) }
+    }) catch e {
+      reason = "{e}"
+      return reason.trim_prefix("it broke the rule ")
+    }
+  }
+
+  none
+}
+
 test "a judge has one ballot, which ranks each speaker exactly once" {
   with_server(() => {
     (club, contest) = (new_club(), add_contest())
@@ -343,6 +357,45 @@ test "the database refuses to change a result" {
     expect is_refused_by_database("delete from placement where speaker_id = 1")
     expect is_refused_by_database("insert into placement values (1, 3, 3, 3, 3)")
     expect is_refused_by_database("insert into ballot values (1, 4, array[1, 2, 3])")
+  })
+}
+
+test "the database keeps a closed contest's judges, speeches and placings as they were" {
+  with_server(() => {
+    (club, contest) = (new_club(), add_contest(People { judge_ids: [4, 5, 6, 9] }))
+    club.hold(contest, [[1, 2, 3], [1, 2, 3], [1, 2, 3]], [300, 300, 500])
+    expect club.visitor.vote(contest, [1, 2, 3]).status() == 204
+    expect club.chair.close(contest).status() == 204
+    announced = secretary().get("{contest}/results").body
+
+    // Members 10 and 11 are only in contest 2, which stays open.
+    _ = (add_member("Baraka"), add_member("Neema"))
+    _ = add_contest(People { judge_ids: [4, 5, 6, 10], speaker_ids: [1, 11] })
+    writes: List<(sql.Statement, Text)> = [
+      ("insert into judge values (1, 10)", "closed_contest_gains_no_judge"),
+      ("delete from judge where judge_id = 9", "closed_contest_loses_no_judge"),
+      ("update judge set judge_id = 10 where judge_id = 9", "judge_is_never_edited"),
+      ("update judge set contest_id = 2 where judge_id = 9", "judge_is_never_edited"),
+      ("update judge set contest_id = 1 where judge_id = 10", "judge_is_never_edited"),
+      ("insert into speech values (1, 11, 4, 500)", "closed_contest_gains_no_speech"),
+      ("delete from speech where speaker_id = 3", "closed_contest_loses_no_speech"),
+      ("update speech set contest_id = 2 where speaker_id = 3", "closed_time_is_final"),
+      ("update speech set contest_id = 1 where speaker_id = 11", "speech_stays_in_its_contest"),
+    ]
+    for (write, rule) in writes { expect broken_rule([write]) == rule }
+
+    expect broken_rule([
+      "delete from placement where speaker_id = 2",
+      "insert into placement values (1, 2, 1, 1, 4)",
+    ]) == "placement_stays"
+    expect secretary().get("{contest}/results").body == announced
+
+    expect broken_rule([
+      "delete from judge where judge_id = 10",
+      "insert into judge values (2, 9)",
+      "delete from speech where speaker_id = 11",
+      "insert into speech values (2, 3, 2, 500)",
+    ]) is none
   })
 }
 
