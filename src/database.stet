@@ -147,5 +147,20 @@ pub Migrations is db.Schema {
     db_rules.on_update("speech_stays_in_its_contest", "speech", "new.contest_id = old.contest_id"),
     // Otherwise a placing could be changed by deleting it and adding another.
     db_rules.on_delete("placement_stays", "placement", "false"),
+    // A season's table is read afresh too, so these keep it as it was when the season closed.
+    db_rules.on_insert(
+      "closed_season_gains_no_contest",
+      "contest",
+      "exists (select 1 from season where id = new.season_id and representative_id is null)",
+    ),
+    db_rules.on_update("contest_stays_in_its_season", "contest", "new.season_id = old.season_id"),
+    db_rules.always(
+      "closed_season_has_no_open_contest",
+      "season",
+      """
+        representative_id is null
+          or not exists (select 1 from contest where season_id = season.id and not is_closed)
+        """,
+    ),
   ]
 }

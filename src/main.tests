@@ -598,6 +598,30 @@ test "closing a season names its leader as the representative, for good" {
   })
 }
 
+// Adds contest 2, with none of a handler's checks.
+fn contest_rows(season_id: Int) -> List<sql.Statement> {
+  [
+    "insert into contest values (2, {season_id}, 'Run-off', '2027-03-09', 270, 450, 7, 8)",
+    "insert into judge values (2, 4), (2, 5), (2, 6)",
+    "insert into speech values (2, 1, 1)",
+  ]
+}
+
+test "the database keeps contests out of a closed season, and won't close one that has an open one" {
+  with_server(() => {
+    new_club().play([1, 2, 3])
+    expect close_season().status() == 200
+    expect secretary().post("/seasons", `{"name":"2028"}`).int_at("id") == 2
+
+    expect broken_rule(contest_rows(season_id: 1)) == "closed_season_gains_no_contest"
+    expect broken_rule(contest_rows(season_id: 2)) is none
+    expect broken_rule(["update contest set season_id = 1, is_closed = true where id = 2"])
+      == "contest_stays_in_its_season"
+    expect broken_rule(["update season set representative_id = 1 where id = 2"])
+      == "closed_season_has_no_open_contest"
+  })
+}
+
 test "a season never closes with a contest that was added at the same time" {
   with_server(() => {
     new_club().play([1, 2, 3])
