@@ -104,6 +104,8 @@ fn check_season_has_room(edit tx: Tx, season_id: Int) {
 }
 
 fn check_lineup(edit tx: Tx, people: Lineup) {
+  claim if succeeds { people.has_one_duty_each() }
+
   error.check(people.has_one_duty_each(), "Nobody may be in a line-up twice.", code: "two_duties")
   everyone = people.everyone()
   known = tx.all<Int>("select id from {access.members()} as member where id = any({everyone})")
@@ -114,6 +116,8 @@ fn check_lineup(edit tx: Tx, people: Lineup) {
 
 // Those who stay keep their ballots and their times.
 fn save_judges_and_speakers(edit tx: Tx, organizer: Organizer, people: Lineup) {
+  proved require people.has_one_duty_each()
+
   id = organizer.contest.id
   tx.execute("delete from {organizer.judges()} where judge_id <> all({people.judge_ids})")
   tx.execute("""

@@ -162,5 +162,10 @@ pub Migrations is db.Schema {
           or not exists (select 1 from contest where season_id = season.id and not is_closed)
         """,
     ),
+    db_rules.always(
+      "contest_has_three_judges",
+      "contest",
+      "(select count(*) from judge where contest_id = contest.id) >= 3",
+    ),
   ]
 }

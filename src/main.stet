@@ -13,8 +13,13 @@ import ./ballot_box
 import ./contests
 import ./database
 import ./members
+import ./placing
 import ./results
 import ./seasons
+
+// Only a close counts the ballots. A count that could be had sooner, or twice, would show what
+// difference one judge's ballot made.
+claim never uses placing.decide except [results.close]
 
 fn add_routes(edit router: http.Router<Text>) {
   members.add_routes(edit router)

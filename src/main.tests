@@ -272,6 +272,15 @@ test "the database refuses a ballot that misses a speaker or has no judge" {
   })
 }
 
+test "the database won't leave a contest with under three judges" {
+  with_server(() => {
+    _ = (new_club(), add_contest(People { judge_ids: [4, 5, 6, 9] }))
+    expect broken_rule(["delete from judge where judge_id = 9"]) is none
+    expect broken_rule(["delete from judge where judge_id = 6"]) == "contest_has_three_judges"
+    expect broken_rule(contest_rows(season_id: 1)[..1]) == "contest_has_three_judges"
+  })
+}
+
 // ## Closing
 
 fn Person.close(self, contest: Str) -> Reply { @client.post("{contest}/close", "") }

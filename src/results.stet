@@ -47,6 +47,16 @@ data NewPlacement is Row {
 }
 
 fn close(chair: Chair, edit tx: Tx) {
+  // The box isn't opened until it has a ballot for each judge, or one or two could be read from
+  // the result.
+  claim before ballot_box.count_and_destroy(_, _, _) {
+    any count_judges(_, judged) returned judges {
+      any ballot_box.voters(_, voted_in) returned voters {
+        judged == chair.contest.id and voted_in == chair.contest.id and voters.size >= judges
+      }
+    }
+  }
+
   contest_id = chair.contest.id
   speeches = timed_speeches(edit tx, contest_id)
   missing = count_judges(edit tx, contest_id) - ballot_box.voters(edit tx, contest_id).size
