@@ -9,6 +9,7 @@ import server/db { Schema }
 import server/request_search
 import server/scenarios { Reply, TestClient, anonymous, as_user, becomes_true }
 import server/test_db
+import server/two_worlds
 
 with scenarios
 
@@ -543,6 +544,87 @@ test "nothing that's shown changes if the judges swap ballots" {
     second = all_that_is_shown(club, [[2, 3, 1], [1, 3, 2], [1, 2, 3]])
     expect first.contains(`"placings"`)
     expect first == second.replace(`{"id":2,"season_id"`, `{"id":1,"season_id"`)
+  })
+}
+
+// A judge is an outsider even to their own ballot, since the secretary can make anyone's token.
+fn Club.outsiders(self) -> List<TestClient> {
+  members = [@chair, @timer, @speakers[0], @judges[0], @judges[2]].map(person => person.client)
+  members + [anonymous(), secretary()]
+}
+
+// Tells the scene which world it's in, so that it can cast the ballots outside the secret step,
+// where the replies to them are compared too.
+fn Club.is_in_first_world(self, edit worlds: two_worlds.Worlds) -> Bool {
+  var is_first = false
+  _ = worlds.secretly(owner: @visitor.client, outsiders: @outsiders(), () => {
+    is_first = true
+    @visitor.client.get("/healthz")
+  })
+
+  // two_worlds wants an owner who is sent something different, but nobody may read a ballot. So the
+  // visitor stands in, and the scene looks in the database to see that the ballots do differ.
+  _ = @visitor.client.get(if is_first { "/members" } else { "/seasons" })
+  is_first
+}
+
+// Sends writes that two_worlds wouldn't make up, to a contest in which two judges have voted.
+fn Club.probe_with_writes(self, cast: [List<Int>]) {
+  contest = add_contest()
+  @hold(contest, cast, [])
+
+  // The second of these guesses the first, under the same key, and is right in just one world.
+  juma = @judges[0]
+  keyed = Person { id: juma.id, client: juma.client.with_header("idempotency-key", "juma-1") }
+  expect keyed.vote(contest, cast[0]).status() == 204
+  expect keyed.vote(contest, [1, 2, 3]).status() == 204
+  expect juma.vote(contest, cast[0]).status() == 204
+  expect test_db.rows("select key from acted_once").is_empty()
+
+  expect refusal(juma.vote(contest, [1, 2])) == "400 bad_ranking"
+  expect refusal(@chair.line_up(contest, People { judge_ids: [5, 6, 9] })) == "409 judge_has_voted"
+  expect @chair.line_up(contest, People { speaker_ids: [1, 2] }).status() == 204
+  expect refusal(@chair.line_up(contest, People {})) == "409 voting_has_begun"
+  expect refusal(@chair.close(contest)) == "409 time_missing"
+  @hold(contest, [], [300, 451])
+  expect refusal(@chair.line_up(contest, People { speaker_ids: [2] })) == "409 speaker_has_spoken"
+  expect refusal(@chair.close(contest)) == "409 ballots_missing"
+  expect secretary().delete(contest).status() == 204
+}
+
+// This compares all that each outsider is sent in the scene. Then they try every route, including
+// any that's added later, on the contests that it leaves.
+test "no reply depends on what an uncounted ballot says, or on who cast a counted one" {
+  set_time_limit(10m)
+  two_worlds.run(with_server, worlds => {
+    club = new_club()
+    expect secretary().post("/seasons", `{"name":"2028"}`).int_at("id") == 2
+    is_first = club.is_in_first_world(edit worlds)
+    cast: List<List<Int>> = [[1, 2, 3], [2, 3, 1], [1, 3, 2]]
+
+    // Where a count can be had, the judges only swap ballots.
+    swapped = if is_first { copy cast } else { cast[1..] + cast[..1] }
+    for season_id in [1, 2] {
+      closed = add_contest(season_id: season_id)
+      club.hold(closed, swapped)
+      expect club.chair.close(closed).status() == 204
+    }
+
+    club.hold(add_contest(), swapped, [300, 300, 451])
+    expect stored_ballots()[0] == ["4", if is_first { `{1,2,3}` } else { `{2,3,1}` }]
+
+    // Where times or a ballot are missing, they also change their minds.
+    changed = cast.map(ranking => if is_first { copy ranking } else { ranking.reversed() })
+    club.hold(add_contest(), changed, [])
+    club.hold(add_contest(), changed[..2])
+    club.hold(add_contest(), changed[..1])
+    club.probe_with_writes(changed[..2])
+
+    for outsider in club.outsiders() {
+      for season_id in [1, 2] { _ = outsider.post("/seasons/{season_id}/close", "") }
+    }
+
+    expect secretary().get("/seasons/2/table").int_at("representative_id") == 1
   })
 }
 
