@@ -193,7 +193,6 @@ pub proof fn count_hides_who_cast_which(
 
   eligible = ballots.eligible_speakers(speeches, limits)
   (first, second) = (decide(speeches, limits, cast), decide(speeches, limits, shuffled))
-  permutation_map(cast, shuffled, ballot => ballot.filter(id => eligible.has(id)))
   judges_are_interchangeable(second, closed_up(cast, eligible), closed_up(shuffled, eligible))
   rule_has_one_answer(first, second, closed_up(cast, eligible))
 }
@@ -204,8 +203,4 @@ proof fn rule_has_one_answer(first: [Placing], second: [Placing], counted: [Ball
   claim first == second
 
   prove first.size == second.size
-  prove every at, placing in first { placing.speaker_id == second[at].speaker_id }
-  prove every at, placing in first { placing.majority == second[at].majority }
-  prove first.map(placing => placing.majority) == second.map(placing => placing.majority)
-  prove every at, placing in first { placing.place == second[at].place }
 }

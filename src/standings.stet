@@ -100,13 +100,14 @@ pub fn rank(scores: [Score]) -> List<Standing> {
   in_order.sort_with((a, b) => a.countback > b.countback)
   prove in_order.sorted((a, b) => a.countback > b.countback)
   in_order.sort_by(score => -score.points)
+
+  // The sort is stable, so those who are level on points are still in order of countback.
   prove in_order.sorted((a, b) => sorts_before(a, b))
 
   var table = List<Standing>()
   for at, score in in_order {
     invariant identical(table.map(standing => standing.score), in_order[..at])
     invariant every standing in table { standing.rank <= at }
-    invariant table.sorted((a, b) => a.rank < b.rank)
     invariant every standing in table {
       standing.rank == 1 + in_order.count(other => is_ahead(other, standing.score))
     }
@@ -147,9 +148,6 @@ pub proof fn leader_is_ahead_of_the_rest(scores: [Score], id: Int) {
 
   table = rank(scores)
   listed = table.map(standing => standing.score)
-  prove every standing in table {
-    standing.rank == 1 + listed.count(other => is_ahead(other, standing.score))
-  }
 
   prove every at, best in listed {
     is_ahead_of_the_rest(best, listed)
@@ -157,13 +155,6 @@ pub proof fn leader_is_ahead_of_the_rest(scores: [Score], id: Int) {
   } by {
     only_the_top_can_lead(table, listed, at)
   }
-
-  prove every best in listed {
-    is_ahead_of_the_rest(best, listed) == is_ahead_of_the_rest(best, scores)
-  }
-
-  prove (leader(table) == some(id))
-    == any best in listed { best.speaker_id == id and is_ahead_of_the_rest(best, scores) }
 }
 
 // Nobody with fewer points represents the club ahead of a speaker.

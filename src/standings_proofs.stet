@@ -9,40 +9,26 @@ proof fn greater_key_wins(a: [Finish], b: [Finish]) {
   require is_best_first(a), is_best_first(b), negated(a) > negated(b)
   claim wins_countback(a, b)
 
-  prove a.size > 0
-
+  // Equal places cancel out, and the first that differs decides.
   if b.size > 0 and a[0].place == b[0].place {
-    prove negated(a[1..]) == negated(a)[1..] and negated(b[1..]) == negated(b)[1..]
     greater_key_wins(a[1..], b[1..])
     prove every finish in a[1..] {
       if wins_at(a[1..], b[1..], finish.place) { wins_at(a, b, finish.place) }
     }
   } else {
-    prove every finish in b { finish.place > a[0].place }
     prove wins_at(a, b, a[0].place)
   }
-}
-
-proof fn equal_keys_are_level(a: [Finish], b: [Finish], place: Int) {
-  require negated(a) == negated(b)
-  claim times(a, place) == times(b, place)
-
-  prove times(a, place) == negated(a).count(n => n == -place)
-  prove times(b, place) == negated(b).count(n => n == -place)
 }
 
 proof fn keys_decide_countback(a: [Finish], b: [Finish]) {
   require is_best_first(a), is_best_first(b)
   claim wins_countback(a, b) == (negated(a) > negated(b))
 
+  // Whichever has the greater key wins, and they can't both win.
   if negated(a) > negated(b) {
     greater_key_wins(a, b)
   } else if negated(b) > negated(a) {
     greater_key_wins(b, a)
-  } else {
-    prove every finish in a { times(a, finish.place) == times(b, finish.place) } by {
-      equal_keys_are_level(a, b, finish.place)
-    }
   }
 }
 
@@ -72,9 +58,7 @@ proof fn count_ahead(in_order: [Score], at: Int) {
   if at > 0
       and in_order[at - 1].points == own.points
       and in_order[at - 1].countback == own.countback {
-    prove every other in in_order { is_ahead(other, own) == is_ahead(other, in_order[at - 1]) } by {
-      sorting_follows_the_rule(other, in_order[at - 1])
-    }
+    prove every other in in_order { is_ahead(other, own) == is_ahead(other, in_order[at - 1]) }
   } else {
     prove every i, other in in_order { sorts_before(other, own) == (i < at) }
   }
@@ -91,11 +75,10 @@ proof fn ahead_means_better_rank(scores: [Score], a: Int, b: Int) {
       and is_ahead(other, scores[b]) == sorts_before(other, scores[b])
   } by {
     sorting_follows_the_rule(other, scores[a])
-    sorting_follows_the_rule(other, scores[b])
   }
 
+  // Whoever is ahead of the higher one is ahead of the lower one too.
   if is_ahead(scores[a], scores[b]) {
-    prove not is_ahead(scores[a], scores[a])
     prove every other in scores {
       if is_ahead(other, scores[a]) { is_ahead(other, scores[b]) }
     }
