@@ -30,14 +30,17 @@ service does until the club says otherwise.
 ## Rules that must always hold
 1. Every ballot that's counted ranks each eligible speaker exactly once, and no judge counts twice.
 2. A speaker who is outside the time limits gets no place, and costs nobody else one.
-3. Speakers are placed by the best place at which they have a majority, and then by the size of that
-   majority. So one extreme judge can't swing a result.
+3. Each eligible speaker is placed once, by the best place at which they have a majority, and then by
+   the size of that majority. At least three different judges vote, so one extreme judge can't swing
+   a result.
 4. An eligible speaker who is ranked first by more than half the judges wins, alone.
 5. No member learns which judge cast which ballot.
 6. Only a contest's judges vote, only its timer times and only its chair closes it. Once it's
    closed, its result never changes.
 7. Only my best few contests add to my season's points, and nobody with fewer points represents the
    club ahead of me.
+8. A season closes only when it has no open contest. It then takes no more contests, and its table
+   and its representative never change.
 
 ## Other rules
 - A speech that's exactly on a time limit is in time. Lengths are whole seconds, and there's no grace
@@ -52,7 +55,6 @@ service does until the club says otherwise.
 - A contest's season, title, date and limits can't be edited. Cancel it and set it up again.
 - Speakers who share a place each get its full points. A disqualification earns nothing, and isn't
   in the season table, which lists only those who have been placed.
-- A season closes only when it has no open contest, and then takes no more contests.
 - A member whose token is ended keeps their results, and can still be the representative.
 - Two seasons can't share a name, but two members can.
 - A contest has 1 to 50 speakers and 3 to 100 judges, and a season has up to 200 contests. A name or a

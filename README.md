@@ -63,24 +63,47 @@ member, a season or a contest safely, send an `idempotency-key` header. `GET /he
 the server is up. NOTES.md has the points, the tie-breaks and the other rules.
 
 ## How sure it is
-**Proved,** of the code that counts, for any ballots and times that it's given:
-- Everyone who kept to time is placed, and nobody else is.
+**Proved of the count,** for any ballots and times that pass its run-time checks:
+- Everyone who kept to time is placed exactly once, and nobody else is.
 - Closing up keeps each judge's order, and leaves each eligible speaker on each ballot exactly once.
 - Places go by the best place at which a speaker has a majority, and then by that majority's size.
 - A speaker who kept to time, and whom more than half the judges put first, wins alone.
 - With three or more ballots, one judge can't move a speaker's majority place outside the range of
   places that the other judges gave them. One judge can still decide a close contest.
-- The placings are the same whichever judge cast which ballot.
+- All that the count returns is the same whichever judge cast which ballot.
+- Only closing a contest runs the count, and only after it has found as many ballots as judges.
+
+**Proved of the season table,** for any placings that it's given:
 - A speaker's points are those of their best contests, up to the season's number, and a better place
-  never earns less. Nobody is listed above, or leads the table ahead of, someone with more points.
-- A line-up that passes its checks has no speaker as a judge, the timer or the chair. A change that
-  passes them drops no judge who has voted or speaker who has been timed, and leaves no ballot short
-  of a speaker.
+  never earns less.
+- A speaker's rank is one more than the number who are ahead of them: on points, then on wins, then
+  on second places, and so on. The table is in order of rank.
+- If one speaker is ahead of all the others, they're named as the leader, and otherwise nobody is.
+  Nobody is listed above, or leads the table ahead of, someone with more points.
 
-**Checked at run time:** that each ballot has every speaker exactly once, when it's cast, at each
-commit and again before the count. The database also refuses a second ballot from a judge, a ballot
-that outlasts its contest's closing, and a change to a placing or a representative.
+**Proved of line-ups:**
+- The check of duties passes exactly when nobody is listed twice, and then there are at least three
+  different judges. The function that saves judges and speakers is only given a line-up that passes.
+- A change is refused as too late exactly when it drops a judge who has voted or a speaker who has
+  been timed, or adds a speaker once a ballot is cast.
 
-**Only tested:** the routes and their SQL, which feed that code and save its answers; who may do
-what; that no reply shows who cast which ballot; the wording of explanations; the points for each
-place and the season's tie-break; and races, crashes and the largest contest.
+**Each proof stops at the SQL.** None can see which rows a statement reads or writes, so a route
+with SQL of its own could get around it. Nor do they rule out a panic, which fails its request.
+
+**Checked at run time.** That each ballot has every speaker exactly once is checked when it's cast,
+at each commit and before the count, which also checks that it has a ballot and no speaker twice.
+Whichever route writes, the database refuses:
+- a contest with under three judges, a second ballot from a judge, or a ballot that outlasts the close
+- any change to a closed contest, or to its judges, speeches or placings, including adding or
+  removing one
+- a contest that's added to a closed season or moved to another season, closing a season that has an
+  open contest, or any edit of a closed season
+
+**Only tested:** the routes and their SQL, which feed the proved code and save its answers; who may
+do what; the wording of explanations; the points for each place; races, crashes and the largest
+contest; and that no reply shows who cast which ballot.
+
+That last test plays one club twice with different ballots, and compares all that the officials, two
+judges, a speaker and a stranger are sent by every route, including refusals. It has contests that
+are partly voted, fully voted and closed, and a closed season. It doesn't compare logs or how long a
+reply takes, and the results themselves still say something (NOTES.md, question 3).
