@@ -7,7 +7,7 @@ import tasks
 import server/access_test { Customer }
 import server/db { Schema }
 import server/request_search
-import server/scenarios { Reply, TestClient, anonymous, as_user, becomes_true }
+import server/scenarios { Reply, TestClient, anonymous, as_user, becomes_true, wait }
 import server/test_db
 import server/two_worlds
 
@@ -517,6 +517,30 @@ test "the secretary cancels a contest, unless it's closed" {
     expect secretary().delete(contest).status() == 204
     expect secretary().get(contest).status() == 404
     expect stored_ballots().is_empty()
+  })
+}
+
+// ## Ending a token
+
+// The server sees this person's token at once, and the rest of their request `over` some time.
+fn Person.slowly(self, over: Duration) -> Person {
+  Person { id: @id, client: @client.with_slow_body(over) }
+}
+
+test "a ballot that's on its way when its token is replaced doesn't replace the judge's own" {
+  with_server(() => {
+    (club, contest) = (new_club(), add_contest())
+    thief = club.judges[0].slowly(1s)
+    statuses = tasks.map_index(2, at => {
+      if at == 0 { return thief.vote(contest, [3, 2, 1]).status() }
+      wait(200ms)
+      token = secretary().post("/members/4/token", "").text_at("token")
+      juma = Person { id: 4, client: with_token("Juma again", token) }
+      juma.vote(contest, [1, 2, 3]).status()
+    })
+
+    expect stored_ballots() == [["4", `{1,2,3}`]]
+    expect statuses == [401, 204]
   })
 }
 
