@@ -544,6 +544,58 @@ test "a ballot that's on its way when its token is replaced doesn't replace the 
   })
 }
 
+// Each write that a member can make.
+type Duty = vote | time | line_up | close
+
+fn Club.whose(self, duty: Duty) -> Person {
+  match duty {
+    :vote => @judges[0]
+    :time => @timer
+    :line_up | :close => @chair
+  }
+}
+
+fn Person.perform(self, duty: Duty, contest: Str) -> Reply {
+  match duty {
+    :vote => @vote(contest, [3, 2, 1])
+    :time => @time(contest, 1, 500)
+    :line_up => @line_up(contest, People { speaker_ids: [3, 2, 1] })
+    :close => @client.post("{contest}/close", `{}`)
+  }
+}
+
+fn stored_contests() -> List<List<Text?>> {
+  stored_ballots()
+    + test_db.rows("select * from contest order by id")
+    + test_db.rows("select * from speech order by contest_id, speaker_id")
+}
+
+// The write either races the token's end, or is still arriving then.
+test "once the secretary is told that a token has ended, it changes nothing" {
+  set_time_limit(10m)
+  (duty, slowness, method) = (each(Duty.all), each(500ms, 0s), each("POST", "DELETE"))
+  with_server(() => {
+    (club, contest) = (new_club(), add_contest())
+    club.hold(contest, [[1, 2, 3], [1, 2, 3], [1, 2, 3]])
+    (person, at_first) = (club.whose(duty).slowly(slowness), stored_contests())
+    (status, once_ended) = simulate(
+      only: [],
+      () => tasks.all(
+        () => person.perform(duty, contest).status(),
+        () => {
+          wait(slowness / 2)
+          ended = secretary().call(method, "/members/{person.id}/token", "")
+          expect ended.status() == if method == "POST" { 201 } else { 204 }
+          stored_contests()
+        },
+      ),
+    )
+
+    expect stored_contests() == once_ended
+    expect status == if once_ended == at_first { 401 } else { 204 }
+  })
+}
+
 // ## Secrecy
 
 // Returns every reply that anyone can get about a contest, before and after it's closed.
