@@ -41,6 +41,8 @@ service does until the club says otherwise.
    club ahead of me.
 8. A season closes only when it has no open contest. It then takes no more contests, and its table
    and its representative never change.
+9. Once the secretary is told that a token is replaced or ended, it changes nothing, even by a
+   request that was already on its way.
 
 ## Other rules
 - A speech that's exactly on a time limit is in time. Lengths are whole seconds, and there's no grace

@@ -18,28 +18,53 @@ import ./ballots { Seconds, TimeLimits }
 // In order of rank, since the library knows a role by its number.
 pub type Role = member | secretary
 
+// Who has signed in, and for a member, with which token.
+pub type Caller = secretary | member(id: Int, token_hash: [u8; 32])
+
+fn Caller.account(self) -> Text {
+  match self {
+    :secretary => "secretary"
+    :member(id, _) => "{id}"
+  }
+}
+
 // The club's secretary is whoever holds ADMIN_TOKEN. They organize things, but aren't a member.
-pub type Secretary = Staff<Text>
+pub type Secretary = Staff<Caller>
 
 // A member or the secretary.
-pub type Reader = SignedIn<Text>
+pub type Reader = SignedIn<Caller>
 
 data TokenOwner is Row { id: Int }
 
 // The secretary's token is a setting. A member's is stored, as its hash.
-pub fn sign_in(request: http.SignInRequest, admin_token: keys.Key) -> auth.SignIn<Text> {
+pub fn sign_in(request: http.SignInRequest, admin_token: keys.Key) -> auth.SignIn<Caller> {
   proof = auth.verify_key("ADMIN_TOKEN", request.bearer(), admin_token) catch e {
     return auth.key_unavailable(e)
   }
 
   if proof is not none {
-    return auth.by_proof_lookup(proof, _ => :found("secretary", Int(Role.secretary)))
+    return auth.by_proof_lookup_with_id(
+      proof,
+      _ => :found(Caller.secretary, Int(Role.secretary)),
+      Caller.account,
+    )
   }
 
-  auth.by_hash(request.bearer(), hash => {
+  auth.by_hash_with_id(request.bearer(), hash => {
     owner = Members.whole().find_by_token<TokenOwner>("token_hash", hash) else return :unknown
-    :found("{owner.id}", Int(Role.member))
-  })
+    :found(Caller.member(owner.id, hash), Int(Role.member))
+  }, Caller.account)
+}
+
+// Returns none for the secretary. A member signs in before their request's body has arrived, so
+// this checks their token again, and keeps it from being ended until the transaction is over.
+fn confirm_member(edit tx: Tx, caller: Reader) -> Int? {
+  :member(id, token_hash) = caller.id else return none
+  confirmed = tx.one<Int>(
+    "select id from {Members.rows()} where id = {id} and token_hash = {token_hash} for share"
+  )
+  if confirmed is none { fail error.new(401, code: "token_ended") }
+  id
 }
 
 // ## Duties
@@ -51,8 +76,6 @@ fn find_contest(edit tx: Tx, given: InContest) -> Contest {
   error.found(tx.find<Contest>(contests(), given.id))
 }
 
-fn is_member(caller: Reader, member_id: Int) -> Bool { caller.id == "{member_id}" }
-
 pub fn check_open(contest: Contest) {
   if contest.is_closed {
     fail error.conflict("The contest is closed.", code: "contest_closed")
@@ -61,11 +84,12 @@ pub fn check_open(contest: Contest) {
 
 pub check Timer { pub readonly contest: Contest }
 
-pub Timer is verbs.Caller<Text> {
+pub Timer is verbs.Caller<Caller> {
   checks = ["timer"]
   fn admit(take by: Reader, given: InContest, edit tx: Tx) -> Timer {
+    member_id = confirm_member(edit tx, by)
     contest = find_contest(edit tx, given)
-    if not is_member(by, contest.timer_id) { fail error.forbidden("Only its timer may do that.") }
+    if member_id != contest.timer_id { fail error.forbidden("Only its timer may do that.") }
     check_open(contest)
     Timer { contest }
   }
@@ -73,12 +97,13 @@ pub Timer is verbs.Caller<Text> {
 
 pub check Judge { pub readonly contest: Contest, pub readonly id: Int }
 
-pub Judge is verbs.Caller<Text> {
+pub Judge is verbs.Caller<Caller> {
   checks = ["judge"]
   fn admit(take by: Reader, given: InContest, edit tx: Tx) -> Judge {
+    member_id = confirm_member(edit tx, by)
     contest = find_contest(edit tx, given)
     panel = tx.all<Int>("select judge_id from {judges()} where contest_id = {contest.id}")
-    id = panel.first_where(judge_id => is_member(by, judge_id))
+    id = panel.first_where(judge_id => member_id == judge_id)
       else fail error.forbidden("Only its judges may do that.")
     check_open(contest)
     Judge { contest, id }
@@ -87,11 +112,12 @@ pub Judge is verbs.Caller<Text> {
 
 pub check Chair { pub readonly contest: Contest }
 
-pub Chair is verbs.Caller<Text> {
+pub Chair is verbs.Caller<Caller> {
   checks = ["chair"]
   fn admit(take by: Reader, given: InContest, edit tx: Tx) -> Chair {
+    member_id = confirm_member(edit tx, by)
     contest = find_contest(edit tx, given)
-    if not is_member(by, contest.chair_id) { fail error.forbidden("Only its chair may do that.") }
+    if member_id != contest.chair_id { fail error.forbidden("Only its chair may do that.") }
     check_open(contest)
     Chair { contest }
   }
@@ -100,11 +126,12 @@ pub Chair is verbs.Caller<Text> {
 // The secretary or the contest's chair, either of whom may change its line-up.
 pub check Organizer { pub readonly contest: Contest }
 
-pub Organizer is verbs.Caller<Text> {
+pub Organizer is verbs.Caller<Caller> {
   checks = ["secretary or chair"]
   fn admit(take by: Reader, given: InContest, edit tx: Tx) -> Organizer {
+    member_id = confirm_member(edit tx, by)
     contest = find_contest(edit tx, given)
-    if by.role != Int(Role.secretary) and not is_member(by, contest.chair_id) {
+    if by.role != Int(Role.secretary) and member_id != contest.chair_id {
       fail error.forbidden("Only the secretary or its chair may do that.")
     }
 

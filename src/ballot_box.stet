@@ -10,7 +10,7 @@ import ./access { Chair, Judge }
 import ./ballots { Ballot, TimedSpeech }
 import ./placing { Placing }
 
-pub fn add_routes(edit router: http.Router<Text>) {
+pub fn add_routes(edit router: http.Router<access.Caller>) {
   // A key would be stored with a hash of the request, from which a ballot is easy to guess.
   router.change("PUT /contests/:id/ballot", cast, key: :ignored)
 }

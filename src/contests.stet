@@ -15,7 +15,7 @@ import ./lineup { Lineup }
 import ./seasons { max_contests }
 import ./wire { Added, Name, Paging }
 
-pub fn add_routes(edit router: http.Router<Text>) {
+pub fn add_routes(edit router: http.Router<access.Caller>) {
   router.read("GET /contests", list_contests)
   router.change("POST /contests", add_contest)
   router.query("GET /contests/:id", show_contest)

@@ -21,7 +21,7 @@ import ./seasons
 // difference one judge's ballot made.
 claim never uses placing.decide except [results.close]
 
-fn add_routes(edit router: http.Router<Text>) {
+fn add_routes(edit router: http.Router<access.Caller>) {
   members.add_routes(edit router)
   seasons.add_routes(edit router)
   contests.add_routes(edit router)

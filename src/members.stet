@@ -8,7 +8,7 @@ import server/verbs { Verbs }
 import ./access { Member, Reader, Secretary }
 import ./wire { Added, Name, Paging }
 
-pub fn add_routes(edit router: http.Router<Text>) {
+pub fn add_routes(edit router: http.Router<access.Caller>) {
   router.read("GET /members", list_members)
   router.change("POST /members", add_member)
 

@@ -12,7 +12,7 @@ import ./ballot_box
 import ./ballots { Seconds, TimedSpeech }
 import ./explain { Placed, Speaker }
 
-pub fn add_routes(edit router: http.Router<Text>) {
+pub fn add_routes(edit router: http.Router<access.Caller>) {
   router.change("POST /contests/:id/close", close)
   router.query("GET /contests/:id/results", show_results)
 }

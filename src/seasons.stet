@@ -10,7 +10,7 @@ import ./access { Member, Reader, Season, Secretary }
 import ./standings { Finish, Score, Standing }
 import ./wire { Added, Name, Paging }
 
-pub fn add_routes(edit router: http.Router<Text>) {
+pub fn add_routes(edit router: http.Router<access.Caller>) {
   router.read("GET /seasons", list_seasons)
   router.change("POST /seasons", add_season)
   router.query("GET /seasons/:id/table", show_table)
