@@ -495,6 +495,17 @@ test "absentees can be dropped, but no ballot or speech can, and nobody joins la
   })
 }
 
+test "a winner isn't said to be the first choice of judges who put a dropped speaker first" {
+  with_server(() => {
+    (club, contest) = (new_club(), add_contest())
+    club.hold(contest, [[3, 2, 1], [3, 2, 1], [3, 2, 1]], [300, 300])
+    expect club.chair.line_up(contest, People { speaker_ids: [1, 2] }).status() == 204
+    expect club.chair.close(contest).status() == 204
+    expect secretary().get("{contest}/results").text_at("placings.0.explanation")
+      == "Counting only speakers who kept to time, 3 of 3 judges ranked Brian 1st, which is a majority."
+  })
+}
+
 test "of a first ballot and a late speaker that race, only one is accepted" {
   with_server(() => {
     (club, contest) = (new_club(), add_contest())
