@@ -506,6 +506,51 @@ test "a winner isn't said to be the first choice of judges who put a dropped spe
   })
 }
 
+type Fate = in_time | disqualified | dropped
+
+// Returns the speakers whom a reader would take an explanation's places to be among.
+fn speakers_meant(explanation: Str, fates: [Fate]) -> List<Int> {
+  [1, 2, 3].filter(id => match fates[id - 1] {
+    :in_time => true
+    :disqualified => not explanation.contains("only speakers who kept to time")
+      and not explanation.contains("disqualified speakers removed")
+    :dropped => not explanation.contains("only speakers who kept to time")
+  })
+}
+
+// Each judge ranks the speakers in order of their marks.
+test "what an explanation says the judges did is true of the ballots that they cast" (
+  marks: [[u8; 3]; 3],
+  fates: [Fate; 3],
+) {
+  set_time_limit(5m)
+  cast = marks.map(own => [1, 2, 3].sorted_by(id => own[id - 1]))
+  speaker_ids = [1, 2, 3].filter(id => fates[id - 1] is not :dropped)
+  if speaker_ids.is_empty() { return }  // Such a line-up is refused.
+  with_server(() => {
+    (club, contest) = (new_club(), add_contest())
+    club.hold(contest, cast, [])
+    expect club.chair.line_up(contest, People { speaker_ids }).status() == 204
+    for id in speaker_ids {
+      seconds = if fates[id - 1] is :in_time { 300 } else { 451 }
+      expect club.timer.time(contest, id, seconds).status() == 204
+    }
+
+    expect club.chair.close(contest).status() == 204
+    results = secretary().get("{contest}/results")
+    placed = column(results, "placings", "speaker_id")
+    expect placed.sorted() == speaker_ids.filter(id => fates[id - 1] is :in_time)
+    for at, speaker in placed {
+      words = results.text_at("placings.{at}.explanation")
+      name = results.text_at("placings.{at}.name")
+      place = results.int_at("placings.{at}.majority_place")
+      meant = speakers_meant(words, fates)
+      judges = cast.count(ballot => ballot.filter(id => meant.has(id))[..place].has(speaker))
+      expect words.contains("{judges} of 3 judges ranked {name} {place}")
+    }
+  })
+}
+
 test "of a first ballot and a late speaker that race, only one is accepted" {
   with_server(() => {
     (club, contest) = (new_club(), add_contest())
