@@ -35,8 +35,8 @@ uses bash, curl and jq, on an empty database.
     as ${token[1]} GET /contests/1/results | jq -r '(.placings + .disqualified)[].explanation'
     as ${token[1]} GET /seasons/1/table
 
-Brian wins, and is told: "With disqualified speakers removed, 2 of 3 judges ranked Brian 1st, which
-is a majority."
+Brian wins, and is told: "Counting only speakers who kept to time, 2 of 3 judges ranked Brian 1st,
+which is a majority."
 
 ## Routes
 "Anyone" is any member or the secretary.

@@ -15,8 +15,9 @@ pub data Placed is Json, Row {
 }
 
 // `field` is everyone who was placed, in order of place.
-pub fn placing(own: Placed, field: [Placed], judges: Int, has_disqualified: Bool) -> Text {
-  var words = if has_disqualified { "With disqualified speakers removed, " } else { "" }
+pub fn placing(own: Placed, field: [Placed], judges: Int) -> Text {
+  // This is always said, since a speaker who was dropped from the ballots leaves no trace.
+  var words = "Counting only speakers who kept to time, "
   words.add(
     "{own.majority_size} of {judges} judges ranked {own.name} {ordinal(own.majority_place)}"
   )

@@ -8,14 +8,16 @@ fn explained(rows: [(Str, Int, Int, Int)]) -> List<Text> {
     Placed { place, speaker_id: at, name, seconds: 300, majority_place, majority_size }
   })
 
-  field.map(own => placing(own, field, 5, has_disqualified: false))
+  field.map(own => placing(own, field, 5))
 }
 
 test "an explanation gives the majority, and what settled the place" {
   words = explained([("Amina", 1, 1, 3), ("Brian", 2, 3, 4), ("Chebet", 3, 3, 3)])
-  expect words[0] == "3 of 5 judges ranked Amina 1st, which is a majority."
+  expect words[0]
+    == "Counting only speakers who kept to time, 3 of 5 judges ranked Amina 1st, which is a majority."
   expect words[1]
-    == "4 of 5 judges ranked Brian 3rd or better, and there's no majority for a better place."
+    == "Counting only speakers who kept to time, 4 of 5 judges ranked Brian 3rd or better,"
+      + " and there's no majority for a better place."
       + " That's behind Amina, who has a majority at 1st."
       + " It's ahead of Chebet, whose majority at that place is smaller (3)."
   expect words[2].ends_with(" That's behind Brian, whose majority at that place is larger (4).")

@@ -313,7 +313,7 @@ test "closing places the speakers who kept to time, and destroys that contest's 
     expect column(results, "placings", "majority_size") == [2, 3]
     expect column(results, "disqualified", "speaker_id") == [3]
     expect results.text_at("placings.0.explanation")
-      == "With disqualified speakers removed, 2 of 3 judges ranked Brian 1st, which is a majority."
+      == "Counting only speakers who kept to time, 2 of 3 judges ranked Brian 1st, which is a majority."
     expect results.text_at("disqualified.0.explanation")
       == "Chebet spoke for 7:31, which is over the maximum of 7:30."
     expect stored_ballots() == [["4", `{1,2,3}`]]
@@ -510,12 +510,8 @@ type Fate = in_time | disqualified | dropped
 
 // Returns the speakers whom a reader would take an explanation's places to be among.
 fn speakers_meant(explanation: Str, fates: [Fate]) -> List<Int> {
-  [1, 2, 3].filter(id => match fates[id - 1] {
-    :in_time => true
-    :disqualified => not explanation.contains("only speakers who kept to time")
-      and not explanation.contains("disqualified speakers removed")
-    :dropped => not explanation.contains("only speakers who kept to time")
-  })
+  is_closed_up = explanation.contains("only speakers who kept to time")
+  [1, 2, 3].filter(id => fates[id - 1] is :in_time or not is_closed_up)
 }
 
 // Each judge ranks the speakers in order of their marks.

@@ -107,7 +107,7 @@ fn show_results(_: Reader, edit tx: Tx, id: Int) -> Results {
   })
 
   placings = field.map(own => {
-    explanation = explain.placing(own, field, judges, has_disqualified: not disqualified.is_empty())
+    explanation = explain.placing(own, field, judges)
     Placing { placed: Flat(own), explanation }
   })
 
