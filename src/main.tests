@@ -817,6 +817,32 @@ test "closing a season names its leader as the representative, for good" {
   })
 }
 
+// Pads season 1 with closed contests in which nobody was placed.
+fn add_past_contests(count: Int) {
+  expect broken_rule([
+    """
+      insert into contest (season_id, title, held_on, min_seconds, max_seconds, chair_id, timer_id)
+      select 1, 'Past', '2027-01-05', 270, 450, 7, 8 from generate_series(1, {count}::int)
+      """,
+    "insert into judge select id, generate_series(4, 6) from contest where title = 'Past'",
+  ]) is none
+  expect broken_rule(["update contest set is_closed = true where title = 'Past'"]) is none
+}
+
+test "a full season that's level at the top can hold a run-off" {
+  with_server(() => {
+    club = new_club()
+    add_past_contests(198)
+    club.play([1, 2, 3])
+    club.play([2, 1, 3])
+    expect refusal(close_season()) == "409 no_leader"
+    expect secretary().post("/contests", contest_body()).status() == 201
+    club.hold("/contests/201", [[2, 1, 3], [2, 1, 3], [1, 2, 3]])
+    expect club.chair.close("/contests/201").status() == 204
+    expect close_season().int_at("representative_id") == 2
+  })
+}
+
 // Adds contest 2, with none of a handler's checks.
 fn contest_rows(season_id: Int) -> List<sql.Statement> {
   [
