@@ -843,6 +843,53 @@ test "a full season that's level at the top can hold a run-off" {
   })
 }
 
+type Outcome = cancelled | nobody_in_time | tied | won
+type Outcomes = List<Outcome> where it.size <= 4
+type Room = Int where 0 <= it <= 2
+
+// Each season starts with room for a few more contests, and its last contest has one winner.
+test "a season takes a contest whenever it needs one to close, and otherwise keeps to its limit" (
+  room: Room,
+  outcomes: Outcomes,
+) {
+  set_time_limit(10m)
+  with_server(() => {
+    club = new_club()
+    add_past_contests(200 - room)
+    var left = Int(room)
+    for outcome in outcomes + [Outcome.won] {
+      needs_one = secretary().get("/seasons/1/table").json_at("leader_id") == "null"
+      added = secretary().post("/contests", contest_body())
+      if left <= 0 and not needs_one {
+        expect refusal(added) == "409 season_full"
+        continue
+      }
+
+      expect added.status() == 201
+      contest = "/contests/{added.int_at("id")}"
+      left -= 1
+      if left <= 0 {
+        expect refusal(secretary().post("/contests", contest_body())) == "409 season_full"
+      }
+
+      match outcome {
+        :cancelled => {
+          expect secretary().delete(contest).status() == 204
+          left += 1
+          continue
+        }
+        :nobody_in_time => club.hold(contest, [[1, 2, 3], [1, 2, 3], [1, 2, 3]], [0, 0, 0])
+        :tied => club.hold(contest, [[1, 2, 3], [2, 3, 1], [3, 1, 2]])
+        :won => club.hold(contest, [[1, 2, 3], [1, 2, 3], [1, 2, 3]])
+      }
+
+      expect club.chair.close(contest).status() == 204
+    }
+
+    expect close_season().int_at("representative_id") == 1
+  })
+}
+
 // Adds contest 2, with none of a handler's checks.
 fn contest_rows(season_id: Int) -> List<sql.Statement> {
   [
