@@ -59,5 +59,6 @@ service does until the club says otherwise.
   in the season table, which lists only those who have been placed.
 - A member whose token is ended keeps their results, and can still be the representative.
 - Two seasons can't share a name, but two members can.
-- A contest has 1 to 50 speakers and 3 to 100 judges, and a season has up to 200 contests. A name or a
-  title has up to 200 characters, and a length or a limit is at most a day.
+- A contest has 1 to 50 speakers and 3 to 100 judges. A name or a title has up to 200 characters, and
+  a length or a limit is at most a day.
+- A season has up to 200 contests. It takes more, one at a time, only while nobody leads its table.

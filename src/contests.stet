@@ -98,8 +98,11 @@ fn check_season_has_room(edit tx: Tx, season_id: Int) {
     else fail error.bad_request("There's no such season.", code: "unknown_season")
   seasons.check_open(season)
   held = tx.one<Int>("select count(*) from {access.contests()} where season_id = {season.id}")
-  if row.required(held) >= max_contests {
-    fail error.conflict("A season has at most {max_contests} contests.", code: "season_full")
+  if row.required(held) >= max_contests and not seasons.needs_run_off(edit tx, season) {
+    fail error.conflict(
+      "After {max_contests} contests, a season only takes a run-off that it needs.",
+      code: "season_full",
+    )
   }
 }
 

@@ -96,15 +96,25 @@ pub fn check_open(season: Season) {
   }
 }
 
+fn first_open_contest(edit tx: Tx, season: Season) -> Int? {
+  tx.one<Int>("""
+    select id from {access.contests()} where season_id = {season.id} and not is_closed
+    order by id limit 1
+    """)
+}
+
+// The season can't close without another contest.
+pub fn needs_run_off(edit tx: Tx, season: Season) -> Bool {
+  first_open_contest(edit tx, season) is none
+    and standings.leader(load_table(edit tx, season)) is none
+}
+
 data Chosen is Json { representative_id: Int }
 
 fn close(secretary: Secretary, edit tx: Tx, id: Int) -> Chosen {
   season = error.found(tx.find<Season>(access.seasons(), id))
   check_open(season)
-  open = tx.one<Int>(
-    "select id from {access.contests()} where season_id = {id} and not is_closed order by id limit 1"
-  )
-  if open is some(contest_id) {
+  if first_open_contest(edit tx, season) is some(contest_id) {
     fail error.conflict("Close or cancel contest {contest_id} first.", code: "contest_open")
   }
 
