@@ -72,6 +72,7 @@ the server is up. NOTES.md has the points, the tie-breaks and the other rules.
   places that the other judges gave them. One judge can still decide a close contest.
 - All that the count returns is the same whichever judge cast which ballot.
 - Only closing a contest runs the count, and only after it has found as many ballots as judges.
+- The count is given every ballot that the close takes from the database, and the contest's limits.
 
 **Proved of the season table,** for any placings that it's given:
 - A speaker's points are those of their best contests, up to the season's number, and a better place
@@ -80,12 +81,14 @@ the server is up. NOTES.md has the points, the tie-breaks and the other rules.
   on second places, and so on. The table is in order of rank.
 - If one speaker is ahead of all the others, they're named as the leader, and otherwise nobody is.
   Nobody is listed above, or leads the table ahead of, someone with more points.
+- Closing a season announces the leader of the table that it has read. Saving them is only tested.
 
 **Proved of line-ups:**
 - The check of duties passes exactly when nobody is listed twice, and then there are at least three
   different judges. The function that saves judges and speakers is only given a line-up that passes.
-- A change is refused as too late exactly when it drops a judge who has voted or a speaker who has
-  been timed, or adds a speaker once a ballot is cast.
+- A change is found to be too late exactly when it drops a judge who has voted or a speaker who has
+  been timed, or adds a speaker once a ballot is cast. Its judges and speakers are then never saved.
+  Finding who has voted and who has been timed is only tested.
 
 **Each proof stops at the SQL.** None can see which rows a statement reads or writes, so a route
 with SQL of its own could get around it. Nor do they rule out a panic, which fails its request.

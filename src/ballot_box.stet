@@ -44,6 +44,17 @@ pub fn voters(edit tx: Tx, contest_id: Int) -> List<Int> {
 
 // The ballots are deleted as they're counted, so that only the placings are left.
 pub fn count_and_destroy(edit tx: Tx, chair: Chair, speeches: [TimedSpeech]) -> List<Placing> {
+  // Every ballot that's taken from the box is counted as it is, under the contest's own limits.
+  claim before placing.decide(timed, limits, counted) {
+    timed == speeches
+      and limits == chair.contest.limits
+      and any Tx.execute_all<Ballot>(_, _) returned taken { counted == taken }
+  }
+
+  claim if succeeds {
+    any placing.decide(_, _, _) returned placings { result == placings }
+  }
+
   rankings = tx.execute_all<Ballot>(
     "delete from {Ballots.rows()} where contest_id = {chair.contest.id} returning ranking"
   )

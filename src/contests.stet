@@ -140,6 +140,11 @@ fn save_judges_and_speakers(edit tx: Tx, organizer: Organizer, people: Lineup) {
 // ## Changing plans
 
 fn change_lineup(organizer: Organizer, edit tx: Tx, people: Lineup) {
+  // A change is never saved if it's too late for it.
+  claim before save_judges_and_speakers(_, _, saved) {
+    lineup.Progress.refusal(_, saved) returned none
+  }
+
   check_lineup(edit tx, people)
   id = organizer.contest.id
   speeches = access.speeches().where("contest_id = {id}")

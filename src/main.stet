@@ -21,6 +21,9 @@ import ./seasons
 // difference one judge's ballot made.
 claim never uses placing.decide except [results.close]
 
+// A close has no other way to the count than the one that its own claims are about.
+claim never uses placing.decide except [ballot_box.count_and_destroy]
+
 fn add_routes(edit router: http.Router<access.Caller>) {
   members.add_routes(edit router)
   seasons.add_routes(edit router)

@@ -112,6 +112,13 @@ pub fn needs_run_off(edit tx: Tx, season: Season) -> Bool {
 data Chosen is Json { representative_id: Int }
 
 fn close(secretary: Secretary, edit tx: Tx, id: Int) -> Chosen {
+  // The representative who is announced is the leader of the table.
+  claim if succeeds {
+    any load_table(_, _) returned table {
+      standings.leader(table) == some(result.representative_id)
+    }
+  }
+
   season = error.found(tx.find<Season>(access.seasons(), id))
   check_open(season)
   if first_open_contest(edit tx, season) is some(contest_id) {
