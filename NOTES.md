@@ -20,19 +20,35 @@ service does until the club says otherwise.
 5. **Who represents the club if the table is level at the top?** Whoever has more wins, then more
    second places, and so on, over all of their contests that season. If that's level too, nobody
    does yet, and the club holds another contest.
-6. **How far are the officials trusted?** The secretary can make a token for any member, and so could
-   vote in a judge's name. The chair chooses the judges, and can drop one who hasn't voted or a
-   speaker who hasn't been timed. Neither can read a ballot, but whoever runs the database can, until
-   the contest closes, and afterwards in any backup from that time.
+6. **How far is the secretary trusted, and whoever runs the database?** The secretary can make a token
+   for any member, and so could vote in a judge's name. By doing that for all the judges but one, they
+   can work out the last one's ballot from the results. That ends those judges' own tokens, which they
+   may notice. To prevent it, members would need a sign-in that the secretary can't reset. Whoever
+   runs the database can read ballots, and even deleted ones stay in its backups, and in its files
+   until Postgres reuses the space.
 7. **Can a result be appealed?** No. Ballots are deleted when they're counted, so there's no recount,
    and a wrong time has to be corrected before the chair closes.
+8. **May a speaker be dropped once voting has begun?** Yes, by the chair or the secretary, until
+   they've been timed, since the service can't tell an absentee from someone whose time is still to
+   come. So the chair can remove every judge's first choice, and the results don't show it. The
+   alternatives are to refuse that, or to list who was dropped.
+9. **May someone change duties during a contest?** Yes, unless they've voted or been timed. So a
+   timer who has timed the others can then be made a speaker, and a chair can hand over the chair and
+   become the only speaker. The alternative is for only the secretary to add a speaker.
+10. **Should a small contest earn full points?** It does, so a lone speaker who keeps to time gets 10.
+11. **What if the leader has left the club, or can't go?** They're still named, for good. There's no
+    way to pass the place to the runner-up.
+12. **How little may one judge matter?** The brief's method lets one judge decide between two
+    speakers, even against both of the others. If those rank Amina 1st and 3rd, and Brian 2nd and
+    4th, a third judge who puts Brian first and Amina last puts him ahead. Only another method, such
+    as comparing speakers in pairs, would prevent that.
 
 ## Rules that must always hold
 1. Every ballot that's counted ranks each eligible speaker exactly once, and no judge counts twice.
 2. A speaker who is outside the time limits gets no place, and costs nobody else one.
 3. Each eligible speaker is placed once, by the best place at which they have a majority, and then by
-   the size of that majority. At least three different judges vote, so one extreme judge can't swing
-   a result.
+   the size of that majority. At least three different judges vote, so one extreme judge can't move a
+   speaker's majority place outside the range that the others gave them (but see question 12).
 4. An eligible speaker who is ranked first by more than half the judges wins, alone.
 5. No member learns which judge cast which ballot.
 6. Only a contest's judges vote, only its timer times and only its chair closes it. Once it's
@@ -47,7 +63,7 @@ service does until the club says otherwise.
 ## Other rules
 - A speech that's exactly on a time limit is in time. Lengths are whole seconds, and there's no grace
   period, so put any in the limits.
-- Each member has at most one duty in a contest: speaker, judge, timer or chair.
+- Each member has at most one duty at a time in a contest: speaker, judge, timer or chair.
 - A ballot ranks every speaker in the line-up, even one who is already out of time.
 - Nobody can read a ballot back, not even its judge.
 - A contest closes only once every speaker is timed and every judge has voted, and shows no results
@@ -57,7 +73,8 @@ service does until the club says otherwise.
 - A contest's season, title, date and limits can't be edited. Cancel it and set it up again.
 - Speakers who share a place each get its full points. A disqualification earns nothing, and isn't
   in the season table, which lists only those who have been placed.
-- A member whose token is ended keeps their results, and can still be the representative.
+- A member whose token is ended keeps their results. A read that they'd already begun may still be
+  answered.
 - Two seasons can't share a name, but two members can.
 - A contest has 1 to 50 speakers and 3 to 100 judges. A name or a title has up to 200 characters, and
   a length or a limit is at most a day.

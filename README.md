@@ -103,10 +103,11 @@ Whichever route writes, the database refuses:
   open contest, or any edit of a closed season
 
 **Only tested:** the routes and their SQL, which feed the proved code and save its answers; who may
-do what; the wording of explanations; the points for each place; races, crashes and the largest
-contest; and that no reply shows who cast which ballot.
+do what, and that an ended token changes nothing; the wording of explanations; the points for each
+place; a full season's run-off; races, crashes and the largest contest; and that no reply shows who
+cast which ballot.
 
 That last test plays one club twice with different ballots, and compares all that the officials, two
 judges, a speaker and a stranger are sent by every route, including refusals. It has contests that
 are partly voted, fully voted and closed, and a closed season. It doesn't compare logs or how long a
-reply takes, and the results themselves still say something (NOTES.md, question 3).
+reply takes, and the results themselves still say something (NOTES.md, questions 3 and 6).
