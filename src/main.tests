@@ -648,6 +648,78 @@ test "once the secretary is told that a token has ended, it changes nothing" {
   })
 }
 
+// ## Keeping a ballot from the secretary
+
+fn Person.ask_for_token(self) -> Reply { @client.post("/members/{@id}/token", "") }
+fn secretary_asks_for_token(id: Int) -> Reply { secretary().post("/members/{id}/token", "") }
+
+// Returns whoever acts in this person's name with the token that a reply gave.
+fn Person.with_new_token(self, given: Reply) -> Person {
+  expect given.status() == 201
+  Person { id: @id, client: with_token("member {@id}", given.text_at("token")) }
+}
+
+fn Person.is_signed_in(self) -> Bool {
+  status = @client.get("/members").status()
+  expect status == 200 or status == 401
+  status == 200
+}
+
+test "a member replaces their own token at any time, and nobody else's" {
+  with_server(() => {
+    (club, contest) = (new_club(), add_contest())
+    first = club.judges[0]
+    second = first.with_new_token(first.ask_for_token())
+    expect not first.is_signed_in()
+    expect second.vote(contest, [1, 2, 3]).status() == 204
+
+    third = second.with_new_token(second.ask_for_token())
+    expect not second.is_signed_in()
+    expect third.vote(contest, [3, 2, 1]).status() == 204
+    expect stored_ballots() == [["4", `{3,2,1}`]]
+
+    for id in [5, 99] {
+      expect third.client.post("/members/{id}/token", "").status() == 403
+    }
+
+    expect club.judges[1].is_signed_in()
+  })
+}
+
+test "the secretary can end the token of a judge who has voted, but can't make them another" {
+  with_server(() => {
+    (club, contest) = (new_club(), add_contest())
+    (juma, kamau, lulu) = (club.judges[0], club.judges[1], club.judges[2])
+    expect juma.vote(contest, [1, 2, 3]).status() == 204
+    expect refusal(secretary_asks_for_token(juma.id)) == "409 ballot_cast"
+    expect juma.is_signed_in()
+    kamau_again = kamau.with_new_token(secretary_asks_for_token(kamau.id))
+
+    expect secretary().delete("/members/{juma.id}/token").status() == 204
+    expect not juma.is_signed_in()
+    expect refusal(secretary_asks_for_token(juma.id)) == "409 ballot_cast"
+    expect secretary().get(contest).json_at("judges.0.has_voted") == "true"
+
+    for judge in [kamau_again, lulu] { expect judge.vote(contest, [1, 2, 3]).status() == 204 }
+    club.hold(contest, [])
+    expect club.chair.close(contest).status() == 204
+    expect secretary().get("{contest}/results").int_at("ballots") == 3
+    expect secretary_asks_for_token(juma.id).status() == 201
+  })
+}
+
+test "the secretary can't make a judge's token until each contest that they've voted in is over" {
+  with_server(() => {
+    (club, contest, other) = (new_club(), add_contest(), add_contest())
+    club.hold(contest, [[1, 2, 3], [1, 2, 3], [1, 2, 3]])
+    club.hold(other, [[1, 2, 3]])
+    expect club.chair.close(contest).status() == 204
+    expect refusal(secretary_asks_for_token(4)) == "409 ballot_cast"
+    expect secretary().delete(other).status() == 204
+    expect secretary_asks_for_token(4).status() == 201
+  })
+}
+
 // ## Secrecy
 
 // Returns every reply that anyone can get about a contest, before and after it's closed.
