@@ -720,6 +720,102 @@ test "the secretary can't make a judge's token until each contest that they've v
   })
 }
 
+// One of two open contests.
+type Which = Int where 0 <= it <= 1
+
+// The secretary keeps each token that they get, and may also hand it to the judge.
+type TokenStep =
+  | judge_replaces_token_and_votes(Which)
+  | secretary_asks(is_handed_over: Bool)
+  | secretary_asks_as_judge
+  | secretary_ends_token
+  | secretary_votes(Which)
+  | secretary_cancels(Which)
+
+type TokenSteps = List<TokenStep> where it.size <= 10
+
+test "once a judge has replaced their token and voted, nobody else can replace that ballot" (
+  steps: TokenSteps,
+) {
+  set_time_limit(5m)
+  with_server(() => {
+    club = new_club()
+    var paths = [add_contest(), add_contest()]
+    var juma = club.judges[0], impostor = club.judges[0]
+    var has_ballot = [false, false], is_jumas = [false, false]
+    for step in steps {
+      match step {
+        :judge_replaces_token_and_votes(at) => if juma.is_signed_in() {
+          juma = juma.with_new_token(juma.ask_for_token())
+          expect juma.vote(paths[at], [1, 2, 3]).status() == 204
+          has_ballot[at] = true
+          is_jumas[at] = true
+        }
+        :secretary_asks(is_handed_over) => {
+          given = secretary_asks_for_token(juma.id)
+          expect given.status() == if has_ballot.has(true) { 409 } else { 201 }
+          if given.status() == 201 {
+            impostor = impostor.with_new_token(given)
+            if is_handed_over { juma = impostor }
+          }
+        }
+        :secretary_asks_as_judge => if impostor.is_signed_in() {
+          impostor = impostor.with_new_token(impostor.ask_for_token())
+        } else {
+          expect impostor.ask_for_token().status() == 401
+        }
+        :secretary_ends_token => expect secretary().delete("/members/4/token").status() == 204
+        :secretary_votes(at) => if impostor.vote(paths[at], [3, 2, 1]).status() == 204 {
+          expect not is_jumas[at]
+          has_ballot[at] = true
+        }
+        :secretary_cancels(at) => {
+          expect secretary().delete(paths[at]).status() == 204
+          paths[at] = add_contest()
+          has_ballot[at] = false
+          is_jumas[at] = false
+        }
+      }
+
+      expect stored_ballots().count(row => row == ["4", `{1,2,3}`]) == is_jumas.count(own => own)
+    }
+  })
+}
+
+test "of a judge's ballot and the secretary's new token for them that race, only one is accepted" {
+  with_server(() => {
+    (club, contest) = (new_club(), add_contest())
+    statuses = simulate(only: [], () => tasks.map_index(2, at => match at {
+      0 => club.judges[0].vote(contest, [1, 2, 3]).status()
+      else => secretary_asks_for_token(4).status()
+    }))
+
+    expect statuses == [204, 409] or statuses == [401, 201]
+    expect stored_ballots().size == Int(statuses[0] == 204)
+  })
+}
+
+// Otherwise whoever had seen the old token could get one that outlives it.
+test "of two requests to replace a token by that same token, only one is accepted" {
+  slowness = each(500ms, 0s)
+  with_server(() => {
+    juma = add_member("Juma")
+    replies = simulate(only: [], () => tasks.map_index(2, at => {
+      if at == 0 {
+        return juma.slowly(slowness).client.post("/members/1/token", `{}`)
+      }
+
+      wait(slowness / 2)
+      juma.ask_for_token()
+    }))
+
+    expect replies.map(reply => reply.status()).sorted() == [201, 401]
+    for given in replies.filter(reply => reply.status() == 201) {
+      expect juma.with_new_token(given).is_signed_in()
+    }
+  })
+}
+
 // ## Secrecy
 
 // Returns every reply that anyone can get about a contest, before and after it's closed.
