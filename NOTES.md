@@ -20,12 +20,6 @@ service does until the club says otherwise.
 5. **Who represents the club if the table is level at the top?** Whoever has more wins, then more
    second places, and so on, over all of their contests that season. If that's level too, nobody
    does yet, and the club holds another contest.
-6. **How far is the secretary trusted, and whoever runs the database?** The secretary can make a token
-   for any member, and so could vote in a judge's name. By doing that for all the judges but one, they
-   can work out the last one's ballot from the results. That ends those judges' own tokens, which they
-   may notice. To prevent it, members would need a sign-in that the secretary can't reset. Whoever
-   runs the database can read ballots, and even deleted ones stay in its backups, and in its files
-   until Postgres reuses the space.
 7. **Can a result be appealed?** No. Ballots are deleted when they're counted, so there's no recount,
    and a wrong time has to be corrected before the chair closes.
 8. **May a speaker be dropped once voting has begun?** Yes, by the chair or the secretary, until
@@ -57,8 +51,9 @@ service does until the club says otherwise.
    club ahead of me.
 8. A season closes only when it has no open contest. It then takes no more contests, and its table
    and its representative never change.
-9. Once the secretary is told that a token is replaced or ended, it changes nothing, even by a
-   request that was already on its way.
+9. Once the secretary or its member is told that a token is replaced or ended, it changes nothing,
+   even by a request that was already on its way.
+10. Once I've replaced my own token and voted, nobody else can replace my ballot.
 
 ## Other rules
 - A speech that's exactly on a time limit is in time. Lengths are whole seconds, and there's no grace
@@ -75,6 +70,8 @@ service does until the club says otherwise.
   in the season table, which lists only those who have been placed.
 - A member whose token is ended keeps their results. A read that they'd already begun may still be
   answered.
+- A judge whose token is lost or ended after they've voted can't sign in, for any duty, until each
+  contest that they've voted in is closed or cancelled. Their ballots still count.
 - Two seasons can't share a name, but two members can.
 - A contest has 1 to 50 speakers and 3 to 100 judges. A name or a title has up to 200 characters, and
   a length or a limit is at most a day.

@@ -38,6 +38,18 @@ uses bash, curl and jq, on an empty database.
 Brian wins, and is told: "Counting only speakers who kept to time, 2 of 3 judges ranked Brian 1st,
 which is a majority."
 
+## Keeping your ballot secret
+**Judges: replace your token as soon as you get it,** with `POST /members/:id/token` for your own
+id. The secretary has never seen the new one, and can't make another for you while you have a ballot
+in an open contest. **If your token stops working, tell the chair before the close.**
+
+That's because the secretary can still vote with a token that its judge never replaced, or with one
+made before that judge votes. By doing that for all the judges but one, they could work out the last
+one's ballot from the results.
+
+Whoever runs the database can read ballots. Even deleted ones stay in its backups, and in its files
+until Postgres reuses the space.
+
 ## Routes
 "Anyone" is any member or the secretary.
 
@@ -45,7 +57,8 @@ which is a majority."
 |-|-|-|
 | `GET /members`, `/seasons`, `/contests` | Anyone | Lists `items`, a page at a time. Pass a page's `next` as `?after=`. Contests take `?season_id=` |
 | `POST /members` | Secretary | Adds a member |
-| `POST`, `DELETE /members/:id/token` | Secretary | Gives a member a new token, or ends theirs |
+| `POST /members/:id/token` | That member, or the secretary | Gives the member a new token, and ends their old one. The secretary can't while they have a ballot in an open contest |
+| `DELETE /members/:id/token` | Secretary | Ends a member's token, and leaves their ballots |
 | `POST /seasons` | Secretary | Starts a season, in which each speaker's `best_of` contests count |
 | `POST /contests` | Secretary | Sets a contest up |
 | `DELETE /contests/:id` | Secretary | Cancels an open contest |
@@ -110,4 +123,4 @@ cast which ballot.
 That last test plays one club twice with different ballots, and compares all that the officials, two
 judges, a speaker and a stranger are sent by every route, including refusals. It has contests that
 are partly voted, fully voted and closed, and a closed season. It doesn't compare logs or how long a
-reply takes, and the results themselves still say something (NOTES.md, questions 3 and 6).
+reply takes, and the results themselves still say something (NOTES.md, question 3).

@@ -56,15 +56,33 @@ pub fn sign_in(request: http.SignInRequest, admin_token: keys.Key) -> auth.SignI
   }, Caller.account)
 }
 
+type Lock {}
+
 // Returns none for the secretary. A member signs in before their request's body has arrived, so
 // this checks their token again, and keeps it from being ended until the transaction is over.
-fn confirm_member(edit tx: Tx, caller: Reader) -> Int? {
+fn confirm_member(edit tx: Tx, caller: Reader, lock: sql.Fragment<Lock> = "for share") -> Int? {
   :member(id, token_hash) = caller.id else return none
   confirmed = tx.one<Int>(
-    "select id from {Members.rows()} where id = {id} and token_hash = {token_hash} for share"
+    "select id from {Members.rows()} where id = {id} and token_hash = {token_hash} {lock}"
   )
   if confirmed is none { fail error.new(401, code: "token_ended") }
   id
+}
+
+data OfMember { id: Int }
+
+// The member whom the path names, or the secretary. Either may ask for that member's new token.
+pub check TokenAsker { pub readonly member_id: Int, pub readonly is_secretary: Bool }
+
+pub TokenAsker is verbs.Caller<Caller> {
+  checks = ["secretary or that member"]
+  fn admit(take by: Reader, given: OfMember, edit tx: Tx) -> TokenAsker {
+    // Two requests that each shared the row, and then changed it, would deadlock.
+    member_id = confirm_member(edit tx, by, lock: "for update")
+    is_secretary = by.role == Int(Role.secretary)
+    if not is_secretary and member_id != given.id { fail error.forbidden() }
+    TokenAsker { member_id: given.id, is_secretary }
+  }
 }
 
 // ## Duties
@@ -154,6 +172,10 @@ pub data Member is Json, Row { id: Int, name: Text }
 
 pub fn members() -> sql.Rows<Member> { "select id, name from {Members.rows()}" }
 pub fn members_for_secretary(_: Secretary) -> sql.Writable<Members, sql.Everyone> { Members.rows() }
+
+pub fn TokenAsker.save(self, token_hash: [u8; 32]) -> sql.Statement {
+  "update {Members.rows()} set token_hash = {token_hash} where id = {@member_id}"
+}
 
 pub type Seasons {}
 

@@ -1,5 +1,5 @@
 // The secret ballots. Their table's line is private, so no other module can reach it. Nothing here
-// returns a ballot, even to its judge, since the secretary can make a token for any member.
+// returns a ballot, even to its judge, since the secretary may have seen that judge's token.
 import error
 import json { Json }
 import server/db { Tx }
@@ -40,6 +40,12 @@ fn cast(judge: Judge, edit tx: Tx, new: NewBallot) {
 // Returns the judges whose ballots are in the box.
 pub fn voters(edit tx: Tx, contest_id: Int) -> List<Int> {
   tx.all<Int>("select judge_id from {Ballots.rows()} where contest_id = {contest_id}")
+}
+
+// Only an open contest has ballots.
+pub fn has_ballot_from(edit tx: Tx, judge_id: Int) -> Bool {
+  tx.one<Int>("select contest_id from {Ballots.rows()} where judge_id = {judge_id} limit 1")
+    is not none
 }
 
 // The ballots are deleted as they're counted, so that only the placings are left.

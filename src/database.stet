@@ -167,5 +167,9 @@ pub Migrations is db.Schema {
       "contest",
       "(select count(*) from judge where contest_id = contest.id) >= 3",
     ),
+    db.step(
+      "index_ballot_by_judge",
+      "create index concurrently if not exists ballot_by_judge on ballot (judge_id)",
+    ),
   ]
 }

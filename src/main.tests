@@ -54,7 +54,7 @@ test "a member signs in with their latest token, until it's revoked" {
     expect amina.client.get("/members").json_at("items") == `[{"id":1,"name":"Amina"}]`
     expect anonymous().get("/members").status() == 401
     expect amina.client.post("/members", `{"name":"Brian"}`).status() == 403
-    expect amina.client.post("/members/1/token", "").status() == 403
+    expect amina.client.post("/members/2/token", "").status() == 403
     expect amina.client.delete("/members/1/token").status() == 403
     expect secretary().post("/members/2/token", "").status() == 404
 
@@ -622,10 +622,15 @@ fn stored_contests() -> List<List<Text?>> {
     + test_db.rows("select * from speech order by contest_id, speaker_id")
 }
 
+type Ending = replaced_by_secretary | replaced_by_member | revoked
+
 // The write either races the token's end, or is still arriving then.
-test "once the secretary is told that a token has ended, it changes nothing" {
+test "once the secretary or a member is told that a token has ended, it changes nothing" {
   set_time_limit(10m)
-  (duty, slowness, method) = (each(Duty.all), each(500ms, 0s), each("POST", "DELETE"))
+  (duty, slowness, ending) = (each(Duty.all), each(500ms, 0s), each(Ending.all))
+
+  // The secretary can only replace a judge's token before they vote, which has its own tests.
+  if duty is :vote and ending is :replaced_by_secretary { return }
   with_server(() => {
     (club, contest) = (new_club(), add_contest())
     club.hold(contest, [[1, 2, 3], [1, 2, 3], [1, 2, 3]])
@@ -636,8 +641,13 @@ test "once the secretary is told that a token has ended, it changes nothing" {
         () => person.perform(duty, contest).status(),
         () => {
           wait(slowness / 2)
-          ended = secretary().call(method, "/members/{person.id}/token", "")
-          expect ended.status() == if method == "POST" { 201 } else { 204 }
+          ended = match ending {
+            :replaced_by_secretary => secretary_asks_for_token(person.id)
+            :replaced_by_member => club.whose(duty).ask_for_token()
+            :revoked => secretary().delete("/members/{person.id}/token")
+          }
+
+          expect ended.status() == if ending is :revoked { 204 } else { 201 }
           stored_contests()
         },
       ),
@@ -843,7 +853,7 @@ test "nothing that's shown changes if the judges swap ballots" {
   })
 }
 
-// A judge is an outsider even to their own ballot, since the secretary can make anyone's token.
+// A judge is an outsider even to their own ballot, since the secretary may have seen their token.
 fn Club.outsiders(self) -> List<TestClient> {
   members = [@chair, @timer, @speakers[0], @judges[0], @judges[2]].map(person => person.client)
   members + [anonymous(), secretary()]
@@ -1124,12 +1134,13 @@ fn set_up_season(name: Str) -> Customer {
     people: [chair.client, timer.client, judges[0].client, speakers[0].client],
     staff: [secretary()],
     staff_only: [
-      "POST DELETE /members/*",
+      "POST /members",
+      "DELETE /members/*",
       "POST /seasons/*",
       "POST /contests",
       "DELETE /contests/:id",
     ],
-    refused: [(speakers[0].client, "POST PUT DELETE /*")],
+    refused: [(speakers[0].client, "POST PUT DELETE /* except /members/:id/token")],
   }
 }
 

@@ -1,11 +1,13 @@
 // The club's members, and the tokens that they sign in with.
+import error
 import json { Json }
 import server/auth
 import server/db { Page, Tx }
 import server/http { Created }
 import server/row
 import server/verbs { Verbs }
-import ./access { Member, Reader, Secretary }
+import ./access { Member, Reader, Secretary, TokenAsker }
+import ./ballot_box
 import ./wire { Added, Name, Paging }
 
 pub fn add_routes(edit router: http.Router<access.Caller>) {
@@ -29,11 +31,15 @@ fn add_member(secretary: Secretary, edit tx: Tx, new: NewMember) -> Created<Adde
   Created(row.required(added))
 }
 
-// The member's last token stops working.
-fn replace_token(secretary: Secretary, edit tx: Tx, id: Int) -> http.Response {
+// The member's last token stops working. With a judge's token the secretary could recast their
+// ballot, and so work out another judge's from the results.
+fn replace_token(asker: TokenAsker, edit tx: Tx) -> http.Response {
+  if asker.is_secretary and ballot_box.has_ballot_from(edit tx, asker.member_id) {
+    fail error.conflict("That member has a ballot in an open contest.", code: "ballot_cast")
+  }
+
   token = auth.new_token()
-  members = access.members_for_secretary(secretary)
-  tx.must_change("update {members} set token_hash = {token.hash} where id = {id}")
+  tx.must_change(asker.save(token.hash))
   http.json_with_token(201, "token", token)
 }
 
