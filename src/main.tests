@@ -506,6 +506,32 @@ test "a winner isn't said to be the first choice of judges who put a dropped spe
   })
 }
 
+test "the results list a speaker who was dropped after voting began, who gets no place or points" {
+  with_server(() => {
+    (club, contest) = (new_club(), add_contest())
+    club.hold(contest, [[3, 2, 1], [3, 2, 1], [3, 2, 1]], [300, 300])
+    expect club.chair.line_up(contest, People { speaker_ids: [1, 2] }).status() == 204
+    expect club.chair.close(contest).status() == 204
+
+    results = club.visitor.client.get("{contest}/results")
+    expect column(results, "placings", "speaker_id") == [2, 1]
+    expect column(results, "placings", "place") == [1, 2]
+    expect results.json_at("disqualified") == "[]"
+    expect results.json_at("withdrawn")
+      == `[{"speaker_id":3,"name":"Chebet","explanation":"Chebet was withdrawn after voting began."}]`
+
+    table = club.visitor.client.get("/seasons/1/table")
+    expect column(table, "standings", "speaker_id") == [2, 1]
+    expect column(table, "standings", "points") == [10, 8]
+
+    other = add_contest()
+    expect club.chair.line_up(other, People { speaker_ids: [1, 2] }).status() == 204
+    club.hold(other, [[2, 1], [2, 1], [2, 1]], [300, 300])
+    expect club.chair.close(other).status() == 204
+    expect club.visitor.client.get("{other}/results").json_at("withdrawn") == "[]"
+  })
+}
+
 type Fate = in_time | disqualified | dropped
 
 // Returns the speakers whom a reader would take an explanation's places to be among.
