@@ -573,6 +573,76 @@ test "what an explanation says the judges did is true of the ballots that they c
   })
 }
 
+type Seat = Int where 0 <= it <= 2
+
+// Each seat is one of the three judges or speakers. A speaker who's out of the line-up is put back.
+type EveningStep =
+  | votes(Seat)
+  | is_timed(Seat, is_in_time: Bool)
+  | drops_or_restores(Seat, is_by_secretary: Bool)
+
+type EveningSteps = List<EveningStep> where it.size <= 8
+
+// Steps that are refused are part of the evening too. It ends with each judge voting again.
+test "every speaker who was on a cast ballot is in the results exactly once" (steps: EveningSteps) {
+  set_time_limit(5m)
+  with_server(() => {
+    (club, contest) = (new_club(), add_contest(People { speaker_ids: [3, 2, 1] }))
+    var speakers: List<Int> = [3, 2, 1], ranked = Set<Int>()
+    for step in steps {
+      match step {
+        :votes(seat) => {
+          expect club.judges[seat].vote(contest, speakers).status() == 204
+          ranked.extend(speakers)
+        }
+        :is_timed(seat, is_in_time) => {
+          timed = club.timer.time(contest, seat + 1, if is_in_time { 300 } else { 451 })
+          expect timed.status() == if speakers.has(seat + 1) { 204 } else { 404 }
+        }
+        :drops_or_restores(seat, is_by_secretary) => {
+          speaker_ids = [3, 2, 1].filter(id => speakers.has(id) != (id == seat + 1))
+          sender = if is_by_secretary { secretary() } else { club.chair.client }
+          if sender.put("{contest}/lineup", json.encode(People { speaker_ids })).status() == 204 {
+            speakers = speaker_ids
+          }
+        }
+      }
+    }
+
+    shown = secretary().get(contest)
+    for at, id in speakers {
+      if shown.json_at("speakers.{at}.seconds") == "null" {
+        expect club.timer.time(contest, id, 300).status() == 204
+      }
+    }
+
+    club.hold(contest, List.filled(3, speakers), [])
+    ranked.extend(speakers)
+    expect club.chair.close(contest).status() == 204
+    results = secretary().get("{contest}/results")
+    lists = ["placings", "disqualified", "withdrawn"]
+    expect lists.flat_map(list => column(results, list, "speaker_id")).sorted()
+      == ranked.keys().sorted()
+    expect column(results, "withdrawn", "speaker_id")
+      == ranked.keys().filter(id => not speakers.has(id)).sorted()
+  })
+}
+
+test "a speaker whose drop races the first ballot is withdrawn exactly if they're on that ballot" {
+  with_server(() => {
+    (club, contest) = (new_club(), add_contest())
+    statuses = simulate(only: [], () => tasks.map_index(2, at => match at {
+      0 => club.judges[0].vote(contest, [3, 2, 1]).status()
+      else => club.chair.line_up(contest, People { speaker_ids: [1, 2] }).status()
+    }))
+
+    expect statuses == [204, 204] or statuses == [400, 204]
+    club.hold(contest, [[1, 2], [1, 2], [1, 2]], [300, 300])
+    expect club.chair.close(contest).status() == 204
+    expect secretary().get("{contest}/results").int_at("withdrawn.size") == Int(statuses[0] == 204)
+  })
+}
+
 test "of a first ballot and a late speaker that race, only one is accepted" {
   with_server(() => {
     (club, contest) = (new_club(), add_contest())
