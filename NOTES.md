@@ -22,10 +22,6 @@ service does until the club says otherwise.
    does yet, and the club holds another contest.
 7. **Can a result be appealed?** No. Ballots are deleted when they're counted, so there's no recount,
    and a wrong time has to be corrected before the chair closes.
-8. **May a speaker be dropped once voting has begun?** Yes, by the chair or the secretary, until
-   they've been timed, since the service can't tell an absentee from someone whose time is still to
-   come. So the chair can remove every judge's first choice, and the results don't show it. The
-   alternatives are to refuse that, or to list who was dropped.
 9. **May someone change duties during a contest?** Yes, unless they've voted or been timed. So a
    timer who has timed the others can then be made a speaker, and a chair can hand over the chair and
    become the only speaker. The alternative is for only the secretary to add a speaker.
@@ -54,6 +50,8 @@ service does until the club says otherwise.
 9. Once the secretary or its member is told that a token is replaced or ended, it changes nothing,
    even by a request that was already on its way.
 10. Once I've replaced my own token and voted, nobody else can replace my ballot.
+11. Every speaker who was on a cast ballot is in that contest's results exactly once: placed,
+    disqualified or withdrawn.
 
 ## Other rules
 - A speech that's exactly on a time limit is in time. Lengths are whole seconds, and there's no grace
@@ -63,8 +61,11 @@ service does until the club says otherwise.
 - Nobody can read a ballot back, not even its judge.
 - A contest closes only once every speaker is timed and every judge has voted, and shows no results
   before that. If nobody kept to time, it closes with no placings.
-- No speaker can be added once a ballot is cast. One who is dropped is removed from the ballots, as
-  if disqualified, but isn't in the results.
+- No speaker can be added once a ballot is cast. One can be dropped until they've been timed.
+- A speaker who is dropped after the first ballot is removed from the ballots, as if disqualified.
+  The results list them as `withdrawn`, in order of id, and they get no place and no points.
+- A contest that closed before there was such a list has an empty one. One that was open then also
+  lists those who had been dropped already, if a ballot still named them.
 - A contest's season, title, date and limits can't be edited. Cancel it and set it up again.
 - Speakers who share a place each get its full points. A disqualification earns nothing, and isn't
   in the season table, which lists only those who have been placed.

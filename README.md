@@ -67,7 +67,7 @@ until Postgres reuses the space.
 | `PUT /contests/:id/times/:speaker_id` | Its timer | Records or corrects a length |
 | `PUT /contests/:id/ballot` | Its judges | Casts or replaces a ballot, best speaker first |
 | `POST /contests/:id/close` | Its chair | Counts the ballots, and deletes them |
-| `GET /contests/:id/results` | Anyone | Shows placings and disqualifications, with explanations |
+| `GET /contests/:id/results` | Anyone | Shows `placings`, the `disqualified` and those `withdrawn` after voting began, with explanations |
 | `GET /seasons/:id/table` | Anyone | Shows the standings, and who leads |
 | `POST /seasons/:id/close` | Secretary | Makes the leader the club's representative |
 

@@ -248,6 +248,15 @@ pub fn Timer.record(self, speaker_id: Int, seconds: Seconds) -> sql.Statement {
     """
 }
 
+pub type Withdrawals {}
+Withdrawals is tables.Shared { name = "withdrawal" }
+
+pub fn withdrawals() -> sql.Rows<Withdrawals> { Withdrawals.rows().read_only() }
+
+pub fn Organizer.withdraw(self, speaker_id: Int) -> sql.Statement {
+  "insert into {Withdrawals.rows()} (contest_id, speaker_id) values ({@contest.id}, {speaker_id})"
+}
+
 pub type Placements {}
 Placements is tables.Shared { name = "placement" }
 

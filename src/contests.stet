@@ -156,6 +156,7 @@ fn change_lineup(organizer: Organizer, edit tx: Tx, people: Lineup) {
 
   if progress.refusal(people) is some(refusal) { fail refusal_error(refusal) }
 
+  for speaker_id in progress.withdrawn_by(people) { tx.execute(organizer.withdraw(speaker_id)) }
   tx.must_change(organizer.appoint(people.chair_id, people.timer_id))
   save_judges_and_speakers(edit tx, organizer, people)
 }

@@ -171,5 +171,54 @@ pub Migrations is db.Schema {
       "index_ballot_by_judge",
       "create index concurrently if not exists ballot_by_judge on ballot (judge_id)",
     ),
+    // The speakers who were dropped after their contest's first ballot.
+    db.step(
+      "create_withdrawal",
+      """
+        create table withdrawal (
+          contest_id bigint not null references contest on delete cascade,
+          speaker_id bigint not null references member,
+          primary key (contest_id, speaker_id))
+        """,
+    ),
+    db_rules.on_delete(
+      "speaker_dropped_late_is_withdrawn",
+      "speech",
+      """
+        not exists (select 1 from ballot where contest_id = old.contest_id)
+          or exists (
+            select 1 from withdrawal
+            where contest_id = old.contest_id and speaker_id = old.speaker_id)
+        """,
+    ),
+    // An open contest's ballots still name those who were dropped before there was such a table.
+    db.step(
+      "fill_withdrawal",
+      """
+        insert into withdrawal (contest_id, speaker_id)
+        select contest_id, unnest(ranking) from ballot
+        except select contest_id, speaker_id from speech
+        """,
+    ),
+    db_rules.always(
+      "withdrawn_speaker_has_no_speech",
+      "withdrawal",
+      """
+        not exists (
+          select 1 from speech
+          where contest_id = withdrawal.contest_id and speaker_id = withdrawal.speaker_id)
+        """,
+    ),
+    db_rules.on_insert(
+      "closed_contest_gains_no_withdrawal",
+      "withdrawal",
+      "not exists (select 1 from contest where id = new.contest_id and is_closed)",
+    ),
+    db_rules.on_update("withdrawal_is_never_edited", "withdrawal", "false"),
+    db_rules.on_delete(
+      "withdrawal_stays_unless_cancelled",
+      "withdrawal",
+      "not exists (select 1 from contest where id = old.contest_id)",
+    ),
   ]
 }

@@ -16,7 +16,7 @@ pub data Placed is Json, Row {
 
 // `field` is everyone who was placed, in order of place.
 pub fn placing(own: Placed, field: [Placed], judges: Int) -> Text {
-  // This is always said, since a speaker who was dropped from the ballots leaves no trace.
+  // This is always said, since an old contest may have dropped a speaker without listing them.
   var words = "Counting only speakers who kept to time, "
   words.add(
     "{own.majority_size} of {judges} judges ranked {own.name} {ordinal(own.majority_place)}"
@@ -65,6 +65,8 @@ pub fn disqualification(speaker: Speaker, limits: TimeLimits) -> Text? {
 
   "{speaker.name} spoke for {minutes(speaker.seconds)}, which is {fault}."
 }
+
+pub fn withdrawal(name: Str) -> Text { "{name} was withdrawn after voting began." }
 
 fn minutes(seconds: Seconds) -> Text { "{seconds / 60}:{(seconds % 60).zero_pad(2)}" }
 

@@ -76,3 +76,16 @@ pub fn Progress.refusal(self, new: Lineup) -> Refusal? {
   adds_speaker = new.speaker_ids.any(speaker => not @speakers.has(speaker))
   if adds_speaker and not @voters.is_empty() { :voting_has_begun } else { none }
 }
+
+// Returns the speakers whom this line-up drops after voting began. The results have to list them.
+pub fn Progress.withdrawn_by(self, new: Lineup) -> List<Int> {
+  claim every id: Int {
+    result.has(id) == (not @voters.is_empty() and @speakers.has(id) and not new.speaker_ids.has(id))
+  }
+
+  if @voters.is_empty() {
+    []
+  } else {
+    @speakers.filter(speaker => not new.speaker_ids.has(speaker))
+  }
+}

@@ -643,6 +643,56 @@ test "a speaker whose drop races the first ballot is withdrawn exactly if they'r
   })
 }
 
+test "the database won't lose a speaker from the results once voting has begun" {
+  with_server(() => {
+    (club, contest, cancelled) = (new_club(), add_contest(), add_contest())
+    for path in [contest, cancelled] {
+      club.hold(path, [[3, 2, 1], [3, 2, 1], [3, 2, 1]], [300, 300])
+      expect club.chair.line_up(path, People { speaker_ids: [1, 2] }).status() == 204
+    }
+
+    expect secretary().delete(cancelled).status() == 204
+    writes: List<(sql.Statement, Text)> = [
+      ("delete from speech where speaker_id = 2", "speaker_dropped_late_is_withdrawn"),
+      ("insert into withdrawal values (1, 2)", "withdrawn_speaker_has_no_speech"),
+      ("insert into speech values (1, 3, 3)", "withdrawn_speaker_has_no_speech"),
+      ("update withdrawal set speaker_id = 9", "withdrawal_is_never_edited"),
+      ("delete from withdrawal", "withdrawal_stays_unless_cancelled"),
+    ]
+    for (write, rule) in writes { expect broken_rule([write]) == rule }
+
+    expect club.chair.close(contest).status() == 204
+    expect broken_rule(["insert into withdrawal values (1, 9)"])
+      == "closed_contest_gains_no_withdrawal"
+  })
+}
+
+// Chebet was dropped from both contests after voting began. The first is open, the second closed.
+const rows_before_withdrawals: Sql = """
+  insert into member (name) values
+    ('Amina'), ('Brian'), ('Chebet'), ('Juma'), ('Kamau'), ('Lulu'), ('Wanjiru'), ('Otieno');
+  insert into season (name, best_of) values ('2027', 3);
+  with added as (
+    insert into contest (season_id, title, held_on, min_seconds, max_seconds, chair_id, timer_id)
+    select 1, 'Past', '2027-01-05', 270, 450, 7, 8 from generate_series(1, 2) returning id)
+  insert into judge select id, generate_series(4, 6) from added;
+  insert into speech select id, turn, turn, 300 from contest, generate_series(1, 2) as turn;
+  insert into ballot values (1, 4, array[3, 2, 1]), (1, 5, array[3, 2, 1]), (1, 6, array[2, 1]);
+  with placed as (insert into placement values (2, 2, 1, 1, 3), (2, 1, 2, 2, 3))
+  update contest set is_closed = true where id = 2
+  """
+
+test "an upgrade lists those already dropped from an open contest, and none for a closed one" {
+  old_steps = database.Migrations.steps[..27]
+  test_db.run(main, old_steps, inserts: [rows_before_withdrawals], () => {
+    token = secretary_asks_for_token(7).text_at("token")
+    expect with_token("Wanjiru", token).post("/contests/1/close", "").status() == 204
+    expect column(secretary().get("/contests/1/results"), "withdrawn", "speaker_id") == [3]
+    expect secretary().get("/contests/2/results").json_at("withdrawn") == "[]"
+    for contest in ["/contests/1", "/contests/2"] { expect winners(contest) == [2] }
+  })
+}
+
 test "of a first ballot and a late speaker that race, only one is accepted" {
   with_server(() => {
     (club, contest) = (new_club(), add_contest())

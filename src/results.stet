@@ -7,7 +7,7 @@ import server/db { Tx }
 import server/http
 import server/row
 import server/verbs { Verbs }
-import ./access { Chair, Contest, Reader }
+import ./access { Chair, Contest, Member, Reader }
 import ./ballot_box
 import ./ballots { Seconds, TimedSpeech }
 import ./explain { Placed, Speaker }
@@ -80,7 +80,14 @@ fn close(chair: Chair, edit tx: Tx) {
 
 data Placing is Json { placed: Flat<Placed>, explanation: Text }
 data Disqualified is Json { speaker: Flat<Speaker>, explanation: Text }
-data Results is Json { ballots: Int, placings: List<Placing>, disqualified: List<Disqualified> }
+data Withdrawn is Json { speaker_id: Int, name: Text, explanation: Text }
+
+data Results is Json {
+  ballots: Int,
+  placings: List<Placing>,
+  disqualified: List<Disqualified>,
+  withdrawn: List<Withdrawn>,
+}
 
 fn show_results(_: Reader, edit tx: Tx, id: Int) -> Results {
   contest = error.found(tx.find<Contest>(access.contests(), id))
@@ -99,6 +106,10 @@ fn show_results(_: Reader, edit tx: Tx, id: Int) -> Results {
     where contest_id = {id} order by place, speaker_id
     """)
   everyone = tx.all<Speaker>("select * from {speakers} as speaker order by speaker_id")
+  dropped = tx.all<Member>("""
+    select id, name from {access.withdrawals()} join {access.members()} as member on id = speaker_id
+    where contest_id = {id} order by id
+    """)
   judges = count_judges(edit tx, id)
 
   disqualified = everyone.filter_map(speaker => {
@@ -111,5 +122,13 @@ fn show_results(_: Reader, edit tx: Tx, id: Int) -> Results {
     Placing { placed: Flat(own), explanation }
   })
 
-  Results { ballots: judges, placings, disqualified }
+  withdrawn = dropped.map(member => {
+    Withdrawn {
+      speaker_id: member.id,
+      name: member.name,
+      explanation: explain.withdrawal(member.name),
+    }
+  })
+
+  Results { ballots: judges, placings, disqualified, withdrawn }
 }
