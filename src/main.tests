@@ -705,6 +705,31 @@ test "of a first ballot and a late speaker that race, only one is accepted" {
   })
 }
 
+fn secretary_lines_up(contest: Str, people: People) -> Reply {
+  secretary().put("{contest}/lineup", json.encode(people))
+}
+
+test "once a ballot is cast, a judge who hasn't voted can be replaced or dropped, but none added" {
+  with_server(() => {
+    (club, contest) = (new_club(), add_contest())
+    (mumbi, njeri) = (add_member("Mumbi").id, add_member("Njeri").id)
+    expect club.chair.line_up(contest, People { judge_ids: [4, 5, 6, mumbi] }).status() == 204
+    expect club.judges[0].vote(contest, [1, 2, 3]).status() == 204
+
+    five = People { judge_ids: [4, 5, 6, mumbi, njeri] }
+    expect refusal(club.chair.line_up(contest, five)) == "409 voting_has_begun"
+    expect refusal(secretary_lines_up(contest, five)) == "409 voting_has_begun"
+    expect refusal(club.chair.line_up(contest, People { judge_ids: [5, 6, 9, mumbi, njeri] }))
+      == "409 judge_has_voted"
+    expect column(secretary().get(contest), "judges", "id") == [4, 5, 6, mumbi]
+
+    with_njeri = People { judge_ids: [4, 5, 6, njeri] }
+    expect club.chair.line_up(contest, with_njeri).status() == 204
+    expect club.chair.line_up(contest, People {}).status() == 204
+    expect refusal(club.chair.line_up(contest, with_njeri)) == "409 voting_has_begun"
+  })
+}
+
 test "the secretary cancels a contest, unless it's closed" {
   with_server(() => {
     (club, contest, closed) = (new_club(), add_contest(), add_contest())
