@@ -150,6 +150,7 @@ fn change_lineup(organizer: Organizer, edit tx: Tx, people: Lineup) {
   speeches = access.speeches().where("contest_id = {id}")
   progress = lineup.Progress {
     speakers: tx.all<Int>("select speaker_id from {speeches}"),
+    judges: tx.all<Int>("select judge_id from {access.judges()} where contest_id = {id}"),
     timed: tx.all<Int>("select speaker_id from {speeches} where seconds is not null"),
     voters: ballot_box.voters(edit tx, id),
   }

@@ -40,8 +40,9 @@ pub fn Lineup.has_one_duty_each(self) -> Bool {
 
 pub type Refusal = judge_has_voted | speaker_has_spoken | voting_has_begun
 
-// How far an open contest has got: who is down to speak, who has been timed and who has voted.
-pub data Progress { speakers: List<Int>, timed: List<Int>, voters: List<Int> }
+// How far an open contest has got: who is down to speak and to judge, who has been timed and who
+// has voted.
+pub data Progress { speakers: List<Int>, judges: List<Int>, timed: List<Int>, voters: List<Int> }
 
 // Says why it's too late to change to this line-up, if it is.
 pub fn Progress.refusal(self, new: Lineup) -> Refusal? {
@@ -60,6 +61,9 @@ pub fn Progress.refusal(self, new: Lineup) -> Refusal? {
       ballots.covers(ballot, new.speaker_ids)
     }
   }
+
+  // The judges who have voted can't be swamped by extra ones.
+  claim if result is none and not @voters.is_empty() { new.judge_ids.size <= @judges.size }
 
   // A change is refused only for a reason that's true.
   claim if result is some(reason) {
