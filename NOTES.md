@@ -62,6 +62,8 @@ service does until the club says otherwise.
 - A contest closes only once every speaker is timed and every judge has voted, and shows no results
   before that. If nobody kept to time, it closes with no placings.
 - No speaker can be added once a ballot is cast. One can be dropped until they've been timed.
+- Once a ballot is cast, a line-up can't have more judges than the contest then has. A judge who
+  hasn't voted can still be replaced or dropped, but a place that's dropped is gone.
 - A speaker who is dropped after the first ballot is removed from the ballots, as if disqualified.
   The results list them as `withdrawn`, in order of id, and they get no place and no points.
 - A contest that closed before there was such a list has an empty one. One that was open then also

@@ -100,8 +100,8 @@ the server is up. NOTES.md has the points, the tie-breaks and the other rules.
 - The check of duties passes exactly when nobody is listed twice, and then there are at least three
   different judges. The function that saves judges and speakers is only given a line-up that passes.
 - A change is found to be too late exactly when it drops a judge who has voted or a speaker who has
-  been timed, or adds a speaker once a ballot is cast. Its judges and speakers are then never saved.
-  Finding who has voted and who has been timed is only tested.
+  been timed, or, once a ballot is cast, adds a speaker or has more judges. Its judges and speakers
+  are then never saved. Finding who judges, who has voted and who has been timed is only tested.
 
 **Each proof stops at the SQL.** None can see which rows a statement reads or writes, so a route
 with SQL of its own could get around it. Nor do they rule out a panic, which fails its request.

@@ -163,13 +163,20 @@ fn change_lineup(organizer: Organizer, edit tx: Tx, people: Lineup) {
 }
 
 fn refusal_error(refusal: lineup.Refusal) -> error.Error {
-  reason: error.Sentence = match refusal {
-    :judge_has_voted => "A judge who has voted can't be removed."
-    :speaker_has_spoken => "A speaker who has been timed can't be removed."
-    :voting_has_begun => "A speaker can't be added once a ballot has been cast."
+  match refusal {
+    :judge_has_voted =>
+      error.conflict("A judge who has voted can't be removed.", code: "judge_has_voted")
+    :speaker_has_spoken =>
+      error.conflict("A speaker who has been timed can't be removed.", code: "speaker_has_spoken")
+    :late_speaker => error.conflict(
+      "A speaker can't be added once a ballot has been cast.",
+      code: "voting_has_begun",
+    )
+    :larger_panel => error.conflict(
+      "There can't be more judges once a ballot has been cast.",
+      code: "voting_has_begun",
+    )
   }
-
-  error.conflict(reason, code: "{refusal}")
 }
 
 // Its times and ballots go with it.

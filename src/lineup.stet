@@ -38,7 +38,7 @@ pub fn Lineup.has_one_duty_each(self) -> Bool {
   everyone.all(member => everyone.count(id => id == member) == 1)
 }
 
-pub type Refusal = judge_has_voted | speaker_has_spoken | voting_has_begun
+pub type Refusal = judge_has_voted | speaker_has_spoken | late_speaker | larger_panel
 
 // How far an open contest has got: who is down to speak and to judge, who has been timed and who
 // has voted.
@@ -70,15 +70,20 @@ pub fn Progress.refusal(self, new: Lineup) -> Refusal? {
     match reason {
       :judge_has_voted => any judge in @voters { not new.judge_ids.has(judge) }
       :speaker_has_spoken => any speaker in @timed { not new.speaker_ids.has(speaker) }
-      :voting_has_begun => not @voters.is_empty()
+      :late_speaker => not @voters.is_empty()
         and any speaker in new.speaker_ids { not @speakers.has(speaker) }
+      :larger_panel => not @voters.is_empty() and new.judge_ids.size > @judges.size
     }
   }
 
   if not @voters.all(judge => new.judge_ids.has(judge)) { return :judge_has_voted }
   if not @timed.all(speaker => new.speaker_ids.has(speaker)) { return :speaker_has_spoken }
-  adds_speaker = new.speaker_ids.any(speaker => not @speakers.has(speaker))
-  if adds_speaker and not @voters.is_empty() { :voting_has_begun } else { none }
+  if not @voters.is_empty() {
+    if new.speaker_ids.any(speaker => not @speakers.has(speaker)) { return :late_speaker }
+    if new.judge_ids.size > @judges.size { return :larger_panel }
+  }
+
+  none
 }
 
 // Returns the speakers whom this line-up drops after voting began. The results have to list them.

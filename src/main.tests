@@ -730,6 +730,21 @@ test "once a ballot is cast, a judge who hasn't voted can be replaced or dropped
   })
 }
 
+test "the panel doesn't grow again by a line-up that races a judge's drop" {
+  with_server(() => {
+    (club, contest) = (new_club(), add_contest(People { judge_ids: [4, 5, 6, 9] }))
+    mumbi = add_member("Mumbi").id
+    expect club.judges[0].vote(contest, [1, 2, 3]).status() == 204
+    statuses = simulate(only: [], () => tasks.map_index(2, at => match at {
+      0 => club.chair.line_up(contest, People {}).status()
+      else => secretary_lines_up(contest, People { judge_ids: [4, 5, 6, mumbi] }).status()
+    }))
+
+    expect statuses == [204, 204] or statuses == [204, 409]
+    expect column(secretary().get(contest), "judges", "id") == [4, 5, 6]
+  })
+}
+
 test "the secretary cancels a contest, unless it's closed" {
   with_server(() => {
     (club, contest, closed) = (new_club(), add_contest(), add_contest())
