@@ -758,6 +758,38 @@ test "the secretary cancels a contest, unless it's closed" {
   })
 }
 
+// ## Keeping officials from speaking
+
+test "a timer who has recorded a time can't become a speaker, even once it's corrected" {
+  with_server(() => {
+    (club, contest, other) = (new_club(), add_contest(), add_contest())
+    mumbi = add_member("Mumbi")
+    expect club.timer.time(contest, 1, 451).status() == 204
+    expect secretary_lines_up(contest, People { timer_id: mumbi.id }).status() == 204
+    expect mumbi.time(contest, 1, 400).status() == 204
+
+    otieno_speaks = People { timer_id: mumbi.id, speaker_ids: [1, 2, 3, club.timer.id] }
+    shown = secretary().get(contest).body
+    expect refusal(club.chair.line_up(contest, otieno_speaks)) == "409 has_officiated"
+    expect refusal(secretary_lines_up(contest, otieno_speaks)) == "409 has_officiated"
+    expect secretary().get(contest).body == shown
+    expect club.chair.line_up(other, otieno_speaks).status() == 204
+  })
+}
+
+test "a chair who has changed the line-up can't become a speaker, even by that very change" {
+  with_server(() => {
+    (club, contest, other) = (new_club(), add_contest(), add_contest())
+    mumbi = add_member("Mumbi")
+    wanjiru_speaks = People { chair_id: mumbi.id, speaker_ids: [1, 2, 3, club.chair.id] }
+    expect refusal(club.chair.line_up(contest, wanjiru_speaks)) == "409 has_officiated"
+    expect secretary_lines_up(contest, wanjiru_speaks).status() == 204
+
+    expect club.chair.line_up(other, People { chair_id: mumbi.id }).status() == 204
+    expect refusal(mumbi.line_up(other, wanjiru_speaks)) == "409 has_officiated"
+  })
+}
+
 // ## Ending a token
 
 // The server sees this person's token at once, and the rest of their request `over` some time.
