@@ -790,6 +790,83 @@ test "a chair who has changed the line-up can't become a speaker, even by that v
   })
 }
 
+// The chair, the timer, a speaker, a judge and a member with no duty, in that order.
+type Post = Int where 0 <= it <= 4
+
+fn people_in(posts: [Person]) -> People {
+  People {
+    chair_id: posts[0].id,
+    timer_id: posts[1].id,
+    speaker_ids: [1, posts[2].id],
+    judge_ids: [5, 6, posts[3].id],
+  }
+}
+
+// To swap a post with itself is to send the line-up as it stands, which doesn't change it.
+type DutyStep = swaps(Post, Post, is_by_secretary: Bool) | times_a_speaker | times_a_stranger
+type DutySteps = List<DutyStep> where it.size <= 10
+
+// It ends with the secretary trying each of the other four as the speaker.
+test "a member may speak exactly if they've neither recorded a time nor changed the line-up" (
+  steps: DutySteps,
+) {
+  set_time_limit(5m)
+  with_server(() => {
+    club = new_club()
+    var posts: List<Person> = [
+      club.chair,
+      club.timer,
+      club.speakers[1],
+      club.judges[0],
+      club.visitor,
+    ]
+    contest = add_contest(people_in(posts))
+    var have_acted = Set<Int>()
+    for step in steps + [0, 1, 3, 4].map(post => DutyStep.swaps(2, post, true)) {
+      match step {
+        :swaps(first, second, is_by_secretary) => {
+          var swapped = copy posts, would_have_acted = copy have_acted
+          swapped.swap(first, second)
+          if first != second and not is_by_secretary { would_have_acted.add(posts[0].id) }
+          sender = if is_by_secretary { secretary() } else { posts[0].client }
+          reply = sender.put("{contest}/lineup", json.encode(people_in(swapped)))
+          if would_have_acted.has(swapped[2].id) {
+            expect refusal(reply) == "409 has_officiated"
+          } else {
+            expect reply.status() == 204
+            posts = swapped
+            have_acted = would_have_acted
+          }
+        }
+        :times_a_speaker => {
+          expect posts[1].time(contest, 1, 451).status() == 204
+          have_acted.add(posts[1].id)
+        }
+        :times_a_stranger => expect posts[1].time(contest, 99, 451).status() == 404
+      }
+
+      speakers = column(secretary().get(contest), "speakers", "id")
+      expect speakers == people_in(posts).speaker_ids
+      expect not speakers.any(id => have_acted.has(id))
+    }
+  })
+}
+
+test "of an official's first act and a line-up that has them speak that race, only one is accepted" {
+  duty = each(Duty.time, Duty.line_up)
+  with_server(() => {
+    (club, contest) = (new_club(), add_contest())
+    (official, mumbi) = (club.whose(duty), add_member("Mumbi"))
+    people = People { chair_id: mumbi.id, timer_id: 9, speaker_ids: [1, 2, 3, official.id] }
+    statuses = simulate(only: [], () => tasks.map_index(2, at => match at {
+      0 => official.perform(duty, contest).status()
+      else => secretary_lines_up(contest, people).status()
+    }))
+
+    expect statuses == [204, 409] or statuses == [403, 204]
+  })
+}
+
 // ## Ending a token
 
 // The server sees this person's token at once, and the rest of their request `over` some time.
