@@ -22,9 +22,6 @@ service does until the club says otherwise.
    does yet, and the club holds another contest.
 7. **Can a result be appealed?** No. Ballots are deleted when they're counted, so there's no recount,
    and a wrong time has to be corrected before the chair closes.
-9. **May someone change duties during a contest?** Yes, unless they've voted or been timed. So a
-   timer who has timed the others can then be made a speaker, and a chair can hand over the chair and
-   become the only speaker. The alternative is for only the secretary to add a speaker.
 10. **Should a small contest earn full points?** It does, so a lone speaker who keeps to time gets 10.
 11. **What if the leader has left the club, or can't go?** They're still named, for good. There's no
     way to pass the place to the runner-up.
@@ -52,11 +49,16 @@ service does until the club says otherwise.
 10. Once I've replaced my own token and voted, nobody else can replace my ballot.
 11. Every speaker who was on a cast ballot is in that contest's results exactly once: placed,
     disqualified or withdrawn.
+12. Nobody speaks in a contest in which they've recorded a time or, as its chair, changed the line-up.
 
 ## Other rules
 - A speech that's exactly on a time limit is in time. Lengths are whole seconds, and there's no grace
   period, so put any in the limits.
 - Each member has at most one duty at a time in a contest: speaker, judge, timer or chair.
+- A member can change duties until they've voted or been timed. But one who has recorded a time, even
+  if it was corrected, or changed the line-up as its chair, even just to hand over, can't speak.
+- A chair hasn't changed a line-up if it was refused, or if they sent it as it stood. A new speaking
+  order is a change, but judges have no order. Nothing counts from before the service kept track.
 - A ballot ranks every speaker in the line-up, even one who is already out of time.
 - Nobody can read a ballot back, not even its judge.
 - A contest closes only once every speaker is timed and every judge has voted, and shows no results

@@ -63,7 +63,7 @@ until Postgres reuses the space.
 | `POST /contests` | Secretary | Sets a contest up |
 | `DELETE /contests/:id` | Secretary | Cancels an open contest |
 | `GET /contests/:id` | Anyone | Shows its line-up, its times and who has voted |
-| `PUT /contests/:id/lineup` | Secretary, or its chair | Replaces the whole `lineup`, as to drop an absentee |
+| `PUT /contests/:id/lineup` | Secretary, or its chair | Replaces the whole `lineup`, as to drop an absentee. Once a ballot is cast it can't gain a speaker or have more judges. Nobody may speak who has officiated, by recording a time or changing the line-up as its chair |
 | `PUT /contests/:id/times/:speaker_id` | Its timer | Records or corrects a length |
 | `PUT /contests/:id/ballot` | Its judges | Casts or replaces a ballot, best speaker first |
 | `POST /contests/:id/close` | Its chair | Counts the ballots, and deletes them |
@@ -100,8 +100,11 @@ the server is up. NOTES.md has the points, the tie-breaks and the other rules.
 - The check of duties passes exactly when nobody is listed twice, and then there are at least three
   different judges. The function that saves judges and speakers is only given a line-up that passes.
 - A change is found to be too late exactly when it drops a judge who has voted or a speaker who has
-  been timed, or, once a ballot is cast, adds a speaker or has more judges. Its judges and speakers
-  are then never saved. Finding who judges, who has voted and who has been timed is only tested.
+  been timed, has a speaker who has officiated, or, once a ballot is cast, adds a speaker or has
+  more judges. Its judges and speakers are then never saved.
+- A speaker is found to be withdrawn exactly when a change drops them once a ballot is cast.
+- Finding who speaks, judges, has voted, has been timed or has officiated is only tested, and so is
+  saving and showing those who were withdrawn.
 
 **Each proof stops at the SQL.** None can see which rows a statement reads or writes, so a route
 with SQL of its own could get around it. Nor do they rule out a panic, which fails its request.
@@ -110,8 +113,10 @@ with SQL of its own could get around it. Nor do they rule out a panic, which fai
 at each commit and before the count, which also checks that it has a ballot and no speaker twice.
 Whichever route writes, the database refuses:
 - a contest with under three judges, a second ballot from a judge, or a ballot that outlasts the close
-- any change to a closed contest, or to its judges, speeches or placings, including adding or
-  removing one
+- dropping a speaker once a ballot is cast without listing them as withdrawn
+- a speech by someone who is listed as withdrawn or as having officiated, or taking them off that list
+- any change to a closed contest, or to its judges, speeches, placings or withdrawals, including
+  adding or removing one
 - a contest that's added to a closed season or moved to another season, closing a season that has an
   open contest, or any edit of a closed season
 

@@ -142,25 +142,26 @@ pub Chair is verbs.Caller<Caller> {
 }
 
 // The secretary or the contest's chair, either of whom may change its line-up.
-pub check Organizer { pub readonly contest: Contest }
+pub check Organizer { pub readonly contest: Contest, pub readonly is_chair: Bool }
 
 pub Organizer is verbs.Caller<Caller> {
   checks = ["secretary or chair"]
   fn admit(take by: Reader, given: InContest, edit tx: Tx) -> Organizer {
     member_id = confirm_member(edit tx, by)
     contest = find_contest(edit tx, given)
-    if by.role != Int(Role.secretary) and member_id != contest.chair_id {
+    is_chair = member_id == contest.chair_id
+    if by.role != Int(Role.secretary) and not is_chair {
       fail error.forbidden("Only the secretary or its chair may do that.")
     }
 
     check_open(contest)
-    Organizer { contest }
+    Organizer { contest, is_chair }
   }
 }
 
 pub fn organizer_of(_: Secretary, take contest: Contest) -> Organizer {
   check_open(contest)
-  Organizer { contest }
+  Organizer { contest, is_chair: false }
 }
 
 // ## Tables
@@ -246,6 +247,25 @@ pub fn Timer.record(self, speaker_id: Int, seconds: Seconds) -> sql.Statement {
     update {Speeches.rows()} set seconds = {seconds}
     where contest_id = {@contest.id} and speaker_id = {speaker_id}
     """
+}
+
+// The members who have recorded a time in a contest, or changed its line-up as its chair.
+pub type Officials {}
+Officials is tables.Shared { name = "official" }
+
+pub fn officials() -> sql.Rows<Officials> { Officials.rows().read_only() }
+
+fn add_official(contest: Contest, member_id: Int) -> sql.Statement {
+  """
+    insert into {Officials.rows()} (contest_id, member_id) values ({contest.id}, {member_id})
+    on conflict (contest_id, member_id) do nothing
+    """
+}
+
+pub fn Timer.add_to_officials(self) -> sql.Statement { add_official(@contest, @contest.timer_id) }
+
+pub fn Organizer.add_chair_to_officials(self) -> sql.Statement {
+  add_official(@contest, @contest.chair_id)
 }
 
 pub type Withdrawals {}

@@ -148,11 +148,22 @@ fn change_lineup(organizer: Organizer, edit tx: Tx, people: Lineup) {
   check_lineup(edit tx, people)
   id = organizer.contest.id
   speeches = access.speeches().where("contest_id = {id}")
+  speakers = tx.all<Int>("select speaker_id from {speeches} order by turn")
+  judges = tx.all<Int>("select judge_id from {access.judges()} where contest_id = {id}")
+  is_change = people.chair_id != organizer.contest.chair_id
+    or people.timer_id != organizer.contest.timer_id
+    or people.speaker_ids != speakers
+    or people.judge_ids.sorted() != judges.sorted()
+
+  // This comes before the check, so that this very change counts. A refusal rolls it back.
+  if organizer.is_chair and is_change { tx.execute(organizer.add_chair_to_officials()) }
+
   progress = lineup.Progress {
-    speakers: tx.all<Int>("select speaker_id from {speeches}"),
-    judges: tx.all<Int>("select judge_id from {access.judges()} where contest_id = {id}"),
+    speakers,
+    judges,
     timed: tx.all<Int>("select speaker_id from {speeches} where seconds is not null"),
     voters: ballot_box.voters(edit tx, id),
+    officials: tx.all<Int>("select member_id from {access.officials()} where contest_id = {id}"),
   }
 
   if progress.refusal(people) is some(refusal) { fail refusal_error(refusal) }
@@ -176,6 +187,10 @@ fn refusal_error(refusal: lineup.Refusal) -> error.Error {
       "There can't be more judges once a ballot has been cast.",
       code: "voting_has_begun",
     )
+    :has_officiated => error.conflict(
+      "Nobody may speak who has recorded a time, or changed the line-up as its chair.",
+      code: "has_officiated",
+    )
   }
 }
 
@@ -192,4 +207,5 @@ data Length is Json { seconds: Seconds }
 // The timer can correct a length until the contest is closed.
 fn record_time(timer: Timer, edit tx: Tx, speaker_id: Int, length: Length) {
   tx.must_change(timer.record(speaker_id, length.seconds))
+  tx.execute(timer.add_to_officials())
 }

@@ -220,5 +220,30 @@ pub Migrations is db.Schema {
       "withdrawal",
       "not exists (select 1 from contest where id = old.contest_id)",
     ),
+    // Those who have recorded a time in a contest, or changed its line-up as its chair.
+    db.step(
+      "create_official",
+      """
+        create table official (
+          contest_id bigint not null references contest on delete cascade,
+          member_id bigint not null references member,
+          primary key (contest_id, member_id))
+        """,
+    ),
+    db_rules.always(
+      "official_has_no_speech",
+      "official",
+      """
+        not exists (
+          select 1 from speech
+          where contest_id = official.contest_id and speaker_id = official.member_id)
+        """,
+    ),
+    db_rules.on_update("official_is_never_edited", "official", "false"),
+    db_rules.on_delete(
+      "official_stays_unless_cancelled",
+      "official",
+      "not exists (select 1 from contest where id = old.contest_id)",
+    ),
   ]
 }

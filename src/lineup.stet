@@ -38,11 +38,22 @@ pub fn Lineup.has_one_duty_each(self) -> Bool {
   everyone.all(member => everyone.count(id => id == member) == 1)
 }
 
-pub type Refusal = judge_has_voted | speaker_has_spoken | late_speaker | larger_panel
+pub type Refusal =
+  | judge_has_voted
+  | speaker_has_spoken
+  | late_speaker
+  | larger_panel
+  | has_officiated
 
-// How far an open contest has got: who is down to speak and to judge, who has been timed and who
-// has voted.
-pub data Progress { speakers: List<Int>, judges: List<Int>, timed: List<Int>, voters: List<Int> }
+// How far an open contest has got: who is down to speak and to judge, who has been timed, who
+// has voted, and who has recorded a time or changed the line-up as its chair.
+pub data Progress {
+  speakers: List<Int>,
+  judges: List<Int>,
+  timed: List<Int>,
+  voters: List<Int>,
+  officials: List<Int>,
+}
 
 // Says why it's too late to change to this line-up, if it is.
 pub fn Progress.refusal(self, new: Lineup) -> Refusal? {
@@ -65,6 +76,11 @@ pub fn Progress.refusal(self, new: Lineup) -> Refusal? {
   // The judges who have voted can't be swamped by extra ones.
   claim if result is none and not @voters.is_empty() { new.judge_ids.size <= @judges.size }
 
+  // Nobody speaks who has had a hand in their rivals' times, or in choosing the rivals or judges.
+  claim if result is none {
+    every speaker in new.speaker_ids { not @officials.has(speaker) }
+  }
+
   // A change is refused only for a reason that's true.
   claim if result is some(reason) {
     match reason {
@@ -73,6 +89,7 @@ pub fn Progress.refusal(self, new: Lineup) -> Refusal? {
       :late_speaker => not @voters.is_empty()
         and any speaker in new.speaker_ids { not @speakers.has(speaker) }
       :larger_panel => not @voters.is_empty() and new.judge_ids.size > @judges.size
+      :has_officiated => any official in @officials { new.speaker_ids.has(official) }
     }
   }
 
@@ -83,7 +100,7 @@ pub fn Progress.refusal(self, new: Lineup) -> Refusal? {
     if new.judge_ids.size > @judges.size { return :larger_panel }
   }
 
-  none
+  if @officials.any(official => new.speaker_ids.has(official)) { :has_officiated } else { none }
 }
 
 // Returns the speakers whom this line-up drops after voting began. The results have to list them.

@@ -790,6 +790,60 @@ test "a chair who has changed the line-up can't become a speaker, even by that v
   })
 }
 
+test "any change of the chair's counts, even to the speaking order, but judges have no order" {
+  with_server(() => {
+    club = new_club()
+    wanjiru_speaks = People { chair_id: 9, speaker_ids: [1, 2, 3, club.chair.id] }
+    for (people, expected) in [
+      (People { timer_id: 9 }, 409),
+      (People { judge_ids: [4, 5, 9] }, 409),
+      (People { speaker_ids: [3, 2, 1] }, 409),
+      (People { judge_ids: [6, 5, 4] }, 204),
+      (People {}, 204),
+    ] {
+      contest = add_contest()
+      expect club.chair.line_up(contest, people).status() == 204
+      expect secretary_lines_up(contest, wanjiru_speaks).status() == expected
+    }
+  })
+}
+
+test "a line-up's other refusals come before the one for an official who speaks" {
+  with_server(() => {
+    (club, contest) = (new_club(), add_contest())
+    club.hold(contest, [], [300])
+    otieno_speaks = People { timer_id: 9, speaker_ids: [1, 8] }
+    for (people, expected) in [
+      (People { speaker_ids: [1, 8] }, "400 two_duties"),
+      (People { timer_id: 99, speaker_ids: [1, 8] }, "400 unknown_member"),
+      (People { timer_id: 9, speaker_ids: [8] }, "409 speaker_has_spoken"),
+      (otieno_speaks, "409 has_officiated"),
+    ] {
+      expect refusal(club.chair.line_up(contest, people)) == expected
+    }
+
+    club.hold(contest, [[1, 2, 3]], [])
+    expect refusal(club.chair.line_up(contest, otieno_speaks)) == "409 voting_has_begun"
+  })
+}
+
+test "the database won't give an official a speech, or forget that they were one" {
+  with_server(() => {
+    (club, contest) = (new_club(), add_contest())
+    club.hold(contest, [], [300])
+    writes: List<(sql.Statement, Text)> = [
+      ("insert into speech values (1, 8, 4)", "official_has_no_speech"),
+      ("update speech set speaker_id = 8 where speaker_id = 3", "official_has_no_speech"),
+      ("insert into official values (1, 2)", "official_has_no_speech"),
+      ("update official set member_id = 9", "official_is_never_edited"),
+      ("delete from official", "official_stays_unless_cancelled"),
+    ]
+    for (write, rule) in writes { expect broken_rule([write]) == rule }
+
+    expect secretary().delete(contest).status() == 204
+  })
+}
+
 // The chair, the timer, a speaker, a judge and a member with no duty, in that order.
 type Post = Int where 0 <= it <= 4
 
