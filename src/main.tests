@@ -7,7 +7,7 @@ import tasks
 import server/access_test { Customer }
 import server/db { Schema }
 import server/request_search
-import server/scenarios { Reply, TestClient, anonymous, as_user, becomes_true, wait }
+import server/scenarios { Reply, TestClient, anonymous, as_user, becomes_true, checkpoint, wait }
 import server/test_db
 import server/two_worlds
 
@@ -1199,6 +1199,48 @@ test "nothing that's shown changes if the judges swap ballots" {
     second = all_that_is_shown(club, [[2, 3, 1], [1, 3, 2], [1, 2, 3]])
     expect first.contains(`"placings"`)
     expect first == second.replace(`{"id":2,"season_id"`, `{"id":1,"season_id"`)
+  })
+}
+
+// Each of the library's audit lines has one, as in "audit: not done 2594162904414525955.5 400".
+fn without_request_id(line: Str) -> Text {
+  for start in ["audit: attempt ", "audit: not done "] {
+    if line.strip_prefix(start) is some(rest) and rest.cut(' ').1 is some(after_id) {
+      return "{start}{after_id}"
+    }
+  }
+
+  line
+}
+
+// Holds and closes a contest, in which each judge also sends a ballot that's refused and one that's
+// replaced. Returns all that the server logs or prints.
+fn all_that_is_logged(club: Club, cast: [List<Int>]) -> List<Text> {
+  contest = add_contest()
+  since = checkpoint()
+  for at, ranking in cast {
+    expect refusal(club.judges[at].vote(contest, ranking[..2])) == "400 bad_ranking"
+  }
+
+  club.hold(contest, cast, [])
+  expect refusal(club.chair.close(contest)) == "409 time_missing"
+  club.hold(contest, cast)
+  expect club.chair.close(contest).status() == 204
+  wait(1m)
+  since.log_lines().map(line => without_request_id(line)) + [since.output()]
+}
+
+test "nothing that's logged depends on what the ballots say, or on who cast which" {
+  with_server(() => {
+    club = new_club()
+    logged = all_that_is_logged(club, [[1, 2, 3], [1, 3, 2], [2, 1, 3]])
+    results = secretary().get("/contests/1/results")
+    expect column(results, "placings", "speaker_id") == [1, 2, 3]
+    expect column(results, "placings", "place") == [1, 2, 3]
+    expect logged.any(line => line.contains("PUT /contests/:id/ballot"))
+
+    expect all_that_is_logged(club, [[1, 3, 2], [2, 1, 3], [1, 2, 3]]) == logged
+    expect all_that_is_logged(club, [[3, 2, 1], [2, 3, 1], [3, 1, 2]]) == logged
   })
 }
 
