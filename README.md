@@ -106,6 +106,10 @@ the server is up. NOTES.md has the points, the tie-breaks and the other rules.
 - Finding who speaks, judges, has voted, has been timed or has officiated is only tested, and so is
   saving and showing those who were withdrawn.
 
+**Checked by the compiler:** neither casting nor closing logs anything of its own, and the files that
+see a ballot can't log, print or put a value in an error's message. What the server library and its
+database driver log is only tested.
+
 **Each proof stops at the SQL.** None can see which rows a statement reads or writes, so a route
 with SQL of its own could get around it. Nor do they rule out a panic, which fails its request.
 
@@ -121,11 +125,13 @@ Whichever route writes, the database refuses:
   open contest, or any edit of a closed season
 
 **Only tested:** the routes and their SQL, which feed the proved code and save its answers; who may
-do what, and that an ended token changes nothing; the wording of explanations; the points for each
-place; a full season's run-off; races, crashes and the largest contest; and that no reply shows who
-cast which ballot.
+do what, and that an ended token changes nothing; that nobody else can replace the ballot of a judge
+who replaced their token and then voted; the wording of explanations; the points for each place; a
+full season's run-off; races, crashes and the largest contest; and that no reply shows who cast which
+ballot.
 
 That last test plays one club twice with different ballots, and compares all that the officials, two
 judges, a speaker and a stranger are sent by every route, including refusals. It has contests that
-are partly voted, fully voted and closed, and a closed season. It doesn't compare logs or how long a
-reply takes, and the results themselves still say something (NOTES.md, question 3).
+are partly voted, fully voted and closed, and a closed season. Another test compares the logs of
+contests with different ballots. Neither compares how long a reply takes, and the results themselves
+still say something (NOTES.md, question 3).

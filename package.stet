@@ -8,3 +8,9 @@ limits src/main.stet
   // Two files say which rows a statement can reach: one for the ballots, and one for the rest.
   only src/access, src/ballot_box may use server/tables
   nobody may use db.unchecked
+
+  // No file that sees a ballot may log or print. The library logs as it starts and signs callers in.
+  only src/main, src/access may use Log except LogLine
+
+  // Nor may it put a value in an error's message, since that can be logged too.
+  only src/main, src/contests, src/results, src/seasons may use LogLine

@@ -23,6 +23,9 @@ data NewBallot is Json { ranking: Ballot }
 // A judge ranks even those who are out of time, since the timer may still correct a length. A
 // second ballot replaces the first.
 fn cast(judge: Judge, edit tx: Tx, new: NewBallot) {
+  // A ballot never gets into the log, even by way of a file that may write there.
+  claim never uses Log except [db.Db]
+
   contest_id = judge.contest.id
   speakers =
     tx.all<Int>("select speaker_id from {access.speeches()} where contest_id = {contest_id}")

@@ -47,6 +47,9 @@ data NewPlacement is Row {
 }
 
 fn close(chair: Chair, edit tx: Tx) {
+  // No ballot gets into the log as it's counted.
+  claim never uses Log except [db.Db]
+
   // The box isn't opened until it has a ballot for each judge, or one or two could be read from
   // the result.
   claim before ballot_box.count_and_destroy(_, _, _) {
