@@ -4,40 +4,22 @@
 SPEC.md is a short brief. These are the places where it's silent or pulls two ways, and what the
 service does until the club says otherwise.
 
-1. **What if the judges' favourite runs over time?** "Anyone ranked first by more than half the
-   judges wins" and "speakers disqualified on time are removed" disagree there. Removal comes first,
-   so they don't win.
-2. **What if two speakers have the same majority place and the same size of majority?** They share
-   the place, and the next one is skipped (1, 1, 3). The brief gives no further tie-break.
-3. **How secret can a ballot be?** The results themselves say something: "5 of 5 judges ranked her
-   first" gives away everyone's first choice, and all the judges but one could compare notes to
-   learn about the last one's ballot. The size of each majority is shown anyway, since it explains
-   the placings. A contest needs three judges, because with fewer the result is one judge's ballot,
-   or lets each judge read the other's.
-4. **What is a contest worth in the season, and how many are "a few"?** Places earn 10, 8, 6, 5, 4,
-   3 and 2 points, and any lower place earns 1. Each season says how many contests count, and that's
-   three unless it says otherwise.
-5. **Who represents the club if the table is level at the top?** Whoever has more wins, then more
-   second places, and so on, over all of their contests that season. If that's level too, nobody
-   does yet, and the club holds another contest.
-7. **Can a result be appealed?** No. Ballots are deleted when they're counted, so there's no recount,
-   and a wrong time has to be corrected before the chair closes.
-10. **Should a small contest earn full points?** It does, so a lone speaker who keeps to time gets 10.
-11. **What if the leader has left the club, or can't go?** They're still named, for good. There's no
-    way to pass the place to the runner-up.
-12. **How little may one judge matter?** The brief's method lets one judge decide between two
-    speakers, even against both of the others. If those rank Amina 1st and 3rd, and Brian 2nd and
-    4th, a third judge who puts Brian first and Amina last puts him ahead. Only another method, such
-    as comparing speakers in pairs, would prevent that.
+- **Question 2. What if two speakers have the same majority place and the same size of majority?**
+  They share the place, and the next one is skipped (1, 1, 3). The brief gives no further tie-break.
+- **Question 7. Can a result be appealed?** No. Ballots are deleted when they're counted, so there's
+  no recount, and a wrong time has to be corrected before the chair closes.
+- **Question 11. What if the leader has left the club, or can't go?** They're still named, for good.
+  There's no way to pass the place to the runner-up.
 
 ## Rules that must always hold
 1. Every ballot that's counted ranks each eligible speaker exactly once, and no judge counts twice.
-2. A speaker who is outside the time limits gets no place, and costs nobody else one.
+2. A speaker who is outside the time limits gets no place, even if most judges ranked them first, and
+   costs nobody else one.
 3. Each eligible speaker is placed once, by the best place at which they have a majority, and then by
    the size of that majority. At least three different judges vote, so one extreme judge can't move a
-   speaker's majority place outside the range that the others gave them (but see question 12).
+   speaker's majority place outside the range that the others gave them.
 4. An eligible speaker who is ranked first by more than half the judges wins, alone.
-5. No member learns which judge cast which ballot.
+5. No member learns which judge cast which ballot, and the service logs no judge's ranking.
 6. Only a contest's judges vote, only its timer times and only its chair closes it. Once it's
    closed, its result never changes.
 7. Only my best few contests add to my season's points, and nobody with fewer points represents the
@@ -49,7 +31,8 @@ service does until the club says otherwise.
 10. Once I've replaced my own token and voted, nobody else can replace my ballot.
 11. Every speaker who was on a cast ballot is in that contest's results exactly once: placed,
     disqualified or withdrawn.
-12. Nobody speaks in a contest in which they've recorded a time or, as its chair, changed the line-up.
+12. Nobody speaks in a contest in which they've recorded a time or, as its chair, changed the
+    line-up.
 
 ## Other rules
 - A speech that's exactly on a time limit is in time. Lengths are whole seconds, and there's no grace
@@ -61,6 +44,12 @@ service does until the club says otherwise.
   order is a change, but judges have no order. Nothing counts from before the service kept track.
 - A ballot ranks every speaker in the line-up, even one who is already out of time.
 - Nobody can read a ballot back, not even its judge.
+- The size of each majority is shown, since it explains the placings. The club accepts that "5 of 5
+  judges ranked her first" gives away everyone's first choice, and that all the judges but one could
+  compare notes to learn about the last one's ballot. A contest needs three judges, because with
+  fewer the result is one judge's ballot, or lets each judge read the other's.
+- One judge may decide between two speakers, even against both of the others. If those rank Amina 1st
+  and 3rd, and Brian 2nd and 4th, a third judge who puts Brian first and Amina last puts him ahead.
 - A contest closes only once every speaker is timed and every judge has voted, and shows no results
   before that. If nobody kept to time, it closes with no placings.
 - No speaker can be added once a ballot is cast. One can be dropped until they've been timed.
@@ -71,13 +60,21 @@ service does until the club says otherwise.
 - A contest that closed before there was such a list has an empty one. One that was open then also
   lists those who had been dropped already, if a ballot still named them.
 - A contest's season, title, date and limits can't be edited. Cancel it and set it up again.
+- Places earn 10, 8, 6, 5, 4, 3 and 2 points, and any lower place earns 1. A small contest earns full
+  points, so a lone speaker who keeps to time gets 10.
+- Each season says how many contests count, and that's three unless it says otherwise.
 - Speakers who share a place each get its full points. A disqualification earns nothing, and isn't
   in the season table, which lists only those who have been placed.
+- If the table is level at the top, the leader is whoever has more wins, then more second places, and
+  so on, over all of their contests that season. If that's level too, nobody represents the club yet,
+  and it holds another contest.
 - A member whose token is ended keeps their results. A read that they'd already begun may still be
   answered.
 - A judge whose token is lost or ended after they've voted can't sign in, for any duty, until each
   contest that they've voted in is closed or cancelled. Their ballots still count.
-- Two seasons can't share a name, but two members can.
+- Two seasons can't share a name, but two members can. Season names are compared exactly, so case and
+  spaces count.
 - A contest has 1 to 50 speakers and 3 to 100 judges. A name or a title has up to 200 characters, and
   a length or a limit is at most a day.
 - A season has up to 200 contests. It takes more, one at a time, only while nobody leads its table.
+- The club needn't be able to go back to a build from before a migration.

@@ -32,7 +32,7 @@ uses bash, curl and jq, on an empty database.
     as ${token[6]} PUT /contests/1/ballot '{"ranking": [1, 3, 2]}'
     as ${token[7]} POST /contests/1/close
 
-    as ${token[1]} GET /contests/1/results | jq -r '(.placings + .disqualified)[].explanation'
+    as ${token[1]} GET /contests/1/results | jq -r '(.placings + .disqualified + .withdrawn)[].explanation'
     as ${token[1]} GET /seasons/1/table
 
 Brian wins, and is told: "Counting only speakers who kept to time, 2 of 3 judges ranked Brian 1st,
@@ -134,4 +134,4 @@ That last test plays one club twice with different ballots, and compares all tha
 judges, a speaker and a stranger are sent by every route, including refusals. It has contests that
 are partly voted, fully voted and closed, and a closed season. Another test compares the logs of
 contests with different ballots. Neither compares how long a reply takes, and the results themselves
-still say something (NOTES.md, question 3).
+still say something (NOTES.md, "Other rules").

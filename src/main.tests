@@ -83,6 +83,14 @@ test "the secretary starts a season, in which three contests count unless they s
   })
 }
 
+test "seasons' names are compared exactly" {
+  with_server(() => {
+    for name in ["Spring", "spring", "Spring "] {
+      expect secretary().post("/seasons", json.object().put("name", name).finish()).status() == 201
+    }
+  })
+}
+
 // ## Contests
 
 // The members of a club, who all have a duty in `People {}` but for the visitor. Its season is 1.
