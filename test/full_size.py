@@ -1,6 +1,7 @@
 #!/usr/bin/env python3
-"""Runs the built server at its limits: a contest of 50 speakers whose 100 judges vote at once, and
-a season of 200 contests. The results are compared with ones worked out here."""
+"""Runs the built server at its limits: a contest of 50 speakers whose 100 judges vote at once, a
+season of 200 contests, and a contest that loses all but one of its 50 speakers. The results are
+compared with ones worked out here."""
 import json
 import os
 import random
@@ -106,6 +107,32 @@ def play_season():
     return {speaker: sum(sorted(points)[-BEST_OF:]) for speaker, points in earned.items()}
 
 
+def withdraw_all_but_one():
+    """Each judge replaces their token and votes, all at once, and the chair drops 49 speakers."""
+    chair, timer, *others = [add_member(n) for n in range(152)]
+    judges, speakers = others[:100], others[100:]
+    season = call("secretary", "POST", "/seasons", {"name": "2028"})["id"]
+    lineup = {"chair_id": chair, "timer_id": timer, "judge_ids": judges, "speaker_ids": speakers}
+    added = call("secretary", "POST", "/contests", {**new_contest(lineup), "season_id": season})
+    contest = f"/contests/{added['id']}"
+
+    call(timer, "PUT", f"{contest}/times/{speakers[0]}", {"seconds": 300})
+    timer_speaks = {**lineup, "timer_id": speakers[-1], "speaker_ids": speakers[:-1] + [timer]}
+    assert call(chair, "PUT", f"{contest}/lineup", timer_speaks, [409])["code"] == "has_officiated"
+
+    def vote(judge):
+        tokens[judge] = call(judge, "POST", f"/members/{judge}/token")["token"]
+        call(judge, "PUT", f"{contest}/ballot", {"ranking": speakers[::-1]})
+        assert call("secretary", "POST", f"/members/{judge}/token", expected=[409])["code"] == "ballot_cast"
+
+    list(pool.map(vote, judges))
+    call(chair, "PUT", f"{contest}/lineup", {**lineup, "speaker_ids": speakers[:1]})
+    call(chair, "POST", f"{contest}/close")
+    results = call(chair, "GET", f"{contest}/results")
+    assert [row["speaker_id"] for row in results["placings"]] == speakers[:1]
+    assert [row["speaker_id"] for row in results["withdrawn"]] == speakers[1:]
+
+
 server = start()
 try:
     totals = play_season()
@@ -117,6 +144,7 @@ try:
     assert {row["speaker_id"]: row["points"] for row in table} == totals
     chosen = call("secretary", "POST", "/seasons/1/close")["representative_id"]
     assert totals[chosen] == max(totals.values())
+    withdraw_all_but_one()
 finally:
     server.kill()
     server.wait()
