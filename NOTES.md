@@ -4,10 +4,6 @@
 SPEC.md is a short brief. These are the places where it's silent or pulls two ways, and what the
 service does until the club says otherwise.
 
-- **Question 2. What if two speakers have the same majority place and the same size of majority?**
-  They share the place, and the next one is skipped (1, 1, 3). The brief gives no further tie-break.
-- **Question 7. Can a result be appealed?** No. Ballots are deleted when they're counted, so there's
-  no recount, and a wrong time has to be corrected before the chair closes.
 - **Question 11. What if the leader has left the club, or can't go?** They're still named, for good.
   There's no way to pass the place to the runner-up.
 
@@ -33,6 +29,11 @@ service does until the club says otherwise.
     disqualified or withdrawn.
 12. Nobody speaks in a contest in which they've recorded a time or, as its chair, changed the
     line-up.
+13. A tie-break only orders speakers who are level on majority place and size. Nobody else's place
+    changes.
+14. Every contest in a season is counted by the same tie-breaks, and they're the ones that stood when
+    each of its ballots was cast.
+15. No place or score depends on who cast which ballot, the speaking order, or anyone's name or id.
 
 ## Other rules
 - A speech that's exactly on a time limit is in time. Lengths are whole seconds, and there's no grace
@@ -48,10 +49,19 @@ service does until the club says otherwise.
   judges ranked her first" gives away everyone's first choice, and that all the judges but one could
   compare notes to learn about the last one's ballot. A contest needs three judges, because with
   fewer the result is one judge's ballot, or lets each judge read the other's.
+- The club also accepts that a speaker's score is shown for each tie-break that split a group they
+  were in. No other score is shown or kept.
+- Speakers whom no tie-break splits share their place, and the next one is skipped (1, 1, 3).
+- A season's tie-breaks can't be set, even to the same list, while any of its contests is closed or
+  has a ballot. Cancelling every contest that has a ballot frees them again, if none has closed.
+- A season from before there were tie-breaks has none, and a contest that had closed by then keeps
+  its places and its wording.
 - One judge may decide between two speakers, even against both of the others. If those rank Amina 1st
   and 3rd, and Brian 2nd and 4th, a third judge who puts Brian first and Amina last puts him ahead.
 - A contest closes only once every speaker is timed and every judge has voted, and shows no results
   before that. If nobody kept to time, it closes with no placings.
+- A result can't be appealed. Ballots are deleted when they're counted, so there's no recount, and a
+  wrong time has to be corrected before the chair closes.
 - No speaker can be added once a ballot is cast. One can be dropped until they've been timed.
 - Once a ballot is cast, a line-up can't have more judges than the contest then has. A judge who
   hasn't voted can still be replaced or dropped, but a place that's dropped is gone.
