@@ -12,6 +12,7 @@ import server/http { SignedIn, Staff }
 import server/tables
 import server/verbs
 import ./ballots { Seconds, TimeLimits }
+import ./tie_breaks { Steps }
 
 // ## Callers
 
@@ -186,7 +187,14 @@ Seasons is tables.Shared {
 }
 
 // A season is closed once it has a representative.
-pub data Season is Row { id: Int, name: Text, best_of: Size, representative_id: Int? }
+pub data Season is Row {
+  id: Int,
+  name: Text,
+  best_of: Size,
+  tie_breaks: Steps,
+  representative_id: Int?,
+}
+
 pub Season is Json { writes_null = true }
 
 pub fn seasons() -> sql.Rows<Seasons> { Seasons.rows().read_only() }

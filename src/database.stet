@@ -245,5 +245,10 @@ pub Migrations is db.Schema {
       "official",
       "not exists (select 1 from contest where id = old.contest_id)",
     ),
+    // An older build would count a contest without its season's tie-breaks, so it must not start.
+    db.step(
+      "add_tie_breaks",
+      "alter table season add column tie_breaks text[] not null default array[]::text[]",
+    ).block_rollback(),
   ]
 }

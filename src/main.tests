@@ -1503,6 +1503,43 @@ test "a season never closes with a contest that was added at the same time" {
   })
 }
 
+// ## Choosing tie-breaks
+
+const all_steps: Str = `["head_to_head","majority_sum","later_places"]`
+
+fn add_season(name: Str, steps: Str) -> Reply {
+  secretary().post("/seasons", `{"name":` + json.quote(name) + `,"tie_breaks":` + steps + `}`)
+}
+
+// Returns a season's tie-breaks, on which the list of seasons and its table have to agree.
+fn shown_steps(season_id: Int) -> Text {
+  steps = secretary().get("/seasons/{season_id}/table").json_at("tie_breaks")
+  expect secretary().get("/seasons").json_at("items.{season_id - 1}.tie_breaks") == steps
+  steps
+}
+
+const bad_steps: List<Text> = [
+  `["coin_toss"]`,
+  `["majority_sum","majority_sum"]`,
+  `["head_to_head","later_places","head_to_head"]`,
+  `"head_to_head"`,
+  `null`,
+]
+
+test "a season has no tie-breaks unless it lists them, each once" {
+  with_server(() => {
+    expect secretary().post("/seasons", `{"name":"2027"}`).int_at("id") == 1
+    expect add_season("2028", `["later_places","head_to_head"]`).int_at("id") == 2
+    expect add_season("2029", all_steps).int_at("id") == 3
+    for steps in bad_steps { expect add_season("2030", steps).status() == 400 }
+
+    expect secretary().get("/seasons").int_at("items.size") == 3
+    expect shown_steps(1) == "[]"
+    expect shown_steps(2) == `["later_places","head_to_head"]`
+    expect shown_steps(3) == all_steps
+  })
+}
+
 // ## Every route
 
 // Makes a season with one closed contest, and one that's ready to close.

@@ -8,6 +8,7 @@ import server/http { Created }
 import server/verbs { Verbs }
 import ./access { Member, Reader, Season, Secretary }
 import ./standings { Finish, Score, Standing }
+import ./tie_breaks { Steps }
 import ./wire { Added, Name, Paging }
 
 pub fn add_routes(edit router: http.Router<access.Caller>) {
@@ -26,12 +27,13 @@ fn list_seasons(_: Reader, paging: Paging) -> Page<Season> {
   db.page<Season>(access.seasons(), "id", paging.page())
 }
 
-data NewSeason is Json { name: Name, best_of: BestOf = 3 }
+data NewSeason is Json { name: Name, best_of: BestOf = 3, tie_breaks: Steps = [] }
 
 fn add_season(secretary: Secretary, edit tx: Tx, new: NewSeason) -> Created<Added> {
   added = tx.execute_one<Added>("""
-    insert into {access.seasons_for_secretary(secretary)} (name, best_of)
-    values ({new.name}, {new.best_of}) on conflict (name) do nothing returning *
+    insert into {access.seasons_for_secretary(secretary)} (name, best_of, tie_breaks)
+    values ({new.name}, {new.best_of}, {new.tie_breaks}::text[])
+    on conflict (name) do nothing returning *
     """)
   Created(added else fail error.conflict("A season has that name already.", code: "name_taken"))
 }
