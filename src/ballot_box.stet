@@ -4,11 +4,13 @@ import error
 import json { Json }
 import server/db { Tx }
 import server/http
+import server/row
 import server/tables
 import server/verbs { Verbs }
-import ./access { Chair, Judge }
+import ./access { Chair, Contest, Judge, Season }
 import ./ballots { Ballot, TimedSpeech }
 import ./placing { Placing }
+import ./tie_breaks { Steps }
 
 pub fn add_routes(edit router: http.Router<access.Caller>) {
   // A key would be stored with a hash of the request, from which a ballot is easy to guess.
@@ -17,6 +19,10 @@ pub fn add_routes(edit router: http.Router<access.Caller>) {
 
 type Ballots {}
 Ballots is tables.Shared { name = "ballot" }
+
+fn read_tie_breaks(edit tx: Tx, contest: Contest) -> Steps {
+  row.required(tx.find<Season>(access.seasons(), contest.season_id)).tie_breaks
+}
 
 data NewBallot is Json { ranking: Ballot }
 
@@ -33,6 +39,10 @@ fn cast(judge: Judge, edit tx: Tx, new: NewBallot) {
     fail error.bad_request("Rank each speaker exactly once, and nobody else.", code: "bad_ranking")
   }
 
+  // Reading them makes this conflict with a change to them that has already looked for ballots.
+  // Otherwise that change could be saved after this ballot was accepted.
+  _ = read_tie_breaks(edit tx, judge.contest)
+
   tx.execute("""
     insert into {Ballots.rows()} (contest_id, judge_id, ranking)
     values ({contest_id}, {judge.id}, {new.ranking}::bigint[])
@@ -48,6 +58,14 @@ pub fn voters(edit tx: Tx, contest_id: Int) -> List<Int> {
 // Only an open contest has ballots.
 pub fn has_ballot_from(edit tx: Tx, judge_id: Int) -> Bool {
   tx.one<Int>("select contest_id from {Ballots.rows()} where judge_id = {judge_id} limit 1")
+    is not none
+}
+
+pub fn has_ballot_in_season(edit tx: Tx, season_id: Int) -> Bool {
+  tx.one<Int>("""
+    select contest_id from {Ballots.rows()} join {access.contests()} on id = contest_id
+    where season_id = {season_id} limit 1
+    """)
     is not none
 }
 

@@ -250,5 +250,15 @@ pub Migrations is db.Schema {
       "add_tie_breaks",
       "alter table season add column tie_breaks text[] not null default array[]::text[]",
     ).block_rollback(),
+    // The route also looks for ballots. A rule that did would make all of the club's ballots take
+    // turns, since a ballot doesn't name its season.
+    db_rules.on_update(
+      "tie_breaks_stay_once_counted",
+      "season",
+      """
+        new.tie_breaks = old.tie_breaks
+          or not exists (select 1 from contest where season_id = old.id and is_closed)
+        """,
+    ),
   ]
 }

@@ -1540,6 +1540,90 @@ test "a season has no tie-breaks unless it lists them, each once" {
   })
 }
 
+fn set_steps(steps: Str, season_id: Int = 1) -> Reply {
+  secretary().put("/seasons/{season_id}/tie-breaks", `{"tie_breaks":` + steps + `}`)
+}
+
+test "the secretary alone replaces a season's tie-breaks, until a ballot is cast in it" {
+  with_server(() => {
+    (club, contest) = (new_club(), add_contest())
+    expect add_season("2028", "[]").int_at("id") == 2
+    club.hold(contest, [])
+    expect set_steps(`["majority_sum"]`).status() == 204
+    expect shown_steps(1) == `["majority_sum"]` and shown_steps(2) == "[]"
+
+    expect club.chair.client.put("/seasons/1/tie-breaks", `{"tie_breaks":[]}`).status() == 403
+    expect set_steps("[]", season_id: 3).status() == 404
+    expect secretary().put("/seasons/1/tie-breaks", `{}`).status() == 400
+    for steps in bad_steps { expect set_steps(steps).status() == 400 }
+
+    club.hold(contest, [[1, 2, 3]])
+    for steps in [`["majority_sum"]`, "[]"] {
+      expect refusal(set_steps(steps)) == "409 voting_has_begun"
+    }
+
+    expect set_steps(all_steps, season_id: 2).status() == 204
+    expect shown_steps(1) == `["majority_sum"]` and shown_steps(2) == all_steps
+  })
+}
+
+test "the database keeps a season's tie-breaks once it has a closed contest" {
+  with_server(() => {
+    (club, contest) = (new_club(), add_contest())
+    expect broken_rule(["update season set tie_breaks = array['majority_sum']"]) is none
+
+    club.hold(contest, [[1, 2, 3], [1, 2, 3], [1, 2, 3]])
+    expect club.chair.close(contest).status() == 204
+    expect broken_rule(["update season set tie_breaks = array['later_places']"])
+      == "tie_breaks_stay_once_counted"
+  })
+}
+
+test "tie-breaks that race the first ballot don't change once that's accepted" {
+  with_server(() => {
+    (club, contest) = (new_club(), add_contest())
+    (status, once_cast) = simulate(
+      only: [],
+      () => tasks.all(
+        () => set_steps(all_steps).status(),
+        () => {
+          club.hold(contest, [[1, 2, 3]], [])
+          secretary().get("/seasons").json_at("items.0.tie_breaks")
+        },
+      ),
+    )
+
+    expect shown_steps(1) == once_cast
+    expect status == if once_cast == all_steps { 204 } else { 409 }
+  })
+}
+
+// Makes any update of a season wait. A transaction can't sleep, so this one keeps itself busy.
+fn lock_seasons(length: Duration) {
+  until = Clock.monotonic() + length
+  with db.Pool = db.new_pool(), db.Db = test_db.of_scene() {
+    db.transaction(tx => {
+      while Clock.monotonic() < until { _ = tx.execute_all<Int>("select id from season for share") }
+    })
+  }
+}
+
+test "tie-breaks are refused if the first ballot is cast between their check and their saving" {
+  with_server(() => {
+    (club, contest) = (new_club(), add_contest())
+    _ = tasks.map_index(3, at => {
+      wait(50ms * at)
+      match at {
+        0 => lock_seasons(200ms)
+        1 => expect refusal(set_steps(all_steps)) == "409 voting_has_begun"
+        else => club.hold(contest, [[1, 2, 3]], [])
+      }
+    })
+
+    expect shown_steps(1) == "[]"
+  })
+}
+
 // ## Every route
 
 // Makes a season with one closed contest, and one that's ready to close.
@@ -1548,6 +1632,7 @@ fn set_up_season(name: Str) -> Customer {
   judges = List.filled_by(3, n => add_member("{name} judge {n}"))
   (chair, timer) = (add_member("{name} chair"), add_member("{name} timer"))
   season_id = secretary().post("/seasons", json.object().put("name", name).finish()).int_at("id")
+  expect set_steps(all_steps, season_id).status() == 204
   people = People {
     chair_id: chair.id,
     timer_id: timer.id,
@@ -1572,7 +1657,7 @@ fn set_up_season(name: Str) -> Customer {
     staff_only: [
       "POST /members",
       "DELETE /members/*",
-      "POST /seasons/*",
+      "POST PUT /seasons/*",
       "POST /contests",
       "DELETE /contests/:id",
     ],

@@ -7,6 +7,7 @@ import server/db { Page, Tx }
 import server/http { Created }
 import server/verbs { Verbs }
 import ./access { Member, Reader, Season, Secretary }
+import ./ballot_box
 import ./standings { Finish, Score, Standing }
 import ./tie_breaks { Steps }
 import ./wire { Added, Name, Paging }
@@ -14,6 +15,7 @@ import ./wire { Added, Name, Paging }
 pub fn add_routes(edit router: http.Router<access.Caller>) {
   router.read("GET /seasons", list_seasons)
   router.change("POST /seasons", add_season)
+  router.change("PUT /seasons/:id/tie-breaks", set_tie_breaks)
   router.query("GET /seasons/:id/table", show_table)
   router.change("POST /seasons/:id/close", close)
 }
@@ -36,6 +38,23 @@ fn add_season(secretary: Secretary, edit tx: Tx, new: NewSeason) -> Created<Adde
     on conflict (name) do nothing returning *
     """)
   Created(added else fail error.conflict("A season has that name already.", code: "name_taken"))
+}
+
+data NewTieBreaks is Json { tie_breaks: Steps }
+
+fn set_tie_breaks(secretary: Secretary, edit tx: Tx, id: Int, new: NewTieBreaks) {
+  check_open(error.found(tx.find<Season>(access.seasons(), id)))
+  closed_contest =
+    tx.one<Int>("select id from {access.contests()} where season_id = {id} and is_closed limit 1")
+  if closed_contest is not none or ballot_box.has_ballot_in_season(edit tx, id) {
+    fail error.conflict(
+      "The tie-breaks can't be set once a ballot has been cast in the season.",
+      code: "voting_has_begun",
+    )
+  }
+
+  seasons = access.seasons_for_secretary(secretary)
+  tx.must_change("update {seasons} set tie_breaks = {new.tie_breaks}::text[] where id = {id}")
 }
 
 // ## The table
