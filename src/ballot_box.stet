@@ -72,7 +72,7 @@ pub fn has_ballot_in_season(edit tx: Tx, season_id: Int) -> Bool {
 // The ballots are deleted as they're counted, so that only the placings are left.
 pub fn count_and_destroy(edit tx: Tx, chair: Chair, speeches: [TimedSpeech]) -> List<Placing> {
   // Every ballot that's taken from the box is counted as it is, under the contest's own limits.
-  claim before placing.decide(timed, limits, counted) {
+  claim before placing.decide(timed, limits, _, counted) {
     timed == speeches
       and limits == chair.contest.limits
       and any Tx.execute_all<Ballot>(_, _) returned taken { counted == taken }
@@ -85,5 +85,5 @@ pub fn count_and_destroy(edit tx: Tx, chair: Chair, speeches: [TimedSpeech]) -> 
   rankings = tx.execute_all<Ballot>(
     "delete from {Ballots.rows()} where contest_id = {chair.contest.id} returning ranking"
   )
-  placing.decide(speeches, chair.contest.limits, rankings)
+  placing.decide(speeches, chair.contest.limits, [], rankings)
 }

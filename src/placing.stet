@@ -1,11 +1,13 @@
-// Places speakers by majority.
+// Places speakers by majority, and then by their season's tie-breaks.
 import ./ballots { Ballot, TimeLimits, TimedSpeech, ranks_exactly }
+import ./tally { Tally }
+import ./tie_breaks { Split, Step }
 
 // `size` ballots have the speaker at `place` or better. That's more than half of them, and no
 // better place has as many as that.
 pub data Majority { place: Int, size: Int }
 
-pub data Placing { speaker_id: Int, place: Int, majority: Majority }
+pub data Placing { speaker_id: Int, place: Int, majority: Majority, settled_by: List<Split> }
 
 // ## The rule, in the brief's words
 
@@ -60,21 +62,29 @@ fn Majority.beats(self, other: Majority) -> Bool {
 }
 
 // Returns a placing for each speaker, in the order that they're given.
-fn place_by_majority(speakers: [Int], counted: [Ballot]) -> List<Placing> {
+fn place_by_majority(speakers: [Int], counted: [Ballot], steps: [Step]) -> List<Placing> {
   proved require not counted.is_empty(), every ballot in counted { ranks_exactly(ballot, speakers) }
   claim result.size == speakers.size
   claim every at, placing in result { placing.speaker_id == speakers[at] }
   claim follows_majorities(result, counted)
 
   majorities = speakers.map(speaker => (speaker, find_majority(counted, speaker)))
+  counts = Tally(speakers, counted)
   majorities.map(((speaker_id, majority)) => {
     ahead = majorities.count(((_, other)) => other.beats(majority))
-    Placing { speaker_id, place: ahead + 1, majority }
+    level = majorities.filter(((_, other)) => other == majority).map(((id, _)) => id)
+    settled = tie_breaks.settle(steps, counts, level, majority.place, speaker_id)
+    Placing { speaker_id, place: ahead + settled.ahead + 1, majority, settled_by: settled.splits }
   })
 }
 
 // Returns the placings of those who kept to time, from the ballots as the judges cast them.
-pub fn decide(speeches: [TimedSpeech], limits: TimeLimits, cast: [Ballot]) -> List<Placing> {
+pub fn decide(
+  speeches: [TimedSpeech],
+  limits: TimeLimits,
+  steps: [Step],
+  cast: [Ballot],
+) -> List<Placing> {
   require not cast.is_empty()
   require speeches.all(own => speeches.count(other => other.speaker_id == own.speaker_id) == 1)
   require cast.all(ballot => {
@@ -109,7 +119,7 @@ pub fn decide(speeches: [TimedSpeech], limits: TimeLimits, cast: [Ballot]) -> Li
   eligible = ballots.eligible_speakers(speeches, limits)
   counted = cast.map(ballot => ballots.close_up(ballot, eligible))
   prove identical(counted, closed_up(cast, eligible))
-  placings = place_by_majority(eligible, counted)
+  placings = place_by_majority(eligible, counted, steps)
   prove every favourite in eligible {
     if 2 * votes(cast, favourite, 1) > cast.size {
       every placing in placings { (placing.place == 1) == (placing.speaker_id == favourite) }
@@ -180,6 +190,7 @@ pub proof fn judges_are_interchangeable(
 pub proof fn count_hides_who_cast_which(
   speeches: [TimedSpeech],
   limits: TimeLimits,
+  steps: [Step],
   cast: [Ballot],
   shuffled: [Ballot],
 ) {
@@ -189,10 +200,11 @@ pub proof fn count_hides_who_cast_which(
     every speech in speeches { ballot.count(id => id == speech.speaker_id) == 1 }
   }
 
-  claim decide(speeches, limits, cast) == decide(speeches, limits, shuffled)
+  claim decide(speeches, limits, steps, cast) == decide(speeches, limits, steps, shuffled)
 
   eligible = ballots.eligible_speakers(speeches, limits)
-  (first, second) = (decide(speeches, limits, cast), decide(speeches, limits, shuffled))
+  (first, second) =
+    (decide(speeches, limits, steps, cast), decide(speeches, limits, steps, shuffled))
   judges_are_interchangeable(second, closed_up(cast, eligible), closed_up(shuffled, eligible))
   rule_has_one_answer(first, second, closed_up(cast, eligible))
 }

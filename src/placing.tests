@@ -7,7 +7,7 @@ fn speeches_of(lengths: [ballots.Seconds]) -> List<TimedSpeech> {
 
 // Returns each placed speaker's number, place, majority place and majority size.
 fn outcome(lengths: [ballots.Seconds], cast: [Ballot]) -> List<(Int, Int, Int, Int)> {
-  decide(speeches_of(lengths), limits, cast).map(placing => {
+  decide(speeches_of(lengths), limits, [], cast).map(placing => {
     (placing.speaker_id, placing.place, placing.majority.place, placing.majority.size)
   })
 }
@@ -76,4 +76,59 @@ test "every way for four judges to rank three speakers agrees with the plain mod
     expect outcome([300, 300, 300], cast) == model([300, 300, 300], cast)
     expect outcome([300, 200, 300], cast) == model([300, 200, 300], cast)
   }
+}
+
+// ## Tie-breaks
+
+const all_steps: List<Step> = [:head_to_head, :majority_sum, :later_places]
+
+// Reads ballots such as "BAC ACB", where A is speaker 1.
+fn lettered(cast: Str) -> List<Ballot> {
+  cast.words().map(word => word.bytes.map(letter => Int(letter - 'A') + 1))
+}
+
+// Returns each placed speaker's place and scores, from A on.
+fn settled(cast: Str, steps: [Step] = all_steps, late: Int? = none) -> List<Text> {
+  rankings = lettered(cast)
+  lengths =
+    List<ballots.Seconds>.filled_by(rankings[0].size, at => if late == at + 1 { 451 } else { 300 })
+  decide(speeches_of(lengths), limits, steps, rankings).map(placing => {
+    var words = "{placing.place}"
+    for split in placing.settled_by {
+      words.add(" {split.step.name}={split.score}")
+      if split.place is some(place) { words.add("@{place}") }
+    }
+
+    words
+  })
+}
+
+test "the first listed step that splits a group settles it" {
+  expect settled("BACD DACB CBAD") == ["2 head_to_head=0", "1 head_to_head=1", "3", "4"]
+  expect settled("BACD DACB CBAD", [:later_places, :head_to_head])
+    == ["1 later_places=3@3", "2 later_places=2@3", "3", "4"]
+  expect settled("BACD DACB CBAD", []) == ["1", "1", "3", "4"]
+}
+
+test "half the judges aren't a head-to-head win, and sums are of the closed-up ballots" {
+  expect settled("DBCA CABD DBAC ADBC", late: 4) == ["2 majority_sum=5", "1 majority_sum=4", "3"]
+}
+
+test "those who are still level start again from the first step, or share their place" {
+  expect settled("BDAC DACB DCBA") == [
+    "3 majority_sum=5 head_to_head=1",
+    "2 majority_sum=4",
+    "4 majority_sum=5 head_to_head=0",
+    "1",
+  ]
+  expect settled("BDAC DACB DCBA", [:majority_sum])
+    == ["3 majority_sum=5", "2 majority_sum=4", "3 majority_sum=5", "1"]
+}
+
+test "a speaker with a larger majority at the same place isn't in the group" {
+  expect settled("BAC ACB CAB CBA ABC") == ["1", "3 head_to_head=0", "2 head_to_head=1"]
+}
+
+test "a group that no step splits shares its place" {
+  expect settled("ABC BCA CAB") == ["1", "1", "1"]
 }
