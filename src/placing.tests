@@ -1,3 +1,5 @@
+import random
+
 const limits = TimeLimits { min_seconds: 270, max_seconds: 450 }
 
 // Speakers are numbered from 1.
@@ -131,4 +133,130 @@ test "a speaker with a larger majority at the same place isn't in the group" {
 
 test "a group that no step splits shares its place" {
   expect settled("ABC BCA CAB") == ["1", "1", "1"]
+}
+
+// ## A plain model of the tie-breaks, which splits whole groups and reads the ballots afresh
+
+fn rank_on(ballot: [Int], id: Int) -> Int { (ballot.find(id) else panic("it's ranked")) + 1 }
+
+// Returns a score for each member of the group, or nothing if the step has none to give.
+fn model_scores(step: Step, group: [Int], majority_place: Int, counted: [Ballot]) -> List<Split> {
+  match step {
+    :head_to_head => group.map(id => {
+      score = group.count(other => {
+        counted.count(ballot => rank_on(ballot, id) < rank_on(ballot, other)) > counted.size / 2
+      })
+
+      Split { step, score, place: none }
+    })
+    :majority_sum => group.map(id => {
+      in_majority = counted.filter(ballot => ballot[..majority_place].has(id))
+      Split { step, score: in_majority.sum(ballot => rank_on(ballot, id)), place: none }
+    })
+    :later_places => {
+      for place in majority_place + 1..=counted[0].size {
+        scores = group.map(id => counted.count(ballot => ballot[..place].has(id)))
+        if Set.of(scores).size > 1 { return scores.map(score => Split { step, score, place }) }
+      }
+
+      []
+    }
+  }
+}
+
+// Settles a group who share a place in `placings`.
+fn model_split(edit placings: Map<Int, Placing>, group: [Int], steps: [Step], counted: [Ballot]) {
+  (shared_place, majority) = (placings[group[0]].place, placings[group[0]].majority)
+  for step in steps {
+    splits = model_scores(step, group, majority.place, counted)
+    var best_first = Set.of(splits.map(split => split.score)).keys().sorted()
+    if best_first.size < 2 { continue }
+    if step is not :majority_sum { best_first.reverse() }
+
+    var place = shared_place
+    for score in best_first {
+      var smaller = List<Int>()
+      for at, id in group {
+        if splits[at].score != score { continue }
+        placings[id].place = place
+        placings[id].settled_by.push(splits[at])
+        smaller.push(id)
+      }
+
+      if smaller.size > 1 { model_split(edit placings, smaller, steps, counted) }
+      place += smaller.size
+    }
+
+    return
+  }
+}
+
+// It starts from the count without tie-breaks, which the first model checks.
+fn settled_model(speeches: [TimedSpeech], steps: [Step], cast: [Ballot]) -> List<Placing> {
+  unsettled = decide(speeches, limits, [], cast)
+  var placings = Map.of(unsettled, placing => (placing.speaker_id, placing))
+  counted = cast.map(ballot => ballot.filter(id => placings.has(id)))
+  for _, group in unsettled.group_by(placing => placing.place) {
+    model_split(edit placings, group.map(placing => placing.speaker_id), steps, counted)
+  }
+
+  placings.values()
+}
+
+data Drawn { speeches: List<TimedSpeech>, steps: List<Step>, cast: List<Ballot> }
+
+// Half of these have ballots that are nearly rotations of each other, which makes large groups.
+fn draw_contest(edit rng: random.Rng) -> Drawn {
+  ids = List.filled_by(Size(2 + rng.below(8)), at => at + 1)
+  is_rotated = rng.below(2) == 0
+  var cast = List<Ballot>()
+  for judge in 0..if is_rotated { 2 * ids.size } else { 3 + rng.below(5) } {
+    var ballot = ids[judge % ids.size..] + ids[..judge % ids.size]
+    if is_rotated {
+      at = rng.below(ids.size - 1)
+      if rng.below(4) == 0 { ballot.swap(at, at + 1) }
+    } else {
+      rng.shuffle(edit ballot)
+    }
+
+    cast.push(ballot)
+  }
+
+  var steps = copy all_steps
+  rng.shuffle(edit steps)
+  steps.truncate(Size(1 + rng.below(3)))
+  lengths =
+    List<ballots.Seconds>.filled_by(ids.size, _ => if rng.below(12) == 0 { 451 } else { 300 })
+  Drawn { speeches: speeches_of(lengths), steps, cast }
+}
+
+test "tie-breaks agree with the plain model" {
+  var rng = random.new(1), most_splits = 0
+  for _ in 0..3000 {
+    Drawn { speeches, steps, cast } = draw_contest(edit rng)
+    placings = decide(speeches, limits, steps, cast)
+    expect placings == settled_model(speeches, steps, cast)
+    for placing in placings { most_splits = max(most_splits, placing.settled_by.size) }
+  }
+
+  expect most_splits >= 4
+}
+
+test "no place or score depends on who cast which ballot, the speaking order or anyone's id" {
+  var rng = random.new(2)
+  for _ in 0..1000 {
+    Drawn { speeches, steps, cast } = draw_contest(edit rng)
+    var new_ids = List.filled_by(speeches.size, at => 100 + at)
+    rng.shuffle(edit new_ids)
+    var reordered =
+      speeches.map(speech => TimedSpeech { ..speech, speaker_id: new_ids[speech.speaker_id - 1] })
+    rng.shuffle(edit reordered)
+    var swapped = cast.map(ballot => ballot.map(id => new_ids[id - 1]))
+    rng.shuffle(edit swapped)
+
+    again = decide(reordered, limits, steps, swapped)
+    for placing in decide(speeches, limits, steps, cast) {
+      expect again.has(Placing { ..placing, speaker_id: new_ids[placing.speaker_id - 1] })
+    }
+  }
 }
