@@ -71,19 +71,24 @@ pub fn has_ballot_in_season(edit tx: Tx, season_id: Int) -> Bool {
 
 // The ballots are deleted as they're counted, so that only the placings are left.
 pub fn count_and_destroy(edit tx: Tx, chair: Chair, speeches: [TimedSpeech]) -> List<Placing> {
-  // Every ballot that's taken from the box is counted as it is, under the contest's own limits.
-  claim before placing.decide(timed, limits, _, counted) {
+  // Every ballot that's taken from the box is counted as it is, under the contest's own limits and
+  // its season's tie-breaks.
+  claim before placing.decide(timed, limits, steps, counted) {
     timed == speeches
       and limits == chair.contest.limits
+      and any read_tie_breaks(_, contest) returned chosen {
+        contest == chair.contest and steps == chosen
+      }
       and any Tx.execute_all<Ballot>(_, _) returned taken { counted == taken }
   }
 
   claim if succeeds {
-    any placing.decide(_, _, _) returned placings { result == placings }
+    any placing.decide(_, _, _, _) returned placings { result == placings }
   }
 
+  steps = read_tie_breaks(edit tx, chair.contest)
   rankings = tx.execute_all<Ballot>(
     "delete from {Ballots.rows()} where contest_id = {chair.contest.id} returning ranking"
   )
-  placing.decide(speeches, chair.contest.limits, [], rankings)
+  placing.decide(speeches, chair.contest.limits, steps, rankings)
 }

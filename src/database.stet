@@ -260,5 +260,9 @@ pub Migrations is db.Schema {
           or not exists (select 1 from contest where season_id = old.id and is_closed)
         """,
     ),
+    db.step(
+      "add_settled_by",
+      "alter table placement add column settled_by jsonb not null default '[]'",
+    ),
   ]
 }

@@ -2,6 +2,7 @@
 import json { Json }
 import sql { Row }
 import ./ballots { Seconds, TimeLimits }
+import ./tie_breaks { Split }
 
 pub data Speaker is Json, Row { speaker_id: Int, name: Text, seconds: Seconds }
 
@@ -12,6 +13,7 @@ pub data Placed is Json, Row {
   seconds: Seconds,
   majority_place: Int,
   majority_size: Int,
+  settled_by: json.AsText<List<Split>>,
 }
 
 // `field` is everyone who was placed, in order of place.

@@ -5,7 +5,15 @@ expect [1, 2, 3, 4, 11, 12, 13, 21, 42].map(n => ordinal(n)).join(" ")
 fn explained(rows: [(Str, Int, Int, Int)]) -> List<Text> {
   field = List.filled_by(rows.size, at => {
     (name, place, majority_place, majority_size) = rows[at]
-    Placed { place, speaker_id: at, name, seconds: 300, majority_place, majority_size }
+    Placed {
+      place,
+      speaker_id: at,
+      name,
+      seconds: 300,
+      majority_place,
+      majority_size,
+      settled_by: json.AsText(List<Split>()),
+    }
   })
 
   field.map(own => placing(own, field, 5))

@@ -7,7 +7,9 @@ import tasks
 import server/access_test { Customer }
 import server/db { Schema }
 import server/request_search
-import server/scenarios { Reply, TestClient, anonymous, as_user, becomes_true, checkpoint, wait }
+import server/scenarios {
+  Reply, TestClient, anonymous, as_user, becomes_true, checkpoint, kill, start, wait,
+}
 import server/test_db
 import server/two_worlds
 
@@ -1621,6 +1623,213 @@ test "tie-breaks are refused if the first ballot is cast between their check and
     })
 
     expect shown_steps(1) == "[]"
+  })
+}
+
+// ## Settling ties
+
+// Its season 1 has these tie-breaks, and Daudi is member 10.
+fn club_with_steps(steps: Str) -> Club {
+  club = new_club()
+  expect add_member("Daudi").id == 10
+  expect set_steps(steps).status() == 204
+  club
+}
+
+// Reads ballots such as "BACD DACB", where the letters are Amina, Brian, Chebet and Daudi.
+fn lettered(cast: Str) -> List<List<Int>> {
+  cast.words().map(word => word.bytes.map(letter => [1, 2, 3, 10][letter - 'A']))
+}
+
+// Sets a contest up for these ballots, with more judges if the club has too few. Returns its path
+// and its judges.
+fn Club.set_up(self, cast: Str, season_id: Int = 1) -> (Text, List<Person>) {
+  rankings = lettered(cast)
+  judges = @judges + rankings[3..].map(_ => add_member("Guest judge"))
+  people = People { judge_ids: judges.map(judge => judge.id), speaker_ids: rankings[0].sorted() }
+  (add_contest(people, season_id), judges)
+}
+
+// Casts the ballots, closes the contest and returns its results. Only Daudi may not be in time.
+fn Club.finish(self, contest: Str, judges: [Person], cast: Str, daudi: Fate = :in_time) -> Reply {
+  rankings = lettered(cast)
+  for at, judge in judges { expect judge.vote(contest, rankings[at]).status() == 204 }
+  @hold(contest, [])
+  if rankings[0].has(10) {
+    reply = match daudi {
+      :in_time => @timer.time(contest, 10, 300)
+      :disqualified => @timer.time(contest, 10, 451)
+      :dropped => @chair.line_up(contest, People { judge_ids: judges.map(judge => judge.id) })
+    }
+
+    expect reply.status() == 204
+  }
+
+  expect @chair.close(contest).status() == 204
+  @visitor.client.get("{contest}/results")
+}
+
+fn Club.results_of(self, cast: Str, season_id: Int = 1, daudi: Fate = :in_time) -> Reply {
+  (contest, judges) = @set_up(cast, season_id)
+  @finish(contest, judges, cast, daudi)
+}
+
+// Returns each placing's place, name and `settled_by`.
+fn settled(results: Reply) -> List<Text> {
+  places = column(results, "placings", "place")
+  List.filled_by(places.size, at => {
+    (name, splits) =
+      (results.text_at("placings.{at}.name"), results.json_at("placings.{at}.settled_by"))
+    "{places[at]} {name} {splits}"
+  })
+}
+
+test "a tie is settled head to head, and the table has the settled places" {
+  with_server(() => {
+    results = club_with_steps(all_steps).results_of("BACD DACB CBAD")
+    expect settled(results) == [
+      `1 Brian [{"step":"head_to_head","score":1}]`,
+      `2 Amina [{"step":"head_to_head","score":0}]`,
+      "3 Chebet []",
+      "4 Daudi []",
+    ]
+
+    table = secretary().get("/seasons/1/table")
+    expect column(table, "standings", "speaker_id") == [2, 1, 3, 10]
+    expect column(table, "standings", "points") == [10, 8, 6, 5]
+    expect table.int_at("leader_id") == 2
+  })
+}
+
+test "each contest is counted by its own season's tie-breaks, in their order" {
+  with_server(() => {
+    club = club_with_steps(all_steps)
+    expect add_season("2028", `["later_places","head_to_head"]`).int_at("id") == 2
+    expect secretary().post("/seasons", `{"name":"2029"}`).int_at("id") == 3
+
+    results = club.results_of("BACD DACB CBAD", season_id: 2)
+    expect settled(results) == [
+      `1 Amina [{"step":"later_places","score":3,"place":3}]`,
+      `2 Brian [{"step":"later_places","score":2,"place":3}]`,
+      "3 Chebet []",
+      "4 Daudi []",
+    ]
+
+    unsettled = club.results_of("BACD DACB CBAD", season_id: 3)
+    expect settled(unsettled) == ["1 Amina []", "1 Brian []", "3 Chebet []", "4 Daudi []"]
+  })
+}
+
+test "a tie is settled without a speaker who was disqualified or withdrawn" {
+  daudi = each(Fate.disqualified, Fate.dropped)
+  with_server(() => {
+    results = club_with_steps(all_steps).results_of("DBCA CABD DBAC ADBC", daudi: daudi)
+    expect settled(results) == [
+      `1 Brian [{"step":"majority_sum","score":4}]`,
+      `2 Amina [{"step":"majority_sum","score":5}]`,
+      "3 Chebet []",
+    ]
+  })
+}
+
+test "a tie that one step leaves partly settled starts again from the first" {
+  with_server(() => {
+    results = club_with_steps(all_steps).results_of("BDAC DACB DCBA")
+    expect settled(results) == [
+      "1 Daudi []",
+      `2 Brian [{"step":"majority_sum","score":4}]`,
+      `3 Amina [{"step":"majority_sum","score":5},{"step":"head_to_head","score":1}]`,
+      `4 Chebet [{"step":"majority_sum","score":5},{"step":"head_to_head","score":0}]`,
+    ]
+  })
+}
+
+test "those whose tie isn't settled by any more steps share a place and its points" {
+  with_server(() => {
+    results = club_with_steps(`["majority_sum"]`).results_of("BDAC DACB DCBA")
+    expect column(results, "placings", "speaker_id") == [10, 2, 1, 3]
+    expect column(results, "placings", "place") == [1, 2, 3, 3]
+    expect column(secretary().get("/seasons/1/table"), "standings", "points") == [10, 8, 6, 6]
+  })
+}
+
+test "a tie is settled behind a speaker whose majority at that place is larger" {
+  with_server(() => {
+    results = club_with_steps(all_steps).results_of("BAC ACB CAB CBA ABC")
+    expect settled(results) == [
+      "1 Amina []",
+      `2 Chebet [{"step":"head_to_head","score":1}]`,
+      `3 Brian [{"step":"head_to_head","score":0}]`,
+    ]
+  })
+}
+
+test "a tie that can't be settled leaves the season with no leader" {
+  with_server(() => {
+    results = club_with_steps(all_steps).results_of("ABC BCA CAB")
+    expect settled(results) == ["1 Amina []", "1 Brian []", "1 Chebet []"]
+    for at in 0..3 {
+      expect results.text_at("placings.{at}.explanation")
+        .ends_with("place. It's level with 2 others on both counts, so 1st place is shared.")
+    }
+
+    expect refusal(close_season()) == "409 no_leader"
+  })
+}
+
+test "cancelling a contest frees the tie-breaks, and one that's settled fixes them for good" {
+  with_server(() => {
+    (club, cancelled) = (club_with_steps(`["majority_sum"]`), add_contest())
+    club.hold(cancelled, [[1, 2, 3]])
+    expect secretary().delete(cancelled).status() == 204
+    (contest, judges) = club.set_up("BACD DACB CBAD")
+    expect set_steps(`["later_places"]`).status() == 204
+
+    results = club.finish(contest, judges, "BACD DACB CBAD")
+    expect winners(contest) == [1]
+    expect refusal(set_steps("[]")) == "409 voting_has_begun"
+    expect close_season().int_at("representative_id") == 1
+    expect refusal(set_steps("[]")) == "409 season_closed"
+
+    table = secretary().get("/seasons/1/table")
+    kill()
+    start([])
+    expect secretary().get("{contest}/results").body == results.body
+    expect secretary().get("/seasons/1/table").body == table.body
+  })
+}
+
+// Amina and Brian shared 1st in contest 2. Contest 1 is open, and they're level in that too.
+const rows_before_tie_breaks: Sql = """
+  insert into member (name) values
+    ('Amina'), ('Brian'), ('Chebet'), ('Juma'), ('Kamau'), ('Lulu'), ('Wanjiru'), ('Otieno'),
+    ('Daudi');
+  insert into season (name, best_of) values ('2027', 3);
+  with added as (
+    insert into contest (season_id, title, held_on, min_seconds, max_seconds, chair_id, timer_id)
+    select 1, 'Past', '2027-01-05', 270, 450, 7, 8 from generate_series(1, 2) returning id)
+  insert into judge select id, generate_series(4, 6) from added;
+  insert into speech select id, turn, turn, 300 from contest, unnest(array[1, 2, 3, 9]) as turn;
+  insert into ballot values
+    (1, 4, array[2, 1, 3, 9]), (1, 5, array[9, 1, 3, 2]), (1, 6, array[3, 2, 1, 9]);
+  with placed as (
+    insert into placement values (2, 1, 1, 2, 2), (2, 2, 1, 2, 2), (2, 3, 3, 3, 3), (2, 9, 4, 4, 3))
+  update contest set is_closed = true where id = 2
+  """
+
+test "after an upgrade, an old season has no tie-breaks and no old tie is settled" {
+  old_steps = database.Migrations.steps[..39]
+  test_db.run(main, old_steps, inserts: [rows_before_tie_breaks], () => {
+    expect shown_steps(1) == "[]"
+    expect refusal(set_steps(all_steps)) == "409 voting_has_begun"
+    token = secretary_asks_for_token(7).text_at("token")
+    expect with_token("Wanjiru", token).post("/contests/1/close", "").status() == 204
+    for contest in ["/contests/1", "/contests/2"] {
+      old_results = secretary().get("{contest}/results")
+      expect settled(old_results) == ["1 Amina []", "1 Brian []", "3 Chebet []", "4 Daudi []"]
+      expect old_results.text_at("placings.0.explanation")
+        .ends_with("place. It's level with Brian on both counts, so 1st place is shared.")
+    }
   })
 }
 

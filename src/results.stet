@@ -11,6 +11,7 @@ import ./access { Chair, Contest, Member, Reader }
 import ./ballot_box
 import ./ballots { Seconds, TimedSpeech }
 import ./explain { Placed, Speaker }
+import ./tie_breaks { Split }
 
 pub fn add_routes(edit router: http.Router<access.Caller>) {
   router.change("POST /contests/:id/close", close)
@@ -44,6 +45,7 @@ data NewPlacement is Row {
   place: Int,
   majority_place: Int,
   majority_size: Int,
+  settled_by: json.AsText<List<Split>>,
 }
 
 fn close(chair: Chair, edit tx: Tx) {
@@ -73,6 +75,7 @@ fn close(chair: Chair, edit tx: Tx) {
     place: placing.place,
     majority_place: placing.majority.place,
     majority_size: placing.majority.size,
+    settled_by: json.AsText(placing.settled_by),
   })
 
   _ = tx.insert_all(chair.placements(), placements)
@@ -104,7 +107,7 @@ fn show_results(_: Reader, edit tx: Tx, id: Int) -> Results {
     where contest_id = {id} and seconds is not null
     """
   field = tx.all<Placed>("""
-    select place, speaker_id, name, seconds, majority_place, majority_size
+    select place, speaker_id, name, seconds, majority_place, majority_size, settled_by
     from {access.placements()} join {speakers} as speaker using (speaker_id)
     where contest_id = {id} order by place, speaker_id
     """)
