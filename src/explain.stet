@@ -31,7 +31,8 @@ pub fn placing(own: Placed, field: [Placed], judges: Int) -> Text {
     }
   )
 
-  if field.last_where(other => other.place < own.place) is some(above) {
+  if field.last_where(other => other.place < own.place and not other.is_level_with(own))
+      is some(above) {
     words.add(
       if above.majority_place == own.majority_place {
         " That's behind {above.name}, whose majority at that place is larger ({above.majority_size})."
@@ -41,20 +42,47 @@ pub fn placing(own: Placed, field: [Placed], judges: Int) -> Text {
     )
   }
 
-  if field.first_where(other => other.place > own.place) is some(below)
+  if field.first_where(other => other.place > own.place and not other.is_level_with(own))
+        is some(below)
       and below.majority_place == own.majority_place {
     words.add(
       " It's ahead of {below.name}, whose majority at that place is smaller ({below.majority_size})."
     )
   }
 
-  level = field.filter(other => other.place == own.place and other.speaker_id != own.speaker_id)
-  if not level.is_empty() {
-    others = if level is [only] { copy only.name } else { "{level.size} others" }
-    words.add(" It's level with {others} on both counts, so {ordinal(own.place)} place is shared.")
-  }
+  level = field.filter(other => other.is_level_with(own) and other.speaker_id != own.speaker_id)
+  if not level.is_empty() { words.add(tie(own, level)) }
 
   words
+}
+
+fn Placed.is_level_with(self, other: Placed) -> Bool {
+  @majority_place == other.majority_place and @majority_size == other.majority_size
+}
+
+// `level` is everyone else who has the same majority.
+fn tie(own: Placed, level: [Placed]) -> Text {
+  others = if level is [only] { copy only.name } else { "{level.size} others" }
+  place = ordinal(own.place)
+  if own.settled_by.value.is_empty() {
+    return " It's level with {others} on both counts, so {place} place is shared."
+  }
+
+  scores = own.settled_by.value.map(split => "{score_name(split)}: {split.score}.").join(" ")
+  is_shared = level.any(other => other.place == own.place)
+  outcome = if is_shared { "shares {place} place" } else { "is {place}" }
+  " It's level with {others} on both counts. {scores} So {own.name} {outcome}."
+}
+
+fn score_name(split: Split) -> Text {
+  match split.step {
+    :head_to_head => "Head-to-head wins"
+    :majority_sum => "Sum of the places in its majority"
+    :later_places => {
+      place = split.place else panic("this step is saved with its place")
+      "Judges who ranked it {ordinal(place)} or better"
+    }
+  }
 }
 
 // Returns none for a speaker who kept to time.

@@ -1,8 +1,9 @@
 expect [1, 2, 3, 4, 11, 12, 13, 21, 42].map(n => ordinal(n)).join(" ")
   == "1st 2nd 3rd 4th 11th 12th 13th 21st 42nd"
 
-// Each row has a name, a place, a majority place and a majority size, out of five judges.
-fn explained(rows: [(Str, Int, Int, Int)]) -> List<Text> {
+// Each row has a name, a place, a majority place and a majority size, out of five judges. Each
+// speaker is given the same `splits`.
+fn explained(rows: [(Str, Int, Int, Int)], splits: List<Split> = []) -> List<Text> {
   field = List.filled_by(rows.size, at => {
     (name, place, majority_place, majority_size) = rows[at]
     Placed {
@@ -12,7 +13,7 @@ fn explained(rows: [(Str, Int, Int, Int)]) -> List<Text> {
       seconds: 300,
       majority_place,
       majority_size,
-      settled_by: json.AsText(List<Split>()),
+      settled_by: json.AsText(splits),
     }
   })
 
@@ -38,6 +39,17 @@ test "an explanation says when a place is shared" {
   expect three[2].ends_with(
     "place. It's level with 2 others on both counts, so 1st place is shared."
   )
+}
+
+test "an explanation passes over those who were level, to the nearest other majority" {
+  rows = [("Amina", 1, 3, 5), ("Brian", 2, 3, 4), ("Chebet", 3, 3, 4), ("Daudi", 4, 3, 3)]
+  words = explained(rows, [Split { step: :majority_sum, score: 9, place: none }])
+  for at in [1, 2] {
+    expect words[at].contains(
+      " That's behind Amina, whose majority at that place is larger (5)."
+        + " It's ahead of Daudi, whose majority at that place is smaller (3). It's level with"
+    )
+  }
 }
 
 fn reason(seconds: Seconds) -> Text? {

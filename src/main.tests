@@ -1684,6 +1684,8 @@ fn settled(results: Reply) -> List<Text> {
   })
 }
 
+fn explanation_at(results: Reply, at: Int) -> Text { results.text_at("placings.{at}.explanation") }
+
 test "a tie is settled head to head, and the table has the settled places" {
   with_server(() => {
     results = club_with_steps(all_steps).results_of("BACD DACB CBAD")
@@ -1693,6 +1695,14 @@ test "a tie is settled head to head, and the table has the settled places" {
       "3 Chebet []",
       "4 Daudi []",
     ]
+    expect explanation_at(results, 0).ends_with(
+      "better place. It's level with Amina on both counts. Head-to-head wins: 1. So Brian is 1st."
+    )
+    expect explanation_at(results, 1)
+      == "Counting only speakers who kept to time, 2 of 3 judges ranked Amina 2nd or better,"
+        + " and there's no majority for a better place."
+        + " It's level with Brian on both counts. Head-to-head wins: 0. So Amina is 2nd."
+    expect explanation_at(results, 2).ends_with(" That's behind Amina, who has a majority at 2nd.")
 
     table = secretary().get("/seasons/1/table")
     expect column(table, "standings", "speaker_id") == [2, 1, 3, 10]
@@ -1714,9 +1724,15 @@ test "each contest is counted by its own season's tie-breaks, in their order" {
       "3 Chebet []",
       "4 Daudi []",
     ]
+    expect explanation_at(results, 1)
+      .ends_with(" Judges who ranked it 3rd or better: 2. So Brian is 2nd.")
 
     unsettled = club.results_of("BACD DACB CBAD", season_id: 3)
     expect settled(unsettled) == ["1 Amina []", "1 Brian []", "3 Chebet []", "4 Daudi []"]
+    expect explanation_at(unsettled, 0)
+      .ends_with("better place. It's level with Brian on both counts, so 1st place is shared.")
+    expect explanation_at(unsettled, 2)
+      .ends_with(" That's behind Brian, who has a majority at 2nd.")
   })
 }
 
@@ -1741,6 +1757,10 @@ test "a tie that one step leaves partly settled starts again from the first" {
       `3 Amina [{"step":"majority_sum","score":5},{"step":"head_to_head","score":1}]`,
       `4 Chebet [{"step":"majority_sum","score":5},{"step":"head_to_head","score":0}]`,
     ]
+    expect explanation_at(results, 2).ends_with(
+      " That's behind Daudi, who has a majority at 1st. It's level with 2 others on both counts."
+        + " Sum of the places in its majority: 5. Head-to-head wins: 1. So Amina is 3rd."
+    )
   })
 }
 
@@ -1749,6 +1769,8 @@ test "those whose tie isn't settled by any more steps share a place and its poin
     results = club_with_steps(`["majority_sum"]`).results_of("BDAC DACB DCBA")
     expect column(results, "placings", "speaker_id") == [10, 2, 1, 3]
     expect column(results, "placings", "place") == [1, 2, 3, 3]
+    expect explanation_at(results, 2)
+      .ends_with(" Sum of the places in its majority: 5. So Amina shares 3rd place.")
     expect column(secretary().get("/seasons/1/table"), "standings", "points") == [10, 8, 6, 6]
   })
 }
@@ -1761,6 +1783,12 @@ test "a tie is settled behind a speaker whose majority at that place is larger" 
       `2 Chebet [{"step":"head_to_head","score":1}]`,
       `3 Brian [{"step":"head_to_head","score":0}]`,
     ]
+    expect explanation_at(results, 0)
+      .ends_with(" It's ahead of Chebet, whose majority at that place is smaller (3).")
+    expect explanation_at(results, 2).ends_with(
+      " That's behind Amina, whose majority at that place is larger (4)."
+        + " It's level with Chebet on both counts. Head-to-head wins: 0. So Brian is 3rd."
+    )
   })
 }
 
@@ -1769,7 +1797,7 @@ test "a tie that can't be settled leaves the season with no leader" {
     results = club_with_steps(all_steps).results_of("ABC BCA CAB")
     expect settled(results) == ["1 Amina []", "1 Brian []", "1 Chebet []"]
     for at in 0..3 {
-      expect results.text_at("placings.{at}.explanation")
+      expect explanation_at(results, at)
         .ends_with("place. It's level with 2 others on both counts, so 1st place is shared.")
     }
 
@@ -1827,7 +1855,7 @@ test "after an upgrade, an old season has no tie-breaks and no old tie is settle
     for contest in ["/contests/1", "/contests/2"] {
       old_results = secretary().get("{contest}/results")
       expect settled(old_results) == ["1 Amina []", "1 Brian []", "3 Chebet []", "4 Daudi []"]
-      expect old_results.text_at("placings.0.explanation")
+      expect explanation_at(old_results, 0)
         .ends_with("place. It's level with Brian on both counts, so 1st place is shared.")
     }
   })
