@@ -1254,6 +1254,16 @@ test "nothing that's logged depends on what the ballots say, or on who cast whic
   })
 }
 
+test "nothing that's logged depends on whether a tie was settled, or how" {
+  with_server(() => {
+    club = club_with_steps(all_steps)
+    logged = all_that_is_logged(club, lettered("ABC ABC ABC"))
+    for cast in ["ABC BCA ACB", "ACB CBA ABC", "ABC BCA CAB"] {
+      expect all_that_is_logged(club, lettered(cast)) == logged
+    }
+  })
+}
+
 // A judge is an outsider even to their own ballot, since the secretary may have seen their token.
 fn Club.outsiders(self) -> List<TestClient> {
   members = [@chair, @timer, @speakers[0], @judges[0], @judges[2]].map(person => person.client)
@@ -1306,6 +1316,7 @@ test "no reply depends on what an uncounted ballot says, or on who cast a counte
   two_worlds.run(with_server, worlds => {
     club = new_club()
     expect secretary().post("/seasons", `{"name":"2028"}`).int_at("id") == 2
+    expect set_steps(all_steps).status() == 204
     is_first = club.is_in_first_world(edit worlds)
     cast: List<List<Int>> = [[1, 2, 3], [2, 3, 1], [1, 3, 2]]
 
@@ -1316,6 +1327,10 @@ test "no reply depends on what an uncounted ballot says, or on who cast a counte
       club.hold(closed, swapped)
       expect club.chair.close(closed).status() == 204
     }
+
+    // Brian and Chebet are level, which only season 1 settles.
+    expect column(secretary().get("/contests/1/results"), "placings", "place") == [1, 2, 3]
+    expect column(secretary().get("/contests/2/results"), "placings", "place") == [1, 2, 2]
 
     club.hold(add_contest(), swapped, [300, 300, 451])
     expect stored_ballots()[0] == ["4", if is_first { `{1,2,3}` } else { `{2,3,1}` }]
@@ -1328,7 +1343,10 @@ test "no reply depends on what an uncounted ballot says, or on who cast a counte
     club.probe_with_writes(changed[..2])
 
     for outsider in club.outsiders() {
-      for season_id in [1, 2] { _ = outsider.post("/seasons/{season_id}/close", "") }
+      for season_id in [1, 2] {
+        _ = outsider.put("/seasons/{season_id}/tie-breaks", `{"tie_breaks":["later_places"]}`)
+        _ = outsider.post("/seasons/{season_id}/close", "")
+      }
     }
 
     expect secretary().get("/seasons/2/table").int_at("representative_id") == 1
@@ -1868,7 +1886,7 @@ fn set_up_season(name: Str) -> Customer {
   speakers = List.filled_by(2, n => add_member("{name} speaker {n}"))
   judges = List.filled_by(3, n => add_member("{name} judge {n}"))
   (chair, timer) = (add_member("{name} chair"), add_member("{name} timer"))
-  season_id = secretary().post("/seasons", json.object().put("name", name).finish()).int_at("id")
+  season_id = add_season(name, `["later_places","majority_sum"]`).int_at("id")
   expect set_steps(all_steps, season_id).status() == 204
   people = People {
     chair_id: chair.id,

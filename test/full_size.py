@@ -1,7 +1,7 @@
 #!/usr/bin/env python3
 """Runs the built server at its limits: a contest of 50 speakers whose 100 judges vote at once, a
-season of 200 contests, and a contest that loses all but one of its 50 speakers. The results are
-compared with ones worked out here."""
+season of 200 contests, a contest that loses all but one of its 50 speakers, and ones in which all 50
+are level. The results are compared with ones worked out here."""
 import json
 import os
 import random
@@ -15,6 +15,7 @@ SECRETARY = "the-secretary's-token-for-this-script"
 LIMITS = {"min_seconds": 270, "max_seconds": 450}
 POINTS = [10, 8, 6, 5, 4, 3, 2]
 BEST_OF = 5
+STEPS = ["head_to_head", "majority_sum", "later_places"]
 rng = random.Random(1)
 pool = ThreadPoolExecutor(100)
 tokens = {"secretary": SECRETARY}
@@ -133,6 +134,62 @@ def withdraw_all_but_one():
     assert [row["speaker_id"] for row in results["withdrawn"]] == speakers[1:]
 
 
+def expected_splits(group, place, steps, ballots):
+    """Returns the place and `settled_by` of each member of a group whose majorities are at 26th."""
+    ranks = {speaker: [ballot.index(speaker) + 1 for ballot in ballots] for speaker in group}
+
+    def beats(speaker, other):
+        return sum(a < b for a, b in zip(ranks[speaker], ranks[other])) > len(ballots) / 2
+
+    def score(speaker, step, place=None):
+        if step == "head_to_head":
+            return sum(beats(speaker, other) for other in group)
+        if step == "majority_sum":
+            return sum(rank for rank in ranks[speaker] if rank <= 26)
+        return sum(rank <= place for rank in ranks[speaker])
+
+    for step in steps:
+        for extra in [{"place": later} for later in range(27, 51)] if step == "later_places" else [{}]:
+            scores = {speaker: score(speaker, step, **extra) for speaker in group}
+            if len(set(scores.values())) == 1:
+                continue
+            settled = {}
+            for own in sorted(set(scores.values()), reverse=step != "majority_sum"):
+                smaller = [speaker for speaker in group if scores[speaker] == own]
+                for speaker, (last, rest) in expected_splits(smaller, place + len(settled), steps, ballots).items():
+                    settled[speaker] = (last, [{"step": step, "score": own, **extra}] + rest)
+            return settled
+    return {speaker: (place, []) for speaker in group}
+
+
+def settle_largest_ties():
+    """The ballots are rotations, so all 50 speakers are level. Each swap then sets two of them apart."""
+    chair, timer, *others = [add_member(n) for n in range(152)]
+    judges, speakers = others[:100], others[100:]
+    lineup = {"chair_id": chair, "timer_id": timer, "judge_ids": judges, "speaker_ids": speakers}
+    most_splits = 0
+    for n, (steps, swaps) in enumerate([(STEPS, 0), (STEPS, 23), (STEPS[::-1], 23)]):
+        ballots = [speakers[at % 50 :] + speakers[: at % 50] for at in range(100)]
+        for ballot, at in zip(ballots, range(26, 26 + swaps)):
+            ballot[at], ballot[at + 1] = ballot[at + 1], ballot[at]
+
+        season = call("secretary", "POST", "/seasons", {"name": f"Level {n}"})["id"]
+        call("secretary", "PUT", f"/seasons/{season}/tie-breaks", {"tie_breaks": steps})
+        added = call("secretary", "POST", "/contests", {**new_contest(lineup), "season_id": season})
+        contest = f"/contests/{added['id']}"
+        for judge, ballot in zip(judges, ballots):
+            call(judge, "PUT", f"{contest}/ballot", {"ranking": ballot})
+        for speaker in speakers:
+            call(timer, "PUT", f"{contest}/times/{speaker}", {"seconds": 300})
+
+        call(chair, "POST", f"{contest}/close")
+        placings = call(chair, "GET", f"{contest}/results")["placings"]
+        settled = {row["speaker_id"]: (row["place"], row["settled_by"]) for row in placings}
+        assert settled == expected_splits(speakers, 1, steps, ballots)
+        most_splits = max(most_splits, *(len(row["settled_by"]) for row in placings))
+    assert most_splits >= 23
+
+
 server = start()
 try:
     totals = play_season()
@@ -142,9 +199,12 @@ try:
 
     table = call("secretary", "GET", "/seasons/1/table")["standings"]
     assert {row["speaker_id"]: row["points"] for row in table} == totals
+    refusal = call("secretary", "PUT", "/seasons/1/tie-breaks", {"tie_breaks": STEPS}, [409])
+    assert refusal["code"] == "voting_has_begun"
     chosen = call("secretary", "POST", "/seasons/1/close")["representative_id"]
     assert totals[chosen] == max(totals.values())
     withdraw_all_but_one()
+    settle_largest_ties()
 finally:
     server.kill()
     server.wait()
