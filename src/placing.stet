@@ -1,7 +1,9 @@
 // Places speakers by majority, and then by their season's tie-breaks.
+part placing_proofs
+
 import ./ballots { Ballot, TimeLimits, TimedSpeech, ranks_exactly }
-import ./tally { Tally }
-import ./tie_breaks { Split, Step }
+import ./tally { Tally, is_at_or_above, votes }
+import ./tie_breaks { Split, Step, Tie, are_splits_of, wins_tie }
 
 // `size` ballots have the speaker at `place` or better. That's more than half of them, and no
 // better place has as many as that.
@@ -13,14 +15,6 @@ pub data Placing { speaker_id: Int, place: Int, majority: Majority, settled_by: 
 
 spec fn closed_up(cast: [Ballot], eligible: [Int]) -> [Ballot] {
   cast.map(ballot => ballot.filter(id => eligible.has(id)))
-}
-
-spec fn is_at_or_above(ballot: [Int], speaker: Int, place: Int) -> Bool {
-  any at, id in ballot { at < place and id == speaker }
-}
-
-spec fn votes(counted: [Ballot], speaker: Int, place: Int) -> Int {
-  counted.count(ballot => is_at_or_above(ballot, speaker, place))
 }
 
 spec fn is_best_majority(counted: [Ballot], speaker: Int, majority: Majority) -> Bool {
@@ -35,11 +29,55 @@ spec fn is_ahead(a: Majority, b: Majority) -> Bool {
 }
 
 // Each speaker has their best majority, and comes just after all those who are ahead of them.
-spec fn follows_majorities(placings: [Placing], counted: [Ballot]) -> Bool {
+spec fn shares_ties(placings: [Placing], counted: [Ballot]) -> Bool {
   every placing in placings {
     is_best_majority(counted, placing.speaker_id, placing.majority)
       and placing.place == 1 + placings.count(other => is_ahead(other.majority, placing.majority))
   }
+}
+
+// The speaker has one of the places that their group spans, and the first unless a step is shown.
+spec fn is_within_group(placing: Placing, placings: [Placing]) -> Bool {
+  ahead = placings.count(other => is_ahead(other.majority, placing.majority))
+  level = placings.count(other => other.majority == placing.majority)
+  ahead < placing.place <= ahead + level
+    and (placing.settled_by.size > 0 or placing.place == ahead + 1)
+}
+
+// Whatever the tie-breaks say, they only order speakers whose best majorities are the same.
+spec fn follows_majorities(placings: [Placing], counted: [Ballot]) -> Bool {
+  every placing in placings {
+    is_best_majority(counted, placing.speaker_id, placing.majority)
+      and is_within_group(placing, placings)
+  }
+}
+
+spec fn has_same_majorities(first: [Placing], second: [Placing]) -> Bool {
+  first.size == second.size and every at, own in first {
+    own.speaker_id == second[at].speaker_id and own.majority == second[at].majority
+  }
+}
+
+spec fn tie_at(placings: [Placing], counted: [Ballot], majority: Majority) -> Tie {
+  group = placings.filter(other => other.majority == majority).map(other => other.speaker_id)
+  Tie { counted, last_place: placings.size, majority_place: majority.place, group }
+}
+
+// The speaker comes just after all those who are ahead of them, by majority or by the steps.
+spec fn is_settled(
+  placing: Placing,
+  placings: [Placing],
+  counted: [Ballot],
+  steps: [Step],
+) -> Bool {
+  tie = tie_at(placings, counted, placing.majority)
+  ahead = placings.count(other => is_ahead(other.majority, placing.majority))
+    + tie.group.count(other => wins_tie(tie, steps, other, placing.speaker_id))
+  placing.place == ahead + 1 and are_splits_of(placing.settled_by, tie, steps, placing.speaker_id)
+}
+
+spec fn follows_tie_breaks(placings: [Placing], counted: [Ballot], steps: [Step]) -> Bool {
+  every placing in placings { is_settled(placing, placings, counted, steps) }
 }
 
 // ## Counting
@@ -61,21 +99,61 @@ fn Majority.beats(self, other: Majority) -> Bool {
   if @place == other.place { @size > other.size } else { @place < other.place }
 }
 
-// Returns a placing for each speaker, in the order that they're given.
-fn place_by_majority(speakers: [Int], counted: [Ballot], steps: [Step]) -> List<Placing> {
+// Returns a placing for each speaker, in the order that they're given. Those who are level share.
+fn place_by_majority(speakers: [Int], counted: [Ballot]) -> List<Placing> {
   proved require not counted.is_empty(), every ballot in counted { ranks_exactly(ballot, speakers) }
   claim result.size == speakers.size
   claim every at, placing in result { placing.speaker_id == speakers[at] }
-  claim follows_majorities(result, counted)
+  claim shares_ties(result, counted)
 
   majorities = speakers.map(speaker => (speaker, find_majority(counted, speaker)))
-  counts = Tally(speakers, counted)
   majorities.map(((speaker_id, majority)) => {
     ahead = majorities.count(((_, other)) => other.beats(majority))
-    level = majorities.filter(((_, other)) => other == majority).map(((id, _)) => id)
-    settled = tie_breaks.settle(steps, counts, level, majority.place, speaker_id)
-    Placing { speaker_id, place: ahead + settled.ahead + 1, majority, settled_by: settled.splits }
+    Placing { speaker_id, place: ahead + 1, majority, settled_by: [] }
   })
+}
+
+// Moves one of the `unsettled` down by a place for each speaker whom the steps put ahead of them.
+fn break_tie(own: Placing, unsettled: [Placing], counts: Tally, steps: [Step]) -> Placing {
+  proved require unsettled.has(own), shares_ties(unsettled, counts.counted)
+  proved require identical(counts.speakers, unsettled.map(other => other.speaker_id))
+  claim result.speaker_id == own.speaker_id and result.majority == own.majority
+  claim is_within_group(result, unsettled)
+  claim is_settled(result, unsettled, counts.counted, steps)
+
+  level = unsettled.filter(other => other.majority == own.majority).map(other => other.speaker_id)
+  prove identical(level, tie_at(unsettled, counts.counted, own.majority).group)
+  settled = tie_breaks.settle(steps, counts, level, own.majority.place, own.speaker_id)
+  Placing { ..own, place: own.place + settled.ahead, settled_by: settled.splits }
+}
+
+fn break_ties(unsettled: [Placing], counted: [Ballot], steps: [Step]) -> List<Placing> {
+  proved require shares_ties(unsettled, counted)
+  proved require every own in unsettled {
+    every ballot in counted { ballot.has(own.speaker_id) }
+  }
+
+  claim has_same_majorities(result, unsettled)
+  claim follows_majorities(result, counted)
+  claim follows_tie_breaks(result, counted, steps)
+
+  counts = Tally(unsettled.map(own => own.speaker_id), counted)
+  var placings = List<Placing>()
+  for at, own in unsettled {
+    invariant has_same_majorities(placings, unsettled[..at])
+    invariant every done in placings { is_within_group(done, unsettled) }
+    invariant every done in placings { is_settled(done, unsettled, counted, steps) }
+
+    placings.push(break_tie(own, unsettled, counts, steps))
+  }
+
+  prove every done in placings {
+    is_within_group(done, placings) and is_settled(done, placings, counted, steps)
+  } by {
+    same_majorities_make_same_ties(placings, unsettled, counted, done.majority)
+  }
+
+  placings
 }
 
 // Returns the placings of those who kept to time, from the ballots as the judges cast them.
@@ -104,6 +182,19 @@ pub fn decide(
   // The places come from all of the ballots, with only the placed speakers left on them.
   spec in_time = ballots.eligible_speakers(speeches, limits)
   claim follows_majorities(result, closed_up(cast, in_time))
+  claim follows_tie_breaks(result, closed_up(cast, in_time), steps)
+
+  // With no tie-breaks nothing is settled, so those who are level share their place.
+  claim if steps.size == 0 {
+    every placing in result { placing.settled_by.size == 0 }
+  }
+
+  // No tie-break lets anyone pass, or catch up with, a speaker who has a better majority.
+  claim every a in result {
+    every b in result {
+      if is_ahead(a.majority, b.majority) { a.place < b.place }
+    }
+  }
 
   // The list is in speaking order, whatever the ballots say.
   claim result.map(placing => placing.speaker_id) == in_time
@@ -119,7 +210,7 @@ pub fn decide(
   eligible = ballots.eligible_speakers(speeches, limits)
   counted = cast.map(ballot => ballots.close_up(ballot, eligible))
   prove identical(counted, closed_up(cast, eligible))
-  placings = place_by_majority(eligible, counted, steps)
+  placings = break_ties(place_by_majority(eligible, counted), counted, steps)
   prove every favourite in eligible {
     if 2 * votes(cast, favourite, 1) > cast.size {
       every placing in placings { (placing.place == 1) == (placing.speaker_id == favourite) }
@@ -127,6 +218,14 @@ pub fn decide(
   } by {
     closing_up_keeps_firsts(cast, eligible, favourite)
     favourite_wins(placings, counted, favourite)
+  }
+
+  prove every a in placings {
+    every b in placings {
+      if is_ahead(a.majority, b.majority) { a.place < b.place }
+    }
+  } by {
+    groups_keep_their_order(placings, a.majority, b.majority)
   }
 
   placings
@@ -141,6 +240,7 @@ proof fn closing_up_keeps_firsts(cast: [Ballot], eligible: [Int], speaker: Int) 
 
 proof fn favourite_wins(placings: [Placing], counted: [Ballot], favourite: Int) {
   require follows_majorities(placings, counted)
+  require placings.all_distinct(placing => placing.speaker_id)
   require any placing in placings { placing.speaker_id == favourite }
   claim if 2 * votes(counted, favourite, 1) > counted.size {
     every placing in placings { (placing.place == 1) == (placing.speaker_id == favourite) }
@@ -181,9 +281,18 @@ pub proof fn judges_are_interchangeable(
   placings: [Placing],
   counted: [Ballot],
   shuffled: [Ballot],
+  steps: [Step],
 ) {
   require is_permutation(counted, shuffled)
   claim follows_majorities(placings, counted) == follows_majorities(placings, shuffled)
+  claim follows_tie_breaks(placings, counted, steps)
+    == follows_tie_breaks(placings, shuffled, steps)
+
+  prove every placing in placings {
+    is_settled(placing, placings, counted, steps) == is_settled(placing, placings, shuffled, steps)
+  } by {
+    settling_ignores_judges(placing, placings, counted, shuffled, steps)
+  }
 }
 
 // Nor does it leave one in anything else that the count returns, such as the order of its list.
@@ -203,16 +312,40 @@ pub proof fn count_hides_who_cast_which(
   claim decide(speeches, limits, steps, cast) == decide(speeches, limits, steps, shuffled)
 
   eligible = ballots.eligible_speakers(speeches, limits)
-  (first, second) =
-    (decide(speeches, limits, steps, cast), decide(speeches, limits, steps, shuffled))
-  judges_are_interchangeable(second, closed_up(cast, eligible), closed_up(shuffled, eligible))
-  rule_has_one_answer(first, second, closed_up(cast, eligible))
+  if decide(speeches, limits, steps, cast) returns first {
+    if decide(speeches, limits, steps, shuffled) returns second {
+      counted = closed_up(cast, eligible)
+      judges_are_interchangeable(second, counted, closed_up(shuffled, eligible), steps)
+      rule_has_one_answer(first, second, counted, steps)
+    }
+  }
 }
 
-proof fn rule_has_one_answer(first: [Placing], second: [Placing], counted: [Ballot]) {
+proof fn rule_has_one_answer(
+  first: [Placing],
+  second: [Placing],
+  counted: [Ballot],
+  steps: [Step],
+) {
   require follows_majorities(first, counted), follows_majorities(second, counted)
+  require follows_tie_breaks(first, counted, steps), follows_tie_breaks(second, counted, steps)
   require first.map(placing => placing.speaker_id) == second.map(placing => placing.speaker_id)
   claim first == second
 
   prove first.size == second.size
+  prove every at, own in first {
+    own.speaker_id == second[at].speaker_id and own.majority == second[at].majority
+  }
+
+  prove every at, own in first { own == second[at] } by {
+    same_majorities_make_same_ties(first, second, counted, own.majority)
+    prove is_settled(own, first, counted, steps) and is_settled(second[at], second, counted, steps)
+    tie_breaks.splits_have_one_answer(
+      own.settled_by,
+      second[at].settled_by,
+      tie_at(first, counted, own.majority),
+      steps,
+      own.speaker_id,
+    )
+  }
 }
