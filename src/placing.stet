@@ -122,7 +122,6 @@ fn break_tie(own: Placing, unsettled: [Placing], counts: Tally, steps: [Step]) -
   claim is_settled(result, unsettled, counts.counted, steps)
 
   level = unsettled.filter(other => other.majority == own.majority).map(other => other.speaker_id)
-  prove identical(level, tie_at(unsettled, counts.counted, own.majority).group)
   settled = tie_breaks.settle(steps, counts, level, own.majority.place, own.speaker_id)
   Placing { ..own, place: own.place + settled.ahead, settled_by: settled.splits }
 }
@@ -139,8 +138,7 @@ fn break_ties(unsettled: [Placing], counted: [Ballot], steps: [Step]) -> List<Pl
 
   counts = Tally(unsettled.map(own => own.speaker_id), counted)
   var placings = List<Placing>()
-  for at, own in unsettled {
-    invariant has_same_majorities(placings, unsettled[..at])
+  for own in unsettled {
     invariant every done in placings { is_within_group(done, unsettled) }
     invariant every done in placings { is_settled(done, unsettled, counted, steps) }
 
@@ -332,14 +330,8 @@ proof fn rule_has_one_answer(
   require first.map(placing => placing.speaker_id) == second.map(placing => placing.speaker_id)
   claim first == second
 
-  prove first.size == second.size
-  prove every at, own in first {
-    own.speaker_id == second[at].speaker_id and own.majority == second[at].majority
-  }
-
   prove every at, own in first { own == second[at] } by {
     same_majorities_make_same_ties(first, second, counted, own.majority)
-    prove is_settled(own, first, counted, steps) and is_settled(second[at], second, counted, steps)
     tie_breaks.splits_have_one_answer(
       own.settled_by,
       second[at].settled_by,

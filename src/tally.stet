@@ -60,11 +60,7 @@ pub fn Tally.new(speakers: [Int], counted: [Ballot]) -> Tally {
 
   source: ProofOnly<List<Ballot>> = proof_only(counted)
   var places = Map<Int, List<Int>>(), beaten = Map<Int, Set<Int>>()
-  for at, id in speakers {
-    invariant has_places(places, speakers[..at], counted)
-
-    places[id] = counted.map(ballot => find_place(ballot, id))
-  }
+  for id in speakers { places[id] = counted.map(ballot => find_place(ballot, id)) }
 
   for at, id in speakers {
     invariant every done in speakers[..at] {

@@ -157,9 +157,7 @@ fn Group.find_step(self, counts: Tally, steps: [Step]) -> Step? {
   spec tie = tie_in(counts, @speakers, @majority_place)
   claim result == deciding_step(tie, steps)
 
-  for at, step in steps {
-    invariant deciding_step(tie, steps) == deciding_step(tie, steps[at..])
-
+  for step in steps {
     if @is_split_by(counts, step) { return step }
   }
 

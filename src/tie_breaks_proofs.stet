@@ -20,8 +20,6 @@ proof fn later_place_ignores_order(tie: Tie, other: Tie, after: Int) {
         and tally.votes(tie.counted, id, after + 1) == tally.votes(other.counted, id, after + 1)
     }
 
-    prove every id in other.group { tie.group.has(id) }
-    prove differs_at(tie, after + 1) == differs_at(other, after + 1)
     later_place_ignores_order(tie, other, after + 1)
   }
 }
@@ -44,18 +42,11 @@ proof fn split_ignores_order(tie: Tie, other: Tie, step: Step, score: Int) {
     score_ignores_order(tie, other, step, id)
   }
 
-  prove every id in other.group {
-    tie.group.has(id) and score_of(tie, step, id) == score_of(other, step, id)
-  } by {
-    score_ignores_order(tie, other, step, id)
-  }
-
   filter_same(
     other.group,
     id => score_of(tie, step, id) == score,
     id => score_of(other, step, id) == score,
   )
-  permutation_filter(tie.group, other.group, id => score_of(tie, step, id) == score)
 }
 
 proof fn deciding_step_ignores_order(tie: Tie, other: Tie, steps: [Step]) {
@@ -76,8 +67,6 @@ pub proof fn winner_ignores_order(tie: Tie, other: Tie, steps: [Step], a: Int, b
   if deciding_step(tie, steps) is some(step) {
     score = score_of(tie, step, b)
     score_ignores_order(tie, other, step, a)
-    score_ignores_order(tie, other, step, b)
-    split_ignores_order(tie, other, step, score)
     winner_ignores_order(
       smaller_tie(tie, step, score),
       smaller_tie(other, step, score),
@@ -134,7 +123,6 @@ pub proof fn splits_have_one_answer(
       steps,
       speaker,
     )
-    prove first[0] == second[0]
   }
 }
 
@@ -146,10 +134,4 @@ proof fn count_winners(tie: Tie, steps: [Step], step: Step, speaker: Int, own: I
   claim tie.group.count(other => wins_tie(tie, steps, other, speaker))
     == tie.group.count(other => is_better(step, score_of(tie, step, other), own))
       + smaller.group.count(other => wins_tie(smaller, steps, other, speaker))
-
-  prove every other in tie.group {
-    wins_tie(tie, steps, other, speaker)
-      == (is_better(step, score_of(tie, step, other), own)
-        or (score_of(tie, step, other) == own and wins_tie(smaller, steps, other, speaker)))
-  }
 }
