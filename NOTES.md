@@ -12,8 +12,9 @@ service does until the club says otherwise.
 2. A speaker who is outside the time limits gets no place, even if most judges ranked them first, and
    costs nobody else one.
 3. Each eligible speaker is placed once, by the best place at which they have a majority, and then by
-   the size of that majority. At least three different judges vote, so one extreme judge can't move a
-   speaker's majority place outside the range that the others gave them.
+   the size of that majority, and then by the season's tie-breaks. At least three different judges
+   vote, so one extreme judge can't move a speaker's majority place outside the range that the others
+   gave them.
 4. An eligible speaker who is ranked first by more than half the judges wins, alone.
 5. No member learns which judge cast which ballot, and the service logs no judge's ranking.
 6. Only a contest's judges vote, only its timer times and only its chair closes it. Once it's

@@ -10,6 +10,9 @@ creates its own tables. It listens on 127.0.0.1:8080, unless you set HOST or POR
     export ADMIN_TOKEN=$(openssl rand -hex 16)
     DATABASE_URL=postgres://localhost/club out/main
 
+When you upgrade, stop any older copy before a season is given tie-breaks, since it would count
+without them. It won't start again on the upgraded database.
+
 ## A contest from start to finish
 Whoever holds ADMIN_TOKEN is the club's secretary. They add members and hand each a token. This
 uses bash, curl and jq, on an empty database.
@@ -38,6 +41,37 @@ uses bash, curl and jq, on an empty database.
 Brian wins, and is told: "Counting only speakers who kept to time, 2 of 3 judges ranked Brian 1st,
 which is a majority."
 
+## Tie-breaks
+Speakers who have the same majority place and size are a group, and share a place unless their season
+lists `tie_breaks`. **We recommend all three, in this order:**
+
+    as $ADMIN_TOKEN POST /seasons '{"name": "2028",
+      "tie_breaks": ["head_to_head", "majority_sum", "later_places"]}'
+
+Each step scores a group's members, from the ballots without anyone who was disqualified or withdrawn.
+
+| Step | A speaker's score | Better |
+|-|-|-|
+| `head_to_head` | How many others in the group they beat, by being ranked above them by more than half the judges | Higher |
+| `majority_sum` | The sum of their places, on just the ballots that have them at their majority place or better | Lower |
+| `later_places` | How many ballots have them at a later place or better. That's the first place after their majority place at which the group's counts aren't all equal | Higher |
+
+The first listed step whose scores aren't all equal splits the group, in order of score. Those with
+equal scores form a smaller group, which starts again from the first step. Points and the season's
+countback use the settled places. A placing's `settled_by` lists each `step` that split a group it was
+in, with that speaker's `score`, and for `later_places` the `place`.
+
+**Some ties remain.** A group that no step splits shares its place, as when the ballots are ABC, BCA
+and CAB. **And one judge can decide a tie-break,** since a single ballot can tip any of these scores.
+
+A season's list can be replaced only while none of its contests is closed or has a ballot.
+
+## What officials can still do
+- The chair may replace judges who haven't voted, even after others have, and they may be a majority.
+  So may the secretary.
+- The secretary may cancel an open contest, even one in which every judge has voted. Members see no
+  record of it.
+
 ## Keeping your ballot secret
 **Judges: replace your token as soon as you get it,** with `POST /members/:id/token` for your own
 id. The secretary has never seen the new one, and can't make another for you while you have a ballot
@@ -59,7 +93,8 @@ until Postgres reuses the space.
 | `POST /members` | Secretary | Adds a member |
 | `POST /members/:id/token` | That member, or the secretary | Gives the member a new token, and ends their old one. The secretary can't while they have a ballot in an open contest |
 | `DELETE /members/:id/token` | Secretary | Ends a member's token, and leaves their ballots |
-| `POST /seasons` | Secretary | Starts a season, in which each speaker's `best_of` contests count |
+| `POST /seasons` | Secretary | Starts a season, in which each speaker's `best_of` contests count. It has no `tie_breaks` unless they're given |
+| `PUT /seasons/:id/tie-breaks` | Secretary | Replaces its `tie_breaks`, unless one of its contests is closed or has a ballot |
 | `POST /contests` | Secretary | Sets a contest up |
 | `DELETE /contests/:id` | Secretary | Cancels an open contest |
 | `GET /contests/:id` | Anyone | Shows its line-up, its times and who has voted |
@@ -68,24 +103,29 @@ until Postgres reuses the space.
 | `PUT /contests/:id/ballot` | Its judges | Casts or replaces a ballot, best speaker first |
 | `POST /contests/:id/close` | Its chair | Counts the ballots, and deletes them |
 | `GET /contests/:id/results` | Anyone | Shows `placings`, the `disqualified` and those `withdrawn` after voting began, with explanations |
-| `GET /seasons/:id/table` | Anyone | Shows the standings, and who leads |
+| `GET /seasons/:id/table` | Anyone | Shows the standings, who leads, and the season's `tie_breaks` |
 | `POST /seasons/:id/close` | Secretary | Makes the leader the club's representative |
 
 A refusal is JSON with an `error`, and a `code` or a `field` where one applies. To retry adding a
 member, a season or a contest safely, send an `idempotency-key` header. `GET /healthz` says whether
-the server is up. NOTES.md has the points, the tie-breaks and the other rules.
+the server is up. NOTES.md has the points, the countback and the other rules.
 
 ## How sure it is
 **Proved of the count,** for any ballots and times that pass its run-time checks:
 - Everyone who kept to time is placed exactly once, and nobody else is.
 - Closing up keeps each judge's order, and leaves each eligible speaker on each ballot exactly once.
 - Places go by the best place at which a speaker has a majority, and then by that majority's size.
+- A tie-break only orders speakers who are level on both, among the places that they'd have shared.
+  Nobody else's place changes, and with no tie-breaks level speakers share.
+- A level speaker comes just after those whom the steps put ahead of them. Their `settled_by` has
+  exactly the steps that split a group they were in, in order, with their scores.
 - A speaker who kept to time, and whom more than half the judges put first, wins alone.
 - With three or more ballots, one judge can't move a speaker's majority place outside the range of
   places that the other judges gave them. One judge can still decide a close contest.
-- All that the count returns is the same whichever judge cast which ballot.
+- All that the count returns, scores included, is the same whichever judge cast which ballot.
 - Only closing a contest runs the count, and only after it has found as many ballots as judges.
-- The count is given every ballot that the close takes from the database, and the contest's limits.
+- The count is given every ballot that the close takes from the database, the contest's limits,
+  and the tie-breaks that were read for that contest. Reading them is only tested.
 
 **Proved of the season table,** for any placings that it's given:
 - A speaker's points are those of their best contests, up to the season's number, and a better place
@@ -121,14 +161,16 @@ Whichever route writes, the database refuses:
 - a speech by someone who is listed as withdrawn or as having officiated, or taking them off that list
 - any change to a closed contest, or to its judges, speeches, placings or withdrawals, including
   adding or removing one
+- a change to the tie-breaks of a season that has a closed contest
 - a contest that's added to a closed season or moved to another season, closing a season that has an
   open contest, or any edit of a closed season
 
 **Only tested:** the routes and their SQL, which feed the proved code and save its answers; who may
 do what, and that an ended token changes nothing; that nobody else can replace the ballot of a judge
-who replaced their token and then voted; the wording of explanations; the points for each place; a
-full season's run-off; races, crashes and the largest contest; and that no reply shows who cast which
-ballot.
+who replaced their token and then voted; that a season's tie-breaks stay as they are while it has a
+ballot; that no place or score depends on the speaking order or anyone's id (the count is never given
+a name); the wording of explanations; the points for each place; a full season's run-off; races,
+crashes and the largest contest; and that no reply shows who cast which ballot.
 
 That last test plays one club twice with different ballots, and compares all that the officials, two
 judges, a speaker and a stranger are sent by every route, including refusals. It has contests that
