@@ -4,8 +4,10 @@
 SPEC.md is a short brief. These are the places where it's silent or pulls two ways, and what the
 service does until the club says otherwise.
 
-- **Question 11. What if the leader has left the club, or can't go?** They're still named, for good.
-  There's no way to pass the place to the runner-up.
+- **Question 12. What if the representative finds that they can't go after the season has closed?**
+  They're still named, for good. The ticket on standing down says that each request gives 204, but
+  rule 8 says that a closed season's table and representative never change, and that comes first. So
+  standing down or taking it back then gives 409 `season_closed`, unless it would change nothing.
 
 ## Rules that must always hold
 1. Every ballot that's counted ranks each eligible speaker exactly once, and no judge counts twice.
@@ -20,7 +22,7 @@ service does until the club says otherwise.
 6. Only a contest's judges vote, only its timer times and only its chair closes it. Once it's
    closed, its result never changes.
 7. Only my best few contests add to my season's points, and nobody with fewer points represents the
-   club ahead of me.
+   club ahead of me, unless I've stood down.
 8. A season closes only when it has no open contest. It then takes no more contests, and its table
    and its representative never change.
 9. Once the secretary or its member is told that a token is replaced or ended, it changes nothing,
@@ -35,6 +37,8 @@ service does until the club says otherwise.
 14. Every contest in a season is counted by the same tie-breaks, and they're the ones that stood when
     each of its ballots was cast.
 15. No place or score depends on who cast which ballot, the speaking order, or anyone's name or id.
+16. Closing a season never names a speaker who has stood down.
+17. Standing down changes nobody's places, points or rank.
 
 ## Other rules
 - A speech that's exactly on a time limit is in time. Lengths are whole seconds, and there's no grace
@@ -76,9 +80,12 @@ service does until the club says otherwise.
 - Each season says how many contests count, and that's three unless it says otherwise.
 - Speakers who share a place each get its full points. A disqualification earns nothing, and isn't
   in the season table, which lists only those who have been placed.
-- If the table is level at the top, the leader is whoever has more wins, then more second places, and
-  so on, over all of their contests that season. If that's level too, nobody represents the club yet,
-  and it holds another contest.
+- The leader is the best of those who haven't stood down. If they're level on points, it's whoever has
+  more wins, then more second places, and so on, over all of their contests that season. If that's
+  level too, or nobody is left, nobody represents the club yet, and it holds another contest.
+- A speaker or the secretary can take back a stand-down, whichever of them made it.
+- A member who tries to stand someone else down, or take that back, gets 403 even if there's no such
+  season or member. One who isn't in the table gets `not_in_table` even if the season is closed.
 - A member whose token is ended keeps their results. A read that they'd already begun may still be
   answered.
 - A judge whose token is lost or ended after they've voted can't sign in, for any duty, until each
