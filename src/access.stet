@@ -86,6 +86,26 @@ pub TokenAsker is verbs.Caller<Caller> {
   }
 }
 
+data OfSpeaker { id: Int, member_id: Int }
+
+// The member whom the path names, or the secretary. Either may say whether that member stands down
+// in the path's season.
+pub check SpeakerOrSecretary { pub readonly season: Season, pub readonly speaker_id: Int }
+
+pub SpeakerOrSecretary is verbs.Caller<Caller> {
+  checks = ["secretary or that member"]
+  fn admit(take by: Reader, given: OfSpeaker, edit tx: Tx) -> SpeakerOrSecretary {
+    member_id = confirm_member(edit tx, by)
+    if by.role != Int(Role.secretary) and member_id != given.member_id {
+      fail error.forbidden("Only the secretary or that member may do that.")
+    }
+
+    season = error.found(tx.find<Season>(seasons(), given.id))
+    speaker = error.found(tx.find<Member>(members(), given.member_id))
+    SpeakerOrSecretary { season, speaker_id: speaker.id }
+  }
+}
+
 // ## Duties
 // Each of these callers has a duty in the contest that the path names, and that contest is open.
 
@@ -292,4 +312,18 @@ pub fn placements() -> sql.Rows<Placements> { Placements.rows().read_only() }
 
 pub fn Chair.placements(self) -> sql.Writable<Placements, sql.Everyone> {
   Placements.rows().restrict_to("contest_id = {@contest.id}")
+}
+
+// The speakers who have stood down in a season, and haven't taken that back.
+pub type StandDowns {}
+StandDowns is tables.Shared { name = "stand_down" }
+
+pub fn stand_downs() -> sql.Rows<StandDowns> { StandDowns.rows().read_only() }
+
+pub fn SpeakerOrSecretary.stand_down(self) -> sql.Statement {
+  "insert into {StandDowns.rows()} (season_id, speaker_id) values ({@season.id}, {@speaker_id})"
+}
+
+pub fn SpeakerOrSecretary.take_back(self) -> sql.Statement {
+  "delete from {StandDowns.rows()} where season_id = {@season.id} and speaker_id = {@speaker_id}"
 }

@@ -264,5 +264,15 @@ pub Migrations is db.Schema {
       "add_settled_by",
       "alter table placement add column settled_by jsonb not null default '[]'",
     ),
+    // An older build would take a speaker who has stood down for the leader, so it must not start.
+    db.step(
+      "create_stand_down",
+      """
+        create table stand_down (
+          season_id bigint not null references season,
+          speaker_id bigint not null references member,
+          primary key (season_id, speaker_id))
+        """,
+    ).block_rollback(),
   ]
 }

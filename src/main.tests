@@ -105,8 +105,9 @@ data Club {
 }
 
 // The speakers' ids are 1 to 3, and the judges' are 4 to 6.
-fn new_club() -> Club {
-  expect secretary().post("/seasons", `{"name":"2027","best_of":2}`).int_at("id") == 1
+fn new_club(best_of: Int = 2) -> Club {
+  season = json.object().put("name", "2027").put("best_of", best_of).finish()
+  expect secretary().post("/seasons", season).int_at("id") == 1
   Club {
     speakers: ["Amina", "Brian", "Chebet"].map(name => add_member(name)),
     judges: ["Juma", "Kamau", "Lulu"].map(name => add_member(name)),
@@ -1879,6 +1880,89 @@ test "after an upgrade, an old season has no tie-breaks and no old tie is settle
   })
 }
 
+// ## Standing down
+
+type Wish = stand_down | take_back
+
+fn ask(sender: TestClient, wish: Wish, member_id: Int, season_id: Int = 1) -> Reply {
+  path = "/seasons/{season_id}/stood-down/{member_id}"
+  match wish {
+    :stand_down => sender.put(path, "")
+    :take_back => sender.delete(path)
+  }
+}
+
+fn Person.stands_down(self) { expect ask(@client, :stand_down, @id).status() == 204 }
+fn Person.takes_back(self) { expect ask(@client, :take_back, @id).status() == 204 }
+
+// Its season 1 has a closed contest for each of these rankings, on which the judges agreed.
+fn club_after(contests: Str, best_of: Int = 3) -> Club {
+  club = new_club(best_of)
+  for ranking in lettered(contests) { club.play(ranking) }
+  club
+}
+
+fn season_table(season_id: Int = 1) -> Reply { secretary().get("/seasons/{season_id}/table") }
+
+// Returns each row's rank, name, points and `stood_down`.
+fn table_rows(season_id: Int = 1) -> List<Text> {
+  table = season_table(season_id)
+  (ranks, points) = (column(table, "standings", "rank"), column(table, "standings", "points"))
+  List.filled_by(ranks.size, at => {
+    name = table.text_at("standings.{at}.name")
+    "{ranks[at]} {name} {points[at]} {table.json_at("standings.{at}.stood_down")}"
+  })
+}
+
+test "only that member or the secretary stands them down, and only if they're in the table" {
+  with_server(() => {
+    club = club_after("ABC")
+    (amina, others) = (club.speakers[0], [club.speakers[1], club.chair])
+    for other in others {
+      expect ask(other.client, :stand_down, amina.id).status() == 403
+    }
+
+    expect table_rows() == ["1 Amina 10 false", "2 Brian 8 false", "3 Chebet 6 false"]
+    amina.stands_down()
+    for other in others {
+      expect ask(other.client, :take_back, amina.id).status() == 403
+    }
+
+    expect table_rows() == ["1 Amina 10 true", "2 Brian 8 false", "3 Chebet 6 false"]
+
+    daudi = add_member("Daudi")
+    expect club.results_of("DABC DABC DABC", daudi: :disqualified).int_at("disqualified.size") == 1
+    expect add_season("2028", "[]").int_at("id") == 2
+    for wish in Wish.all {
+      expect ask(anonymous(), wish, amina.id).status() == 401
+      expect ask(secretary(), wish, amina.id, season_id: 3).status() == 404
+      expect ask(amina.client, wish, amina.id, season_id: 3).status() == 404
+      expect ask(secretary(), wish, 99).status() == 404
+      expect ask(amina.client, wish, 99).status() == 403
+      expect refusal(ask(daudi.client, wish, daudi.id)) == "409 not_in_table"
+      expect refusal(ask(amina.client, wish, amina.id, season_id: 2)) == "409 not_in_table"
+    }
+  })
+}
+
+test "a closed season's table doesn't change by standing down, though a repeat is accepted" {
+  with_server(() => {
+    club = club_after("ABC")
+    (amina, brian, chebet) = (club.speakers[0], club.speakers[1], club.speakers[2])
+    brian.stands_down()
+    expect close_season().int_at("representative_id") == amina.id
+    closed = season_table().body
+
+    expect refusal(ask(amina.client, :stand_down, amina.id)) == "409 season_closed"
+    expect refusal(ask(secretary(), :stand_down, chebet.id)) == "409 season_closed"
+    expect refusal(ask(brian.client, :take_back, brian.id)) == "409 season_closed"
+    expect refusal(ask(secretary(), :stand_down, club.visitor.id)) == "409 not_in_table"
+    brian.stands_down()
+    amina.takes_back()
+    expect season_table().body == closed
+  })
+}
+
 // ## Every route
 
 // Makes a season with one closed contest, and one that's ready to close.
@@ -1906,17 +1990,31 @@ fn set_up_season(name: Str) -> Customer {
     if is_closed { expect chair.close(contest).status() == 204 }
   }
 
+  for speaker in speakers {
+    expect ask(speaker.client, :stand_down, speaker.id, season_id).status() == 204
+  }
+
+  expect ask(speakers[1].client, :take_back, speakers[1].id, season_id).status() == 204
+
   Customer {
     people: [chair.client, timer.client, judges[0].client, speakers[0].client],
     staff: [secretary()],
     staff_only: [
       "POST /members",
       "DELETE /members/*",
-      "POST PUT /seasons/*",
+      "POST PUT /seasons/* except /seasons/:id/stood-down/:member_id",
       "POST /contests",
       "DELETE /contests/:id",
     ],
-    refused: [(speakers[0].client, "POST PUT DELETE /* except /members/:id/token")],
+    refused: [
+      (
+        speakers[0].client,
+        "POST PUT DELETE /* except /members/:id/token /seasons/:id/stood-down/:member_id",
+      ),
+      (chair.client, "POST PUT DELETE /seasons/*"),
+      (timer.client, "POST PUT DELETE /seasons/*"),
+      (judges[0].client, "POST PUT DELETE /seasons/*"),
+    ],
   }
 }
 

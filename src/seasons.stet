@@ -6,7 +6,7 @@ import sql { Row }
 import server/db { Page, Tx }
 import server/http { Created }
 import server/verbs { Verbs }
-import ./access { Member, Reader, Season, Secretary }
+import ./access { Member, Reader, Season, Secretary, SpeakerOrSecretary }
 import ./ballot_box
 import ./standings { Finish, Score, Standing }
 import ./tie_breaks { Steps }
@@ -17,6 +17,8 @@ pub fn add_routes(edit router: http.Router<access.Caller>) {
   router.change("POST /seasons", add_season)
   router.change("PUT /seasons/:id/tie-breaks", set_tie_breaks)
   router.query("GET /seasons/:id/table", show_table)
+  router.change("PUT /seasons/:id/stood-down/:member_id", stand_down)
+  router.change("DELETE /seasons/:id/stood-down/:member_id", take_back)
   router.change("POST /seasons/:id/close", close)
 }
 
@@ -75,11 +77,16 @@ fn load_table(edit tx: Tx, season: Season) -> List<Standing> {
   standings.rank(scores)
 }
 
+fn load_stood_down(edit tx: Tx, season: Season) -> Set<Int> {
+  Set.of(tx.all<Int>("select speaker_id from {access.stand_downs()} where season_id = {season.id}"))
+}
+
 data TableRow is Json {
   rank: Int,
   speaker_id: Int,
   name: Text,
   points: Int,
+  stood_down: Bool,
   counted: List<Finish>,
   dropped: List<Finish>,
 }
@@ -90,6 +97,7 @@ Table is Json { writes_null = true }
 fn show_table(_: Reader, edit tx: Tx, id: Int) -> Table {
   season = error.found(tx.find<Season>(access.seasons(), id))
   table = load_table(edit tx, season)
+  stood_down = load_stood_down(edit tx, season)
   ids = table.map(standing => standing.score.speaker_id)
   members = tx.all<Member>("select * from {access.members()} as member where id = any({ids})")
   names = Map.of(members, member => (member.id, member.name))
@@ -101,12 +109,39 @@ fn show_table(_: Reader, edit tx: Tx, id: Int) -> Table {
       speaker_id: score.speaker_id,
       name: names.get(score.speaker_id) else panic("a foreign key makes each speaker a member"),
       points: score.points,
+      stood_down: stood_down.has(score.speaker_id),
       counted: score.counted,
       dropped: score.dropped,
     }
   })
 
   Table { season: Flat(season), leader_id: standings.leader(table), standings: rows }
+}
+
+// ## Standing down
+
+fn stand_down(asker: SpeakerOrSecretary, edit tx: Tx) { set_stood_down(edit tx, asker, true) }
+fn take_back(asker: SpeakerOrSecretary, edit tx: Tx) { set_stood_down(edit tx, asker, false) }
+
+fn set_stood_down(edit tx: Tx, asker: SpeakerOrSecretary, has_stood_down: Bool) {
+  (season_id, speaker_id) = (asker.season.id, asker.speaker_id)
+  placed_in = tx.one<Int>("""
+    select contest_id from {access.placements()} join {access.contests()} on id = contest_id
+    where season_id = {season_id} and speaker_id = {speaker_id} limit 1
+    """)
+  if placed_in is none {
+    fail error.conflict("That member isn't in the season's table.", code: "not_in_table")
+  }
+
+  stored = tx.one<Int>("""
+    select speaker_id from {access.stand_downs()}
+    where season_id = {season_id} and speaker_id = {speaker_id}
+    """)
+
+  // A repeat changes nothing, so even a closed season can accept it.
+  if (stored is not none) == has_stood_down { return }
+  check_open(asker.season)
+  tx.must_change(if has_stood_down { asker.stand_down() } else { asker.take_back() })
 }
 
 // ## Closing
