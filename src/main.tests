@@ -1914,6 +1914,113 @@ fn table_rows(season_id: Int = 1) -> List<Text> {
   })
 }
 
+fn leader_id(season_id: Int = 1) -> Text { season_table(season_id).json_at("leader_id") }
+
+test "a leader who stands down keeps their row and results, and the next speaker is named" {
+  with_server(() => {
+    amina = club_after("ABC").speakers[0]
+    results = secretary().get("/contests/1/results").body
+    expect table_rows() == ["1 Amina 10 false", "2 Brian 8 false", "3 Chebet 6 false"]
+    expect leader_id() == "1"
+
+    for _ in 0..2 { amina.stands_down() }
+    expect table_rows() == ["1 Amina 10 true", "2 Brian 8 false", "3 Chebet 6 false"]
+    expect leader_id() == "2"
+    expect secretary().get("/contests/1/results").body == results
+    expect close_season().int_at("representative_id") == 2
+  })
+}
+
+test "the secretary stands down a member who has left, and a speaker who takes it back leads again" {
+  with_server(() => {
+    amina = club_after("ABC").speakers[0]
+    amina.stands_down()
+    expect secretary().delete("/members/2/token").status() == 204
+    expect ask(secretary(), :stand_down, 2).status() == 204
+    expect leader_id() == "3"
+
+    for _ in 0..2 { amina.takes_back() }
+    expect leader_id() == "1"
+    expect table_rows() == ["1 Amina 10 false", "2 Brian 8 true", "3 Chebet 6 false"]
+    expect close_season().int_at("representative_id") == 1
+  })
+}
+
+test "a speaker who stands down goes on earning points, while those who are level settle it" {
+  with_server(() => {
+    club = club_after("ABC ACB")
+    expect table_rows() == ["1 Amina 20 false", "2 Brian 14 false", "2 Chebet 14 false"]
+    club.speakers[0].stands_down()
+    expect leader_id() == "null"
+    expect refusal(close_season()) == "409 no_leader"
+
+    club.play([1, 3, 2])
+    expect table_rows() == ["1 Amina 30 true", "2 Chebet 22 false", "3 Brian 20 false"]
+    expect close_season().int_at("representative_id") == 3
+  })
+}
+
+test "when the leader stands down, the countback decides among the rest" {
+  with_server(() => {
+    club_after("ABC ACB ABC", best_of: 1).speakers[0].stands_down()
+    expect table_rows() == ["1 Amina 10 true", "2 Brian 8 false", "3 Chebet 8 false"]
+    expect leader_id() == "2"
+  })
+}
+
+test "if one of two who are level stands down the other leads, and if everyone does nobody leads" {
+  with_server(() => {
+    club = club_after("ABC BAC")
+    expect leader_id() == "null"
+    club.speakers[1].stands_down()
+    expect table_rows() == ["1 Amina 18 false", "1 Brian 18 true", "3 Chebet 12 false"]
+    expect leader_id() == "1"
+
+    for at in [0, 2] { club.speakers[at].stands_down() }
+    expect leader_id() == "null"
+    expect refusal(close_season()) == "409 no_leader"
+  })
+}
+
+test "standing down applies to one season, and outlasts a restart" {
+  with_server(() => {
+    club = club_after("ABC")
+    expect add_season("2028", "[]").int_at("id") == 2
+    club.play([1, 2, 3], season_id: 2)
+    club.speakers[0].stands_down()
+    expect ask(club.speakers[0].client, :take_back, 1, season_id: 2).status() == 204
+    expect leader_id(1) == "2" and leader_id(2) == "1"
+    expect table_rows(2) == ["1 Amina 10 false", "2 Brian 8 false", "3 Chebet 6 false"]
+
+    tables = [1, 2].map(id => season_table(id).body)
+    kill()
+    start([])
+    expect [1, 2].map(id => season_table(id).body) == tables
+
+    for wish in Wish.all {
+      expect ask(secretary(), wish, 1, season_id: 2).status() == 204
+    }
+
+    expect [1, 2].map(id => season_table(id).body) == tables
+  })
+}
+
+test "a full season takes a run-off only while standing down leaves it with no leader" {
+  with_server(() => {
+    club = club_after("ABC ACB")
+    add_past_contests(198)
+    expect refusal(secretary().post("/contests", contest_body())) == "409 season_full"
+    club.speakers[0].stands_down()
+    club.speakers[1].stands_down()
+    expect refusal(secretary().post("/contests", contest_body())) == "409 season_full"
+
+    club.speakers[1].takes_back()
+    club.play([1, 3, 2])
+    expect refusal(secretary().post("/contests", contest_body())) == "409 season_full"
+    expect close_season().int_at("representative_id") == 3
+  })
+}
+
 test "only that member or the secretary stands them down, and only if they're in the table" {
   with_server(() => {
     club = club_after("ABC")

@@ -115,7 +115,7 @@ fn show_table(_: Reader, edit tx: Tx, id: Int) -> Table {
     }
   })
 
-  Table { season: Flat(season), leader_id: standings.leader(table), standings: rows }
+  Table { season: Flat(season), leader_id: standings.leader(table, stood_down), standings: rows }
 }
 
 // ## Standing down
@@ -159,19 +159,25 @@ fn first_open_contest(edit tx: Tx, season: Season) -> Int? {
     """)
 }
 
+fn find_leader(edit tx: Tx, season: Season) -> Int? {
+  standings.leader(load_table(edit tx, season), load_stood_down(edit tx, season))
+}
+
 // The season can't close without another contest.
 pub fn needs_run_off(edit tx: Tx, season: Season) -> Bool {
-  first_open_contest(edit tx, season) is none
-    and standings.leader(load_table(edit tx, season)) is none
+  first_open_contest(edit tx, season) is none and find_leader(edit tx, season) is none
 }
 
 data Chosen is Json { representative_id: Int }
 
 fn close(secretary: Secretary, edit tx: Tx, id: Int) -> Chosen {
-  // The representative who is announced is the leader of the table.
+  // The representative who is announced is the leader of the table, and hasn't stood down.
   claim if succeeds {
     any load_table(_, _) returned table {
-      standings.leader(table) == some(result.representative_id)
+      any load_stood_down(_, _) returned stood_down {
+        standings.leader(table, stood_down) == some(result.representative_id)
+          and not stood_down.has(result.representative_id)
+      }
     }
   }
 
@@ -181,7 +187,7 @@ fn close(secretary: Secretary, edit tx: Tx, id: Int) -> Chosen {
     fail error.conflict("Close or cancel contest {contest_id} first.", code: "contest_open")
   }
 
-  representative_id = standings.leader(load_table(edit tx, season)) else fail error.conflict(
+  representative_id = find_leader(edit tx, season) else fail error.conflict(
     "Nobody is alone at the top, so hold another contest.",
     code: "no_leader",
   )

@@ -129,10 +129,18 @@ fn Score.is_level_with(self, other: Score) -> Bool {
   @points == other.points and @countback == other.countback
 }
 
-// Returns whoever is alone at the top of a table.
-pub fn leader(table: [Standing]) -> Int? {
-  top = try table.first()
-  if table.get(1) is some(next) and next.rank == top.rank { none } else { top.score.speaker_id }
+// Returns whoever is alone at the top of a table, of those who haven't stood down.
+pub fn leader(table: [Standing], stood_down: Set<Int>) -> Int? {
+  // A speaker who has stood down is never named.
+  claim if result is some(id) { not stood_down.has(id) }
+
+  left = table.filter(standing => not stood_down.has(standing.score.speaker_id))
+  top = try left.first()
+  if left.get(1) is some(next) and next.rank == top.rank { none } else { top.score.speaker_id }
+}
+
+spec fn still_in(scores: [Score], stood_down: Set<Int>) -> [Score] {
+  scores.filter(score => not stood_down.has(score.speaker_id))
 }
 
 // Nobody is ahead of themselves, so this is everyone else.
@@ -140,11 +148,12 @@ spec fn is_ahead_of_the_rest(best: Score, scores: [Score]) -> Bool {
   scores.count(other => is_ahead(best, other)) == scores.size - 1
 }
 
-// Whoever is ahead of everyone else is named, and nobody else is. So of two who are level, neither
-// is.
-pub proof fn leader_is_ahead_of_the_rest(scores: [Score], id: Int) {
-  claim (leader(rank(scores)) == some(id))
-    == any best in scores { best.speaker_id == id and is_ahead_of_the_rest(best, scores) }
+// Of those who haven't stood down, whoever is ahead of everyone else is named, and nobody else is.
+// So of two who are level, neither is.
+pub proof fn leader_is_ahead_of_the_rest(scores: [Score], stood_down: Set<Int>, id: Int) {
+  claim (leader(rank(scores), stood_down) == some(id)) == any best in still_in(scores, stood_down) {
+    best.speaker_id == id and is_ahead_of_the_rest(best, still_in(scores, stood_down))
+  }
 
   table = rank(scores)
   listed = table.map(standing => standing.score)
@@ -157,11 +166,13 @@ pub proof fn leader_is_ahead_of_the_rest(scores: [Score], id: Int) {
   }
 }
 
-// Nobody with fewer points represents the club ahead of a speaker.
-pub proof fn leader_has_most_points(scores: [Score]) {
-  claim if leader(rank(scores)) is some(id) {
+// Nobody with fewer points represents the club ahead of a speaker, unless they've stood down.
+pub proof fn leader_has_most_points(scores: [Score], stood_down: Set<Int>) {
+  claim if leader(rank(scores), stood_down) is some(id) {
     any best in scores {
-      best.speaker_id == id and every other in scores { other.points <= best.points }
+      best.speaker_id == id and every other in scores {
+        other.points <= best.points or stood_down.has(other.speaker_id)
+      }
     }
   }
 }

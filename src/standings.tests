@@ -11,6 +11,10 @@ fn rows_of(places: [List<Place>], best_of: Size) -> List<(Int, Int, Int)> {
   table_of(places, best_of).map(row => (row.score.speaker_id, row.rank, row.score.points))
 }
 
+fn leader_of(places: [List<Place>], stood_down: [Int] = []) -> Int? {
+  leader(table_of(places, 3), Set.of(stood_down))
+}
+
 test "turning up more often doesn't beat better results" {
   expect rows_of([[3, 3, 3, 3, 3], [9, 1, 2]], 2) == [(2, 1, 18), (1, 2, 12)]
 }
@@ -21,11 +25,20 @@ test "a tie on points goes to more wins, and then to the dropped contests" {
 }
 
 test "nobody leads an empty table, or one that's level at the top" {
-  expect leader(table_of([], 3)) is none
+  expect leader_of([]) is none
   expect rows_of([[1, 2], [3], [2, 1]], 3) == [(1, 1, 18), (3, 1, 18), (2, 3, 6)]
-  expect leader(table_of([[1, 2], [3], [2, 1]], 3)) is none
-  expect leader(table_of([[2], [2], [1]], 3)) == 3
-  expect leader(table_of([[5]], 3)) == 1
+  expect leader_of([[1, 2], [3], [2, 1]]) is none
+  expect leader_of([[2], [2], [1]]) == 3
+  expect leader_of([[5]]) == 1
+}
+
+test "the lead passes over those who have stood down, wherever they are in the table" {
+  expect leader_of([[1], [2], [3]], stood_down: [1]) == 2
+  expect leader_of([[1], [2], [3]], stood_down: [2, 99]) == 1
+  expect leader_of([[1], [2], [3]], stood_down: [1, 2, 3]) is none
+  expect leader_of([[1], [2], [2]], stood_down: [1]) is none
+  expect leader_of([[1], [1], [1]], stood_down: [2]) is none
+  expect leader_of([[1], [1], [1]], stood_down: [1, 3]) == 2
 }
 
 type SmallPlace = Int where 1 <= it <= 9
@@ -45,7 +58,11 @@ fn model_key(places: [SmallPlace], best_of: Few) -> List<Int> {
   key
 }
 
-test "the table agrees with a plain model" (places: List<List<SmallPlace>>, best_of: Few) {
+test "the table agrees with a plain model" (
+  places: List<List<SmallPlace>>,
+  best_of: Few,
+  stands_down: List<Bool>,
+) {
   keys = places.map(own => model_key(own, best_of))
   expected = List.filled_by(keys.size, at => {
     (at + 1, 1 + keys.count(key => key > keys[at]), keys[at][0])
@@ -55,5 +72,12 @@ test "the table agrees with a plain model" (places: List<List<SmallPlace>>, best
   expect rows_of(widened, best_of) == expected.sorted_by(row => row.1)
 
   tops = expected.filter(row => row.1 == 1)
-  expect leader(table_of(widened, best_of)) == if tops is [only] { some(only.0) } else { none }
+  expect leader(table_of(widened, best_of), Set())
+    == if tops is [only] { some(only.0) } else { none }
+
+  everyone = expected.map(row => row.0)
+  stood_down = Set.of(everyone.filter(id => stands_down.get(id - 1) == true))
+  left = everyone.filter(id => not stood_down.has(id))
+  expect leader(table_of(widened, best_of), stood_down)
+    == left.first_where(id => left.all(other => other == id or keys[id - 1] > keys[other - 1]))
 }
