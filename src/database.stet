@@ -274,5 +274,26 @@ pub Migrations is db.Schema {
           primary key (season_id, speaker_id))
         """,
     ).block_rollback(),
+    db_rules.always(
+      "representative_has_not_stood_down",
+      "stand_down",
+      """
+        not exists (
+          select 1 from season
+          where id = stand_down.season_id and representative_id = stand_down.speaker_id)
+        """,
+    ),
+    // A closed season's table shows who stood down, so that's final too.
+    db_rules.on_insert(
+      "closed_season_gains_no_stand_down",
+      "stand_down",
+      "exists (select 1 from season where id = new.season_id and representative_id is null)",
+    ),
+    db_rules.on_delete(
+      "closed_season_loses_no_stand_down",
+      "stand_down",
+      "exists (select 1 from season where id = old.season_id and representative_id is null)",
+    ),
+    db_rules.on_update("stand_down_is_never_edited", "stand_down", "false"),
   ]
 }

@@ -2070,6 +2070,50 @@ test "a closed season's table doesn't change by standing down, though a repeat i
   })
 }
 
+test "the database won't name a speaker who has stood down, or change who has once it's closed" {
+  with_server(() => {
+    club_after("ABC").speakers[0].stands_down()
+    expect broken_rule(["update season set representative_id = 1"])
+      == "representative_has_not_stood_down"
+
+    expect close_season().int_at("representative_id") == 2
+    writes: List<(sql.Statement, Text)> = [
+      ("insert into stand_down values (1, 3)", "closed_season_gains_no_stand_down"),
+      ("delete from stand_down", "closed_season_loses_no_stand_down"),
+      ("update stand_down set speaker_id = 3", "stand_down_is_never_edited"),
+    ]
+    for (write, rule) in writes { expect broken_rule([write]) == rule }
+  })
+}
+
+// Amina won the only contest of each season. The first season is closed, and the second is open.
+const rows_before_standing_down: Sql = """
+  insert into member (name) values
+    ('Amina'), ('Brian'), ('Chebet'), ('Juma'), ('Kamau'), ('Lulu'), ('Wanjiru'), ('Otieno');
+  insert into season (name, best_of) values ('2026', 3), ('2027', 3);
+  with added as (
+    insert into contest (season_id, title, held_on, min_seconds, max_seconds, chair_id, timer_id)
+    select id, 'Past', '2027-01-05', 270, 450, 7, 8 from season returning id)
+  insert into judge select id, generate_series(4, 6) from added;
+  insert into speech select id, turn, turn, 300 from contest, generate_series(1, 2) as turn;
+  with placed as (insert into placement select contest_id, speaker_id, turn, turn, 3 from speech)
+  update contest set is_closed = true;
+  update season set representative_id = 1 where id = 1
+  """
+
+test "after an upgrade nobody has stood down, and a speaker can in a season that's still open" {
+  old_steps = database.Migrations.steps[..42]
+  test_db.run(main, old_steps, inserts: [rows_before_standing_down], () => {
+    for id in [1, 2] {
+      expect table_rows(id) == ["1 Amina 10 false", "2 Brian 8 false"]
+    }
+
+    expect refusal(ask(secretary(), :stand_down, 1, season_id: 1)) == "409 season_closed"
+    expect ask(secretary(), :stand_down, 1, season_id: 2).status() == 204
+    expect leader_id(1) == "1" and leader_id(2) == "2"
+  })
+}
+
 // ## Every route
 
 // Makes a season with one closed contest, and one that's ready to close.
