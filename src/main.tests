@@ -957,13 +957,14 @@ test "a ballot that's on its way when its token is replaced doesn't replace the 
 }
 
 // Each write that a member can make.
-type Duty = vote | time | line_up | close
+type Duty = vote | time | line_up | close | stand_down | take_back
 
 fn Club.whose(self, duty: Duty) -> Person {
   match duty {
     :vote => @judges[0]
     :time => @timer
     :line_up | :close => @chair
+    :stand_down | :take_back => @speakers[0]
   }
 }
 
@@ -973,6 +974,8 @@ fn Person.perform(self, duty: Duty, contest: Str) -> Reply {
     :time => @time(contest, 1, 500)
     :line_up => @line_up(contest, People { speaker_ids: [3, 2, 1] })
     :close => @client.post("{contest}/close", `{}`)
+    :stand_down => @client.put("/seasons/1/stood-down/{@id}", `{}`)
+    :take_back => @client.call("DELETE", "/seasons/1/stood-down/{@id}", `{}`)
   }
 }
 
@@ -980,6 +983,7 @@ fn stored_contests() -> List<List<Text?>> {
   stored_ballots()
     + test_db.rows("select * from contest order by id")
     + test_db.rows("select * from speech order by contest_id, speaker_id")
+    + test_db.rows("select * from stand_down order by season_id, speaker_id")
 }
 
 type Ending = replaced_by_secretary | replaced_by_member | revoked
@@ -994,6 +998,8 @@ test "once the secretary or a member is told that a token has ended, it changes 
   with_server(() => {
     (club, contest) = (new_club(), add_contest())
     club.hold(contest, [[1, 2, 3], [1, 2, 3], [1, 2, 3]])
+    if duty is :stand_down | :take_back { club.play([1, 2, 3]) }
+    if duty is :take_back { club.whose(duty).stands_down() }
     (person, at_first) = (club.whose(duty).slowly(slowness), stored_contests())
     (status, once_ended) = simulate(
       only: [],
@@ -2067,6 +2073,117 @@ test "a closed season's table doesn't change by standing down, though a repeat i
     brian.stands_down()
     amina.takes_back()
     expect season_table().body == closed
+  })
+}
+
+// Amina leads unless she has stood down, and then Brian does.
+fn club_before(wish: Wish) -> Club {
+  club = club_after("ABC")
+  if wish is :take_back { club.speakers[0].stands_down() }
+  club
+}
+
+test "a wish to stand down or take it back that races the close is either followed or refused" {
+  wish = each(Wish.all)
+  with_server(() => {
+    amina = club_before(wish).speakers[0]
+    (asked, closed) = simulate(
+      only: [],
+      () => tasks.all(() => ask(amina.client, wish, amina.id), () => close_season()),
+    )
+
+    expect asked.status() == 204 or refusal(asked) == "409 season_closed"
+    has_stood_down = (wish is :stand_down) == (asked.status() == 204)
+    expect table_rows()[0] == "1 Amina 10 {has_stood_down}"
+    expect closed.int_at("representative_id") == if has_stood_down { 2 } else { 1 }
+  })
+}
+
+test "a close follows a speaker who stands down or takes it back between its check and its saving" {
+  wish = each(Wish.all)
+  with_server(() => {
+    amina = club_before(wish).speakers[0]
+    _ = tasks.map_index(3, at => {
+      wait(50ms * at)
+      match at {
+        0 => lock_seasons(200ms)
+        1 => expect close_season().int_at("representative_id")
+          == if wish is :stand_down { 2 } else { 1 }
+        else => expect ask(amina.client, wish, amina.id).status() == 204
+      }
+    })
+  })
+}
+
+test "speakers and the secretary who stand down at the same time are all accepted" {
+  with_server(() => {
+    club = club_after("ABC")
+    statuses = simulate(only: [], () => tasks.map_index(3, at => match at {
+      0 => ask(club.speakers[0].client, :stand_down, 1).status()
+      1 => ask(club.speakers[1].client, :stand_down, 2).status()
+      else => ask(secretary(), :stand_down, 1).status()
+    }))
+
+    expect statuses == [204, 204, 204]
+    expect table_rows() == ["1 Amina 10 true", "2 Brian 8 true", "3 Chebet 6 false"]
+  })
+}
+
+type SeasonStep = holds_contest(marks: [u8; 3]) | asks(Seat, Wish, is_by_secretary: Bool) | closes
+type SeasonSteps = List<SeasonStep> where it.size <= 8
+
+// The table without its `stood_down` and its leader.
+fn earnings() -> Text {
+  season_table().json_at("standings").replace(`"stood_down":true`, `"stood_down":false`)
+}
+
+// Each season starts with one contest, and ends with a try at closing it.
+test "whoever stands down, nobody's earnings change, and only the best of the rest is named" (
+  steps: SeasonSteps,
+) {
+  set_time_limit(5m)
+  with_server(() => {
+    club = club_after("ABC", best_of: 2)
+    var stood_down = Set<Int>(), closed_table: Text? = none
+    for step in steps + [SeasonStep.closes] {
+      match step {
+        :holds_contest(marks) => if closed_table is none {
+          club.play([1, 2, 3].sorted_by(id => marks[id - 1]))
+        }
+        :asks(seat, wish, is_by_secretary) => {
+          (speaker, earned) = (club.speakers[seat], earnings())
+          reply = ask(if is_by_secretary { secretary() } else { speaker.client }, wish, speaker.id)
+          if closed_table is not none and stood_down.has(speaker.id) != (wish is :stand_down) {
+            expect refusal(reply) == "409 season_closed"
+          } else {
+            expect reply.status() == 204
+            stood_down.retain(id => id != speaker.id)
+            if wish is :stand_down { stood_down.add(speaker.id) }
+          }
+
+          expect earnings() == earned
+        }
+        :closes => if closed_table is none {
+          (leader, reply) = (leader_id(), close_season())
+          if leader == "null" {
+            expect refusal(reply) == "409 no_leader"
+          } else {
+            expect reply.json_at("representative_id") == leader
+            closed_table = season_table().body
+          }
+        }
+      }
+
+      table = season_table()
+      if closed_table is some(body) { expect table.body == body }
+      (ids, ranks) = (column(table, "standings", "speaker_id"), column(table, "standings", "rank"))
+      for at, id in ids {
+        expect table.json_at("standings.{at}.stood_down") == "{stood_down.has(id)}"
+        rivals = [0, 1, 2].filter(other => other != at and not stood_down.has(ids[other]))
+        expect (table.json_at("leader_id") == "{id}")
+          == (not stood_down.has(id) and rivals.all(other => ranks[at] < ranks[other]))
+      }
+    }
   })
 }
 
