@@ -155,14 +155,19 @@ pub proof fn leader_is_ahead_of_the_rest(scores: [Score], stood_down: Set<Int>, 
     best.speaker_id == id and is_ahead_of_the_rest(best, still_in(scores, stood_down))
   }
 
-  table = rank(scores)
+  whole = rank(scores)
+  table = whole.filter(standing => not stood_down.has(standing.score.speaker_id))
   listed = table.map(standing => standing.score)
+  prove identical(listed, still_in(whole.map(standing => standing.score), stood_down))
+  prove is_permutation(listed, still_in(scores, stood_down))
+  prove table.sorted((a, b) => a.rank < b.rank)
+  prove every standing in whole { scores.has(standing.score) }
 
   prove every at, best in listed {
     is_ahead_of_the_rest(best, listed)
       == (at == 0 and (table.size == 1 or table[1].rank != table[0].rank))
   } by {
-    only_the_top_can_lead(table, listed, at)
+    only_the_top_can_lead(scores, table, listed, at)
   }
 }
 
@@ -173,6 +178,18 @@ pub proof fn leader_has_most_points(scores: [Score], stood_down: Set<Int>) {
       best.speaker_id == id and every other in scores {
         other.points <= best.points or stood_down.has(other.speaker_id)
       }
+    }
+  }
+
+  if leader(rank(scores), stood_down) is some(id) {
+    leader_is_ahead_of_the_rest(scores, stood_down, id)
+    left = still_in(scores, stood_down)
+    prove every best in left {
+      if is_ahead_of_the_rest(best, left) {
+        every other in left { other.points <= best.points }
+      }
+    } by {
+      prove not is_ahead(best, best)
     }
   }
 }

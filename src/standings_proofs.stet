@@ -64,36 +64,37 @@ proof fn count_ahead(in_order: [Score], at: Int) {
   }
 }
 
-proof fn ahead_means_better_rank(scores: [Score], a: Int, b: Int) {
-  require 0 <= a < scores.size, 0 <= b < scores.size
-  claim is_ahead(scores[a], scores[b])
-    == (scores.count(other => is_ahead(other, scores[a]))
-      < scores.count(other => is_ahead(other, scores[b])))
+proof fn ahead_means_better_rank(scores: [Score], a: Score, b: Score) {
+  require scores.has(a), scores.has(b)
+  claim is_ahead(a, b)
+    == (scores.count(other => is_ahead(other, a)) < scores.count(other => is_ahead(other, b)))
 
   prove every other in scores {
-    is_ahead(other, scores[a]) == sorts_before(other, scores[a])
-      and is_ahead(other, scores[b]) == sorts_before(other, scores[b])
+    is_ahead(other, a) == sorts_before(other, a) and is_ahead(other, b) == sorts_before(other, b)
   } by {
-    sorting_follows_the_rule(other, scores[a])
+    sorting_follows_the_rule(other, a)
+    sorting_follows_the_rule(other, b)
   }
 
   // Whoever is ahead of the higher one is ahead of the lower one too.
-  if is_ahead(scores[a], scores[b]) {
+  if is_ahead(a, b) {
     prove every other in scores {
-      if is_ahead(other, scores[a]) { is_ahead(other, scores[b]) }
+      if is_ahead(other, a) { is_ahead(other, b) }
     }
   } else {
     prove every other in scores {
-      if is_ahead(other, scores[b]) { is_ahead(other, scores[a]) }
+      if is_ahead(other, b) { is_ahead(other, a) }
     }
   }
 }
 
-proof fn only_the_top_can_lead(table: [Standing], listed: [Score], at: Int) {
+// `table` has some of the rows of the table of `scores`, in their order.
+proof fn only_the_top_can_lead(scores: [Score], table: [Standing], listed: [Score], at: Int) {
   require identical(listed, table.map(standing => standing.score)), 0 <= at < table.size
   require table.sorted((a, b) => a.rank < b.rank)
   require every standing in table {
-    standing.rank == 1 + listed.count(other => is_ahead(other, standing.score))
+    scores.has(standing.score)
+      and standing.rank == 1 + scores.count(other => is_ahead(other, standing.score))
   }
 
   claim is_ahead_of_the_rest(listed[at], listed)
@@ -102,7 +103,7 @@ proof fn only_the_top_can_lead(table: [Standing], listed: [Score], at: Int) {
   prove every i, other in listed {
     is_ahead(listed[at], other) == (table[at].rank < table[i].rank)
   } by {
-    ahead_means_better_rank(listed, at, i)
+    ahead_means_better_rank(scores, listed[at], other)
   }
 
   prove not is_ahead(listed[at], listed[at]) and not is_ahead(listed[at], listed[0])
