@@ -73,7 +73,6 @@ proof fn ahead_means_better_rank(scores: [Score], a: Score, b: Score) {
     is_ahead(other, a) == sorts_before(other, a) and is_ahead(other, b) == sorts_before(other, b)
   } by {
     sorting_follows_the_rule(other, a)
-    sorting_follows_the_rule(other, b)
   }
 
   // Whoever is ahead of the higher one is ahead of the lower one too.
