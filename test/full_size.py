@@ -1,7 +1,8 @@
 #!/usr/bin/env python3
 """Runs the built server at its limits: a contest of 50 speakers whose 100 judges vote at once, a
-season of 200 contests, a contest that loses all but one of its 50 speakers, and ones in which all 50
-are level. The results are compared with ones worked out here."""
+season of 200 contests, a contest that loses all but one of its 50 speakers, ones in which all 50
+are level, and a table of 10,000 speakers who stand down. The results are compared with ones worked
+out here."""
 import json
 import os
 import random
@@ -190,6 +191,52 @@ def settle_largest_ties():
     assert most_splits >= 23
 
 
+def add_largest_season():
+    """Each of its 200 closed contests has 50 new speakers. Holding them would take most of a minute."""
+    chair, timer, *judges = [add_member(n) for n in range(5)]
+    season = call("secretary", "POST", "/seasons", {"name": "Largest"})["id"]
+    held = f"(select id from contest where season_id = {season}) as held"
+    set_up = f"""
+        insert into contest (season_id, title, held_on, min_seconds, max_seconds, chair_id, timer_id)
+        select {season}, 'Past', '2027-01-05', 270, 450, {chair}, {timer} from generate_series(1, 200);
+        insert into judge select id, unnest(array{judges}) from {held};
+        with added as (insert into member (name) select generate_series(1, 10000) returning id)
+        insert into speech
+        select (select min(id) from {held}) + id % 200, id, rank() over (partition by id % 200 order by id), 300
+        from added
+        """
+    close = f"""
+        insert into placement select contest_id, speaker_id, turn, turn, 3 from speech join {held} on id = contest_id;
+        update contest set is_closed = true where season_id = {season}
+        """
+    for transaction in [set_up, close]:
+        subprocess.run(["psql", "--quiet", "--command", transaction, os.environ["DATABASE_URL"]], check=True)
+    return season
+
+
+def stand_down_in_largest_table():
+    """All 10,000 speakers stand down, 100 at a time, and then two take it back."""
+    season = add_largest_season()
+
+    def ask(method, speaker):
+        call("secretary", method, f"/seasons/{season}/stood-down/{speaker}", expected=[204])
+
+    before = call("secretary", "GET", f"/seasons/{season}/table")["standings"]
+    speakers = [row["speaker_id"] for row in before]
+    assert len(before) == 10_000 and not any(row["stood_down"] for row in before)
+    list(pool.map(lambda speaker: ask("PUT", speaker), speakers))
+    assert call("secretary", "POST", f"/seasons/{season}/close", expected=[409])["code"] == "no_leader"
+
+    # One was 2nd in their contest, and the other 50th.
+    left = [speakers[200], speakers[-1]]
+    for speaker in left:
+        ask("DELETE", speaker)
+    table = call("secretary", "GET", f"/seasons/{season}/table")
+    assert table["standings"] == [{**row, "stood_down": row["speaker_id"] not in left} for row in before]
+    assert table["leader_id"] == left[0]
+    assert call("secretary", "POST", f"/seasons/{season}/close")["representative_id"] == left[0]
+
+
 server = start()
 try:
     totals = play_season()
@@ -205,6 +252,7 @@ try:
     assert totals[chosen] == max(totals.values())
     withdraw_all_but_one()
     settle_largest_ties()
+    stand_down_in_largest_table()
 finally:
     server.kill()
     server.wait()
