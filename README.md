@@ -10,8 +10,8 @@ creates its own tables. It listens on 127.0.0.1:8080, unless you set HOST or POR
     export ADMIN_TOKEN=$(openssl rand -hex 16)
     DATABASE_URL=postgres://localhost/club out/main
 
-When you upgrade, stop any older copy before a season is given tie-breaks, since it would count
-without them. It won't start again on the upgraded database.
+When you upgrade, stop any older copy before a season is given tie-breaks or a speaker stands down,
+since it would ignore both. It won't start again on the upgraded database.
 
 ## A contest from start to finish
 Whoever holds ADMIN_TOKEN is the club's secretary. They add members and hand each a token. This
@@ -66,11 +66,30 @@ and CAB. **And one judge can decide a tie-break,** since a single ballot can tip
 
 A season's list can be replaced only while none of its contests is closed or has a ballot.
 
+## Standing down
+A speaker who can't represent the club stands down, and the place passes to the next speaker. The
+secretary can do it for them, as when they've left. Here Brian, who leads season 1, stands down and
+then takes it back:
+
+    as ${token[2]} PUT /seasons/1/stood-down/2
+    as ${token[1]} GET /seasons/1/table | jq .leader_id    # 1, who is Amina
+    as ${token[2]} DELETE /seasons/1/stood-down/2
+
+Their row has `stood_down`. They keep it, with its rank and points, and may go on speaking and earning
+points. It applies to that season alone. The leader is whoever is ahead of all the others who haven't
+stood down, so nobody leads if the best of those are level, or if none is left.
+
+**Do it before the season closes.** A closed season's table and representative never change, so a
+request that would change them gets 409 `season_closed`.
+
 ## What officials can still do
 - The chair may replace judges who haven't voted, even after others have, and they may be a majority.
   So may the secretary.
 - The secretary may cancel an open contest, even one in which every judge has voted. Members see no
   record of it.
+- The secretary can stand anyone down, and so pass the place to someone with fewer points. The table
+  shows this to every member, though not who did it. The speaker can take it back while the season
+  is open, if they can still sign in.
 
 ## Keeping your ballot secret
 **Judges: replace your token as soon as you get it,** with `POST /members/:id/token` for your own
@@ -103,7 +122,9 @@ until Postgres reuses the space.
 | `PUT /contests/:id/ballot` | Its judges | Casts or replaces a ballot, best speaker first |
 | `POST /contests/:id/close` | Its chair | Counts the ballots, and deletes them |
 | `GET /contests/:id/results` | Anyone | Shows `placings`, the `disqualified` and those `withdrawn` after voting began, with explanations |
-| `GET /seasons/:id/table` | Anyone | Shows the standings, who leads, and the season's `tie_breaks` |
+| `GET /seasons/:id/table` | Anyone | Shows the standings, who has stood down, who leads, and the season's `tie_breaks` |
+| `PUT /seasons/:id/stood-down/:member_id` | That member, or the secretary | Stands them down in that season, if they're in its table |
+| `DELETE /seasons/:id/stood-down/:member_id` | That member, or the secretary | Takes that back |
 | `POST /seasons/:id/close` | Secretary | Makes the leader the club's representative |
 
 A refusal is JSON with an `error`, and a `code` or a `field` where one applies. To retry adding a
@@ -127,14 +148,16 @@ the server is up. NOTES.md has the points, the countback and the other rules.
 - The count is given every ballot that the close takes from the database, the contest's limits,
   and the tie-breaks that were read for that contest. Reading them is only tested.
 
-**Proved of the season table,** for any placings that it's given:
+**Proved of the season table,** for any placings and stand-downs that it's given:
 - A speaker's points are those of their best contests, up to the season's number, and a better place
   never earns less.
 - A speaker's rank is one more than the number who are ahead of them: on points, then on wins, then
   on second places, and so on. The table is in order of rank.
-- If one speaker is ahead of all the others, they're named as the leader, and otherwise nobody is.
-  Nobody is listed above, or leads the table ahead of, someone with more points.
-- Closing a season announces the leader of the table that it has read. Saving them is only tested.
+- Of those who haven't stood down, if one is ahead of all the others, they're named as the leader,
+  and otherwise nobody is.
+- Nobody is listed above someone with more points, or leads ahead of one who hasn't stood down.
+- Closing a season announces the leader by the table and the stand-downs that it has read, and never
+  one of those who stood down. Reading them, and saving the representative, is only tested.
 
 **Proved of line-ups:**
 - The check of duties passes exactly when nobody is listed twice, and then there are at least three
@@ -164,13 +187,15 @@ Whichever route writes, the database refuses:
 - a change to the tie-breaks of a season that has a closed contest
 - a contest that's added to a closed season or moved to another season, closing a season that has an
   open contest, or any edit of a closed season
+- a representative who has stood down, or any change to who has stood down in a closed season
 
 **Only tested:** the routes and their SQL, which feed the proved code and save its answers; who may
 do what, and that an ended token changes nothing; that nobody else can replace the ballot of a judge
 who replaced their token and then voted; that a season's tie-breaks stay as they are while it has a
 ballot; that no place or score depends on the speaking order or anyone's id (the count is never given
-a name); the wording of explanations; the points for each place; a full season's run-off; races,
-crashes and the largest contest; and that no reply shows who cast which ballot.
+a name); that standing down changes nobody's places, points or rank (neither the count nor the ranking
+is told of it); the wording of explanations; the points for each place; a full season's run-off; races,
+crashes and the largest contest and table; and that no reply shows who cast which ballot.
 
 That last test plays one club twice with different ballots, and compares all that the officials, two
 judges, a speaker and a stranger are sent by every route, including refusals. It has contests that
