@@ -132,49 +132,53 @@ member, a season or a contest safely, send an `idempotency-key` header. `GET /he
 the server is up. NOTES.md has the points, the countback and the other rules.
 
 ## How sure it is
+The proofs cover the rules below, for whatever the routes hand them. **The routes and their SQL are
+only tested,** except where a rule says otherwise. So it's only tested that they fetch the right
+ballots, times, placings, line-ups, stand-downs and season settings, that they save and show the
+answers unchanged, and that a good request succeeds. A new route with SQL of its own could get around
+a proof.
+
 **Proved of the count,** for any ballots and times that pass its run-time checks:
 - Everyone who kept to time is placed exactly once, and nobody else is.
-- Closing up keeps each judge's order, and leaves each eligible speaker on each ballot exactly once.
+- Removing the others from a ballot keeps the judge's order, and leaves each speaker who kept to time
+  on it exactly once.
 - Places go by the best place at which a speaker has a majority, and then by that majority's size.
 - A tie-break only orders speakers who are level on both, among the places that they'd have shared.
   Nobody else's place changes, and with no tie-breaks level speakers share.
-- A level speaker comes just after those whom the steps put ahead of them. Their `settled_by` has
-  exactly the steps that split a group they were in, in order, with their scores.
+- Level speakers are ordered as "Tie-breaks" describes. Each one's `settled_by` has exactly the steps
+  that split a group they were in, in order, with their scores.
 - A speaker who kept to time, and whom more than half the judges put first, wins alone.
 - With three or more ballots, one judge can't move a speaker's majority place outside the range of
   places that the other judges gave them. One judge can still decide a close contest.
-- All that the count returns, scores included, is the same whichever judge cast which ballot.
+- The placings and scores would be the same if the judges swapped ballots. Someone who knows all the
+  ballots but one may still be able to work that one out from them.
 - Only closing a contest runs the count, and only after it has found as many ballots as judges.
-- The count is given every ballot that the close takes from the database, the contest's limits,
-  and the tie-breaks that were read for that contest. Reading them is only tested.
+- The close gives the count the contest's limits, and the ballots and tie-breaks just as it read them.
 
-**Proved of the season table,** for any placings and stand-downs that it's given:
-- A speaker's points are those of their best contests, up to the season's number, and a better place
-  never earns less.
-- A speaker's rank is one more than the number who are ahead of them: on points, then on wins, then
-  on second places, and so on. The table is in order of rank.
-- Of those who haven't stood down, if one is ahead of all the others, they're named as the leader,
-  and otherwise nobody is.
-- Nobody is listed above someone with more points, or leads ahead of one who hasn't stood down.
-- Closing a season announces the leader by the table and the stand-downs that it has read, and never
-  one of those who stood down. Reading them, and saving the representative, is only tested.
+**Proved of the season table:**
+- A speaker's points are those of their best few contests, and a better place never earns less.
+- Speakers are ranked on points, then on wins, then on second places, and so on. Those wins and places
+  include the contests that weren't among their best. A speaker's rank is one more than the number
+  ahead of them.
+- The table is in order of rank, so nobody is listed above someone with more points.
+- Of those who haven't stood down, if one is ahead of all the others, they're the leader, and
+  otherwise nobody is. So anyone who has more points than the leader has stood down.
+- Closing a season announces only the leader, by the table and the stand-downs that it has read, and
+  never a speaker who has stood down.
 
 **Proved of line-ups:**
-- The check of duties passes exactly when nobody is listed twice, and then there are at least three
-  different judges. The function that saves judges and speakers is only given a line-up that passes.
+- A line-up passes the check of duties exactly when nobody is listed twice, and it then has at least
+  three different judges.
 - A change is found to be too late exactly when it drops a judge who has voted or a speaker who has
   been timed, has a speaker who has officiated, or, once a ballot is cast, adds a speaker or has
-  more judges. Its judges and speakers are then never saved.
+  more judges.
+- The code that saves judges and speakers is never given a line-up that lists someone twice, or a
+  change that was found to be too late.
 - A speaker is found to be withdrawn exactly when a change drops them once a ballot is cast.
-- Finding who speaks, judges, has voted, has been timed or has officiated is only tested, and so is
-  saving and showing those who were withdrawn.
 
-**Checked by the compiler:** neither casting nor closing logs anything of its own, and the files that
-see a ballot can't log, print or put a value in an error's message. What the server library and its
-database driver log is only tested.
-
-**Each proof stops at the SQL.** None can see which rows a statement reads or writes, so a route
-with SQL of its own could get around it. Nor do they rule out a panic, which fails its request.
+**Checked by the compiler:** neither casting a ballot nor closing a contest logs anything of its own,
+and the files that see a ballot can't log, print or put a value in an error's message. What the server
+library and its database driver log is only tested.
 
 **Checked at run time.** That each ballot has every speaker exactly once is checked when it's cast,
 at each commit and before the count, which also checks that it has a ballot and no speaker twice.
@@ -189,13 +193,16 @@ Whichever route writes, the database refuses:
   open contest, or any edit of a closed season
 - a representative who has stood down, or any change to who has stood down in a closed season
 
-**Only tested:** the routes and their SQL, which feed the proved code and save its answers; who may
-do what, and that an ended token changes nothing; that nobody else can replace the ballot of a judge
-who replaced their token and then voted; that a season's tie-breaks stay as they are while it has a
-ballot; that no place or score depends on the speaking order or anyone's id (the count is never given
-a name); that standing down changes nobody's places, points or rank (neither the count nor the ranking
-is told of it); the wording of explanations; the points for each place; a full season's run-off; races,
-crashes and the largest contest and table; and that no reply shows who cast which ballot.
+**Also only tested:**
+- who may do what, and that an ended token changes nothing
+- that nobody else can replace the ballot of a judge who replaced their token and then voted
+- that a season's tie-breaks stay as they are while it has a ballot
+- that no place or score depends on the speaking order or anyone's id (the count is never given a name)
+- that standing down changes nobody's places, points or rank (neither the count nor the ranking is
+  told of it)
+- the wording of explanations, the points for each place, and a full season's run-off
+- races, crashes, and the largest contest and table
+- that no reply shows who cast which ballot
 
 That last test plays one club twice with different ballots, and compares all that the officials, two
 judges, a speaker and a stranger are sent by every route, including refusals. It has contests that
