@@ -56,3 +56,61 @@ still passed with all of these slips, none of which is in SQL: the table counted
 season's number, the leader that it showed ignored stand-downs, a close changed the times before the
 count, it saved everyone as 1st, and it refused a contest that was ready. README.md now says so once,
 above the rules.
+
+## 2027-01-08, at cb5b6af (the same code, where the last review didn't look)
+**No bug found.** This was also over HTTP, on Postgres:
+- A failing database. Two copies served 60 seasons with 240 contests while their connections were cut
+  about 3,000 times, and each request was retried under an `idempotency-key`. In 222 tries the outcome
+  was unknown. Nothing was lost or added twice, and the places and points agreed with a model.
+- Two copies at once, on tables small enough for Postgres to scan. Up to 450 ballots and times sent
+  together were all accepted, as were 30 closes. Of 230 new contests for one season exactly 200 were
+  taken, and 50 requests under one key added one member.
+- Requests whose body was still arriving when the other copy replaced that judge, timer or chair, added
+  a speaker, cancelled the contest or ended the token. Each was refused. A late repeat of a time, under
+  its key, didn't undo a correction.
+- Upgrading from the first build (0d61fb5) with half-voted contests, killing the new one 40 times as it
+  started. Ballots were kept, and a speaker who had been dropped was listed as withdrawn. In a second
+  upgrade, old results changed only by `settled_by` and the words that a7b2915 added on purpose.
+- Restoring a `pg_dump` in mid-contest, and then closing it. Also 22 writes by psql that README.md says
+  the database refuses, and it refused them all.
+- A history of 20,000 contests. A new season took no longer, and paging listed each contest once.
+- How long a close takes, which README.md says isn't compared. Over 400 closes, the median was 4.8 ms
+  whether or not two judges swapped ballots.
+- `stet release`, and README.md's examples on what it built, in Nairobi's time zone.
+
+### For the owner to decide
+These also follow the rules as written, and I saw each one. They're numbered on from the list above,
+with the worst first.
+
+10. **"Tell the chair before the close" doesn't save a judge's vote.** Lulu replaced her token, as
+    README.md advises. Before she voted, the secretary made another and cast the deciding ballot as her.
+    She got 401, which is the warning, but the chair could only hold off closing: replacing Lulu got 409
+    `judge_has_voted`, and cancelling or making her a token got 403. The secretary then named a new
+    chair, who closed, and Brian won by the forged ballot. Should a chair be able to void a contest?
+11. **The secretary can act as the timer, with no change to the line-up.** Otieno replaced his token and
+    timed Amina, every judge's first choice, at 5:00. The secretary made a new token for him and changed
+    that to 7:31, which disqualified her. `ballot_cast` protects only judges, and README.md warns only
+    them. Showing a change of timer, as 2 suggests, wouldn't catch this.
+12. **A run-off earns full points, so it can put both speakers past someone who wasn't in it.** After ABC
+    and ACB, Amina had 20, and Brian and Chebet 14. She stood down, which left no leader, so those two
+    held a run-off. When she took it back, she was third: Brian 24, Chebet 22, Amina 20. Should a run-off
+    only settle the tie?
+13. **Coming last can win the season.** Amina and Brian each had two wins and two second places, and 28
+    points. Brian then came last of three in a contest that she missed. It added no points, but the
+    countback includes it, so closing the season named him. Should a tie go to whoever spoke more often?
+14. **One early ballot fixes the field, and can't be taken back.** In January, Juma voted in a contest
+    dated 30 November, in which nobody had been timed. After that no speaker could be added, he couldn't
+    be replaced, and the season's tie-breaks couldn't be set. The only cure is to cancel the contest.
+15. **A line-up that's out of date drops a speaker without warning.** The secretary added Daudi, and Juma
+    voted. The chair then replaced a judge, from her earlier copy of the line-up. That got 204 and dropped
+    Daudi, and putting him back got 409 `voting_has_begun`. This is 5, with nobody meaning to drop anyone.
+    Daudi could then be made a judge of his former rivals, and vote.
+16. **Restoring a backup brings ended tokens back.** After the backup, Amina's token was ended and Lulu
+    replaced hers. After the restore both old ones worked, Lulu's new one got 401, and the one that the
+    secretary had seen cast her ballot. README.md doesn't say to replace tokens after a restore.
+17. **An older copy that's left running gives a wrong result, for good.** README.md warns of this, but
+    nothing stops it. In a `head_to_head` season, the old copy closed BACD, DACB and CBAD with 204, and
+    Amina shares Brian's win. The new copy makes her 2nd.
+18. **Some slips can't be mended.** A time that's recorded for an absentee can't be cleared, and she then
+    can't be dropped. Setting it to 0 keeps her from a place, but publishes "Chebet spoke for 0:00". A
+    season made with `best_of` 30 for 3 keeps both that and its name, and no member can be renamed.
