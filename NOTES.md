@@ -4,10 +4,7 @@
 SPEC.md is a short brief. These are the places where it's silent or pulls two ways, and what the
 service does until the club says otherwise.
 
-- **Question 12. What if the representative finds that they can't go after the season has closed?**
-  They're still named, for good. The ticket on standing down says that each request gives 204, but
-  rule 8 says that a closed season's table and representative never change, and that comes first. So
-  standing down or taking it back then gives 409 `season_closed`, unless it would change nothing.
+None is open.
 
 ## Rules that must always hold
 1. Every ballot that's counted ranks each eligible speaker exactly once, and no judge counts twice.
@@ -84,6 +81,8 @@ service does until the club says otherwise.
   more wins, then more second places, and so on, over all of their contests that season. If that's
   level too, or nobody is left, nobody represents the club yet, and it holds another contest.
 - A speaker or the secretary can take back a stand-down, whichever of them made it.
+- A representative who finds that they can't go after the season has closed is still named, for good.
+  Standing down or taking it back then gives 409 `season_closed`, unless it would change nothing.
 - A member who tries to stand someone else down, or take that back, gets 403 even if there's no such
   season or member. One who isn't in the table gets `not_in_table` even if the season is closed.
 - A member whose token is ended keeps their results. A read that they'd already begun may still be
