@@ -741,6 +741,32 @@ test "once a ballot is cast, a judge who hasn't voted can be replaced or dropped
   })
 }
 
+test "a judge can be replaced until the first ballot, and after it only the chair and timer can" {
+  with_server(() => {
+    (club, contest) = (new_club(), add_contest())
+    mumbi = add_member("Mumbi").id
+    for_lulu = People { judge_ids: [4, 5, mumbi] }
+    expect club.chair.line_up(contest, for_lulu).status() == 204
+    expect club.chair.line_up(contest, People {}).status() == 204
+    club.hold(contest, lettered("ABC"), [])
+
+    shown = secretary().get(contest).body
+    expect refusal(secretary_lines_up(contest, for_lulu)) == "409 voting_has_begun"
+    expect refusal(club.chair.line_up(contest, for_lulu)) == "409 voting_has_begun"
+    expect refusal(club.chair.line_up(contest, People { judge_ids: [mumbi, 5, 6] }))
+      == "409 judge_has_voted"
+    expect secretary().get(contest).body == shown
+
+    for people in [
+      People { judge_ids: [6, 4, 5] },
+      People { timer_id: mumbi },
+      People { chair_id: mumbi },
+    ] {
+      expect club.chair.line_up(contest, people).status() == 204
+    }
+  })
+}
+
 test "the panel doesn't grow again by a line-up that races a judge's drop" {
   with_server(() => {
     (club, contest) = (new_club(), add_contest(People { judge_ids: [4, 5, 6, 9] }))
