@@ -295,5 +295,11 @@ pub Migrations is db.Schema {
       "exists (select 1 from season where id = old.season_id and representative_id is null)",
     ),
     db_rules.on_update("stand_down_is_never_edited", "stand_down", "false"),
+    // Whoever chose the other judges after a ballot was cast could read it from the results.
+    db_rules.on_insert(
+      "no_judge_joins_after_a_ballot",
+      "judge",
+      "not exists (select 1 from ballot where contest_id = new.contest_id)",
+    ),
   ]
 }

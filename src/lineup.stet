@@ -73,6 +73,11 @@ pub fn Progress.refusal(self, new: Lineup) -> Refusal? {
     }
   }
 
+  // A ballot that's been cast is only counted with those of judges who were on the panel then.
+  claim if result is none and not @voters.is_empty() {
+    every judge in new.judge_ids { @judges.has(judge) }
+  }
+
   // The judges who have voted can't be swamped by extra ones.
   claim if result is none and not @voters.is_empty() { new.judge_ids.size <= @judges.size }
 

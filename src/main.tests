@@ -767,6 +767,37 @@ test "a judge can be replaced until the first ballot, and after it only the chai
   })
 }
 
+test "the database won't add a judge to a contest that has a ballot" {
+  with_server(() => {
+    (club, contest, _) = (new_club(), add_contest(), add_contest())
+    club.hold(contest, lettered("ABC"), [])
+    expect broken_rule([
+      "delete from judge where contest_id = 1 and judge_id = 6",
+      "insert into judge values (1, 9)",
+    ]) == "no_judge_joins_after_a_ballot"
+    expect broken_rule(["insert into judge values (2, 9)"]) is none
+  })
+}
+
+test "of a first ballot and a change of judge that race, the change is never the later" {
+  with_server(() => {
+    (club, contest) = (new_club(), add_contest())
+    (status, once_cast) = simulate(
+      only: [],
+      () => tasks.all(
+        () => secretary_lines_up(contest, People { judge_ids: [4, 5, 9] }).status(),
+        () => {
+          club.hold(contest, lettered("ABC"), [])
+          column(secretary().get(contest), "judges", "id")
+        },
+      ),
+    )
+
+    expect column(secretary().get(contest), "judges", "id") == once_cast
+    expect status == if once_cast == [4, 5, 9] { 204 } else { 409 }
+  })
+}
+
 test "the panel doesn't grow again by a line-up that races a judge's drop" {
   with_server(() => {
     (club, contest) = (new_club(), add_contest(People { judge_ids: [4, 5, 6, 9] }))
