@@ -36,6 +36,7 @@ None is open.
 15. No place or score depends on who cast which ballot, the speaking order, or anyone's name or id.
 16. Closing a season never names a speaker who has stood down.
 17. Standing down changes nobody's places, points or rank.
+18. My ballot is counted only with those of judges who were on the panel when I cast it.
 
 ## Other rules
 - A speech that's exactly on a time limit is in time. Lengths are whole seconds, and there's no grace
@@ -65,8 +66,10 @@ None is open.
 - A result can't be appealed. Ballots are deleted when they're counted, so there's no recount, and a
   wrong time has to be corrected before the chair closes.
 - No speaker can be added once a ballot is cast. One can be dropped until they've been timed.
-- Once a ballot is cast, a line-up can't have more judges than the contest then has. A judge who
-  hasn't voted can still be replaced or dropped, but a place that's dropped is gone.
+- Once a ballot is cast, a line-up can't have any judge who isn't on the panel at that moment. A
+  judge who hasn't voted can still be dropped, but can't be put back.
+- A contest from before rule 18 keeps the panel that it had then. Nothing recorded whether any of its
+  judges joined after a ballot.
 - A speaker who is dropped after the first ballot is removed from the ballots, as if disqualified.
   The results list them as `withdrawn`, in order of id, and they get no place and no points.
 - A contest that closed before there was such a list has an empty one. One that was open then also

@@ -83,8 +83,8 @@ stood down, so nobody leads if the best of those are level, or if none is left.
 request that would change them gets 409 `season_closed`.
 
 ## What officials can still do
-- The chair may replace judges who haven't voted, even after others have, and they may be a majority.
-  So may the secretary.
+- After a ballot is cast, the chair may drop judges who haven't voted, so long as three are left, and
+  replace the chair and the timer. So may the secretary.
 - The secretary may cancel an open contest, even one in which every judge has voted. Members see no
   record of it.
 - The secretary can stand anyone down, and so pass the place to someone with fewer points. The table
@@ -99,6 +99,10 @@ in an open contest. **If your token stops working, tell the chair before the clo
 That's because the secretary can still vote with a token that its judge never replaced, or with one
 made before that judge votes. By doing that for all the judges but one, they could work out the last
 one's ballot from the results.
+
+**Check the panel before you vote,** with `GET /contests/:id`. It can be changed until the first
+ballot is cast, and after that no judge can join it. A contest that then needs a new judge must be
+cancelled and set up again.
 
 Whoever runs the database can read ballots. Even deleted ones stay in its backups, and in its files
 until Postgres reuses the space.
@@ -117,7 +121,7 @@ until Postgres reuses the space.
 | `POST /contests` | Secretary | Sets a contest up |
 | `DELETE /contests/:id` | Secretary | Cancels an open contest |
 | `GET /contests/:id` | Anyone | Shows its line-up, its times and who has voted |
-| `PUT /contests/:id/lineup` | Secretary, or its chair | Replaces the whole `lineup`, as to drop an absentee. Once a ballot is cast it can't gain a speaker or have more judges. Nobody may speak who has officiated, by recording a time or changing the line-up as its chair |
+| `PUT /contests/:id/lineup` | Secretary, or its chair | Replaces the whole `lineup`, as to drop an absentee. Once a ballot is cast it can't gain a speaker or a judge. Nobody may speak who has officiated, by recording a time or changing the line-up as its chair |
 | `PUT /contests/:id/times/:speaker_id` | Its timer | Records or corrects a length |
 | `PUT /contests/:id/ballot` | Its judges | Casts or replaces a ballot, best speaker first |
 | `POST /contests/:id/close` | Its chair | Counts the ballots, and deletes them |
@@ -170,8 +174,7 @@ a proof.
 - A line-up passes the check of duties exactly when nobody is listed twice, and it then has at least
   three different judges.
 - A change is found to be too late exactly when it drops a judge who has voted or a speaker who has
-  been timed, has a speaker who has officiated, or, once a ballot is cast, adds a speaker or has
-  more judges.
+  been timed, has a speaker who has officiated, or, once a ballot is cast, adds a speaker or a judge.
 - The code that saves judges and speakers is never given a line-up that lists someone twice, or a
   change that was found to be too late.
 - A speaker is found to be withdrawn exactly when a change drops them once a ballot is cast.
@@ -184,6 +187,7 @@ library and its database driver log is only tested.
 at each commit and before the count, which also checks that it has a ballot and no speaker twice.
 Whichever route writes, the database refuses:
 - a contest with under three judges, a second ballot from a judge, or a ballot that outlasts the close
+- a judge who joins a contest that has a ballot
 - dropping a speaker once a ballot is cast without listing them as withdrawn
 - a speech by someone who is listed as withdrawn or as having officiated, or taking them off that list
 - any change to a closed contest, or to its judges, speeches, placings or withdrawals, including

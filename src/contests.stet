@@ -183,8 +183,8 @@ fn refusal_error(refusal: lineup.Refusal) -> error.Error {
       "A speaker can't be added once a ballot has been cast.",
       code: "voting_has_begun",
     )
-    :larger_panel => error.conflict(
-      "There can't be more judges once a ballot has been cast.",
+    :late_judge => error.conflict(
+      "A judge can't join the panel once a ballot has been cast.",
       code: "voting_has_begun",
     )
     :has_officiated => error.conflict(

@@ -38,12 +38,7 @@ pub fn Lineup.has_one_duty_each(self) -> Bool {
   everyone.all(member => everyone.count(id => id == member) == 1)
 }
 
-pub type Refusal =
-  | judge_has_voted
-  | speaker_has_spoken
-  | late_speaker
-  | larger_panel
-  | has_officiated
+pub type Refusal = judge_has_voted | speaker_has_spoken | late_speaker | late_judge | has_officiated
 
 // How far an open contest has got: who is down to speak and to judge, who has been timed, who
 // has voted, and who has recorded a time or changed the line-up as its chair.
@@ -78,9 +73,6 @@ pub fn Progress.refusal(self, new: Lineup) -> Refusal? {
     every judge in new.judge_ids { @judges.has(judge) }
   }
 
-  // The judges who have voted can't be swamped by extra ones.
-  claim if result is none and not @voters.is_empty() { new.judge_ids.size <= @judges.size }
-
   // Nobody speaks who has had a hand in their rivals' times, or in choosing the rivals or judges.
   claim if result is none {
     every speaker in new.speaker_ids { not @officials.has(speaker) }
@@ -93,7 +85,8 @@ pub fn Progress.refusal(self, new: Lineup) -> Refusal? {
       :speaker_has_spoken => any speaker in @timed { not new.speaker_ids.has(speaker) }
       :late_speaker => not @voters.is_empty()
         and any speaker in new.speaker_ids { not @speakers.has(speaker) }
-      :larger_panel => not @voters.is_empty() and new.judge_ids.size > @judges.size
+      :late_judge => not @voters.is_empty()
+        and any judge in new.judge_ids { not @judges.has(judge) }
       :has_officiated => any official in @officials { new.speaker_ids.has(official) }
     }
   }
@@ -102,7 +95,7 @@ pub fn Progress.refusal(self, new: Lineup) -> Refusal? {
   if not @timed.all(speaker => new.speaker_ids.has(speaker)) { return :speaker_has_spoken }
   if not @voters.is_empty() {
     if new.speaker_ids.any(speaker => not @speakers.has(speaker)) { return :late_speaker }
-    if new.judge_ids.size > @judges.size { return :larger_panel }
+    if new.judge_ids.any(judge => not @judges.has(judge)) { return :late_judge }
   }
 
   if @officials.any(official => new.speaker_ids.has(official)) { :has_officiated } else { none }

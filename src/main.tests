@@ -720,7 +720,7 @@ fn secretary_lines_up(contest: Str, people: People) -> Reply {
   secretary().put("{contest}/lineup", json.encode(people))
 }
 
-test "once a ballot is cast, a judge who hasn't voted can be replaced or dropped, but none added" {
+test "once a ballot is cast, a judge who hasn't voted can be dropped, but none added or put back" {
   with_server(() => {
     (club, contest) = (new_club(), add_contest())
     (mumbi, njeri) = (add_member("Mumbi").id, add_member("Njeri").id)
@@ -734,10 +734,17 @@ test "once a ballot is cast, a judge who hasn't voted can be replaced or dropped
       == "409 judge_has_voted"
     expect column(secretary().get(contest), "judges", "id") == [4, 5, 6, mumbi]
 
-    with_njeri = People { judge_ids: [4, 5, 6, njeri] }
-    expect club.chair.line_up(contest, with_njeri).status() == 204
+    for people in [
+      People { judge_ids: [4, 5, 6, njeri] },
+      People { judge_ids: [4, mumbi, njeri] },
+    ] {
+      expect refusal(club.chair.line_up(contest, people)) == "409 voting_has_begun"
+    }
+
     expect club.chair.line_up(contest, People {}).status() == 204
-    expect refusal(club.chair.line_up(contest, with_njeri)) == "409 voting_has_begun"
+    for people in [People { judge_ids: [4, 5, 6, mumbi] }, People { judge_ids: [4, 5, mumbi] }] {
+      expect refusal(club.chair.line_up(contest, people)) == "409 voting_has_begun"
+    }
   })
 }
 
@@ -801,11 +808,10 @@ test "of a first ballot and a change of judge that race, the change is never the
 test "the panel doesn't grow again by a line-up that races a judge's drop" {
   with_server(() => {
     (club, contest) = (new_club(), add_contest(People { judge_ids: [4, 5, 6, 9] }))
-    mumbi = add_member("Mumbi").id
     expect club.judges[0].vote(contest, [1, 2, 3]).status() == 204
     statuses = simulate(only: [], () => tasks.map_index(2, at => match at {
       0 => club.chair.line_up(contest, People {}).status()
-      else => secretary_lines_up(contest, People { judge_ids: [4, 5, 6, mumbi] }).status()
+      else => secretary_lines_up(contest, People { judge_ids: [4, 5, 6, 9] }).status()
     }))
 
     expect statuses == [204, 204] or statuses == [204, 409]
