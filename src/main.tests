@@ -832,6 +832,45 @@ test "the secretary cancels a contest, unless it's closed" {
   })
 }
 
+// ## Showing changed times
+
+data Entry { seconds: Int, timer_id: Int? }
+Entry is json.Json { writes_null = true }
+
+// Checks a speaker's `timings`, given as seconds and a timer's id, and that the last is their time.
+fn expect_timings(shown: Reply, at: Int, expected: [(Int, Int?)]) {
+  entries = expected.map(((seconds, timer_id)) => Entry { seconds, timer_id })
+  expect shown.json_at("speakers.{at}.timings") == json.encode(entries)
+  expect shown.json_at("speakers.{at}.seconds") == json.encode(entries.last()?.seconds)
+}
+
+test "a time that another timer changed is shown with both timers, and the latest counts" {
+  with_server(() => {
+    (club, contest) = (new_club(), add_contest())
+    (otieno, mumbi) = (club.timer, add_member("Mumbi"))
+    for at in 0..3 { expect_timings(club.visitor.client.get(contest), at, []) }
+    club.hold(contest, lettered("ABC ABC ABC"))
+    expect otieno.time(contest, 1, 300).status() == 204
+
+    expect club.chair.line_up(contest, People { timer_id: mumbi.id }).status() == 204
+    expect mumbi.time(contest, 1, 451).status() == 204
+    expect mumbi.time(contest, 2, 300).status() == 204
+    expect club.chair.line_up(contest, People {}).status() == 204
+    expect club.chair.close(contest).status() == 204
+    expect winners(contest) == [2]
+    expect secretary().get("{contest}/results").text_at("disqualified.0.explanation")
+      == "Amina spoke for 7:31, which is over the maximum of 7:30."
+
+    shown = club.visitor.client.get(contest)
+    expect_timings(shown, 0, [(300, otieno.id), (451, mumbi.id)])
+    for at in 1..3 { expect_timings(shown, at, [(300, otieno.id)]) }
+
+    kill()
+    start([])
+    expect club.visitor.client.get(contest).body == shown.body
+  })
+}
+
 // ## Keeping officials from speaking
 
 test "a timer who has recorded a time can't become a speaker, even once it's corrected" {
