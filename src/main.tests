@@ -871,6 +871,62 @@ test "a time that another timer changed is shown with both timers, and the lates
   })
 }
 
+// There are few of these, so that the time that stands is often sent again.
+type NearLimit = Int where 449 <= it <= 451
+
+type TimingStep =
+  | records(Seat, NearLimit)
+  | changes_timer
+  | secretary_takes_token
+  | drops_or_moves_last(Seat, is_dropped: Bool)
+
+type TimingSteps = List<TimingStep> where it.size <= 10
+
+// It ends with everyone being timed again, and the close.
+test "a speaker's timings are each change to their time, with whose token sent it" (
+  steps: TimingSteps,
+) {
+  set_time_limit(5m)
+  with_server(() => {
+    (club, contest) = (new_club(), add_contest())
+    var timer = copy club.timer, spare = copy club.visitor, speakers: List<Int> = [1, 2, 3]
+    var recorded: List<List<(Int, Int?)>> = [[], [], []]
+    for step in steps + [0, 1, 2].map(seat => TimingStep.records(seat, 449 + seat)) {
+      match step {
+        :records(seat, seconds) => if speakers.has(seat + 1) {
+          expect timer.time(contest, seat + 1, seconds).status() == 204
+          if recorded[seat].last()?.0 != seconds { recorded[seat].push((seconds, timer.id)) }
+        } else {
+          expect timer.time(contest, seat + 1, seconds).status() == 404
+        }
+        :changes_timer => {
+          swap(edit timer, edit spare)
+          people = People { timer_id: timer.id, speaker_ids: speakers }
+          expect club.chair.line_up(contest, people).status() == 204
+        }
+        :secretary_takes_token => timer = timer.with_new_token(secretary_asks_for_token(timer.id))
+        :drops_or_moves_last(seat, is_dropped) => {
+          var speaker_ids = speakers.filter(id => id != seat + 1)
+          if not is_dropped { speaker_ids.push(seat + 1) }
+          reply = club.chair.line_up(contest, People { timer_id: timer.id, speaker_ids })
+          if reply.status() == 204 { speakers = speaker_ids }
+        }
+      }
+
+      shown = secretary().get(contest)
+      for at, id in speakers { expect_timings(shown, at, recorded[id - 1]) }
+      expect [1, 2, 3].all(id => speakers.has(id) or recorded[id - 1].is_empty())
+    }
+
+    club.hold(contest, List.filled(3, speakers), [])
+    expect club.chair.close(contest).status() == 204
+    closed = secretary().get(contest)
+    for at, id in speakers { expect_timings(closed, at, recorded[id - 1]) }
+    expect column(secretary().get("{contest}/results"), "disqualified", "speaker_id")
+      == speakers.filter(id => id == 3)
+  })
+}
+
 // ## Keeping officials from speaking
 
 test "a timer who has recorded a time can't become a speaker, even once it's corrected" {
