@@ -37,6 +37,8 @@ None is open.
 16. Closing a season never names a speaker who has stood down.
 17. Standing down changes nobody's places, points or rank.
 18. My ballot is counted only with those of judges who were on the panel when I cast it.
+19. No entry in my `timings` is ever changed or removed, unless the contest is cancelled, and the last
+    is the time that counts.
 
 ## Other rules
 - A speech that's exactly on a time limit is in time. Lengths are whole seconds, and there's no grace
@@ -44,6 +46,8 @@ None is open.
 - Each member has at most one duty at a time in a contest: speaker, judge, timer or chair.
 - A member can change duties until they've voted or been timed. But one who has recorded a time, even
   if it was corrected, or changed the line-up as its chair, even just to hand over, can't speak.
+- A timer who sends the time that already stands adds nothing to `timings`, but has still recorded a
+  time, and so can't speak. One whose time was refused hasn't.
 - A chair hasn't changed a line-up if it was refused, or if they sent it as it stood. A new speaking
   order is a change, but judges have no order. Nothing counts from before the service kept track.
 - A ballot ranks every speaker in the line-up, even one who is already out of time.

@@ -10,8 +10,8 @@ creates its own tables. It listens on 127.0.0.1:8080, unless you set HOST or POR
     export ADMIN_TOKEN=$(openssl rand -hex 16)
     DATABASE_URL=postgres://localhost/club out/main
 
-When you upgrade, stop any older copy before a season is given tie-breaks or a speaker stands down,
-since it would ignore both. It won't start again on the upgraded database.
+When you upgrade, stop any older copy before you start the new one, since it may ignore tie-breaks,
+stand-downs and `timings`. It won't start again on the upgraded database.
 
 ## A contest from start to finish
 Whoever holds ADMIN_TOKEN is the club's secretary. They add members and hand each a token. This
@@ -65,6 +65,18 @@ in, with that speaker's `score`, and for `later_places` the `place`.
 and CAB. **And one judge can decide a tie-break,** since a single ballot can tip any of these scores.
 
 A season's list can be replaced only while none of its contests is closed or has a ballot.
+
+## Changed times
+`GET /contests/:id` gives each speaker's `timings`, whether the contest is open or closed. They're
+every time recorded for that speaker, oldest first, and only the last counts:
+
+    "seconds": 451, "timings": [{"seconds": 300, "timer_id": 8}, {"seconds": 451, "timer_id": 9}]
+
+Sending the time that already stands adds no entry. A speaker's 101st entry is refused, with 409
+`too_many_timings`. A time from before the service kept these is one entry, with a null `timer_id`.
+
+**`timer_id` only says whose token was used.** The secretary can make a token for the timer, and
+what's sent with it shows as the timer's.
 
 ## Standing down
 A speaker who can't represent the club stands down, and the place passes to the next speaker. The
@@ -120,9 +132,9 @@ until Postgres reuses the space.
 | `PUT /seasons/:id/tie-breaks` | Secretary | Replaces its `tie_breaks`, unless one of its contests is closed or has a ballot |
 | `POST /contests` | Secretary | Sets a contest up |
 | `DELETE /contests/:id` | Secretary | Cancels an open contest |
-| `GET /contests/:id` | Anyone | Shows its line-up, its times and who has voted |
+| `GET /contests/:id` | Anyone | Shows its line-up, each speaker's time and `timings`, and who has voted |
 | `PUT /contests/:id/lineup` | Secretary, or its chair | Replaces the whole `lineup`, as to drop an absentee. Once a ballot is cast it can't gain a speaker or a judge. Nobody may speak who has officiated, by recording a time or changing the line-up as its chair |
-| `PUT /contests/:id/times/:speaker_id` | Its timer | Records or corrects a length |
+| `PUT /contests/:id/times/:speaker_id` | Its timer | Records or corrects a length, and adds it to the speaker's `timings` |
 | `PUT /contests/:id/ballot` | Its judges | Casts or replaces a ballot, best speaker first |
 | `POST /contests/:id/close` | Its chair | Counts the ballots, and deletes them |
 | `GET /contests/:id/results` | Anyone | Shows `placings`, the `disqualified` and those `withdrawn` after voting began, with explanations |
@@ -190,8 +202,10 @@ Whichever route writes, the database refuses:
 - a judge who joins a contest that has a ballot
 - dropping a speaker once a ballot is cast without listing them as withdrawn
 - a speech by someone who is listed as withdrawn or as having officiated, or taking them off that list
-- any change to a closed contest, or to its judges, speeches, placings or withdrawals, including
-  adding or removing one
+- a time that isn't the last of the speaker's `timings`, a change to one of those, or removing one
+  unless the contest is cancelled
+- any change to a closed contest, or to its judges, speeches, timings, placings or withdrawals,
+  including adding or removing one
 - a change to the tie-breaks of a season that has a closed contest
 - a contest that's added to a closed season or moved to another season, closing a season that has an
   open contest, or any edit of a closed season

@@ -277,6 +277,19 @@ pub fn Timer.record(self, speaker_id: Int, seconds: Seconds) -> sql.Statement {
     """
 }
 
+// Each time that's been recorded for a speaker. Their speech has the latest, which counts.
+pub type Timings {}
+Timings is tables.Shared { name = "timing" }
+
+pub fn timings() -> sql.Rows<Timings> { Timings.rows().read_only() }
+
+pub fn Timer.add_timing(self, speaker_id: Int, number: Int, seconds: Seconds) -> sql.Statement {
+  """
+    insert into {Timings.rows()} (contest_id, speaker_id, number, seconds, timer_id)
+    values ({@contest.id}, {speaker_id}, {number}, {seconds}, {@contest.timer_id})
+    """
+}
+
 // The members who have recorded a time in a contest, or changed its line-up as its chair.
 pub type Officials {}
 Officials is tables.Shared { name = "official" }

@@ -35,8 +35,14 @@ fn list_contests(_: Reader, filter: Filter, paging: Paging) -> Page<Contest> {
 }
 
 data JudgeView is Json, Row { id: Int, name: Text, has_voted: Bool }
-data SpeakerView is Row { id: Int, name: Text, seconds: Seconds? }
-SpeakerView is Json { writes_null = true }
+data Speaker is Row { id: Int, name: Text, seconds: Seconds? }
+Speaker is Json { writes_null = true }
+
+data TimingView is Row { seconds: Seconds, timer_id: Int? }
+TimingView is Json { writes_null = true }
+
+data SpeakerTiming is Row { speaker_id: Int, timing: TimingView }
+data SpeakerView is Json { speaker: format.Flat<Speaker>, timings: List<TimingView> }
 
 data ContestView is Json {
   contest: format.Flat<Contest>,
@@ -54,11 +60,19 @@ fn show_contest(_: Reader, edit tx: Tx, id: Int) -> ContestView {
     from {access.judges()} join {access.members()} as member on id = judge_id
     where contest_id = {id} order by id
     """)
-  speakers = tx.all<SpeakerView>("""
+  field = tx.all<Speaker>("""
     select id, name, seconds
     from {access.speeches()} join {access.members()} as member on id = speaker_id
     where contest_id = {id} order by turn
     """)
+  recorded = tx.all<SpeakerTiming>(
+    "select * from {access.timings()} where contest_id = {id} order by number"
+  )
+  speakers = field.map(speaker => SpeakerView {
+    speaker: format.Flat(speaker),
+    timings: recorded.filter(entry => entry.speaker_id == speaker.id).map(entry => entry.timing),
+  })
+
   ContestView { contest: format.Flat(contest), judges, speakers }
 }
 
@@ -204,8 +218,25 @@ fn cancel(secretary: Secretary, edit tx: Tx, id: Int) {
 
 data Length is Json { seconds: Seconds }
 
-// The timer can correct a length until the contest is closed.
+const max_timings = 100
+
+// The timer can correct a length until the contest is closed, and the earlier ones stay on show.
 fn record_time(timer: Timer, edit tx: Tx, speaker_id: Int, length: Length) {
-  tx.must_change(timer.record(speaker_id, length.seconds))
+  recorded = tx.all<Seconds>("""
+    select seconds from {access.timings()}
+    where contest_id = {timer.contest.id} and speaker_id = {speaker_id} order by number
+    """)
+  if recorded.last() != length.seconds {
+    if recorded.size >= max_timings {
+      fail error.conflict(
+        "A speaker can't have more than {max_timings} times recorded.",
+        code: "too_many_timings",
+      )
+    }
+
+    tx.must_change(timer.record(speaker_id, length.seconds))
+    tx.execute(timer.add_timing(speaker_id, recorded.size + 1, length.seconds))
+  }
+
   tx.execute(timer.add_to_officials())
 }

@@ -301,5 +301,43 @@ pub Migrations is db.Schema {
       "judge",
       "not exists (select 1 from ballot where contest_id = new.contest_id)",
     ),
+    // Each time that's been recorded for a speaker, numbered from 1. One from before there was such
+    // a table has no timer. An older build would change a time unseen, so it must not start.
+    db.step(
+      "create_timing",
+      """
+        create table timing (
+          contest_id bigint not null,
+          speaker_id bigint not null,
+          number integer not null,
+          seconds integer not null,
+          timer_id bigint references member,
+          primary key (contest_id, speaker_id, number),
+          foreign key (contest_id, speaker_id) references speech on delete cascade);
+        insert into timing (contest_id, speaker_id, number, seconds)
+        select contest_id, speaker_id, 1, seconds from speech where seconds is not null
+        """,
+    ).block_rollback(),
+    db_rules.always(
+      "time_is_the_last_timing",
+      "speech",
+      """
+        speech.seconds is not distinct from (
+          select seconds from timing
+          where contest_id = speech.contest_id and speaker_id = speech.speaker_id
+          order by number desc limit 1)
+        """,
+    ),
+    db_rules.on_insert(
+      "closed_contest_gains_no_timing",
+      "timing",
+      "not exists (select 1 from contest where id = new.contest_id and is_closed)",
+    ),
+    db_rules.on_update("timing_is_never_edited", "timing", "false"),
+    db_rules.on_delete(
+      "timing_stays_unless_cancelled",
+      "timing",
+      "not exists (select 1 from contest where id = old.contest_id)",
+    ),
   ]
 }

@@ -150,7 +150,8 @@ test "the secretary sets a contest up, and any member can see it" {
     expect shown.json_at("limits") == `{"min_seconds":270,"max_seconds":450}`
     expect shown.int_at("judges.size") == 3
     expect shown.json_at("speakers")
-      == `[{"id":3,"name":"Chebet","seconds":null},{"id":1,"name":"Amina","seconds":null}]`
+      == `[{"id":3,"name":"Chebet","seconds":null,"timings":[]},`
+        + `{"id":1,"name":"Amina","seconds":null,"timings":[]}]`
 
     expect club.visitor.client.get("/contests?season_id=1").int_at("items.size") == 1
     expect club.visitor.client.get("/contests?season_id=2").int_at("items.size") == 0
@@ -400,7 +401,11 @@ test "the database keeps a closed contest's judges, speeches and placings as the
       ("update judge set contest_id = 1 where judge_id = 10", "judge_is_never_edited"),
       ("insert into speech values (1, 11, 4, 500)", "closed_contest_gains_no_speech"),
       ("delete from speech where speaker_id = 3", "closed_contest_loses_no_speech"),
-      ("update speech set contest_id = 2 where speaker_id = 3", "closed_time_is_final"),
+      ("update speech set seconds = 501 where speaker_id = 3", "closed_time_is_final"),
+      (
+        "update speech set contest_id = 2 where speaker_id = 3",
+        "a link to another record doesn't allow this change",
+      ),
       ("update speech set contest_id = 1 where speaker_id = 11", "speech_stays_in_its_contest"),
     ]
     for (write, rule) in writes { expect broken_rule([write]) == rule }
@@ -416,6 +421,7 @@ test "the database keeps a closed contest's judges, speeches and placings as the
       "insert into judge values (2, 9)",
       "delete from speech where speaker_id = 11",
       "insert into speech values (2, 3, 2, 500)",
+      "insert into timing values (2, 3, 1, 500, 8)",
     ]) is none
   })
 }
@@ -871,6 +877,102 @@ test "a time that another timer changed is shown with both timers, and the lates
   })
 }
 
+test "a speaker has up to 100 timings, and the time that stands can always be sent again" {
+  with_server(() => {
+    (club, contest, other) = (new_club(), add_contest(), add_contest())
+    otieno = club.timer
+    for seconds in 301..=400 { expect otieno.time(contest, 1, seconds).status() == 204 }
+    expect refusal(otieno.time(contest, 1, 401)) == "409 too_many_timings"
+    expect otieno.time(contest, 1, -1).status() == 400
+    expect otieno.time(contest, 1, 400).status() == 204
+    expect otieno.time(other, 1, 401).status() == 204
+    for seconds in [300, 310, 300] { expect otieno.time(contest, 2, seconds).status() == 204 }
+
+    shown = club.visitor.client.get(contest)
+    expect_timings(shown, 0, List.filled_by(100, at => (301 + at, some(otieno.id))))
+    expect_timings(shown, 1, [(300, otieno.id), (310, otieno.id), (300, otieno.id)])
+
+    // A timer who was refused hasn't officiated, but one who sent the time that stands has.
+    for (seconds, timed, speaks) in [(401, 409, 204), (400, 204, 409)] {
+      expect secretary_lines_up(contest, People { timer_id: 9 }).status() == 204
+      expect club.visitor.time(contest, 1, seconds).status() == timed
+      expect secretary_lines_up(contest, People { speaker_ids: [1, 2, 9] }).status() == speaks
+    }
+  })
+}
+
+test "timings that are sent at the same time are all kept, but a repeat only once" {
+  with_server(() => {
+    (club, contest) = (new_club(), add_contest())
+    sent = [(1, 300), (1, 310), (2, 300), (2, 300)]
+    statuses = simulate(only: [], () => tasks.map_index(4, at => {
+      club.timer.time(contest, sent[at].0, sent[at].1).status()
+    }))
+
+    expect statuses == [204, 204, 204, 204]
+    shown = secretary().get(contest)
+    (first, last) = if shown.int_at("speakers.0.seconds") == 310 { (300, 310) } else { (310, 300) }
+    expect_timings(shown, 0, [(first, 8), (last, 8)])
+    expect_timings(shown, 1, [(300, 8)])
+  })
+}
+
+test "the database keeps a speaker's timings, and won't change their time without one" {
+  with_server(() => {
+    (club, contest, cancelled) = (new_club(), add_contest(), add_contest())
+    for path in [contest, cancelled] { club.hold(path, [], [451]) }
+    expect secretary().delete(cancelled).status() == 204
+    club.hold(contest, [], [300])
+    writes: List<(sql.Statement, Text)> = [
+      ("update speech set seconds = 451 where speaker_id = 1", "time_is_the_last_timing"),
+      ("update speech set seconds = null where speaker_id = 1", "time_is_the_last_timing"),
+      ("update speech set seconds = 300 where speaker_id = 2", "time_is_the_last_timing"),
+      ("insert into timing values (1, 1, 3, 451, 8)", "time_is_the_last_timing"),
+      ("update timing set timer_id = 9", "timing_is_never_edited"),
+      ("delete from timing where number = 1", "timing_stays_unless_cancelled"),
+      ("delete from speech where speaker_id = 1", "timing_stays_unless_cancelled"),
+    ]
+    for (write, rule) in writes { expect broken_rule([write]) == rule }
+
+    club.hold(contest, lettered("ABC ABC ABC"))
+    expect club.chair.close(contest).status() == 204
+    expect broken_rule(["insert into timing values (1, 1, 3, 300, 9)"])
+      == "closed_contest_gains_no_timing"
+  })
+}
+
+// Contest 1 is open, and Brian has no time in it. Contest 2 is closed.
+const rows_before_timings: Sql = """
+  insert into member (name) values
+    ('Amina'), ('Brian'), ('Chebet'), ('Juma'), ('Kamau'), ('Lulu'), ('Wanjiru'), ('Otieno');
+  insert into season (name, best_of) values ('2027', 3);
+  with added as (
+    insert into contest (season_id, title, held_on, min_seconds, max_seconds, chair_id, timer_id)
+    select 1, 'Past', '2027-01-05', 270, 450, 7, 8 from generate_series(1, 2) returning id)
+  insert into judge select id, generate_series(4, 6) from added;
+  insert into speech values (1, 1, 1, 300), (1, 2, 2, null), (2, 1, 1, 320);
+  with placed as (insert into placement values (2, 1, 1, 1, 3))
+  update contest set is_closed = true where id = 2
+  """
+
+test "after an upgrade, an old time is the first of a speaker's timings, and has no timer" {
+  old_steps = database.Migrations.steps[..47]
+  test_db.run(main, old_steps, inserts: [rows_before_timings], () => {
+    shown = secretary().get("/contests/1")
+    expect_timings(shown, 0, [(300, none)])
+    expect_timings(shown, 1, [])
+    expect_timings(secretary().get("/contests/2"), 0, [(320, none)])
+
+    token = secretary_asks_for_token(8).text_at("token")
+    otieno = Person { id: 8, client: with_token("Otieno", token) }
+    for seconds in [300, 310] {
+      expect otieno.time("/contests/1", 1, seconds).status() == 204
+    }
+
+    expect_timings(secretary().get("/contests/1"), 0, [(300, none), (310, otieno.id)])
+  })
+}
+
 // There are few of these, so that the time that stands is often sent again.
 type NearLimit = Int where 449 <= it <= 451
 
@@ -1141,6 +1243,7 @@ fn stored_contests() -> List<List<Text?>> {
   stored_ballots()
     + test_db.rows("select * from contest order by id")
     + test_db.rows("select * from speech order by contest_id, speaker_id")
+    + test_db.rows("select * from timing order by contest_id, speaker_id, number")
     + test_db.rows("select * from stand_down order by season_id, speaker_id")
 }
 

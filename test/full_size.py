@@ -203,7 +203,8 @@ def add_largest_season():
         with added as (insert into member (name) select generate_series(1, 10000) returning id)
         insert into speech
         select (select min(id) from {held}) + id % 200, id, rank() over (partition by id % 200 order by id), 300
-        from added
+        from added;
+        insert into timing select contest_id, speaker_id, 1, seconds, {timer} from speech join {held} on id = contest_id
         """
     close = f"""
         insert into placement select contest_id, speaker_id, turn, turn, 3 from speech join {held} on id = contest_id;
