@@ -838,6 +838,26 @@ test "the secretary cancels a contest, unless it's closed" {
   })
 }
 
+fn Person.cancel(self, contest: Str) -> Reply { @client.delete(contest) }
+
+test "a chair who is told of a forged ballot can cancel the contest, and no other member can" {
+  with_server(() => {
+    (club, contest, _) = (new_club(), add_contest(), add_contest(People { chair_id: 9 }))
+    (juma, lulu) = (club.judges[0], club.judges[2])
+    club.hold(contest, lettered("ABC"))
+    forger = lulu.with_new_token(secretary_asks_for_token(lulu.id))
+    expect forger.vote(contest, [2, 1, 3]).status() == 204
+    for person in [club.speakers[0], juma, club.timer, club.visitor] {
+      expect person.cancel(contest).status() == 403
+    }
+
+    expect club.chair.cancel(contest).status() == 204
+    expect secretary().get(contest).status() == 404
+    for person in [club.chair, juma] { expect person.cancel(contest).status() == 404 }
+    expect secretary_asks_for_token(juma.id).status() == 201
+  })
+}
+
 // ## Showing changed times
 
 data Entry { seconds: Int, timer_id: Int? }
