@@ -858,6 +858,47 @@ test "a chair who is told of a forged ballot can cancel the contest, and no othe
   })
 }
 
+type Vote = not_cast | honest | forged
+
+// The club has another open contest, with the same people, which has to stay as it is.
+test "however far an open contest has got, its current chair alone can cancel it, leaving nothing" (
+  votes: [Vote; 3],
+  are_timed: [Bool; 3],
+  is_handed_over: Bool,
+) {
+  set_time_limit(5m)
+  with_server(() => {
+    club = new_club()
+    club.hold(add_contest(), [])
+    (without_it, contest) = (stored_contests(), add_contest())
+    for at, judge in club.judges {
+      if are_timed[at] { expect club.timer.time(contest, at + 1, 300).status() == 204 }
+      voter = match votes[at] {
+        :not_cast => continue
+        :honest => copy judge
+        :forged => judge.with_new_token(secretary_asks_for_token(judge.id))
+      }
+
+      expect voter.vote(contest, [2, 1, 3]).status() == 204
+      expect voter.cancel(contest).status() == 403
+    }
+
+    (chair, other) = if is_handed_over {
+      (club.visitor, club.chair)
+    } else {
+      (club.chair, club.visitor)
+    }
+
+    expect club.chair.line_up(contest, People { chair_id: chair.id }).status() == 204
+    for person in [other, club.timer, club.speakers[0]] {
+      expect person.cancel(contest).status() == 403
+    }
+
+    expect chair.cancel(contest).status() == 204
+    expect stored_contests() == without_it
+  })
+}
+
 // ## Showing changed times
 
 data Entry { seconds: Int, timer_id: Int? }
