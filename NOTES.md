@@ -16,8 +16,8 @@ None is open.
    gave them.
 4. An eligible speaker who is ranked first by more than half the judges wins, alone.
 5. No member learns which judge cast which ballot, and the service logs no judge's ranking.
-6. Only a contest's judges vote, only its timer times and only its chair closes it. Once it's
-   closed, its result never changes.
+6. Only a contest's judges vote, only its timer times and only its chair closes it. Only its current
+   chair or the secretary cancels it. Once it's closed, its result never changes.
 7. Only my best few contests add to my season's points, and nobody with fewer points represents the
    club ahead of me, unless I've stood down.
 8. A season closes only when it has no open contest. It then takes no more contests, and its table

@@ -97,8 +97,8 @@ request that would change them gets 409 `season_closed`.
 ## What officials can still do
 - After a ballot is cast, the chair may drop judges who haven't voted, so long as three are left, and
   replace the chair and the timer. So may the secretary.
-- The secretary may cancel an open contest, even one in which every judge has voted. Members see no
-  record of it.
+- The chair or the secretary may cancel an open contest, even one in which every judge has voted.
+  Members see no record of it.
 - The secretary can stand anyone down, and so pass the place to someone with fewer points. The table
   shows this to every member, though not who did it. The speaker can take it back while the season
   is open, if they can still sign in.
@@ -111,6 +111,10 @@ in an open contest. **If your token stops working, tell the chair before the clo
 That's because the secretary can still vote with a token that its judge never replaced, or with one
 made before that judge votes. By doing that for all the judges but one, they could work out the last
 one's ballot from the results.
+
+**Chairs: if a judge warns you, cancel the contest,** with `DELETE /contests/:id`, and have it set up
+again. You have no other way to remove a forged ballot. But the secretary can first replace you as
+chair, or replace or end your token.
 
 **Check the panel before you vote,** with `GET /contests/:id`. It can be changed until the first
 ballot is cast, and after that no judge can join it. A contest that then needs a new judge must be
@@ -131,7 +135,7 @@ until Postgres reuses the space.
 | `POST /seasons` | Secretary | Starts a season, in which each speaker's `best_of` contests count. It has no `tie_breaks` unless they're given |
 | `PUT /seasons/:id/tie-breaks` | Secretary | Replaces its `tie_breaks`, unless one of its contests is closed or has a ballot |
 | `POST /contests` | Secretary | Sets a contest up |
-| `DELETE /contests/:id` | Secretary | Cancels an open contest |
+| `DELETE /contests/:id` | Secretary, or its chair | Cancels an open contest. Other members get 403, but anyone gets 404 if there's no such contest |
 | `GET /contests/:id` | Anyone | Shows its line-up, each speaker's time and `timings`, and who has voted |
 | `PUT /contests/:id/lineup` | Secretary, or its chair | Replaces the whole `lineup`, as to drop an absentee. Once a ballot is cast it can't gain a speaker or a judge. Nobody may speak who has officiated, by recording a time or changing the line-up as its chair |
 | `PUT /contests/:id/times/:speaker_id` | Its timer | Records or corrects a length, and adds it to the speaker's `timings` |

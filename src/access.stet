@@ -162,6 +162,12 @@ pub Chair is verbs.Caller<Caller> {
   }
 }
 
+fn check_organizer(by: Reader, member_id: Int?, contest: Contest) {
+  if by.role != Int(Role.secretary) and member_id != contest.chair_id {
+    fail error.forbidden("Only the secretary or its chair may do that.")
+  }
+}
+
 // The secretary or the contest's chair, either of whom may change its line-up.
 pub check Organizer { pub readonly contest: Contest, pub readonly is_chair: Bool }
 
@@ -170,19 +176,31 @@ pub Organizer is verbs.Caller<Caller> {
   fn admit(take by: Reader, given: InContest, edit tx: Tx) -> Organizer {
     member_id = confirm_member(edit tx, by)
     contest = find_contest(edit tx, given)
-    is_chair = member_id == contest.chair_id
-    if by.role != Int(Role.secretary) and not is_chair {
-      fail error.forbidden("Only the secretary or its chair may do that.")
-    }
-
+    check_organizer(by, member_id, contest)
     check_open(contest)
-    Organizer { contest, is_chair }
+    Organizer { contest, is_chair: member_id == contest.chair_id }
   }
 }
 
 pub fn organizer_of(_: Secretary, take contest: Contest) -> Organizer {
   check_open(contest)
   Organizer { contest, is_chair: false }
+}
+
+// ## Cancelling
+
+// The secretary or the chair of the contest that the path names. If there's no such contest, any
+// member is let in, so that a cancellation that's repeated under its key gets the first reply.
+pub check Canceller { pub readonly contest: Contest? }
+
+pub Canceller is verbs.Caller<Caller> {
+  checks = ["secretary or chair"]
+  fn admit(take by: Reader, given: InContest, edit tx: Tx) -> Canceller {
+    member_id = confirm_member(edit tx, by)
+    contest = tx.find<Contest>(contests(), given.id)
+    if contest is some(found) { check_organizer(by, member_id, found) }
+    Canceller { contest }
+  }
 }
 
 // ## Tables
@@ -246,6 +264,10 @@ pub fn contests_for_secretary(_: Secretary) -> sql.Writable<Contests, sql.Everyo
 
 pub fn Organizer.appoint(self, chair_id: Int, timer_id: Int) -> sql.Statement {
   "update {Contests.rows()} set chair_id = {chair_id}, timer_id = {timer_id} where id = {@contest.id}"
+}
+
+pub fn Canceller.cancel(self) -> sql.Statement {
+  "delete from {Contests.rows()} where id = {@contest?.id}"
 }
 
 pub fn Chair.close(self) -> sql.Statement {

@@ -8,7 +8,7 @@ import server/db { Page, Tx }
 import server/http { Created }
 import server/row
 import server/verbs { Verbs }
-import ./access { Contest, Organizer, Reader, Season, Secretary, Timer }
+import ./access { Canceller, Contest, Organizer, Reader, Season, Secretary, Timer }
 import ./ballot_box
 import ./ballots { Seconds, TimeLimits }
 import ./lineup { Lineup }
@@ -209,9 +209,9 @@ fn refusal_error(refusal: lineup.Refusal) -> error.Error {
 }
 
 // Its times and ballots go with it.
-fn cancel(secretary: Secretary, edit tx: Tx, id: Int) {
-  access.check_open(error.found(tx.find<Contest>(access.contests(), id)))
-  tx.must_change("delete from {access.contests_for_secretary(secretary)} where id = {id}")
+fn cancel(canceller: Canceller, edit tx: Tx) {
+  access.check_open(error.found(canceller.contest))
+  tx.must_change(canceller.cancel())
 }
 
 // ## Timing

@@ -831,7 +831,7 @@ test "the secretary cancels a contest, unless it's closed" {
     for path in [contest, closed] { club.hold(path, [[1, 2, 3], [1, 2, 3], [1, 2, 3]]) }
     expect club.chair.close(closed).status() == 204
     expect refusal(secretary().delete(closed)) == "409 contest_closed"
-    expect club.chair.client.delete(contest).status() == 403
+    expect club.timer.cancel(contest).status() == 403
     expect secretary().delete(contest).status() == 204
     expect secretary().get(contest).status() == 404
     expect stored_ballots().is_empty()
@@ -855,6 +855,49 @@ test "a chair who is told of a forged ballot can cancel the contest, and no othe
     expect secretary().get(contest).status() == 404
     for person in [club.chair, juma] { expect person.cancel(contest).status() == 404 }
     expect secretary_asks_for_token(juma.id).status() == 201
+  })
+}
+
+test "a chair can't cancel once they've handed over, or closed the contest" {
+  with_server(() => {
+    (club, contest, closed) = (new_club(), add_contest(), add_contest())
+    mumbi = add_member("Mumbi")
+    expect club.chair.line_up(contest, People { chair_id: mumbi.id }).status() == 204
+    expect club.chair.cancel(contest).status() == 403
+    expect mumbi.cancel(contest).status() == 204
+
+    club.hold(closed, lettered("ABC ABC ABC"))
+    expect club.chair.close(closed).status() == 204
+    expect refusal(club.chair.cancel(closed)) == "409 contest_closed"
+    expect mumbi.cancel(closed).status() == 403
+    expect anonymous().delete(contest).status() == 401
+  })
+}
+
+test "a cancellation that's repeated under its key gets the first reply" {
+  with_server(() => {
+    club = new_club()
+    for sender in [secretary(), club.chair.client] {
+      (contest, keyed) = (add_contest(), sender.with_header("idempotency-key", "cancel-1"))
+      for _ in 0..2 { expect keyed.delete(contest).status() == 204 }
+      expect sender.delete(contest).status() == 404
+    }
+  })
+}
+
+test "of a chair's cancellation and a close or a new chair that race, only one is accepted" {
+  is_closing = each(true, false)
+  with_server(() => {
+    (club, contest) = (new_club(), add_contest())
+    club.hold(contest, lettered("ABC ABC ABC"))
+    statuses = simulate(only: [], () => tasks.map_index(2, at => match at {
+      0 => club.chair.cancel(contest).status()
+      _ if is_closing => club.chair.close(contest).status()
+      else => secretary_lines_up(contest, People { chair_id: 9 }).status()
+    }))
+
+    expect statuses == [204, 404] or statuses == [if is_closing { 409 } else { 403 }, 204]
+    expect secretary().get(contest).status() == if statuses[0] == 204 { 404 } else { 200 }
   })
 }
 
@@ -1278,13 +1321,13 @@ test "a ballot that's on its way when its token is replaced doesn't replace the 
 }
 
 // Each write that a member can make.
-type Duty = vote | time | line_up | close | stand_down | take_back
+type Duty = vote | time | line_up | close | cancel | stand_down | take_back
 
 fn Club.whose(self, duty: Duty) -> Person {
   match duty {
     :vote => @judges[0]
     :time => @timer
-    :line_up | :close => @chair
+    :line_up | :close | :cancel => @chair
     :stand_down | :take_back => @speakers[0]
   }
 }
@@ -1295,6 +1338,7 @@ fn Person.perform(self, duty: Duty, contest: Str) -> Reply {
     :time => @time(contest, 1, 500)
     :line_up => @line_up(contest, People { speaker_ids: [3, 2, 1] })
     :close => @client.post("{contest}/close", `{}`)
+    :cancel => @client.call("DELETE", contest, `{}`)
     :stand_down => @client.put("/seasons/1/stood-down/{@id}", `{}`)
     :take_back => @client.call("DELETE", "/seasons/1/stood-down/{@id}", `{}`)
   }
@@ -2594,7 +2638,6 @@ fn set_up_season(name: Str) -> Customer {
       "DELETE /members/*",
       "POST PUT /seasons/* except /seasons/:id/stood-down/:member_id",
       "POST /contests",
-      "DELETE /contests/:id",
     ],
     refused: [
       (
@@ -2604,6 +2647,8 @@ fn set_up_season(name: Str) -> Customer {
       (chair.client, "POST PUT DELETE /seasons/*"),
       (timer.client, "POST PUT DELETE /seasons/*"),
       (judges[0].client, "POST PUT DELETE /seasons/*"),
+      (timer.client, "DELETE /contests/:id"),
+      (judges[0].client, "DELETE /contests/:id"),
     ],
   }
 }
