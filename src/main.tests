@@ -942,6 +942,31 @@ test "however far an open contest has got, its current chair alone can cancel it
   })
 }
 
+// ## Putting a speaker back
+
+// Sends a line-up with these speakers, such as "ABD", and the usual officials.
+fn Club.keep(self, contest: Str, speakers: Str) -> Reply {
+  @chair.line_up(contest, People { speaker_ids: lettered(speakers)[0] })
+}
+
+test "a speaker who is dropped and put back is placed where the ballots have her" {
+  with_server(() => {
+    (club, contest) = (new_club(), add_contest())
+    for id in [2, 3] { expect club.timer.time(contest, id, 300).status() == 204 }
+    club.hold(contest, lettered("ABC ABC BAC"), [])
+    expect club.keep(contest, "BC").status() == 204
+    expect club.keep(contest, "ABC").status() == 204
+    expect refusal(club.chair.close(contest)) == "409 time_missing"
+    club.hold(contest, [], [300])
+    expect club.chair.close(contest).status() == 204
+
+    results = secretary().get("{contest}/results")
+    expect settled(results) == ["1 Amina []", "2 Brian []", "3 Chebet []"]
+    expect results.json_at("withdrawn") == "[]"
+    expect table_rows() == ["1 Amina 10 false", "2 Brian 8 false", "3 Chebet 6 false"]
+  })
+}
+
 // ## Showing changed times
 
 data Entry { seconds: Int, timer_id: Int? }
