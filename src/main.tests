@@ -967,6 +967,64 @@ test "a speaker who is dropped and put back is placed where the ballots have her
   })
 }
 
+type FieldStep = votes(Seat, marks: [u8; 4]) | drops(Seat) | puts_back(Seat)
+type FieldSteps = List<FieldStep> where it.size <= 10
+
+// The twin gets the same ballots with everyone on them, and only drops those who are still out at
+// the end. Daudi always stays. Each evening ends with a try at putting back each of the others.
+test "a speaker can be put back exactly until the next ballot, and it's as if they'd never left" (
+  steps: FieldSteps,
+) {
+  set_time_limit(5m)
+  with_server(() => {
+    club = club_with_steps(all_steps)
+    field = lettered("ABCD")[0]
+    (contest, twin) =
+      (add_contest(People { speaker_ids: field }), add_contest(People { speaker_ids: field }))
+    var out = Set<Int>(), missed_a_ballot = Set<Int>()
+    first: List<FieldStep> = [:votes(0, [3, 2, 1, 4])]
+    last: List<FieldStep> = [
+      :puts_back(0),
+      :puts_back(1),
+      :puts_back(2),
+      :votes(1, [1, 2, 3, 4]),
+      :votes(2, [4, 1, 3, 2]),
+    ]
+    for step in first + steps + last {
+      match step {
+        :votes(seat, marks) => {
+          ranking = [0, 1, 2, 3].sorted_by(at => marks[at]).map(at => field[at])
+          expect club.judges[seat].vote(twin, ranking).status() == 204
+          expect club.judges[seat].vote(contest, ranking.filter(id => not out.has(id))).status()
+            == 204
+          missed_a_ballot.add_all(out)
+        }
+        :drops(seat) | :puts_back(seat) => {
+          var wanted = out.difference(Set.of([seat + 1]))
+          if step is :drops(_) { wanted.add(seat + 1) }
+          speaker_ids = field.filter(id => not wanted.has(id))
+          reply = club.chair.line_up(contest, People { speaker_ids })
+          if wanted.has_all(missed_a_ballot) {
+            expect reply.status() == 204
+            out = wanted
+          } else {
+            expect refusal(reply) == "409 voting_has_begun"
+          }
+        }
+      }
+    }
+
+    left = field.filter(id => not out.has(id))
+    expect club.chair.line_up(twin, People { speaker_ids: left }).status() == 204
+    for path in [contest, twin] {
+      for id in left { expect club.timer.time(path, id, 300).status() == 204 }
+      expect club.chair.close(path).status() == 204
+    }
+
+    expect secretary().get("{contest}/results").body == secretary().get("{twin}/results").body
+  })
+}
+
 // ## Showing changed times
 
 data Entry { seconds: Int, timer_id: Int? }
