@@ -39,6 +39,7 @@ None is open.
 18. My ballot is counted only with those of judges who were on the panel when I cast it.
 19. No entry in my `timings` is ever changed or removed, unless the contest is cancelled, and the last
     is the time that counts.
+20. If I'm dropped and put back, the results are as if I'd never been dropped.
 
 ## Other rules
 - A speech that's exactly on a time limit is in time. Lengths are whole seconds, and there's no grace
@@ -69,13 +70,15 @@ None is open.
   before that. If nobody kept to time, it closes with no placings.
 - A result can't be appealed. Ballots are deleted when they're counted, so there's no recount, and a
   wrong time has to be corrected before the chair closes.
-- No speaker can be added once a ballot is cast. One can be dropped until they've been timed.
+- No new speaker can be added once a ballot is cast. One can be dropped until they've been timed.
+- A withdrawn speaker can be put back if no ballot has been cast or replaced since they were last
+  dropped, and they haven't officiated. A ballot that was refused doesn't count.
 - Once a ballot is cast, a line-up can't have any judge who isn't on the panel at that moment. A
   judge who hasn't voted can still be dropped, but can't be put back.
 - A contest from before rule 18 keeps the panel that it had then. Nothing recorded whether any of its
   judges joined after a ballot.
-- A speaker who is dropped after the first ballot is removed from the ballots, as if disqualified.
-  The results list them as `withdrawn`, in order of id, and they get no place and no points.
+- A speaker who is dropped after the first ballot, and not put back, is removed from the ballots as
+  if disqualified. The results list them as `withdrawn`, in order of id, with no place and no points.
 - A contest that closed before there was such a list has an empty one. One that was open then also
   lists those who had been dropped already, if a ballot still named them.
 - A contest's season, title, date and limits can't be edited. Cancel it and set it up again.

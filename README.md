@@ -78,6 +78,12 @@ Sending the time that already stands adds no entry. A speaker's 101st entry is r
 **`timer_id` only says whose token was used.** The secretary can make a token for the timer, and
 what's sent with it shows as the timer's.
 
+## Putting a speaker back
+A speaker who is dropped after the first ballot is withdrawn. If that was a mistake, send a line-up
+that has them again, **before any ballot is cast or replaced.** They're then no longer withdrawn, and
+each ballot counts them where its judge put them. Any later, it gets 409 `voting_has_begun`. If
+they've officiated in the meantime, it gets 409 `has_officiated`.
+
 ## Standing down
 A speaker who can't represent the club stands down, and the place passes to the next speaker. The
 secretary can do it for them, as when they've left. Here Brian, who leads season 1, stands down and
@@ -137,7 +143,7 @@ until Postgres reuses the space.
 | `POST /contests` | Secretary | Sets a contest up |
 | `DELETE /contests/:id` | Secretary, or its chair | Cancels an open contest. Other members get 403, but anyone gets 404 if there's no such contest |
 | `GET /contests/:id` | Anyone | Shows its line-up, each speaker's time and `timings`, and who has voted |
-| `PUT /contests/:id/lineup` | Secretary, or its chair | Replaces the whole `lineup`, as to drop an absentee. Once a ballot is cast it can't gain a speaker or a judge. Nobody may speak who has officiated, by recording a time or changing the line-up as its chair |
+| `PUT /contests/:id/lineup` | Secretary, or its chair | Replaces the whole `lineup`, as to drop an absentee. Once a ballot is cast it can't gain a judge, or a speaker who isn't on every ballot. Nobody may speak who has officiated, by recording a time or changing the line-up as its chair |
 | `PUT /contests/:id/times/:speaker_id` | Its timer | Records or corrects a length, and adds it to the speaker's `timings` |
 | `PUT /contests/:id/ballot` | Its judges | Casts or replaces a ballot, best speaker first |
 | `POST /contests/:id/close` | Its chair | Counts the ballots, and deletes them |
@@ -190,7 +196,8 @@ a proof.
 - A line-up passes the check of duties exactly when nobody is listed twice, and it then has at least
   three different judges.
 - A change is found to be too late exactly when it drops a judge who has voted or a speaker who has
-  been timed, has a speaker who has officiated, or, once a ballot is cast, adds a speaker or a judge.
+  been timed, has a speaker who has officiated, or, once a ballot is cast, adds a judge, or adds a
+  speaker other than a withdrawn one who was found to be on every ballot. Finding those is only tested.
 - The code that saves judges and speakers is never given a line-up that lists someone twice, or a
   change that was found to be too late.
 - A speaker is found to be withdrawn exactly when a change drops them once a ballot is cast.
@@ -205,7 +212,8 @@ Whichever route writes, the database refuses:
 - a contest with under three judges, a second ballot from a judge, or a ballot that outlasts the close
 - a judge who joins a contest that has a ballot
 - dropping a speaker once a ballot is cast without listing them as withdrawn
-- a speech by someone who is listed as withdrawn or as having officiated, or taking them off that list
+- a speech by someone who is listed as withdrawn or as having officiated, or taking them off that list,
+  except to put back a withdrawn speaker who is on every ballot
 - a time that isn't the last of the speaker's `timings`, a change to one of those, or removing one
   unless the contest is cancelled
 - any change to a closed contest, or to its judges, speeches, timings, placings or withdrawals,
@@ -218,6 +226,8 @@ Whichever route writes, the database refuses:
 **Also only tested:**
 - who may do what, and that an ended token changes nothing
 - that nobody else can replace the ballot of a judge who replaced their token and then voted
+- that a speaker who is dropped and put back gets the results that they'd have had anyway
+- that `timings` name the right timer, skip a repeat and stop at 100
 - that a season's tie-breaks stay as they are while it has a ballot
 - that no place or score depends on the speaking order or anyone's id (the count is never given a name)
 - that standing down changes nobody's places, points or rank (neither the count nor the ranking is

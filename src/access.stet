@@ -340,6 +340,13 @@ pub fn Organizer.withdraw(self, speaker_id: Int) -> sql.Statement {
   "insert into {Withdrawals.rows()} (contest_id, speaker_id) values ({@contest.id}, {speaker_id})"
 }
 
+pub fn Organizer.put_back(self, speaker_ids: [Int]) -> sql.Statement {
+  """
+    delete from {Withdrawals.rows()}
+    where contest_id = {@contest.id} and speaker_id = any({speaker_ids})
+    """
+}
+
 pub type Placements {}
 Placements is tables.Shared { name = "placement" }
 

@@ -55,6 +55,17 @@ pub fn voters(edit tx: Tx, contest_id: Int) -> List<Int> {
   tx.all<Int>("select judge_id from {Ballots.rows()} where contest_id = {contest_id}")
 }
 
+// Returns the withdrawn speakers who are on every ballot. A ballot ranks just the speakers of its
+// moment, so for these, none has been cast or replaced since they were last dropped.
+pub fn still_ranked(edit tx: Tx, contest_id: Int) -> List<Int> {
+  tx.all<Int>("""
+    select speaker_id from {access.withdrawals()}
+    where contest_id = {contest_id} and not exists (
+      select 1 from {Ballots.rows()}
+      where ballot.contest_id = {contest_id} and withdrawal.speaker_id <> all(ballot.ranking))
+    """)
+}
+
 // Only an open contest has ballots.
 pub fn has_ballot_from(edit tx: Tx, judge_id: Int) -> Bool {
   tx.one<Int>("select contest_id from {Ballots.rows()} where judge_id = {judge_id} limit 1")

@@ -174,6 +174,7 @@ fn change_lineup(organizer: Organizer, edit tx: Tx, people: Lineup) {
 
   progress = lineup.Progress {
     speakers,
+    still_ranked: ballot_box.still_ranked(edit tx, id),
     judges,
     timed: tx.all<Int>("select speaker_id from {speeches} where seconds is not null"),
     voters: ballot_box.voters(edit tx, id),
@@ -183,6 +184,7 @@ fn change_lineup(organizer: Organizer, edit tx: Tx, people: Lineup) {
   if progress.refusal(people) is some(refusal) { fail refusal_error(refusal) }
 
   for speaker_id in progress.withdrawn_by(people) { tx.execute(organizer.withdraw(speaker_id)) }
+  tx.execute(organizer.put_back(people.speaker_ids))
   tx.must_change(organizer.appoint(people.chair_id, people.timer_id))
   save_judges_and_speakers(edit tx, organizer, people)
 }

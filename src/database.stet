@@ -339,5 +339,17 @@ pub Migrations is db.Schema {
       "timing",
       "not exists (select 1 from contest where id = old.contest_id)",
     ),
+    // A speaker can be put back only if every ballot ranks them, by ballot_ranks_each_speaker_once.
+    db_rules.on_delete(
+      "withdrawal_stays_unless_put_back",
+      "withdrawal",
+      """
+        not exists (select 1 from contest where id = old.contest_id)
+          or exists (
+            select 1 from speech
+            where contest_id = old.contest_id and speaker_id = old.speaker_id)
+        """,
+    ),
+    db_rules.drop("withdrawal_stays_unless_cancelled"),
   ]
 }

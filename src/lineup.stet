@@ -40,10 +40,12 @@ pub fn Lineup.has_one_duty_each(self) -> Bool {
 
 pub type Refusal = judge_has_voted | speaker_has_spoken | late_speaker | late_judge | has_officiated
 
-// How far an open contest has got: who is down to speak and to judge, who has been timed, who
-// has voted, and who has recorded a time or changed the line-up as its chair.
+// How far an open contest has got: who is down to speak, who is withdrawn but still on every
+// ballot, who is down to judge, who has been timed, who has voted, and who has recorded a time or
+// changed the line-up as its chair.
 pub data Progress {
   speakers: List<Int>,
+  still_ranked: List<Int>,
   judges: List<Int>,
   timed: List<Int>,
   voters: List<Int>,
@@ -63,7 +65,10 @@ pub fn Progress.refusal(self, new: Lineup) -> Refusal? {
 
   // A ballot that's been cast still ranks each speaker exactly once.
   claim every ballot: List<Int> {
-    if result is none and not @voters.is_empty() and ballots.covers(ballot, @speakers) {
+    if result is none
+        and not @voters.is_empty()
+        and ballots.covers(ballot, @speakers)
+        and ballots.covers(ballot, @still_ranked) {
       ballots.covers(ballot, new.speaker_ids)
     }
   }
@@ -83,8 +88,9 @@ pub fn Progress.refusal(self, new: Lineup) -> Refusal? {
     match reason {
       :judge_has_voted => any judge in @voters { not new.judge_ids.has(judge) }
       :speaker_has_spoken => any speaker in @timed { not new.speaker_ids.has(speaker) }
-      :late_speaker => not @voters.is_empty()
-        and any speaker in new.speaker_ids { not @speakers.has(speaker) }
+      :late_speaker => not @voters.is_empty() and any speaker in new.speaker_ids {
+        not @speakers.has(speaker) and not @still_ranked.has(speaker)
+      }
       :late_judge => not @voters.is_empty()
         and any judge in new.judge_ids { not @judges.has(judge) }
       :has_officiated => any official in @officials { new.speaker_ids.has(official) }
@@ -94,7 +100,8 @@ pub fn Progress.refusal(self, new: Lineup) -> Refusal? {
   if not @voters.all(judge => new.judge_ids.has(judge)) { return :judge_has_voted }
   if not @timed.all(speaker => new.speaker_ids.has(speaker)) { return :speaker_has_spoken }
   if not @voters.is_empty() {
-    if new.speaker_ids.any(speaker => not @speakers.has(speaker)) { return :late_speaker }
+    ranked = @speakers + @still_ranked
+    if new.speaker_ids.any(speaker => not ranked.has(speaker)) { return :late_speaker }
     if new.judge_ids.any(judge => not @judges.has(judge)) { return :late_judge }
   }
 

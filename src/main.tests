@@ -674,7 +674,7 @@ test "the database won't lose a speaker from the results once voting has begun" 
       ("insert into withdrawal values (1, 2)", "withdrawn_speaker_has_no_speech"),
       ("insert into speech values (1, 3, 3)", "withdrawn_speaker_has_no_speech"),
       ("update withdrawal set speaker_id = 9", "withdrawal_is_never_edited"),
-      ("delete from withdrawal", "withdrawal_stays_unless_cancelled"),
+      ("delete from withdrawal", "withdrawal_stays_unless_put_back"),
     ]
     for (write, rule) in writes { expect broken_rule([write]) == rule }
 
@@ -964,6 +964,81 @@ test "a speaker who is dropped and put back is placed where the ballots have her
     expect settled(results) == ["1 Amina []", "2 Brian []", "3 Chebet []"]
     expect results.json_at("withdrawn") == "[]"
     expect table_rows() == ["1 Amina 10 false", "2 Brian 8 false", "3 Chebet 6 false"]
+  })
+}
+
+test "a speaker can't be put back if a ballot was cast without them, though another can" {
+  with_server(() => {
+    club = club_with_steps("[]")
+    contest = add_contest(People { speaker_ids: lettered("ABCD")[0] })
+    club.hold(contest, lettered("DCAB"), [])
+    expect club.keep(contest, "ABC").status() == 204
+    expect club.judges[1].vote(contest, [3, 1, 2]).status() == 204
+    expect club.keep(contest, "AB").status() == 204
+    expect refusal(club.keep(contest, "ABCD")) == "409 voting_has_begun"
+    expect club.keep(contest, "ABC").status() == 204
+
+    expect club.judges[2].vote(contest, [1, 2, 3]).status() == 204
+    club.hold(contest, [])
+    expect club.chair.close(contest).status() == 204
+    results = secretary().get("{contest}/results")
+    expect settled(results) == ["1 Chebet []", "2 Amina []", "3 Brian []"]
+    expect column(results, "withdrawn", "speaker_id") == [10]
+  })
+}
+
+test "a speaker can't be put back once a ballot is replaced, or once she has officiated" {
+  with_server(() => {
+    (club, contest, other, spared) = (new_club(), add_contest(), add_contest(), add_contest())
+    for path in [contest, other, spared] {
+      club.hold(path, lettered("ABC"), [])
+      expect club.chair.line_up(path, People { timer_id: 3, speaker_ids: [1, 2] }).status() == 204
+    }
+
+    club.hold(contest, lettered("AB"), [])
+    expect refusal(club.keep(contest, "ABC")) == "409 voting_has_begun"
+    expect club.speakers[2].time(other, 1, 300).status() == 204
+    expect refusal(club.keep(other, "ABC")) == "409 has_officiated"
+    expect refusal(club.judges[1].vote(spared, [1, 2, 3])) == "400 bad_ranking"
+    expect secretary_lines_up(spared, People {}).status() == 204
+    expect test_db.rows("select contest_id from withdrawal order by contest_id") == [["1"], ["2"]]
+  })
+}
+
+test "of a ballot without a speaker and a line-up that puts her back that race, only one is accepted" {
+  seat = each(0, 1)
+  with_server(() => {
+    (club, contest) = (new_club(), add_contest())
+    club.hold(contest, lettered("ABC"), [])
+    expect club.keep(contest, "AB").status() == 204
+    statuses = simulate(only: [], () => tasks.map_index(2, at => match at {
+      0 => club.judges[seat].vote(contest, [1, 2]).status()
+      else => club.keep(contest, "ABC").status()
+    }))
+
+    expect statuses == [204, 409] or statuses == [400, 204]
+  })
+}
+
+// Juma voted, Chebet was dropped, Kamau voted, and Brian was dropped.
+const rows_before_putting_back: Sql = """
+  insert into member (name) values
+    ('Amina'), ('Brian'), ('Chebet'), ('Juma'), ('Kamau'), ('Lulu'), ('Wanjiru'), ('Otieno');
+  insert into season (name, best_of) values ('2027', 3);
+  with added as (
+    insert into contest (season_id, title, held_on, min_seconds, max_seconds, chair_id, timer_id)
+    values (1, 'Past', '2027-01-05', 270, 450, 7, 8) returning id)
+  insert into judge select id, generate_series(4, 6) from added;
+  insert into speech values (1, 1, 1);
+  insert into ballot values (1, 4, array[3, 2, 1]), (1, 5, array[2, 1]);
+  insert into withdrawal values (1, 2), (1, 3)
+  """
+
+test "a speaker who was dropped before an upgrade can be put back by the same rule" {
+  old_steps = database.Migrations.steps[..47]
+  test_db.run(main, old_steps, inserts: [rows_before_putting_back], () => {
+    expect refusal(secretary_lines_up("/contests/1", People {})) == "409 voting_has_begun"
+    expect secretary_lines_up("/contests/1", People { speaker_ids: [1, 2] }).status() == 204
   })
 }
 
@@ -1756,7 +1831,8 @@ fn Club.probe_with_writes(self, cast: [List<Int>]) {
 
   expect refusal(juma.vote(contest, [1, 2])) == "400 bad_ranking"
   expect refusal(@chair.line_up(contest, People { judge_ids: [5, 6, 9] })) == "409 judge_has_voted"
-  expect @chair.line_up(contest, People { speaker_ids: [1, 2] }).status() == 204
+  for speakers in ["AB", "ABC", "AB"] { expect @keep(contest, speakers).status() == 204 }
+  expect juma.vote(contest, cast[0].filter(id => id != 3)).status() == 204
   expect refusal(@chair.line_up(contest, People {})) == "409 voting_has_begun"
   expect refusal(@chair.close(contest)) == "409 time_missing"
   @hold(contest, [], [300, 451])
