@@ -1,8 +1,8 @@
 #!/usr/bin/env python3
 """Runs the built server at its limits: a contest of 50 speakers whose 100 judges vote at once, a
-season of 200 contests, a contest that loses all but one of its 50 speakers, ones in which all 50
-are level, and a table of 10,000 speakers who stand down. The results are compared with ones worked
-out here."""
+season of 200 contests, a contest that loses all but one of its 50 speakers, one that gets them back
+and has 5,000 timings, ones in which all 50 are level, and a table of 10,000 speakers who stand down.
+The results are compared with ones worked out here."""
 import json
 import os
 import random
@@ -135,6 +135,40 @@ def withdraw_all_but_one():
     assert [row["speaker_id"] for row in results["withdrawn"]] == speakers[1:]
 
 
+def put_back_retime_and_cancel():
+    """After 100 ballots, 49 speakers are dropped and put back, and each is timed 100 times."""
+    chair, timer, outsider, *others = [add_member(n) for n in range(153)]
+    judges, speakers = others[:100], others[100:]
+    season = call("secretary", "POST", "/seasons", {"name": "2029"})["id"]
+    lineup = {"chair_id": chair, "timer_id": timer, "judge_ids": judges, "speaker_ids": speakers}
+    added = call("secretary", "POST", "/contests", {**new_contest(lineup), "season_id": season})
+    contest = f"/contests/{added['id']}"
+
+    def vote(judge):
+        call(judge, "PUT", f"{contest}/ballot", {"ranking": speakers})
+
+    list(pool.map(vote, judges[:-1]))
+    swapped = {**lineup, "judge_ids": judges[:-1] + [outsider]}
+    assert call(chair, "PUT", f"{contest}/lineup", swapped, [409])["code"] == "voting_has_begun"
+    vote(judges[-1])
+    call(chair, "PUT", f"{contest}/lineup", {**lineup, "speaker_ids": speakers[:1]})
+    call(chair, "PUT", f"{contest}/lineup", lineup)
+
+    def retime(speaker):
+        path = f"{contest}/times/{speaker}"
+        for seconds in range(301, 401):
+            call(timer, "PUT", path, {"seconds": seconds})
+        assert call(timer, "PUT", path, {"seconds": 401}, [409])["code"] == "too_many_timings"
+
+    list(pool.map(retime, speakers))
+    timings = [{"seconds": seconds, "timer_id": timer} for seconds in range(301, 401)]
+    shown = call(outsider, "GET", contest)["speakers"]
+    assert [(row["seconds"], row["timings"]) for row in shown] == [(400, timings)] * 50
+
+    call(chair, "DELETE", contest)
+    call(chair, "GET", contest, expected=[404])
+
+
 def expected_splits(group, place, steps, ballots):
     """Returns the place and `settled_by` of each member of a group whose majorities are at 26th."""
     ranks = {speaker: [ballot.index(speaker) + 1 for ballot in ballots] for speaker in group}
@@ -252,6 +286,7 @@ try:
     chosen = call("secretary", "POST", "/seasons/1/close")["representative_id"]
     assert totals[chosen] == max(totals.values())
     withdraw_all_but_one()
+    put_back_retime_and_cancel()
     settle_largest_ties()
     stand_down_in_largest_table()
 finally:
