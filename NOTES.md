@@ -23,7 +23,7 @@ None is open.
 8. A season closes only when it has no open contest. It then takes no more contests, and its table
    and its representative never change.
 9. Once the secretary or its member is told that a token is replaced or ended, it changes nothing,
-   even by a request that was already on its way.
+   even by a request that was already on its way. Restoring a backup undoes this, as README.md says.
 10. Once I've replaced my own token and voted, nobody else can replace my ballot.
 11. Every speaker who was on a cast ballot is in that contest's results exactly once: placed,
     disqualified or withdrawn.

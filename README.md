@@ -129,6 +129,19 @@ cancelled and set up again.
 Whoever runs the database can read ballots. Even deleted ones stay in its backups, and in its files
 until Postgres reuses the space.
 
+## After restoring a backup
+**A restore brings back tokens that were ended or replaced since the backup,** and those made since
+stop working. The service can't know that this has happened, and gives no warning.
+
+The secretary should do this before anyone else can reach the service again:
+1. End every member's token, with `DELETE /members/:id/token`, including those of members who've left.
+2. Cancel each open contest that has a ballot, since its voters can't get a new token until then. That
+   includes any that had been cancelled for a forged ballot. Set up again those that are still needed.
+3. Make a new token for each current member, and tell them of the restore.
+
+Members should then replace that token as soon as they get it, and tell the secretary if an older one
+still works. Anything else that they did after the backup, such as standing down, has to be done again.
+
 ## Routes
 "Anyone" is any member or the secretary.
 
