@@ -50,6 +50,10 @@ def start():
     raise SystemExit("the server didn't start")
 
 
+def psql(transaction):
+    subprocess.run(["psql", "--quiet", "--command", transaction, os.environ["DATABASE_URL"]], check=True)
+
+
 def add_member(n):
     member = call("secretary", "POST", "/members", {"name": f"{n} ".ljust(200, "ũ")})["id"]
     tokens[member] = call("secretary", "POST", f"/members/{member}/token")["token"]
@@ -136,7 +140,7 @@ def withdraw_all_but_one():
 
 
 def put_back_retime_and_cancel():
-    """After 100 ballots, 49 speakers are dropped and put back, and each is timed 100 times."""
+    """After 100 ballots, 49 speakers are dropped and put back, and each gets 100 timings."""
     chair, timer, outsider, *others = [add_member(n) for n in range(153)]
     judges, speakers = others[:100], others[100:]
     season = call("secretary", "POST", "/seasons", {"name": "2029"})["id"]
@@ -154,9 +158,16 @@ def put_back_retime_and_cancel():
     call(chair, "PUT", f"{contest}/lineup", {**lineup, "speaker_ids": speakers[:1]})
     call(chair, "PUT", f"{contest}/lineup", lineup)
 
+    # Sending the first 95 of each would take a quarter of a minute.
+    psql(f"""
+        insert into timing select contest_id, speaker_id, number, 300 + number, {timer}
+        from speech, generate_series(1, 95) as number where contest_id = {added['id']};
+        update speech set seconds = 395 where contest_id = {added['id']}
+        """)
+
     def retime(speaker):
         path = f"{contest}/times/{speaker}"
-        for seconds in range(301, 401):
+        for seconds in range(396, 401):
             call(timer, "PUT", path, {"seconds": seconds})
         assert call(timer, "PUT", path, {"seconds": 401}, [409])["code"] == "too_many_timings"
 
@@ -244,8 +255,8 @@ def add_largest_season():
         insert into placement select contest_id, speaker_id, turn, turn, 3 from speech join {held} on id = contest_id;
         update contest set is_closed = true where season_id = {season}
         """
-    for transaction in [set_up, close]:
-        subprocess.run(["psql", "--quiet", "--command", transaction, os.environ["DATABASE_URL"]], check=True)
+    psql(set_up)
+    psql(close)
     return season
 
 
