@@ -40,6 +40,98 @@ fn add_member(name: Str) -> Person {
 // Returns the status of a refusal, and its code.
 fn refusal(reply: Reply) -> Text { "{reply.status()} {reply.text_at("code")}" }
 
+// ## Starting the server
+
+test "the server won't start without an ADMIN_TOKEN of 16 bytes, and anyone can see that it's up" {
+  _ = Keys.known.swap_remove("ADMIN_TOKEN")
+  test_db.run(main, database.Migrations.steps, autostart: false, () => {
+    unset = scenarios.run_command("")
+    expect unset.exit_code == 2 and unset.stderr.contains("ADMIN_TOKEN: it isn't set")
+
+    Keys.put("ADMIN_TOKEN", "a".repeat(15))
+    short = scenarios.run_command("")
+    expect short.exit_code == 2
+    expect short.stderr.contains("ADMIN_TOKEN: it's under 16 bytes, so it could be guessed")
+
+    Keys.put("ADMIN_TOKEN", "a".repeat(16))
+    start([])
+    expect becomes_true(10s, () => anonymous().get("/healthz").end is :status(200))
+  })
+}
+
+// ## Requests of every kind
+
+// Returns the status of a refusal, and the field that was at fault.
+fn bad_field(reply: Reply) -> Text { "{reply.status()} {reply.text_at("field")}" }
+
+fn named(name: Str) -> Text { json.object().put("name", name).finish() }
+
+fn add_eight_members() {
+  for name in ["Amina", "Brian", "Chebet", "Juma", "Kamau", "Lulu", "Wanjiru", "Otieno"] {
+    _ = add_member(name)
+  }
+}
+
+fn names_on(page: Reply) -> List<Text> {
+  List.filled_by(Size(page.int_at("items.size")), at => page.text_at("items.{at}.name"))
+}
+
+test "a list comes a page at a time, with 1 to 100 items on each" {
+  with_server(() => {
+    add_eight_members()
+    first = secretary().get("/members?limit=3")
+    expect names_on(first) == ["Amina", "Brian", "Chebet"]
+    second = secretary().get("/members?limit=3&after={first.text_at("next")}")
+    expect names_on(second) == ["Juma", "Kamau", "Lulu"]
+    third = secretary().get("/members?limit=3&after={second.text_at("next")}")
+    expect names_on(third) == ["Wanjiru", "Otieno"]
+    expect not third.body.contains(`"next"`)
+
+    expect secretary().get("/seasons?limit=100").status() == 200
+    for limit in [0, 101] {
+      expect bad_field(secretary().get("/seasons?limit={limit}")) == "400 limit"
+    }
+  })
+}
+
+test "a member, a season or a contest that's sent twice under one key is added once" {
+  with_server(() => {
+    add_eight_members()
+    for (path, body, id) in [
+      ("/members", named("Daudi"), 9),
+      ("/seasons", named("2027"), 1),
+      ("/contests", contest_body(), 1),
+    ] {
+      for _ in 0..2 {
+        added = secretary().with_header("idempotency-key", "add{path}").post(path, body)
+        expect added.status() == 201 and added.int_at("id") == id
+      }
+
+      expect secretary().get(path).int_at("items.size") == id
+    }
+
+    reused = secretary().with_header("idempotency-key", "add/members")
+    expect refusal(reused.post("/members", named("Njeri"))) == "409 key_reused"
+    namesake = secretary().post("/members", named("Daudi"))
+    expect namesake.status() == 201 and namesake.int_at("id") == 10
+  })
+}
+
+test "a name or a title has up to 200 characters, however many bytes they take" {
+  with_server(() => {
+    _ = new_club()
+    (longest, too_long) = ("ũ".repeat(200), "ũ".repeat(201))
+    for path in ["/members", "/seasons"] {
+      expect secretary().post(path, named(longest)).status() == 201
+      expect bad_field(secretary().post(path, named(too_long))) == "400 name"
+    }
+
+    body = contest_body().replace("Humorous speeches", longest)
+    expect secretary().post("/contests", body).status() == 201
+    expect bad_field(secretary().post("/contests", body.replace(longest, too_long))) == "400 title"
+  })
+}
+
 // ## Members
 
 test "the secretary adds members, who need a name" {
@@ -82,6 +174,13 @@ test "the secretary starts a season, in which three contests count unless they s
     listed = amina.get("/seasons")
     expect listed.int_at("items.size") == 2
     expect listed.int_at("items.0.best_of") == 3 and listed.int_at("items.1.best_of") == 2
+  })
+}
+
+test "a season counts up to 200 of each speaker's contests" {
+  with_server(() => {
+    expect secretary().post("/seasons", `{"name":"2027","best_of":200}`).status() == 201
+    expect bad_field(secretary().post("/seasons", `{"name":"2028","best_of":201}`)) == "400 best_of"
   })
 }
 
@@ -184,6 +283,27 @@ test "a contest needs a season, fair limits, three judges and one duty for each 
   })
 }
 
+test "a contest is held on a day that exists" {
+  with_server(() => {
+    _ = new_club()
+    body = contest_body().replace("2027-03-02", "2028-02-29")
+    expect secretary().post("/contests", body).status() == 201
+    expect bad_field(secretary().post("/contests", body.replace("2028", "2027"))) == "400 held_on"
+  })
+}
+
+test "a contest has at most 50 speakers and 100 judges" {
+  with_server(() => {
+    _ = new_club()
+    expect broken_rule(["insert into member (name) select generate_series(10, 160)"]) is none
+    ids = List.filled_by(151, at => 10 + at)
+    for (speakers, expected) in [(51, "400 lineup.speaker_ids"), (50, "400 lineup.judge_ids")] {
+      people = People { speaker_ids: ids[..speakers], judge_ids: ids[speakers..] }
+      expect bad_field(secretary().post("/contests", contest_body(people))) == expected
+    }
+  })
+}
+
 // ## Timing
 
 fn Person.time(self, contest: Str, speaker_id: Int, seconds: Int) -> Reply {
@@ -207,6 +327,26 @@ test "only the contest's timer records a length, and they can correct it" {
     expect secretary().get(contest).json_at("speakers.0.seconds") == "null"
     expect secretary().get(contest).json_at("speakers.1.seconds") == "300"
     expect secretary().get(other).json_at("speakers.1.seconds") == "null"
+  })
+}
+
+test "a length is at most a day, and both time limits may be the same" {
+  with_server(() => {
+    club = new_club()
+    added = secretary().post("/contests", contest_body(max_seconds: 300).replace("270", "300"))
+    expect added.status() == 201
+    contest = "/contests/{added.int_at("id")}"
+    expect bad_field(club.timer.time(contest, 1, 86_401)) == "400 seconds"
+    club.hold(contest, lettered("ABC ABC ABC"), [86_400, 299, 300])
+    expect club.chair.close(contest).status() == 204
+
+    results = secretary().get("{contest}/results")
+    expect settled(results) == ["1 Chebet []"]
+    expect table_rows() == ["1 Chebet 10 false"]
+    expect results.text_at("disqualified.0.explanation")
+      == "Amina spoke for 1440:00, which is over the maximum of 5:00."
+    expect results.text_at("disqualified.1.explanation")
+      == "Brian spoke for 4:59, which is under the minimum of 5:00."
   })
 }
 
@@ -780,6 +920,23 @@ test "a judge can be replaced until the first ballot, and after it only the chai
   })
 }
 
+test "a late judge and a late speaker get the same code, and the speaker's words come first" {
+  with_server(() => {
+    (club, contest) = (new_club(), add_contest())
+    (mumbi, njeri) = (add_member("Mumbi").id, add_member("Njeri").id)
+    club.hold(contest, lettered("ABC"), [])
+    late_judge = People { judge_ids: [4, 5, mumbi] }
+    both_late = People { ..late_judge, speaker_ids: [1, 2, 3, njeri] }
+    for (people, words) in [
+      (late_judge, "A judge can't join the panel once a ballot has been cast."),
+      (both_late, "A speaker can't be added once a ballot has been cast."),
+    ] {
+      reply = club.chair.line_up(contest, people)
+      expect refusal(reply) == "409 voting_has_begun" and reply.text_at("error") == words
+    }
+  })
+}
+
 test "the database won't add a judge to a contest that has a ballot" {
   with_server(() => {
     (club, contest, _) = (new_club(), add_contest(), add_contest())
@@ -881,6 +1038,17 @@ test "a cancellation that's repeated under its key gets the first reply" {
       (contest, keyed) = (add_contest(), sender.with_header("idempotency-key", "cancel-1"))
       for _ in 0..2 { expect keyed.delete(contest).status() == 204 }
       expect sender.delete(contest).status() == 404
+    }
+  })
+}
+
+test "a cancellation's key is looked at before whether its contest exists or is open" {
+  with_server(() => {
+    new_club().play([1, 2, 3])
+    keyed = secretary().with_header("idempotency-key", "cancel-1")
+    expect keyed.delete(add_contest()).status() == 204
+    for contest in ["/contests/1", "/contests/99"] {
+      expect refusal(keyed.delete(contest)) == "409 key_reused"
     }
   })
 }
