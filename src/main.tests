@@ -1,6 +1,5 @@
 // These tests run the real server beside an empty database, on a simulated network and clock.
 import json
-import keys { FakeKeys }
 import sim
 import sql
 import tasks
@@ -8,63 +7,38 @@ import server/access_test { Customer }
 import server/db { Schema }
 import server/request_search
 import server/scenarios {
-  Reply, TestClient, anonymous, as_user, becomes_true, checkpoint, kill, start, wait,
+  Reply, TestClient, anonymous, becomes_true, checkpoint, kill, start, wait,
 }
 import server/test_db
 import server/two_worlds
+import ./scenes/helpers {
+  Club, Duty, Fate, People, Person, Seat, Wish, add_contest, add_member, add_past_contests,
+  add_season, admin_setting, all_steps, ask, bad_field, broken_rule, close_season, club_after,
+  club_with_steps, column, contest_body, contest_rows, expect_timings, explanation_at,
+  is_refused_by_database, leader_id, lettered, lock_seasons, named, new_club, refusal, season_table,
+  secretary, secretary_asks_for_token, secretary_lines_up, set_steps, settled, shown_steps,
+  stored_ballots, stored_contests, table_rows, winners, with_server, with_token,
+}
 
 with scenarios
-
-const admin_token: Str = "the secretary's token for tests"
-
-// The test database accepts any client, so its password is empty.
-with Keys, KeyChecks =
-  FakeKeys.with_keys([("DATABASE_URL", "".bytes), ("ADMIN_TOKEN", admin_token.bytes)])
-
-fn with_server(scene: fn()) { test_db.run(main, database.Migrations.steps, scene) }
-
-fn with_token(name: Str, token: Str) -> TestClient {
-  as_user(name).with_header("authorization", "Bearer {token}")
-}
-
-fn secretary() -> TestClient { with_token("secretary", admin_token) }
-
-data Person { id: Int, client: TestClient }
-
-fn add_member(name: Str) -> Person {
-  id = secretary().post("/members", json.object().put("name", name).finish()).int_at("id")
-  token = secretary().post("/members/{id}/token", "").text_at("token")
-  Person { id, client: with_token(name, token) }
-}
-
-// Returns the status of a refusal, and its code.
-fn refusal(reply: Reply) -> Text { "{reply.status()} {reply.text_at("code")}" }
 
 // ## Starting the server
 
 test "the server won't start without an ADMIN_TOKEN of 16 bytes, and anyone can see that it's up" {
-  _ = Keys.known.swap_remove("ADMIN_TOKEN")
   test_db.run(main, database.Migrations.steps, autostart: false, () => {
     unset = scenarios.run_command("")
     expect unset.exit_code == 2 and unset.stderr.contains("ADMIN_TOKEN: it isn't set")
 
-    Keys.put("ADMIN_TOKEN", "a".repeat(15))
-    short = scenarios.run_command("")
+    short = scenarios.run_command("ADMIN_TOKEN={"a".repeat(15)}")
     expect short.exit_code == 2
     expect short.stderr.contains("ADMIN_TOKEN: it's under 16 bytes, so it could be guessed")
 
-    Keys.put("ADMIN_TOKEN", "a".repeat(16))
-    start([])
+    start(["ADMIN_TOKEN={"a".repeat(16)}"])
     expect becomes_true(10s, () => anonymous().get("/healthz").end is :status(200))
   })
 }
 
 // ## Requests of every kind
-
-// Returns the status of a refusal, and the field that was at fault.
-fn bad_field(reply: Reply) -> Text { "{reply.status()} {reply.text_at("field")}" }
-
-fn named(name: Str) -> Text { json.object().put("name", name).finish() }
 
 fn add_eight_members() {
   for name in ["Amina", "Brian", "Chebet", "Juma", "Kamau", "Lulu", "Wanjiru", "Otieno"] {
@@ -194,50 +168,6 @@ test "seasons' names are compared exactly" {
 
 // ## Contests
 
-// The members of a club, who all have a duty in `People {}` but for the visitor. Its season is 1.
-data Club {
-  speakers: List<Person>,
-  judges: List<Person>,
-  chair: Person,
-  timer: Person,
-  visitor: Person,
-}
-
-// The speakers' ids are 1 to 3, and the judges' are 4 to 6.
-fn new_club(best_of: Int = 2) -> Club {
-  season = json.object().put("name", "2027").put("best_of", best_of).finish()
-  expect secretary().post("/seasons", season).int_at("id") == 1
-  Club {
-    speakers: ["Amina", "Brian", "Chebet"].map(name => add_member(name)),
-    judges: ["Juma", "Kamau", "Lulu"].map(name => add_member(name)),
-    chair: add_member("Wanjiru"),
-    timer: add_member("Otieno"),
-    visitor: add_member("Zawadi"),
-  }
-}
-
-data People is json.Json {
-  chair_id: Int = 7,
-  timer_id: Int = 8,
-  judge_ids: List<Int> = [4, 5, 6],
-  speaker_ids: List<Int> = [1, 2, 3],
-}
-
-fn contest_body(people: People = People {}, season_id: Int = 1, max_seconds: Int = 450) -> Text {
-  json.object()
-    .put("season_id", season_id)
-    .put("title", "Humorous speeches")
-    .put("held_on", "2027-03-02")
-    .object("limits", json.object().put("min_seconds", 270).put("max_seconds", max_seconds))
-    .put("lineup", people)
-    .finish()
-}
-
-// Returns the new contest's path.
-fn add_contest(people: People = People {}, season_id: Int = 1) -> Text {
-  "/contests/{secretary().post("/contests", contest_body(people, season_id)).int_at("id")}"
-}
-
 test "the secretary sets a contest up, and any member can see it" {
   with_server(() => {
     club = new_club()
@@ -306,10 +236,6 @@ test "a contest has at most 50 speakers and 100 judges" {
 
 // ## Timing
 
-fn Person.time(self, contest: Str, speaker_id: Int, seconds: Int) -> Reply {
-  @client.put("{contest}/times/{speaker_id}", json.object().put("seconds", seconds).finish())
-}
-
 test "only the contest's timer records a length, and they can correct it" {
   with_server(() => {
     (club, contest) = (new_club(), add_contest())
@@ -351,37 +277,6 @@ test "a length is at most a day, and both time limits may be the same" {
 }
 
 // ## Ballots
-
-fn Person.vote(self, contest: Str, ranking: [Int]) -> Reply {
-  @client.put("{contest}/ballot", json.object().put("ranking", ranking).finish())
-}
-
-fn stored_ballots() -> List<List<Text?>> {
-  test_db.rows("select judge_id, ranking from ballot order by contest_id, judge_id")
-}
-
-// Writes straight to the database, as a route with a bug might.
-fn is_refused_by_database(statement: sql.Statement) -> Bool {
-  with db.Pool = db.new_pool(), db.Db = test_db.of_scene() {
-    db.transaction(tx => tx.execute(statement)) catch _ { return true }
-  }
-
-  false
-}
-
-// Sends these in one transaction, and returns the name of the rule that refuses them, if any does.
-fn broken_rule(statements: [sql.Statement]) -> Text? {
-  with db.Pool = db.new_pool(), db.Db = test_db.of_scene() {
-    db.transaction(tx => {
-      for statement in statements { tx.execute(statement) }
-    }) catch e {
-      reason = "{e}"
-      return reason.trim_prefix("it broke the rule ")
-    }
-  }
-
-  none
-}
 
 test "a judge has one ballot, which ranks each speaker exactly once" {
   with_server(() => {
@@ -435,19 +330,6 @@ test "the database won't leave a contest with under three judges" {
 }
 
 // ## Closing
-
-fn Person.close(self, contest: Str) -> Reply { @client.post("{contest}/close", "") }
-
-// Casts a ballot for each judge, and times speakers 1, 2 and so on.
-fn Club.hold(self, contest: Str, cast: [List<Int>], lengths: [Int] = [300, 300, 300]) {
-  for at, ranking in cast { expect @judges[at].vote(contest, ranking).status() == 204 }
-  for at, seconds in lengths { expect @timer.time(contest, at + 1, seconds).status() == 204 }
-}
-
-// Returns one field of each item in a reply's list.
-fn column(reply: Reply, list: Str, field: Str) -> List<Int> {
-  List.filled_by(Size(reply.int_at("{list}.size")), at => reply.int_at("{list}.{at}.{field}"))
-}
 
 test "closing places the speakers who kept to time, and destroys that contest's ballots" {
   with_server(() => {
@@ -566,13 +448,6 @@ test "the database keeps a closed contest's judges, speeches and placings as the
   })
 }
 
-fn winners(contest: Str) -> List<Int> {
-  results = secretary().get("{contest}/results")
-  column(results, "placings", "speaker_id")
-    .first_items(column(results, "placings", "place").count(place => place == 1))
-    .sorted()
-}
-
 test "a ballot or a time that races the close is either counted or refused" {
   with_server(() => {
     (club, contest) = (new_club(), add_contest())
@@ -605,10 +480,6 @@ test "whatever fails during a close, the ballots aren't lost before they're coun
 }
 
 // ## Changing plans
-
-fn Person.line_up(self, contest: Str, people: People) -> Reply {
-  @client.put("{contest}/lineup", json.encode(people))
-}
 
 test "the secretary or the chair changes a line-up" {
   with_server(() => {
@@ -689,8 +560,6 @@ test "the results list a speaker who was dropped after voting began, who gets no
   })
 }
 
-type Fate = in_time | disqualified | dropped
-
 // Returns the speakers whom a reader would take an explanation's places to be among.
 fn speakers_meant(explanation: Str, fates: [Fate]) -> List<Int> {
   is_closed_up = explanation.contains("only speakers who kept to time")
@@ -729,8 +598,6 @@ test "what an explanation says the judges did is true of the ballots that they c
     }
   })
 }
-
-type Seat = Int where 0 <= it <= 2
 
 // Each seat is one of the three judges or speakers. A speaker who's out of the line-up is put back.
 type EveningStep =
@@ -841,13 +708,19 @@ const rows_before_withdrawals: Sql = """
 
 test "an upgrade lists those already dropped from an open contest, and none for a closed one" {
   old_steps = database.Migrations.steps[..27]
-  test_db.run(main, old_steps, inserts: [rows_before_withdrawals], () => {
-    token = secretary_asks_for_token(7).text_at("token")
-    expect with_token("Wanjiru", token).post("/contests/1/close", "").status() == 204
-    expect column(secretary().get("/contests/1/results"), "withdrawn", "speaker_id") == [3]
-    expect secretary().get("/contests/2/results").json_at("withdrawn") == "[]"
-    for contest in ["/contests/1", "/contests/2"] { expect winners(contest) == [2] }
-  })
+  test_db.run(
+    main,
+    old_steps,
+    settings: [admin_setting],
+    inserts: [rows_before_withdrawals],
+    () => {
+      token = secretary_asks_for_token(7).text_at("token")
+      expect with_token("Wanjiru", token).post("/contests/1/close", "").status() == 204
+      expect column(secretary().get("/contests/1/results"), "withdrawn", "speaker_id") == [3]
+      expect secretary().get("/contests/2/results").json_at("withdrawn") == "[]"
+      for contest in ["/contests/1", "/contests/2"] { expect winners(contest) == [2] }
+    },
+  )
 }
 
 test "of a first ballot and a late speaker that race, only one is accepted" {
@@ -860,10 +733,6 @@ test "of a first ballot and a late speaker that race, only one is accepted" {
 
     expect statuses == [204, 409] or statuses == [400, 204]
   })
-}
-
-fn secretary_lines_up(contest: Str, people: People) -> Reply {
-  secretary().put("{contest}/lineup", json.encode(people))
 }
 
 test "once a ballot is cast, a judge who hasn't voted can be dropped, but none added or put back" {
@@ -995,8 +864,6 @@ test "the secretary cancels a contest, unless it's closed" {
   })
 }
 
-fn Person.cancel(self, contest: Str) -> Reply { @client.delete(contest) }
-
 test "a chair who is told of a forged ballot can cancel the contest, and no other member can" {
   with_server(() => {
     (club, contest, _) = (new_club(), add_contest(), add_contest(People { chair_id: 9 }))
@@ -1112,11 +979,6 @@ test "however far an open contest has got, its current chair alone can cancel it
 
 // ## Putting a speaker back
 
-// Sends a line-up with these speakers, such as "ABD", and the usual officials.
-fn Club.keep(self, contest: Str, speakers: Str) -> Reply {
-  @chair.line_up(contest, People { speaker_ids: lettered(speakers)[0] })
-}
-
 test "a speaker who is dropped and put back is placed where the ballots have her" {
   with_server(() => {
     (club, contest) = (new_club(), add_contest())
@@ -1204,10 +1066,16 @@ const rows_before_putting_back: Sql = """
 
 test "a speaker who was dropped before an upgrade can be put back by the same rule" {
   old_steps = database.Migrations.steps[..47]
-  test_db.run(main, old_steps, inserts: [rows_before_putting_back], () => {
-    expect refusal(secretary_lines_up("/contests/1", People {})) == "409 voting_has_begun"
-    expect secretary_lines_up("/contests/1", People { speaker_ids: [1, 2] }).status() == 204
-  })
+  test_db.run(
+    main,
+    old_steps,
+    settings: [admin_setting],
+    inserts: [rows_before_putting_back],
+    () => {
+      expect refusal(secretary_lines_up("/contests/1", People {})) == "409 voting_has_begun"
+      expect secretary_lines_up("/contests/1", People { speaker_ids: [1, 2] }).status() == 204
+    },
+  )
 }
 
 type FieldStep = votes(Seat, marks: [u8; 4]) | drops(Seat) | puts_back(Seat)
@@ -1269,16 +1137,6 @@ test "a speaker can be put back exactly until the next ballot, and it's as if th
 }
 
 // ## Showing changed times
-
-data Entry { seconds: Int, timer_id: Int? }
-Entry is json.Json { writes_null = true }
-
-// Checks a speaker's `timings`, given as seconds and a timer's id, and that the last is their time.
-fn expect_timings(shown: Reply, at: Int, expected: [(Int, Int?)]) {
-  entries = expected.map(((seconds, timer_id)) => Entry { seconds, timer_id })
-  expect shown.json_at("speakers.{at}.timings") == json.encode(entries)
-  expect shown.json_at("speakers.{at}.seconds") == json.encode(entries.last()?.seconds)
-}
 
 test "a time that another timer changed is shown with both timers, and the latest counts" {
   with_server(() => {
@@ -1387,7 +1245,7 @@ const rows_before_timings: Sql = """
 
 test "after an upgrade, an old time is the first of a speaker's timings, and has no timer" {
   old_steps = database.Migrations.steps[..47]
-  test_db.run(main, old_steps, inserts: [rows_before_timings], () => {
+  test_db.run(main, old_steps, settings: [admin_setting], inserts: [rows_before_timings], () => {
     shown = secretary().get("/contests/1")
     expect_timings(shown, 0, [(300, none)])
     expect_timings(shown, 1, [])
@@ -1624,11 +1482,6 @@ test "of an official's first act and a line-up that has them speak that race, on
 
 // ## Ending a token
 
-// The server sees this person's token at once, and the rest of their request `over` some time.
-fn Person.slowly(self, over: Duration) -> Person {
-  Person { id: @id, client: @client.with_slow_body(over) }
-}
-
 test "a ballot that's on its way when its token is replaced doesn't replace the judge's own" {
   with_server(() => {
     (club, contest) = (new_club(), add_contest())
@@ -1644,38 +1497,6 @@ test "a ballot that's on its way when its token is replaced doesn't replace the 
     expect stored_ballots() == [["4", `{1,2,3}`]]
     expect statuses == [401, 204]
   })
-}
-
-// Each write that a member can make.
-type Duty = vote | time | line_up | close | cancel | stand_down | take_back
-
-fn Club.whose(self, duty: Duty) -> Person {
-  match duty {
-    :vote => @judges[0]
-    :time => @timer
-    :line_up | :close | :cancel => @chair
-    :stand_down | :take_back => @speakers[0]
-  }
-}
-
-fn Person.perform(self, duty: Duty, contest: Str) -> Reply {
-  match duty {
-    :vote => @vote(contest, [3, 2, 1])
-    :time => @time(contest, 1, 500)
-    :line_up => @line_up(contest, People { speaker_ids: [3, 2, 1] })
-    :close => @client.post("{contest}/close", `{}`)
-    :cancel => @client.call("DELETE", contest, `{}`)
-    :stand_down => @client.put("/seasons/1/stood-down/{@id}", `{}`)
-    :take_back => @client.call("DELETE", "/seasons/1/stood-down/{@id}", `{}`)
-  }
-}
-
-fn stored_contests() -> List<List<Text?>> {
-  stored_ballots()
-    + test_db.rows("select * from contest order by id")
-    + test_db.rows("select * from speech order by contest_id, speaker_id")
-    + test_db.rows("select * from timing order by contest_id, speaker_id, number")
-    + test_db.rows("select * from stand_down order by season_id, speaker_id")
 }
 
 type Ending = replaced_by_secretary | replaced_by_member | revoked
@@ -1717,15 +1538,6 @@ test "once the secretary or a member is told that a token has ended, it changes 
 }
 
 // ## Keeping a ballot from the secretary
-
-fn Person.ask_for_token(self) -> Reply { @client.post("/members/{@id}/token", "") }
-fn secretary_asks_for_token(id: Int) -> Reply { secretary().post("/members/{id}/token", "") }
-
-// Returns whoever acts in this person's name with the token that a reply gave.
-fn Person.with_new_token(self, given: Reply) -> Person {
-  expect given.status() == 201
-  Person { id: @id, client: with_token("member {@id}", given.text_at("token")) }
-}
 
 fn Person.is_signed_in(self) -> Bool {
   status = @client.get("/members").status()
@@ -2055,13 +1867,6 @@ test "no reply depends on what an uncounted ballot says, or on who cast a counte
 
 // ## The season table
 
-// Holds and closes a contest in which the judges agree.
-fn Club.play(self, ranking: [Int], lengths: [Int] = [300, 300, 300], season_id: Int = 1) {
-  contest = add_contest(season_id: season_id)
-  @hold(contest, List.filled(3, copy ranking), lengths)
-  expect @chair.close(contest).status() == 204
-}
-
 test "the table adds up each speaker's best closed contests of that season" {
   with_server(() => {
     club = new_club()
@@ -2089,8 +1894,6 @@ test "the table adds up each speaker's best closed contests of that season" {
   })
 }
 
-fn close_season() -> Reply { secretary().post("/seasons/1/close", "") }
-
 test "closing a season names its leader as the representative, for good" {
   with_server(() => {
     club = new_club()
@@ -2112,18 +1915,6 @@ test "closing a season names its leader as the representative, for good" {
     expect refusal(secretary().post("/contests", contest_body())) == "409 season_closed"
     expect is_refused_by_database("update season set representative_id = 1")
   })
-}
-
-// Pads season 1 with closed contests in which nobody was placed.
-fn add_past_contests(count: Int) {
-  expect broken_rule([
-    """
-      insert into contest (season_id, title, held_on, min_seconds, max_seconds, chair_id, timer_id)
-      select 1, 'Past', '2027-01-05', 270, 450, 7, 8 from generate_series(1, {count}::int)
-      """,
-    "insert into judge select id, generate_series(4, 6) from contest where title = 'Past'",
-  ]) is none
-  expect broken_rule(["update contest set is_closed = true where title = 'Past'"]) is none
 }
 
 test "a full season that's level at the top can hold a run-off" {
@@ -2187,15 +1978,6 @@ test "a season takes a contest whenever it needs one to close, and otherwise kee
   })
 }
 
-// Adds contest 2, with none of a handler's checks.
-fn contest_rows(season_id: Int) -> List<sql.Statement> {
-  [
-    "insert into contest values (2, {season_id}, 'Run-off', '2027-03-09', 270, 450, 7, 8)",
-    "insert into judge values (2, 4), (2, 5), (2, 6)",
-    "insert into speech values (2, 1, 1)",
-  ]
-}
-
 test "the database keeps contests out of a closed season, and won't close one that has an open one" {
   with_server(() => {
     new_club().play([1, 2, 3])
@@ -2225,19 +2007,6 @@ test "a season never closes with a contest that was added at the same time" {
 
 // ## Choosing tie-breaks
 
-const all_steps: Str = `["head_to_head","majority_sum","later_places"]`
-
-fn add_season(name: Str, steps: Str) -> Reply {
-  secretary().post("/seasons", `{"name":` + json.quote(name) + `,"tie_breaks":` + steps + `}`)
-}
-
-// Returns a season's tie-breaks, on which the list of seasons and its table have to agree.
-fn shown_steps(season_id: Int) -> Text {
-  steps = secretary().get("/seasons/{season_id}/table").json_at("tie_breaks")
-  expect secretary().get("/seasons").json_at("items.{season_id - 1}.tie_breaks") == steps
-  steps
-}
-
 const bad_steps: List<Text> = [
   `["coin_toss"]`,
   `["majority_sum","majority_sum"]`,
@@ -2258,10 +2027,6 @@ test "a season has no tie-breaks unless it lists them, each once" {
     expect shown_steps(2) == `["later_places","head_to_head"]`
     expect shown_steps(3) == all_steps
   })
-}
-
-fn set_steps(steps: Str, season_id: Int = 1) -> Reply {
-  secretary().put("/seasons/{season_id}/tie-breaks", `{"tie_breaks":` + steps + `}`)
 }
 
 test "the secretary alone replaces a season's tie-breaks, until a ballot is cast in it" {
@@ -2318,16 +2083,6 @@ test "tie-breaks that race the first ballot don't change once that's accepted" {
   })
 }
 
-// Makes any update of a season wait. A transaction can't sleep, so this one keeps itself busy.
-fn lock_seasons(length: Duration) {
-  until = Clock.monotonic() + length
-  with db.Pool = db.new_pool(), db.Db = test_db.of_scene() {
-    db.transaction(tx => {
-      while Clock.monotonic() < until { _ = tx.execute_all<Int>("select id from season for share") }
-    })
-  }
-}
-
 test "tie-breaks are refused if the first ballot is cast between their check and their saving" {
   with_server(() => {
     (club, contest) = (new_club(), add_contest())
@@ -2345,64 +2100,6 @@ test "tie-breaks are refused if the first ballot is cast between their check and
 }
 
 // ## Settling ties
-
-// Its season 1 has these tie-breaks, and Daudi is member 10.
-fn club_with_steps(steps: Str) -> Club {
-  club = new_club()
-  expect add_member("Daudi").id == 10
-  expect set_steps(steps).status() == 204
-  club
-}
-
-// Reads ballots such as "BACD DACB", where the letters are Amina, Brian, Chebet and Daudi.
-fn lettered(cast: Str) -> List<List<Int>> {
-  cast.words().map(word => word.bytes.map(letter => [1, 2, 3, 10][letter - 'A']))
-}
-
-// Sets a contest up for these ballots, with more judges if the club has too few. Returns its path
-// and its judges.
-fn Club.set_up(self, cast: Str, season_id: Int = 1) -> (Text, List<Person>) {
-  rankings = lettered(cast)
-  judges = @judges + rankings[3..].map(_ => add_member("Guest judge"))
-  people = People { judge_ids: judges.map(judge => judge.id), speaker_ids: rankings[0].sorted() }
-  (add_contest(people, season_id), judges)
-}
-
-// Casts the ballots, closes the contest and returns its results. Only Daudi may not be in time.
-fn Club.finish(self, contest: Str, judges: [Person], cast: Str, daudi: Fate = :in_time) -> Reply {
-  rankings = lettered(cast)
-  for at, judge in judges { expect judge.vote(contest, rankings[at]).status() == 204 }
-  @hold(contest, [])
-  if rankings[0].has(10) {
-    reply = match daudi {
-      :in_time => @timer.time(contest, 10, 300)
-      :disqualified => @timer.time(contest, 10, 451)
-      :dropped => @chair.line_up(contest, People { judge_ids: judges.map(judge => judge.id) })
-    }
-
-    expect reply.status() == 204
-  }
-
-  expect @chair.close(contest).status() == 204
-  @visitor.client.get("{contest}/results")
-}
-
-fn Club.results_of(self, cast: Str, season_id: Int = 1, daudi: Fate = :in_time) -> Reply {
-  (contest, judges) = @set_up(cast, season_id)
-  @finish(contest, judges, cast, daudi)
-}
-
-// Returns each placing's place, name and `settled_by`.
-fn settled(results: Reply) -> List<Text> {
-  places = column(results, "placings", "place")
-  List.filled_by(places.size, at => {
-    (name, splits) =
-      (results.text_at("placings.{at}.name"), results.json_at("placings.{at}.settled_by"))
-    "{places[at]} {name} {splits}"
-  })
-}
-
-fn explanation_at(results: Reply, at: Int) -> Text { results.text_at("placings.{at}.explanation") }
 
 test "a tie is settled head to head, and the table has the settled places" {
   with_server(() => {
@@ -2565,7 +2262,7 @@ const rows_before_tie_breaks: Sql = """
 
 test "after an upgrade, an old season has no tie-breaks and no old tie is settled" {
   old_steps = database.Migrations.steps[..39]
-  test_db.run(main, old_steps, inserts: [rows_before_tie_breaks], () => {
+  test_db.run(main, old_steps, settings: [admin_setting], inserts: [rows_before_tie_breaks], () => {
     expect shown_steps(1) == "[]"
     expect refusal(set_steps(all_steps)) == "409 voting_has_begun"
     token = secretary_asks_for_token(7).text_at("token")
@@ -2580,40 +2277,6 @@ test "after an upgrade, an old season has no tie-breaks and no old tie is settle
 }
 
 // ## Standing down
-
-type Wish = stand_down | take_back
-
-fn ask(sender: TestClient, wish: Wish, member_id: Int, season_id: Int = 1) -> Reply {
-  path = "/seasons/{season_id}/stood-down/{member_id}"
-  match wish {
-    :stand_down => sender.put(path, "")
-    :take_back => sender.delete(path)
-  }
-}
-
-fn Person.stands_down(self) { expect ask(@client, :stand_down, @id).status() == 204 }
-fn Person.takes_back(self) { expect ask(@client, :take_back, @id).status() == 204 }
-
-// Its season 1 has a closed contest for each of these rankings, on which the judges agreed.
-fn club_after(contests: Str, best_of: Int = 3) -> Club {
-  club = new_club(best_of)
-  for ranking in lettered(contests) { club.play(ranking) }
-  club
-}
-
-fn season_table(season_id: Int = 1) -> Reply { secretary().get("/seasons/{season_id}/table") }
-
-// Returns each row's rank, name, points and `stood_down`.
-fn table_rows(season_id: Int = 1) -> List<Text> {
-  table = season_table(season_id)
-  (ranks, points) = (column(table, "standings", "rank"), column(table, "standings", "points"))
-  List.filled_by(ranks.size, at => {
-    name = table.text_at("standings.{at}.name")
-    "{ranks[at]} {name} {points[at]} {table.json_at("standings.{at}.stood_down")}"
-  })
-}
-
-fn leader_id(season_id: Int = 1) -> Text { season_table(season_id).json_at("leader_id") }
 
 test "a leader who stands down keeps their row and results, and the next speaker is named" {
   with_server(() => {
@@ -2913,15 +2576,21 @@ const rows_before_standing_down: Sql = """
 
 test "after an upgrade nobody has stood down, and a speaker can in a season that's still open" {
   old_steps = database.Migrations.steps[..42]
-  test_db.run(main, old_steps, inserts: [rows_before_standing_down], () => {
-    for id in [1, 2] {
-      expect table_rows(id) == ["1 Amina 10 false", "2 Brian 8 false"]
-    }
+  test_db.run(
+    main,
+    old_steps,
+    settings: [admin_setting],
+    inserts: [rows_before_standing_down],
+    () => {
+      for id in [1, 2] {
+        expect table_rows(id) == ["1 Amina 10 false", "2 Brian 8 false"]
+      }
 
-    expect refusal(ask(secretary(), :stand_down, 1, season_id: 1)) == "409 season_closed"
-    expect ask(secretary(), :stand_down, 1, season_id: 2).status() == 204
-    expect leader_id(1) == "1" and leader_id(2) == "2"
-  })
+      expect refusal(ask(secretary(), :stand_down, 1, season_id: 1)) == "409 season_closed"
+      expect ask(secretary(), :stand_down, 1, season_id: 2).status() == 204
+      expect leader_id(1) == "1" and leader_id(2) == "2"
+    },
+  )
 }
 
 // ## Every route

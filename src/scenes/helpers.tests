@@ -1,0 +1,388 @@
+// What the scenes share. A helper that only one subject needs is beside that subject's tests.
+import json
+import sql
+import server/db { Schema }
+import server/scenarios { Reply, TestClient, as_user }
+import server/test_db
+import /src/database
+import /src/main
+
+const admin_token: Str = "the secretary's token for tests"
+pub const admin_setting: Text = "ADMIN_TOKEN={admin_token}"
+
+// ## The server and its callers
+
+pub fn with_server(scene: fn()) {
+  test_db.run(main.main, database.Migrations.steps, settings: [admin_setting], scene)
+}
+
+pub fn with_token(name: Str, token: Str) -> TestClient {
+  as_user(name).with_header("authorization", "Bearer {token}")
+}
+
+pub fn secretary() -> TestClient { with_token("secretary", admin_token) }
+
+pub data Person { id: Int, client: TestClient }
+
+// The server sees this person's token at once, and the rest of their request `over` some time.
+pub fn Person.slowly(self, over: Duration) -> Person {
+  Person { id: @id, client: @client.with_slow_body(over) }
+}
+
+// Returns whoever acts in this person's name with the token that a reply gave.
+pub fn Person.with_new_token(self, given: Reply) -> Person {
+  expect given.status() == 201
+  Person { id: @id, client: with_token("member {@id}", given.text_at("token")) }
+}
+
+// ## The club
+
+// The members of a club, who all have a duty in `People {}` but for the visitor. Its season is 1.
+pub data Club {
+  speakers: List<Person>,
+  judges: List<Person>,
+  chair: Person,
+  timer: Person,
+  visitor: Person,
+}
+
+// The speakers' ids are 1 to 3, and the judges' are 4 to 6.
+pub fn new_club(best_of: Int = 2) -> Club {
+  season = json.object().put("name", "2027").put("best_of", best_of).finish()
+  expect secretary().post("/seasons", season).int_at("id") == 1
+  Club {
+    speakers: ["Amina", "Brian", "Chebet"].map(name => add_member(name)),
+    judges: ["Juma", "Kamau", "Lulu"].map(name => add_member(name)),
+    chair: add_member("Wanjiru"),
+    timer: add_member("Otieno"),
+    visitor: add_member("Zawadi"),
+  }
+}
+
+// Its season 1 has these tie-breaks, and Daudi is member 10.
+pub fn club_with_steps(steps: Str) -> Club {
+  club = new_club()
+  expect add_member("Daudi").id == 10
+  expect set_steps(steps).status() == 204
+  club
+}
+
+// Its season 1 has a closed contest for each of these rankings, on which the judges agreed.
+pub fn club_after(contests: Str, best_of: Int = 3) -> Club {
+  club = new_club(best_of)
+  for ranking in lettered(contests) { club.play(ranking) }
+  club
+}
+
+pub fn add_member(name: Str) -> Person {
+  id = secretary().post("/members", json.object().put("name", name).finish()).int_at("id")
+  token = secretary().post("/members/{id}/token", "").text_at("token")
+  Person { id, client: with_token(name, token) }
+}
+
+// Reads ballots such as "BACD DACB", where the letters are Amina, Brian, Chebet and Daudi.
+pub fn lettered(cast: Str) -> List<List<Int>> {
+  cast.words().map(word => word.bytes.map(letter => [1, 2, 3, 10][letter - 'A']))
+}
+
+pub type Seat = Int where 0 <= it <= 2
+
+pub type Fate = in_time | disqualified | dropped
+
+// ## Members and seasons
+
+pub fn named(name: Str) -> Text { json.object().put("name", name).finish() }
+
+pub fn Person.ask_for_token(self) -> Reply { @client.post("/members/{@id}/token", "") }
+
+pub fn secretary_asks_for_token(id: Int) -> Reply { secretary().post("/members/{id}/token", "") }
+
+pub const all_steps: Str = `["head_to_head","majority_sum","later_places"]`
+
+pub fn add_season(name: Str, steps: Str) -> Reply {
+  secretary().post("/seasons", `{"name":` + json.quote(name) + `,"tie_breaks":` + steps + `}`)
+}
+
+pub fn set_steps(steps: Str, season_id: Int = 1) -> Reply {
+  secretary().put("/seasons/{season_id}/tie-breaks", `{"tie_breaks":` + steps + `}`)
+}
+
+pub type Wish = stand_down | take_back
+
+pub fn ask(sender: TestClient, wish: Wish, member_id: Int, season_id: Int = 1) -> Reply {
+  path = "/seasons/{season_id}/stood-down/{member_id}"
+  match wish {
+    :stand_down => sender.put(path, "")
+    :take_back => sender.delete(path)
+  }
+}
+
+pub fn Person.stands_down(self) { expect ask(@client, :stand_down, @id).status() == 204 }
+
+pub fn Person.takes_back(self) { expect ask(@client, :take_back, @id).status() == 204 }
+
+pub fn close_season() -> Reply { secretary().post("/seasons/1/close", "") }
+
+// ## Contests
+
+pub data People is json.Json {
+  chair_id: Int = 7,
+  timer_id: Int = 8,
+  judge_ids: List<Int> = [4, 5, 6],
+  speaker_ids: List<Int> = [1, 2, 3],
+}
+
+pub fn contest_body(
+  people: People = People {},
+  season_id: Int = 1,
+  max_seconds: Int = 450,
+) -> Text {
+  json.object()
+    .put("season_id", season_id)
+    .put("title", "Humorous speeches")
+    .put("held_on", "2027-03-02")
+    .object("limits", json.object().put("min_seconds", 270).put("max_seconds", max_seconds))
+    .put("lineup", people)
+    .finish()
+}
+
+// Returns the new contest's path.
+pub fn add_contest(people: People = People {}, season_id: Int = 1) -> Text {
+  "/contests/{secretary().post("/contests", contest_body(people, season_id)).int_at("id")}"
+}
+
+pub fn Person.line_up(self, contest: Str, people: People) -> Reply {
+  @client.put("{contest}/lineup", json.encode(people))
+}
+
+pub fn secretary_lines_up(contest: Str, people: People) -> Reply {
+  secretary().put("{contest}/lineup", json.encode(people))
+}
+
+// Sends a line-up with these speakers, such as "ABD", and the usual officials.
+pub fn Club.keep(self, contest: Str, speakers: Str) -> Reply {
+  @chair.line_up(contest, People { speaker_ids: lettered(speakers)[0] })
+}
+
+pub fn Person.time(self, contest: Str, speaker_id: Int, seconds: Int) -> Reply {
+  @client.put("{contest}/times/{speaker_id}", json.object().put("seconds", seconds).finish())
+}
+
+pub fn Person.vote(self, contest: Str, ranking: [Int]) -> Reply {
+  @client.put("{contest}/ballot", json.object().put("ranking", ranking).finish())
+}
+
+pub fn Person.close(self, contest: Str) -> Reply { @client.post("{contest}/close", "") }
+
+pub fn Person.cancel(self, contest: Str) -> Reply { @client.delete(contest) }
+
+// Casts a ballot for each judge, and times speakers 1, 2 and so on.
+pub fn Club.hold(self, contest: Str, cast: [List<Int>], lengths: [Int] = [300, 300, 300]) {
+  for at, ranking in cast { expect @judges[at].vote(contest, ranking).status() == 204 }
+  for at, seconds in lengths { expect @timer.time(contest, at + 1, seconds).status() == 204 }
+}
+
+// Holds and closes a contest in which the judges agree.
+pub fn Club.play(self, ranking: [Int], lengths: [Int] = [300, 300, 300], season_id: Int = 1) {
+  contest = add_contest(season_id: season_id)
+  @hold(contest, List.filled(3, copy ranking), lengths)
+  expect @chair.close(contest).status() == 204
+}
+
+// Sets a contest up for these ballots, with more judges if the club has too few. Returns its path
+// and its judges.
+pub fn Club.set_up(self, cast: Str, season_id: Int = 1) -> (Text, List<Person>) {
+  rankings = lettered(cast)
+  judges = @judges + rankings[3..].map(_ => add_member("Guest judge"))
+  people = People { judge_ids: judges.map(judge => judge.id), speaker_ids: rankings[0].sorted() }
+  (add_contest(people, season_id), judges)
+}
+
+// Casts the ballots, closes the contest and returns its results. Only Daudi may not be in time.
+pub fn Club.finish(
+  self,
+  contest: Str,
+  judges: [Person],
+  cast: Str,
+  daudi: Fate = :in_time,
+) -> Reply {
+  rankings = lettered(cast)
+  for at, judge in judges { expect judge.vote(contest, rankings[at]).status() == 204 }
+  @hold(contest, [])
+  if rankings[0].has(10) {
+    reply = match daudi {
+      :in_time => @timer.time(contest, 10, 300)
+      :disqualified => @timer.time(contest, 10, 451)
+      :dropped => @chair.line_up(contest, People { judge_ids: judges.map(judge => judge.id) })
+    }
+
+    expect reply.status() == 204
+  }
+
+  expect @chair.close(contest).status() == 204
+  @visitor.client.get("{contest}/results")
+}
+
+pub fn Club.results_of(self, cast: Str, season_id: Int = 1, daudi: Fate = :in_time) -> Reply {
+  (contest, judges) = @set_up(cast, season_id)
+  @finish(contest, judges, cast, daudi)
+}
+
+// ## Any of a member's writes
+
+// Each write that a member can make.
+pub type Duty = vote | time | line_up | close | cancel | stand_down | take_back
+
+pub fn Club.whose(self, duty: Duty) -> Person {
+  match duty {
+    :vote => @judges[0]
+    :time => @timer
+    :line_up | :close | :cancel => @chair
+    :stand_down | :take_back => @speakers[0]
+  }
+}
+
+pub fn Person.perform(self, duty: Duty, contest: Str) -> Reply {
+  match duty {
+    :vote => @vote(contest, [3, 2, 1])
+    :time => @time(contest, 1, 500)
+    :line_up => @line_up(contest, People { speaker_ids: [3, 2, 1] })
+    :close => @client.post("{contest}/close", `{}`)
+    :cancel => @client.call("DELETE", contest, `{}`)
+    :stand_down => @client.put("/seasons/1/stood-down/{@id}", `{}`)
+    :take_back => @client.call("DELETE", "/seasons/1/stood-down/{@id}", `{}`)
+  }
+}
+
+// ## Reading replies
+
+// Returns the status of a refusal, and its code.
+pub fn refusal(reply: Reply) -> Text { "{reply.status()} {reply.text_at("code")}" }
+
+// Returns the status of a refusal, and the field that was at fault.
+pub fn bad_field(reply: Reply) -> Text { "{reply.status()} {reply.text_at("field")}" }
+
+// Returns one field of each item in a reply's list.
+pub fn column(reply: Reply, list: Str, field: Str) -> List<Int> {
+  List.filled_by(Size(reply.int_at("{list}.size")), at => reply.int_at("{list}.{at}.{field}"))
+}
+
+pub fn winners(contest: Str) -> List<Int> {
+  results = secretary().get("{contest}/results")
+  column(results, "placings", "speaker_id")
+    .first_items(column(results, "placings", "place").count(place => place == 1))
+    .sorted()
+}
+
+// Returns each placing's place, name and `settled_by`.
+pub fn settled(results: Reply) -> List<Text> {
+  places = column(results, "placings", "place")
+  List.filled_by(places.size, at => {
+    (name, splits) =
+      (results.text_at("placings.{at}.name"), results.json_at("placings.{at}.settled_by"))
+    "{places[at]} {name} {splits}"
+  })
+}
+
+pub fn explanation_at(results: Reply, at: Int) -> Text {
+  results.text_at("placings.{at}.explanation")
+}
+
+data Entry { seconds: Int, timer_id: Int? }
+Entry is json.Json { writes_null = true }
+
+// Checks a speaker's `timings`, given as seconds and a timer's id, and that the last is their time.
+pub fn expect_timings(shown: Reply, at: Int, expected: [(Int, Int?)]) {
+  entries = expected.map(((seconds, timer_id)) => Entry { seconds, timer_id })
+  expect shown.json_at("speakers.{at}.timings") == json.encode(entries)
+  expect shown.json_at("speakers.{at}.seconds") == json.encode(entries.last()?.seconds)
+}
+
+pub fn season_table(season_id: Int = 1) -> Reply { secretary().get("/seasons/{season_id}/table") }
+
+// Returns each row's rank, name, points and `stood_down`.
+pub fn table_rows(season_id: Int = 1) -> List<Text> {
+  table = season_table(season_id)
+  (ranks, points) = (column(table, "standings", "rank"), column(table, "standings", "points"))
+  List.filled_by(ranks.size, at => {
+    name = table.text_at("standings.{at}.name")
+    "{ranks[at]} {name} {points[at]} {table.json_at("standings.{at}.stood_down")}"
+  })
+}
+
+pub fn leader_id(season_id: Int = 1) -> Text { season_table(season_id).json_at("leader_id") }
+
+// Returns a season's tie-breaks, on which the list of seasons and its table have to agree.
+pub fn shown_steps(season_id: Int) -> Text {
+  steps = secretary().get("/seasons/{season_id}/table").json_at("tie_breaks")
+  expect secretary().get("/seasons").json_at("items.{season_id - 1}.tie_breaks") == steps
+  steps
+}
+
+// ## The database
+
+pub fn stored_ballots() -> List<List<Text?>> {
+  test_db.rows("select judge_id, ranking from ballot order by contest_id, judge_id")
+}
+
+pub fn stored_contests() -> List<List<Text?>> {
+  stored_ballots()
+    + test_db.rows("select * from contest order by id")
+    + test_db.rows("select * from speech order by contest_id, speaker_id")
+    + test_db.rows("select * from timing order by contest_id, speaker_id, number")
+    + test_db.rows("select * from stand_down order by season_id, speaker_id")
+}
+
+// Writes straight to the database, as a route with a bug might.
+pub fn is_refused_by_database(statement: sql.Statement) -> Bool {
+  with db.Pool = db.new_pool(), db.Db = test_db.of_scene() {
+    db.transaction(tx => tx.execute(statement)) catch _ { return true }
+  }
+
+  false
+}
+
+// Sends these in one transaction, and returns the name of the rule that refuses them, if any does.
+pub fn broken_rule(statements: [sql.Statement]) -> Text? {
+  with db.Pool = db.new_pool(), db.Db = test_db.of_scene() {
+    db.transaction(tx => {
+      for statement in statements { tx.execute(statement) }
+    }) catch e {
+      reason = "{e}"
+      return reason.trim_prefix("it broke the rule ")
+    }
+  }
+
+  none
+}
+
+// Adds contest 2, with none of a handler's checks.
+pub fn contest_rows(season_id: Int) -> List<sql.Statement> {
+  [
+    "insert into contest values (2, {season_id}, 'Run-off', '2027-03-09', 270, 450, 7, 8)",
+    "insert into judge values (2, 4), (2, 5), (2, 6)",
+    "insert into speech values (2, 1, 1)",
+  ]
+}
+
+// Pads season 1 with closed contests in which nobody was placed.
+pub fn add_past_contests(count: Int) {
+  expect broken_rule([
+    """
+      insert into contest (season_id, title, held_on, min_seconds, max_seconds, chair_id, timer_id)
+      select 1, 'Past', '2027-01-05', 270, 450, 7, 8 from generate_series(1, {count}::int)
+      """,
+    "insert into judge select id, generate_series(4, 6) from contest where title = 'Past'",
+  ]) is none
+  expect broken_rule(["update contest set is_closed = true where title = 'Past'"]) is none
+}
+
+// Makes any update of a season wait. A transaction can't sleep, so this one keeps itself busy.
+pub fn lock_seasons(length: Duration) {
+  until = Clock.monotonic() + length
+  with db.Pool = db.new_pool(), db.Db = test_db.of_scene() {
+    db.transaction(tx => {
+      while Clock.monotonic() < until { _ = tx.execute_all<Int>("select id from season for share") }
+    })
+  }
+}
