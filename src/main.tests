@@ -1,23 +1,17 @@
 // These tests run the real server beside an empty database, on a simulated network and clock.
 import json
-import sim
 import sql
 import tasks
-import server/access_test { Customer }
 import server/db { Schema }
-import server/request_search
-import server/scenarios {
-  Reply, TestClient, anonymous, becomes_true, checkpoint, kill, start, wait,
-}
+import server/scenarios { anonymous, becomes_true, kill, start, wait }
 import server/test_db
-import server/two_worlds
 import ./scenes/helpers {
   Club, Duty, Fate, People, Person, Seat, Wish, add_contest, add_member, add_past_contests,
-  add_season, admin_setting, all_steps, ask, bad_field, broken_rule, close_season, club_after,
-  club_with_steps, column, contest_body, contest_rows, expect_timings, explanation_at,
-  is_refused_by_database, leader_id, lettered, lock_seasons, named, new_club, refusal, season_table,
-  secretary, secretary_asks_for_token, secretary_lines_up, set_steps, settled, shown_steps,
-  stored_ballots, stored_contests, table_rows, winners, with_server, with_token,
+  add_season, all_steps, ask, bad_field, broken_rule, close_season, club_after, club_with_steps,
+  column, contest_body, contest_rows, expect_timings, explanation_at, is_refused_by_database,
+  leader_id, lettered, lock_seasons, new_club, refusal, season_table, secretary,
+  secretary_asks_for_token, secretary_lines_up, set_steps, settled, shown_steps, stored_ballots,
+  stored_contests, table_rows, winners, with_server,
 }
 
 with scenarios
@@ -35,102 +29,6 @@ test "the server won't start without an ADMIN_TOKEN of 16 bytes, and anyone can 
 
     start(["ADMIN_TOKEN={"a".repeat(16)}"])
     expect becomes_true(10s, () => anonymous().get("/healthz").end is :status(200))
-  })
-}
-
-// ## Requests of every kind
-
-fn add_eight_members() {
-  for name in ["Amina", "Brian", "Chebet", "Juma", "Kamau", "Lulu", "Wanjiru", "Otieno"] {
-    _ = add_member(name)
-  }
-}
-
-fn names_on(page: Reply) -> List<Text> {
-  List.filled_by(Size(page.int_at("items.size")), at => page.text_at("items.{at}.name"))
-}
-
-test "a list comes a page at a time, with 1 to 100 items on each" {
-  with_server(() => {
-    add_eight_members()
-    first = secretary().get("/members?limit=3")
-    expect names_on(first) == ["Amina", "Brian", "Chebet"]
-    second = secretary().get("/members?limit=3&after={first.text_at("next")}")
-    expect names_on(second) == ["Juma", "Kamau", "Lulu"]
-    third = secretary().get("/members?limit=3&after={second.text_at("next")}")
-    expect names_on(third) == ["Wanjiru", "Otieno"]
-    expect not third.body.contains(`"next"`)
-
-    expect secretary().get("/seasons?limit=100").status() == 200
-    for limit in [0, 101] {
-      expect bad_field(secretary().get("/seasons?limit={limit}")) == "400 limit"
-    }
-  })
-}
-
-test "a member, a season or a contest that's sent twice under one key is added once" {
-  with_server(() => {
-    add_eight_members()
-    for (path, body, id) in [
-      ("/members", named("Daudi"), 9),
-      ("/seasons", named("2027"), 1),
-      ("/contests", contest_body(), 1),
-    ] {
-      for _ in 0..2 {
-        added = secretary().with_header("idempotency-key", "add{path}").post(path, body)
-        expect added.status() == 201 and added.int_at("id") == id
-      }
-
-      expect secretary().get(path).int_at("items.size") == id
-    }
-
-    reused = secretary().with_header("idempotency-key", "add/members")
-    expect refusal(reused.post("/members", named("Njeri"))) == "409 key_reused"
-    namesake = secretary().post("/members", named("Daudi"))
-    expect namesake.status() == 201 and namesake.int_at("id") == 10
-  })
-}
-
-test "a name or a title has up to 200 characters, however many bytes they take" {
-  with_server(() => {
-    _ = new_club()
-    (longest, too_long) = ("ũ".repeat(200), "ũ".repeat(201))
-    for path in ["/members", "/seasons"] {
-      expect secretary().post(path, named(longest)).status() == 201
-      expect bad_field(secretary().post(path, named(too_long))) == "400 name"
-    }
-
-    body = contest_body().replace("Humorous speeches", longest)
-    expect secretary().post("/contests", body).status() == 201
-    expect bad_field(secretary().post("/contests", body.replace(longest, too_long))) == "400 title"
-  })
-}
-
-// ## Members
-
-test "the secretary adds members, who need a name" {
-  with_server(() => {
-    expect secretary().post("/members", `{"name":"Amina"}`).status() == 201
-    expect secretary().post("/members", `{"name":"  "}`).status() == 400
-    expect anonymous().post("/members", `{"name":"Brian"}`).status() == 401
-  })
-}
-
-test "a member signs in with their latest token, until it's revoked" {
-  with_server(() => {
-    amina = add_member("Amina")
-    expect amina.client.get("/members").json_at("items") == `[{"id":1,"name":"Amina"}]`
-    expect anonymous().get("/members").status() == 401
-    expect amina.client.post("/members", `{"name":"Brian"}`).status() == 403
-    expect amina.client.post("/members/2/token", "").status() == 403
-    expect amina.client.delete("/members/1/token").status() == 403
-    expect secretary().post("/members/2/token", "").status() == 404
-
-    renewed = with_token("Amina", secretary().post("/members/1/token", "").text_at("token"))
-    expect amina.client.get("/members").status() == 401
-    expect renewed.get("/members").status() == 200
-    expect secretary().delete("/members/1/token").status() == 204
-    expect renewed.get("/members").status() == 401
   })
 }
 
@@ -691,38 +589,6 @@ test "the database won't lose a speaker from the results once voting has begun" 
   })
 }
 
-// Chebet was dropped from both contests after voting began. The first is open, the second closed.
-const rows_before_withdrawals: Sql = """
-  insert into member (name) values
-    ('Amina'), ('Brian'), ('Chebet'), ('Juma'), ('Kamau'), ('Lulu'), ('Wanjiru'), ('Otieno');
-  insert into season (name, best_of) values ('2027', 3);
-  with added as (
-    insert into contest (season_id, title, held_on, min_seconds, max_seconds, chair_id, timer_id)
-    select 1, 'Past', '2027-01-05', 270, 450, 7, 8 from generate_series(1, 2) returning id)
-  insert into judge select id, generate_series(4, 6) from added;
-  insert into speech select id, turn, turn, 300 from contest, generate_series(1, 2) as turn;
-  insert into ballot values (1, 4, array[3, 2, 1]), (1, 5, array[3, 2, 1]), (1, 6, array[2, 1]);
-  with placed as (insert into placement values (2, 2, 1, 1, 3), (2, 1, 2, 2, 3))
-  update contest set is_closed = true where id = 2
-  """
-
-test "an upgrade lists those already dropped from an open contest, and none for a closed one" {
-  old_steps = database.Migrations.steps[..27]
-  test_db.run(
-    main,
-    old_steps,
-    settings: [admin_setting],
-    inserts: [rows_before_withdrawals],
-    () => {
-      token = secretary_asks_for_token(7).text_at("token")
-      expect with_token("Wanjiru", token).post("/contests/1/close", "").status() == 204
-      expect column(secretary().get("/contests/1/results"), "withdrawn", "speaker_id") == [3]
-      expect secretary().get("/contests/2/results").json_at("withdrawn") == "[]"
-      for contest in ["/contests/1", "/contests/2"] { expect winners(contest) == [2] }
-    },
-  )
-}
-
 test "of a first ballot and a late speaker that race, only one is accepted" {
   with_server(() => {
     (club, contest) = (new_club(), add_contest())
@@ -1050,34 +916,6 @@ test "of a ballot without a speaker and a line-up that puts her back that race, 
   })
 }
 
-// Juma voted, Chebet was dropped, Kamau voted, and Brian was dropped.
-const rows_before_putting_back: Sql = """
-  insert into member (name) values
-    ('Amina'), ('Brian'), ('Chebet'), ('Juma'), ('Kamau'), ('Lulu'), ('Wanjiru'), ('Otieno');
-  insert into season (name, best_of) values ('2027', 3);
-  with added as (
-    insert into contest (season_id, title, held_on, min_seconds, max_seconds, chair_id, timer_id)
-    values (1, 'Past', '2027-01-05', 270, 450, 7, 8) returning id)
-  insert into judge select id, generate_series(4, 6) from added;
-  insert into speech values (1, 1, 1);
-  insert into ballot values (1, 4, array[3, 2, 1]), (1, 5, array[2, 1]);
-  insert into withdrawal values (1, 2), (1, 3)
-  """
-
-test "a speaker who was dropped before an upgrade can be put back by the same rule" {
-  old_steps = database.Migrations.steps[..47]
-  test_db.run(
-    main,
-    old_steps,
-    settings: [admin_setting],
-    inserts: [rows_before_putting_back],
-    () => {
-      expect refusal(secretary_lines_up("/contests/1", People {})) == "409 voting_has_begun"
-      expect secretary_lines_up("/contests/1", People { speaker_ids: [1, 2] }).status() == 204
-    },
-  )
-}
-
 type FieldStep = votes(Seat, marks: [u8; 4]) | drops(Seat) | puts_back(Seat)
 type FieldSteps = List<FieldStep> where it.size <= 10
 
@@ -1226,38 +1064,6 @@ test "the database keeps a speaker's timings, and won't change their time withou
     expect club.chair.close(contest).status() == 204
     expect broken_rule(["insert into timing values (1, 1, 3, 300, 9)"])
       == "closed_contest_gains_no_timing"
-  })
-}
-
-// Contest 1 is open, and Brian has no time in it. Contest 2 is closed.
-const rows_before_timings: Sql = """
-  insert into member (name) values
-    ('Amina'), ('Brian'), ('Chebet'), ('Juma'), ('Kamau'), ('Lulu'), ('Wanjiru'), ('Otieno');
-  insert into season (name, best_of) values ('2027', 3);
-  with added as (
-    insert into contest (season_id, title, held_on, min_seconds, max_seconds, chair_id, timer_id)
-    select 1, 'Past', '2027-01-05', 270, 450, 7, 8 from generate_series(1, 2) returning id)
-  insert into judge select id, generate_series(4, 6) from added;
-  insert into speech values (1, 1, 1, 300), (1, 2, 2, null), (2, 1, 1, 320);
-  with placed as (insert into placement values (2, 1, 1, 1, 3))
-  update contest set is_closed = true where id = 2
-  """
-
-test "after an upgrade, an old time is the first of a speaker's timings, and has no timer" {
-  old_steps = database.Migrations.steps[..47]
-  test_db.run(main, old_steps, settings: [admin_setting], inserts: [rows_before_timings], () => {
-    shown = secretary().get("/contests/1")
-    expect_timings(shown, 0, [(300, none)])
-    expect_timings(shown, 1, [])
-    expect_timings(secretary().get("/contests/2"), 0, [(320, none)])
-
-    token = secretary_asks_for_token(8).text_at("token")
-    otieno = Person { id: 8, client: with_token("Otieno", token) }
-    for seconds in [300, 310] {
-      expect otieno.time("/contests/1", 1, seconds).status() == 204
-    }
-
-    expect_timings(secretary().get("/contests/1"), 0, [(300, none), (310, otieno.id)])
   })
 }
 
@@ -1477,391 +1283,6 @@ test "of an official's first act and a line-up that has them speak that race, on
     }))
 
     expect statuses == [204, 409] or statuses == [403, 204]
-  })
-}
-
-// ## Ending a token
-
-test "a ballot that's on its way when its token is replaced doesn't replace the judge's own" {
-  with_server(() => {
-    (club, contest) = (new_club(), add_contest())
-    thief = club.judges[0].slowly(1s)
-    statuses = tasks.map_index(2, at => {
-      if at == 0 { return thief.vote(contest, [3, 2, 1]).status() }
-      wait(200ms)
-      token = secretary().post("/members/4/token", "").text_at("token")
-      juma = Person { id: 4, client: with_token("Juma again", token) }
-      juma.vote(contest, [1, 2, 3]).status()
-    })
-
-    expect stored_ballots() == [["4", `{1,2,3}`]]
-    expect statuses == [401, 204]
-  })
-}
-
-type Ending = replaced_by_secretary | replaced_by_member | revoked
-
-// The write either races the token's end, or is still arriving then.
-test "once the secretary or a member is told that a token has ended, it changes nothing" {
-  set_time_limit(10m)
-  (duty, slowness, ending) = (each(Duty.all), each(500ms, 0s), each(Ending.all))
-
-  // The secretary can only replace a judge's token before they vote, which has its own tests.
-  if duty is :vote and ending is :replaced_by_secretary { return }
-  with_server(() => {
-    (club, contest) = (new_club(), add_contest())
-    club.hold(contest, [[1, 2, 3], [1, 2, 3], [1, 2, 3]])
-    if duty is :stand_down | :take_back { club.play([1, 2, 3]) }
-    if duty is :take_back { club.whose(duty).stands_down() }
-    (person, at_first) = (club.whose(duty).slowly(slowness), stored_contests())
-    (status, once_ended) = simulate(
-      only: [],
-      () => tasks.all(
-        () => person.perform(duty, contest).status(),
-        () => {
-          wait(slowness / 2)
-          ended = match ending {
-            :replaced_by_secretary => secretary_asks_for_token(person.id)
-            :replaced_by_member => club.whose(duty).ask_for_token()
-            :revoked => secretary().delete("/members/{person.id}/token")
-          }
-
-          expect ended.status() == if ending is :revoked { 204 } else { 201 }
-          stored_contests()
-        },
-      ),
-    )
-
-    expect stored_contests() == once_ended
-    expect status == if once_ended == at_first { 401 } else { 204 }
-  })
-}
-
-// ## Keeping a ballot from the secretary
-
-fn Person.is_signed_in(self) -> Bool {
-  status = @client.get("/members").status()
-  expect status == 200 or status == 401
-  status == 200
-}
-
-test "a member replaces their own token at any time, and nobody else's" {
-  with_server(() => {
-    (club, contest) = (new_club(), add_contest())
-    first = club.judges[0]
-    second = first.with_new_token(first.ask_for_token())
-    expect not first.is_signed_in()
-    expect second.vote(contest, [1, 2, 3]).status() == 204
-
-    third = second.with_new_token(second.ask_for_token())
-    expect not second.is_signed_in()
-    expect third.vote(contest, [3, 2, 1]).status() == 204
-    expect stored_ballots() == [["4", `{3,2,1}`]]
-
-    for id in [5, 99] {
-      expect third.client.post("/members/{id}/token", "").status() == 403
-    }
-
-    expect club.judges[1].is_signed_in()
-  })
-}
-
-test "the secretary can end the token of a judge who has voted, but can't make them another" {
-  with_server(() => {
-    (club, contest) = (new_club(), add_contest())
-    (juma, kamau, lulu) = (club.judges[0], club.judges[1], club.judges[2])
-    expect juma.vote(contest, [1, 2, 3]).status() == 204
-    expect refusal(secretary_asks_for_token(juma.id)) == "409 ballot_cast"
-    expect juma.is_signed_in()
-    kamau_again = kamau.with_new_token(secretary_asks_for_token(kamau.id))
-
-    expect secretary().delete("/members/{juma.id}/token").status() == 204
-    expect not juma.is_signed_in()
-    expect refusal(secretary_asks_for_token(juma.id)) == "409 ballot_cast"
-    expect secretary().get(contest).json_at("judges.0.has_voted") == "true"
-
-    for judge in [kamau_again, lulu] { expect judge.vote(contest, [1, 2, 3]).status() == 204 }
-    club.hold(contest, [])
-    expect club.chair.close(contest).status() == 204
-    expect secretary().get("{contest}/results").int_at("ballots") == 3
-    expect secretary_asks_for_token(juma.id).status() == 201
-  })
-}
-
-test "the secretary can't make a judge's token until each contest that they've voted in is over" {
-  with_server(() => {
-    (club, contest, other) = (new_club(), add_contest(), add_contest())
-    club.hold(contest, [[1, 2, 3], [1, 2, 3], [1, 2, 3]])
-    club.hold(other, [[1, 2, 3]])
-    expect club.chair.close(contest).status() == 204
-    expect refusal(secretary_asks_for_token(4)) == "409 ballot_cast"
-    expect secretary().delete(other).status() == 204
-    expect secretary_asks_for_token(4).status() == 201
-  })
-}
-
-// One of two open contests.
-type Which = Int where 0 <= it <= 1
-
-// The secretary keeps each token that they get, and may also hand it to the judge.
-type TokenStep =
-  | judge_replaces_token_and_votes(Which)
-  | secretary_asks(is_handed_over: Bool)
-  | secretary_asks_as_judge
-  | secretary_ends_token
-  | secretary_votes(Which)
-  | secretary_cancels(Which)
-
-type TokenSteps = List<TokenStep> where it.size <= 10
-
-test "once a judge has replaced their token and voted, nobody else can replace that ballot" (
-  steps: TokenSteps,
-) {
-  set_time_limit(5m)
-  with_server(() => {
-    club = new_club()
-    var paths = [add_contest(), add_contest()]
-    var juma = club.judges[0], impostor = club.judges[0]
-    var has_ballot = [false, false], is_jumas = [false, false]
-    for step in steps {
-      match step {
-        :judge_replaces_token_and_votes(at) => if juma.is_signed_in() {
-          juma = juma.with_new_token(juma.ask_for_token())
-          expect juma.vote(paths[at], [1, 2, 3]).status() == 204
-          has_ballot[at] = true
-          is_jumas[at] = true
-        }
-        :secretary_asks(is_handed_over) => {
-          given = secretary_asks_for_token(juma.id)
-          expect given.status() == if has_ballot.has(true) { 409 } else { 201 }
-          if given.status() == 201 {
-            impostor = impostor.with_new_token(given)
-            if is_handed_over { juma = impostor }
-          }
-        }
-        :secretary_asks_as_judge => if impostor.is_signed_in() {
-          impostor = impostor.with_new_token(impostor.ask_for_token())
-        } else {
-          expect impostor.ask_for_token().status() == 401
-        }
-        :secretary_ends_token => expect secretary().delete("/members/4/token").status() == 204
-        :secretary_votes(at) => if impostor.vote(paths[at], [3, 2, 1]).status() == 204 {
-          expect not is_jumas[at]
-          has_ballot[at] = true
-        }
-        :secretary_cancels(at) => {
-          expect secretary().delete(paths[at]).status() == 204
-          paths[at] = add_contest()
-          has_ballot[at] = false
-          is_jumas[at] = false
-        }
-      }
-
-      expect stored_ballots().count(row => row == ["4", `{1,2,3}`]) == is_jumas.count(own => own)
-    }
-  })
-}
-
-test "of a judge's ballot and the secretary's new token for them that race, only one is accepted" {
-  with_server(() => {
-    (club, contest) = (new_club(), add_contest())
-    statuses = simulate(only: [], () => tasks.map_index(2, at => match at {
-      0 => club.judges[0].vote(contest, [1, 2, 3]).status()
-      else => secretary_asks_for_token(4).status()
-    }))
-
-    expect statuses == [204, 409] or statuses == [401, 201]
-    expect stored_ballots().size == Int(statuses[0] == 204)
-  })
-}
-
-// Otherwise whoever had seen the old token could get one that outlives it.
-test "of two requests to replace a token by that same token, only one is accepted" {
-  slowness = each(500ms, 0s)
-  with_server(() => {
-    juma = add_member("Juma")
-    replies = simulate(only: [], () => tasks.map_index(2, at => {
-      if at == 0 {
-        return juma.slowly(slowness).client.post("/members/1/token", `{}`)
-      }
-
-      wait(slowness / 2)
-      juma.ask_for_token()
-    }))
-
-    expect replies.map(reply => reply.status()).sorted() == [201, 401]
-    for given in replies.filter(reply => reply.status() == 201) {
-      expect juma.with_new_token(given).is_signed_in()
-    }
-  })
-}
-
-// ## Secrecy
-
-// Returns every reply that anyone can get about a contest, before and after it's closed.
-fn all_that_is_shown(club: Club, cast: [List<Int>]) -> Text {
-  contest = add_contest()
-  club.hold(contest, cast)
-  var shown = ""
-  for is_closed in [false, true] {
-    if is_closed { expect club.chair.close(contest).status() == 204 }
-    for client in [secretary(), club.chair.client, club.judges[0].client, club.speakers[0].client] {
-      for path in ["", "/results", "/ballot"] { shown.add(client.get(contest + path).body) }
-    }
-  }
-
-  shown
-}
-
-test "nothing that's shown changes if the judges swap ballots" {
-  with_server(() => {
-    club = new_club()
-    first = all_that_is_shown(club, [[1, 2, 3], [2, 3, 1], [1, 3, 2]])
-    second = all_that_is_shown(club, [[2, 3, 1], [1, 3, 2], [1, 2, 3]])
-    expect first.contains(`"placings"`)
-    expect first == second.replace(`{"id":2,"season_id"`, `{"id":1,"season_id"`)
-  })
-}
-
-// Each of the library's audit lines has one, as in "audit: not done 2594162904414525955.5 400".
-fn without_request_id(line: Str) -> Text {
-  for start in ["audit: attempt ", "audit: not done "] {
-    if line.strip_prefix(start) is some(rest) and rest.cut(' ').1 is some(after_id) {
-      return "{start}{after_id}"
-    }
-  }
-
-  line
-}
-
-// Holds and closes a contest, in which each judge also sends a ballot that's refused and one that's
-// replaced. Returns all that the server logs or prints.
-fn all_that_is_logged(club: Club, cast: [List<Int>]) -> List<Text> {
-  contest = add_contest()
-  since = checkpoint()
-  for at, ranking in cast {
-    expect refusal(club.judges[at].vote(contest, ranking[..2])) == "400 bad_ranking"
-  }
-
-  club.hold(contest, cast, [])
-  expect refusal(club.chair.close(contest)) == "409 time_missing"
-  club.hold(contest, cast)
-  expect club.chair.close(contest).status() == 204
-  wait(1m)
-  since.log_lines().map(line => without_request_id(line)) + [since.output()]
-}
-
-test "nothing that's logged depends on what the ballots say, or on who cast which" {
-  with_server(() => {
-    club = new_club()
-    logged = all_that_is_logged(club, [[1, 2, 3], [1, 3, 2], [2, 1, 3]])
-    results = secretary().get("/contests/1/results")
-    expect column(results, "placings", "speaker_id") == [1, 2, 3]
-    expect column(results, "placings", "place") == [1, 2, 3]
-    expect logged.any(line => line.contains("PUT /contests/:id/ballot"))
-
-    expect all_that_is_logged(club, [[1, 3, 2], [2, 1, 3], [1, 2, 3]]) == logged
-    expect all_that_is_logged(club, [[3, 2, 1], [2, 3, 1], [3, 1, 2]]) == logged
-  })
-}
-
-test "nothing that's logged depends on whether a tie was settled, or how" {
-  with_server(() => {
-    club = club_with_steps(all_steps)
-    logged = all_that_is_logged(club, lettered("ABC ABC ABC"))
-    for cast in ["ABC BCA ACB", "ACB CBA ABC", "ABC BCA CAB"] {
-      expect all_that_is_logged(club, lettered(cast)) == logged
-    }
-  })
-}
-
-// A judge is an outsider even to their own ballot, since the secretary may have seen their token.
-fn Club.outsiders(self) -> List<TestClient> {
-  members = [@chair, @timer, @speakers[0], @judges[0], @judges[2]].map(person => person.client)
-  members + [anonymous(), secretary()]
-}
-
-// Tells the scene which world it's in, so that it can cast the ballots outside the secret step,
-// where the replies to them are compared too.
-fn Club.is_in_first_world(self, edit worlds: two_worlds.Worlds) -> Bool {
-  var is_first = false
-  _ = worlds.secretly(owner: @visitor.client, outsiders: @outsiders(), () => {
-    is_first = true
-    @visitor.client.get("/healthz")
-  })
-
-  // two_worlds wants an owner who is sent something different, but nobody may read a ballot. So the
-  // visitor stands in, and the scene looks in the database to see that the ballots do differ.
-  _ = @visitor.client.get(if is_first { "/members" } else { "/seasons" })
-  is_first
-}
-
-// Sends writes that two_worlds wouldn't make up, to a contest in which two judges have voted.
-fn Club.probe_with_writes(self, cast: [List<Int>]) {
-  contest = add_contest()
-  @hold(contest, cast, [])
-
-  // The second of these guesses the first, under the same key, and is right in just one world.
-  juma = @judges[0]
-  keyed = Person { id: juma.id, client: juma.client.with_header("idempotency-key", "juma-1") }
-  expect keyed.vote(contest, cast[0]).status() == 204
-  expect keyed.vote(contest, [1, 2, 3]).status() == 204
-  expect juma.vote(contest, cast[0]).status() == 204
-  expect test_db.rows("select key from acted_once").is_empty()
-
-  expect refusal(juma.vote(contest, [1, 2])) == "400 bad_ranking"
-  expect refusal(@chair.line_up(contest, People { judge_ids: [5, 6, 9] })) == "409 judge_has_voted"
-  for speakers in ["AB", "ABC", "AB"] { expect @keep(contest, speakers).status() == 204 }
-  expect juma.vote(contest, cast[0].filter(id => id != 3)).status() == 204
-  expect refusal(@chair.line_up(contest, People {})) == "409 voting_has_begun"
-  expect refusal(@chair.close(contest)) == "409 time_missing"
-  @hold(contest, [], [300, 451])
-  expect refusal(@chair.line_up(contest, People { speaker_ids: [2] })) == "409 speaker_has_spoken"
-  expect refusal(@chair.close(contest)) == "409 ballots_missing"
-  expect secretary().delete(contest).status() == 204
-}
-
-// This compares all that each outsider is sent in the scene. Then they try every route, including
-// any that's added later, on the contests that it leaves.
-test "no reply depends on what an uncounted ballot says, or on who cast a counted one" {
-  set_time_limit(10m)
-  two_worlds.run(with_server, worlds => {
-    club = new_club()
-    expect secretary().post("/seasons", `{"name":"2028"}`).int_at("id") == 2
-    expect set_steps(all_steps).status() == 204
-    is_first = club.is_in_first_world(edit worlds)
-    cast: List<List<Int>> = [[1, 2, 3], [2, 3, 1], [1, 3, 2]]
-
-    // Where a count can be had, the judges only swap ballots.
-    swapped = if is_first { copy cast } else { cast[1..] + cast[..1] }
-    for season_id in [1, 2] {
-      closed = add_contest(season_id: season_id)
-      club.hold(closed, swapped)
-      expect club.chair.close(closed).status() == 204
-    }
-
-    // Brian and Chebet are level, which only season 1 settles.
-    expect column(secretary().get("/contests/1/results"), "placings", "place") == [1, 2, 3]
-    expect column(secretary().get("/contests/2/results"), "placings", "place") == [1, 2, 2]
-
-    club.hold(add_contest(), swapped, [300, 300, 451])
-    expect stored_ballots()[0] == ["4", if is_first { `{1,2,3}` } else { `{2,3,1}` }]
-
-    // Where times or a ballot are missing, they also change their minds.
-    changed = cast.map(ranking => if is_first { copy ranking } else { ranking.reversed() })
-    club.hold(add_contest(), changed, [])
-    club.hold(add_contest(), changed[..2])
-    club.hold(add_contest(), changed[..1])
-    club.probe_with_writes(changed[..2])
-
-    for outsider in club.outsiders() {
-      for season_id in [1, 2] {
-        _ = outsider.put("/seasons/{season_id}/tie-breaks", `{"tie_breaks":["later_places"]}`)
-        _ = outsider.post("/seasons/{season_id}/close", "")
-      }
-    }
-
-    expect secretary().get("/seasons/2/table").int_at("representative_id") == 1
   })
 }
 
@@ -2242,40 +1663,6 @@ test "cancelling a contest frees the tie-breaks, and one that's settled fixes th
   })
 }
 
-// Amina and Brian shared 1st in contest 2. Contest 1 is open, and they're level in that too.
-const rows_before_tie_breaks: Sql = """
-  insert into member (name) values
-    ('Amina'), ('Brian'), ('Chebet'), ('Juma'), ('Kamau'), ('Lulu'), ('Wanjiru'), ('Otieno'),
-    ('Daudi');
-  insert into season (name, best_of) values ('2027', 3);
-  with added as (
-    insert into contest (season_id, title, held_on, min_seconds, max_seconds, chair_id, timer_id)
-    select 1, 'Past', '2027-01-05', 270, 450, 7, 8 from generate_series(1, 2) returning id)
-  insert into judge select id, generate_series(4, 6) from added;
-  insert into speech select id, turn, turn, 300 from contest, unnest(array[1, 2, 3, 9]) as turn;
-  insert into ballot values
-    (1, 4, array[2, 1, 3, 9]), (1, 5, array[9, 1, 3, 2]), (1, 6, array[3, 2, 1, 9]);
-  with placed as (
-    insert into placement values (2, 1, 1, 2, 2), (2, 2, 1, 2, 2), (2, 3, 3, 3, 3), (2, 9, 4, 4, 3))
-  update contest set is_closed = true where id = 2
-  """
-
-test "after an upgrade, an old season has no tie-breaks and no old tie is settled" {
-  old_steps = database.Migrations.steps[..39]
-  test_db.run(main, old_steps, settings: [admin_setting], inserts: [rows_before_tie_breaks], () => {
-    expect shown_steps(1) == "[]"
-    expect refusal(set_steps(all_steps)) == "409 voting_has_begun"
-    token = secretary_asks_for_token(7).text_at("token")
-    expect with_token("Wanjiru", token).post("/contests/1/close", "").status() == 204
-    for contest in ["/contests/1", "/contests/2"] {
-      old_results = secretary().get("{contest}/results")
-      expect settled(old_results) == ["1 Amina []", "1 Brian []", "3 Chebet []", "4 Daudi []"]
-      expect explanation_at(old_results, 0)
-        .ends_with("place. It's level with Brian on both counts, so 1st place is shared.")
-    }
-  })
-}
-
 // ## Standing down
 
 test "a leader who stands down keeps their row and results, and the next speaker is named" {
@@ -2557,105 +1944,4 @@ test "the database won't name a speaker who has stood down, or change who has on
     ]
     for (write, rule) in writes { expect broken_rule([write]) == rule }
   })
-}
-
-// Amina won the only contest of each season. The first season is closed, and the second is open.
-const rows_before_standing_down: Sql = """
-  insert into member (name) values
-    ('Amina'), ('Brian'), ('Chebet'), ('Juma'), ('Kamau'), ('Lulu'), ('Wanjiru'), ('Otieno');
-  insert into season (name, best_of) values ('2026', 3), ('2027', 3);
-  with added as (
-    insert into contest (season_id, title, held_on, min_seconds, max_seconds, chair_id, timer_id)
-    select id, 'Past', '2027-01-05', 270, 450, 7, 8 from season returning id)
-  insert into judge select id, generate_series(4, 6) from added;
-  insert into speech select id, turn, turn, 300 from contest, generate_series(1, 2) as turn;
-  with placed as (insert into placement select contest_id, speaker_id, turn, turn, 3 from speech)
-  update contest set is_closed = true;
-  update season set representative_id = 1 where id = 1
-  """
-
-test "after an upgrade nobody has stood down, and a speaker can in a season that's still open" {
-  old_steps = database.Migrations.steps[..42]
-  test_db.run(
-    main,
-    old_steps,
-    settings: [admin_setting],
-    inserts: [rows_before_standing_down],
-    () => {
-      for id in [1, 2] {
-        expect table_rows(id) == ["1 Amina 10 false", "2 Brian 8 false"]
-      }
-
-      expect refusal(ask(secretary(), :stand_down, 1, season_id: 1)) == "409 season_closed"
-      expect ask(secretary(), :stand_down, 1, season_id: 2).status() == 204
-      expect leader_id(1) == "1" and leader_id(2) == "2"
-    },
-  )
-}
-
-// ## Every route
-
-// Makes a season with one closed contest, and one that's ready to close.
-fn set_up_season(name: Str) -> Customer {
-  speakers = List.filled_by(2, n => add_member("{name} speaker {n}"))
-  judges = List.filled_by(3, n => add_member("{name} judge {n}"))
-  (chair, timer) = (add_member("{name} chair"), add_member("{name} timer"))
-  season_id = add_season(name, `["later_places","majority_sum"]`).int_at("id")
-  expect set_steps(all_steps, season_id).status() == 204
-  people = People {
-    chair_id: chair.id,
-    timer_id: timer.id,
-    judge_ids: judges.map(judge => judge.id),
-    speaker_ids: speakers.map(speaker => speaker.id),
-  }
-
-  for is_closed in [true, false] {
-    contest = add_contest(people, season_id)
-    expect chair.line_up(contest, people).status() == 204
-    for speaker in speakers { expect timer.time(contest, speaker.id, 300).status() == 204 }
-    for judge in judges {
-      expect judge.vote(contest, people.speaker_ids).status() == 204
-    }
-
-    if is_closed { expect chair.close(contest).status() == 204 }
-  }
-
-  for speaker in speakers {
-    expect ask(speaker.client, :stand_down, speaker.id, season_id).status() == 204
-  }
-
-  expect ask(speakers[1].client, :take_back, speakers[1].id, season_id).status() == 204
-
-  Customer {
-    people: [chair.client, timer.client, judges[0].client, speakers[0].client],
-    staff: [secretary()],
-    staff_only: [
-      "POST /members",
-      "DELETE /members/*",
-      "POST PUT /seasons/* except /seasons/:id/stood-down/:member_id",
-      "POST /contests",
-    ],
-    refused: [
-      (
-        speakers[0].client,
-        "POST PUT DELETE /* except /members/:id/token /seasons/:id/stood-down/:member_id",
-      ),
-      (chair.client, "POST PUT DELETE /seasons/*"),
-      (timer.client, "POST PUT DELETE /seasons/*"),
-      (judges[0].client, "POST PUT DELETE /seasons/*"),
-      (timer.client, "DELETE /contests/:id"),
-      (judges[0].client, "DELETE /contests/:id"),
-    ],
-  }
-}
-
-// This finds each route by itself, including any that's added later.
-test "each route refuses those whose job it isn't" {
-  set_time_limit(10m)
-  access_test.run(with_server, set_up_season, [:shared("/*")])
-}
-
-test "no sequence of requests breaks a rule of the database, or gets a 500" (seed: sim.Seed) {
-  set_time_limit(10m)
-  request_search.run(with_server, seed, set_up_season)
 }

@@ -1,0 +1,181 @@
+// That nothing which is shown or logged says who cast which ballot.
+import server/scenarios { TestClient, anonymous, checkpoint, wait }
+import server/test_db
+import server/two_worlds
+import ./helpers {
+  Club, People, Person, add_contest, all_steps, club_with_steps, column, lettered, new_club,
+  refusal, secretary, set_steps, stored_ballots, with_server,
+}
+
+with scenarios
+
+// ## Replies
+
+// Returns every reply that anyone can get about a contest, before and after it's closed.
+fn all_that_is_shown(club: Club, cast: [List<Int>]) -> Text {
+  contest = add_contest()
+  club.hold(contest, cast)
+  var shown = ""
+  for is_closed in [false, true] {
+    if is_closed { expect club.chair.close(contest).status() == 204 }
+    for client in [secretary(), club.chair.client, club.judges[0].client, club.speakers[0].client] {
+      for path in ["", "/results", "/ballot"] { shown.add(client.get(contest + path).body) }
+    }
+  }
+
+  shown
+}
+
+test "nothing that's shown changes if the judges swap ballots" {
+  with_server(() => {
+    club = new_club()
+    first = all_that_is_shown(club, [[1, 2, 3], [2, 3, 1], [1, 3, 2]])
+    second = all_that_is_shown(club, [[2, 3, 1], [1, 3, 2], [1, 2, 3]])
+    expect first.contains(`"placings"`)
+    expect first == second.replace(`{"id":2,"season_id"`, `{"id":1,"season_id"`)
+  })
+}
+
+// A judge is an outsider even to their own ballot, since the secretary may have seen their token.
+fn Club.outsiders(self) -> List<TestClient> {
+  members = [@chair, @timer, @speakers[0], @judges[0], @judges[2]].map(person => person.client)
+  members + [anonymous(), secretary()]
+}
+
+// Tells the scene which world it's in, so that it can cast the ballots outside the secret step,
+// where the replies to them are compared too.
+fn Club.is_in_first_world(self, edit worlds: two_worlds.Worlds) -> Bool {
+  var is_first = false
+  _ = worlds.secretly(owner: @visitor.client, outsiders: @outsiders(), () => {
+    is_first = true
+    @visitor.client.get("/healthz")
+  })
+
+  // two_worlds wants an owner who is sent something different, but nobody may read a ballot. So the
+  // visitor stands in, and the scene looks in the database to see that the ballots do differ.
+  _ = @visitor.client.get(if is_first { "/members" } else { "/seasons" })
+  is_first
+}
+
+// Sends writes that two_worlds wouldn't make up, to a contest in which two judges have voted.
+fn Club.probe_with_writes(self, cast: [List<Int>]) {
+  contest = add_contest()
+  @hold(contest, cast, [])
+
+  // The second of these guesses the first, under the same key, and is right in just one world.
+  juma = @judges[0]
+  keyed = Person { id: juma.id, client: juma.client.with_header("idempotency-key", "juma-1") }
+  expect keyed.vote(contest, cast[0]).status() == 204
+  expect keyed.vote(contest, [1, 2, 3]).status() == 204
+  expect juma.vote(contest, cast[0]).status() == 204
+  expect test_db.rows("select key from acted_once").is_empty()
+
+  expect refusal(juma.vote(contest, [1, 2])) == "400 bad_ranking"
+  expect refusal(@chair.line_up(contest, People { judge_ids: [5, 6, 9] })) == "409 judge_has_voted"
+  for speakers in ["AB", "ABC", "AB"] { expect @keep(contest, speakers).status() == 204 }
+  expect juma.vote(contest, cast[0].filter(id => id != 3)).status() == 204
+  expect refusal(@chair.line_up(contest, People {})) == "409 voting_has_begun"
+  expect refusal(@chair.close(contest)) == "409 time_missing"
+  @hold(contest, [], [300, 451])
+  expect refusal(@chair.line_up(contest, People { speaker_ids: [2] })) == "409 speaker_has_spoken"
+  expect refusal(@chair.close(contest)) == "409 ballots_missing"
+  expect secretary().delete(contest).status() == 204
+}
+
+// This compares all that each outsider is sent in the scene. Then they try every route, including
+// any that's added later, on the contests that it leaves.
+test "no reply depends on what an uncounted ballot says, or on who cast a counted one" {
+  set_time_limit(10m)
+  two_worlds.run(with_server, worlds => {
+    club = new_club()
+    expect secretary().post("/seasons", `{"name":"2028"}`).int_at("id") == 2
+    expect set_steps(all_steps).status() == 204
+    is_first = club.is_in_first_world(edit worlds)
+    cast: List<List<Int>> = [[1, 2, 3], [2, 3, 1], [1, 3, 2]]
+
+    // Where a count can be had, the judges only swap ballots.
+    swapped = if is_first { copy cast } else { cast[1..] + cast[..1] }
+    for season_id in [1, 2] {
+      closed = add_contest(season_id: season_id)
+      club.hold(closed, swapped)
+      expect club.chair.close(closed).status() == 204
+    }
+
+    // Brian and Chebet are level, which only season 1 settles.
+    expect column(secretary().get("/contests/1/results"), "placings", "place") == [1, 2, 3]
+    expect column(secretary().get("/contests/2/results"), "placings", "place") == [1, 2, 2]
+
+    club.hold(add_contest(), swapped, [300, 300, 451])
+    expect stored_ballots()[0] == ["4", if is_first { `{1,2,3}` } else { `{2,3,1}` }]
+
+    // Where times or a ballot are missing, they also change their minds.
+    changed = cast.map(ranking => if is_first { copy ranking } else { ranking.reversed() })
+    club.hold(add_contest(), changed, [])
+    club.hold(add_contest(), changed[..2])
+    club.hold(add_contest(), changed[..1])
+    club.probe_with_writes(changed[..2])
+
+    for outsider in club.outsiders() {
+      for season_id in [1, 2] {
+        _ = outsider.put("/seasons/{season_id}/tie-breaks", `{"tie_breaks":["later_places"]}`)
+        _ = outsider.post("/seasons/{season_id}/close", "")
+      }
+    }
+
+    expect secretary().get("/seasons/2/table").int_at("representative_id") == 1
+  })
+}
+
+// ## The log
+
+// Each of the library's audit lines has one, as in "audit: not done 2594162904414525955.5 400".
+fn without_request_id(line: Str) -> Text {
+  for start in ["audit: attempt ", "audit: not done "] {
+    if line.strip_prefix(start) is some(rest) and rest.cut(' ').1 is some(after_id) {
+      return "{start}{after_id}"
+    }
+  }
+
+  line
+}
+
+// Holds and closes a contest, in which each judge also sends a ballot that's refused and one that's
+// replaced. Returns all that the server logs or prints.
+fn all_that_is_logged(club: Club, cast: [List<Int>]) -> List<Text> {
+  contest = add_contest()
+  since = checkpoint()
+  for at, ranking in cast {
+    expect refusal(club.judges[at].vote(contest, ranking[..2])) == "400 bad_ranking"
+  }
+
+  club.hold(contest, cast, [])
+  expect refusal(club.chair.close(contest)) == "409 time_missing"
+  club.hold(contest, cast)
+  expect club.chair.close(contest).status() == 204
+  wait(1m)
+  since.log_lines().map(line => without_request_id(line)) + [since.output()]
+}
+
+test "nothing that's logged depends on what the ballots say, or on who cast which" {
+  with_server(() => {
+    club = new_club()
+    logged = all_that_is_logged(club, [[1, 2, 3], [1, 3, 2], [2, 1, 3]])
+    results = secretary().get("/contests/1/results")
+    expect column(results, "placings", "speaker_id") == [1, 2, 3]
+    expect column(results, "placings", "place") == [1, 2, 3]
+    expect logged.any(line => line.contains("PUT /contests/:id/ballot"))
+
+    expect all_that_is_logged(club, [[1, 3, 2], [2, 1, 3], [1, 2, 3]]) == logged
+    expect all_that_is_logged(club, [[3, 2, 1], [2, 3, 1], [3, 1, 2]]) == logged
+  })
+}
+
+test "nothing that's logged depends on whether a tie was settled, or how" {
+  with_server(() => {
+    club = club_with_steps(all_steps)
+    logged = all_that_is_logged(club, lettered("ABC ABC ABC"))
+    for cast in ["ABC BCA ACB", "ACB CBA ABC", "ABC BCA CAB"] {
+      expect all_that_is_logged(club, lettered(cast)) == logged
+    }
+  })
+}

@@ -1,0 +1,245 @@
+// The tokens that members sign in with: who may make one, and what an ended one can still do.
+import tasks
+import server/scenarios { anonymous, wait }
+import ./helpers {
+  Duty, Person, add_contest, add_member, new_club, refusal, secretary, secretary_asks_for_token,
+  stored_ballots, stored_contests, with_server, with_token,
+}
+
+with scenarios
+
+// ## Signing in
+
+fn Person.is_signed_in(self) -> Bool {
+  status = @client.get("/members").status()
+  expect status == 200 or status == 401
+  status == 200
+}
+
+test "a member signs in with their latest token, until it's revoked" {
+  with_server(() => {
+    amina = add_member("Amina")
+    expect amina.client.get("/members").json_at("items") == `[{"id":1,"name":"Amina"}]`
+    expect anonymous().get("/members").status() == 401
+    expect amina.client.post("/members", `{"name":"Brian"}`).status() == 403
+    expect amina.client.post("/members/2/token", "").status() == 403
+    expect amina.client.delete("/members/1/token").status() == 403
+    expect secretary().post("/members/2/token", "").status() == 404
+
+    renewed = with_token("Amina", secretary().post("/members/1/token", "").text_at("token"))
+    expect amina.client.get("/members").status() == 401
+    expect renewed.get("/members").status() == 200
+    expect secretary().delete("/members/1/token").status() == 204
+    expect renewed.get("/members").status() == 401
+  })
+}
+
+test "a member replaces their own token at any time, and nobody else's" {
+  with_server(() => {
+    (club, contest) = (new_club(), add_contest())
+    first = club.judges[0]
+    second = first.with_new_token(first.ask_for_token())
+    expect not first.is_signed_in()
+    expect second.vote(contest, [1, 2, 3]).status() == 204
+
+    third = second.with_new_token(second.ask_for_token())
+    expect not second.is_signed_in()
+    expect third.vote(contest, [3, 2, 1]).status() == 204
+    expect stored_ballots() == [["4", `{3,2,1}`]]
+
+    for id in [5, 99] {
+      expect third.client.post("/members/{id}/token", "").status() == 403
+    }
+
+    expect club.judges[1].is_signed_in()
+  })
+}
+
+// Otherwise whoever had seen the old token could get one that outlives it.
+test "of two requests to replace a token by that same token, only one is accepted" {
+  slowness = each(500ms, 0s)
+  with_server(() => {
+    juma = add_member("Juma")
+    replies = simulate(only: [], () => tasks.map_index(2, at => {
+      if at == 0 {
+        return juma.slowly(slowness).client.post("/members/1/token", `{}`)
+      }
+
+      wait(slowness / 2)
+      juma.ask_for_token()
+    }))
+
+    expect replies.map(reply => reply.status()).sorted() == [201, 401]
+    for given in replies.filter(reply => reply.status() == 201) {
+      expect juma.with_new_token(given).is_signed_in()
+    }
+  })
+}
+
+// ## Ending a token
+
+test "a ballot that's on its way when its token is replaced doesn't replace the judge's own" {
+  with_server(() => {
+    (club, contest) = (new_club(), add_contest())
+    thief = club.judges[0].slowly(1s)
+    statuses = tasks.map_index(2, at => {
+      if at == 0 { return thief.vote(contest, [3, 2, 1]).status() }
+      wait(200ms)
+      token = secretary().post("/members/4/token", "").text_at("token")
+      juma = Person { id: 4, client: with_token("Juma again", token) }
+      juma.vote(contest, [1, 2, 3]).status()
+    })
+
+    expect stored_ballots() == [["4", `{1,2,3}`]]
+    expect statuses == [401, 204]
+  })
+}
+
+type Ending = replaced_by_secretary | replaced_by_member | revoked
+
+// The write either races the token's end, or is still arriving then.
+test "once the secretary or a member is told that a token has ended, it changes nothing" {
+  set_time_limit(10m)
+  (duty, slowness, ending) = (each(Duty.all), each(500ms, 0s), each(Ending.all))
+
+  // The secretary can only replace a judge's token before they vote, which has its own tests.
+  if duty is :vote and ending is :replaced_by_secretary { return }
+  with_server(() => {
+    (club, contest) = (new_club(), add_contest())
+    club.hold(contest, [[1, 2, 3], [1, 2, 3], [1, 2, 3]])
+    if duty is :stand_down | :take_back { club.play([1, 2, 3]) }
+    if duty is :take_back { club.whose(duty).stands_down() }
+    (person, at_first) = (club.whose(duty).slowly(slowness), stored_contests())
+    (status, once_ended) = simulate(
+      only: [],
+      () => tasks.all(
+        () => person.perform(duty, contest).status(),
+        () => {
+          wait(slowness / 2)
+          ended = match ending {
+            :replaced_by_secretary => secretary_asks_for_token(person.id)
+            :replaced_by_member => club.whose(duty).ask_for_token()
+            :revoked => secretary().delete("/members/{person.id}/token")
+          }
+
+          expect ended.status() == if ending is :revoked { 204 } else { 201 }
+          stored_contests()
+        },
+      ),
+    )
+
+    expect stored_contests() == once_ended
+    expect status == if once_ended == at_first { 401 } else { 204 }
+  })
+}
+
+// ## Keeping a ballot from the secretary
+
+test "the secretary can end the token of a judge who has voted, but can't make them another" {
+  with_server(() => {
+    (club, contest) = (new_club(), add_contest())
+    (juma, kamau, lulu) = (club.judges[0], club.judges[1], club.judges[2])
+    expect juma.vote(contest, [1, 2, 3]).status() == 204
+    expect refusal(secretary_asks_for_token(juma.id)) == "409 ballot_cast"
+    expect juma.is_signed_in()
+    kamau_again = kamau.with_new_token(secretary_asks_for_token(kamau.id))
+
+    expect secretary().delete("/members/{juma.id}/token").status() == 204
+    expect not juma.is_signed_in()
+    expect refusal(secretary_asks_for_token(juma.id)) == "409 ballot_cast"
+    expect secretary().get(contest).json_at("judges.0.has_voted") == "true"
+
+    for judge in [kamau_again, lulu] { expect judge.vote(contest, [1, 2, 3]).status() == 204 }
+    club.hold(contest, [])
+    expect club.chair.close(contest).status() == 204
+    expect secretary().get("{contest}/results").int_at("ballots") == 3
+    expect secretary_asks_for_token(juma.id).status() == 201
+  })
+}
+
+test "the secretary can't make a judge's token until each contest that they've voted in is over" {
+  with_server(() => {
+    (club, contest, other) = (new_club(), add_contest(), add_contest())
+    club.hold(contest, [[1, 2, 3], [1, 2, 3], [1, 2, 3]])
+    club.hold(other, [[1, 2, 3]])
+    expect club.chair.close(contest).status() == 204
+    expect refusal(secretary_asks_for_token(4)) == "409 ballot_cast"
+    expect secretary().delete(other).status() == 204
+    expect secretary_asks_for_token(4).status() == 201
+  })
+}
+
+// One of two open contests.
+type Which = Int where 0 <= it <= 1
+
+// The secretary keeps each token that they get, and may also hand it to the judge.
+type TokenStep =
+  | judge_replaces_token_and_votes(Which)
+  | secretary_asks(is_handed_over: Bool)
+  | secretary_asks_as_judge
+  | secretary_ends_token
+  | secretary_votes(Which)
+  | secretary_cancels(Which)
+
+type TokenSteps = List<TokenStep> where it.size <= 10
+
+test "once a judge has replaced their token and voted, nobody else can replace that ballot" (
+  steps: TokenSteps,
+) {
+  set_time_limit(5m)
+  with_server(() => {
+    club = new_club()
+    var paths = [add_contest(), add_contest()]
+    var juma = club.judges[0], impostor = club.judges[0]
+    var has_ballot = [false, false], is_jumas = [false, false]
+    for step in steps {
+      match step {
+        :judge_replaces_token_and_votes(at) => if juma.is_signed_in() {
+          juma = juma.with_new_token(juma.ask_for_token())
+          expect juma.vote(paths[at], [1, 2, 3]).status() == 204
+          has_ballot[at] = true
+          is_jumas[at] = true
+        }
+        :secretary_asks(is_handed_over) => {
+          given = secretary_asks_for_token(juma.id)
+          expect given.status() == if has_ballot.has(true) { 409 } else { 201 }
+          if given.status() == 201 {
+            impostor = impostor.with_new_token(given)
+            if is_handed_over { juma = impostor }
+          }
+        }
+        :secretary_asks_as_judge => if impostor.is_signed_in() {
+          impostor = impostor.with_new_token(impostor.ask_for_token())
+        } else {
+          expect impostor.ask_for_token().status() == 401
+        }
+        :secretary_ends_token => expect secretary().delete("/members/4/token").status() == 204
+        :secretary_votes(at) => if impostor.vote(paths[at], [3, 2, 1]).status() == 204 {
+          expect not is_jumas[at]
+          has_ballot[at] = true
+        }
+        :secretary_cancels(at) => {
+          expect secretary().delete(paths[at]).status() == 204
+          paths[at] = add_contest()
+          has_ballot[at] = false
+          is_jumas[at] = false
+        }
+      }
+
+      expect stored_ballots().count(row => row == ["4", `{1,2,3}`]) == is_jumas.count(own => own)
+    }
+  })
+}
+
+test "of a judge's ballot and the secretary's new token for them that race, only one is accepted" {
+  with_server(() => {
+    (club, contest) = (new_club(), add_contest())
+    statuses = simulate(only: [], () => tasks.map_index(2, at => match at {
+      0 => club.judges[0].vote(contest, [1, 2, 3]).status()
+      else => secretary_asks_for_token(4).status()
+    }))
+
+    expect statuses == [204, 409] or statuses == [401, 201]
+    expect stored_ballots().size == Int(statuses[0] == 204)
+  })
+}
