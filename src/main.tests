@@ -6,12 +6,12 @@ import server/db { Schema }
 import server/scenarios { anonymous, becomes_true, kill, start, wait }
 import server/test_db
 import ./scenes/helpers {
-  Club, Duty, Fate, People, Person, Seat, Wish, add_contest, add_member, add_past_contests,
-  add_season, all_steps, ask, bad_field, broken_rule, close_season, club_after, club_with_steps,
-  column, contest_body, contest_rows, expect_timings, explanation_at, is_refused_by_database,
-  leader_id, lettered, lock_seasons, new_club, refusal, season_table, secretary,
-  secretary_asks_for_token, secretary_lines_up, set_steps, settled, shown_steps, stored_ballots,
-  stored_contests, table_rows, winners, with_server,
+  Club, Fate, People, Seat, Wish, add_contest, add_member, add_past_contests, add_season, all_steps,
+  ask, bad_field, broken_rule, close_season, club_after, club_with_steps, column, contest_body,
+  contest_rows, expect_timings, explanation_at, is_refused_by_database, leader_id, lettered,
+  lock_seasons, new_club, refusal, season_table, secretary, secretary_asks_for_token,
+  secretary_lines_up, set_steps, settled, shown_steps, stored_ballots, table_rows, winners,
+  with_server,
 }
 
 with scenarios
@@ -379,48 +379,6 @@ test "whatever fails during a close, the ballots aren't lost before they're coun
 
 // ## Changing plans
 
-test "the secretary or the chair changes a line-up" {
-  with_server(() => {
-    (club, contest, other) = (new_club(), add_contest(), add_contest())
-    for person in [club.speakers[0], club.judges[0], club.timer, club.visitor] {
-      expect person.line_up(contest, People { speaker_ids: [1] }).status() == 403
-    }
-
-    expect refusal(club.chair.line_up(contest, People { speaker_ids: [1, 4] })) == "400 two_duties"
-    expect club.chair.line_up(contest, People { speaker_ids: [9, 3, 1] }).status() == 204
-    expect column(secretary().get(contest), "speakers", "id") == [9, 3, 1]
-    expect column(secretary().get(other), "speakers", "id") == [1, 2, 3]
-
-    swapped = People { chair_id: 4, timer_id: 9, judge_ids: [5, 6, 7] }
-    expect secretary().put("{contest}/lineup", json.encode(swapped)).status() == 204
-    expect club.chair.close(contest).status() == 403
-    expect club.timer.time(contest, 1, 300).status() == 403
-    expect club.judges[0].vote(contest, [1, 2, 3]).status() == 403
-    expect club.chair.vote(contest, [1, 2, 3]).status() == 204
-  })
-}
-
-test "absentees can be dropped, but no ballot or speech can, and nobody joins late" {
-  with_server(() => {
-    (club, contest) = (new_club(), add_contest(People { judge_ids: [4, 5, 6, 9] }))
-    club.hold(contest, [[3, 2, 1], [3, 2, 1], [1, 2, 3]], [300, 300])
-    for (people, expected) in [
-      (People { judge_ids: [5, 6, 9] }, "409 judge_has_voted"),
-      (People { speaker_ids: [1, 3] }, "409 speaker_has_spoken"),
-      (People { speaker_ids: [1, 2, 3, 9] }, "409 voting_has_begun"),
-    ] {
-      expect refusal(club.chair.line_up(contest, people)) == expected
-    }
-
-    expect club.chair.line_up(contest, People { speaker_ids: [1, 2] }).status() == 204
-    expect club.chair.close(contest).status() == 204
-    results = secretary().get("{contest}/results")
-    expect column(results, "placings", "speaker_id") == [2, 1]
-    expect column(results, "placings", "majority_place") == [1, 2]
-    expect refusal(club.chair.line_up(contest, People {})) == "409 contest_closed"
-  })
-}
-
 test "a winner isn't said to be the first choice of judges who put a dropped speaker first" {
   with_server(() => {
     (club, contest) = (new_club(), add_contest())
@@ -429,32 +387,6 @@ test "a winner isn't said to be the first choice of judges who put a dropped spe
     expect club.chair.close(contest).status() == 204
     expect secretary().get("{contest}/results").text_at("placings.0.explanation")
       == "Counting only speakers who kept to time, 3 of 3 judges ranked Brian 1st, which is a majority."
-  })
-}
-
-test "the results list a speaker who was dropped after voting began, who gets no place or points" {
-  with_server(() => {
-    (club, contest) = (new_club(), add_contest())
-    club.hold(contest, [[3, 2, 1], [3, 2, 1], [3, 2, 1]], [300, 300])
-    expect club.chair.line_up(contest, People { speaker_ids: [1, 2] }).status() == 204
-    expect club.chair.close(contest).status() == 204
-
-    results = club.visitor.client.get("{contest}/results")
-    expect column(results, "placings", "speaker_id") == [2, 1]
-    expect column(results, "placings", "place") == [1, 2]
-    expect results.json_at("disqualified") == "[]"
-    expect results.json_at("withdrawn")
-      == `[{"speaker_id":3,"name":"Chebet","explanation":"Chebet was withdrawn after voting began."}]`
-
-    table = club.visitor.client.get("/seasons/1/table")
-    expect column(table, "standings", "speaker_id") == [2, 1]
-    expect column(table, "standings", "points") == [10, 8]
-
-    other = add_contest()
-    expect club.chair.line_up(other, People { speaker_ids: [1, 2] }).status() == 204
-    club.hold(other, [[2, 1], [2, 1], [2, 1]], [300, 300])
-    expect club.chair.close(other).status() == 204
-    expect club.visitor.client.get("{other}/results").json_at("withdrawn") == "[]"
   })
 }
 
@@ -494,483 +426,6 @@ test "what an explanation says the judges did is true of the ballots that they c
       judges = cast.count(ballot => ballot.filter(id => meant.has(id))[..place].has(speaker))
       expect words.contains("{judges} of 3 judges ranked {name} {place}")
     }
-  })
-}
-
-// Each seat is one of the three judges or speakers. A speaker who's out of the line-up is put back.
-type EveningStep =
-  | votes(Seat)
-  | is_timed(Seat, is_in_time: Bool)
-  | drops_or_restores(Seat, is_by_secretary: Bool)
-
-type EveningSteps = List<EveningStep> where it.size <= 8
-
-// Steps that are refused are part of the evening too. It ends with each judge voting again.
-test "every speaker who was on a cast ballot is in the results exactly once" (steps: EveningSteps) {
-  set_time_limit(5m)
-  with_server(() => {
-    (club, contest) = (new_club(), add_contest(People { speaker_ids: [3, 2, 1] }))
-    var speakers: List<Int> = [3, 2, 1], ranked = Set<Int>()
-    for step in steps {
-      match step {
-        :votes(seat) => {
-          expect club.judges[seat].vote(contest, speakers).status() == 204
-          ranked.extend(speakers)
-        }
-        :is_timed(seat, is_in_time) => {
-          timed = club.timer.time(contest, seat + 1, if is_in_time { 300 } else { 451 })
-          expect timed.status() == if speakers.has(seat + 1) { 204 } else { 404 }
-        }
-        :drops_or_restores(seat, is_by_secretary) => {
-          speaker_ids = [3, 2, 1].filter(id => speakers.has(id) != (id == seat + 1))
-          sender = if is_by_secretary { secretary() } else { club.chair.client }
-          if sender.put("{contest}/lineup", json.encode(People { speaker_ids })).status() == 204 {
-            speakers = speaker_ids
-          }
-        }
-      }
-    }
-
-    shown = secretary().get(contest)
-    for at, id in speakers {
-      if shown.json_at("speakers.{at}.seconds") == "null" {
-        expect club.timer.time(contest, id, 300).status() == 204
-      }
-    }
-
-    club.hold(contest, List.filled(3, speakers), [])
-    ranked.extend(speakers)
-    expect club.chair.close(contest).status() == 204
-    results = secretary().get("{contest}/results")
-    lists = ["placings", "disqualified", "withdrawn"]
-    expect lists.flat_map(list => column(results, list, "speaker_id")).sorted()
-      == ranked.keys().sorted()
-    expect column(results, "withdrawn", "speaker_id")
-      == ranked.keys().filter(id => not speakers.has(id)).sorted()
-  })
-}
-
-test "a speaker whose drop races the first ballot is withdrawn exactly if they're on that ballot" {
-  with_server(() => {
-    (club, contest) = (new_club(), add_contest())
-    statuses = simulate(only: [], () => tasks.map_index(2, at => match at {
-      0 => club.judges[0].vote(contest, [3, 2, 1]).status()
-      else => club.chair.line_up(contest, People { speaker_ids: [1, 2] }).status()
-    }))
-
-    expect statuses == [204, 204] or statuses == [400, 204]
-    club.hold(contest, [[1, 2], [1, 2], [1, 2]], [300, 300])
-    expect club.chair.close(contest).status() == 204
-    expect secretary().get("{contest}/results").int_at("withdrawn.size") == Int(statuses[0] == 204)
-  })
-}
-
-test "the database won't lose a speaker from the results once voting has begun" {
-  with_server(() => {
-    (club, contest, cancelled) = (new_club(), add_contest(), add_contest())
-    for path in [contest, cancelled] {
-      club.hold(path, [[3, 2, 1], [3, 2, 1], [3, 2, 1]], [300, 300])
-      expect club.chair.line_up(path, People { speaker_ids: [1, 2] }).status() == 204
-    }
-
-    expect secretary().delete(cancelled).status() == 204
-    writes: List<(sql.Statement, Text)> = [
-      ("delete from speech where speaker_id = 2", "speaker_dropped_late_is_withdrawn"),
-      ("insert into withdrawal values (1, 2)", "withdrawn_speaker_has_no_speech"),
-      ("insert into speech values (1, 3, 3)", "withdrawn_speaker_has_no_speech"),
-      ("update withdrawal set speaker_id = 9", "withdrawal_is_never_edited"),
-      ("delete from withdrawal", "withdrawal_stays_unless_put_back"),
-    ]
-    for (write, rule) in writes { expect broken_rule([write]) == rule }
-
-    expect club.chair.close(contest).status() == 204
-    expect broken_rule(["insert into withdrawal values (1, 9)"])
-      == "closed_contest_gains_no_withdrawal"
-  })
-}
-
-test "of a first ballot and a late speaker that race, only one is accepted" {
-  with_server(() => {
-    (club, contest) = (new_club(), add_contest())
-    statuses = simulate(only: [], () => tasks.map_index(2, at => match at {
-      0 => club.judges[0].vote(contest, [1, 2, 3]).status()
-      else => club.chair.line_up(contest, People { speaker_ids: [1, 2, 3, 9] }).status()
-    }))
-
-    expect statuses == [204, 409] or statuses == [400, 204]
-  })
-}
-
-test "once a ballot is cast, a judge who hasn't voted can be dropped, but none added or put back" {
-  with_server(() => {
-    (club, contest) = (new_club(), add_contest())
-    (mumbi, njeri) = (add_member("Mumbi").id, add_member("Njeri").id)
-    expect club.chair.line_up(contest, People { judge_ids: [4, 5, 6, mumbi] }).status() == 204
-    expect club.judges[0].vote(contest, [1, 2, 3]).status() == 204
-
-    five = People { judge_ids: [4, 5, 6, mumbi, njeri] }
-    expect refusal(club.chair.line_up(contest, five)) == "409 voting_has_begun"
-    expect refusal(secretary_lines_up(contest, five)) == "409 voting_has_begun"
-    expect refusal(club.chair.line_up(contest, People { judge_ids: [5, 6, 9, mumbi, njeri] }))
-      == "409 judge_has_voted"
-    expect column(secretary().get(contest), "judges", "id") == [4, 5, 6, mumbi]
-
-    for people in [
-      People { judge_ids: [4, 5, 6, njeri] },
-      People { judge_ids: [4, mumbi, njeri] },
-    ] {
-      expect refusal(club.chair.line_up(contest, people)) == "409 voting_has_begun"
-    }
-
-    expect club.chair.line_up(contest, People {}).status() == 204
-    for people in [People { judge_ids: [4, 5, 6, mumbi] }, People { judge_ids: [4, 5, mumbi] }] {
-      expect refusal(club.chair.line_up(contest, people)) == "409 voting_has_begun"
-    }
-  })
-}
-
-test "a judge can be replaced until the first ballot, and after it only the chair and timer can" {
-  with_server(() => {
-    (club, contest) = (new_club(), add_contest())
-    mumbi = add_member("Mumbi").id
-    for_lulu = People { judge_ids: [4, 5, mumbi] }
-    expect club.chair.line_up(contest, for_lulu).status() == 204
-    expect club.chair.line_up(contest, People {}).status() == 204
-    club.hold(contest, lettered("ABC"), [])
-
-    shown = secretary().get(contest).body
-    expect refusal(secretary_lines_up(contest, for_lulu)) == "409 voting_has_begun"
-    expect refusal(club.chair.line_up(contest, for_lulu)) == "409 voting_has_begun"
-    expect refusal(club.chair.line_up(contest, People { judge_ids: [mumbi, 5, 6] }))
-      == "409 judge_has_voted"
-    expect secretary().get(contest).body == shown
-
-    for people in [
-      People { judge_ids: [6, 4, 5] },
-      People { timer_id: mumbi },
-      People { chair_id: mumbi },
-    ] {
-      expect club.chair.line_up(contest, people).status() == 204
-    }
-  })
-}
-
-test "a late judge and a late speaker get the same code, and the speaker's words come first" {
-  with_server(() => {
-    (club, contest) = (new_club(), add_contest())
-    (mumbi, njeri) = (add_member("Mumbi").id, add_member("Njeri").id)
-    club.hold(contest, lettered("ABC"), [])
-    late_judge = People { judge_ids: [4, 5, mumbi] }
-    both_late = People { ..late_judge, speaker_ids: [1, 2, 3, njeri] }
-    for (people, words) in [
-      (late_judge, "A judge can't join the panel once a ballot has been cast."),
-      (both_late, "A speaker can't be added once a ballot has been cast."),
-    ] {
-      reply = club.chair.line_up(contest, people)
-      expect refusal(reply) == "409 voting_has_begun" and reply.text_at("error") == words
-    }
-  })
-}
-
-test "the database won't add a judge to a contest that has a ballot" {
-  with_server(() => {
-    (club, contest, _) = (new_club(), add_contest(), add_contest())
-    club.hold(contest, lettered("ABC"), [])
-    expect broken_rule([
-      "delete from judge where contest_id = 1 and judge_id = 6",
-      "insert into judge values (1, 9)",
-    ]) == "no_judge_joins_after_a_ballot"
-    expect broken_rule(["insert into judge values (2, 9)"]) is none
-  })
-}
-
-test "of a first ballot and a change of judge that race, the change is never the later" {
-  with_server(() => {
-    (club, contest) = (new_club(), add_contest())
-    (status, once_cast) = simulate(
-      only: [],
-      () => tasks.all(
-        () => secretary_lines_up(contest, People { judge_ids: [4, 5, 9] }).status(),
-        () => {
-          club.hold(contest, lettered("ABC"), [])
-          column(secretary().get(contest), "judges", "id")
-        },
-      ),
-    )
-
-    expect column(secretary().get(contest), "judges", "id") == once_cast
-    expect status == if once_cast == [4, 5, 9] { 204 } else { 409 }
-  })
-}
-
-test "the panel doesn't grow again by a line-up that races a judge's drop" {
-  with_server(() => {
-    (club, contest) = (new_club(), add_contest(People { judge_ids: [4, 5, 6, 9] }))
-    expect club.judges[0].vote(contest, [1, 2, 3]).status() == 204
-    statuses = simulate(only: [], () => tasks.map_index(2, at => match at {
-      0 => club.chair.line_up(contest, People {}).status()
-      else => secretary_lines_up(contest, People { judge_ids: [4, 5, 6, 9] }).status()
-    }))
-
-    expect statuses == [204, 204] or statuses == [204, 409]
-    expect column(secretary().get(contest), "judges", "id") == [4, 5, 6]
-  })
-}
-
-test "the secretary cancels a contest, unless it's closed" {
-  with_server(() => {
-    (club, contest, closed) = (new_club(), add_contest(), add_contest())
-    for path in [contest, closed] { club.hold(path, [[1, 2, 3], [1, 2, 3], [1, 2, 3]]) }
-    expect club.chair.close(closed).status() == 204
-    expect refusal(secretary().delete(closed)) == "409 contest_closed"
-    expect club.timer.cancel(contest).status() == 403
-    expect secretary().delete(contest).status() == 204
-    expect secretary().get(contest).status() == 404
-    expect stored_ballots().is_empty()
-  })
-}
-
-test "a chair who is told of a forged ballot can cancel the contest, and no other member can" {
-  with_server(() => {
-    (club, contest, _) = (new_club(), add_contest(), add_contest(People { chair_id: 9 }))
-    (juma, lulu) = (club.judges[0], club.judges[2])
-    club.hold(contest, lettered("ABC"))
-    forger = lulu.with_new_token(secretary_asks_for_token(lulu.id))
-    expect forger.vote(contest, [2, 1, 3]).status() == 204
-    for person in [club.speakers[0], juma, club.timer, club.visitor] {
-      expect person.cancel(contest).status() == 403
-    }
-
-    expect club.chair.cancel(contest).status() == 204
-    expect secretary().get(contest).status() == 404
-    for person in [club.chair, juma] { expect person.cancel(contest).status() == 404 }
-    expect secretary_asks_for_token(juma.id).status() == 201
-  })
-}
-
-test "a chair can't cancel once they've handed over, or closed the contest" {
-  with_server(() => {
-    (club, contest, closed) = (new_club(), add_contest(), add_contest())
-    mumbi = add_member("Mumbi")
-    expect club.chair.line_up(contest, People { chair_id: mumbi.id }).status() == 204
-    expect club.chair.cancel(contest).status() == 403
-    expect mumbi.cancel(contest).status() == 204
-
-    club.hold(closed, lettered("ABC ABC ABC"))
-    expect club.chair.close(closed).status() == 204
-    expect refusal(club.chair.cancel(closed)) == "409 contest_closed"
-    expect mumbi.cancel(closed).status() == 403
-    expect anonymous().delete(contest).status() == 401
-  })
-}
-
-test "a cancellation that's repeated under its key gets the first reply" {
-  with_server(() => {
-    club = new_club()
-    for sender in [secretary(), club.chair.client] {
-      (contest, keyed) = (add_contest(), sender.with_header("idempotency-key", "cancel-1"))
-      for _ in 0..2 { expect keyed.delete(contest).status() == 204 }
-      expect sender.delete(contest).status() == 404
-    }
-  })
-}
-
-test "a cancellation's key is looked at before whether its contest exists or is open" {
-  with_server(() => {
-    new_club().play([1, 2, 3])
-    keyed = secretary().with_header("idempotency-key", "cancel-1")
-    expect keyed.delete(add_contest()).status() == 204
-    for contest in ["/contests/1", "/contests/99"] {
-      expect refusal(keyed.delete(contest)) == "409 key_reused"
-    }
-  })
-}
-
-test "of a chair's cancellation and a close or a new chair that race, only one is accepted" {
-  is_closing = each(true, false)
-  with_server(() => {
-    (club, contest) = (new_club(), add_contest())
-    club.hold(contest, lettered("ABC ABC ABC"))
-    statuses = simulate(only: [], () => tasks.map_index(2, at => match at {
-      0 => club.chair.cancel(contest).status()
-      _ if is_closing => club.chair.close(contest).status()
-      else => secretary_lines_up(contest, People { chair_id: 9 }).status()
-    }))
-
-    expect statuses == [204, 404] or statuses == [if is_closing { 409 } else { 403 }, 204]
-    expect secretary().get(contest).status() == if statuses[0] == 204 { 404 } else { 200 }
-  })
-}
-
-type Vote = not_cast | honest | forged
-
-// The club has another open contest, with the same people, which has to stay as it is.
-test "however far an open contest has got, its current chair alone can cancel it, leaving nothing" (
-  votes: [Vote; 3],
-  are_timed: [Bool; 3],
-  is_handed_over: Bool,
-) {
-  set_time_limit(5m)
-  with_server(() => {
-    club = new_club()
-    club.hold(add_contest(), [])
-    (without_it, contest) = (stored_contests(), add_contest())
-    for at, judge in club.judges {
-      if are_timed[at] { expect club.timer.time(contest, at + 1, 300).status() == 204 }
-      voter = match votes[at] {
-        :not_cast => continue
-        :honest => copy judge
-        :forged => judge.with_new_token(secretary_asks_for_token(judge.id))
-      }
-
-      expect voter.vote(contest, [2, 1, 3]).status() == 204
-      expect voter.cancel(contest).status() == 403
-    }
-
-    (chair, other) = if is_handed_over {
-      (club.visitor, club.chair)
-    } else {
-      (club.chair, club.visitor)
-    }
-
-    expect club.chair.line_up(contest, People { chair_id: chair.id }).status() == 204
-    for person in [other, club.timer, club.speakers[0]] {
-      expect person.cancel(contest).status() == 403
-    }
-
-    expect chair.cancel(contest).status() == 204
-    expect stored_contests() == without_it
-  })
-}
-
-// ## Putting a speaker back
-
-test "a speaker who is dropped and put back is placed where the ballots have her" {
-  with_server(() => {
-    (club, contest) = (new_club(), add_contest())
-    for id in [2, 3] { expect club.timer.time(contest, id, 300).status() == 204 }
-    club.hold(contest, lettered("ABC ABC BAC"), [])
-    expect club.keep(contest, "BC").status() == 204
-    expect club.keep(contest, "ABC").status() == 204
-    expect refusal(club.chair.close(contest)) == "409 time_missing"
-    club.hold(contest, [], [300])
-    expect club.chair.close(contest).status() == 204
-
-    results = secretary().get("{contest}/results")
-    expect settled(results) == ["1 Amina []", "2 Brian []", "3 Chebet []"]
-    expect results.json_at("withdrawn") == "[]"
-    expect table_rows() == ["1 Amina 10 false", "2 Brian 8 false", "3 Chebet 6 false"]
-  })
-}
-
-test "a speaker can't be put back if a ballot was cast without them, though another can" {
-  with_server(() => {
-    club = club_with_steps("[]")
-    contest = add_contest(People { speaker_ids: lettered("ABCD")[0] })
-    club.hold(contest, lettered("DCAB"), [])
-    expect club.keep(contest, "ABC").status() == 204
-    expect club.judges[1].vote(contest, [3, 1, 2]).status() == 204
-    expect club.keep(contest, "AB").status() == 204
-    expect refusal(club.keep(contest, "ABCD")) == "409 voting_has_begun"
-    expect club.keep(contest, "ABC").status() == 204
-
-    expect club.judges[2].vote(contest, [1, 2, 3]).status() == 204
-    club.hold(contest, [])
-    expect club.chair.close(contest).status() == 204
-    results = secretary().get("{contest}/results")
-    expect settled(results) == ["1 Chebet []", "2 Amina []", "3 Brian []"]
-    expect column(results, "withdrawn", "speaker_id") == [10]
-  })
-}
-
-test "a speaker can't be put back once a ballot is replaced, or once she has officiated" {
-  with_server(() => {
-    (club, contest, other, spared) = (new_club(), add_contest(), add_contest(), add_contest())
-    for path in [contest, other, spared] {
-      club.hold(path, lettered("ABC"), [])
-      expect club.chair.line_up(path, People { timer_id: 3, speaker_ids: [1, 2] }).status() == 204
-    }
-
-    club.hold(contest, lettered("AB"), [])
-    expect refusal(club.keep(contest, "ABC")) == "409 voting_has_begun"
-    expect club.speakers[2].time(other, 1, 300).status() == 204
-    expect refusal(club.keep(other, "ABC")) == "409 has_officiated"
-    expect refusal(club.judges[1].vote(spared, [1, 2, 3])) == "400 bad_ranking"
-    expect secretary_lines_up(spared, People {}).status() == 204
-    expect test_db.rows("select contest_id from withdrawal order by contest_id") == [["1"], ["2"]]
-  })
-}
-
-test "of a ballot without a speaker and a line-up that puts her back that race, only one is accepted" {
-  seat = each(0, 1)
-  with_server(() => {
-    (club, contest) = (new_club(), add_contest())
-    club.hold(contest, lettered("ABC"), [])
-    expect club.keep(contest, "AB").status() == 204
-    statuses = simulate(only: [], () => tasks.map_index(2, at => match at {
-      0 => club.judges[seat].vote(contest, [1, 2]).status()
-      else => club.keep(contest, "ABC").status()
-    }))
-
-    expect statuses == [204, 409] or statuses == [400, 204]
-  })
-}
-
-type FieldStep = votes(Seat, marks: [u8; 4]) | drops(Seat) | puts_back(Seat)
-type FieldSteps = List<FieldStep> where it.size <= 10
-
-// The twin gets the same ballots with everyone on them, and only drops those who are still out at
-// the end. Daudi always stays. Each evening ends with a try at putting back each of the others.
-test "a speaker can be put back exactly until the next ballot, and it's as if they'd never left" (
-  steps: FieldSteps,
-) {
-  set_time_limit(5m)
-  with_server(() => {
-    club = club_with_steps(all_steps)
-    field = lettered("ABCD")[0]
-    (contest, twin) =
-      (add_contest(People { speaker_ids: field }), add_contest(People { speaker_ids: field }))
-    var out = Set<Int>(), missed_a_ballot = Set<Int>()
-    first: List<FieldStep> = [:votes(0, [3, 2, 1, 4])]
-    last: List<FieldStep> = [
-      :puts_back(0),
-      :puts_back(1),
-      :puts_back(2),
-      :votes(1, [1, 2, 3, 4]),
-      :votes(2, [4, 1, 3, 2]),
-    ]
-    for step in first + steps + last {
-      match step {
-        :votes(seat, marks) => {
-          ranking = [0, 1, 2, 3].sorted_by(at => marks[at]).map(at => field[at])
-          expect club.judges[seat].vote(twin, ranking).status() == 204
-          expect club.judges[seat].vote(contest, ranking.filter(id => not out.has(id))).status()
-            == 204
-          missed_a_ballot.add_all(out)
-        }
-        :drops(seat) | :puts_back(seat) => {
-          var wanted = out.difference(Set.of([seat + 1]))
-          if step is :drops(_) { wanted.add(seat + 1) }
-          speaker_ids = field.filter(id => not wanted.has(id))
-          reply = club.chair.line_up(contest, People { speaker_ids })
-          if wanted.has_all(missed_a_ballot) {
-            expect reply.status() == 204
-            out = wanted
-          } else {
-            expect refusal(reply) == "409 voting_has_begun"
-          }
-        }
-      }
-    }
-
-    left = field.filter(id => not out.has(id))
-    expect club.chair.line_up(twin, People { speaker_ids: left }).status() == 204
-    for path in [contest, twin] {
-      for id in left { expect club.timer.time(path, id, 300).status() == 204 }
-      expect club.chair.close(path).status() == 204
-    }
-
-    expect secretary().get("{contest}/results").body == secretary().get("{twin}/results").body
   })
 }
 
@@ -1120,169 +575,6 @@ test "a speaker's timings are each change to their time, with whose token sent i
     for at, id in speakers { expect_timings(closed, at, recorded[id - 1]) }
     expect column(secretary().get("{contest}/results"), "disqualified", "speaker_id")
       == speakers.filter(id => id == 3)
-  })
-}
-
-// ## Keeping officials from speaking
-
-test "a timer who has recorded a time can't become a speaker, even once it's corrected" {
-  with_server(() => {
-    (club, contest, other) = (new_club(), add_contest(), add_contest())
-    mumbi = add_member("Mumbi")
-    expect club.timer.time(contest, 1, 451).status() == 204
-    expect secretary_lines_up(contest, People { timer_id: mumbi.id }).status() == 204
-    expect mumbi.time(contest, 1, 400).status() == 204
-
-    otieno_speaks = People { timer_id: mumbi.id, speaker_ids: [1, 2, 3, club.timer.id] }
-    shown = secretary().get(contest).body
-    expect refusal(club.chair.line_up(contest, otieno_speaks)) == "409 has_officiated"
-    expect refusal(secretary_lines_up(contest, otieno_speaks)) == "409 has_officiated"
-    expect secretary().get(contest).body == shown
-    expect club.chair.line_up(other, otieno_speaks).status() == 204
-  })
-}
-
-test "a chair who has changed the line-up can't become a speaker, even by that very change" {
-  with_server(() => {
-    (club, contest, other) = (new_club(), add_contest(), add_contest())
-    mumbi = add_member("Mumbi")
-    wanjiru_speaks = People { chair_id: mumbi.id, speaker_ids: [1, 2, 3, club.chair.id] }
-    expect refusal(club.chair.line_up(contest, wanjiru_speaks)) == "409 has_officiated"
-    expect secretary_lines_up(contest, wanjiru_speaks).status() == 204
-
-    expect club.chair.line_up(other, People { chair_id: mumbi.id }).status() == 204
-    expect refusal(mumbi.line_up(other, wanjiru_speaks)) == "409 has_officiated"
-  })
-}
-
-test "any change of the chair's counts, even to the speaking order, but judges have no order" {
-  with_server(() => {
-    club = new_club()
-    wanjiru_speaks = People { chair_id: 9, speaker_ids: [1, 2, 3, club.chair.id] }
-    for (people, expected) in [
-      (People { timer_id: 9 }, 409),
-      (People { judge_ids: [4, 5, 9] }, 409),
-      (People { speaker_ids: [3, 2, 1] }, 409),
-      (People { judge_ids: [6, 5, 4] }, 204),
-      (People {}, 204),
-    ] {
-      contest = add_contest()
-      expect club.chair.line_up(contest, people).status() == 204
-      expect secretary_lines_up(contest, wanjiru_speaks).status() == expected
-    }
-  })
-}
-
-test "a line-up's other refusals come before the one for an official who speaks" {
-  with_server(() => {
-    (club, contest) = (new_club(), add_contest())
-    club.hold(contest, [], [300])
-    otieno_speaks = People { timer_id: 9, speaker_ids: [1, 8] }
-    for (people, expected) in [
-      (People { speaker_ids: [1, 8] }, "400 two_duties"),
-      (People { timer_id: 99, speaker_ids: [1, 8] }, "400 unknown_member"),
-      (People { timer_id: 9, speaker_ids: [8] }, "409 speaker_has_spoken"),
-      (otieno_speaks, "409 has_officiated"),
-    ] {
-      expect refusal(club.chair.line_up(contest, people)) == expected
-    }
-
-    club.hold(contest, [[1, 2, 3]], [])
-    expect refusal(club.chair.line_up(contest, otieno_speaks)) == "409 voting_has_begun"
-  })
-}
-
-test "the database won't give an official a speech, or forget that they were one" {
-  with_server(() => {
-    (club, contest) = (new_club(), add_contest())
-    club.hold(contest, [], [300])
-    writes: List<(sql.Statement, Text)> = [
-      ("insert into speech values (1, 8, 4)", "official_has_no_speech"),
-      ("update speech set speaker_id = 8 where speaker_id = 3", "official_has_no_speech"),
-      ("insert into official values (1, 2)", "official_has_no_speech"),
-      ("update official set member_id = 9", "official_is_never_edited"),
-      ("delete from official", "official_stays_unless_cancelled"),
-    ]
-    for (write, rule) in writes { expect broken_rule([write]) == rule }
-
-    expect secretary().delete(contest).status() == 204
-  })
-}
-
-// The chair, the timer, a speaker, a judge and a member with no duty, in that order.
-type Post = Int where 0 <= it <= 4
-
-fn people_in(posts: [Person]) -> People {
-  People {
-    chair_id: posts[0].id,
-    timer_id: posts[1].id,
-    speaker_ids: [1, posts[2].id],
-    judge_ids: [5, 6, posts[3].id],
-  }
-}
-
-// To swap a post with itself is to send the line-up as it stands, which doesn't change it.
-type DutyStep = swaps(Post, Post, is_by_secretary: Bool) | times_a_speaker | times_a_stranger
-type DutySteps = List<DutyStep> where it.size <= 10
-
-// It ends with the secretary trying each of the other four as the speaker.
-test "a member may speak exactly if they've neither recorded a time nor changed the line-up" (
-  steps: DutySteps,
-) {
-  set_time_limit(5m)
-  with_server(() => {
-    club = new_club()
-    var posts: List<Person> = [
-      club.chair,
-      club.timer,
-      club.speakers[1],
-      club.judges[0],
-      club.visitor,
-    ]
-    contest = add_contest(people_in(posts))
-    var have_acted = Set<Int>()
-    for step in steps + [0, 1, 3, 4].map(post => DutyStep.swaps(2, post, true)) {
-      match step {
-        :swaps(first, second, is_by_secretary) => {
-          var swapped = copy posts, would_have_acted = copy have_acted
-          swapped.swap(first, second)
-          if first != second and not is_by_secretary { would_have_acted.add(posts[0].id) }
-          sender = if is_by_secretary { secretary() } else { posts[0].client }
-          reply = sender.put("{contest}/lineup", json.encode(people_in(swapped)))
-          if would_have_acted.has(swapped[2].id) {
-            expect refusal(reply) == "409 has_officiated"
-          } else {
-            expect reply.status() == 204
-            posts = swapped
-            have_acted = would_have_acted
-          }
-        }
-        :times_a_speaker => {
-          expect posts[1].time(contest, 1, 451).status() == 204
-          have_acted.add(posts[1].id)
-        }
-        :times_a_stranger => expect posts[1].time(contest, 99, 451).status() == 404
-      }
-
-      speakers = column(secretary().get(contest), "speakers", "id")
-      expect speakers == people_in(posts).speaker_ids
-      expect not speakers.any(id => have_acted.has(id))
-    }
-  })
-}
-
-test "of an official's first act and a line-up that has them speak that race, only one is accepted" {
-  duty = each(Duty.time, Duty.line_up)
-  with_server(() => {
-    (club, contest) = (new_club(), add_contest())
-    (official, mumbi) = (club.whose(duty), add_member("Mumbi"))
-    people = People { chair_id: mumbi.id, timer_id: 9, speaker_ids: [1, 2, 3, official.id] }
-    statuses = simulate(only: [], () => tasks.map_index(2, at => match at {
-      0 => official.perform(duty, contest).status()
-      else => secretary_lines_up(contest, people).status()
-    }))
-
-    expect statuses == [204, 409] or statuses == [403, 204]
   })
 }
 

@@ -1,0 +1,264 @@
+// Speakers who are dropped once voting has begun.
+import json
+import sql
+import tasks
+import server/scenarios
+import server/test_db
+import ./helpers {
+  People, Seat, add_contest, all_steps, broken_rule, club_with_steps, column, lettered, new_club,
+  refusal, secretary, secretary_lines_up, settled, table_rows, with_server,
+}
+
+with scenarios
+
+// ## Withdrawing
+
+test "the results list a speaker who was dropped after voting began, who gets no place or points" {
+  with_server(() => {
+    (club, contest) = (new_club(), add_contest())
+    club.hold(contest, [[3, 2, 1], [3, 2, 1], [3, 2, 1]], [300, 300])
+    expect club.chair.line_up(contest, People { speaker_ids: [1, 2] }).status() == 204
+    expect club.chair.close(contest).status() == 204
+
+    results = club.visitor.client.get("{contest}/results")
+    expect column(results, "placings", "speaker_id") == [2, 1]
+    expect column(results, "placings", "place") == [1, 2]
+    expect results.json_at("disqualified") == "[]"
+    expect results.json_at("withdrawn")
+      == `[{"speaker_id":3,"name":"Chebet","explanation":"Chebet was withdrawn after voting began."}]`
+
+    table = club.visitor.client.get("/seasons/1/table")
+    expect column(table, "standings", "speaker_id") == [2, 1]
+    expect column(table, "standings", "points") == [10, 8]
+
+    other = add_contest()
+    expect club.chair.line_up(other, People { speaker_ids: [1, 2] }).status() == 204
+    club.hold(other, [[2, 1], [2, 1], [2, 1]], [300, 300])
+    expect club.chair.close(other).status() == 204
+    expect club.visitor.client.get("{other}/results").json_at("withdrawn") == "[]"
+  })
+}
+
+// Each seat is one of the three judges or speakers. A speaker who's out of the line-up is put back.
+type EveningStep =
+  | votes(Seat)
+  | is_timed(Seat, is_in_time: Bool)
+  | drops_or_restores(Seat, is_by_secretary: Bool)
+
+type EveningSteps = List<EveningStep> where it.size <= 8
+
+// Steps that are refused are part of the evening too. It ends with each judge voting again.
+test "every speaker who was on a cast ballot is in the results exactly once" (steps: EveningSteps) {
+  set_time_limit(5m)
+  with_server(() => {
+    (club, contest) = (new_club(), add_contest(People { speaker_ids: [3, 2, 1] }))
+    var speakers: List<Int> = [3, 2, 1], ranked = Set<Int>()
+    for step in steps {
+      match step {
+        :votes(seat) => {
+          expect club.judges[seat].vote(contest, speakers).status() == 204
+          ranked.extend(speakers)
+        }
+        :is_timed(seat, is_in_time) => {
+          timed = club.timer.time(contest, seat + 1, if is_in_time { 300 } else { 451 })
+          expect timed.status() == if speakers.has(seat + 1) { 204 } else { 404 }
+        }
+        :drops_or_restores(seat, is_by_secretary) => {
+          speaker_ids = [3, 2, 1].filter(id => speakers.has(id) != (id == seat + 1))
+          sender = if is_by_secretary { secretary() } else { club.chair.client }
+          if sender.put("{contest}/lineup", json.encode(People { speaker_ids })).status() == 204 {
+            speakers = speaker_ids
+          }
+        }
+      }
+    }
+
+    shown = secretary().get(contest)
+    for at, id in speakers {
+      if shown.json_at("speakers.{at}.seconds") == "null" {
+        expect club.timer.time(contest, id, 300).status() == 204
+      }
+    }
+
+    club.hold(contest, List.filled(3, speakers), [])
+    ranked.extend(speakers)
+    expect club.chair.close(contest).status() == 204
+    results = secretary().get("{contest}/results")
+    lists = ["placings", "disqualified", "withdrawn"]
+    expect lists.flat_map(list => column(results, list, "speaker_id")).sorted()
+      == ranked.keys().sorted()
+    expect column(results, "withdrawn", "speaker_id")
+      == ranked.keys().filter(id => not speakers.has(id)).sorted()
+  })
+}
+
+test "a speaker whose drop races the first ballot is withdrawn exactly if they're on that ballot" {
+  with_server(() => {
+    (club, contest) = (new_club(), add_contest())
+    statuses = simulate(only: [], () => tasks.map_index(2, at => match at {
+      0 => club.judges[0].vote(contest, [3, 2, 1]).status()
+      else => club.chair.line_up(contest, People { speaker_ids: [1, 2] }).status()
+    }))
+
+    expect statuses == [204, 204] or statuses == [400, 204]
+    club.hold(contest, [[1, 2], [1, 2], [1, 2]], [300, 300])
+    expect club.chair.close(contest).status() == 204
+    expect secretary().get("{contest}/results").int_at("withdrawn.size") == Int(statuses[0] == 204)
+  })
+}
+
+test "the database won't lose a speaker from the results once voting has begun" {
+  with_server(() => {
+    (club, contest, cancelled) = (new_club(), add_contest(), add_contest())
+    for path in [contest, cancelled] {
+      club.hold(path, [[3, 2, 1], [3, 2, 1], [3, 2, 1]], [300, 300])
+      expect club.chair.line_up(path, People { speaker_ids: [1, 2] }).status() == 204
+    }
+
+    expect secretary().delete(cancelled).status() == 204
+    writes: List<(sql.Statement, Text)> = [
+      ("delete from speech where speaker_id = 2", "speaker_dropped_late_is_withdrawn"),
+      ("insert into withdrawal values (1, 2)", "withdrawn_speaker_has_no_speech"),
+      ("insert into speech values (1, 3, 3)", "withdrawn_speaker_has_no_speech"),
+      ("update withdrawal set speaker_id = 9", "withdrawal_is_never_edited"),
+      ("delete from withdrawal", "withdrawal_stays_unless_put_back"),
+    ]
+    for (write, rule) in writes { expect broken_rule([write]) == rule }
+
+    expect club.chair.close(contest).status() == 204
+    expect broken_rule(["insert into withdrawal values (1, 9)"])
+      == "closed_contest_gains_no_withdrawal"
+  })
+}
+
+// ## Putting a speaker back
+
+test "a speaker who is dropped and put back is placed where the ballots have her" {
+  with_server(() => {
+    (club, contest) = (new_club(), add_contest())
+    for id in [2, 3] { expect club.timer.time(contest, id, 300).status() == 204 }
+    club.hold(contest, lettered("ABC ABC BAC"), [])
+    expect club.keep(contest, "BC").status() == 204
+    expect club.keep(contest, "ABC").status() == 204
+    expect refusal(club.chair.close(contest)) == "409 time_missing"
+    club.hold(contest, [], [300])
+    expect club.chair.close(contest).status() == 204
+
+    results = secretary().get("{contest}/results")
+    expect settled(results) == ["1 Amina []", "2 Brian []", "3 Chebet []"]
+    expect results.json_at("withdrawn") == "[]"
+    expect table_rows() == ["1 Amina 10 false", "2 Brian 8 false", "3 Chebet 6 false"]
+  })
+}
+
+test "a speaker can't be put back if a ballot was cast without them, though another can" {
+  with_server(() => {
+    club = club_with_steps("[]")
+    contest = add_contest(People { speaker_ids: lettered("ABCD")[0] })
+    club.hold(contest, lettered("DCAB"), [])
+    expect club.keep(contest, "ABC").status() == 204
+    expect club.judges[1].vote(contest, [3, 1, 2]).status() == 204
+    expect club.keep(contest, "AB").status() == 204
+    expect refusal(club.keep(contest, "ABCD")) == "409 voting_has_begun"
+    expect club.keep(contest, "ABC").status() == 204
+
+    expect club.judges[2].vote(contest, [1, 2, 3]).status() == 204
+    club.hold(contest, [])
+    expect club.chair.close(contest).status() == 204
+    results = secretary().get("{contest}/results")
+    expect settled(results) == ["1 Chebet []", "2 Amina []", "3 Brian []"]
+    expect column(results, "withdrawn", "speaker_id") == [10]
+  })
+}
+
+test "a speaker can't be put back once a ballot is replaced, or once she has officiated" {
+  with_server(() => {
+    (club, contest, other, spared) = (new_club(), add_contest(), add_contest(), add_contest())
+    for path in [contest, other, spared] {
+      club.hold(path, lettered("ABC"), [])
+      expect club.chair.line_up(path, People { timer_id: 3, speaker_ids: [1, 2] }).status() == 204
+    }
+
+    club.hold(contest, lettered("AB"), [])
+    expect refusal(club.keep(contest, "ABC")) == "409 voting_has_begun"
+    expect club.speakers[2].time(other, 1, 300).status() == 204
+    expect refusal(club.keep(other, "ABC")) == "409 has_officiated"
+    expect refusal(club.judges[1].vote(spared, [1, 2, 3])) == "400 bad_ranking"
+    expect secretary_lines_up(spared, People {}).status() == 204
+    expect test_db.rows("select contest_id from withdrawal order by contest_id") == [["1"], ["2"]]
+  })
+}
+
+test "of a ballot without a speaker and a line-up that puts her back that race, only one is accepted" {
+  seat = each(0, 1)
+  with_server(() => {
+    (club, contest) = (new_club(), add_contest())
+    club.hold(contest, lettered("ABC"), [])
+    expect club.keep(contest, "AB").status() == 204
+    statuses = simulate(only: [], () => tasks.map_index(2, at => match at {
+      0 => club.judges[seat].vote(contest, [1, 2]).status()
+      else => club.keep(contest, "ABC").status()
+    }))
+
+    expect statuses == [204, 409] or statuses == [400, 204]
+  })
+}
+
+type FieldStep = votes(Seat, marks: [u8; 4]) | drops(Seat) | puts_back(Seat)
+
+type FieldSteps = List<FieldStep> where it.size <= 10
+
+// The twin gets the same ballots with everyone on them, and only drops those who are still out at
+// the end. Daudi always stays. Each evening ends with a try at putting back each of the others.
+test "a speaker can be put back exactly until the next ballot, and it's as if they'd never left" (
+  steps: FieldSteps,
+) {
+  set_time_limit(5m)
+  with_server(() => {
+    club = club_with_steps(all_steps)
+    field = lettered("ABCD")[0]
+    (contest, twin) =
+      (add_contest(People { speaker_ids: field }), add_contest(People { speaker_ids: field }))
+    var out = Set<Int>(), missed_a_ballot = Set<Int>()
+    first: List<FieldStep> = [:votes(0, [3, 2, 1, 4])]
+    last: List<FieldStep> = [
+      :puts_back(0),
+      :puts_back(1),
+      :puts_back(2),
+      :votes(1, [1, 2, 3, 4]),
+      :votes(2, [4, 1, 3, 2]),
+    ]
+    for step in first + steps + last {
+      match step {
+        :votes(seat, marks) => {
+          ranking = [0, 1, 2, 3].sorted_by(at => marks[at]).map(at => field[at])
+          expect club.judges[seat].vote(twin, ranking).status() == 204
+          expect club.judges[seat].vote(contest, ranking.filter(id => not out.has(id))).status()
+            == 204
+          missed_a_ballot.add_all(out)
+        }
+        :drops(seat) | :puts_back(seat) => {
+          var wanted = out.difference(Set.of([seat + 1]))
+          if step is :drops(_) { wanted.add(seat + 1) }
+          speaker_ids = field.filter(id => not wanted.has(id))
+          reply = club.chair.line_up(contest, People { speaker_ids })
+          if wanted.has_all(missed_a_ballot) {
+            expect reply.status() == 204
+            out = wanted
+          } else {
+            expect refusal(reply) == "409 voting_has_begun"
+          }
+        }
+      }
+    }
+
+    left = field.filter(id => not out.has(id))
+    expect club.chair.line_up(twin, People { speaker_ids: left }).status() == 204
+    for path in [contest, twin] {
+      for id in left { expect club.timer.time(path, id, 300).status() == 204 }
+      expect club.chair.close(path).status() == 204
+    }
+
+    expect secretary().get("{contest}/results").body == secretary().get("{twin}/results").body
+  })
+}
