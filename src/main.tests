@@ -8,10 +8,8 @@ import server/test_db
 import ./scenes/helpers {
   Club, Fate, People, Seat, Wish, add_contest, add_member, add_past_contests, add_season, all_steps,
   ask, bad_field, broken_rule, close_season, club_after, club_with_steps, column, contest_body,
-  contest_rows, expect_timings, explanation_at, is_refused_by_database, leader_id, lettered,
-  lock_seasons, new_club, refusal, season_table, secretary, secretary_asks_for_token,
-  secretary_lines_up, set_steps, settled, shown_steps, stored_ballots, table_rows, winners,
-  with_server,
+  contest_rows, explanation_at, is_refused_by_database, leader_id, lock_seasons, new_club, refusal,
+  season_table, secretary, set_steps, settled, shown_steps, table_rows, winners, with_server,
 }
 
 with scenarios
@@ -61,520 +59,6 @@ test "seasons' names are compared exactly" {
     for name in ["Spring", "spring", "Spring "] {
       expect secretary().post("/seasons", json.object().put("name", name).finish()).status() == 201
     }
-  })
-}
-
-// ## Contests
-
-test "the secretary sets a contest up, and any member can see it" {
-  with_server(() => {
-    club = new_club()
-    expect club.chair.client.post("/contests", contest_body()).status() == 403
-    contest = add_contest(People { speaker_ids: [3, 1] })
-
-    shown = club.visitor.client.get(contest)
-    expect shown.text_at("title") == "Humorous speeches"
-    expect shown.json_at("limits") == `{"min_seconds":270,"max_seconds":450}`
-    expect shown.int_at("judges.size") == 3
-    expect shown.json_at("speakers")
-      == `[{"id":3,"name":"Chebet","seconds":null,"timings":[]},`
-        + `{"id":1,"name":"Amina","seconds":null,"timings":[]}]`
-
-    expect club.visitor.client.get("/contests?season_id=1").int_at("items.size") == 1
-    expect club.visitor.client.get("/contests?season_id=2").int_at("items.size") == 0
-    expect club.visitor.client.get("/contests/2").status() == 404
-    expect anonymous().get(contest).status() == 401
-  })
-}
-
-test "a contest needs a season, fair limits, three judges and one duty for each member" {
-  with_server(() => {
-    _ = new_club()
-    for (body, expected) in [
-      (contest_body(season_id: 2), "400 unknown_season"),
-      (contest_body(max_seconds: 269), "400 bad_limits"),
-      (contest_body(People { speaker_ids: [1, 10] }), "400 unknown_member"),
-      (contest_body(People { speaker_ids: [1, 1] }), "400 two_duties"),
-      (contest_body(People { judge_ids: [4, 5, 5] }), "400 two_duties"),
-      (contest_body(People { judge_ids: [4, 5, 1] }), "400 two_duties"),
-      (contest_body(People { timer_id: 4 }), "400 two_duties"),
-      (contest_body(People { chair_id: 1 }), "400 two_duties"),
-    ] {
-      expect refusal(secretary().post("/contests", body)) == expected
-    }
-
-    for people in [People { judge_ids: [4, 5] }, People { speaker_ids: [] }] {
-      expect secretary().post("/contests", contest_body(people)).status() == 400
-    }
-
-    expect secretary().get("/contests").int_at("items.size") == 0
-  })
-}
-
-test "a contest is held on a day that exists" {
-  with_server(() => {
-    _ = new_club()
-    body = contest_body().replace("2027-03-02", "2028-02-29")
-    expect secretary().post("/contests", body).status() == 201
-    expect bad_field(secretary().post("/contests", body.replace("2028", "2027"))) == "400 held_on"
-  })
-}
-
-test "a contest has at most 50 speakers and 100 judges" {
-  with_server(() => {
-    _ = new_club()
-    expect broken_rule(["insert into member (name) select generate_series(10, 160)"]) is none
-    ids = List.filled_by(151, at => 10 + at)
-    for (speakers, expected) in [(51, "400 lineup.speaker_ids"), (50, "400 lineup.judge_ids")] {
-      people = People { speaker_ids: ids[..speakers], judge_ids: ids[speakers..] }
-      expect bad_field(secretary().post("/contests", contest_body(people))) == expected
-    }
-  })
-}
-
-// ## Timing
-
-test "only the contest's timer records a length, and they can correct it" {
-  with_server(() => {
-    (club, contest) = (new_club(), add_contest())
-    other = add_contest(People { timer_id: 9 })
-    expect club.timer.time(contest, 2, 30).status() == 204
-    expect club.timer.time(contest, 2, 300).status() == 204
-    expect club.timer.time(contest, 2, -1).status() == 400
-    expect club.timer.time(contest, 9, 300).status() == 404
-    expect club.timer.time(other, 2, 300).status() == 403
-    for person in [club.speakers[1], club.judges[0], club.chair, club.visitor] {
-      expect person.time(contest, 2, 400).status() == 403
-    }
-
-    expect secretary().put("{contest}/times/2", `{"seconds":400}`).status() == 403
-    expect secretary().get(contest).json_at("speakers.0.seconds") == "null"
-    expect secretary().get(contest).json_at("speakers.1.seconds") == "300"
-    expect secretary().get(other).json_at("speakers.1.seconds") == "null"
-  })
-}
-
-test "a length is at most a day, and both time limits may be the same" {
-  with_server(() => {
-    club = new_club()
-    added = secretary().post("/contests", contest_body(max_seconds: 300).replace("270", "300"))
-    expect added.status() == 201
-    contest = "/contests/{added.int_at("id")}"
-    expect bad_field(club.timer.time(contest, 1, 86_401)) == "400 seconds"
-    club.hold(contest, lettered("ABC ABC ABC"), [86_400, 299, 300])
-    expect club.chair.close(contest).status() == 204
-
-    results = secretary().get("{contest}/results")
-    expect settled(results) == ["1 Chebet []"]
-    expect table_rows() == ["1 Chebet 10 false"]
-    expect results.text_at("disqualified.0.explanation")
-      == "Amina spoke for 1440:00, which is over the maximum of 5:00."
-    expect results.text_at("disqualified.1.explanation")
-      == "Brian spoke for 4:59, which is under the minimum of 5:00."
-  })
-}
-
-// ## Ballots
-
-test "a judge has one ballot, which ranks each speaker exactly once" {
-  with_server(() => {
-    (club, contest) = (new_club(), add_contest())
-    juma = club.judges[0]
-    expect juma.vote(contest, [1, 2, 3]).status() == 204
-    expect juma.vote(contest, [3, 1, 2]).status() == 204
-
-    wrong: List<List<Int>> = [[], [1, 2], [1, 2, 2], [1, 2, 3, 1], [1, 2, 3, 9]]
-    for ranking in wrong {
-      expect refusal(juma.vote(contest, ranking)) == "400 bad_ranking"
-    }
-
-    expect stored_ballots() == [["4", `{3,1,2}`]]
-    expect club.chair.client.get(contest).json_at("judges.0.has_voted") == "true"
-    expect club.chair.client.get(contest).json_at("judges.1.has_voted") == "false"
-  })
-}
-
-test "only the contest's judges vote" {
-  with_server(() => {
-    (club, contest) = (new_club(), add_contest())
-    _ = add_contest(People { judge_ids: [4, 5, 9] })
-    for person in [club.speakers[0], club.chair, club.timer, club.visitor] {
-      expect person.vote(contest, [1, 2, 3]).status() == 403
-    }
-
-    expect secretary().put("{contest}/ballot", `{"ranking":[1,2,3]}`).status() == 403
-    expect stored_ballots().is_empty()
-  })
-}
-
-test "the database refuses a ballot that misses a speaker or has no judge" {
-  with_server(() => {
-    _ = (new_club(), add_contest())
-    expect not is_refused_by_database("insert into ballot values (1, 4, array[1, 2, 3])")
-    expect is_refused_by_database("insert into ballot values (1, 5, array[1, 2, 2])")
-    expect is_refused_by_database("insert into ballot values (1, 9, array[1, 2, 3])")
-    expect is_refused_by_database("insert into speech values (1, 9, 4)")
-    expect is_refused_by_database("delete from judge where judge_id = 4")
-  })
-}
-
-test "the database won't leave a contest with under three judges" {
-  with_server(() => {
-    _ = (new_club(), add_contest(People { judge_ids: [4, 5, 6, 9] }))
-    expect broken_rule(["delete from judge where judge_id = 9"]) is none
-    expect broken_rule(["delete from judge where judge_id = 6"]) == "contest_has_three_judges"
-    expect broken_rule(contest_rows(season_id: 1)[..1]) == "contest_has_three_judges"
-  })
-}
-
-// ## Closing
-
-test "closing places the speakers who kept to time, and destroys that contest's ballots" {
-  with_server(() => {
-    (club, contest, other) = (new_club(), add_contest(), add_contest())
-    club.hold(other, [[1, 2, 3]])
-    club.hold(contest, [[3, 2, 1], [3, 2, 1], [1, 3, 2]], [270, 450, 451])
-    expect refusal(club.chair.client.get("{contest}/results")) == "409 contest_open"
-    expect club.chair.close(contest).status() == 204
-
-    results = club.visitor.client.get("{contest}/results")
-    expect results.int_at("ballots") == 3
-    expect column(results, "placings", "speaker_id") == [2, 1]
-    expect column(results, "placings", "place") == [1, 2]
-    expect column(results, "placings", "majority_place") == [1, 2]
-    expect column(results, "placings", "majority_size") == [2, 3]
-    expect column(results, "disqualified", "speaker_id") == [3]
-    expect results.text_at("placings.0.explanation")
-      == "Counting only speakers who kept to time, 2 of 3 judges ranked Brian 1st, which is a majority."
-    expect results.text_at("disqualified.0.explanation")
-      == "Chebet spoke for 7:31, which is over the maximum of 7:30."
-    expect stored_ballots() == [["4", `{1,2,3}`]]
-    expect anonymous().get("{contest}/results").status() == 401
-  })
-}
-
-test "only the chair closes, once every speech is timed and every judge has voted" {
-  with_server(() => {
-    (club, contest) = (new_club(), add_contest())
-    club.hold(contest, [[1, 2, 3], [1, 2, 3]], [300, 300])
-    expect refusal(club.chair.close(contest)) == "409 time_missing"
-    _ = club.timer.time(contest, 3, 300)
-    expect refusal(club.chair.close(contest)) == "409 ballots_missing"
-    _ = club.judges[2].vote(contest, [1, 2, 3])
-    for person in [club.speakers[0], club.judges[0], club.timer, club.visitor] {
-      expect person.close(contest).status() == 403
-    }
-
-    expect secretary().post("{contest}/close", "").status() == 403
-    expect club.chair.close(contest).status() == 204
-    expect secretary().get(contest).json_at("judges.2.has_voted") == "true"
-    expect refusal(club.chair.close(contest)) == "409 contest_closed"
-    expect refusal(club.timer.time(contest, 1, 10)) == "409 contest_closed"
-    expect refusal(club.judges[0].vote(contest, [3, 2, 1])) == "409 contest_closed"
-  })
-}
-
-test "a contest in which nobody kept to time closes with no placings" {
-  with_server(() => {
-    (club, contest) = (new_club(), add_contest())
-    club.hold(contest, [[1, 2, 3], [1, 2, 3], [1, 2, 3]], [0, 269, 451])
-    expect club.chair.close(contest).status() == 204
-    results = secretary().get("{contest}/results")
-    expect results.int_at("placings.size") == 0 and results.int_at("disqualified.size") == 3
-  })
-}
-
-test "the database refuses to change a result" {
-  with_server(() => {
-    (club, contest) = (new_club(), add_contest())
-    club.hold(contest, [[1, 2, 3], [1, 2, 3], [1, 2, 3]], [300, 300, 500])
-    expect is_refused_by_database("insert into placement values (1, 1, 1, 1, 3)")
-    expect is_refused_by_database("update contest set is_closed = true")
-
-    expect club.chair.close(contest).status() == 204
-    expect is_refused_by_database("update contest set chair_id = 9")
-    expect is_refused_by_database("delete from contest")
-    expect is_refused_by_database("update speech set seconds = 301 where speaker_id = 1")
-    expect is_refused_by_database("update placement set place = 1")
-    expect is_refused_by_database("delete from placement where speaker_id = 1")
-    expect is_refused_by_database("insert into placement values (1, 3, 3, 3, 3)")
-    expect is_refused_by_database("insert into ballot values (1, 4, array[1, 2, 3])")
-  })
-}
-
-test "the database keeps a closed contest's judges, speeches and placings as they were" {
-  with_server(() => {
-    (club, contest) = (new_club(), add_contest(People { judge_ids: [4, 5, 6, 9] }))
-    club.hold(contest, [[1, 2, 3], [1, 2, 3], [1, 2, 3]], [300, 300, 500])
-    expect club.visitor.vote(contest, [1, 2, 3]).status() == 204
-    expect club.chair.close(contest).status() == 204
-    announced = secretary().get("{contest}/results").body
-
-    // Members 10 and 11 are only in contest 2, which stays open.
-    _ = (add_member("Baraka"), add_member("Neema"))
-    _ = add_contest(People { judge_ids: [4, 5, 6, 10], speaker_ids: [1, 11] })
-    writes: List<(sql.Statement, Text)> = [
-      ("insert into judge values (1, 10)", "closed_contest_gains_no_judge"),
-      ("delete from judge where judge_id = 9", "closed_contest_loses_no_judge"),
-      ("update judge set judge_id = 10 where judge_id = 9", "judge_is_never_edited"),
-      ("update judge set contest_id = 2 where judge_id = 9", "judge_is_never_edited"),
-      ("update judge set contest_id = 1 where judge_id = 10", "judge_is_never_edited"),
-      ("insert into speech values (1, 11, 4, 500)", "closed_contest_gains_no_speech"),
-      ("delete from speech where speaker_id = 3", "closed_contest_loses_no_speech"),
-      ("update speech set seconds = 501 where speaker_id = 3", "closed_time_is_final"),
-      (
-        "update speech set contest_id = 2 where speaker_id = 3",
-        "a link to another record doesn't allow this change",
-      ),
-      ("update speech set contest_id = 1 where speaker_id = 11", "speech_stays_in_its_contest"),
-    ]
-    for (write, rule) in writes { expect broken_rule([write]) == rule }
-
-    expect broken_rule([
-      "delete from placement where speaker_id = 2",
-      "insert into placement values (1, 2, 1, 1, 4)",
-    ]) == "placement_stays"
-    expect secretary().get("{contest}/results").body == announced
-
-    expect broken_rule([
-      "delete from judge where judge_id = 10",
-      "insert into judge values (2, 9)",
-      "delete from speech where speaker_id = 11",
-      "insert into speech values (2, 3, 2, 500)",
-      "insert into timing values (2, 3, 1, 500, 8)",
-    ]) is none
-  })
-}
-
-test "a ballot or a time that races the close is either counted or refused" {
-  with_server(() => {
-    (club, contest) = (new_club(), add_contest())
-    club.hold(contest, [[1, 2, 3], [1, 2, 3], [2, 1, 3]])
-    statuses = simulate(only: [], () => tasks.map_index(4, at => match at {
-      0 => club.judges[0].vote(contest, [2, 1, 3]).status()
-      1 => club.timer.time(contest, 3, 500).status()
-      else => club.chair.close(contest).status()
-    }))
-
-    expect statuses.all(status => status == 204 or status == 409)
-    expect statuses[2..].sorted() == [204, 409]
-    expect winners(contest) == [if statuses[0] == 204 { 2 } else { 1 }]
-    expect secretary().get("{contest}/results").int_at("disqualified.size")
-      == Int(statuses[1] == 204)
-    expect stored_ballots().is_empty()
-  })
-}
-
-test "whatever fails during a close, the ballots aren't lost before they're counted" {
-  set_time_limit(5m)
-  with_server(() => {
-    (club, contest) = (new_club(), add_contest())
-    club.hold(contest, [[2, 1, 3], [1, 2, 3], [2, 1, 3]])
-    _ = simulate(() => club.chair.close(contest))
-    expect becomes_true(5m, () => club.chair.close(contest).end is :status(409))
-    expect winners(contest) == [2]
-    expect stored_ballots().is_empty()
-  })
-}
-
-// ## Changing plans
-
-test "a winner isn't said to be the first choice of judges who put a dropped speaker first" {
-  with_server(() => {
-    (club, contest) = (new_club(), add_contest())
-    club.hold(contest, [[3, 2, 1], [3, 2, 1], [3, 2, 1]], [300, 300])
-    expect club.chair.line_up(contest, People { speaker_ids: [1, 2] }).status() == 204
-    expect club.chair.close(contest).status() == 204
-    expect secretary().get("{contest}/results").text_at("placings.0.explanation")
-      == "Counting only speakers who kept to time, 3 of 3 judges ranked Brian 1st, which is a majority."
-  })
-}
-
-// Returns the speakers whom a reader would take an explanation's places to be among.
-fn speakers_meant(explanation: Str, fates: [Fate]) -> List<Int> {
-  is_closed_up = explanation.contains("only speakers who kept to time")
-  [1, 2, 3].filter(id => fates[id - 1] is :in_time or not is_closed_up)
-}
-
-// Each judge ranks the speakers in order of their marks.
-test "what an explanation says the judges did is true of the ballots that they cast" (
-  marks: [[u8; 3]; 3],
-  fates: [Fate; 3],
-) {
-  set_time_limit(5m)
-  cast = marks.map(own => [1, 2, 3].sorted_by(id => own[id - 1]))
-  speaker_ids = [1, 2, 3].filter(id => fates[id - 1] is not :dropped)
-  if speaker_ids.is_empty() { return }  // Such a line-up is refused.
-  with_server(() => {
-    (club, contest) = (new_club(), add_contest())
-    club.hold(contest, cast, [])
-    expect club.chair.line_up(contest, People { speaker_ids }).status() == 204
-    for id in speaker_ids {
-      seconds = if fates[id - 1] is :in_time { 300 } else { 451 }
-      expect club.timer.time(contest, id, seconds).status() == 204
-    }
-
-    expect club.chair.close(contest).status() == 204
-    results = secretary().get("{contest}/results")
-    placed = column(results, "placings", "speaker_id")
-    expect placed.sorted() == speaker_ids.filter(id => fates[id - 1] is :in_time)
-    for at, speaker in placed {
-      words = results.text_at("placings.{at}.explanation")
-      name = results.text_at("placings.{at}.name")
-      place = results.int_at("placings.{at}.majority_place")
-      meant = speakers_meant(words, fates)
-      judges = cast.count(ballot => ballot.filter(id => meant.has(id))[..place].has(speaker))
-      expect words.contains("{judges} of 3 judges ranked {name} {place}")
-    }
-  })
-}
-
-// ## Showing changed times
-
-test "a time that another timer changed is shown with both timers, and the latest counts" {
-  with_server(() => {
-    (club, contest) = (new_club(), add_contest())
-    (otieno, mumbi) = (club.timer, add_member("Mumbi"))
-    for at in 0..3 { expect_timings(club.visitor.client.get(contest), at, []) }
-    club.hold(contest, lettered("ABC ABC ABC"))
-    expect otieno.time(contest, 1, 300).status() == 204
-
-    expect club.chair.line_up(contest, People { timer_id: mumbi.id }).status() == 204
-    expect mumbi.time(contest, 1, 451).status() == 204
-    expect mumbi.time(contest, 2, 300).status() == 204
-    expect club.chair.line_up(contest, People {}).status() == 204
-    expect club.chair.close(contest).status() == 204
-    expect winners(contest) == [2]
-    expect secretary().get("{contest}/results").text_at("disqualified.0.explanation")
-      == "Amina spoke for 7:31, which is over the maximum of 7:30."
-
-    shown = club.visitor.client.get(contest)
-    expect_timings(shown, 0, [(300, otieno.id), (451, mumbi.id)])
-    for at in 1..3 { expect_timings(shown, at, [(300, otieno.id)]) }
-
-    kill()
-    start([])
-    expect club.visitor.client.get(contest).body == shown.body
-  })
-}
-
-test "a speaker has up to 100 timings, and the time that stands can always be sent again" {
-  with_server(() => {
-    (club, contest, other) = (new_club(), add_contest(), add_contest())
-    otieno = club.timer
-    for seconds in 301..=400 { expect otieno.time(contest, 1, seconds).status() == 204 }
-    expect refusal(otieno.time(contest, 1, 401)) == "409 too_many_timings"
-    expect otieno.time(contest, 1, -1).status() == 400
-    expect otieno.time(contest, 1, 400).status() == 204
-    expect otieno.time(other, 1, 401).status() == 204
-    for seconds in [300, 310, 300] { expect otieno.time(contest, 2, seconds).status() == 204 }
-
-    shown = club.visitor.client.get(contest)
-    expect_timings(shown, 0, List.filled_by(100, at => (301 + at, some(otieno.id))))
-    expect_timings(shown, 1, [(300, otieno.id), (310, otieno.id), (300, otieno.id)])
-
-    // A timer who was refused hasn't officiated, but one who sent the time that stands has.
-    for (seconds, timed, speaks) in [(401, 409, 204), (400, 204, 409)] {
-      expect secretary_lines_up(contest, People { timer_id: 9 }).status() == 204
-      expect club.visitor.time(contest, 1, seconds).status() == timed
-      expect secretary_lines_up(contest, People { speaker_ids: [1, 2, 9] }).status() == speaks
-    }
-  })
-}
-
-test "timings that are sent at the same time are all kept, but a repeat only once" {
-  with_server(() => {
-    (club, contest) = (new_club(), add_contest())
-    sent = [(1, 300), (1, 310), (2, 300), (2, 300)]
-    statuses = simulate(only: [], () => tasks.map_index(4, at => {
-      club.timer.time(contest, sent[at].0, sent[at].1).status()
-    }))
-
-    expect statuses == [204, 204, 204, 204]
-    shown = secretary().get(contest)
-    (first, last) = if shown.int_at("speakers.0.seconds") == 310 { (300, 310) } else { (310, 300) }
-    expect_timings(shown, 0, [(first, 8), (last, 8)])
-    expect_timings(shown, 1, [(300, 8)])
-  })
-}
-
-test "the database keeps a speaker's timings, and won't change their time without one" {
-  with_server(() => {
-    (club, contest, cancelled) = (new_club(), add_contest(), add_contest())
-    for path in [contest, cancelled] { club.hold(path, [], [451]) }
-    expect secretary().delete(cancelled).status() == 204
-    club.hold(contest, [], [300])
-    writes: List<(sql.Statement, Text)> = [
-      ("update speech set seconds = 451 where speaker_id = 1", "time_is_the_last_timing"),
-      ("update speech set seconds = null where speaker_id = 1", "time_is_the_last_timing"),
-      ("update speech set seconds = 300 where speaker_id = 2", "time_is_the_last_timing"),
-      ("insert into timing values (1, 1, 3, 451, 8)", "time_is_the_last_timing"),
-      ("update timing set timer_id = 9", "timing_is_never_edited"),
-      ("delete from timing where number = 1", "timing_stays_unless_cancelled"),
-      ("delete from speech where speaker_id = 1", "timing_stays_unless_cancelled"),
-    ]
-    for (write, rule) in writes { expect broken_rule([write]) == rule }
-
-    club.hold(contest, lettered("ABC ABC ABC"))
-    expect club.chair.close(contest).status() == 204
-    expect broken_rule(["insert into timing values (1, 1, 3, 300, 9)"])
-      == "closed_contest_gains_no_timing"
-  })
-}
-
-// There are few of these, so that the time that stands is often sent again.
-type NearLimit = Int where 449 <= it <= 451
-
-type TimingStep =
-  | records(Seat, NearLimit)
-  | changes_timer
-  | secretary_takes_token
-  | drops_or_moves_last(Seat, is_dropped: Bool)
-
-type TimingSteps = List<TimingStep> where it.size <= 10
-
-// It ends with everyone being timed again, and the close.
-test "a speaker's timings are each change to their time, with whose token sent it" (
-  steps: TimingSteps,
-) {
-  set_time_limit(5m)
-  with_server(() => {
-    (club, contest) = (new_club(), add_contest())
-    var timer = copy club.timer, spare = copy club.visitor, speakers: List<Int> = [1, 2, 3]
-    var recorded: List<List<(Int, Int?)>> = [[], [], []]
-    for step in steps + [0, 1, 2].map(seat => TimingStep.records(seat, 449 + seat)) {
-      match step {
-        :records(seat, seconds) => if speakers.has(seat + 1) {
-          expect timer.time(contest, seat + 1, seconds).status() == 204
-          if recorded[seat].last()?.0 != seconds { recorded[seat].push((seconds, timer.id)) }
-        } else {
-          expect timer.time(contest, seat + 1, seconds).status() == 404
-        }
-        :changes_timer => {
-          swap(edit timer, edit spare)
-          people = People { timer_id: timer.id, speaker_ids: speakers }
-          expect club.chair.line_up(contest, people).status() == 204
-        }
-        :secretary_takes_token => timer = timer.with_new_token(secretary_asks_for_token(timer.id))
-        :drops_or_moves_last(seat, is_dropped) => {
-          var speaker_ids = speakers.filter(id => id != seat + 1)
-          if not is_dropped { speaker_ids.push(seat + 1) }
-          reply = club.chair.line_up(contest, People { timer_id: timer.id, speaker_ids })
-          if reply.status() == 204 { speakers = speaker_ids }
-        }
-      }
-
-      shown = secretary().get(contest)
-      for at, id in speakers { expect_timings(shown, at, recorded[id - 1]) }
-      expect [1, 2, 3].all(id => speakers.has(id) or recorded[id - 1].is_empty())
-    }
-
-    club.hold(contest, List.filled(3, speakers), [])
-    expect club.chair.close(contest).status() == 204
-    closed = secretary().get(contest)
-    for at, id in speakers { expect_timings(closed, at, recorded[id - 1]) }
-    expect column(secretary().get("{contest}/results"), "disqualified", "speaker_id")
-      == speakers.filter(id => id == 3)
   })
 }
 

@@ -1,0 +1,50 @@
+// Casting a ballot.
+import server/scenarios
+import ./helpers {
+  People, add_contest, is_refused_by_database, new_club, refusal, secretary, stored_ballots,
+  with_server,
+}
+
+with scenarios
+
+test "a judge has one ballot, which ranks each speaker exactly once" {
+  with_server(() => {
+    (club, contest) = (new_club(), add_contest())
+    juma = club.judges[0]
+    expect juma.vote(contest, [1, 2, 3]).status() == 204
+    expect juma.vote(contest, [3, 1, 2]).status() == 204
+
+    wrong: List<List<Int>> = [[], [1, 2], [1, 2, 2], [1, 2, 3, 1], [1, 2, 3, 9]]
+    for ranking in wrong {
+      expect refusal(juma.vote(contest, ranking)) == "400 bad_ranking"
+    }
+
+    expect stored_ballots() == [["4", `{3,1,2}`]]
+    expect club.chair.client.get(contest).json_at("judges.0.has_voted") == "true"
+    expect club.chair.client.get(contest).json_at("judges.1.has_voted") == "false"
+  })
+}
+
+test "only the contest's judges vote" {
+  with_server(() => {
+    (club, contest) = (new_club(), add_contest())
+    _ = add_contest(People { judge_ids: [4, 5, 9] })
+    for person in [club.speakers[0], club.chair, club.timer, club.visitor] {
+      expect person.vote(contest, [1, 2, 3]).status() == 403
+    }
+
+    expect secretary().put("{contest}/ballot", `{"ranking":[1,2,3]}`).status() == 403
+    expect stored_ballots().is_empty()
+  })
+}
+
+test "the database refuses a ballot that misses a speaker or has no judge" {
+  with_server(() => {
+    _ = (new_club(), add_contest())
+    expect not is_refused_by_database("insert into ballot values (1, 4, array[1, 2, 3])")
+    expect is_refused_by_database("insert into ballot values (1, 5, array[1, 2, 2])")
+    expect is_refused_by_database("insert into ballot values (1, 9, array[1, 2, 3])")
+    expect is_refused_by_database("insert into speech values (1, 9, 4)")
+    expect is_refused_by_database("delete from judge where judge_id = 4")
+  })
+}
