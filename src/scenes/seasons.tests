@@ -1,0 +1,188 @@
+// Starting a season, its table, its limit of contests and its close.
+import json
+import tasks
+import server/scenarios { anonymous }
+import ./helpers {
+  People, add_contest, add_member, add_past_contests, bad_field, broken_rule, close_season, column,
+  contest_body, contest_rows, is_refused_by_database, new_club, refusal, secretary, with_server,
+}
+
+with scenarios
+
+// ## Starting
+
+test "the secretary starts a season, in which three contests count unless they say otherwise" {
+  with_server(() => {
+    amina = add_member("Amina").client
+    expect secretary().post("/seasons", `{"name":"2027"}`).status() == 201
+    expect secretary().post("/seasons", `{"name":"2028","best_of":2}`).status() == 201
+    expect secretary().post("/seasons", `{"name":"2029","best_of":0}`).status() == 400
+    expect refusal(secretary().post("/seasons", `{"name":"2027"}`)) == "409 name_taken"
+    expect amina.post("/seasons", `{"name":"2029"}`).status() == 403
+
+    listed = amina.get("/seasons")
+    expect listed.int_at("items.size") == 2
+    expect listed.int_at("items.0.best_of") == 3 and listed.int_at("items.1.best_of") == 2
+  })
+}
+
+test "a season counts up to 200 of each speaker's contests" {
+  with_server(() => {
+    expect secretary().post("/seasons", `{"name":"2027","best_of":200}`).status() == 201
+    expect bad_field(secretary().post("/seasons", `{"name":"2028","best_of":201}`)) == "400 best_of"
+  })
+}
+
+test "seasons' names are compared exactly" {
+  with_server(() => {
+    for name in ["Spring", "spring", "Spring "] {
+      expect secretary().post("/seasons", json.object().put("name", name).finish()).status() == 201
+    }
+  })
+}
+
+// ## The table
+
+test "the table adds up each speaker's best closed contests of that season" {
+  with_server(() => {
+    club = new_club()
+    expect club.visitor.client.get("/seasons/1/table").json_at("leader_id") == "null"
+    club.play([1, 2, 3])
+    club.play([3, 2, 1], [300, 300, 451])
+    club.play([2, 3, 1])
+
+    // Neither an open contest nor another season's counts.
+    club.hold(add_contest(), [[3, 1, 2], [3, 1, 2], [3, 1, 2]])
+    _ = secretary().post("/seasons", `{"name":"2028"}`)
+    club.play([3, 1, 2], season_id: 2)
+
+    table = club.visitor.client.get("/seasons/1/table")
+    expect table.int_at("leader_id") == 2
+    expect column(table, "standings", "speaker_id") == [2, 1, 3]
+    expect column(table, "standings", "rank") == [1, 2, 3]
+    expect column(table, "standings", "points") == [20, 18, 14]
+    expect table.text_at("standings.0.name") == "Brian"
+    expect column(table, "standings.0.counted", "contest_id") == [2, 3]
+    expect table.json_at("standings.0.dropped") == `[{"contest_id":1,"place":2}]`
+    expect table.json_at("standings.2.dropped") == "[]"
+    expect club.visitor.client.get("/seasons/3/table").status() == 404
+    expect anonymous().get("/seasons/1/table").status() == 401
+  })
+}
+
+// ## A full season
+
+test "a full season that's level at the top can hold a run-off" {
+  with_server(() => {
+    club = new_club()
+    add_past_contests(198)
+    club.play([1, 2, 3])
+    club.play([2, 1, 3])
+    expect refusal(close_season()) == "409 no_leader"
+    expect secretary().post("/contests", contest_body()).status() == 201
+    club.hold("/contests/201", [[2, 1, 3], [2, 1, 3], [1, 2, 3]])
+    expect club.chair.close("/contests/201").status() == 204
+    expect close_season().int_at("representative_id") == 2
+  })
+}
+
+type Outcome = cancelled | nobody_in_time | tied | won
+
+type Outcomes = List<Outcome> where it.size <= 4
+
+type Room = Int where 0 <= it <= 2
+
+// Each season starts with room for a few more contests, and its last contest has one winner.
+test "a season takes a contest whenever it needs one to close, and otherwise keeps to its limit" (
+  room: Room,
+  outcomes: Outcomes,
+) {
+  set_time_limit(10m)
+  with_server(() => {
+    club = new_club()
+    add_past_contests(200 - room)
+    var left = Int(room)
+    for outcome in outcomes + [Outcome.won] {
+      needs_one = secretary().get("/seasons/1/table").json_at("leader_id") == "null"
+      added = secretary().post("/contests", contest_body())
+      if left <= 0 and not needs_one {
+        expect refusal(added) == "409 season_full"
+        continue
+      }
+
+      expect added.status() == 201
+      contest = "/contests/{added.int_at("id")}"
+      left -= 1
+      if left <= 0 {
+        expect refusal(secretary().post("/contests", contest_body())) == "409 season_full"
+      }
+
+      match outcome {
+        :cancelled => {
+          expect secretary().delete(contest).status() == 204
+          left += 1
+          continue
+        }
+        :nobody_in_time => club.hold(contest, [[1, 2, 3], [1, 2, 3], [1, 2, 3]], [0, 0, 0])
+        :tied => club.hold(contest, [[1, 2, 3], [2, 3, 1], [3, 1, 2]])
+        :won => club.hold(contest, [[1, 2, 3], [1, 2, 3], [1, 2, 3]])
+      }
+
+      expect club.chair.close(contest).status() == 204
+    }
+
+    expect close_season().int_at("representative_id") == 1
+  })
+}
+
+// ## Closing
+
+test "closing a season names its leader as the representative, for good" {
+  with_server(() => {
+    club = new_club()
+    expect refusal(close_season()) == "409 no_leader"
+    club.play([1, 2, 3])
+    club.play([2, 1, 3])
+    expect refusal(close_season()) == "409 no_leader"
+
+    run_off = add_contest(People { speaker_ids: [1, 2] })
+    club.hold(run_off, [[2, 1], [2, 1], [1, 2]], [300, 300])
+    expect refusal(close_season()) == "409 contest_open"
+    expect club.chair.close(run_off).status() == 204
+    expect club.chair.client.post("/seasons/1/close", "").status() == 403
+    expect club.visitor.client.get("/seasons/1/table").json_at("representative_id") == "null"
+
+    expect close_season().int_at("representative_id") == 2
+    expect club.visitor.client.get("/seasons/1/table").int_at("representative_id") == 2
+    expect refusal(close_season()) == "409 season_closed"
+    expect refusal(secretary().post("/contests", contest_body())) == "409 season_closed"
+    expect is_refused_by_database("update season set representative_id = 1")
+  })
+}
+
+test "the database keeps contests out of a closed season, and won't close one that has an open one" {
+  with_server(() => {
+    new_club().play([1, 2, 3])
+    expect close_season().status() == 200
+    expect secretary().post("/seasons", `{"name":"2028"}`).int_at("id") == 2
+
+    expect broken_rule(contest_rows(season_id: 1)) == "closed_season_gains_no_contest"
+    expect broken_rule(contest_rows(season_id: 2)) is none
+    expect broken_rule(["update contest set season_id = 1, is_closed = true where id = 2"])
+      == "contest_stays_in_its_season"
+    expect broken_rule(["update season set representative_id = 1 where id = 2"])
+      == "closed_season_has_no_open_contest"
+  })
+}
+
+test "a season never closes with a contest that was added at the same time" {
+  with_server(() => {
+    new_club().play([1, 2, 3])
+    statuses = simulate(only: [], () => tasks.map_index(2, at => match at {
+      0 => close_season().status()
+      else => secretary().post("/contests", contest_body()).status()
+    }))
+
+    expect statuses == [200, 409] or statuses == [409, 201]
+  })
+}
