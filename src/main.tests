@@ -21,8 +21,9 @@
 //
 // The rules that need no server are tested beside their modules, as in placing.tests.
 import server/db { Schema }
-import server/scenarios { anonymous, becomes_true, start }
+import server/scenarios { becomes_true, start }
 import server/test_db
+import ./scenes/helpers { stranger }
 
 with scenarios
 
@@ -36,6 +37,6 @@ test "the server won't start without an ADMIN_TOKEN of 16 bytes, and anyone can 
     expect short.stderr.contains("ADMIN_TOKEN: it's under 16 bytes, so it could be guessed")
 
     start(["ADMIN_TOKEN={"a".repeat(16)}"])
-    expect becomes_true(10s, () => anonymous().get("/healthz").end is :status(200))
+    expect becomes_true(10s, () => stranger().get("/healthz").end is :status(200))
   })
 }

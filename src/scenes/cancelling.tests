@@ -1,9 +1,9 @@
 // Cancelling a contest.
 import tasks
-import server/scenarios { anonymous }
+import server/scenarios
 import ./helpers {
-  People, add_contest, add_member, lettered, new_club, refusal, secretary, secretary_asks_for_token,
-  secretary_lines_up, stored_ballots, stored_contests, with_server,
+  People, add_contest, add_member, lettered, new_club, refusal, secretary, sign_in, stored_ballots,
+  stored_contests, stranger, with_server,
 }
 
 with scenarios
@@ -13,9 +13,9 @@ test "the secretary cancels a contest, unless it's closed" {
     (club, contest, closed) = (new_club(), add_contest(), add_contest())
     for path in [contest, closed] { club.hold(path, [[1, 2, 3], [1, 2, 3], [1, 2, 3]]) }
     expect club.chair.close(closed).status() == 204
-    expect refusal(secretary().delete(closed)) == "409 contest_closed"
+    expect refusal(secretary().cancel(closed)) == "409 contest_closed"
     expect club.timer.cancel(contest).status() == 403
-    expect secretary().delete(contest).status() == 204
+    expect secretary().cancel(contest).status() == 204
     expect secretary().get(contest).status() == 404
     expect stored_ballots().is_empty()
   })
@@ -26,7 +26,7 @@ test "a chair who is told of a forged ballot can cancel the contest, and no othe
     (club, contest, _) = (new_club(), add_contest(), add_contest(People { chair_id: 9 }))
     (juma, lulu) = (club.judges[0], club.judges[2])
     club.hold(contest, lettered("ABC"))
-    forger = lulu.with_new_token(secretary_asks_for_token(lulu.id))
+    forger = sign_in(lulu.id)
     expect forger.vote(contest, [2, 1, 3]).status() == 204
     for person in [club.speakers[0], juma, club.timer, club.visitor] {
       expect person.cancel(contest).status() == 403
@@ -35,7 +35,7 @@ test "a chair who is told of a forged ballot can cancel the contest, and no othe
     expect club.chair.cancel(contest).status() == 204
     expect secretary().get(contest).status() == 404
     for person in [club.chair, juma] { expect person.cancel(contest).status() == 404 }
-    expect secretary_asks_for_token(juma.id).status() == 201
+    expect secretary().ask_for_token(juma.id).status() == 201
   })
 }
 
@@ -51,17 +51,17 @@ test "a chair can't cancel once they've handed over, or closed the contest" {
     expect club.chair.close(closed).status() == 204
     expect refusal(club.chair.cancel(closed)) == "409 contest_closed"
     expect mumbi.cancel(closed).status() == 403
-    expect anonymous().delete(contest).status() == 401
+    expect stranger().cancel(contest).status() == 401
   })
 }
 
 test "a cancellation that's repeated under its key gets the first reply" {
   with_server(() => {
     club = new_club()
-    for sender in [secretary(), club.chair.client] {
-      (contest, keyed) = (add_contest(), sender.with_header("idempotency-key", "cancel-1"))
-      for _ in 0..2 { expect keyed.delete(contest).status() == 204 }
-      expect sender.delete(contest).status() == 404
+    for sender in [secretary(), club.chair] {
+      (contest, keyed) = (add_contest(), sender.with_key("cancel-1"))
+      for _ in 0..2 { expect keyed.cancel(contest).status() == 204 }
+      expect sender.cancel(contest).status() == 404
     }
   })
 }
@@ -69,10 +69,10 @@ test "a cancellation that's repeated under its key gets the first reply" {
 test "a cancellation's key is looked at before whether its contest exists or is open" {
   with_server(() => {
     new_club().play([1, 2, 3])
-    keyed = secretary().with_header("idempotency-key", "cancel-1")
-    expect keyed.delete(add_contest()).status() == 204
+    keyed = secretary().with_key("cancel-1")
+    expect keyed.cancel(add_contest()).status() == 204
     for contest in ["/contests/1", "/contests/99"] {
-      expect refusal(keyed.delete(contest)) == "409 key_reused"
+      expect refusal(keyed.cancel(contest)) == "409 key_reused"
     }
   })
 }
@@ -85,7 +85,7 @@ test "of a chair's cancellation and a close or a new chair that race, only one i
     statuses = simulate(only: [], () => tasks.map_index(2, at => match at {
       0 => club.chair.cancel(contest).status()
       _ if is_closing => club.chair.close(contest).status()
-      else => secretary_lines_up(contest, People { chair_id: 9 }).status()
+      else => secretary().line_up(contest, People { chair_id: 9 }).status()
     }))
 
     expect statuses == [204, 404] or statuses == [if is_closing { 409 } else { 403 }, 204]
@@ -111,7 +111,7 @@ test "however far an open contest has got, its current chair alone can cancel it
       voter = match votes[at] {
         :not_cast => continue
         :honest => copy judge
-        :forged => judge.with_new_token(secretary_asks_for_token(judge.id))
+        :forged => sign_in(judge.id)
       }
 
       expect voter.vote(contest, [2, 1, 3]).status() == 204

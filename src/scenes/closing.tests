@@ -1,10 +1,10 @@
 // Closing a contest, and its results.
 import sql
 import tasks
-import server/scenarios { anonymous, becomes_true }
+import server/scenarios { becomes_true }
 import ./helpers {
   Fate, People, add_contest, add_member, broken_rule, column, is_refused_by_database, new_club,
-  refusal, secretary, stored_ballots, winners, with_server,
+  refusal, secretary, stored_ballots, stranger, winners, with_server,
 }
 
 with scenarios
@@ -14,10 +14,10 @@ test "closing places the speakers who kept to time, and destroys that contest's 
     (club, contest, other) = (new_club(), add_contest(), add_contest())
     club.hold(other, [[1, 2, 3]])
     club.hold(contest, [[3, 2, 1], [3, 2, 1], [1, 3, 2]], [270, 450, 451])
-    expect refusal(club.chair.client.get("{contest}/results")) == "409 contest_open"
+    expect refusal(club.chair.results(contest)) == "409 contest_open"
     expect club.chair.close(contest).status() == 204
 
-    results = club.visitor.client.get("{contest}/results")
+    results = club.visitor.results(contest)
     expect results.int_at("ballots") == 3
     expect column(results, "placings", "speaker_id") == [2, 1]
     expect column(results, "placings", "place") == [1, 2]
@@ -29,7 +29,7 @@ test "closing places the speakers who kept to time, and destroys that contest's 
     expect results.text_at("disqualified.0.explanation")
       == "Chebet spoke for 7:31, which is over the maximum of 7:30."
     expect stored_ballots() == [["4", `{1,2,3}`]]
-    expect anonymous().get("{contest}/results").status() == 401
+    expect stranger().results(contest).status() == 401
   })
 }
 
@@ -45,7 +45,7 @@ test "only the chair closes, once every speech is timed and every judge has vote
       expect person.close(contest).status() == 403
     }
 
-    expect secretary().post("{contest}/close", "").status() == 403
+    expect secretary().close(contest).status() == 403
     expect club.chair.close(contest).status() == 204
     expect secretary().get(contest).json_at("judges.2.has_voted") == "true"
     expect refusal(club.chair.close(contest)) == "409 contest_closed"
@@ -59,7 +59,7 @@ test "a contest in which nobody kept to time closes with no placings" {
     (club, contest) = (new_club(), add_contest())
     club.hold(contest, [[1, 2, 3], [1, 2, 3], [1, 2, 3]], [0, 269, 451])
     expect club.chair.close(contest).status() == 204
-    results = secretary().get("{contest}/results")
+    results = secretary().results(contest)
     expect results.int_at("placings.size") == 0 and results.int_at("disqualified.size") == 3
   })
 }
@@ -88,7 +88,7 @@ test "the database keeps a closed contest's judges, speeches and placings as the
     club.hold(contest, [[1, 2, 3], [1, 2, 3], [1, 2, 3]], [300, 300, 500])
     expect club.visitor.vote(contest, [1, 2, 3]).status() == 204
     expect club.chair.close(contest).status() == 204
-    announced = secretary().get("{contest}/results").body
+    announced = secretary().results(contest).body
 
     // Members 10 and 11 are only in contest 2, which stays open.
     _ = (add_member("Baraka"), add_member("Neema"))
@@ -114,7 +114,7 @@ test "the database keeps a closed contest's judges, speeches and placings as the
       "delete from placement where speaker_id = 2",
       "insert into placement values (1, 2, 1, 1, 4)",
     ]) == "placement_stays"
-    expect secretary().get("{contest}/results").body == announced
+    expect secretary().results(contest).body == announced
 
     expect broken_rule([
       "delete from judge where judge_id = 10",
@@ -139,8 +139,7 @@ test "a ballot or a time that races the close is either counted or refused" {
     expect statuses.all(status => status == 204 or status == 409)
     expect statuses[2..].sorted() == [204, 409]
     expect winners(contest) == [if statuses[0] == 204 { 2 } else { 1 }]
-    expect secretary().get("{contest}/results").int_at("disqualified.size")
-      == Int(statuses[1] == 204)
+    expect secretary().results(contest).int_at("disqualified.size") == Int(statuses[1] == 204)
     expect stored_ballots().is_empty()
   })
 }
@@ -165,7 +164,7 @@ test "a winner isn't said to be the first choice of judges who put a dropped spe
     club.hold(contest, [[3, 2, 1], [3, 2, 1], [3, 2, 1]], [300, 300])
     expect club.chair.line_up(contest, People { speaker_ids: [1, 2] }).status() == 204
     expect club.chair.close(contest).status() == 204
-    expect secretary().get("{contest}/results").text_at("placings.0.explanation")
+    expect secretary().results(contest).text_at("placings.0.explanation")
       == "Counting only speakers who kept to time, 3 of 3 judges ranked Brian 1st, which is a majority."
   })
 }
@@ -195,7 +194,7 @@ test "what an explanation says the judges did is true of the ballots that they c
     }
 
     expect club.chair.close(contest).status() == 204
-    results = secretary().get("{contest}/results")
+    results = secretary().results(contest)
     placed = column(results, "placings", "speaker_id")
     expect placed.sorted() == speaker_ids.filter(id => fates[id - 1] is :in_time)
     for at, speaker in placed {

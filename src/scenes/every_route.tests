@@ -3,9 +3,7 @@ import sim
 import server/access_test { Customer }
 import server/request_search
 import server/scenarios
-import ./helpers {
-  People, add_contest, add_member, add_season, all_steps, ask, secretary, set_steps, with_server,
-}
+import ./helpers { People, add_contest, add_member, all_steps, secretary, with_server }
 
 with scenarios
 
@@ -14,8 +12,8 @@ fn set_up_season(name: Str) -> Customer {
   speakers = List.filled_by(2, n => add_member("{name} speaker {n}"))
   judges = List.filled_by(3, n => add_member("{name} judge {n}"))
   (chair, timer) = (add_member("{name} chair"), add_member("{name} timer"))
-  season_id = add_season(name, `["later_places","majority_sum"]`).int_at("id")
-  expect set_steps(all_steps, season_id).status() == 204
+  season_id = secretary().add_season(name, `["later_places","majority_sum"]`).int_at("id")
+  expect secretary().set_steps(all_steps, season_id).status() == 204
   people = People {
     chair_id: chair.id,
     timer_id: timer.id,
@@ -35,14 +33,14 @@ fn set_up_season(name: Str) -> Customer {
   }
 
   for speaker in speakers {
-    expect ask(speaker.client, :stand_down, speaker.id, season_id).status() == 204
+    expect speaker.ask(:stand_down, speaker.id, season_id).status() == 204
   }
 
-  expect ask(speakers[1].client, :take_back, speakers[1].id, season_id).status() == 204
+  expect speakers[1].ask(:take_back, speakers[1].id, season_id).status() == 204
 
   Customer {
     people: [chair.client, timer.client, judges[0].client, speakers[0].client],
-    staff: [secretary()],
+    staff: [secretary().client],
     staff_only: [
       "POST /members",
       "DELETE /members/*",

@@ -2,7 +2,7 @@
 import json
 import sql
 import server/db { Schema }
-import server/scenarios { Reply, TestClient, as_user }
+import server/scenarios { Reply, TestClient, anonymous, as_user }
 import server/test_db
 import /src/database
 import /src/main
@@ -16,13 +16,32 @@ pub fn with_server(scene: fn()) {
   test_db.run(main.main, database.Migrations.steps, settings: [admin_setting], scene)
 }
 
-pub fn with_token(name: Str, token: Str) -> TestClient {
+// The secretary and a stranger aren't members, and have the id 0.
+pub data Person { id: Int, client: TestClient }
+
+fn with_token(name: Str, token: Str) -> TestClient {
   as_user(name).with_header("authorization", "Bearer {token}")
 }
 
-pub fn secretary() -> TestClient { with_token("secretary", admin_token) }
+pub fn secretary() -> Person {
+  Person { id: 0, client: with_token("secretary", admin_token) }
+}
 
-pub data Person { id: Int, client: TestClient }
+pub fn stranger() -> Person { Person { id: 0, client: anonymous() } }
+
+// Returns a member, with a new token from the secretary.
+pub fn sign_in(id: Int) -> Person {
+  Person { id, client: anonymous() }.with_new_token(secretary().ask_for_token(id))
+}
+
+pub fn add_member(name: Str) -> Person {
+  id = secretary().post("/members", named(name)).int_at("id")
+  Person { id, client: with_token(name, secretary().ask_for_token(id).text_at("token")) }
+}
+
+pub fn Person.with_key(self, key: Str) -> Person {
+  Person { id: @id, client: @client.with_header("idempotency-key", key) }
+}
 
 // The server sees this person's token at once, and the rest of their request `over` some time.
 pub fn Person.slowly(self, over: Duration) -> Person {
@@ -63,7 +82,7 @@ pub fn new_club(best_of: Int = 2) -> Club {
 pub fn club_with_steps(steps: Str) -> Club {
   club = new_club()
   expect add_member("Daudi").id == 10
-  expect set_steps(steps).status() == 204
+  expect secretary().set_steps(steps).status() == 204
   club
 }
 
@@ -72,12 +91,6 @@ pub fn club_after(contests: Str, best_of: Int = 3) -> Club {
   club = new_club(best_of)
   for ranking in lettered(contests) { club.play(ranking) }
   club
-}
-
-pub fn add_member(name: Str) -> Person {
-  id = secretary().post("/members", json.object().put("name", name).finish()).int_at("id")
-  token = secretary().post("/members/{id}/token", "").text_at("token")
-  Person { id, client: with_token(name, token) }
 }
 
 // Reads ballots such as "BACD DACB", where the letters are Amina, Brian, Chebet and Daudi.
@@ -89,39 +102,48 @@ pub type Seat = Int where 0 <= it <= 2
 
 pub type Fate = in_time | disqualified | dropped
 
-// ## Members and seasons
+// ## Requests
+// Each of a person's methods sends one request, and returns the reply for the test to check.
+
+pub fn Person.get(self, path: Str) -> Reply { @client.get(path) }
+pub fn Person.post(self, path: Str, body: Str) -> Reply { @client.post(path, body) }
+pub fn Person.put(self, path: Str, body: Str) -> Reply { @client.put(path, body) }
+fn Person.delete(self, path: Str) -> Reply { @client.delete(path) }
 
 pub fn named(name: Str) -> Text { json.object().put("name", name).finish() }
 
-pub fn Person.ask_for_token(self) -> Reply { @client.post("/members/{@id}/token", "") }
+pub fn Person.ask_for_token(self, member_id: Int) -> Reply {
+  @post("/members/{member_id}/token", "")
+}
 
-pub fn secretary_asks_for_token(id: Int) -> Reply { secretary().post("/members/{id}/token", "") }
+pub fn Person.end_token(self, member_id: Int) -> Reply { @delete("/members/{member_id}/token") }
 
 pub const all_steps: Str = `["head_to_head","majority_sum","later_places"]`
 
-pub fn add_season(name: Str, steps: Str) -> Reply {
-  secretary().post("/seasons", `{"name":` + json.quote(name) + `,"tie_breaks":` + steps + `}`)
+pub fn Person.add_season(self, name: Str, steps: Str? = none) -> Reply {
+  listed = steps else return @post("/seasons", named(name))
+  @post("/seasons", `{"name":` + json.quote(name) + `,"tie_breaks":` + listed + `}`)
 }
 
-pub fn set_steps(steps: Str, season_id: Int = 1) -> Reply {
-  secretary().put("/seasons/{season_id}/tie-breaks", `{"tie_breaks":` + steps + `}`)
+pub fn Person.set_steps(self, steps: Str, season_id: Int = 1) -> Reply {
+  @put("/seasons/{season_id}/tie-breaks", `{"tie_breaks":` + steps + `}`)
 }
+
+pub fn Person.season_table(self, season_id: Int = 1) -> Reply { @get("/seasons/{season_id}/table") }
 
 pub type Wish = stand_down | take_back
 
-pub fn ask(sender: TestClient, wish: Wish, member_id: Int, season_id: Int = 1) -> Reply {
+pub fn Person.ask(self, wish: Wish, member_id: Int, season_id: Int = 1) -> Reply {
   path = "/seasons/{season_id}/stood-down/{member_id}"
   match wish {
-    :stand_down => sender.put(path, "")
-    :take_back => sender.delete(path)
+    :stand_down => @put(path, "")
+    :take_back => @delete(path)
   }
 }
 
-pub fn Person.stands_down(self) { expect ask(@client, :stand_down, @id).status() == 204 }
-
-pub fn Person.takes_back(self) { expect ask(@client, :take_back, @id).status() == 204 }
-
-pub fn close_season() -> Reply { secretary().post("/seasons/1/close", "") }
+pub fn Person.close_season(self, season_id: Int = 1) -> Reply {
+  @post("/seasons/{season_id}/close", "")
+}
 
 // ## Contests
 
@@ -152,11 +174,7 @@ pub fn add_contest(people: People = People {}, season_id: Int = 1) -> Text {
 }
 
 pub fn Person.line_up(self, contest: Str, people: People) -> Reply {
-  @client.put("{contest}/lineup", json.encode(people))
-}
-
-pub fn secretary_lines_up(contest: Str, people: People) -> Reply {
-  secretary().put("{contest}/lineup", json.encode(people))
+  @put("{contest}/lineup", json.encode(people))
 }
 
 // Sends a line-up with these speakers, such as "ABD", and the usual officials.
@@ -165,16 +183,17 @@ pub fn Club.keep(self, contest: Str, speakers: Str) -> Reply {
 }
 
 pub fn Person.time(self, contest: Str, speaker_id: Int, seconds: Int) -> Reply {
-  @client.put("{contest}/times/{speaker_id}", json.object().put("seconds", seconds).finish())
+  @put("{contest}/times/{speaker_id}", json.object().put("seconds", seconds).finish())
 }
 
 pub fn Person.vote(self, contest: Str, ranking: [Int]) -> Reply {
-  @client.put("{contest}/ballot", json.object().put("ranking", ranking).finish())
+  @put("{contest}/ballot", json.object().put("ranking", ranking).finish())
 }
 
-pub fn Person.close(self, contest: Str) -> Reply { @client.post("{contest}/close", "") }
+pub fn Person.close(self, contest: Str) -> Reply { @post("{contest}/close", "") }
 
-pub fn Person.cancel(self, contest: Str) -> Reply { @client.delete(contest) }
+pub fn Person.results(self, contest: Str) -> Reply { @get("{contest}/results") }
+pub fn Person.cancel(self, contest: Str) -> Reply { @delete(contest) }
 
 // Casts a ballot for each judge, and times speakers 1, 2 and so on.
 pub fn Club.hold(self, contest: Str, cast: [List<Int>], lengths: [Int] = [300, 300, 300]) {
@@ -220,7 +239,7 @@ pub fn Club.finish(
   }
 
   expect @chair.close(contest).status() == 204
-  @visitor.client.get("{contest}/results")
+  @visitor.results(contest)
 }
 
 pub fn Club.results_of(self, cast: Str, season_id: Int = 1, daudi: Fate = :in_time) -> Reply {
@@ -247,9 +266,9 @@ pub fn Person.perform(self, duty: Duty, contest: Str) -> Reply {
     :vote => @vote(contest, [3, 2, 1])
     :time => @time(contest, 1, 500)
     :line_up => @line_up(contest, People { speaker_ids: [3, 2, 1] })
-    :close => @client.post("{contest}/close", `{}`)
+    :close => @post("{contest}/close", `{}`)
     :cancel => @client.call("DELETE", contest, `{}`)
-    :stand_down => @client.put("/seasons/1/stood-down/{@id}", `{}`)
+    :stand_down => @put("/seasons/1/stood-down/{@id}", `{}`)
     :take_back => @client.call("DELETE", "/seasons/1/stood-down/{@id}", `{}`)
   }
 }
@@ -268,7 +287,7 @@ pub fn column(reply: Reply, list: Str, field: Str) -> List<Int> {
 }
 
 pub fn winners(contest: Str) -> List<Int> {
-  results = secretary().get("{contest}/results")
+  results = secretary().results(contest)
   column(results, "placings", "speaker_id")
     .first_items(column(results, "placings", "place").count(place => place == 1))
     .sorted()
@@ -298,11 +317,9 @@ pub fn expect_timings(shown: Reply, at: Int, expected: [(Int, Int?)]) {
   expect shown.json_at("speakers.{at}.seconds") == json.encode(entries.last()?.seconds)
 }
 
-pub fn season_table(season_id: Int = 1) -> Reply { secretary().get("/seasons/{season_id}/table") }
-
 // Returns each row's rank, name, points and `stood_down`.
 pub fn table_rows(season_id: Int = 1) -> List<Text> {
-  table = season_table(season_id)
+  table = secretary().season_table(season_id)
   (ranks, points) = (column(table, "standings", "rank"), column(table, "standings", "points"))
   List.filled_by(ranks.size, at => {
     name = table.text_at("standings.{at}.name")
@@ -310,11 +327,13 @@ pub fn table_rows(season_id: Int = 1) -> List<Text> {
   })
 }
 
-pub fn leader_id(season_id: Int = 1) -> Text { season_table(season_id).json_at("leader_id") }
+pub fn leader_id(season_id: Int = 1) -> Text {
+  secretary().season_table(season_id).json_at("leader_id")
+}
 
 // Returns a season's tie-breaks, on which the list of seasons and its table have to agree.
 pub fn shown_steps(season_id: Int) -> Text {
-  steps = secretary().get("/seasons/{season_id}/table").json_at("tie_breaks")
+  steps = secretary().season_table(season_id).json_at("tie_breaks")
   expect secretary().get("/seasons").json_at("items.{season_id - 1}.tie_breaks") == steps
   steps
 }

@@ -1,10 +1,9 @@
 // Changing a contest's line-up, and when it's too late to.
-import json
 import tasks
 import server/scenarios
 import ./helpers {
   People, add_contest, add_member, broken_rule, column, lettered, new_club, refusal, secretary,
-  secretary_lines_up, with_server,
+  with_server,
 }
 
 with scenarios
@@ -22,7 +21,7 @@ test "the secretary or the chair changes a line-up" {
     expect column(secretary().get(other), "speakers", "id") == [1, 2, 3]
 
     swapped = People { chair_id: 4, timer_id: 9, judge_ids: [5, 6, 7] }
-    expect secretary().put("{contest}/lineup", json.encode(swapped)).status() == 204
+    expect secretary().line_up(contest, swapped).status() == 204
     expect club.chair.close(contest).status() == 403
     expect club.timer.time(contest, 1, 300).status() == 403
     expect club.judges[0].vote(contest, [1, 2, 3]).status() == 403
@@ -44,7 +43,7 @@ test "absentees can be dropped, but no ballot or speech can, and nobody joins la
 
     expect club.chair.line_up(contest, People { speaker_ids: [1, 2] }).status() == 204
     expect club.chair.close(contest).status() == 204
-    results = secretary().get("{contest}/results")
+    results = secretary().results(contest)
     expect column(results, "placings", "speaker_id") == [2, 1]
     expect column(results, "placings", "majority_place") == [1, 2]
     expect refusal(club.chair.line_up(contest, People {})) == "409 contest_closed"
@@ -74,7 +73,7 @@ test "once a ballot is cast, a judge who hasn't voted can be dropped, but none a
 
     five = People { judge_ids: [4, 5, 6, mumbi, njeri] }
     expect refusal(club.chair.line_up(contest, five)) == "409 voting_has_begun"
-    expect refusal(secretary_lines_up(contest, five)) == "409 voting_has_begun"
+    expect refusal(secretary().line_up(contest, five)) == "409 voting_has_begun"
     expect refusal(club.chair.line_up(contest, People { judge_ids: [5, 6, 9, mumbi, njeri] }))
       == "409 judge_has_voted"
     expect column(secretary().get(contest), "judges", "id") == [4, 5, 6, mumbi]
@@ -103,7 +102,7 @@ test "a judge can be replaced until the first ballot, and after it only the chai
     club.hold(contest, lettered("ABC"), [])
 
     shown = secretary().get(contest).body
-    expect refusal(secretary_lines_up(contest, for_lulu)) == "409 voting_has_begun"
+    expect refusal(secretary().line_up(contest, for_lulu)) == "409 voting_has_begun"
     expect refusal(club.chair.line_up(contest, for_lulu)) == "409 voting_has_begun"
     expect refusal(club.chair.line_up(contest, People { judge_ids: [mumbi, 5, 6] }))
       == "409 judge_has_voted"
@@ -154,7 +153,7 @@ test "of a first ballot and a change of judge that race, the change is never the
     (status, once_cast) = simulate(
       only: [],
       () => tasks.all(
-        () => secretary_lines_up(contest, People { judge_ids: [4, 5, 9] }).status(),
+        () => secretary().line_up(contest, People { judge_ids: [4, 5, 9] }).status(),
         () => {
           club.hold(contest, lettered("ABC"), [])
           column(secretary().get(contest), "judges", "id")
@@ -173,7 +172,7 @@ test "the panel doesn't grow again by a line-up that races a judge's drop" {
     expect club.judges[0].vote(contest, [1, 2, 3]).status() == 204
     statuses = simulate(only: [], () => tasks.map_index(2, at => match at {
       0 => club.chair.line_up(contest, People {}).status()
-      else => secretary_lines_up(contest, People { judge_ids: [4, 5, 6, 9] }).status()
+      else => secretary().line_up(contest, People { judge_ids: [4, 5, 6, 9] }).status()
     }))
 
     expect statuses == [204, 204] or statuses == [204, 409]

@@ -1,16 +1,16 @@
 // Adding members, and what other routes share with that: names, idempotency keys and paging.
-import server/scenarios { Reply, anonymous }
+import server/scenarios { Reply }
 import ./helpers {
-  add_member, bad_field, contest_body, named, new_club, refusal, secretary, with_server,
+  add_member, bad_field, contest_body, named, new_club, refusal, secretary, stranger, with_server,
 }
 
 with scenarios
 
 test "the secretary adds members, who need a name" {
   with_server(() => {
-    expect secretary().post("/members", `{"name":"Amina"}`).status() == 201
-    expect secretary().post("/members", `{"name":"  "}`).status() == 400
-    expect anonymous().post("/members", `{"name":"Brian"}`).status() == 401
+    expect secretary().post("/members", named("Amina")).status() == 201
+    expect secretary().post("/members", named("  ")).status() == 400
+    expect stranger().post("/members", named("Brian")).status() == 401
   })
 }
 
@@ -44,14 +44,14 @@ test "a member, a season or a contest that's sent twice under one key is added o
       ("/contests", contest_body(), 1),
     ] {
       for _ in 0..2 {
-        added = secretary().with_header("idempotency-key", "add{path}").post(path, body)
+        added = secretary().with_key("add{path}").post(path, body)
         expect added.status() == 201 and added.int_at("id") == id
       }
 
       expect secretary().get(path).int_at("items.size") == id
     }
 
-    reused = secretary().with_header("idempotency-key", "add/members")
+    reused = secretary().with_key("add/members")
     expect refusal(reused.post("/members", named("Njeri"))) == "409 key_reused"
     namesake = secretary().post("/members", named("Daudi"))
     expect namesake.status() == 201 and namesake.int_at("id") == 10

@@ -1,11 +1,10 @@
 // Keeping those who have officiated in a contest from speaking in it.
-import json
 import sql
 import tasks
 import server/scenarios
 import ./helpers {
   Duty, People, Person, add_contest, add_member, broken_rule, column, new_club, refusal, secretary,
-  secretary_lines_up, with_server,
+  with_server,
 }
 
 with scenarios
@@ -15,13 +14,13 @@ test "a timer who has recorded a time can't become a speaker, even once it's cor
     (club, contest, other) = (new_club(), add_contest(), add_contest())
     mumbi = add_member("Mumbi")
     expect club.timer.time(contest, 1, 451).status() == 204
-    expect secretary_lines_up(contest, People { timer_id: mumbi.id }).status() == 204
+    expect secretary().line_up(contest, People { timer_id: mumbi.id }).status() == 204
     expect mumbi.time(contest, 1, 400).status() == 204
 
     otieno_speaks = People { timer_id: mumbi.id, speaker_ids: [1, 2, 3, club.timer.id] }
     shown = secretary().get(contest).body
     expect refusal(club.chair.line_up(contest, otieno_speaks)) == "409 has_officiated"
-    expect refusal(secretary_lines_up(contest, otieno_speaks)) == "409 has_officiated"
+    expect refusal(secretary().line_up(contest, otieno_speaks)) == "409 has_officiated"
     expect secretary().get(contest).body == shown
     expect club.chair.line_up(other, otieno_speaks).status() == 204
   })
@@ -33,7 +32,7 @@ test "a chair who has changed the line-up can't become a speaker, even by that v
     mumbi = add_member("Mumbi")
     wanjiru_speaks = People { chair_id: mumbi.id, speaker_ids: [1, 2, 3, club.chair.id] }
     expect refusal(club.chair.line_up(contest, wanjiru_speaks)) == "409 has_officiated"
-    expect secretary_lines_up(contest, wanjiru_speaks).status() == 204
+    expect secretary().line_up(contest, wanjiru_speaks).status() == 204
 
     expect club.chair.line_up(other, People { chair_id: mumbi.id }).status() == 204
     expect refusal(mumbi.line_up(other, wanjiru_speaks)) == "409 has_officiated"
@@ -53,7 +52,7 @@ test "any change of the chair's counts, even to the speaking order, but judges h
     ] {
       contest = add_contest()
       expect club.chair.line_up(contest, people).status() == 204
-      expect secretary_lines_up(contest, wanjiru_speaks).status() == expected
+      expect secretary().line_up(contest, wanjiru_speaks).status() == expected
     }
   })
 }
@@ -90,7 +89,7 @@ test "the database won't give an official a speech, or forget that they were one
     ]
     for (write, rule) in writes { expect broken_rule([write]) == rule }
 
-    expect secretary().delete(contest).status() == 204
+    expect secretary().cancel(contest).status() == 204
   })
 }
 
@@ -133,8 +132,8 @@ test "a member may speak exactly if they've neither recorded a time nor changed 
           var swapped = copy posts, would_have_acted = copy have_acted
           swapped.swap(first, second)
           if first != second and not is_by_secretary { would_have_acted.add(posts[0].id) }
-          sender = if is_by_secretary { secretary() } else { posts[0].client }
-          reply = sender.put("{contest}/lineup", json.encode(people_in(swapped)))
+          sender = if is_by_secretary { secretary() } else { posts[0] }
+          reply = sender.line_up(contest, people_in(swapped))
           if would_have_acted.has(swapped[2].id) {
             expect refusal(reply) == "409 has_officiated"
           } else {
@@ -165,7 +164,7 @@ test "of an official's first act and a line-up that has them speak that race, on
     people = People { chair_id: mumbi.id, timer_id: 9, speaker_ids: [1, 2, 3, official.id] }
     statuses = simulate(only: [], () => tasks.map_index(2, at => match at {
       0 => official.perform(duty, contest).status()
-      else => secretary_lines_up(contest, people).status()
+      else => secretary().line_up(contest, people).status()
     }))
 
     expect statuses == [204, 409] or statuses == [403, 204]

@@ -1,10 +1,9 @@
 // Starting a season, its table, its limit of contests and its close.
-import json
 import tasks
-import server/scenarios { anonymous }
+import server/scenarios
 import ./helpers {
-  People, add_contest, add_member, add_past_contests, bad_field, broken_rule, close_season, column,
-  contest_body, contest_rows, is_refused_by_database, new_club, refusal, secretary, with_server,
+  People, add_contest, add_member, add_past_contests, bad_field, broken_rule, column, contest_body,
+  contest_rows, is_refused_by_database, new_club, refusal, secretary, stranger, with_server,
 }
 
 with scenarios
@@ -13,12 +12,12 @@ with scenarios
 
 test "the secretary starts a season, in which three contests count unless they say otherwise" {
   with_server(() => {
-    amina = add_member("Amina").client
-    expect secretary().post("/seasons", `{"name":"2027"}`).status() == 201
+    amina = add_member("Amina")
+    expect secretary().add_season("2027").status() == 201
     expect secretary().post("/seasons", `{"name":"2028","best_of":2}`).status() == 201
     expect secretary().post("/seasons", `{"name":"2029","best_of":0}`).status() == 400
-    expect refusal(secretary().post("/seasons", `{"name":"2027"}`)) == "409 name_taken"
-    expect amina.post("/seasons", `{"name":"2029"}`).status() == 403
+    expect refusal(secretary().add_season("2027")) == "409 name_taken"
+    expect amina.add_season("2029").status() == 403
 
     listed = amina.get("/seasons")
     expect listed.int_at("items.size") == 2
@@ -36,7 +35,7 @@ test "a season counts up to 200 of each speaker's contests" {
 test "seasons' names are compared exactly" {
   with_server(() => {
     for name in ["Spring", "spring", "Spring "] {
-      expect secretary().post("/seasons", json.object().put("name", name).finish()).status() == 201
+      expect secretary().add_season(name).status() == 201
     }
   })
 }
@@ -46,17 +45,17 @@ test "seasons' names are compared exactly" {
 test "the table adds up each speaker's best closed contests of that season" {
   with_server(() => {
     club = new_club()
-    expect club.visitor.client.get("/seasons/1/table").json_at("leader_id") == "null"
+    expect club.visitor.season_table().json_at("leader_id") == "null"
     club.play([1, 2, 3])
     club.play([3, 2, 1], [300, 300, 451])
     club.play([2, 3, 1])
 
     // Neither an open contest nor another season's counts.
     club.hold(add_contest(), [[3, 1, 2], [3, 1, 2], [3, 1, 2]])
-    _ = secretary().post("/seasons", `{"name":"2028"}`)
+    _ = secretary().add_season("2028")
     club.play([3, 1, 2], season_id: 2)
 
-    table = club.visitor.client.get("/seasons/1/table")
+    table = club.visitor.season_table()
     expect table.int_at("leader_id") == 2
     expect column(table, "standings", "speaker_id") == [2, 1, 3]
     expect column(table, "standings", "rank") == [1, 2, 3]
@@ -65,8 +64,8 @@ test "the table adds up each speaker's best closed contests of that season" {
     expect column(table, "standings.0.counted", "contest_id") == [2, 3]
     expect table.json_at("standings.0.dropped") == `[{"contest_id":1,"place":2}]`
     expect table.json_at("standings.2.dropped") == "[]"
-    expect club.visitor.client.get("/seasons/3/table").status() == 404
-    expect anonymous().get("/seasons/1/table").status() == 401
+    expect club.visitor.season_table(3).status() == 404
+    expect stranger().season_table().status() == 401
   })
 }
 
@@ -78,11 +77,11 @@ test "a full season that's level at the top can hold a run-off" {
     add_past_contests(198)
     club.play([1, 2, 3])
     club.play([2, 1, 3])
-    expect refusal(close_season()) == "409 no_leader"
+    expect refusal(secretary().close_season()) == "409 no_leader"
     expect secretary().post("/contests", contest_body()).status() == 201
     club.hold("/contests/201", [[2, 1, 3], [2, 1, 3], [1, 2, 3]])
     expect club.chair.close("/contests/201").status() == 204
-    expect close_season().int_at("representative_id") == 2
+    expect secretary().close_season().int_at("representative_id") == 2
   })
 }
 
@@ -103,7 +102,7 @@ test "a season takes a contest whenever it needs one to close, and otherwise kee
     add_past_contests(200 - room)
     var left = Int(room)
     for outcome in outcomes + [Outcome.won] {
-      needs_one = secretary().get("/seasons/1/table").json_at("leader_id") == "null"
+      needs_one = secretary().season_table().json_at("leader_id") == "null"
       added = secretary().post("/contests", contest_body())
       if left <= 0 and not needs_one {
         expect refusal(added) == "409 season_full"
@@ -119,7 +118,7 @@ test "a season takes a contest whenever it needs one to close, and otherwise kee
 
       match outcome {
         :cancelled => {
-          expect secretary().delete(contest).status() == 204
+          expect secretary().cancel(contest).status() == 204
           left += 1
           continue
         }
@@ -131,7 +130,7 @@ test "a season takes a contest whenever it needs one to close, and otherwise kee
       expect club.chair.close(contest).status() == 204
     }
 
-    expect close_season().int_at("representative_id") == 1
+    expect secretary().close_season().int_at("representative_id") == 1
   })
 }
 
@@ -140,21 +139,21 @@ test "a season takes a contest whenever it needs one to close, and otherwise kee
 test "closing a season names its leader as the representative, for good" {
   with_server(() => {
     club = new_club()
-    expect refusal(close_season()) == "409 no_leader"
+    expect refusal(secretary().close_season()) == "409 no_leader"
     club.play([1, 2, 3])
     club.play([2, 1, 3])
-    expect refusal(close_season()) == "409 no_leader"
+    expect refusal(secretary().close_season()) == "409 no_leader"
 
     run_off = add_contest(People { speaker_ids: [1, 2] })
     club.hold(run_off, [[2, 1], [2, 1], [1, 2]], [300, 300])
-    expect refusal(close_season()) == "409 contest_open"
+    expect refusal(secretary().close_season()) == "409 contest_open"
     expect club.chair.close(run_off).status() == 204
-    expect club.chair.client.post("/seasons/1/close", "").status() == 403
-    expect club.visitor.client.get("/seasons/1/table").json_at("representative_id") == "null"
+    expect club.chair.close_season().status() == 403
+    expect club.visitor.season_table().json_at("representative_id") == "null"
 
-    expect close_season().int_at("representative_id") == 2
-    expect club.visitor.client.get("/seasons/1/table").int_at("representative_id") == 2
-    expect refusal(close_season()) == "409 season_closed"
+    expect secretary().close_season().int_at("representative_id") == 2
+    expect club.visitor.season_table().int_at("representative_id") == 2
+    expect refusal(secretary().close_season()) == "409 season_closed"
     expect refusal(secretary().post("/contests", contest_body())) == "409 season_closed"
     expect is_refused_by_database("update season set representative_id = 1")
   })
@@ -163,8 +162,8 @@ test "closing a season names its leader as the representative, for good" {
 test "the database keeps contests out of a closed season, and won't close one that has an open one" {
   with_server(() => {
     new_club().play([1, 2, 3])
-    expect close_season().status() == 200
-    expect secretary().post("/seasons", `{"name":"2028"}`).int_at("id") == 2
+    expect secretary().close_season().status() == 200
+    expect secretary().add_season("2028").int_at("id") == 2
 
     expect broken_rule(contest_rows(season_id: 1)) == "closed_season_gains_no_contest"
     expect broken_rule(contest_rows(season_id: 2)) is none
@@ -179,7 +178,7 @@ test "a season never closes with a contest that was added at the same time" {
   with_server(() => {
     new_club().play([1, 2, 3])
     statuses = simulate(only: [], () => tasks.map_index(2, at => match at {
-      0 => close_season().status()
+      0 => secretary().close_season().status()
       else => secretary().post("/contests", contest_body()).status()
     }))
 

@@ -1,10 +1,10 @@
 // That nothing which is shown or logged says who cast which ballot.
-import server/scenarios { TestClient, anonymous, checkpoint, wait }
+import server/scenarios { checkpoint, wait }
 import server/test_db
 import server/two_worlds
 import ./helpers {
   Club, People, Person, add_contest, all_steps, club_with_steps, column, lettered, new_club,
-  refusal, secretary, set_steps, stored_ballots, with_server,
+  refusal, secretary, stored_ballots, stranger, with_server,
 }
 
 with scenarios
@@ -18,8 +18,8 @@ fn all_that_is_shown(club: Club, cast: [List<Int>]) -> Text {
   var shown = ""
   for is_closed in [false, true] {
     if is_closed { expect club.chair.close(contest).status() == 204 }
-    for client in [secretary(), club.chair.client, club.judges[0].client, club.speakers[0].client] {
-      for path in ["", "/results", "/ballot"] { shown.add(client.get(contest + path).body) }
+    for person in [secretary(), club.chair, club.judges[0], club.speakers[0]] {
+      for path in ["", "/results", "/ballot"] { shown.add(person.get(contest + path).body) }
     }
   }
 
@@ -37,23 +37,23 @@ test "nothing that's shown changes if the judges swap ballots" {
 }
 
 // A judge is an outsider even to their own ballot, since the secretary may have seen their token.
-fn Club.outsiders(self) -> List<TestClient> {
-  members = [@chair, @timer, @speakers[0], @judges[0], @judges[2]].map(person => person.client)
-  members + [anonymous(), secretary()]
+fn Club.outsiders(self) -> List<Person> {
+  [@chair, @timer, @speakers[0], @judges[0], @judges[2], stranger(), secretary()]
 }
 
 // Tells the scene which world it's in, so that it can cast the ballots outside the secret step,
 // where the replies to them are compared too.
 fn Club.is_in_first_world(self, edit worlds: two_worlds.Worlds) -> Bool {
   var is_first = false
-  _ = worlds.secretly(owner: @visitor.client, outsiders: @outsiders(), () => {
+  outsiders = @outsiders().map(person => person.client)
+  _ = worlds.secretly(owner: @visitor.client, outsiders: outsiders, () => {
     is_first = true
-    @visitor.client.get("/healthz")
+    @visitor.get("/healthz")
   })
 
   // two_worlds wants an owner who is sent something different, but nobody may read a ballot. So the
   // visitor stands in, and the scene looks in the database to see that the ballots do differ.
-  _ = @visitor.client.get(if is_first { "/members" } else { "/seasons" })
+  _ = @visitor.get(if is_first { "/members" } else { "/seasons" })
   is_first
 }
 
@@ -64,7 +64,7 @@ fn Club.probe_with_writes(self, cast: [List<Int>]) {
 
   // The second of these guesses the first, under the same key, and is right in just one world.
   juma = @judges[0]
-  keyed = Person { id: juma.id, client: juma.client.with_header("idempotency-key", "juma-1") }
+  keyed = juma.with_key("juma-1")
   expect keyed.vote(contest, cast[0]).status() == 204
   expect keyed.vote(contest, [1, 2, 3]).status() == 204
   expect juma.vote(contest, cast[0]).status() == 204
@@ -79,7 +79,7 @@ fn Club.probe_with_writes(self, cast: [List<Int>]) {
   @hold(contest, [], [300, 451])
   expect refusal(@chair.line_up(contest, People { speaker_ids: [2] })) == "409 speaker_has_spoken"
   expect refusal(@chair.close(contest)) == "409 ballots_missing"
-  expect secretary().delete(contest).status() == 204
+  expect secretary().cancel(contest).status() == 204
 }
 
 // This compares all that each outsider is sent in the scene. Then they try every route, including
@@ -88,8 +88,8 @@ test "no reply depends on what an uncounted ballot says, or on who cast a counte
   set_time_limit(10m)
   two_worlds.run(with_server, worlds => {
     club = new_club()
-    expect secretary().post("/seasons", `{"name":"2028"}`).int_at("id") == 2
-    expect set_steps(all_steps).status() == 204
+    expect secretary().add_season("2028").int_at("id") == 2
+    expect secretary().set_steps(all_steps).status() == 204
     is_first = club.is_in_first_world(edit worlds)
     cast: List<List<Int>> = [[1, 2, 3], [2, 3, 1], [1, 3, 2]]
 
@@ -102,8 +102,8 @@ test "no reply depends on what an uncounted ballot says, or on who cast a counte
     }
 
     // Brian and Chebet are level, which only season 1 settles.
-    expect column(secretary().get("/contests/1/results"), "placings", "place") == [1, 2, 3]
-    expect column(secretary().get("/contests/2/results"), "placings", "place") == [1, 2, 2]
+    expect column(secretary().results("/contests/1"), "placings", "place") == [1, 2, 3]
+    expect column(secretary().results("/contests/2"), "placings", "place") == [1, 2, 2]
 
     club.hold(add_contest(), swapped, [300, 300, 451])
     expect stored_ballots()[0] == ["4", if is_first { `{1,2,3}` } else { `{2,3,1}` }]
@@ -117,12 +117,12 @@ test "no reply depends on what an uncounted ballot says, or on who cast a counte
 
     for outsider in club.outsiders() {
       for season_id in [1, 2] {
-        _ = outsider.put("/seasons/{season_id}/tie-breaks", `{"tie_breaks":["later_places"]}`)
-        _ = outsider.post("/seasons/{season_id}/close", "")
+        _ = outsider.set_steps(`["later_places"]`, season_id)
+        _ = outsider.close_season(season_id)
       }
     }
 
-    expect secretary().get("/seasons/2/table").int_at("representative_id") == 1
+    expect secretary().season_table(2).int_at("representative_id") == 1
   })
 }
 
@@ -160,7 +160,7 @@ test "nothing that's logged depends on what the ballots say, or on who cast whic
   with_server(() => {
     club = new_club()
     logged = all_that_is_logged(club, [[1, 2, 3], [1, 3, 2], [2, 1, 3]])
-    results = secretary().get("/contests/1/results")
+    results = secretary().results("/contests/1")
     expect column(results, "placings", "speaker_id") == [1, 2, 3]
     expect column(results, "placings", "place") == [1, 2, 3]
     expect logged.any(line => line.contains("PUT /contests/:id/ballot"))

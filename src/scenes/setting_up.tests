@@ -1,8 +1,8 @@
 // Setting a contest up, and showing it.
-import server/scenarios { anonymous }
+import server/scenarios
 import ./helpers {
   People, add_contest, bad_field, broken_rule, contest_body, contest_rows, new_club, refusal,
-  secretary, with_server,
+  secretary, stranger, with_server,
 }
 
 with scenarios
@@ -10,10 +10,10 @@ with scenarios
 test "the secretary sets a contest up, and any member can see it" {
   with_server(() => {
     club = new_club()
-    expect club.chair.client.post("/contests", contest_body()).status() == 403
+    expect club.chair.post("/contests", contest_body()).status() == 403
     contest = add_contest(People { speaker_ids: [3, 1] })
 
-    shown = club.visitor.client.get(contest)
+    shown = club.visitor.get(contest)
     expect shown.text_at("title") == "Humorous speeches"
     expect shown.json_at("limits") == `{"min_seconds":270,"max_seconds":450}`
     expect shown.int_at("judges.size") == 3
@@ -21,10 +21,10 @@ test "the secretary sets a contest up, and any member can see it" {
       == `[{"id":3,"name":"Chebet","seconds":null,"timings":[]},`
         + `{"id":1,"name":"Amina","seconds":null,"timings":[]}]`
 
-    expect club.visitor.client.get("/contests?season_id=1").int_at("items.size") == 1
-    expect club.visitor.client.get("/contests?season_id=2").int_at("items.size") == 0
-    expect club.visitor.client.get("/contests/2").status() == 404
-    expect anonymous().get(contest).status() == 401
+    expect club.visitor.get("/contests?season_id=1").int_at("items.size") == 1
+    expect club.visitor.get("/contests?season_id=2").int_at("items.size") == 0
+    expect club.visitor.get("/contests/2").status() == 404
+    expect stranger().get(contest).status() == 401
   })
 }
 

@@ -1,27 +1,29 @@
 // Speakers who can't represent the club.
 import sql
 import tasks
-import server/scenarios { anonymous, kill, start, wait }
+import server/scenarios { kill, start, wait }
 import ./helpers {
-  Club, Seat, Wish, add_member, add_past_contests, add_season, ask, broken_rule, close_season,
-  club_after, column, contest_body, leader_id, lock_seasons, refusal, season_table, secretary,
-  table_rows, with_server,
+  Club, Person, Seat, Wish, add_member, add_past_contests, broken_rule, club_after, column,
+  contest_body, leader_id, lock_seasons, refusal, secretary, stranger, table_rows, with_server,
 }
 
 with scenarios
 
+fn Person.stands_down(self) { expect @ask(:stand_down, @id).status() == 204 }
+fn Person.takes_back(self) { expect @ask(:take_back, @id).status() == 204 }
+
 test "a leader who stands down keeps their row and results, and the next speaker is named" {
   with_server(() => {
     amina = club_after("ABC").speakers[0]
-    results = secretary().get("/contests/1/results").body
+    results = secretary().results("/contests/1").body
     expect table_rows() == ["1 Amina 10 false", "2 Brian 8 false", "3 Chebet 6 false"]
     expect leader_id() == "1"
 
     for _ in 0..2 { amina.stands_down() }
     expect table_rows() == ["1 Amina 10 true", "2 Brian 8 false", "3 Chebet 6 false"]
     expect leader_id() == "2"
-    expect secretary().get("/contests/1/results").body == results
-    expect close_season().int_at("representative_id") == 2
+    expect secretary().results("/contests/1").body == results
+    expect secretary().close_season().int_at("representative_id") == 2
   })
 }
 
@@ -29,14 +31,14 @@ test "the secretary stands down a member who has left, and a speaker who takes i
   with_server(() => {
     amina = club_after("ABC").speakers[0]
     amina.stands_down()
-    expect secretary().delete("/members/2/token").status() == 204
-    expect ask(secretary(), :stand_down, 2).status() == 204
+    expect secretary().end_token(2).status() == 204
+    expect secretary().ask(:stand_down, 2).status() == 204
     expect leader_id() == "3"
 
     for _ in 0..2 { amina.takes_back() }
     expect leader_id() == "1"
     expect table_rows() == ["1 Amina 10 false", "2 Brian 8 true", "3 Chebet 6 false"]
-    expect close_season().int_at("representative_id") == 1
+    expect secretary().close_season().int_at("representative_id") == 1
   })
 }
 
@@ -46,11 +48,11 @@ test "a speaker who stands down goes on earning points, while those who are leve
     expect table_rows() == ["1 Amina 20 false", "2 Brian 14 false", "2 Chebet 14 false"]
     club.speakers[0].stands_down()
     expect leader_id() == "null"
-    expect refusal(close_season()) == "409 no_leader"
+    expect refusal(secretary().close_season()) == "409 no_leader"
 
     club.play([1, 3, 2])
     expect table_rows() == ["1 Amina 30 true", "2 Chebet 22 false", "3 Brian 20 false"]
-    expect close_season().int_at("representative_id") == 3
+    expect secretary().close_season().int_at("representative_id") == 3
   })
 }
 
@@ -72,30 +74,30 @@ test "if one of two who are level stands down the other leads, and if everyone d
 
     for at in [0, 2] { club.speakers[at].stands_down() }
     expect leader_id() == "null"
-    expect refusal(close_season()) == "409 no_leader"
+    expect refusal(secretary().close_season()) == "409 no_leader"
   })
 }
 
 test "standing down applies to one season, and outlasts a restart" {
   with_server(() => {
     club = club_after("ABC")
-    expect add_season("2028", "[]").int_at("id") == 2
+    expect secretary().add_season("2028", "[]").int_at("id") == 2
     club.play([1, 2, 3], season_id: 2)
     club.speakers[0].stands_down()
-    expect ask(club.speakers[0].client, :take_back, 1, season_id: 2).status() == 204
+    expect club.speakers[0].ask(:take_back, 1, season_id: 2).status() == 204
     expect leader_id(1) == "2" and leader_id(2) == "1"
     expect table_rows(2) == ["1 Amina 10 false", "2 Brian 8 false", "3 Chebet 6 false"]
 
-    tables = [1, 2].map(id => season_table(id).body)
+    tables = [1, 2].map(id => secretary().season_table(id).body)
     kill()
     start([])
-    expect [1, 2].map(id => season_table(id).body) == tables
+    expect [1, 2].map(id => secretary().season_table(id).body) == tables
 
     for wish in Wish.all {
-      expect ask(secretary(), wish, 1, season_id: 2).status() == 204
+      expect secretary().ask(wish, 1, season_id: 2).status() == 204
     }
 
-    expect [1, 2].map(id => season_table(id).body) == tables
+    expect [1, 2].map(id => secretary().season_table(id).body) == tables
   })
 }
 
@@ -111,7 +113,7 @@ test "a full season takes a run-off only while standing down leaves it with no l
     club.speakers[1].takes_back()
     club.play([1, 3, 2])
     expect refusal(secretary().post("/contests", contest_body())) == "409 season_full"
-    expect close_season().int_at("representative_id") == 3
+    expect secretary().close_season().int_at("representative_id") == 3
   })
 }
 
@@ -119,29 +121,25 @@ test "only that member or the secretary stands them down, and only if they're in
   with_server(() => {
     club = club_after("ABC")
     (amina, others) = (club.speakers[0], [club.speakers[1], club.chair])
-    for other in others {
-      expect ask(other.client, :stand_down, amina.id).status() == 403
-    }
+    for other in others { expect other.ask(:stand_down, amina.id).status() == 403 }
 
     expect table_rows() == ["1 Amina 10 false", "2 Brian 8 false", "3 Chebet 6 false"]
     amina.stands_down()
-    for other in others {
-      expect ask(other.client, :take_back, amina.id).status() == 403
-    }
+    for other in others { expect other.ask(:take_back, amina.id).status() == 403 }
 
     expect table_rows() == ["1 Amina 10 true", "2 Brian 8 false", "3 Chebet 6 false"]
 
     daudi = add_member("Daudi")
     expect club.results_of("DABC DABC DABC", daudi: :disqualified).int_at("disqualified.size") == 1
-    expect add_season("2028", "[]").int_at("id") == 2
+    expect secretary().add_season("2028", "[]").int_at("id") == 2
     for wish in Wish.all {
-      expect ask(anonymous(), wish, amina.id).status() == 401
-      expect ask(secretary(), wish, amina.id, season_id: 3).status() == 404
-      expect ask(amina.client, wish, amina.id, season_id: 3).status() == 404
-      expect ask(secretary(), wish, 99).status() == 404
-      expect ask(amina.client, wish, 99).status() == 403
-      expect refusal(ask(daudi.client, wish, daudi.id)) == "409 not_in_table"
-      expect refusal(ask(amina.client, wish, amina.id, season_id: 2)) == "409 not_in_table"
+      expect stranger().ask(wish, amina.id).status() == 401
+      expect secretary().ask(wish, amina.id, season_id: 3).status() == 404
+      expect amina.ask(wish, amina.id, season_id: 3).status() == 404
+      expect secretary().ask(wish, 99).status() == 404
+      expect amina.ask(wish, 99).status() == 403
+      expect refusal(daudi.ask(wish, daudi.id)) == "409 not_in_table"
+      expect refusal(amina.ask(wish, amina.id, season_id: 2)) == "409 not_in_table"
     }
   })
 }
@@ -151,16 +149,16 @@ test "a closed season's table doesn't change by standing down, though a repeat i
     club = club_after("ABC")
     (amina, brian, chebet) = (club.speakers[0], club.speakers[1], club.speakers[2])
     brian.stands_down()
-    expect close_season().int_at("representative_id") == amina.id
-    closed = season_table().body
+    expect secretary().close_season().int_at("representative_id") == amina.id
+    closed = secretary().season_table().body
 
-    expect refusal(ask(amina.client, :stand_down, amina.id)) == "409 season_closed"
-    expect refusal(ask(secretary(), :stand_down, chebet.id)) == "409 season_closed"
-    expect refusal(ask(brian.client, :take_back, brian.id)) == "409 season_closed"
-    expect refusal(ask(secretary(), :stand_down, club.visitor.id)) == "409 not_in_table"
+    expect refusal(amina.ask(:stand_down, amina.id)) == "409 season_closed"
+    expect refusal(secretary().ask(:stand_down, chebet.id)) == "409 season_closed"
+    expect refusal(brian.ask(:take_back, brian.id)) == "409 season_closed"
+    expect refusal(secretary().ask(:stand_down, club.visitor.id)) == "409 not_in_table"
     brian.stands_down()
     amina.takes_back()
-    expect season_table().body == closed
+    expect secretary().season_table().body == closed
   })
 }
 
@@ -177,7 +175,7 @@ test "a wish to stand down or take it back that races the close is either follow
     amina = club_before(wish).speakers[0]
     (asked, closed) = simulate(
       only: [],
-      () => tasks.all(() => ask(amina.client, wish, amina.id), () => close_season()),
+      () => tasks.all(() => amina.ask(wish, amina.id), () => secretary().close_season()),
     )
 
     expect asked.status() == 204 or refusal(asked) == "409 season_closed"
@@ -195,9 +193,9 @@ test "a close follows a speaker who stands down or takes it back between its che
       wait(50ms * at)
       match at {
         0 => lock_seasons(200ms)
-        1 => expect close_season().int_at("representative_id")
+        1 => expect secretary().close_season().int_at("representative_id")
           == if wish is :stand_down { 2 } else { 1 }
-        else => expect ask(amina.client, wish, amina.id).status() == 204
+        else => expect amina.ask(wish, amina.id).status() == 204
       }
     })
   })
@@ -207,9 +205,9 @@ test "speakers and the secretary who stand down at the same time are all accepte
   with_server(() => {
     club = club_after("ABC")
     statuses = simulate(only: [], () => tasks.map_index(3, at => match at {
-      0 => ask(club.speakers[0].client, :stand_down, 1).status()
-      1 => ask(club.speakers[1].client, :stand_down, 2).status()
-      else => ask(secretary(), :stand_down, 1).status()
+      0 => club.speakers[0].ask(:stand_down, 1).status()
+      1 => club.speakers[1].ask(:stand_down, 2).status()
+      else => secretary().ask(:stand_down, 1).status()
     }))
 
     expect statuses == [204, 204, 204]
@@ -223,7 +221,7 @@ type SeasonSteps = List<SeasonStep> where it.size <= 8
 
 // The table without its `stood_down` and its leader.
 fn earnings() -> Text {
-  season_table().json_at("standings").replace(`"stood_down":true`, `"stood_down":false`)
+  secretary().season_table().json_at("standings").replace(`"stood_down":true`, `"stood_down":false`)
 }
 
 // Each season starts with one contest, and ends with a try at closing it.
@@ -241,7 +239,8 @@ test "whoever stands down, nobody's earnings change, and only the best of the re
         }
         :asks(seat, wish, is_by_secretary) => {
           (speaker, earned) = (club.speakers[seat], earnings())
-          reply = ask(if is_by_secretary { secretary() } else { speaker.client }, wish, speaker.id)
+          sender = if is_by_secretary { secretary() } else { speaker }
+          reply = sender.ask(wish, speaker.id)
           if closed_table is not none and stood_down.has(speaker.id) != (wish is :stand_down) {
             expect refusal(reply) == "409 season_closed"
           } else {
@@ -253,17 +252,17 @@ test "whoever stands down, nobody's earnings change, and only the best of the re
           expect earnings() == earned
         }
         :closes => if closed_table is none {
-          (leader, reply) = (leader_id(), close_season())
+          (leader, reply) = (leader_id(), secretary().close_season())
           if leader == "null" {
             expect refusal(reply) == "409 no_leader"
           } else {
             expect reply.json_at("representative_id") == leader
-            closed_table = season_table().body
+            closed_table = secretary().season_table().body
           }
         }
       }
 
-      table = season_table()
+      table = secretary().season_table()
       if closed_table is some(body) { expect table.body == body }
       (ids, ranks) = (column(table, "standings", "speaker_id"), column(table, "standings", "rank"))
       for at, id in ids {
@@ -282,7 +281,7 @@ test "the database won't name a speaker who has stood down, or change who has on
     expect broken_rule(["update season set representative_id = 1"])
       == "representative_has_not_stood_down"
 
-    expect close_season().int_at("representative_id") == 2
+    expect secretary().close_season().int_at("representative_id") == 2
     writes: List<(sql.Statement, Text)> = [
       ("insert into stand_down values (1, 3)", "closed_season_gains_no_stand_down"),
       ("delete from stand_down", "closed_season_loses_no_stand_down"),

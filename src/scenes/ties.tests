@@ -2,9 +2,8 @@
 import tasks
 import server/scenarios { kill, start, wait }
 import ./helpers {
-  Fate, add_contest, add_season, all_steps, broken_rule, close_season, club_with_steps, column,
-  explanation_at, lock_seasons, new_club, refusal, secretary, set_steps, settled, shown_steps,
-  winners, with_server,
+  Fate, add_contest, all_steps, broken_rule, club_with_steps, column, explanation_at, lock_seasons,
+  new_club, refusal, secretary, settled, shown_steps, winners, with_server,
 }
 
 with scenarios
@@ -21,10 +20,10 @@ const bad_steps: List<Text> = [
 
 test "a season has no tie-breaks unless it lists them, each once" {
   with_server(() => {
-    expect secretary().post("/seasons", `{"name":"2027"}`).int_at("id") == 1
-    expect add_season("2028", `["later_places","head_to_head"]`).int_at("id") == 2
-    expect add_season("2029", all_steps).int_at("id") == 3
-    for steps in bad_steps { expect add_season("2030", steps).status() == 400 }
+    expect secretary().add_season("2027").int_at("id") == 1
+    expect secretary().add_season("2028", `["later_places","head_to_head"]`).int_at("id") == 2
+    expect secretary().add_season("2029", all_steps).int_at("id") == 3
+    for steps in bad_steps { expect secretary().add_season("2030", steps).status() == 400 }
 
     expect secretary().get("/seasons").int_at("items.size") == 3
     expect shown_steps(1) == "[]"
@@ -36,22 +35,22 @@ test "a season has no tie-breaks unless it lists them, each once" {
 test "the secretary alone replaces a season's tie-breaks, until a ballot is cast in it" {
   with_server(() => {
     (club, contest) = (new_club(), add_contest())
-    expect add_season("2028", "[]").int_at("id") == 2
+    expect secretary().add_season("2028", "[]").int_at("id") == 2
     club.hold(contest, [])
-    expect set_steps(`["majority_sum"]`).status() == 204
+    expect secretary().set_steps(`["majority_sum"]`).status() == 204
     expect shown_steps(1) == `["majority_sum"]` and shown_steps(2) == "[]"
 
-    expect club.chair.client.put("/seasons/1/tie-breaks", `{"tie_breaks":[]}`).status() == 403
-    expect set_steps("[]", season_id: 3).status() == 404
+    expect club.chair.set_steps("[]").status() == 403
+    expect secretary().set_steps("[]", season_id: 3).status() == 404
     expect secretary().put("/seasons/1/tie-breaks", `{}`).status() == 400
-    for steps in bad_steps { expect set_steps(steps).status() == 400 }
+    for steps in bad_steps { expect secretary().set_steps(steps).status() == 400 }
 
     club.hold(contest, [[1, 2, 3]])
     for steps in [`["majority_sum"]`, "[]"] {
-      expect refusal(set_steps(steps)) == "409 voting_has_begun"
+      expect refusal(secretary().set_steps(steps)) == "409 voting_has_begun"
     }
 
-    expect set_steps(all_steps, season_id: 2).status() == 204
+    expect secretary().set_steps(all_steps, season_id: 2).status() == 204
     expect shown_steps(1) == `["majority_sum"]` and shown_steps(2) == all_steps
   })
 }
@@ -74,7 +73,7 @@ test "tie-breaks that race the first ballot don't change once that's accepted" {
     (status, once_cast) = simulate(
       only: [],
       () => tasks.all(
-        () => set_steps(all_steps).status(),
+        () => secretary().set_steps(all_steps).status(),
         () => {
           club.hold(contest, [[1, 2, 3]], [])
           secretary().get("/seasons").json_at("items.0.tie_breaks")
@@ -94,7 +93,7 @@ test "tie-breaks are refused if the first ballot is cast between their check and
       wait(50ms * at)
       match at {
         0 => lock_seasons(200ms)
-        1 => expect refusal(set_steps(all_steps)) == "409 voting_has_begun"
+        1 => expect refusal(secretary().set_steps(all_steps)) == "409 voting_has_begun"
         else => club.hold(contest, [[1, 2, 3]], [])
       }
     })
@@ -123,7 +122,7 @@ test "a tie is settled head to head, and the table has the settled places" {
         + " It's level with Brian on both counts. Head-to-head wins: 0. So Amina is 2nd."
     expect explanation_at(results, 2).ends_with(" That's behind Amina, who has a majority at 2nd.")
 
-    table = secretary().get("/seasons/1/table")
+    table = secretary().season_table()
     expect column(table, "standings", "speaker_id") == [2, 1, 3, 10]
     expect column(table, "standings", "points") == [10, 8, 6, 5]
     expect table.int_at("leader_id") == 2
@@ -133,8 +132,8 @@ test "a tie is settled head to head, and the table has the settled places" {
 test "each contest is counted by its own season's tie-breaks, in their order" {
   with_server(() => {
     club = club_with_steps(all_steps)
-    expect add_season("2028", `["later_places","head_to_head"]`).int_at("id") == 2
-    expect secretary().post("/seasons", `{"name":"2029"}`).int_at("id") == 3
+    expect secretary().add_season("2028", `["later_places","head_to_head"]`).int_at("id") == 2
+    expect secretary().add_season("2029").int_at("id") == 3
 
     results = club.results_of("BACD DACB CBAD", season_id: 2)
     expect settled(results) == [
@@ -190,7 +189,7 @@ test "those whose tie isn't settled by any more steps share a place and its poin
     expect column(results, "placings", "place") == [1, 2, 3, 3]
     expect explanation_at(results, 2)
       .ends_with(" Sum of the places in its majority: 5. So Amina shares 3rd place.")
-    expect column(secretary().get("/seasons/1/table"), "standings", "points") == [10, 8, 6, 6]
+    expect column(secretary().season_table(), "standings", "points") == [10, 8, 6, 6]
   })
 }
 
@@ -220,7 +219,7 @@ test "a tie that can't be settled leaves the season with no leader" {
         .ends_with("place. It's level with 2 others on both counts, so 1st place is shared.")
     }
 
-    expect refusal(close_season()) == "409 no_leader"
+    expect refusal(secretary().close_season()) == "409 no_leader"
   })
 }
 
@@ -228,20 +227,20 @@ test "cancelling a contest frees the tie-breaks, and one that's settled fixes th
   with_server(() => {
     (club, cancelled) = (club_with_steps(`["majority_sum"]`), add_contest())
     club.hold(cancelled, [[1, 2, 3]])
-    expect secretary().delete(cancelled).status() == 204
+    expect secretary().cancel(cancelled).status() == 204
     (contest, judges) = club.set_up("BACD DACB CBAD")
-    expect set_steps(`["later_places"]`).status() == 204
+    expect secretary().set_steps(`["later_places"]`).status() == 204
 
     results = club.finish(contest, judges, "BACD DACB CBAD")
     expect winners(contest) == [1]
-    expect refusal(set_steps("[]")) == "409 voting_has_begun"
-    expect close_season().int_at("representative_id") == 1
-    expect refusal(set_steps("[]")) == "409 season_closed"
+    expect refusal(secretary().set_steps("[]")) == "409 voting_has_begun"
+    expect secretary().close_season().int_at("representative_id") == 1
+    expect refusal(secretary().set_steps("[]")) == "409 season_closed"
 
-    table = secretary().get("/seasons/1/table")
+    table = secretary().season_table()
     kill()
     start([])
-    expect secretary().get("{contest}/results").body == results.body
-    expect secretary().get("/seasons/1/table").body == table.body
+    expect secretary().results(contest).body == results.body
+    expect secretary().season_table().body == table.body
   })
 }

@@ -4,8 +4,8 @@ import tasks
 import server/scenarios { kill, start }
 import ./helpers {
   People, Seat, add_contest, add_member, bad_field, broken_rule, column, contest_body,
-  expect_timings, lettered, new_club, refusal, secretary, secretary_asks_for_token,
-  secretary_lines_up, settled, table_rows, winners, with_server,
+  expect_timings, lettered, new_club, refusal, secretary, settled, sign_in, table_rows, winners,
+  with_server,
 }
 
 with scenarios
@@ -23,7 +23,7 @@ test "only the contest's timer records a length, and they can correct it" {
       expect person.time(contest, 2, 400).status() == 403
     }
 
-    expect secretary().put("{contest}/times/2", `{"seconds":400}`).status() == 403
+    expect secretary().time(contest, 2, 400).status() == 403
     expect secretary().get(contest).json_at("speakers.0.seconds") == "null"
     expect secretary().get(contest).json_at("speakers.1.seconds") == "300"
     expect secretary().get(other).json_at("speakers.1.seconds") == "null"
@@ -40,7 +40,7 @@ test "a length is at most a day, and both time limits may be the same" {
     club.hold(contest, lettered("ABC ABC ABC"), [86_400, 299, 300])
     expect club.chair.close(contest).status() == 204
 
-    results = secretary().get("{contest}/results")
+    results = secretary().results(contest)
     expect settled(results) == ["1 Chebet []"]
     expect table_rows() == ["1 Chebet 10 false"]
     expect results.text_at("disqualified.0.explanation")
@@ -56,7 +56,7 @@ test "a time that another timer changed is shown with both timers, and the lates
   with_server(() => {
     (club, contest) = (new_club(), add_contest())
     (otieno, mumbi) = (club.timer, add_member("Mumbi"))
-    for at in 0..3 { expect_timings(club.visitor.client.get(contest), at, []) }
+    for at in 0..3 { expect_timings(club.visitor.get(contest), at, []) }
     club.hold(contest, lettered("ABC ABC ABC"))
     expect otieno.time(contest, 1, 300).status() == 204
 
@@ -66,16 +66,16 @@ test "a time that another timer changed is shown with both timers, and the lates
     expect club.chair.line_up(contest, People {}).status() == 204
     expect club.chair.close(contest).status() == 204
     expect winners(contest) == [2]
-    expect secretary().get("{contest}/results").text_at("disqualified.0.explanation")
+    expect secretary().results(contest).text_at("disqualified.0.explanation")
       == "Amina spoke for 7:31, which is over the maximum of 7:30."
 
-    shown = club.visitor.client.get(contest)
+    shown = club.visitor.get(contest)
     expect_timings(shown, 0, [(300, otieno.id), (451, mumbi.id)])
     for at in 1..3 { expect_timings(shown, at, [(300, otieno.id)]) }
 
     kill()
     start([])
-    expect club.visitor.client.get(contest).body == shown.body
+    expect club.visitor.get(contest).body == shown.body
   })
 }
 
@@ -90,15 +90,15 @@ test "a speaker has up to 100 timings, and the time that stands can always be se
     expect otieno.time(other, 1, 401).status() == 204
     for seconds in [300, 310, 300] { expect otieno.time(contest, 2, seconds).status() == 204 }
 
-    shown = club.visitor.client.get(contest)
+    shown = club.visitor.get(contest)
     expect_timings(shown, 0, List.filled_by(100, at => (301 + at, some(otieno.id))))
     expect_timings(shown, 1, [(300, otieno.id), (310, otieno.id), (300, otieno.id)])
 
     // A timer who was refused hasn't officiated, but one who sent the time that stands has.
     for (seconds, timed, speaks) in [(401, 409, 204), (400, 204, 409)] {
-      expect secretary_lines_up(contest, People { timer_id: 9 }).status() == 204
+      expect secretary().line_up(contest, People { timer_id: 9 }).status() == 204
       expect club.visitor.time(contest, 1, seconds).status() == timed
-      expect secretary_lines_up(contest, People { speaker_ids: [1, 2, 9] }).status() == speaks
+      expect secretary().line_up(contest, People { speaker_ids: [1, 2, 9] }).status() == speaks
     }
   })
 }
@@ -123,7 +123,7 @@ test "the database keeps a speaker's timings, and won't change their time withou
   with_server(() => {
     (club, contest, cancelled) = (new_club(), add_contest(), add_contest())
     for path in [contest, cancelled] { club.hold(path, [], [451]) }
-    expect secretary().delete(cancelled).status() == 204
+    expect secretary().cancel(cancelled).status() == 204
     club.hold(contest, [], [300])
     writes: List<(sql.Statement, Text)> = [
       ("update speech set seconds = 451 where speaker_id = 1", "time_is_the_last_timing"),
@@ -176,7 +176,7 @@ test "a speaker's timings are each change to their time, with whose token sent i
           people = People { timer_id: timer.id, speaker_ids: speakers }
           expect club.chair.line_up(contest, people).status() == 204
         }
-        :secretary_takes_token => timer = timer.with_new_token(secretary_asks_for_token(timer.id))
+        :secretary_takes_token => timer = sign_in(timer.id)
         :drops_or_moves_last(seat, is_dropped) => {
           var speaker_ids = speakers.filter(id => id != seat + 1)
           if not is_dropped { speaker_ids.push(seat + 1) }
@@ -194,7 +194,7 @@ test "a speaker's timings are each change to their time, with whose token sent i
     expect club.chair.close(contest).status() == 204
     closed = secretary().get(contest)
     for at, id in speakers { expect_timings(closed, at, recorded[id - 1]) }
-    expect column(secretary().get("{contest}/results"), "disqualified", "speaker_id")
+    expect column(secretary().results(contest), "disqualified", "speaker_id")
       == speakers.filter(id => id == 3)
   })
 }

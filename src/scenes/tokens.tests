@@ -1,9 +1,9 @@
 // The tokens that members sign in with: who may make one, and what an ended one can still do.
 import tasks
-import server/scenarios { anonymous, wait }
+import server/scenarios { wait }
 import ./helpers {
-  Duty, Person, add_contest, add_member, new_club, refusal, secretary, secretary_asks_for_token,
-  stored_ballots, stored_contests, with_server, with_token,
+  Duty, Person, add_contest, add_member, named, new_club, refusal, secretary, sign_in,
+  stored_ballots, stored_contests, stranger, with_server,
 }
 
 with scenarios
@@ -11,7 +11,7 @@ with scenarios
 // ## Signing in
 
 fn Person.is_signed_in(self) -> Bool {
-  status = @client.get("/members").status()
+  status = @get("/members").status()
   expect status == 200 or status == 401
   status == 200
 }
@@ -19,17 +19,17 @@ fn Person.is_signed_in(self) -> Bool {
 test "a member signs in with their latest token, until it's revoked" {
   with_server(() => {
     amina = add_member("Amina")
-    expect amina.client.get("/members").json_at("items") == `[{"id":1,"name":"Amina"}]`
-    expect anonymous().get("/members").status() == 401
-    expect amina.client.post("/members", `{"name":"Brian"}`).status() == 403
-    expect amina.client.post("/members/2/token", "").status() == 403
-    expect amina.client.delete("/members/1/token").status() == 403
-    expect secretary().post("/members/2/token", "").status() == 404
+    expect amina.get("/members").json_at("items") == `[{"id":1,"name":"Amina"}]`
+    expect stranger().get("/members").status() == 401
+    expect amina.post("/members", named("Brian")).status() == 403
+    expect amina.ask_for_token(2).status() == 403
+    expect amina.end_token(1).status() == 403
+    expect secretary().ask_for_token(2).status() == 404
 
-    renewed = with_token("Amina", secretary().post("/members/1/token", "").text_at("token"))
-    expect amina.client.get("/members").status() == 401
+    renewed = sign_in(amina.id)
+    expect amina.get("/members").status() == 401
     expect renewed.get("/members").status() == 200
-    expect secretary().delete("/members/1/token").status() == 204
+    expect secretary().end_token(1).status() == 204
     expect renewed.get("/members").status() == 401
   })
 }
@@ -38,18 +38,16 @@ test "a member replaces their own token at any time, and nobody else's" {
   with_server(() => {
     (club, contest) = (new_club(), add_contest())
     first = club.judges[0]
-    second = first.with_new_token(first.ask_for_token())
+    second = first.with_new_token(first.ask_for_token(first.id))
     expect not first.is_signed_in()
     expect second.vote(contest, [1, 2, 3]).status() == 204
 
-    third = second.with_new_token(second.ask_for_token())
+    third = second.with_new_token(second.ask_for_token(second.id))
     expect not second.is_signed_in()
     expect third.vote(contest, [3, 2, 1]).status() == 204
     expect stored_ballots() == [["4", `{3,2,1}`]]
 
-    for id in [5, 99] {
-      expect third.client.post("/members/{id}/token", "").status() == 403
-    }
+    for id in [5, 99] { expect third.ask_for_token(id).status() == 403 }
 
     expect club.judges[1].is_signed_in()
   })
@@ -61,12 +59,10 @@ test "of two requests to replace a token by that same token, only one is accepte
   with_server(() => {
     juma = add_member("Juma")
     replies = simulate(only: [], () => tasks.map_index(2, at => {
-      if at == 0 {
-        return juma.slowly(slowness).client.post("/members/1/token", `{}`)
-      }
+      if at == 0 { return juma.slowly(slowness).post("/members/1/token", `{}`) }
 
       wait(slowness / 2)
-      juma.ask_for_token()
+      juma.ask_for_token(juma.id)
     }))
 
     expect replies.map(reply => reply.status()).sorted() == [201, 401]
@@ -85,8 +81,7 @@ test "a ballot that's on its way when its token is replaced doesn't replace the 
     statuses = tasks.map_index(2, at => {
       if at == 0 { return thief.vote(contest, [3, 2, 1]).status() }
       wait(200ms)
-      token = secretary().post("/members/4/token", "").text_at("token")
-      juma = Person { id: 4, client: with_token("Juma again", token) }
+      juma = sign_in(4)
       juma.vote(contest, [1, 2, 3]).status()
     })
 
@@ -108,7 +103,7 @@ test "once the secretary or a member is told that a token has ended, it changes 
     (club, contest) = (new_club(), add_contest())
     club.hold(contest, [[1, 2, 3], [1, 2, 3], [1, 2, 3]])
     if duty is :stand_down | :take_back { club.play([1, 2, 3]) }
-    if duty is :take_back { club.whose(duty).stands_down() }
+    if duty is :take_back { expect club.speakers[0].ask(:stand_down, 1).status() == 204 }
     (person, at_first) = (club.whose(duty).slowly(slowness), stored_contests())
     (status, once_ended) = simulate(
       only: [],
@@ -117,9 +112,9 @@ test "once the secretary or a member is told that a token has ended, it changes 
         () => {
           wait(slowness / 2)
           ended = match ending {
-            :replaced_by_secretary => secretary_asks_for_token(person.id)
-            :replaced_by_member => club.whose(duty).ask_for_token()
-            :revoked => secretary().delete("/members/{person.id}/token")
+            :replaced_by_secretary => secretary().ask_for_token(person.id)
+            :replaced_by_member => club.whose(duty).ask_for_token(person.id)
+            :revoked => secretary().end_token(person.id)
           }
 
           expect ended.status() == if ending is :revoked { 204 } else { 201 }
@@ -140,20 +135,20 @@ test "the secretary can end the token of a judge who has voted, but can't make t
     (club, contest) = (new_club(), add_contest())
     (juma, kamau, lulu) = (club.judges[0], club.judges[1], club.judges[2])
     expect juma.vote(contest, [1, 2, 3]).status() == 204
-    expect refusal(secretary_asks_for_token(juma.id)) == "409 ballot_cast"
+    expect refusal(secretary().ask_for_token(juma.id)) == "409 ballot_cast"
     expect juma.is_signed_in()
-    kamau_again = kamau.with_new_token(secretary_asks_for_token(kamau.id))
+    kamau_again = sign_in(kamau.id)
 
-    expect secretary().delete("/members/{juma.id}/token").status() == 204
+    expect secretary().end_token(juma.id).status() == 204
     expect not juma.is_signed_in()
-    expect refusal(secretary_asks_for_token(juma.id)) == "409 ballot_cast"
+    expect refusal(secretary().ask_for_token(juma.id)) == "409 ballot_cast"
     expect secretary().get(contest).json_at("judges.0.has_voted") == "true"
 
     for judge in [kamau_again, lulu] { expect judge.vote(contest, [1, 2, 3]).status() == 204 }
     club.hold(contest, [])
     expect club.chair.close(contest).status() == 204
-    expect secretary().get("{contest}/results").int_at("ballots") == 3
-    expect secretary_asks_for_token(juma.id).status() == 201
+    expect secretary().results(contest).int_at("ballots") == 3
+    expect secretary().ask_for_token(juma.id).status() == 201
   })
 }
 
@@ -163,9 +158,9 @@ test "the secretary can't make a judge's token until each contest that they've v
     club.hold(contest, [[1, 2, 3], [1, 2, 3], [1, 2, 3]])
     club.hold(other, [[1, 2, 3]])
     expect club.chair.close(contest).status() == 204
-    expect refusal(secretary_asks_for_token(4)) == "409 ballot_cast"
-    expect secretary().delete(other).status() == 204
-    expect secretary_asks_for_token(4).status() == 201
+    expect refusal(secretary().ask_for_token(4)) == "409 ballot_cast"
+    expect secretary().cancel(other).status() == 204
+    expect secretary().ask_for_token(4).status() == 201
   })
 }
 
@@ -195,13 +190,13 @@ test "once a judge has replaced their token and voted, nobody else can replace t
     for step in steps {
       match step {
         :judge_replaces_token_and_votes(at) => if juma.is_signed_in() {
-          juma = juma.with_new_token(juma.ask_for_token())
+          juma = juma.with_new_token(juma.ask_for_token(juma.id))
           expect juma.vote(paths[at], [1, 2, 3]).status() == 204
           has_ballot[at] = true
           is_jumas[at] = true
         }
         :secretary_asks(is_handed_over) => {
-          given = secretary_asks_for_token(juma.id)
+          given = secretary().ask_for_token(juma.id)
           expect given.status() == if has_ballot.has(true) { 409 } else { 201 }
           if given.status() == 201 {
             impostor = impostor.with_new_token(given)
@@ -209,17 +204,17 @@ test "once a judge has replaced their token and voted, nobody else can replace t
           }
         }
         :secretary_asks_as_judge => if impostor.is_signed_in() {
-          impostor = impostor.with_new_token(impostor.ask_for_token())
+          impostor = impostor.with_new_token(impostor.ask_for_token(impostor.id))
         } else {
-          expect impostor.ask_for_token().status() == 401
+          expect impostor.ask_for_token(impostor.id).status() == 401
         }
-        :secretary_ends_token => expect secretary().delete("/members/4/token").status() == 204
+        :secretary_ends_token => expect secretary().end_token(4).status() == 204
         :secretary_votes(at) => if impostor.vote(paths[at], [3, 2, 1]).status() == 204 {
           expect not is_jumas[at]
           has_ballot[at] = true
         }
         :secretary_cancels(at) => {
-          expect secretary().delete(paths[at]).status() == 204
+          expect secretary().cancel(paths[at]).status() == 204
           paths[at] = add_contest()
           has_ballot[at] = false
           is_jumas[at] = false
@@ -236,7 +231,7 @@ test "of a judge's ballot and the secretary's new token for them that race, only
     (club, contest) = (new_club(), add_contest())
     statuses = simulate(only: [], () => tasks.map_index(2, at => match at {
       0 => club.judges[0].vote(contest, [1, 2, 3]).status()
-      else => secretary_asks_for_token(4).status()
+      else => secretary().ask_for_token(4).status()
     }))
 
     expect statuses == [204, 409] or statuses == [401, 201]

@@ -6,9 +6,8 @@ import server/test_db
 import /src/database
 import /src/main
 import ./helpers {
-  People, Person, admin_setting, all_steps, ask, column, expect_timings, explanation_at, leader_id,
-  refusal, secretary, secretary_asks_for_token, secretary_lines_up, set_steps, settled, shown_steps,
-  table_rows, winners, with_token,
+  People, admin_setting, all_steps, column, expect_timings, explanation_at, leader_id, refusal,
+  secretary, settled, shown_steps, sign_in, table_rows, winners,
 }
 
 with scenarios
@@ -36,10 +35,10 @@ test "an upgrade lists those already dropped from an open contest, and none for 
     settings: [admin_setting],
     inserts: [rows_before_withdrawals],
     () => {
-      token = secretary_asks_for_token(7).text_at("token")
-      expect with_token("Wanjiru", token).post("/contests/1/close", "").status() == 204
-      expect column(secretary().get("/contests/1/results"), "withdrawn", "speaker_id") == [3]
-      expect secretary().get("/contests/2/results").json_at("withdrawn") == "[]"
+      wanjiru = sign_in(7)
+      expect wanjiru.close("/contests/1").status() == 204
+      expect column(secretary().results("/contests/1"), "withdrawn", "speaker_id") == [3]
+      expect secretary().results("/contests/2").json_at("withdrawn") == "[]"
       for contest in ["/contests/1", "/contests/2"] { expect winners(contest) == [2] }
     },
   )
@@ -72,11 +71,11 @@ test "after an upgrade, an old season has no tie-breaks and no old tie is settle
     inserts: [rows_before_tie_breaks],
     () => {
       expect shown_steps(1) == "[]"
-      expect refusal(set_steps(all_steps)) == "409 voting_has_begun"
-      token = secretary_asks_for_token(7).text_at("token")
-      expect with_token("Wanjiru", token).post("/contests/1/close", "").status() == 204
+      expect refusal(secretary().set_steps(all_steps)) == "409 voting_has_begun"
+      wanjiru = sign_in(7)
+      expect wanjiru.close("/contests/1").status() == 204
       for contest in ["/contests/1", "/contests/2"] {
-        old_results = secretary().get("{contest}/results")
+        old_results = secretary().results(contest)
         expect settled(old_results) == ["1 Amina []", "1 Brian []", "3 Chebet []", "4 Daudi []"]
         expect explanation_at(old_results, 0)
           .ends_with("place. It's level with Brian on both counts, so 1st place is shared.")
@@ -112,8 +111,8 @@ test "after an upgrade nobody has stood down, and a speaker can in a season that
         expect table_rows(id) == ["1 Amina 10 false", "2 Brian 8 false"]
       }
 
-      expect refusal(ask(secretary(), :stand_down, 1, season_id: 1)) == "409 season_closed"
-      expect ask(secretary(), :stand_down, 1, season_id: 2).status() == 204
+      expect refusal(secretary().ask(:stand_down, 1, season_id: 1)) == "409 season_closed"
+      expect secretary().ask(:stand_down, 1, season_id: 2).status() == 204
       expect leader_id(1) == "1" and leader_id(2) == "2"
     },
   )
@@ -146,8 +145,7 @@ test "after an upgrade, an old time is the first of a speaker's timings, and has
       expect_timings(shown, 1, [])
       expect_timings(secretary().get("/contests/2"), 0, [(320, none)])
 
-      token = secretary_asks_for_token(8).text_at("token")
-      otieno = Person { id: 8, client: with_token("Otieno", token) }
+      otieno = sign_in(8)
       for seconds in [300, 310] {
         expect otieno.time("/contests/1", 1, seconds).status() == 204
       }
@@ -179,8 +177,8 @@ test "a speaker who was dropped before an upgrade can be put back by the same ru
     settings: [admin_setting],
     inserts: [rows_before_putting_back],
     () => {
-      expect refusal(secretary_lines_up("/contests/1", People {})) == "409 voting_has_begun"
-      expect secretary_lines_up("/contests/1", People { speaker_ids: [1, 2] }).status() == 204
+      expect refusal(secretary().line_up("/contests/1", People {})) == "409 voting_has_begun"
+      expect secretary().line_up("/contests/1", People { speaker_ids: [1, 2] }).status() == 204
     },
   )
 }

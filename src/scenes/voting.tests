@@ -20,8 +20,8 @@ test "a judge has one ballot, which ranks each speaker exactly once" {
     }
 
     expect stored_ballots() == [["4", `{3,1,2}`]]
-    expect club.chair.client.get(contest).json_at("judges.0.has_voted") == "true"
-    expect club.chair.client.get(contest).json_at("judges.1.has_voted") == "false"
+    expect club.chair.get(contest).json_at("judges.0.has_voted") == "true"
+    expect club.chair.get(contest).json_at("judges.1.has_voted") == "false"
   })
 }
 
@@ -33,7 +33,7 @@ test "only the contest's judges vote" {
       expect person.vote(contest, [1, 2, 3]).status() == 403
     }
 
-    expect secretary().put("{contest}/ballot", `{"ranking":[1,2,3]}`).status() == 403
+    expect secretary().vote(contest, [1, 2, 3]).status() == 403
     expect stored_ballots().is_empty()
   })
 }

@@ -1,12 +1,11 @@
 // Speakers who are dropped once voting has begun.
-import json
 import sql
 import tasks
 import server/scenarios
 import server/test_db
 import ./helpers {
   People, Seat, add_contest, all_steps, broken_rule, club_with_steps, column, lettered, new_club,
-  refusal, secretary, secretary_lines_up, settled, table_rows, with_server,
+  refusal, secretary, settled, table_rows, with_server,
 }
 
 with scenarios
@@ -20,14 +19,14 @@ test "the results list a speaker who was dropped after voting began, who gets no
     expect club.chair.line_up(contest, People { speaker_ids: [1, 2] }).status() == 204
     expect club.chair.close(contest).status() == 204
 
-    results = club.visitor.client.get("{contest}/results")
+    results = club.visitor.results(contest)
     expect column(results, "placings", "speaker_id") == [2, 1]
     expect column(results, "placings", "place") == [1, 2]
     expect results.json_at("disqualified") == "[]"
     expect results.json_at("withdrawn")
       == `[{"speaker_id":3,"name":"Chebet","explanation":"Chebet was withdrawn after voting began."}]`
 
-    table = club.visitor.client.get("/seasons/1/table")
+    table = club.visitor.season_table()
     expect column(table, "standings", "speaker_id") == [2, 1]
     expect column(table, "standings", "points") == [10, 8]
 
@@ -35,7 +34,7 @@ test "the results list a speaker who was dropped after voting began, who gets no
     expect club.chair.line_up(other, People { speaker_ids: [1, 2] }).status() == 204
     club.hold(other, [[2, 1], [2, 1], [2, 1]], [300, 300])
     expect club.chair.close(other).status() == 204
-    expect club.visitor.client.get("{other}/results").json_at("withdrawn") == "[]"
+    expect club.visitor.results(other).json_at("withdrawn") == "[]"
   })
 }
 
@@ -65,8 +64,8 @@ test "every speaker who was on a cast ballot is in the results exactly once" (st
         }
         :drops_or_restores(seat, is_by_secretary) => {
           speaker_ids = [3, 2, 1].filter(id => speakers.has(id) != (id == seat + 1))
-          sender = if is_by_secretary { secretary() } else { club.chair.client }
-          if sender.put("{contest}/lineup", json.encode(People { speaker_ids })).status() == 204 {
+          sender = if is_by_secretary { secretary() } else { club.chair }
+          if sender.line_up(contest, People { speaker_ids }).status() == 204 {
             speakers = speaker_ids
           }
         }
@@ -83,7 +82,7 @@ test "every speaker who was on a cast ballot is in the results exactly once" (st
     club.hold(contest, List.filled(3, speakers), [])
     ranked.extend(speakers)
     expect club.chair.close(contest).status() == 204
-    results = secretary().get("{contest}/results")
+    results = secretary().results(contest)
     lists = ["placings", "disqualified", "withdrawn"]
     expect lists.flat_map(list => column(results, list, "speaker_id")).sorted()
       == ranked.keys().sorted()
@@ -103,7 +102,7 @@ test "a speaker whose drop races the first ballot is withdrawn exactly if they'r
     expect statuses == [204, 204] or statuses == [400, 204]
     club.hold(contest, [[1, 2], [1, 2], [1, 2]], [300, 300])
     expect club.chair.close(contest).status() == 204
-    expect secretary().get("{contest}/results").int_at("withdrawn.size") == Int(statuses[0] == 204)
+    expect secretary().results(contest).int_at("withdrawn.size") == Int(statuses[0] == 204)
   })
 }
 
@@ -115,7 +114,7 @@ test "the database won't lose a speaker from the results once voting has begun" 
       expect club.chair.line_up(path, People { speaker_ids: [1, 2] }).status() == 204
     }
 
-    expect secretary().delete(cancelled).status() == 204
+    expect secretary().cancel(cancelled).status() == 204
     writes: List<(sql.Statement, Text)> = [
       ("delete from speech where speaker_id = 2", "speaker_dropped_late_is_withdrawn"),
       ("insert into withdrawal values (1, 2)", "withdrawn_speaker_has_no_speech"),
@@ -144,7 +143,7 @@ test "a speaker who is dropped and put back is placed where the ballots have her
     club.hold(contest, [], [300])
     expect club.chair.close(contest).status() == 204
 
-    results = secretary().get("{contest}/results")
+    results = secretary().results(contest)
     expect settled(results) == ["1 Amina []", "2 Brian []", "3 Chebet []"]
     expect results.json_at("withdrawn") == "[]"
     expect table_rows() == ["1 Amina 10 false", "2 Brian 8 false", "3 Chebet 6 false"]
@@ -165,7 +164,7 @@ test "a speaker can't be put back if a ballot was cast without them, though anot
     expect club.judges[2].vote(contest, [1, 2, 3]).status() == 204
     club.hold(contest, [])
     expect club.chair.close(contest).status() == 204
-    results = secretary().get("{contest}/results")
+    results = secretary().results(contest)
     expect settled(results) == ["1 Chebet []", "2 Amina []", "3 Brian []"]
     expect column(results, "withdrawn", "speaker_id") == [10]
   })
@@ -184,7 +183,7 @@ test "a speaker can't be put back once a ballot is replaced, or once she has off
     expect club.speakers[2].time(other, 1, 300).status() == 204
     expect refusal(club.keep(other, "ABC")) == "409 has_officiated"
     expect refusal(club.judges[1].vote(spared, [1, 2, 3])) == "400 bad_ranking"
-    expect secretary_lines_up(spared, People {}).status() == 204
+    expect secretary().line_up(spared, People {}).status() == 204
     expect test_db.rows("select contest_id from withdrawal order by contest_id") == [["1"], ["2"]]
   })
 }
@@ -259,6 +258,6 @@ test "a speaker can be put back exactly until the next ballot, and it's as if th
       expect club.chair.close(path).status() == 204
     }
 
-    expect secretary().get("{contest}/results").body == secretary().get("{twin}/results").body
+    expect secretary().results(contest).body == secretary().results(twin).body
   })
 }
