@@ -7,6 +7,11 @@ fn speeches_of(lengths: [ballots.Seconds]) -> List<TimedSpeech> {
   List.filled_by(lengths.size, at => TimedSpeech { speaker_id: at + 1, seconds: lengths[at] })
 }
 
+// Reads ballots such as "BAC ACB", where A is speaker 1.
+fn lettered(cast: Str) -> List<Ballot> {
+  cast.words().map(word => word.bytes.map(letter => Int(letter - 'A') + 1))
+}
+
 // Returns each placed speaker's number, place, majority place and majority size.
 fn outcome(lengths: [ballots.Seconds], cast: [Ballot]) -> List<(Int, Int, Int, Int)> {
   decide(speeches_of(lengths), limits, [], cast).map(placing => {
@@ -15,27 +20,27 @@ fn outcome(lengths: [ballots.Seconds], cast: [Ballot]) -> List<(Int, Int, Int, I
 }
 
 test "two judges who put the favourite last don't stop them from winning" {
-  cast: List<Ballot> = [[1, 2, 3], [1, 2, 3], [1, 2, 3], [2, 3, 1], [2, 3, 1]]
+  cast = lettered("ABC ABC ABC BCA BCA")
   expect outcome([300, 300, 300], cast) == [(1, 1, 1, 3), (2, 2, 2, 5), (3, 3, 3, 5)]
 }
 
 test "at the same majority place, the larger majority is ahead" {
-  cast: List<Ballot> = [[1, 2, 3], [1, 2, 3], [3, 2, 1], [3, 2, 1], [2, 1, 3]]
+  cast = lettered("ABC ABC CBA CBA BAC")
   expect outcome([300, 300, 300], cast) == [(1, 2, 2, 3), (2, 1, 2, 5), (3, 3, 3, 5)]
 }
 
 test "exactly half isn't a majority, and equal majorities share a place" {
-  cast: List<Ballot> = [[1, 2, 3], [1, 2, 3], [2, 1, 3], [2, 1, 3]]
+  cast = lettered("ABC ABC BAC BAC")
   expect outcome([300, 300, 300], cast) == [(1, 1, 2, 4), (2, 1, 2, 4), (3, 3, 3, 4)]
 }
 
 test "ballots are closed up before majorities are found" {
-  cast: List<Ballot> = [[3, 1, 2], [3, 1, 2], [2, 1, 3]]
+  cast = lettered("CAB CAB BAC")
   expect outcome([300, 300, 451], cast) == [(1, 1, 1, 2), (2, 2, 2, 3)]
 }
 
 test "if everyone is out of time, nobody is placed" {
-  expect outcome([0, 451], [[1, 2], [2, 1], [1, 2]]).is_empty()
+  expect outcome([0, 451], lettered("AB BA AB")).is_empty()
 }
 
 // ## A plain model, which finds each majority place as the middle of a speaker's sorted ranks
@@ -72,7 +77,7 @@ test "placings agree with the plain model" (first: Marks, others: List<Marks>, i
 }
 
 test "every way for four judges to rank three speakers agrees with the plain model" {
-  orders: List<Ballot> = [[1, 2, 3], [1, 3, 2], [2, 1, 3], [2, 3, 1], [3, 1, 2], [3, 2, 1]]
+  orders = lettered("ABC ACB BAC BCA CAB CBA")
   for n in 0..6.pow(4) {
     cast = List.filled_by(4, judge => copy orders[n / 6.pow(judge) % 6])
     expect outcome([300, 300, 300], cast) == model([300, 300, 300], cast)
@@ -83,11 +88,6 @@ test "every way for four judges to rank three speakers agrees with the plain mod
 // ## Tie-breaks
 
 const all_steps: List<Step> = [:head_to_head, :majority_sum, :later_places]
-
-// Reads ballots such as "BAC ACB", where A is speaker 1.
-fn lettered(cast: Str) -> List<Ballot> {
-  cast.words().map(word => word.bytes.map(letter => Int(letter - 'A') + 1))
-}
 
 // Returns each placed speaker's place and scores, from A on.
 fn settled(cast: Str, steps: [Step] = all_steps, late: Int? = none) -> List<Text> {

@@ -2,7 +2,7 @@
 import tasks
 import server/scenarios
 import ./helpers {
-  People, add_contest, add_member, lettered, new_club, refusal, secretary, sign_in, stored_ballots,
+  People, add_contest, add_member, new_club, refusal, secretary, sign_in, stored_ballots,
   stored_contests, stranger, with_server,
 }
 
@@ -11,7 +11,11 @@ with scenarios
 test "the secretary cancels a contest, unless it's closed" {
   with_server(() => {
     (club, contest, closed) = (new_club(), add_contest(), add_contest())
-    for path in [contest, closed] { club.hold(path, [[1, 2, 3], [1, 2, 3], [1, 2, 3]]) }
+    for path in [contest, closed] {
+      club.vote(path, "ABC ABC ABC")
+      club.time(path, "ABC")
+    }
+
     expect club.chair.close(closed).status() == 204
     expect refusal(secretary().cancel(closed)) == "409 contest_closed"
     expect club.timer.cancel(contest).status() == 403
@@ -25,9 +29,10 @@ test "a chair who is told of a forged ballot can cancel the contest, and no othe
   with_server(() => {
     (club, contest, _) = (new_club(), add_contest(), add_contest(People { chair_id: 9 }))
     (juma, lulu) = (club.judges[0], club.judges[2])
-    club.hold(contest, lettered("ABC"))
+    club.vote(contest, "ABC")
+    club.time(contest, "ABC")
     forger = sign_in(lulu.id)
-    expect forger.vote(contest, [2, 1, 3]).status() == 204
+    expect forger.vote(contest, "BAC").status() == 204
     for person in [club.speakers[0], juma, club.timer, club.visitor] {
       expect person.cancel(contest).status() == 403
     }
@@ -47,7 +52,8 @@ test "a chair can't cancel once they've handed over, or closed the contest" {
     expect club.chair.cancel(contest).status() == 403
     expect mumbi.cancel(contest).status() == 204
 
-    club.hold(closed, lettered("ABC ABC ABC"))
+    club.vote(closed, "ABC ABC ABC")
+    club.time(closed, "ABC")
     expect club.chair.close(closed).status() == 204
     expect refusal(club.chair.cancel(closed)) == "409 contest_closed"
     expect mumbi.cancel(closed).status() == 403
@@ -68,7 +74,7 @@ test "a cancellation that's repeated under its key gets the first reply" {
 
 test "a cancellation's key is looked at before whether its contest exists or is open" {
   with_server(() => {
-    new_club().play([1, 2, 3])
+    new_club().hold("ABC ABC ABC")
     keyed = secretary().with_key("cancel-1")
     expect keyed.cancel(add_contest()).status() == 204
     for contest in ["/contests/1", "/contests/99"] {
@@ -81,7 +87,8 @@ test "of a chair's cancellation and a close or a new chair that race, only one i
   is_closing = each(true, false)
   with_server(() => {
     (club, contest) = (new_club(), add_contest())
-    club.hold(contest, lettered("ABC ABC ABC"))
+    club.vote(contest, "ABC ABC ABC")
+    club.time(contest, "ABC")
     statuses = simulate(only: [], () => tasks.map_index(2, at => match at {
       0 => club.chair.cancel(contest).status()
       _ if is_closing => club.chair.close(contest).status()
@@ -104,7 +111,7 @@ test "however far an open contest has got, its current chair alone can cancel it
   set_time_limit(5m)
   with_server(() => {
     club = new_club()
-    club.hold(add_contest(), [])
+    club.time(add_contest(), "ABC")
     (without_it, contest) = (stored_contests(), add_contest())
     for at, judge in club.judges {
       if are_timed[at] { expect club.timer.time(contest, at + 1, 300).status() == 204 }
@@ -114,7 +121,7 @@ test "however far an open contest has got, its current chair alone can cancel it
         :forged => sign_in(judge.id)
       }
 
-      expect voter.vote(contest, [2, 1, 3]).status() == 204
+      expect voter.vote(contest, "BAC").status() == 204
       expect voter.cancel(contest).status() == 403
     }
 

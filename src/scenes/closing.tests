@@ -3,8 +3,8 @@ import sql
 import tasks
 import server/scenarios { becomes_true }
 import ./helpers {
-  Fate, People, add_contest, add_member, broken_rule, column, is_refused_by_database, new_club,
-  refusal, secretary, stored_ballots, stranger, winners, with_server,
+  People, add_contest, add_member, ballot_by, broken_rule, column, ids_of, is_refused_by_database,
+  new_club, refusal, secretary, stored_ballots, stranger, winners, with_server,
 }
 
 with scenarios
@@ -12,8 +12,12 @@ with scenarios
 test "closing places the speakers who kept to time, and destroys that contest's ballots" {
   with_server(() => {
     (club, contest, other) = (new_club(), add_contest(), add_contest())
-    club.hold(other, [[1, 2, 3]])
-    club.hold(contest, [[3, 2, 1], [3, 2, 1], [1, 3, 2]], [270, 450, 451])
+    club.vote(other, "ABC")
+    club.time(other, "ABC")
+    club.vote(contest, "CBA CBA ACB")
+    club.time(contest, "A", seconds: 270)
+    club.time(contest, "B", seconds: 450)
+    club.time(contest, "C", seconds: 451)
     expect refusal(club.chair.results(contest)) == "409 contest_open"
     expect club.chair.close(contest).status() == 204
 
@@ -36,11 +40,12 @@ test "closing places the speakers who kept to time, and destroys that contest's 
 test "only the chair closes, once every speech is timed and every judge has voted" {
   with_server(() => {
     (club, contest) = (new_club(), add_contest())
-    club.hold(contest, [[1, 2, 3], [1, 2, 3]], [300, 300])
+    club.vote(contest, "ABC ABC")
+    club.time(contest, "AB")
     expect refusal(club.chair.close(contest)) == "409 time_missing"
-    _ = club.timer.time(contest, 3, 300)
+    club.time(contest, "C")
     expect refusal(club.chair.close(contest)) == "409 ballots_missing"
-    _ = club.judges[2].vote(contest, [1, 2, 3])
+    _ = club.judges[2].vote(contest, "ABC")
     for person in [club.speakers[0], club.judges[0], club.timer, club.visitor] {
       expect person.close(contest).status() == 403
     }
@@ -50,14 +55,17 @@ test "only the chair closes, once every speech is timed and every judge has vote
     expect secretary().get(contest).json_at("judges.2.has_voted") == "true"
     expect refusal(club.chair.close(contest)) == "409 contest_closed"
     expect refusal(club.timer.time(contest, 1, 10)) == "409 contest_closed"
-    expect refusal(club.judges[0].vote(contest, [3, 2, 1])) == "409 contest_closed"
+    expect refusal(club.judges[0].vote(contest, "CBA")) == "409 contest_closed"
   })
 }
 
 test "a contest in which nobody kept to time closes with no placings" {
   with_server(() => {
     (club, contest) = (new_club(), add_contest())
-    club.hold(contest, [[1, 2, 3], [1, 2, 3], [1, 2, 3]], [0, 269, 451])
+    club.vote(contest, "ABC ABC ABC")
+    club.time(contest, "A", seconds: 0)
+    club.time(contest, "B", seconds: 269)
+    club.time(contest, "C", seconds: 451)
     expect club.chair.close(contest).status() == 204
     results = secretary().results(contest)
     expect results.int_at("placings.size") == 0 and results.int_at("disqualified.size") == 3
@@ -67,7 +75,9 @@ test "a contest in which nobody kept to time closes with no placings" {
 test "the database refuses to change a result" {
   with_server(() => {
     (club, contest) = (new_club(), add_contest())
-    club.hold(contest, [[1, 2, 3], [1, 2, 3], [1, 2, 3]], [300, 300, 500])
+    club.vote(contest, "ABC ABC ABC")
+    club.time(contest, "AB")
+    club.time(contest, "C", seconds: 500)
     expect is_refused_by_database("insert into placement values (1, 1, 1, 1, 3)")
     expect is_refused_by_database("update contest set is_closed = true")
 
@@ -85,8 +95,10 @@ test "the database refuses to change a result" {
 test "the database keeps a closed contest's judges, speeches and placings as they were" {
   with_server(() => {
     (club, contest) = (new_club(), add_contest(People { judge_ids: [4, 5, 6, 9] }))
-    club.hold(contest, [[1, 2, 3], [1, 2, 3], [1, 2, 3]], [300, 300, 500])
-    expect club.visitor.vote(contest, [1, 2, 3]).status() == 204
+    club.vote(contest, "ABC ABC ABC")
+    club.time(contest, "AB")
+    club.time(contest, "C", seconds: 500)
+    expect club.visitor.vote(contest, "ABC").status() == 204
     expect club.chair.close(contest).status() == 204
     announced = secretary().results(contest).body
 
@@ -129,9 +141,10 @@ test "the database keeps a closed contest's judges, speeches and placings as the
 test "a ballot or a time that races the close is either counted or refused" {
   with_server(() => {
     (club, contest) = (new_club(), add_contest())
-    club.hold(contest, [[1, 2, 3], [1, 2, 3], [2, 1, 3]])
+    club.vote(contest, "ABC ABC BAC")
+    club.time(contest, "ABC")
     statuses = simulate(only: [], () => tasks.map_index(4, at => match at {
-      0 => club.judges[0].vote(contest, [2, 1, 3]).status()
+      0 => club.judges[0].vote(contest, "BAC").status()
       1 => club.timer.time(contest, 3, 500).status()
       else => club.chair.close(contest).status()
     }))
@@ -148,7 +161,8 @@ test "whatever fails during a close, the ballots aren't lost before they're coun
   set_time_limit(5m)
   with_server(() => {
     (club, contest) = (new_club(), add_contest())
-    club.hold(contest, [[2, 1, 3], [1, 2, 3], [2, 1, 3]])
+    club.vote(contest, "BAC ABC BAC")
+    club.time(contest, "ABC")
     _ = simulate(() => club.chair.close(contest))
     expect becomes_true(5m, () => club.chair.close(contest).end is :status(409))
     expect winners(contest) == [2]
@@ -161,13 +175,16 @@ test "whatever fails during a close, the ballots aren't lost before they're coun
 test "a winner isn't said to be the first choice of judges who put a dropped speaker first" {
   with_server(() => {
     (club, contest) = (new_club(), add_contest())
-    club.hold(contest, [[3, 2, 1], [3, 2, 1], [3, 2, 1]], [300, 300])
-    expect club.chair.line_up(contest, People { speaker_ids: [1, 2] }).status() == 204
+    club.vote(contest, "CBA CBA CBA")
+    club.time(contest, "AB")
+    expect club.chair.line_up(contest, club.lineup("AB")).status() == 204
     expect club.chair.close(contest).status() == 204
     expect secretary().results(contest).text_at("placings.0.explanation")
       == "Counting only speakers who kept to time, 3 of 3 judges ranked Brian 1st, which is a majority."
   })
 }
+
+type Fate = in_time | disqualified | dropped
 
 // Returns the speakers whom a reader would take an explanation's places to be among.
 fn speakers_meant(explanation: Str, fates: [Fate]) -> List<Int> {
@@ -181,12 +198,12 @@ test "what an explanation says the judges did is true of the ballots that they c
   fates: [Fate; 3],
 ) {
   set_time_limit(5m)
-  cast = marks.map(own => [1, 2, 3].sorted_by(id => own[id - 1]))
+  cast = marks.map(own => ballot_by(own))
   speaker_ids = [1, 2, 3].filter(id => fates[id - 1] is not :dropped)
   if speaker_ids.is_empty() { return }  // Such a line-up is refused.
   with_server(() => {
     (club, contest) = (new_club(), add_contest())
-    club.hold(contest, cast, [])
+    club.vote(contest, cast.join(" "))
     expect club.chair.line_up(contest, People { speaker_ids }).status() == 204
     for id in speaker_ids {
       seconds = if fates[id - 1] is :in_time { 300 } else { 451 }
@@ -202,7 +219,8 @@ test "what an explanation says the judges did is true of the ballots that they c
       name = results.text_at("placings.{at}.name")
       place = results.int_at("placings.{at}.majority_place")
       meant = speakers_meant(words, fates)
-      judges = cast.count(ballot => ballot.filter(id => meant.has(id))[..place].has(speaker))
+      judges =
+        cast.count(ballot => ids_of(ballot).filter(id => meant.has(id))[..place].has(speaker))
       expect words.contains("{judges} of 3 judges ranked {name} {place}")
     }
   })

@@ -1,4 +1,5 @@
 // Searches that try every route, as every kind of caller and in any order.
+import json
 import sim
 import server/access_test { Customer }
 import server/request_search
@@ -25,9 +26,10 @@ fn set_up_season(name: Str) -> Customer {
     contest = add_contest(people, season_id)
     expect chair.line_up(contest, people).status() == 204
     for speaker in speakers { expect timer.time(contest, speaker.id, 300).status() == 204 }
-    for judge in judges {
-      expect judge.vote(contest, people.speaker_ids).status() == 204
-    }
+
+    // These speakers aren't the test club's, so they have no initials.
+    ballot = json.object().put("ranking", people.speaker_ids).finish()
+    for judge in judges { expect judge.put("{contest}/ballot", ballot).status() == 204 }
 
     if is_closed { expect chair.close(contest).status() == 204 }
   }

@@ -56,7 +56,15 @@ pub fn Person.with_new_token(self, given: Reply) -> Person {
 
 // ## The club
 
-// The members of a club, who all have a duty in `People {}` but for the visitor. Its season is 1.
+// Its season is 1. These are its members' ids, and their duties in the usual line-up, `People {}`:
+//
+//   speakers   1 Amina, 2 Brian, 3 Chebet
+//   judges     4 Juma, 5 Kamau, 6 Lulu
+//   chair      7 Wanjiru
+//   timer      8 Otieno
+//   visitor    9 Zawadi, who has no duty
+//
+// A test that needs a fourth speaker adds Daudi, as member 10.
 pub data Club {
   speakers: List<Person>,
   judges: List<Person>,
@@ -65,7 +73,6 @@ pub data Club {
   visitor: Person,
 }
 
-// The speakers' ids are 1 to 3, and the judges' are 4 to 6.
 pub fn new_club(best_of: Int = 2) -> Club {
   season = json.object().put("name", "2027").put("best_of", best_of).finish()
   expect secretary().post("/seasons", season).int_at("id") == 1
@@ -86,21 +93,37 @@ pub fn club_with_steps(steps: Str) -> Club {
   club
 }
 
-// Its season 1 has a closed contest for each of these rankings, on which the judges agreed.
-pub fn club_after(contests: Str, best_of: Int = 3) -> Club {
-  club = new_club(best_of)
-  for ranking in lettered(contests) { club.play(ranking) }
-  club
+// A test writes a ballot, or any other list of speakers, by their initials, as in "BAC".
+const speaker_initials: Str = "ABCDZ"
+const ids_by_initial = [1, 2, 3, 10, 9]
+
+pub fn ids_of(initials: Str) -> List<Int> {
+  initials.bytes.map(
+    initial => ids_by_initial[
+      speaker_initials.bytes.find(initial) else panic("no speaker has that initial")
+    ]
+  )
 }
 
-// Reads ballots such as "BACD DACB", where the letters are Amina, Brian, Chebet and Daudi.
-pub fn lettered(cast: Str) -> List<List<Int>> {
-  cast.words().map(word => word.bytes.map(letter => [1, 2, 3, 10][letter - 'A']))
+pub fn initials_of(ids: [Int]) -> Text {
+  ids
+    .map(
+      id => "{Char(speaker_initials[ids_by_initial.find(id) else panic("no speaker has that id")])}"
+    )
+    .join("")
 }
 
+// Makes a ballot of generated marks, which are for Amina, Brian and so on. The lowest is best.
+pub fn ballot_by(marks: [u8]) -> Text {
+  positions = List.filled_by(marks.size, at => at).sorted_by(at => marks[at])
+  initials_of(positions.map(at => ids_by_initial[at]))
+}
+
+// Returns the ballots of three judges who agree.
+pub fn unanimous(ballot: Str) -> Text { "{ballot} {ballot} {ballot}" }
+
+// One of the club's three judges or speakers.
 pub type Seat = Int where 0 <= it <= 2
-
-pub type Fate = in_time | disqualified | dropped
 
 // ## Requests
 // Each of a person's methods sends one request, and returns the reply for the test to check.
@@ -145,8 +168,6 @@ pub fn Person.close_season(self, season_id: Int = 1) -> Reply {
   @post("/seasons/{season_id}/close", "")
 }
 
-// ## Contests
-
 pub data People is json.Json {
   chair_id: Int = 7,
   timer_id: Int = 8,
@@ -168,7 +189,7 @@ pub fn contest_body(
     .finish()
 }
 
-// Returns the new contest's path.
+// Has the secretary set a contest up, for speeches of 270 to 450 seconds, and returns its path.
 pub fn add_contest(people: People = People {}, season_id: Int = 1) -> Text {
   "/contests/{secretary().post("/contests", contest_body(people, season_id)).int_at("id")}"
 }
@@ -177,17 +198,12 @@ pub fn Person.line_up(self, contest: Str, people: People) -> Reply {
   @put("{contest}/lineup", json.encode(people))
 }
 
-// Sends a line-up with these speakers, such as "ABD", and the usual officials.
-pub fn Club.keep(self, contest: Str, speakers: Str) -> Reply {
-  @chair.line_up(contest, People { speaker_ids: lettered(speakers)[0] })
-}
-
 pub fn Person.time(self, contest: Str, speaker_id: Int, seconds: Int) -> Reply {
   @put("{contest}/times/{speaker_id}", json.object().put("seconds", seconds).finish())
 }
 
-pub fn Person.vote(self, contest: Str, ranking: [Int]) -> Reply {
-  @put("{contest}/ballot", json.object().put("ranking", ranking).finish())
+pub fn Person.vote(self, contest: Str, ballot: Str) -> Reply {
+  @put("{contest}/ballot", json.object().put("ranking", ids_of(ballot)).finish())
 }
 
 pub fn Person.close(self, contest: Str) -> Reply { @post("{contest}/close", "") }
@@ -195,56 +211,33 @@ pub fn Person.close(self, contest: Str) -> Reply { @post("{contest}/close", "") 
 pub fn Person.results(self, contest: Str) -> Reply { @get("{contest}/results") }
 pub fn Person.cancel(self, contest: Str) -> Reply { @delete(contest) }
 
-// Casts a ballot for each judge, and times speakers 1, 2 and so on.
-pub fn Club.hold(self, contest: Str, cast: [List<Int>], lengths: [Int] = [300, 300, 300]) {
-  for at, ranking in cast { expect @judges[at].vote(contest, ranking).status() == 204 }
-  for at, seconds in lengths { expect @timer.time(contest, at + 1, seconds).status() == 204 }
+// ## Holding a contest
+// Each of the club's methods expects all of its requests to succeed.
+
+// Returns a line-up of these speakers, such as "ABD", with the club's judges, chair and timer.
+pub fn Club.lineup(self, speakers: Str) -> People {
+  People { judge_ids: @judges.map(judge => judge.id), speaker_ids: ids_of(speakers) }
 }
 
-// Holds and closes a contest in which the judges agree.
-pub fn Club.play(self, ranking: [Int], lengths: [Int] = [300, 300, 300], season_id: Int = 1) {
-  contest = add_contest(season_id: season_id)
-  @hold(contest, List.filled(3, copy ranking), lengths)
-  expect @chair.close(contest).status() == 204
-}
-
-// Sets a contest up for these ballots, with more judges if the club has too few. Returns its path
-// and its judges.
-pub fn Club.set_up(self, cast: Str, season_id: Int = 1) -> (Text, List<Person>) {
-  rankings = lettered(cast)
-  judges = @judges + rankings[3..].map(_ => add_member("Guest judge"))
-  people = People { judge_ids: judges.map(judge => judge.id), speaker_ids: rankings[0].sorted() }
-  (add_contest(people, season_id), judges)
-}
-
-// Casts the ballots, closes the contest and returns its results. Only Daudi may not be in time.
-pub fn Club.finish(
-  self,
-  contest: Str,
-  judges: [Person],
-  cast: Str,
-  daudi: Fate = :in_time,
-) -> Reply {
-  rankings = lettered(cast)
-  for at, judge in judges { expect judge.vote(contest, rankings[at]).status() == 204 }
-  @hold(contest, [])
-  if rankings[0].has(10) {
-    reply = match daudi {
-      :in_time => @timer.time(contest, 10, 300)
-      :disqualified => @timer.time(contest, 10, 451)
-      :dropped => @chair.line_up(contest, People { judge_ids: judges.map(judge => judge.id) })
-    }
-
-    expect reply.status() == 204
+// The judges cast ballots such as "ABC BAC", one each, from Juma on.
+pub fn Club.vote(self, contest: Str, ballots: Str) {
+  for at, ballot in ballots.words().list() {
+    expect @judges[at].vote(contest, ballot).status() == 204
   }
-
-  expect @chair.close(contest).status() == 204
-  @visitor.results(contest)
 }
 
-pub fn Club.results_of(self, cast: Str, season_id: Int = 1, daudi: Fate = :in_time) -> Reply {
-  (contest, judges) = @set_up(cast, season_id)
-  @finish(contest, judges, cast, daudi)
+// The timer gives each of these speakers the same length.
+pub fn Club.time(self, contest: Str, speakers: Str, seconds: Int = 300) {
+  for id in ids_of(speakers) { expect @timer.time(contest, id, seconds).status() == 204 }
+}
+
+// Holds a whole contest for the speakers on these ballots, who all keep to time.
+pub fn Club.hold(self, ballots: Str, season_id: Int = 1) {
+  speakers = initials_of(ids_of(ballots.cut(' ').0).sorted())
+  contest = add_contest(@lineup(speakers), season_id)
+  @vote(contest, ballots)
+  @time(contest, speakers)
+  expect @chair.close(contest).status() == 204
 }
 
 // ## Any of a member's writes
@@ -263,7 +256,7 @@ pub fn Club.whose(self, duty: Duty) -> Person {
 
 pub fn Person.perform(self, duty: Duty, contest: Str) -> Reply {
   match duty {
-    :vote => @vote(contest, [3, 2, 1])
+    :vote => @vote(contest, "CBA")
     :time => @time(contest, 1, 500)
     :line_up => @line_up(contest, People { speaker_ids: [3, 2, 1] })
     :close => @post("{contest}/close", `{}`)

@@ -2,8 +2,7 @@
 import tasks
 import server/scenarios
 import ./helpers {
-  People, add_contest, add_member, broken_rule, column, lettered, new_club, refusal, secretary,
-  with_server,
+  People, add_contest, add_member, broken_rule, column, new_club, refusal, secretary, with_server,
 }
 
 with scenarios
@@ -12,11 +11,11 @@ test "the secretary or the chair changes a line-up" {
   with_server(() => {
     (club, contest, other) = (new_club(), add_contest(), add_contest())
     for person in [club.speakers[0], club.judges[0], club.timer, club.visitor] {
-      expect person.line_up(contest, People { speaker_ids: [1] }).status() == 403
+      expect person.line_up(contest, club.lineup("A")).status() == 403
     }
 
     expect refusal(club.chair.line_up(contest, People { speaker_ids: [1, 4] })) == "400 two_duties"
-    expect club.chair.line_up(contest, People { speaker_ids: [9, 3, 1] }).status() == 204
+    expect club.chair.line_up(contest, club.lineup("ZCA")).status() == 204
     expect column(secretary().get(contest), "speakers", "id") == [9, 3, 1]
     expect column(secretary().get(other), "speakers", "id") == [1, 2, 3]
 
@@ -24,15 +23,16 @@ test "the secretary or the chair changes a line-up" {
     expect secretary().line_up(contest, swapped).status() == 204
     expect club.chair.close(contest).status() == 403
     expect club.timer.time(contest, 1, 300).status() == 403
-    expect club.judges[0].vote(contest, [1, 2, 3]).status() == 403
-    expect club.chair.vote(contest, [1, 2, 3]).status() == 204
+    expect club.judges[0].vote(contest, "ABC").status() == 403
+    expect club.chair.vote(contest, "ABC").status() == 204
   })
 }
 
 test "absentees can be dropped, but no ballot or speech can, and nobody joins late" {
   with_server(() => {
     (club, contest) = (new_club(), add_contest(People { judge_ids: [4, 5, 6, 9] }))
-    club.hold(contest, [[3, 2, 1], [3, 2, 1], [1, 2, 3]], [300, 300])
+    club.vote(contest, "CBA CBA ABC")
+    club.time(contest, "AB")
     for (people, expected) in [
       (People { judge_ids: [5, 6, 9] }, "409 judge_has_voted"),
       (People { speaker_ids: [1, 3] }, "409 speaker_has_spoken"),
@@ -41,7 +41,7 @@ test "absentees can be dropped, but no ballot or speech can, and nobody joins la
       expect refusal(club.chair.line_up(contest, people)) == expected
     }
 
-    expect club.chair.line_up(contest, People { speaker_ids: [1, 2] }).status() == 204
+    expect club.chair.line_up(contest, club.lineup("AB")).status() == 204
     expect club.chair.close(contest).status() == 204
     results = secretary().results(contest)
     expect column(results, "placings", "speaker_id") == [2, 1]
@@ -54,8 +54,8 @@ test "of a first ballot and a late speaker that race, only one is accepted" {
   with_server(() => {
     (club, contest) = (new_club(), add_contest())
     statuses = simulate(only: [], () => tasks.map_index(2, at => match at {
-      0 => club.judges[0].vote(contest, [1, 2, 3]).status()
-      else => club.chair.line_up(contest, People { speaker_ids: [1, 2, 3, 9] }).status()
+      0 => club.judges[0].vote(contest, "ABC").status()
+      else => club.chair.line_up(contest, club.lineup("ABCZ")).status()
     }))
 
     expect statuses == [204, 409] or statuses == [400, 204]
@@ -69,7 +69,7 @@ test "once a ballot is cast, a judge who hasn't voted can be dropped, but none a
     (club, contest) = (new_club(), add_contest())
     (mumbi, njeri) = (add_member("Mumbi").id, add_member("Njeri").id)
     expect club.chair.line_up(contest, People { judge_ids: [4, 5, 6, mumbi] }).status() == 204
-    expect club.judges[0].vote(contest, [1, 2, 3]).status() == 204
+    expect club.judges[0].vote(contest, "ABC").status() == 204
 
     five = People { judge_ids: [4, 5, 6, mumbi, njeri] }
     expect refusal(club.chair.line_up(contest, five)) == "409 voting_has_begun"
@@ -99,7 +99,7 @@ test "a judge can be replaced until the first ballot, and after it only the chai
     for_lulu = People { judge_ids: [4, 5, mumbi] }
     expect club.chair.line_up(contest, for_lulu).status() == 204
     expect club.chair.line_up(contest, People {}).status() == 204
-    club.hold(contest, lettered("ABC"), [])
+    club.vote(contest, "ABC")
 
     shown = secretary().get(contest).body
     expect refusal(secretary().line_up(contest, for_lulu)) == "409 voting_has_begun"
@@ -122,7 +122,7 @@ test "a late judge and a late speaker get the same code, and the speaker's words
   with_server(() => {
     (club, contest) = (new_club(), add_contest())
     (mumbi, njeri) = (add_member("Mumbi").id, add_member("Njeri").id)
-    club.hold(contest, lettered("ABC"), [])
+    club.vote(contest, "ABC")
     late_judge = People { judge_ids: [4, 5, mumbi] }
     both_late = People { ..late_judge, speaker_ids: [1, 2, 3, njeri] }
     for (people, words) in [
@@ -138,7 +138,7 @@ test "a late judge and a late speaker get the same code, and the speaker's words
 test "the database won't add a judge to a contest that has a ballot" {
   with_server(() => {
     (club, contest, _) = (new_club(), add_contest(), add_contest())
-    club.hold(contest, lettered("ABC"), [])
+    club.vote(contest, "ABC")
     expect broken_rule([
       "delete from judge where contest_id = 1 and judge_id = 6",
       "insert into judge values (1, 9)",
@@ -155,7 +155,7 @@ test "of a first ballot and a change of judge that race, the change is never the
       () => tasks.all(
         () => secretary().line_up(contest, People { judge_ids: [4, 5, 9] }).status(),
         () => {
-          club.hold(contest, lettered("ABC"), [])
+          club.vote(contest, "ABC")
           column(secretary().get(contest), "judges", "id")
         },
       ),
@@ -169,7 +169,7 @@ test "of a first ballot and a change of judge that race, the change is never the
 test "the panel doesn't grow again by a line-up that races a judge's drop" {
   with_server(() => {
     (club, contest) = (new_club(), add_contest(People { judge_ids: [4, 5, 6, 9] }))
-    expect club.judges[0].vote(contest, [1, 2, 3]).status() == 204
+    expect club.judges[0].vote(contest, "ABC").status() == 204
     statuses = simulate(only: [], () => tasks.map_index(2, at => match at {
       0 => club.chair.line_up(contest, People {}).status()
       else => secretary().line_up(contest, People { judge_ids: [4, 5, 6, 9] }).status()

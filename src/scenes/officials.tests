@@ -13,7 +13,7 @@ test "a timer who has recorded a time can't become a speaker, even once it's cor
   with_server(() => {
     (club, contest, other) = (new_club(), add_contest(), add_contest())
     mumbi = add_member("Mumbi")
-    expect club.timer.time(contest, 1, 451).status() == 204
+    club.time(contest, "A", seconds: 451)
     expect secretary().line_up(contest, People { timer_id: mumbi.id }).status() == 204
     expect mumbi.time(contest, 1, 400).status() == 204
 
@@ -60,7 +60,7 @@ test "any change of the chair's counts, even to the speaking order, but judges h
 test "a line-up's other refusals come before the one for an official who speaks" {
   with_server(() => {
     (club, contest) = (new_club(), add_contest())
-    club.hold(contest, [], [300])
+    club.time(contest, "A")
     otieno_speaks = People { timer_id: 9, speaker_ids: [1, 8] }
     for (people, expected) in [
       (People { speaker_ids: [1, 8] }, "400 two_duties"),
@@ -71,7 +71,7 @@ test "a line-up's other refusals come before the one for an official who speaks"
       expect refusal(club.chair.line_up(contest, people)) == expected
     }
 
-    club.hold(contest, [[1, 2, 3]], [])
+    club.vote(contest, "ABC")
     expect refusal(club.chair.line_up(contest, otieno_speaks)) == "409 voting_has_begun"
   })
 }
@@ -79,7 +79,7 @@ test "a line-up's other refusals come before the one for an official who speaks"
 test "the database won't give an official a speech, or forget that they were one" {
   with_server(() => {
     (club, contest) = (new_club(), add_contest())
-    club.hold(contest, [], [300])
+    club.time(contest, "A")
     writes: List<(sql.Statement, Text)> = [
       ("insert into speech values (1, 8, 4)", "official_has_no_speech"),
       ("update speech set speaker_id = 8 where speaker_id = 3", "official_has_no_speech"),

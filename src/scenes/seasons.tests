@@ -2,7 +2,7 @@
 import tasks
 import server/scenarios
 import ./helpers {
-  People, add_contest, add_member, add_past_contests, bad_field, broken_rule, column, contest_body,
+  add_contest, add_member, add_past_contests, bad_field, broken_rule, column, contest_body,
   contest_rows, is_refused_by_database, new_club, refusal, secretary, stranger, with_server,
 }
 
@@ -46,14 +46,20 @@ test "the table adds up each speaker's best closed contests of that season" {
   with_server(() => {
     club = new_club()
     expect club.visitor.season_table().json_at("leader_id") == "null"
-    club.play([1, 2, 3])
-    club.play([3, 2, 1], [300, 300, 451])
-    club.play([2, 3, 1])
+    club.hold("ABC ABC ABC")
+    second = add_contest()
+    club.vote(second, "CBA CBA CBA")
+    club.time(second, "AB")
+    club.time(second, "C", seconds: 451)
+    expect club.chair.close(second).status() == 204
+    club.hold("BCA BCA BCA")
 
     // Neither an open contest nor another season's counts.
-    club.hold(add_contest(), [[3, 1, 2], [3, 1, 2], [3, 1, 2]])
+    open = add_contest()
+    club.vote(open, "CAB CAB CAB")
+    club.time(open, "ABC")
     _ = secretary().add_season("2028")
-    club.play([3, 1, 2], season_id: 2)
+    club.hold("CAB CAB CAB", season_id: 2)
 
     table = club.visitor.season_table()
     expect table.int_at("leader_id") == 2
@@ -75,11 +81,12 @@ test "a full season that's level at the top can hold a run-off" {
   with_server(() => {
     club = new_club()
     add_past_contests(198)
-    club.play([1, 2, 3])
-    club.play([2, 1, 3])
+    club.hold("ABC ABC ABC")
+    club.hold("BAC BAC BAC")
     expect refusal(secretary().close_season()) == "409 no_leader"
     expect secretary().post("/contests", contest_body()).status() == 201
-    club.hold("/contests/201", [[2, 1, 3], [2, 1, 3], [1, 2, 3]])
+    club.vote("/contests/201", "BAC BAC ABC")
+    club.time("/contests/201", "ABC")
     expect club.chair.close("/contests/201").status() == 204
     expect secretary().close_season().int_at("representative_id") == 2
   })
@@ -116,17 +123,14 @@ test "a season takes a contest whenever it needs one to close, and otherwise kee
         expect refusal(secretary().post("/contests", contest_body())) == "409 season_full"
       }
 
-      match outcome {
-        :cancelled => {
-          expect secretary().cancel(contest).status() == 204
-          left += 1
-          continue
-        }
-        :nobody_in_time => club.hold(contest, [[1, 2, 3], [1, 2, 3], [1, 2, 3]], [0, 0, 0])
-        :tied => club.hold(contest, [[1, 2, 3], [2, 3, 1], [3, 1, 2]])
-        :won => club.hold(contest, [[1, 2, 3], [1, 2, 3], [1, 2, 3]])
+      if outcome is :cancelled {
+        expect secretary().cancel(contest).status() == 204
+        left += 1
+        continue
       }
 
+      club.vote(contest, if outcome is :tied { "ABC BCA CAB" } else { "ABC ABC ABC" })
+      club.time(contest, "ABC", seconds: if outcome is :nobody_in_time { 0 } else { 300 })
       expect club.chair.close(contest).status() == 204
     }
 
@@ -140,12 +144,13 @@ test "closing a season names its leader as the representative, for good" {
   with_server(() => {
     club = new_club()
     expect refusal(secretary().close_season()) == "409 no_leader"
-    club.play([1, 2, 3])
-    club.play([2, 1, 3])
+    club.hold("ABC ABC ABC")
+    club.hold("BAC BAC BAC")
     expect refusal(secretary().close_season()) == "409 no_leader"
 
-    run_off = add_contest(People { speaker_ids: [1, 2] })
-    club.hold(run_off, [[2, 1], [2, 1], [1, 2]], [300, 300])
+    run_off = add_contest(club.lineup("AB"))
+    club.vote(run_off, "BA BA AB")
+    club.time(run_off, "AB")
     expect refusal(secretary().close_season()) == "409 contest_open"
     expect club.chair.close(run_off).status() == 204
     expect club.chair.close_season().status() == 403
@@ -161,7 +166,7 @@ test "closing a season names its leader as the representative, for good" {
 
 test "the database keeps contests out of a closed season, and won't close one that has an open one" {
   with_server(() => {
-    new_club().play([1, 2, 3])
+    new_club().hold("ABC ABC ABC")
     expect secretary().close_season().status() == 200
     expect secretary().add_season("2028").int_at("id") == 2
 
@@ -176,7 +181,7 @@ test "the database keeps contests out of a closed season, and won't close one th
 
 test "a season never closes with a contest that was added at the same time" {
   with_server(() => {
-    new_club().play([1, 2, 3])
+    new_club().hold("ABC ABC ABC")
     statuses = simulate(only: [], () => tasks.map_index(2, at => match at {
       0 => secretary().close_season().status()
       else => secretary().post("/contests", contest_body()).status()

@@ -11,7 +11,7 @@ test "the secretary sets a contest up, and any member can see it" {
   with_server(() => {
     club = new_club()
     expect club.chair.post("/contests", contest_body()).status() == 403
-    contest = add_contest(People { speaker_ids: [3, 1] })
+    contest = add_contest(club.lineup("CA"))
 
     shown = club.visitor.get(contest)
     expect shown.text_at("title") == "Humorous speeches"

@@ -3,8 +3,9 @@ import sql
 import tasks
 import server/scenarios { kill, start, wait }
 import ./helpers {
-  Club, Person, Seat, Wish, add_member, add_past_contests, broken_rule, club_after, column,
-  contest_body, leader_id, lock_seasons, refusal, secretary, stranger, table_rows, with_server,
+  Club, Person, Seat, Wish, add_contest, add_member, add_past_contests, ballot_by, broken_rule,
+  column, contest_body, leader_id, lock_seasons, new_club, refusal, secretary, stranger, table_rows,
+  unanimous, with_server,
 }
 
 with scenarios
@@ -12,9 +13,16 @@ with scenarios
 fn Person.stands_down(self) { expect @ask(:stand_down, @id).status() == 204 }
 fn Person.takes_back(self) { expect @ask(:take_back, @id).status() == 204 }
 
+// Its season 1 has a closed contest for each of these ballots, on which the judges agreed.
+fn club_after(contests: [Str], best_of: Int = 3) -> Club {
+  club = new_club(best_of)
+  for ballot in contests { club.hold(unanimous(ballot)) }
+  club
+}
+
 test "a leader who stands down keeps their row and results, and the next speaker is named" {
   with_server(() => {
-    amina = club_after("ABC").speakers[0]
+    amina = club_after(["ABC"]).speakers[0]
     results = secretary().results("/contests/1").body
     expect table_rows() == ["1 Amina 10 false", "2 Brian 8 false", "3 Chebet 6 false"]
     expect leader_id() == "1"
@@ -29,7 +37,7 @@ test "a leader who stands down keeps their row and results, and the next speaker
 
 test "the secretary stands down a member who has left, and a speaker who takes it back leads again" {
   with_server(() => {
-    amina = club_after("ABC").speakers[0]
+    amina = club_after(["ABC"]).speakers[0]
     amina.stands_down()
     expect secretary().end_token(2).status() == 204
     expect secretary().ask(:stand_down, 2).status() == 204
@@ -44,13 +52,13 @@ test "the secretary stands down a member who has left, and a speaker who takes i
 
 test "a speaker who stands down goes on earning points, while those who are level settle it" {
   with_server(() => {
-    club = club_after("ABC ACB")
+    club = club_after(["ABC", "ACB"])
     expect table_rows() == ["1 Amina 20 false", "2 Brian 14 false", "2 Chebet 14 false"]
     club.speakers[0].stands_down()
     expect leader_id() == "null"
     expect refusal(secretary().close_season()) == "409 no_leader"
 
-    club.play([1, 3, 2])
+    club.hold("ACB ACB ACB")
     expect table_rows() == ["1 Amina 30 true", "2 Chebet 22 false", "3 Brian 20 false"]
     expect secretary().close_season().int_at("representative_id") == 3
   })
@@ -58,7 +66,7 @@ test "a speaker who stands down goes on earning points, while those who are leve
 
 test "when the leader stands down, the countback decides among the rest" {
   with_server(() => {
-    club_after("ABC ACB ABC", best_of: 1).speakers[0].stands_down()
+    club_after(["ABC", "ACB", "ABC"], best_of: 1).speakers[0].stands_down()
     expect table_rows() == ["1 Amina 10 true", "2 Brian 8 false", "3 Chebet 8 false"]
     expect leader_id() == "2"
   })
@@ -66,7 +74,7 @@ test "when the leader stands down, the countback decides among the rest" {
 
 test "if one of two who are level stands down the other leads, and if everyone does nobody leads" {
   with_server(() => {
-    club = club_after("ABC BAC")
+    club = club_after(["ABC", "BAC"])
     expect leader_id() == "null"
     club.speakers[1].stands_down()
     expect table_rows() == ["1 Amina 18 false", "1 Brian 18 true", "3 Chebet 12 false"]
@@ -80,9 +88,9 @@ test "if one of two who are level stands down the other leads, and if everyone d
 
 test "standing down applies to one season, and outlasts a restart" {
   with_server(() => {
-    club = club_after("ABC")
+    club = club_after(["ABC"])
     expect secretary().add_season("2028", "[]").int_at("id") == 2
-    club.play([1, 2, 3], season_id: 2)
+    club.hold("ABC ABC ABC", season_id: 2)
     club.speakers[0].stands_down()
     expect club.speakers[0].ask(:take_back, 1, season_id: 2).status() == 204
     expect leader_id(1) == "2" and leader_id(2) == "1"
@@ -103,7 +111,7 @@ test "standing down applies to one season, and outlasts a restart" {
 
 test "a full season takes a run-off only while standing down leaves it with no leader" {
   with_server(() => {
-    club = club_after("ABC ACB")
+    club = club_after(["ABC", "ACB"])
     add_past_contests(198)
     expect refusal(secretary().post("/contests", contest_body())) == "409 season_full"
     club.speakers[0].stands_down()
@@ -111,7 +119,7 @@ test "a full season takes a run-off only while standing down leaves it with no l
     expect refusal(secretary().post("/contests", contest_body())) == "409 season_full"
 
     club.speakers[1].takes_back()
-    club.play([1, 3, 2])
+    club.hold("ACB ACB ACB")
     expect refusal(secretary().post("/contests", contest_body())) == "409 season_full"
     expect secretary().close_season().int_at("representative_id") == 3
   })
@@ -119,7 +127,7 @@ test "a full season takes a run-off only while standing down leaves it with no l
 
 test "only that member or the secretary stands them down, and only if they're in the table" {
   with_server(() => {
-    club = club_after("ABC")
+    club = club_after(["ABC"])
     (amina, others) = (club.speakers[0], [club.speakers[1], club.chair])
     for other in others { expect other.ask(:stand_down, amina.id).status() == 403 }
 
@@ -130,7 +138,12 @@ test "only that member or the secretary stands them down, and only if they're in
     expect table_rows() == ["1 Amina 10 true", "2 Brian 8 false", "3 Chebet 6 false"]
 
     daudi = add_member("Daudi")
-    expect club.results_of("DABC DABC DABC", daudi: :disqualified).int_at("disqualified.size") == 1
+    contest = add_contest(club.lineup("ABCD"))
+    club.vote(contest, "DABC DABC DABC")
+    club.time(contest, "ABC")
+    club.time(contest, "D", seconds: 451)
+    expect club.chair.close(contest).status() == 204
+    expect club.visitor.results(contest).int_at("disqualified.size") == 1
     expect secretary().add_season("2028", "[]").int_at("id") == 2
     for wish in Wish.all {
       expect stranger().ask(wish, amina.id).status() == 401
@@ -146,7 +159,7 @@ test "only that member or the secretary stands them down, and only if they're in
 
 test "a closed season's table doesn't change by standing down, though a repeat is accepted" {
   with_server(() => {
-    club = club_after("ABC")
+    club = club_after(["ABC"])
     (amina, brian, chebet) = (club.speakers[0], club.speakers[1], club.speakers[2])
     brian.stands_down()
     expect secretary().close_season().int_at("representative_id") == amina.id
@@ -164,7 +177,7 @@ test "a closed season's table doesn't change by standing down, though a repeat i
 
 // Amina leads unless she has stood down, and then Brian does.
 fn club_before(wish: Wish) -> Club {
-  club = club_after("ABC")
+  club = club_after(["ABC"])
   if wish is :take_back { club.speakers[0].stands_down() }
   club
 }
@@ -203,7 +216,7 @@ test "a close follows a speaker who stands down or takes it back between its che
 
 test "speakers and the secretary who stand down at the same time are all accepted" {
   with_server(() => {
-    club = club_after("ABC")
+    club = club_after(["ABC"])
     statuses = simulate(only: [], () => tasks.map_index(3, at => match at {
       0 => club.speakers[0].ask(:stand_down, 1).status()
       1 => club.speakers[1].ask(:stand_down, 2).status()
@@ -230,13 +243,11 @@ test "whoever stands down, nobody's earnings change, and only the best of the re
 ) {
   set_time_limit(5m)
   with_server(() => {
-    club = club_after("ABC", best_of: 2)
+    club = club_after(["ABC"], best_of: 2)
     var stood_down = Set<Int>(), closed_table: Text? = none
     for step in steps + [SeasonStep.closes] {
       match step {
-        :holds_contest(marks) => if closed_table is none {
-          club.play([1, 2, 3].sorted_by(id => marks[id - 1]))
-        }
+        :holds_contest(marks) => if closed_table is none { club.hold(unanimous(ballot_by(marks))) }
         :asks(seat, wish, is_by_secretary) => {
           (speaker, earned) = (club.speakers[seat], earnings())
           sender = if is_by_secretary { secretary() } else { speaker }
@@ -277,7 +288,7 @@ test "whoever stands down, nobody's earnings change, and only the best of the re
 
 test "the database won't name a speaker who has stood down, or change who has once it's closed" {
   with_server(() => {
-    club_after("ABC").speakers[0].stands_down()
+    club_after(["ABC"]).speakers[0].stands_down()
     expect broken_rule(["update season set representative_id = 1"])
       == "representative_has_not_stood_down"
 

@@ -2,8 +2,8 @@
 import tasks
 import server/scenarios { kill, start, wait }
 import ./helpers {
-  Fate, add_contest, all_steps, broken_rule, club_with_steps, column, explanation_at, lock_seasons,
-  new_club, refusal, secretary, settled, shown_steps, winners, with_server,
+  Club, add_contest, add_member, all_steps, broken_rule, club_with_steps, column, explanation_at,
+  lock_seasons, new_club, refusal, secretary, settled, shown_steps, winners, with_server,
 }
 
 with scenarios
@@ -36,7 +36,7 @@ test "the secretary alone replaces a season's tie-breaks, until a ballot is cast
   with_server(() => {
     (club, contest) = (new_club(), add_contest())
     expect secretary().add_season("2028", "[]").int_at("id") == 2
-    club.hold(contest, [])
+    club.time(contest, "ABC")
     expect secretary().set_steps(`["majority_sum"]`).status() == 204
     expect shown_steps(1) == `["majority_sum"]` and shown_steps(2) == "[]"
 
@@ -45,7 +45,8 @@ test "the secretary alone replaces a season's tie-breaks, until a ballot is cast
     expect secretary().put("/seasons/1/tie-breaks", `{}`).status() == 400
     for steps in bad_steps { expect secretary().set_steps(steps).status() == 400 }
 
-    club.hold(contest, [[1, 2, 3]])
+    club.vote(contest, "ABC")
+    club.time(contest, "ABC")
     for steps in [`["majority_sum"]`, "[]"] {
       expect refusal(secretary().set_steps(steps)) == "409 voting_has_begun"
     }
@@ -60,7 +61,8 @@ test "the database keeps a season's tie-breaks once it has a closed contest" {
     (club, contest) = (new_club(), add_contest())
     expect broken_rule(["update season set tie_breaks = array['majority_sum']"]) is none
 
-    club.hold(contest, [[1, 2, 3], [1, 2, 3], [1, 2, 3]])
+    club.vote(contest, "ABC ABC ABC")
+    club.time(contest, "ABC")
     expect club.chair.close(contest).status() == 204
     expect broken_rule(["update season set tie_breaks = array['later_places']"])
       == "tie_breaks_stay_once_counted"
@@ -75,7 +77,7 @@ test "tie-breaks that race the first ballot don't change once that's accepted" {
       () => tasks.all(
         () => secretary().set_steps(all_steps).status(),
         () => {
-          club.hold(contest, [[1, 2, 3]], [])
+          club.vote(contest, "ABC")
           secretary().get("/seasons").json_at("items.0.tie_breaks")
         },
       ),
@@ -94,7 +96,7 @@ test "tie-breaks are refused if the first ballot is cast between their check and
       match at {
         0 => lock_seasons(200ms)
         1 => expect refusal(secretary().set_steps(all_steps)) == "409 voting_has_begun"
-        else => club.hold(contest, [[1, 2, 3]], [])
+        else => club.vote(contest, "ABC")
       }
     })
 
@@ -104,9 +106,14 @@ test "tie-breaks are refused if the first ballot is cast between their check and
 
 // ## Settling ties
 
+fn Club.with_guest_judges(self, count: Size) -> Club {
+  Club { ..self, judges: @judges + List.filled_by(count, _ => add_member("Guest judge")) }
+}
+
 test "a tie is settled head to head, and the table has the settled places" {
   with_server(() => {
-    results = club_with_steps(all_steps).results_of("BACD DACB CBAD")
+    club_with_steps(all_steps).hold("BACD DACB CBAD")
+    results = secretary().results("/contests/1")
     expect settled(results) == [
       `1 Brian [{"step":"head_to_head","score":1}]`,
       `2 Amina [{"step":"head_to_head","score":0}]`,
@@ -135,7 +142,8 @@ test "each contest is counted by its own season's tie-breaks, in their order" {
     expect secretary().add_season("2028", `["later_places","head_to_head"]`).int_at("id") == 2
     expect secretary().add_season("2029").int_at("id") == 3
 
-    results = club.results_of("BACD DACB CBAD", season_id: 2)
+    club.hold("BACD DACB CBAD", season_id: 2)
+    results = secretary().results("/contests/1")
     expect settled(results) == [
       `1 Amina [{"step":"later_places","score":3,"place":3}]`,
       `2 Brian [{"step":"later_places","score":2,"place":3}]`,
@@ -145,7 +153,8 @@ test "each contest is counted by its own season's tie-breaks, in their order" {
     expect explanation_at(results, 1)
       .ends_with(" Judges who ranked it 3rd or better: 2. So Brian is 2nd.")
 
-    unsettled = club.results_of("BACD DACB CBAD", season_id: 3)
+    club.hold("BACD DACB CBAD", season_id: 3)
+    unsettled = secretary().results("/contests/2")
     expect settled(unsettled) == ["1 Amina []", "1 Brian []", "3 Chebet []", "4 Daudi []"]
     expect explanation_at(unsettled, 0)
       .ends_with("better place. It's level with Brian on both counts, so 1st place is shared.")
@@ -155,10 +164,20 @@ test "each contest is counted by its own season's tie-breaks, in their order" {
 }
 
 test "a tie is settled without a speaker who was disqualified or withdrawn" {
-  daudi = each(Fate.disqualified, Fate.dropped)
+  is_withdrawn = each(false, true)
   with_server(() => {
-    results = club_with_steps(all_steps).results_of("DBCA CABD DBAC ADBC", daudi: daudi)
-    expect settled(results) == [
+    club = club_with_steps(all_steps).with_guest_judges(1)
+    contest = add_contest(club.lineup("ABCD"))
+    club.vote(contest, "DBCA CABD DBAC ADBC")
+    club.time(contest, "ABC")
+    if is_withdrawn {
+      expect club.chair.line_up(contest, club.lineup("ABC")).status() == 204
+    } else {
+      club.time(contest, "D", seconds: 451)
+    }
+
+    expect club.chair.close(contest).status() == 204
+    expect settled(club.visitor.results(contest)) == [
       `1 Brian [{"step":"majority_sum","score":4}]`,
       `2 Amina [{"step":"majority_sum","score":5}]`,
       "3 Chebet []",
@@ -168,7 +187,8 @@ test "a tie is settled without a speaker who was disqualified or withdrawn" {
 
 test "a tie that one step leaves partly settled starts again from the first" {
   with_server(() => {
-    results = club_with_steps(all_steps).results_of("BDAC DACB DCBA")
+    club_with_steps(all_steps).hold("BDAC DACB DCBA")
+    results = secretary().results("/contests/1")
     expect settled(results) == [
       "1 Daudi []",
       `2 Brian [{"step":"majority_sum","score":4}]`,
@@ -184,7 +204,8 @@ test "a tie that one step leaves partly settled starts again from the first" {
 
 test "those whose tie isn't settled by any more steps share a place and its points" {
   with_server(() => {
-    results = club_with_steps(`["majority_sum"]`).results_of("BDAC DACB DCBA")
+    club_with_steps(`["majority_sum"]`).hold("BDAC DACB DCBA")
+    results = secretary().results("/contests/1")
     expect column(results, "placings", "speaker_id") == [10, 2, 1, 3]
     expect column(results, "placings", "place") == [1, 2, 3, 3]
     expect explanation_at(results, 2)
@@ -195,7 +216,8 @@ test "those whose tie isn't settled by any more steps share a place and its poin
 
 test "a tie is settled behind a speaker whose majority at that place is larger" {
   with_server(() => {
-    results = club_with_steps(all_steps).results_of("BAC ACB CAB CBA ABC")
+    club_with_steps(all_steps).with_guest_judges(2).hold("BAC ACB CAB CBA ABC")
+    results = secretary().results("/contests/1")
     expect settled(results) == [
       "1 Amina []",
       `2 Chebet [{"step":"head_to_head","score":1}]`,
@@ -212,7 +234,8 @@ test "a tie is settled behind a speaker whose majority at that place is larger" 
 
 test "a tie that can't be settled leaves the season with no leader" {
   with_server(() => {
-    results = club_with_steps(all_steps).results_of("ABC BCA CAB")
+    club_with_steps(all_steps).hold("ABC BCA CAB")
+    results = secretary().results("/contests/1")
     expect settled(results) == ["1 Amina []", "1 Brian []", "1 Chebet []"]
     for at in 0..3 {
       expect explanation_at(results, at)
@@ -226,12 +249,16 @@ test "a tie that can't be settled leaves the season with no leader" {
 test "cancelling a contest frees the tie-breaks, and one that's settled fixes them for good" {
   with_server(() => {
     (club, cancelled) = (club_with_steps(`["majority_sum"]`), add_contest())
-    club.hold(cancelled, [[1, 2, 3]])
+    club.vote(cancelled, "ABC")
+    club.time(cancelled, "ABC")
     expect secretary().cancel(cancelled).status() == 204
-    (contest, judges) = club.set_up("BACD DACB CBAD")
+    contest = add_contest(club.lineup("ABCD"))
     expect secretary().set_steps(`["later_places"]`).status() == 204
 
-    results = club.finish(contest, judges, "BACD DACB CBAD")
+    club.vote(contest, "BACD DACB CBAD")
+    club.time(contest, "ABCD")
+    expect club.chair.close(contest).status() == 204
+    results = club.visitor.results(contest)
     expect winners(contest) == [1]
     expect refusal(secretary().set_steps("[]")) == "409 voting_has_begun"
     expect secretary().close_season().int_at("representative_id") == 1

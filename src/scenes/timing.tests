@@ -4,8 +4,8 @@ import tasks
 import server/scenarios { kill, start }
 import ./helpers {
   People, Seat, add_contest, add_member, bad_field, broken_rule, column, contest_body,
-  expect_timings, lettered, new_club, refusal, secretary, settled, sign_in, table_rows, winners,
-  with_server,
+  expect_timings, initials_of, new_club, refusal, secretary, settled, sign_in, table_rows,
+  unanimous, winners, with_server,
 }
 
 with scenarios
@@ -37,7 +37,10 @@ test "a length is at most a day, and both time limits may be the same" {
     expect added.status() == 201
     contest = "/contests/{added.int_at("id")}"
     expect bad_field(club.timer.time(contest, 1, 86_401)) == "400 seconds"
-    club.hold(contest, lettered("ABC ABC ABC"), [86_400, 299, 300])
+    club.vote(contest, "ABC ABC ABC")
+    club.time(contest, "A", seconds: 86_400)
+    club.time(contest, "B", seconds: 299)
+    club.time(contest, "C")
     expect club.chair.close(contest).status() == 204
 
     results = secretary().results(contest)
@@ -57,7 +60,8 @@ test "a time that another timer changed is shown with both timers, and the lates
     (club, contest) = (new_club(), add_contest())
     (otieno, mumbi) = (club.timer, add_member("Mumbi"))
     for at in 0..3 { expect_timings(club.visitor.get(contest), at, []) }
-    club.hold(contest, lettered("ABC ABC ABC"))
+    club.vote(contest, "ABC ABC ABC")
+    club.time(contest, "ABC")
     expect otieno.time(contest, 1, 300).status() == 204
 
     expect club.chair.line_up(contest, People { timer_id: mumbi.id }).status() == 204
@@ -98,7 +102,7 @@ test "a speaker has up to 100 timings, and the time that stands can always be se
     for (seconds, timed, speaks) in [(401, 409, 204), (400, 204, 409)] {
       expect secretary().line_up(contest, People { timer_id: 9 }).status() == 204
       expect club.visitor.time(contest, 1, seconds).status() == timed
-      expect secretary().line_up(contest, People { speaker_ids: [1, 2, 9] }).status() == speaks
+      expect secretary().line_up(contest, club.lineup("ABZ")).status() == speaks
     }
   })
 }
@@ -122,9 +126,10 @@ test "timings that are sent at the same time are all kept, but a repeat only onc
 test "the database keeps a speaker's timings, and won't change their time without one" {
   with_server(() => {
     (club, contest, cancelled) = (new_club(), add_contest(), add_contest())
-    for path in [contest, cancelled] { club.hold(path, [], [451]) }
+    for path in [contest, cancelled] { club.time(path, "A", seconds: 451) }
+
     expect secretary().cancel(cancelled).status() == 204
-    club.hold(contest, [], [300])
+    club.time(contest, "A")
     writes: List<(sql.Statement, Text)> = [
       ("update speech set seconds = 451 where speaker_id = 1", "time_is_the_last_timing"),
       ("update speech set seconds = null where speaker_id = 1", "time_is_the_last_timing"),
@@ -136,7 +141,8 @@ test "the database keeps a speaker's timings, and won't change their time withou
     ]
     for (write, rule) in writes { expect broken_rule([write]) == rule }
 
-    club.hold(contest, lettered("ABC ABC ABC"))
+    club.vote(contest, "ABC ABC ABC")
+    club.time(contest, "ABC")
     expect club.chair.close(contest).status() == 204
     expect broken_rule(["insert into timing values (1, 1, 3, 300, 9)"])
       == "closed_contest_gains_no_timing"
@@ -190,7 +196,7 @@ test "a speaker's timings are each change to their time, with whose token sent i
       expect [1, 2, 3].all(id => speakers.has(id) or recorded[id - 1].is_empty())
     }
 
-    club.hold(contest, List.filled(3, speakers), [])
+    club.vote(contest, unanimous(initials_of(speakers)))
     expect club.chair.close(contest).status() == 204
     closed = secretary().get(contest)
     for at, id in speakers { expect_timings(closed, at, recorded[id - 1]) }

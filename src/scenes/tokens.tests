@@ -40,11 +40,11 @@ test "a member replaces their own token at any time, and nobody else's" {
     first = club.judges[0]
     second = first.with_new_token(first.ask_for_token(first.id))
     expect not first.is_signed_in()
-    expect second.vote(contest, [1, 2, 3]).status() == 204
+    expect second.vote(contest, "ABC").status() == 204
 
     third = second.with_new_token(second.ask_for_token(second.id))
     expect not second.is_signed_in()
-    expect third.vote(contest, [3, 2, 1]).status() == 204
+    expect third.vote(contest, "CBA").status() == 204
     expect stored_ballots() == [["4", `{3,2,1}`]]
 
     for id in [5, 99] { expect third.ask_for_token(id).status() == 403 }
@@ -79,10 +79,10 @@ test "a ballot that's on its way when its token is replaced doesn't replace the 
     (club, contest) = (new_club(), add_contest())
     thief = club.judges[0].slowly(1s)
     statuses = tasks.map_index(2, at => {
-      if at == 0 { return thief.vote(contest, [3, 2, 1]).status() }
+      if at == 0 { return thief.vote(contest, "CBA").status() }
       wait(200ms)
       juma = sign_in(4)
-      juma.vote(contest, [1, 2, 3]).status()
+      juma.vote(contest, "ABC").status()
     })
 
     expect stored_ballots() == [["4", `{1,2,3}`]]
@@ -101,8 +101,9 @@ test "once the secretary or a member is told that a token has ended, it changes 
   if duty is :vote and ending is :replaced_by_secretary { return }
   with_server(() => {
     (club, contest) = (new_club(), add_contest())
-    club.hold(contest, [[1, 2, 3], [1, 2, 3], [1, 2, 3]])
-    if duty is :stand_down | :take_back { club.play([1, 2, 3]) }
+    club.vote(contest, "ABC ABC ABC")
+    club.time(contest, "ABC")
+    if duty is :stand_down | :take_back { club.hold("ABC ABC ABC") }
     if duty is :take_back { expect club.speakers[0].ask(:stand_down, 1).status() == 204 }
     (person, at_first) = (club.whose(duty).slowly(slowness), stored_contests())
     (status, once_ended) = simulate(
@@ -134,7 +135,7 @@ test "the secretary can end the token of a judge who has voted, but can't make t
   with_server(() => {
     (club, contest) = (new_club(), add_contest())
     (juma, kamau, lulu) = (club.judges[0], club.judges[1], club.judges[2])
-    expect juma.vote(contest, [1, 2, 3]).status() == 204
+    expect juma.vote(contest, "ABC").status() == 204
     expect refusal(secretary().ask_for_token(juma.id)) == "409 ballot_cast"
     expect juma.is_signed_in()
     kamau_again = sign_in(kamau.id)
@@ -144,8 +145,8 @@ test "the secretary can end the token of a judge who has voted, but can't make t
     expect refusal(secretary().ask_for_token(juma.id)) == "409 ballot_cast"
     expect secretary().get(contest).json_at("judges.0.has_voted") == "true"
 
-    for judge in [kamau_again, lulu] { expect judge.vote(contest, [1, 2, 3]).status() == 204 }
-    club.hold(contest, [])
+    for judge in [kamau_again, lulu] { expect judge.vote(contest, "ABC").status() == 204 }
+    club.time(contest, "ABC")
     expect club.chair.close(contest).status() == 204
     expect secretary().results(contest).int_at("ballots") == 3
     expect secretary().ask_for_token(juma.id).status() == 201
@@ -155,8 +156,10 @@ test "the secretary can end the token of a judge who has voted, but can't make t
 test "the secretary can't make a judge's token until each contest that they've voted in is over" {
   with_server(() => {
     (club, contest, other) = (new_club(), add_contest(), add_contest())
-    club.hold(contest, [[1, 2, 3], [1, 2, 3], [1, 2, 3]])
-    club.hold(other, [[1, 2, 3]])
+    club.vote(contest, "ABC ABC ABC")
+    club.time(contest, "ABC")
+    club.vote(other, "ABC")
+    club.time(other, "ABC")
     expect club.chair.close(contest).status() == 204
     expect refusal(secretary().ask_for_token(4)) == "409 ballot_cast"
     expect secretary().cancel(other).status() == 204
@@ -191,7 +194,7 @@ test "once a judge has replaced their token and voted, nobody else can replace t
       match step {
         :judge_replaces_token_and_votes(at) => if juma.is_signed_in() {
           juma = juma.with_new_token(juma.ask_for_token(juma.id))
-          expect juma.vote(paths[at], [1, 2, 3]).status() == 204
+          expect juma.vote(paths[at], "ABC").status() == 204
           has_ballot[at] = true
           is_jumas[at] = true
         }
@@ -209,7 +212,7 @@ test "once a judge has replaced their token and voted, nobody else can replace t
           expect impostor.ask_for_token(impostor.id).status() == 401
         }
         :secretary_ends_token => expect secretary().end_token(4).status() == 204
-        :secretary_votes(at) => if impostor.vote(paths[at], [3, 2, 1]).status() == 204 {
+        :secretary_votes(at) => if impostor.vote(paths[at], "CBA").status() == 204 {
           expect not is_jumas[at]
           has_ballot[at] = true
         }
@@ -230,7 +233,7 @@ test "of a judge's ballot and the secretary's new token for them that race, only
   with_server(() => {
     (club, contest) = (new_club(), add_contest())
     statuses = simulate(only: [], () => tasks.map_index(2, at => match at {
-      0 => club.judges[0].vote(contest, [1, 2, 3]).status()
+      0 => club.judges[0].vote(contest, "ABC").status()
       else => secretary().ask_for_token(4).status()
     }))
 

@@ -11,12 +11,11 @@ test "a judge has one ballot, which ranks each speaker exactly once" {
   with_server(() => {
     (club, contest) = (new_club(), add_contest())
     juma = club.judges[0]
-    expect juma.vote(contest, [1, 2, 3]).status() == 204
-    expect juma.vote(contest, [3, 1, 2]).status() == 204
+    expect juma.vote(contest, "ABC").status() == 204
+    expect juma.vote(contest, "CAB").status() == 204
 
-    wrong: List<List<Int>> = [[], [1, 2], [1, 2, 2], [1, 2, 3, 1], [1, 2, 3, 9]]
-    for ranking in wrong {
-      expect refusal(juma.vote(contest, ranking)) == "400 bad_ranking"
+    for wrong in ["", "AB", "ABB", "ABCA", "ABCZ"] {
+      expect refusal(juma.vote(contest, wrong)) == "400 bad_ranking"
     }
 
     expect stored_ballots() == [["4", `{3,1,2}`]]
@@ -30,10 +29,10 @@ test "only the contest's judges vote" {
     (club, contest) = (new_club(), add_contest())
     _ = add_contest(People { judge_ids: [4, 5, 9] })
     for person in [club.speakers[0], club.chair, club.timer, club.visitor] {
-      expect person.vote(contest, [1, 2, 3]).status() == 403
+      expect person.vote(contest, "ABC").status() == 403
     }
 
-    expect secretary().vote(contest, [1, 2, 3]).status() == 403
+    expect secretary().vote(contest, "ABC").status() == 403
     expect stored_ballots().is_empty()
   })
 }

@@ -4,8 +4,8 @@ import tasks
 import server/scenarios
 import server/test_db
 import ./helpers {
-  People, Seat, add_contest, all_steps, broken_rule, club_with_steps, column, lettered, new_club,
-  refusal, secretary, settled, table_rows, with_server,
+  People, Seat, add_contest, all_steps, ballot_by, broken_rule, club_with_steps, column, ids_of,
+  initials_of, new_club, refusal, secretary, settled, table_rows, unanimous, with_server,
 }
 
 with scenarios
@@ -15,8 +15,9 @@ with scenarios
 test "the results list a speaker who was dropped after voting began, who gets no place or points" {
   with_server(() => {
     (club, contest) = (new_club(), add_contest())
-    club.hold(contest, [[3, 2, 1], [3, 2, 1], [3, 2, 1]], [300, 300])
-    expect club.chair.line_up(contest, People { speaker_ids: [1, 2] }).status() == 204
+    club.vote(contest, "CBA CBA CBA")
+    club.time(contest, "AB")
+    expect club.chair.line_up(contest, club.lineup("AB")).status() == 204
     expect club.chair.close(contest).status() == 204
 
     results = club.visitor.results(contest)
@@ -31,8 +32,9 @@ test "the results list a speaker who was dropped after voting began, who gets no
     expect column(table, "standings", "points") == [10, 8]
 
     other = add_contest()
-    expect club.chair.line_up(other, People { speaker_ids: [1, 2] }).status() == 204
-    club.hold(other, [[2, 1], [2, 1], [2, 1]], [300, 300])
+    expect club.chair.line_up(other, club.lineup("AB")).status() == 204
+    club.vote(other, "BA BA BA")
+    club.time(other, "AB")
     expect club.chair.close(other).status() == 204
     expect club.visitor.results(other).json_at("withdrawn") == "[]"
   })
@@ -55,7 +57,7 @@ test "every speaker who was on a cast ballot is in the results exactly once" (st
     for step in steps {
       match step {
         :votes(seat) => {
-          expect club.judges[seat].vote(contest, speakers).status() == 204
+          expect club.judges[seat].vote(contest, initials_of(speakers)).status() == 204
           ranked.extend(speakers)
         }
         :is_timed(seat, is_in_time) => {
@@ -79,7 +81,7 @@ test "every speaker who was on a cast ballot is in the results exactly once" (st
       }
     }
 
-    club.hold(contest, List.filled(3, speakers), [])
+    club.vote(contest, unanimous(initials_of(speakers)))
     ranked.extend(speakers)
     expect club.chair.close(contest).status() == 204
     results = secretary().results(contest)
@@ -95,12 +97,13 @@ test "a speaker whose drop races the first ballot is withdrawn exactly if they'r
   with_server(() => {
     (club, contest) = (new_club(), add_contest())
     statuses = simulate(only: [], () => tasks.map_index(2, at => match at {
-      0 => club.judges[0].vote(contest, [3, 2, 1]).status()
-      else => club.chair.line_up(contest, People { speaker_ids: [1, 2] }).status()
+      0 => club.judges[0].vote(contest, "CBA").status()
+      else => club.chair.line_up(contest, club.lineup("AB")).status()
     }))
 
     expect statuses == [204, 204] or statuses == [400, 204]
-    club.hold(contest, [[1, 2], [1, 2], [1, 2]], [300, 300])
+    club.vote(contest, "AB AB AB")
+    club.time(contest, "AB")
     expect club.chair.close(contest).status() == 204
     expect secretary().results(contest).int_at("withdrawn.size") == Int(statuses[0] == 204)
   })
@@ -110,8 +113,9 @@ test "the database won't lose a speaker from the results once voting has begun" 
   with_server(() => {
     (club, contest, cancelled) = (new_club(), add_contest(), add_contest())
     for path in [contest, cancelled] {
-      club.hold(path, [[3, 2, 1], [3, 2, 1], [3, 2, 1]], [300, 300])
-      expect club.chair.line_up(path, People { speaker_ids: [1, 2] }).status() == 204
+      club.vote(path, "CBA CBA CBA")
+      club.time(path, "AB")
+      expect club.chair.line_up(path, club.lineup("AB")).status() == 204
     }
 
     expect secretary().cancel(cancelled).status() == 204
@@ -135,12 +139,12 @@ test "the database won't lose a speaker from the results once voting has begun" 
 test "a speaker who is dropped and put back is placed where the ballots have her" {
   with_server(() => {
     (club, contest) = (new_club(), add_contest())
-    for id in [2, 3] { expect club.timer.time(contest, id, 300).status() == 204 }
-    club.hold(contest, lettered("ABC ABC BAC"), [])
-    expect club.keep(contest, "BC").status() == 204
-    expect club.keep(contest, "ABC").status() == 204
+    club.time(contest, "BC")
+    club.vote(contest, "ABC ABC BAC")
+    expect club.chair.line_up(contest, club.lineup("BC")).status() == 204
+    expect club.chair.line_up(contest, club.lineup("ABC")).status() == 204
     expect refusal(club.chair.close(contest)) == "409 time_missing"
-    club.hold(contest, [], [300])
+    club.time(contest, "A")
     expect club.chair.close(contest).status() == 204
 
     results = secretary().results(contest)
@@ -153,16 +157,16 @@ test "a speaker who is dropped and put back is placed where the ballots have her
 test "a speaker can't be put back if a ballot was cast without them, though another can" {
   with_server(() => {
     club = club_with_steps("[]")
-    contest = add_contest(People { speaker_ids: lettered("ABCD")[0] })
-    club.hold(contest, lettered("DCAB"), [])
-    expect club.keep(contest, "ABC").status() == 204
-    expect club.judges[1].vote(contest, [3, 1, 2]).status() == 204
-    expect club.keep(contest, "AB").status() == 204
-    expect refusal(club.keep(contest, "ABCD")) == "409 voting_has_begun"
-    expect club.keep(contest, "ABC").status() == 204
+    contest = add_contest(club.lineup("ABCD"))
+    club.vote(contest, "DCAB")
+    expect club.chair.line_up(contest, club.lineup("ABC")).status() == 204
+    expect club.judges[1].vote(contest, "CAB").status() == 204
+    expect club.chair.line_up(contest, club.lineup("AB")).status() == 204
+    expect refusal(club.chair.line_up(contest, club.lineup("ABCD"))) == "409 voting_has_begun"
+    expect club.chair.line_up(contest, club.lineup("ABC")).status() == 204
 
-    expect club.judges[2].vote(contest, [1, 2, 3]).status() == 204
-    club.hold(contest, [])
+    expect club.judges[2].vote(contest, "ABC").status() == 204
+    club.time(contest, "ABC")
     expect club.chair.close(contest).status() == 204
     results = secretary().results(contest)
     expect settled(results) == ["1 Chebet []", "2 Amina []", "3 Brian []"]
@@ -174,15 +178,15 @@ test "a speaker can't be put back once a ballot is replaced, or once she has off
   with_server(() => {
     (club, contest, other, spared) = (new_club(), add_contest(), add_contest(), add_contest())
     for path in [contest, other, spared] {
-      club.hold(path, lettered("ABC"), [])
+      club.vote(path, "ABC")
       expect club.chair.line_up(path, People { timer_id: 3, speaker_ids: [1, 2] }).status() == 204
     }
 
-    club.hold(contest, lettered("AB"), [])
-    expect refusal(club.keep(contest, "ABC")) == "409 voting_has_begun"
+    club.vote(contest, "AB")
+    expect refusal(club.chair.line_up(contest, club.lineup("ABC"))) == "409 voting_has_begun"
     expect club.speakers[2].time(other, 1, 300).status() == 204
-    expect refusal(club.keep(other, "ABC")) == "409 has_officiated"
-    expect refusal(club.judges[1].vote(spared, [1, 2, 3])) == "400 bad_ranking"
+    expect refusal(club.chair.line_up(other, club.lineup("ABC"))) == "409 has_officiated"
+    expect refusal(club.judges[1].vote(spared, "ABC")) == "400 bad_ranking"
     expect secretary().line_up(spared, People {}).status() == 204
     expect test_db.rows("select contest_id from withdrawal order by contest_id") == [["1"], ["2"]]
   })
@@ -192,11 +196,11 @@ test "of a ballot without a speaker and a line-up that puts her back that race, 
   seat = each(0, 1)
   with_server(() => {
     (club, contest) = (new_club(), add_contest())
-    club.hold(contest, lettered("ABC"), [])
-    expect club.keep(contest, "AB").status() == 204
+    club.vote(contest, "ABC")
+    expect club.chair.line_up(contest, club.lineup("AB")).status() == 204
     statuses = simulate(only: [], () => tasks.map_index(2, at => match at {
-      0 => club.judges[seat].vote(contest, [1, 2]).status()
-      else => club.keep(contest, "ABC").status()
+      0 => club.judges[seat].vote(contest, "AB").status()
+      else => club.chair.line_up(contest, club.lineup("ABC")).status()
     }))
 
     expect statuses == [204, 409] or statuses == [400, 204]
@@ -215,7 +219,7 @@ test "a speaker can be put back exactly until the next ballot, and it's as if th
   set_time_limit(5m)
   with_server(() => {
     club = club_with_steps(all_steps)
-    field = lettered("ABCD")[0]
+    field = ids_of("ABCD")
     (contest, twin) =
       (add_contest(People { speaker_ids: field }), add_contest(People { speaker_ids: field }))
     var out = Set<Int>(), missed_a_ballot = Set<Int>()
@@ -230,10 +234,10 @@ test "a speaker can be put back exactly until the next ballot, and it's as if th
     for step in first + steps + last {
       match step {
         :votes(seat, marks) => {
-          ranking = [0, 1, 2, 3].sorted_by(at => marks[at]).map(at => field[at])
-          expect club.judges[seat].vote(twin, ranking).status() == 204
-          expect club.judges[seat].vote(contest, ranking.filter(id => not out.has(id))).status()
-            == 204
+          ballot = ballot_by(marks)
+          closed_up = initials_of(ids_of(ballot).filter(id => not out.has(id)))
+          expect club.judges[seat].vote(twin, ballot).status() == 204
+          expect club.judges[seat].vote(contest, closed_up).status() == 204
           missed_a_ballot.add_all(out)
         }
         :drops(seat) | :puts_back(seat) => {
@@ -254,7 +258,7 @@ test "a speaker can be put back exactly until the next ballot, and it's as if th
     left = field.filter(id => not out.has(id))
     expect club.chair.line_up(twin, People { speaker_ids: left }).status() == 204
     for path in [contest, twin] {
-      for id in left { expect club.timer.time(path, id, 300).status() == 204 }
+      club.time(path, initials_of(left))
       expect club.chair.close(path).status() == 204
     }
 
