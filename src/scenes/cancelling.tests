@@ -1,8 +1,7 @@
 // Cancelling a contest.
-import tasks
 import server/scenarios
 import ./helpers {
-  People, add_contest, add_member, new_club, refusal, secretary, sign_in, stored_ballots,
+  People, add_contest, add_member, new_club, race, refusal, secretary, sign_in, stored_ballots,
   stored_contests, stranger, with_server,
 }
 
@@ -89,11 +88,14 @@ test "of a chair's cancellation and a close or a new chair that race, only one i
     (club, contest) = (new_club(), add_contest())
     club.vote(contest, "ABC ABC ABC")
     club.time(contest, "ABC")
-    statuses = simulate(only: [], () => tasks.map_index(2, at => match at {
-      0 => club.chair.cancel(contest).status()
-      _ if is_closing => club.chair.close(contest).status()
-      else => secretary().line_up(contest, People { chair_id: 9 }).status()
-    }))
+    statuses = race(
+      () => club.chair.cancel(contest),
+      () => if is_closing {
+        club.chair.close(contest)
+      } else {
+        secretary().line_up(contest, People { chair_id: 9 })
+      },
+    )
 
     expect statuses == [204, 404] or statuses == [if is_closing { 409 } else { 403 }, 204]
     expect secretary().get(contest).status() == if statuses[0] == 204 { 404 } else { 200 }

@@ -1,10 +1,9 @@
 // Closing a contest, and its results.
 import sql
-import tasks
 import server/scenarios { becomes_true }
 import ./helpers {
   People, add_contest, add_member, ballot_by, broken_rule, column, ids_of, is_refused_by_database,
-  new_club, refusal, secretary, stored_ballots, stranger, winners, with_server,
+  new_club, race_all, refusal, secretary, stored_ballots, stranger, winners, with_server,
 }
 
 with scenarios
@@ -143,11 +142,11 @@ test "a ballot or a time that races the close is either counted or refused" {
     (club, contest) = (new_club(), add_contest())
     club.vote(contest, "ABC ABC BAC")
     club.time(contest, "ABC")
-    statuses = simulate(only: [], () => tasks.map_index(4, at => match at {
-      0 => club.judges[0].vote(contest, "BAC").status()
-      1 => club.timer.time(contest, 3, 500).status()
-      else => club.chair.close(contest).status()
-    }))
+    statuses = race_all(4, at => match at {
+      0 => club.judges[0].vote(contest, "BAC")
+      1 => club.timer.time(contest, 3, 500)
+      else => club.chair.close(contest)
+    })
 
     expect statuses.all(status => status == 204 or status == 409)
     expect statuses[2..].sorted() == [204, 409]

@@ -1,8 +1,9 @@
 // What the scenes share. A helper that only one subject needs is beside that subject's tests.
 import json
 import sql
+import tasks
 import server/db { Schema }
-import server/scenarios { Reply, TestClient, anonymous, as_user }
+import server/scenarios { Reply, TestClient, anonymous, as_user, wait }
 import server/test_db
 import /src/database
 import /src/main
@@ -266,6 +267,52 @@ pub fn Person.perform(self, duty: Duty, contest: Str) -> Reply {
   }
 }
 
+// ## Races
+
+// Runs both at the same time, and returns their results. The test is run again for other orders.
+pub fn at_once<A, B>(first: fn() -> A, second: concurrent fn() -> B) -> (A, B) {
+  simulate(only: [], () => tasks.all(first, second))
+}
+
+// Sends `count` requests in the same way, and returns their statuses.
+pub fn race_all(count: Int, send: concurrent fn(Int) -> Reply) -> List<Int> {
+  simulate(only: [], () => tasks.map_index(count, at => send(at).status()))
+}
+
+pub fn race(first: concurrent fn() -> Reply, second: concurrent fn() -> Reply) -> List<Int> {
+  race_all(2, at => if at == 0 { first() } else { second() })
+}
+
+// Makes any update of a season wait. A transaction can't sleep, so this one keeps itself busy.
+fn lock_seasons(length: Duration) {
+  until = Clock.monotonic() + length
+  with db.Pool = db.new_pool(), db.Db = test_db.of_scene() {
+    db.transaction(tx => {
+      while Clock.monotonic() < until { _ = tx.execute_all<Int>("select id from season for share") }
+    })
+  }
+}
+
+// Runs `meanwhile` after a change to a season has made its checks, and before it can save. Returns
+// the change's reply.
+pub fn interrupt_season_change(
+  change: concurrent fn() -> Reply,
+  meanwhile: concurrent fn(),
+) -> Reply {
+  (_, reply, _) = tasks.all(
+    () => lock_seasons(200ms),
+    () => {
+      wait(50ms)
+      change()
+    },
+    () => {
+      wait(100ms)
+      meanwhile()
+    },
+  )
+  reply
+}
+
 // ## Reading replies
 
 // Returns the status of a refusal, and its code.
@@ -387,14 +434,4 @@ pub fn add_past_contests(count: Int) {
     "insert into judge select id, generate_series(4, 6) from contest where title = 'Past'",
   ]) is none
   expect broken_rule(["update contest set is_closed = true where title = 'Past'"]) is none
-}
-
-// Makes any update of a season wait. A transaction can't sleep, so this one keeps itself busy.
-pub fn lock_seasons(length: Duration) {
-  until = Clock.monotonic() + length
-  with db.Pool = db.new_pool(), db.Db = test_db.of_scene() {
-    db.transaction(tx => {
-      while Clock.monotonic() < until { _ = tx.execute_all<Int>("select id from season for share") }
-    })
-  }
 }

@@ -1,8 +1,8 @@
 // Changing a contest's line-up, and when it's too late to.
-import tasks
 import server/scenarios
 import ./helpers {
-  People, add_contest, add_member, broken_rule, column, new_club, refusal, secretary, with_server,
+  People, add_contest, add_member, at_once, broken_rule, column, new_club, race, refusal, secretary,
+  with_server,
 }
 
 with scenarios
@@ -53,10 +53,10 @@ test "absentees can be dropped, but no ballot or speech can, and nobody joins la
 test "of a first ballot and a late speaker that race, only one is accepted" {
   with_server(() => {
     (club, contest) = (new_club(), add_contest())
-    statuses = simulate(only: [], () => tasks.map_index(2, at => match at {
-      0 => club.judges[0].vote(contest, "ABC").status()
-      else => club.chair.line_up(contest, club.lineup("ABCZ")).status()
-    }))
+    statuses = race(
+      () => club.judges[0].vote(contest, "ABC"),
+      () => club.chair.line_up(contest, club.lineup("ABCZ")),
+    )
 
     expect statuses == [204, 409] or statuses == [400, 204]
   })
@@ -150,15 +150,12 @@ test "the database won't add a judge to a contest that has a ballot" {
 test "of a first ballot and a change of judge that race, the change is never the later" {
   with_server(() => {
     (club, contest) = (new_club(), add_contest())
-    (status, once_cast) = simulate(
-      only: [],
-      () => tasks.all(
-        () => secretary().line_up(contest, People { judge_ids: [4, 5, 9] }).status(),
-        () => {
-          club.vote(contest, "ABC")
-          column(secretary().get(contest), "judges", "id")
-        },
-      ),
+    (status, once_cast) = at_once(
+      () => secretary().line_up(contest, People { judge_ids: [4, 5, 9] }).status(),
+      () => {
+        club.vote(contest, "ABC")
+        column(secretary().get(contest), "judges", "id")
+      },
     )
 
     expect column(secretary().get(contest), "judges", "id") == once_cast
@@ -170,10 +167,10 @@ test "the panel doesn't grow again by a line-up that races a judge's drop" {
   with_server(() => {
     (club, contest) = (new_club(), add_contest(People { judge_ids: [4, 5, 6, 9] }))
     expect club.judges[0].vote(contest, "ABC").status() == 204
-    statuses = simulate(only: [], () => tasks.map_index(2, at => match at {
-      0 => club.chair.line_up(contest, People {}).status()
-      else => secretary().line_up(contest, People { judge_ids: [4, 5, 6, 9] }).status()
-    }))
+    statuses = race(
+      () => club.chair.line_up(contest, People {}),
+      () => secretary().line_up(contest, People { judge_ids: [4, 5, 6, 9] }),
+    )
 
     expect statuses == [204, 204] or statuses == [204, 409]
     expect column(secretary().get(contest), "judges", "id") == [4, 5, 6]

@@ -1,10 +1,9 @@
 // Keeping those who have officiated in a contest from speaking in it.
 import sql
-import tasks
 import server/scenarios
 import ./helpers {
-  Duty, People, Person, add_contest, add_member, broken_rule, column, new_club, refusal, secretary,
-  with_server,
+  Duty, People, Person, add_contest, add_member, broken_rule, column, new_club, race, refusal,
+  secretary, with_server,
 }
 
 with scenarios
@@ -162,10 +161,8 @@ test "of an official's first act and a line-up that has them speak that race, on
     (club, contest) = (new_club(), add_contest())
     (official, mumbi) = (club.whose(duty), add_member("Mumbi"))
     people = People { chair_id: mumbi.id, timer_id: 9, speaker_ids: [1, 2, 3, official.id] }
-    statuses = simulate(only: [], () => tasks.map_index(2, at => match at {
-      0 => official.perform(duty, contest).status()
-      else => secretary().line_up(contest, people).status()
-    }))
+    statuses =
+      race(() => official.perform(duty, contest), () => secretary().line_up(contest, people))
 
     expect statuses == [204, 409] or statuses == [403, 204]
   })

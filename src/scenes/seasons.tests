@@ -1,9 +1,8 @@
 // Starting a season, its table, its limit of contests and its close.
-import tasks
 import server/scenarios
 import ./helpers {
   add_contest, add_member, add_past_contests, bad_field, broken_rule, column, contest_body,
-  contest_rows, is_refused_by_database, new_club, refusal, secretary, stranger, with_server,
+  contest_rows, is_refused_by_database, new_club, race, refusal, secretary, stranger, with_server,
 }
 
 with scenarios
@@ -182,10 +181,8 @@ test "the database keeps contests out of a closed season, and won't close one th
 test "a season never closes with a contest that was added at the same time" {
   with_server(() => {
     new_club().hold("ABC ABC ABC")
-    statuses = simulate(only: [], () => tasks.map_index(2, at => match at {
-      0 => secretary().close_season().status()
-      else => secretary().post("/contests", contest_body()).status()
-    }))
+    statuses =
+      race(() => secretary().close_season(), () => secretary().post("/contests", contest_body()))
 
     expect statuses == [200, 409] or statuses == [409, 201]
   })

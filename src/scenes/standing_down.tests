@@ -1,11 +1,10 @@
 // Speakers who can't represent the club.
 import sql
-import tasks
-import server/scenarios { kill, start, wait }
+import server/scenarios { kill, start }
 import ./helpers {
-  Club, Person, Seat, Wish, add_contest, add_member, add_past_contests, ballot_by, broken_rule,
-  column, contest_body, leader_id, lock_seasons, new_club, refusal, secretary, stranger, table_rows,
-  unanimous, with_server,
+  Club, Person, Seat, Wish, add_contest, add_member, add_past_contests, at_once, ballot_by,
+  broken_rule, column, contest_body, interrupt_season_change, leader_id, new_club, race_all,
+  refusal, secretary, stranger, table_rows, unanimous, with_server,
 }
 
 with scenarios
@@ -186,10 +185,7 @@ test "a wish to stand down or take it back that races the close is either follow
   wish = each(Wish.all)
   with_server(() => {
     amina = club_before(wish).speakers[0]
-    (asked, closed) = simulate(
-      only: [],
-      () => tasks.all(() => amina.ask(wish, amina.id), () => secretary().close_season()),
-    )
+    (asked, closed) = at_once(() => amina.ask(wish, amina.id), () => secretary().close_season())
 
     expect asked.status() == 204 or refusal(asked) == "409 season_closed"
     has_stood_down = (wish is :stand_down) == (asked.status() == 204)
@@ -202,26 +198,22 @@ test "a close follows a speaker who stands down or takes it back between its che
   wish = each(Wish.all)
   with_server(() => {
     amina = club_before(wish).speakers[0]
-    _ = tasks.map_index(3, at => {
-      wait(50ms * at)
-      match at {
-        0 => lock_seasons(200ms)
-        1 => expect secretary().close_season().int_at("representative_id")
-          == if wish is :stand_down { 2 } else { 1 }
-        else => expect amina.ask(wish, amina.id).status() == 204
-      }
-    })
+    closed = interrupt_season_change(
+      () => secretary().close_season(),
+      () => { expect amina.ask(wish, amina.id).status() == 204 },
+    )
+    expect closed.int_at("representative_id") == if wish is :stand_down { 2 } else { 1 }
   })
 }
 
 test "speakers and the secretary who stand down at the same time are all accepted" {
   with_server(() => {
     club = club_after(["ABC"])
-    statuses = simulate(only: [], () => tasks.map_index(3, at => match at {
-      0 => club.speakers[0].ask(:stand_down, 1).status()
-      1 => club.speakers[1].ask(:stand_down, 2).status()
-      else => secretary().ask(:stand_down, 1).status()
-    }))
+    statuses = race_all(3, at => match at {
+      0 => club.speakers[0].ask(:stand_down, 1)
+      1 => club.speakers[1].ask(:stand_down, 2)
+      else => secretary().ask(:stand_down, 1)
+    })
 
     expect statuses == [204, 204, 204]
     expect table_rows() == ["1 Amina 10 true", "2 Brian 8 true", "3 Chebet 6 false"]

@@ -1,9 +1,9 @@
 // A season's tie-breaks.
-import tasks
-import server/scenarios { kill, start, wait }
+import server/scenarios { kill, start }
 import ./helpers {
-  Club, add_contest, add_member, all_steps, broken_rule, club_with_steps, column, explanation_at,
-  lock_seasons, new_club, refusal, secretary, settled, shown_steps, winners, with_server,
+  Club, add_contest, add_member, all_steps, at_once, broken_rule, club_with_steps, column,
+  explanation_at, interrupt_season_change, new_club, refusal, secretary, settled, shown_steps,
+  winners, with_server,
 }
 
 with scenarios
@@ -72,15 +72,12 @@ test "the database keeps a season's tie-breaks once it has a closed contest" {
 test "tie-breaks that race the first ballot don't change once that's accepted" {
   with_server(() => {
     (club, contest) = (new_club(), add_contest())
-    (status, once_cast) = simulate(
-      only: [],
-      () => tasks.all(
-        () => secretary().set_steps(all_steps).status(),
-        () => {
-          club.vote(contest, "ABC")
-          secretary().get("/seasons").json_at("items.0.tie_breaks")
-        },
-      ),
+    (status, once_cast) = at_once(
+      () => secretary().set_steps(all_steps).status(),
+      () => {
+        club.vote(contest, "ABC")
+        secretary().get("/seasons").json_at("items.0.tie_breaks")
+      },
     )
 
     expect shown_steps(1) == once_cast
@@ -91,15 +88,11 @@ test "tie-breaks that race the first ballot don't change once that's accepted" {
 test "tie-breaks are refused if the first ballot is cast between their check and their saving" {
   with_server(() => {
     (club, contest) = (new_club(), add_contest())
-    _ = tasks.map_index(3, at => {
-      wait(50ms * at)
-      match at {
-        0 => lock_seasons(200ms)
-        1 => expect refusal(secretary().set_steps(all_steps)) == "409 voting_has_begun"
-        else => club.vote(contest, "ABC")
-      }
-    })
-
+    reply = interrupt_season_change(
+      () => secretary().set_steps(all_steps),
+      () => club.vote(contest, "ABC"),
+    )
+    expect refusal(reply) == "409 voting_has_begun"
     expect shown_steps(1) == "[]"
   })
 }

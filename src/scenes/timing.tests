@@ -1,10 +1,9 @@
 // Recording how long each speaker spoke.
 import sql
-import tasks
 import server/scenarios { kill, start }
 import ./helpers {
   People, Seat, add_contest, add_member, bad_field, broken_rule, column, contest_body,
-  expect_timings, initials_of, new_club, refusal, secretary, settled, sign_in, table_rows,
+  expect_timings, initials_of, new_club, race_all, refusal, secretary, settled, sign_in, table_rows,
   unanimous, winners, with_server,
 }
 
@@ -111,9 +110,7 @@ test "timings that are sent at the same time are all kept, but a repeat only onc
   with_server(() => {
     (club, contest) = (new_club(), add_contest())
     sent = [(1, 300), (1, 310), (2, 300), (2, 300)]
-    statuses = simulate(only: [], () => tasks.map_index(4, at => {
-      club.timer.time(contest, sent[at].0, sent[at].1).status()
-    }))
+    statuses = race_all(4, at => { club.timer.time(contest, sent[at].0, sent[at].1) })
 
     expect statuses == [204, 204, 204, 204]
     shown = secretary().get(contest)

@@ -2,8 +2,8 @@
 import tasks
 import server/scenarios { wait }
 import ./helpers {
-  Duty, Person, add_contest, add_member, named, new_club, refusal, secretary, sign_in,
-  stored_ballots, stored_contests, stranger, with_server,
+  Duty, Person, add_contest, add_member, at_once, named, new_club, race, refusal, secretary,
+  sign_in, stored_ballots, stored_contests, stranger, with_server,
 }
 
 with scenarios
@@ -58,13 +58,15 @@ test "of two requests to replace a token by that same token, only one is accepte
   slowness = each(500ms, 0s)
   with_server(() => {
     juma = add_member("Juma")
-    replies = simulate(only: [], () => tasks.map_index(2, at => {
-      if at == 0 { return juma.slowly(slowness).post("/members/1/token", `{}`) }
+    (first, second) = at_once(
+      () => juma.slowly(slowness).post("/members/1/token", `{}`),
+      () => {
+        wait(slowness / 2)
+        juma.ask_for_token(juma.id)
+      },
+    )
 
-      wait(slowness / 2)
-      juma.ask_for_token(juma.id)
-    }))
-
+    replies = [first, second]
     expect replies.map(reply => reply.status()).sorted() == [201, 401]
     for given in replies.filter(reply => reply.status() == 201) {
       expect juma.with_new_token(given).is_signed_in()
@@ -106,22 +108,19 @@ test "once the secretary or a member is told that a token has ended, it changes 
     if duty is :stand_down | :take_back { club.hold("ABC ABC ABC") }
     if duty is :take_back { expect club.speakers[0].ask(:stand_down, 1).status() == 204 }
     (person, at_first) = (club.whose(duty).slowly(slowness), stored_contests())
-    (status, once_ended) = simulate(
-      only: [],
-      () => tasks.all(
-        () => person.perform(duty, contest).status(),
-        () => {
-          wait(slowness / 2)
-          ended = match ending {
-            :replaced_by_secretary => secretary().ask_for_token(person.id)
-            :replaced_by_member => club.whose(duty).ask_for_token(person.id)
-            :revoked => secretary().end_token(person.id)
-          }
+    (status, once_ended) = at_once(
+      () => person.perform(duty, contest).status(),
+      () => {
+        wait(slowness / 2)
+        ended = match ending {
+          :replaced_by_secretary => secretary().ask_for_token(person.id)
+          :replaced_by_member => club.whose(duty).ask_for_token(person.id)
+          :revoked => secretary().end_token(person.id)
+        }
 
-          expect ended.status() == if ending is :revoked { 204 } else { 201 }
-          stored_contests()
-        },
-      ),
+        expect ended.status() == if ending is :revoked { 204 } else { 201 }
+        stored_contests()
+      },
     )
 
     expect stored_contests() == once_ended
@@ -232,10 +231,7 @@ test "once a judge has replaced their token and voted, nobody else can replace t
 test "of a judge's ballot and the secretary's new token for them that race, only one is accepted" {
   with_server(() => {
     (club, contest) = (new_club(), add_contest())
-    statuses = simulate(only: [], () => tasks.map_index(2, at => match at {
-      0 => club.judges[0].vote(contest, "ABC").status()
-      else => secretary().ask_for_token(4).status()
-    }))
+    statuses = race(() => club.judges[0].vote(contest, "ABC"), () => secretary().ask_for_token(4))
 
     expect statuses == [204, 409] or statuses == [401, 201]
     expect stored_ballots().size == Int(statuses[0] == 204)

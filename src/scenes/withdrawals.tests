@@ -1,11 +1,10 @@
 // Speakers who are dropped once voting has begun.
 import sql
-import tasks
 import server/scenarios
 import server/test_db
 import ./helpers {
   People, Seat, add_contest, all_steps, ballot_by, broken_rule, club_with_steps, column, ids_of,
-  initials_of, new_club, refusal, secretary, settled, table_rows, unanimous, with_server,
+  initials_of, new_club, race, refusal, secretary, settled, table_rows, unanimous, with_server,
 }
 
 with scenarios
@@ -96,10 +95,10 @@ test "every speaker who was on a cast ballot is in the results exactly once" (st
 test "a speaker whose drop races the first ballot is withdrawn exactly if they're on that ballot" {
   with_server(() => {
     (club, contest) = (new_club(), add_contest())
-    statuses = simulate(only: [], () => tasks.map_index(2, at => match at {
-      0 => club.judges[0].vote(contest, "CBA").status()
-      else => club.chair.line_up(contest, club.lineup("AB")).status()
-    }))
+    statuses = race(
+      () => club.judges[0].vote(contest, "CBA"),
+      () => club.chair.line_up(contest, club.lineup("AB")),
+    )
 
     expect statuses == [204, 204] or statuses == [400, 204]
     club.vote(contest, "AB AB AB")
@@ -198,10 +197,10 @@ test "of a ballot without a speaker and a line-up that puts her back that race, 
     (club, contest) = (new_club(), add_contest())
     club.vote(contest, "ABC")
     expect club.chair.line_up(contest, club.lineup("AB")).status() == 204
-    statuses = simulate(only: [], () => tasks.map_index(2, at => match at {
-      0 => club.judges[seat].vote(contest, "AB").status()
-      else => club.chair.line_up(contest, club.lineup("ABC")).status()
-    }))
+    statuses = race(
+      () => club.judges[seat].vote(contest, "AB"),
+      () => club.chair.line_up(contest, club.lineup("ABC")),
+    )
 
     expect statuses == [204, 409] or statuses == [400, 204]
   })
