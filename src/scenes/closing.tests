@@ -1,9 +1,8 @@
 // Closing a contest, and its results.
-import sql
 import server/scenarios { becomes_true }
 import ./helpers {
-  People, add_contest, add_member, ballot_by, broken_rule, column, ids_of, is_refused_by_database,
-  new_club, race_all, refusal, secretary, stored_ballots, stranger, winners, with_server,
+  People, add_contest, add_member, ballot_by, broken_link, broken_rule, column, expect_broken_rules,
+  ids_of, new_club, race_all, refusal, secretary, stored_ballots, stranger, winners, with_server,
 }
 
 with scenarios
@@ -77,17 +76,21 @@ test "the database refuses to change a result" {
     club.vote(contest, "ABC ABC ABC")
     club.time(contest, "AB")
     club.time(contest, "C", seconds: 500)
-    expect is_refused_by_database("insert into placement values (1, 1, 1, 1, 3)")
-    expect is_refused_by_database("update contest set is_closed = true")
+    expect_broken_rules([
+      ("insert into placement values (1, 1, 1, 1, 3)", "placed_once_closed_if_in_time"),
+      ("update contest set is_closed = true", "placed_once_closed_if_in_time"),
+    ])
 
     expect club.chair.close(contest).status() == 204
-    expect is_refused_by_database("update contest set chair_id = 9")
-    expect is_refused_by_database("delete from contest")
-    expect is_refused_by_database("update speech set seconds = 301 where speaker_id = 1")
-    expect is_refused_by_database("update placement set place = 1")
-    expect is_refused_by_database("delete from placement where speaker_id = 1")
-    expect is_refused_by_database("insert into placement values (1, 3, 3, 3, 3)")
-    expect is_refused_by_database("insert into ballot values (1, 4, array[1, 2, 3])")
+    expect_broken_rules([
+      ("update contest set chair_id = 9", "closed_contest_is_final"),
+      ("delete from contest", broken_link),
+      ("update speech set seconds = 301 where speaker_id = 1", "closed_time_is_final"),
+      ("update placement set place = 1", "placement_is_final"),
+      ("delete from placement where speaker_id = 1", "placed_once_closed_if_in_time"),
+      ("insert into placement values (1, 3, 3, 3, 3)", "placed_once_closed_if_in_time"),
+      ("insert into ballot values (1, 4, array[1, 2, 3])", "no_ballot_outlasts_closing"),
+    ])
   })
 }
 
@@ -104,7 +107,7 @@ test "the database keeps a closed contest's judges, speeches and placings as the
     // Members 10 and 11 are only in contest 2, which stays open.
     _ = (add_member("Baraka"), add_member("Neema"))
     _ = add_contest(People { judge_ids: [4, 5, 6, 10], speaker_ids: [1, 11] })
-    writes: List<(sql.Statement, Text)> = [
+    expect_broken_rules([
       ("insert into judge values (1, 10)", "closed_contest_gains_no_judge"),
       ("delete from judge where judge_id = 9", "closed_contest_loses_no_judge"),
       ("update judge set judge_id = 10 where judge_id = 9", "judge_is_never_edited"),
@@ -113,13 +116,9 @@ test "the database keeps a closed contest's judges, speeches and placings as the
       ("insert into speech values (1, 11, 4, 500)", "closed_contest_gains_no_speech"),
       ("delete from speech where speaker_id = 3", "closed_contest_loses_no_speech"),
       ("update speech set seconds = 501 where speaker_id = 3", "closed_time_is_final"),
-      (
-        "update speech set contest_id = 2 where speaker_id = 3",
-        "a link to another record doesn't allow this change",
-      ),
+      ("update speech set contest_id = 2 where speaker_id = 3", broken_link),
       ("update speech set contest_id = 1 where speaker_id = 11", "speech_stays_in_its_contest"),
-    ]
-    for (write, rule) in writes { expect broken_rule([write]) == rule }
+    ])
 
     expect broken_rule([
       "delete from placement where speaker_id = 2",

@@ -392,16 +392,8 @@ pub fn stored_contests() -> List<List<Text?>> {
     + test_db.rows("select * from stand_down order by season_id, speaker_id")
 }
 
-// Writes straight to the database, as a route with a bug might.
-pub fn is_refused_by_database(statement: sql.Statement) -> Bool {
-  with db.Pool = db.new_pool(), db.Db = test_db.of_scene() {
-    db.transaction(tx => tx.execute(statement)) catch _ { return true }
-  }
-
-  false
-}
-
-// Sends these in one transaction, and returns the name of the rule that refuses them, if any does.
+// Sends these straight to the database in one transaction, as a route with a bug might. Returns the
+// name of the rule that refuses them, if any does.
 pub fn broken_rule(statements: [sql.Statement]) -> Text? {
   with db.Pool = db.new_pool(), db.Db = test_db.of_scene() {
     db.transaction(tx => {
@@ -413,6 +405,14 @@ pub fn broken_rule(statements: [sql.Statement]) -> Text? {
   }
 
   none
+}
+
+// What `broken_rule` returns for a foreign key, which has no name.
+pub const broken_link: Str = "a link to another record doesn't allow this change"
+
+// Sends each write by itself, and expects it to break the rule beside it.
+pub fn expect_broken_rules(writes: [(sql.Statement, Text)]) {
+  for (write, rule) in writes { expect broken_rule([write]) == rule }
 }
 
 // Adds contest 2, with none of a handler's checks.

@@ -1,9 +1,8 @@
 // Keeping those who have officiated in a contest from speaking in it.
-import sql
 import server/scenarios
 import ./helpers {
-  Duty, People, Person, add_contest, add_member, broken_rule, column, new_club, race, refusal,
-  secretary, with_server,
+  Duty, People, Person, add_contest, add_member, column, expect_broken_rules, new_club, race,
+  refusal, secretary, with_server,
 }
 
 with scenarios
@@ -79,14 +78,13 @@ test "the database won't give an official a speech, or forget that they were one
   with_server(() => {
     (club, contest) = (new_club(), add_contest())
     club.time(contest, "A")
-    writes: List<(sql.Statement, Text)> = [
+    expect_broken_rules([
       ("insert into speech values (1, 8, 4)", "official_has_no_speech"),
       ("update speech set speaker_id = 8 where speaker_id = 3", "official_has_no_speech"),
       ("insert into official values (1, 2)", "official_has_no_speech"),
       ("update official set member_id = 9", "official_is_never_edited"),
       ("delete from official", "official_stays_unless_cancelled"),
-    ]
-    for (write, rule) in writes { expect broken_rule([write]) == rule }
+    ])
 
     expect secretary().cancel(contest).status() == 204
   })

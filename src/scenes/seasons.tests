@@ -2,7 +2,7 @@
 import server/scenarios
 import ./helpers {
   add_contest, add_member, add_past_contests, bad_field, broken_rule, column, contest_body,
-  contest_rows, is_refused_by_database, new_club, race, refusal, secretary, stranger, with_server,
+  contest_rows, new_club, race, refusal, secretary, stranger, with_server,
 }
 
 with scenarios
@@ -159,7 +159,7 @@ test "closing a season names its leader as the representative, for good" {
     expect club.visitor.season_table().int_at("representative_id") == 2
     expect refusal(secretary().close_season()) == "409 season_closed"
     expect refusal(secretary().post("/contests", contest_body())) == "409 season_closed"
-    expect is_refused_by_database("update season set representative_id = 1")
+    expect broken_rule(["update season set representative_id = 1"]) == "representative_is_final"
   })
 }
 

@@ -1,10 +1,9 @@
 // Speakers who can't represent the club.
-import sql
 import server/scenarios { kill, start }
 import ./helpers {
   Club, Person, Seat, Wish, add_contest, add_member, add_past_contests, at_once, ballot_by,
-  broken_rule, column, contest_body, interrupt_season_change, leader_id, new_club, race_all,
-  refusal, secretary, stranger, table_rows, unanimous, with_server,
+  broken_rule, column, contest_body, expect_broken_rules, interrupt_season_change, leader_id,
+  new_club, race_all, refusal, secretary, stranger, table_rows, unanimous, with_server,
 }
 
 with scenarios
@@ -285,11 +284,10 @@ test "the database won't name a speaker who has stood down, or change who has on
       == "representative_has_not_stood_down"
 
     expect secretary().close_season().int_at("representative_id") == 2
-    writes: List<(sql.Statement, Text)> = [
+    expect_broken_rules([
       ("insert into stand_down values (1, 3)", "closed_season_gains_no_stand_down"),
       ("delete from stand_down", "closed_season_loses_no_stand_down"),
       ("update stand_down set speaker_id = 3", "stand_down_is_never_edited"),
-    ]
-    for (write, rule) in writes { expect broken_rule([write]) == rule }
+    ])
   })
 }

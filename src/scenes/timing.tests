@@ -1,10 +1,9 @@
 // Recording how long each speaker spoke.
-import sql
 import server/scenarios { kill, start }
 import ./helpers {
   People, Seat, add_contest, add_member, bad_field, broken_rule, column, contest_body,
-  expect_timings, initials_of, new_club, race_all, refusal, secretary, settled, sign_in, table_rows,
-  unanimous, winners, with_server,
+  expect_broken_rules, expect_timings, initials_of, new_club, race_all, refusal, secretary, settled,
+  sign_in, table_rows, unanimous, winners, with_server,
 }
 
 with scenarios
@@ -127,7 +126,7 @@ test "the database keeps a speaker's timings, and won't change their time withou
 
     expect secretary().cancel(cancelled).status() == 204
     club.time(contest, "A")
-    writes: List<(sql.Statement, Text)> = [
+    expect_broken_rules([
       ("update speech set seconds = 451 where speaker_id = 1", "time_is_the_last_timing"),
       ("update speech set seconds = null where speaker_id = 1", "time_is_the_last_timing"),
       ("update speech set seconds = 300 where speaker_id = 2", "time_is_the_last_timing"),
@@ -135,8 +134,7 @@ test "the database keeps a speaker's timings, and won't change their time withou
       ("update timing set timer_id = 9", "timing_is_never_edited"),
       ("delete from timing where number = 1", "timing_stays_unless_cancelled"),
       ("delete from speech where speaker_id = 1", "timing_stays_unless_cancelled"),
-    ]
-    for (write, rule) in writes { expect broken_rule([write]) == rule }
+    ])
 
     club.vote(contest, "ABC ABC ABC")
     club.time(contest, "ABC")

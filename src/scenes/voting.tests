@@ -1,8 +1,8 @@
 // Casting a ballot.
 import server/scenarios
 import ./helpers {
-  People, add_contest, is_refused_by_database, new_club, refusal, secretary, stored_ballots,
-  with_server,
+  People, add_contest, broken_link, broken_rule, expect_broken_rules, new_club, refusal, secretary,
+  stored_ballots, with_server,
 }
 
 with scenarios
@@ -40,10 +40,12 @@ test "only the contest's judges vote" {
 test "the database refuses a ballot that misses a speaker or has no judge" {
   with_server(() => {
     _ = (new_club(), add_contest())
-    expect not is_refused_by_database("insert into ballot values (1, 4, array[1, 2, 3])")
-    expect is_refused_by_database("insert into ballot values (1, 5, array[1, 2, 2])")
-    expect is_refused_by_database("insert into ballot values (1, 9, array[1, 2, 3])")
-    expect is_refused_by_database("insert into speech values (1, 9, 4)")
-    expect is_refused_by_database("delete from judge where judge_id = 4")
+    expect broken_rule(["insert into ballot values (1, 4, array[1, 2, 3])"]) is none
+    expect_broken_rules([
+      ("insert into ballot values (1, 5, array[1, 2, 2])", "ballot_ranks_each_speaker_once"),
+      ("insert into ballot values (1, 9, array[1, 2, 3])", broken_link),
+      ("insert into speech values (1, 9, 4)", "ballot_ranks_each_speaker_once"),
+      ("delete from judge where judge_id = 4", broken_link),
+    ])
   })
 }

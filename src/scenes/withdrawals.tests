@@ -1,10 +1,10 @@
 // Speakers who are dropped once voting has begun.
-import sql
 import server/scenarios
 import server/test_db
 import ./helpers {
-  People, Seat, add_contest, all_steps, ballot_by, broken_rule, club_with_steps, column, ids_of,
-  initials_of, new_club, race, refusal, secretary, settled, table_rows, unanimous, with_server,
+  People, Seat, add_contest, all_steps, ballot_by, broken_rule, club_with_steps, column,
+  expect_broken_rules, ids_of, initials_of, new_club, race, refusal, secretary, settled, table_rows,
+  unanimous, with_server,
 }
 
 with scenarios
@@ -118,14 +118,13 @@ test "the database won't lose a speaker from the results once voting has begun" 
     }
 
     expect secretary().cancel(cancelled).status() == 204
-    writes: List<(sql.Statement, Text)> = [
+    expect_broken_rules([
       ("delete from speech where speaker_id = 2", "speaker_dropped_late_is_withdrawn"),
       ("insert into withdrawal values (1, 2)", "withdrawn_speaker_has_no_speech"),
       ("insert into speech values (1, 3, 3)", "withdrawn_speaker_has_no_speech"),
       ("update withdrawal set speaker_id = 9", "withdrawal_is_never_edited"),
       ("delete from withdrawal", "withdrawal_stays_unless_put_back"),
-    ]
-    for (write, rule) in writes { expect broken_rule([write]) == rule }
+    ])
 
     expect club.chair.close(contest).status() == 204
     expect broken_rule(["insert into withdrawal values (1, 9)"])
