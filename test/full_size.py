@@ -16,6 +16,8 @@ SECRETARY = "the-secretary's-token-for-this-script"
 LIMITS = {"min_seconds": 270, "max_seconds": 450}
 POINTS = [10, 8, 6, 5, 4, 3, 2]
 BEST_OF = 5
+MAX_SPEAKERS = 50
+MAX_JUDGES = 100
 STEPS = ["head_to_head", "majority_sum", "later_places"]
 rng = random.Random(1)
 pool = ThreadPoolExecutor(100)
@@ -60,6 +62,34 @@ def add_member(n):
     return member
 
 
+class Club:
+    """A new season with new members, by default as many as the largest contest has."""
+
+    def __init__(self, season_name, judges=MAX_JUDGES, speakers=MAX_SPEAKERS, **settings):
+        self.chair, self.timer, *others = [add_member(n) for n in range(2 + judges + speakers)]
+        self.judges, self.speakers = others[:judges], others[judges:]
+        self.start_season(season_name, **settings)
+
+    def start_season(self, name, **settings):
+        self.season = call("secretary", "POST", "/seasons", {"name": name, **settings})["id"]
+
+    def lineup(self, **changes):
+        everyone = dict(chair_id=self.chair, timer_id=self.timer, judge_ids=self.judges, speaker_ids=self.speakers)
+        return {**everyone, **changes}
+
+    def new_contest(self, lineup):
+        return {"season_id": self.season, "title": "Final", "held_on": "2027-03-02", "limits": LIMITS, "lineup": lineup}
+
+    def add_contest(self, lineup):
+        """Returns the new contest's path."""
+        return f"/contests/{call('secretary', 'POST', '/contests', self.new_contest(lineup))['id']}"
+
+    def close(self, contest):
+        """Returns the contest's results."""
+        call(self.chair, "POST", f"{contest}/close")
+        return call(self.speakers[0], "GET", f"{contest}/results")
+
+
 def expected_places(lengths, ballots):
     eligible = [speaker for speaker, seconds in lengths.items() if 270 <= seconds <= 450]
     closed_up = [[speaker for speaker in ballot if speaker in eligible] for ballot in ballots]
@@ -71,23 +101,18 @@ def expected_places(lengths, ballots):
     return {speaker: 1 + sum(other < key for other in keys.values()) for speaker, key in keys.items()}
 
 
-def new_contest(lineup):
-    return {"season_id": 1, "title": "Final", "held_on": "2027-03-02", "limits": LIMITS, "lineup": lineup}
-
-
-def hold(lineup):
+def hold(club, lineup):
     """Holds a contest, with its ballots and times all sent at once, and returns the places."""
-    contest = f"/contests/{call('secretary', 'POST', '/contests', new_contest(lineup))['id']}"
+    contest = club.add_contest(lineup)
     speakers = lineup["speaker_ids"]
     lengths = {speaker: rng.randint(265, 455) for speaker in speakers}
     ballots = {judge: rng.sample(speakers, len(speakers)) for judge in lineup["judge_ids"]}
     writes = [(judge, "PUT", f"{contest}/ballot", {"ranking": ballot}) for judge, ballot in ballots.items()]
     for speaker, seconds in lengths.items():
-        writes.append((lineup["timer_id"], "PUT", f"{contest}/times/{speaker}", {"seconds": seconds}))
+        writes.append((club.timer, "PUT", f"{contest}/times/{speaker}", {"seconds": seconds}))
     list(pool.map(lambda write: call(*write), writes))
 
-    call(lineup["chair_id"], "POST", f"{contest}/close")
-    results = call(speakers[0], "GET", f"{contest}/results")
+    results = club.close(contest)
     places = {row["speaker_id"]: row["place"] for row in results["placings"]}
     assert places == expected_places(lengths, ballots.values())
     assert len(places) + len(results["disqualified"]) == len(speakers)
@@ -95,35 +120,29 @@ def hold(lineup):
 
 
 def play_season():
-    chair, timer, *others = [add_member(n) for n in range(402)]
-    judges, speakers = others[:100], others[100:]
-    call("secretary", "POST", "/seasons", {"name": "2027", "best_of": BEST_OF})
+    """Fills season 1 with contests among 300 speakers, and returns the points that each should have."""
+    club = Club("2027", speakers=300, best_of=BEST_OF)
     earned = {}
     for n in range(200):
-        lineup = {
-            "chair_id": chair,
-            "timer_id": timer,
-            "judge_ids": judges if n == 0 else judges[:3],
-            "speaker_ids": rng.sample(speakers, 50 if n < 5 else 4),
-        }
-        for speaker, place in hold(lineup).items():
+        lineup = club.lineup(
+            judge_ids=club.judges if n == 0 else club.judges[:3],
+            speaker_ids=rng.sample(club.speakers, MAX_SPEAKERS if n < 5 else 4),
+        )
+        for speaker, place in hold(club, lineup).items():
             earned.setdefault(speaker, []).append(POINTS[place - 1] if place <= len(POINTS) else 1)
 
-    assert call("secretary", "POST", "/contests", new_contest(lineup), [409])["code"] == "season_full"
+    assert call("secretary", "POST", "/contests", club.new_contest(lineup), [409])["code"] == "season_full"
     return {speaker: sum(sorted(points)[-BEST_OF:]) for speaker, points in earned.items()}
 
 
 def withdraw_all_but_one():
     """Each judge replaces their token and votes, all at once, and the chair drops 49 speakers."""
-    chair, timer, *others = [add_member(n) for n in range(152)]
-    judges, speakers = others[:100], others[100:]
-    season = call("secretary", "POST", "/seasons", {"name": "2028"})["id"]
-    lineup = {"chair_id": chair, "timer_id": timer, "judge_ids": judges, "speaker_ids": speakers}
-    added = call("secretary", "POST", "/contests", {**new_contest(lineup), "season_id": season})
-    contest = f"/contests/{added['id']}"
+    club = Club("2028")
+    chair, timer, speakers = club.chair, club.timer, club.speakers
+    contest = club.add_contest(club.lineup())
 
     call(timer, "PUT", f"{contest}/times/{speakers[0]}", {"seconds": 300})
-    timer_speaks = {**lineup, "timer_id": speakers[-1], "speaker_ids": speakers[:-1] + [timer]}
+    timer_speaks = club.lineup(timer_id=speakers[-1], speaker_ids=speakers[:-1] + [timer])
     assert call(chair, "PUT", f"{contest}/lineup", timer_speaks, [409])["code"] == "has_officiated"
 
     def vote(judge):
@@ -131,38 +150,35 @@ def withdraw_all_but_one():
         call(judge, "PUT", f"{contest}/ballot", {"ranking": speakers[::-1]})
         assert call("secretary", "POST", f"/members/{judge}/token", expected=[409])["code"] == "ballot_cast"
 
-    list(pool.map(vote, judges))
-    call(chair, "PUT", f"{contest}/lineup", {**lineup, "speaker_ids": speakers[:1]})
-    call(chair, "POST", f"{contest}/close")
-    results = call(chair, "GET", f"{contest}/results")
+    list(pool.map(vote, club.judges))
+    call(chair, "PUT", f"{contest}/lineup", club.lineup(speaker_ids=speakers[:1]))
+    results = club.close(contest)
     assert [row["speaker_id"] for row in results["placings"]] == speakers[:1]
     assert [row["speaker_id"] for row in results["withdrawn"]] == speakers[1:]
 
 
 def put_back_retime_and_cancel():
     """After 100 ballots, 49 speakers are dropped and put back, and each gets 100 timings."""
-    chair, timer, outsider, *others = [add_member(n) for n in range(153)]
-    judges, speakers = others[:100], others[100:]
-    season = call("secretary", "POST", "/seasons", {"name": "2029"})["id"]
-    lineup = {"chair_id": chair, "timer_id": timer, "judge_ids": judges, "speaker_ids": speakers}
-    added = call("secretary", "POST", "/contests", {**new_contest(lineup), "season_id": season})
-    contest = f"/contests/{added['id']}"
+    club, outsider = Club("2029"), add_member("Outsider")
+    chair, timer, judges, speakers = club.chair, club.timer, club.judges, club.speakers
+    contest = club.add_contest(club.lineup())
+    contest_id = contest.split("/")[-1]
 
     def vote(judge):
         call(judge, "PUT", f"{contest}/ballot", {"ranking": speakers})
 
     list(pool.map(vote, judges[:-1]))
-    swapped = {**lineup, "judge_ids": judges[:-1] + [outsider]}
+    swapped = club.lineup(judge_ids=judges[:-1] + [outsider])
     assert call(chair, "PUT", f"{contest}/lineup", swapped, [409])["code"] == "voting_has_begun"
     vote(judges[-1])
-    call(chair, "PUT", f"{contest}/lineup", {**lineup, "speaker_ids": speakers[:1]})
-    call(chair, "PUT", f"{contest}/lineup", lineup)
+    call(chair, "PUT", f"{contest}/lineup", club.lineup(speaker_ids=speakers[:1]))
+    call(chair, "PUT", f"{contest}/lineup", club.lineup())
 
     # Sending the first 95 of each would take a quarter of a minute.
     psql(f"""
         insert into timing select contest_id, speaker_id, number, 300 + number, {timer}
-        from speech, generate_series(1, 95) as number where contest_id = {added['id']};
-        update speech set seconds = 395 where contest_id = {added['id']}
+        from speech, generate_series(1, 95) as number where contest_id = {contest_id};
+        update speech set seconds = 395 where contest_id = {contest_id}
         """)
 
     def retime(speaker):
@@ -180,8 +196,16 @@ def put_back_retime_and_cancel():
     call(chair, "GET", contest, expected=[404])
 
 
+# When the largest contest's ballots are rotations, each speaker has each place on two of the 100. So
+# they're 25th or better on just half, and everyone's majority is at 26th.
+LEVEL_PLACE = MAX_SPEAKERS // 2 + 1
+
+# The 24 places after that make 23 pairs of neighbours. Swapping a pair changes nobody's majority.
+MAX_SWAPS = MAX_SPEAKERS - LEVEL_PLACE - 1
+
+
 def expected_splits(group, place, steps, ballots):
-    """Returns the place and `settled_by` of each member of a group whose majorities are at 26th."""
+    """Returns the place and `settled_by` of each member of a group whose majorities are at LEVEL_PLACE."""
     ranks = {speaker: [ballot.index(speaker) + 1 for ballot in ballots] for speaker in group}
 
     def beats(speaker, other):
@@ -191,11 +215,12 @@ def expected_splits(group, place, steps, ballots):
         if step == "head_to_head":
             return sum(beats(speaker, other) for other in group)
         if step == "majority_sum":
-            return sum(rank for rank in ranks[speaker] if rank <= 26)
+            return sum(rank for rank in ranks[speaker] if rank <= LEVEL_PLACE)
         return sum(rank <= place for rank in ranks[speaker])
 
+    later_places = [{"place": later} for later in range(LEVEL_PLACE + 1, MAX_SPEAKERS + 1)]
     for step in steps:
-        for extra in [{"place": later} for later in range(27, 51)] if step == "later_places" else [{}]:
+        for extra in later_places if step == "later_places" else [{}]:
             scores = {speaker: score(speaker, step, **extra) for speaker in group}
             if len(set(scores.values())) == 1:
                 continue
@@ -210,36 +235,33 @@ def expected_splits(group, place, steps, ballots):
 
 def settle_largest_ties():
     """The ballots are rotations, so all 50 speakers are level. Each swap then sets two of them apart."""
-    chair, timer, *others = [add_member(n) for n in range(152)]
-    judges, speakers = others[:100], others[100:]
-    lineup = {"chair_id": chair, "timer_id": timer, "judge_ids": judges, "speaker_ids": speakers}
+    club = Club("Level")
+    speakers = club.speakers
     most_splits = 0
-    for n, (steps, swaps) in enumerate([(STEPS, 0), (STEPS, 23), (STEPS[::-1], 23)]):
-        ballots = [speakers[at % 50 :] + speakers[: at % 50] for at in range(100)]
-        for ballot, at in zip(ballots, range(26, 26 + swaps)):
+    for n, (steps, swaps) in enumerate([(STEPS, 0), (STEPS, MAX_SWAPS), (STEPS[::-1], MAX_SWAPS)]):
+        ballots = [speakers[at % MAX_SPEAKERS :] + speakers[: at % MAX_SPEAKERS] for at in range(MAX_JUDGES)]
+        for ballot, at in zip(ballots, range(LEVEL_PLACE, LEVEL_PLACE + swaps)):
             ballot[at], ballot[at + 1] = ballot[at + 1], ballot[at]
 
-        season = call("secretary", "POST", "/seasons", {"name": f"Level {n}"})["id"]
-        call("secretary", "PUT", f"/seasons/{season}/tie-breaks", {"tie_breaks": steps})
-        added = call("secretary", "POST", "/contests", {**new_contest(lineup), "season_id": season})
-        contest = f"/contests/{added['id']}"
-        for judge, ballot in zip(judges, ballots):
+        club.start_season(f"Level {n}")
+        call("secretary", "PUT", f"/seasons/{club.season}/tie-breaks", {"tie_breaks": steps})
+        contest = club.add_contest(club.lineup())
+        for judge, ballot in zip(club.judges, ballots):
             call(judge, "PUT", f"{contest}/ballot", {"ranking": ballot})
         for speaker in speakers:
-            call(timer, "PUT", f"{contest}/times/{speaker}", {"seconds": 300})
+            call(club.timer, "PUT", f"{contest}/times/{speaker}", {"seconds": 300})
 
-        call(chair, "POST", f"{contest}/close")
-        placings = call(chair, "GET", f"{contest}/results")["placings"]
+        placings = club.close(contest)["placings"]
         settled = {row["speaker_id"]: (row["place"], row["settled_by"]) for row in placings}
         assert settled == expected_splits(speakers, 1, steps, ballots)
         most_splits = max(most_splits, *(len(row["settled_by"]) for row in placings))
-    assert most_splits >= 23
+    assert most_splits >= MAX_SWAPS
 
 
 def add_largest_season():
     """Each of its 200 closed contests has 50 new speakers. Holding them would take most of a minute."""
-    chair, timer, *judges = [add_member(n) for n in range(5)]
-    season = call("secretary", "POST", "/seasons", {"name": "Largest"})["id"]
+    club = Club("Largest", judges=3, speakers=0)
+    season, chair, timer, judges = club.season, club.chair, club.timer, club.judges
     held = f"(select id from contest where season_id = {season}) as held"
     set_up = f"""
         insert into contest (season_id, title, held_on, min_seconds, max_seconds, chair_id, timer_id)
