@@ -13,4 +13,4 @@ limits src/main.stet
   only src/main, src/access may use Log except LogLine
 
   // Nor may it put a value in an error's message, since that can be logged too.
-  only src/main, src/contests, src/results, src/seasons may use LogLine
+  only src/main, src/lineup_changes, src/results, src/seasons, src/timing may use LogLine

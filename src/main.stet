@@ -10,12 +10,15 @@ import server/db { Db }
 import server/http
 import ./access { Role }
 import ./ballot_box
+import ./contest_views
 import ./contests
 import ./database
+import ./lineup_changes
 import ./members
 import ./placing
 import ./results
 import ./seasons
+import ./timing
 
 // Only a close counts the ballots. A count that could be had sooner, or twice, would show what
 // difference one judge's ballot made.
@@ -27,7 +30,10 @@ claim never uses placing.decide except [ballot_box.count_and_destroy]
 fn add_routes(edit router: http.Router<access.Caller>) {
   members.add_routes(edit router)
   seasons.add_routes(edit router)
+  contest_views.add_routes(edit router)
   contests.add_routes(edit router)
+  lineup_changes.add_routes(edit router)
+  timing.add_routes(edit router)
   ballot_box.add_routes(edit router)
   results.add_routes(edit router)
   router.health("/healthz", () => true)

@@ -5,6 +5,7 @@ import json { Json }
 import sql { Row }
 import server/db { Page, Tx }
 import server/http { Created }
+import server/row
 import server/verbs { Verbs }
 import ./access { Member, Reader, Season, Secretary, SpeakerOrSecretary }
 import ./ballot_box
@@ -22,10 +23,10 @@ pub fn add_routes(edit router: http.Router<access.Caller>) {
   router.change("POST /seasons/:id/close", close)
 }
 
-pub const max_contests = 200
+const max_contests = 200
 
 // How many of each speaker's contests count.
-pub type BestOf = Int where 1 <= it <= max_contests
+type BestOf = Int where 1 <= it <= max_contests
 
 fn list_seasons(_: Reader, paging: Paging) -> Page<Season> {
   db.page<Season>(access.seasons(), "id", paging.page())
@@ -146,7 +147,7 @@ fn set_stood_down(edit tx: Tx, asker: SpeakerOrSecretary, has_stood_down: Bool) 
 
 // ## Closing
 
-pub fn check_open(season: Season) {
+fn check_open(season: Season) {
   if season.representative_id is not none {
     fail error.conflict("The season is closed.", code: "season_closed")
   }
@@ -161,11 +162,6 @@ fn first_open_contest(edit tx: Tx, season: Season) -> Int? {
 
 fn find_leader(edit tx: Tx, season: Season) -> Int? {
   standings.leader(load_table(edit tx, season), load_stood_down(edit tx, season))
-}
-
-// The season can't close without another contest.
-pub fn needs_run_off(edit tx: Tx, season: Season) -> Bool {
-  first_open_contest(edit tx, season) is none and find_leader(edit tx, season) is none
 }
 
 data Chosen is Json { representative_id: Int }
@@ -194,4 +190,24 @@ fn close(secretary: Secretary, edit tx: Tx, id: Int) -> Chosen {
   seasons = access.seasons_for_secretary(secretary)
   tx.must_change("update {seasons} set representative_id = {representative_id} where id = {id}")
   Chosen { representative_id }
+}
+
+// ## Taking another contest
+
+// The season can't close without another contest.
+fn needs_run_off(edit tx: Tx, season: Season) -> Bool {
+  first_open_contest(edit tx, season) is none and find_leader(edit tx, season) is none
+}
+
+pub fn check_has_room(edit tx: Tx, season_id: Int) {
+  season = tx.find<Season>(access.seasons(), season_id)
+    else fail error.bad_request("There's no such season.", code: "unknown_season")
+  check_open(season)
+  held = tx.one<Int>("select count(*) from {access.contests()} where season_id = {season.id}")
+  if row.required(held) >= max_contests and not needs_run_off(edit tx, season) {
+    fail error.conflict(
+      "After {max_contests} contests, a season only takes a run-off that it needs.",
+      code: "season_full",
+    )
+  }
 }

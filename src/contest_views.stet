@@ -1,0 +1,67 @@
+// Lists contests, and shows how one stands.
+import error
+import format
+import json { Json }
+import sql { Row }
+import server/db { Page, Tx }
+import server/http
+import server/verbs { Verbs }
+import ./access { Contest, Reader }
+import ./ballot_box
+import ./ballots { Seconds }
+import ./wire { Paging }
+
+pub fn add_routes(edit router: http.Router<access.Caller>) {
+  router.read("GET /contests", list_contests)
+  router.query("GET /contests/:id", show_contest)
+}
+
+data Filter is http.Query { season_id: Int? = none }
+
+fn list_contests(_: Reader, filter: Filter, paging: Paging) -> Page<Contest> {
+  var rows = access.contests()
+  if filter.season_id is some(season_id) { rows = rows.where("season_id = {season_id}") }
+  db.page<Contest>(rows, "id", paging.page())
+}
+
+data JudgeView is Json, Row { id: Int, name: Text, has_voted: Bool }
+data Speaker is Row { id: Int, name: Text, seconds: Seconds? }
+Speaker is Json { writes_null = true }
+
+data TimingView is Row { seconds: Seconds, timer_id: Int? }
+TimingView is Json { writes_null = true }
+
+data SpeakerTiming is Row { speaker_id: Int, timing: TimingView }
+data SpeakerView is Json { speaker: format.Flat<Speaker>, timings: List<TimingView> }
+
+data ContestView is Json {
+  contest: format.Flat<Contest>,
+  judges: List<JudgeView>,
+  speakers: List<SpeakerView>,
+}
+
+fn show_contest(_: Reader, edit tx: Tx, id: Int) -> ContestView {
+  contest = error.found(tx.find<Contest>(access.contests(), id))
+
+  // A closed contest has no ballots left, but it could only close once every judge had voted.
+  voters = ballot_box.voters(edit tx, id)
+  judges = tx.all<JudgeView>("""
+    select id, name, {contest.is_closed} or id = any({voters}) as has_voted
+    from {access.judges()} join {access.members()} as member on id = judge_id
+    where contest_id = {id} order by id
+    """)
+  field = tx.all<Speaker>("""
+    select id, name, seconds
+    from {access.speeches()} join {access.members()} as member on id = speaker_id
+    where contest_id = {id} order by turn
+    """)
+  recorded = tx.all<SpeakerTiming>(
+    "select * from {access.timings()} where contest_id = {id} order by number"
+  )
+  speakers = field.map(speaker => SpeakerView {
+    speaker: format.Flat(speaker),
+    timings: recorded.filter(entry => entry.speaker_id == speaker.id).map(entry => entry.timing),
+  })
+
+  ContestView { contest: format.Flat(contest), judges, speakers }
+}
