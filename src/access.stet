@@ -336,8 +336,11 @@ Withdrawals is tables.Shared { name = "withdrawal" }
 
 pub fn withdrawals() -> sql.Rows<Withdrawals> { Withdrawals.rows().read_only() }
 
-pub fn Organizer.withdraw(self, speaker_id: Int) -> sql.Statement {
-  "insert into {Withdrawals.rows()} (contest_id, speaker_id) values ({@contest.id}, {speaker_id})"
+pub fn Organizer.withdraw(self, speaker_ids: [Int]) -> sql.Statement {
+  """
+    insert into {Withdrawals.rows()} (contest_id, speaker_id)
+    select {@contest.id}, speaker_id from unnest({speaker_ids}::bigint[]) as listed (speaker_id)
+    """
 }
 
 pub fn Organizer.put_back(self, speaker_ids: [Int]) -> sql.Statement {

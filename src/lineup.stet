@@ -40,16 +40,28 @@ pub fn Lineup.has_one_duty_each(self) -> Bool {
 
 pub type Refusal = judge_has_voted | speaker_has_spoken | late_speaker | late_judge | has_officiated
 
-// How far an open contest has got: who is down to speak, who is withdrawn but still on every
-// ballot, who is down to judge, who has been timed, who has voted, and who has recorded a time or
-// changed the line-up as its chair.
+// An open contest's line-up as it stands, and how far the contest has got.
 pub data Progress {
+  chair_id: Int,
+  timer_id: Int,
   speakers: List<Int>,
-  still_ranked: List<Int>,
   judges: List<Int>,
+
+  // Of the withdrawn speakers, only these can be put back.
+  still_ranked: List<Int>,
   timed: List<Int>,
   voters: List<Int>,
+
+  // Those who have recorded a time, or changed the line-up as its chair.
   officials: List<Int>,
+}
+
+// A new speaking order is a change, but judges have no order.
+pub fn Progress.is_changed_by(self, new: Lineup) -> Bool {
+  new.chair_id != @chair_id
+    or new.timer_id != @timer_id
+    or new.speaker_ids != @speakers
+    or new.judge_ids.sorted() != @judges.sorted()
 }
 
 // Says why it's too late to change to this line-up, if it is.
@@ -119,4 +131,9 @@ pub fn Progress.withdrawn_by(self, new: Lineup) -> List<Int> {
   } else {
     @speakers.filter(speaker => not new.speaker_ids.has(speaker))
   }
+}
+
+// Returns the withdrawn speakers whom this line-up has again. `refusal` lets it have no others.
+pub fn Progress.put_back_by(self, new: Lineup) -> List<Int> {
+  @still_ranked.filter(speaker => new.speaker_ids.has(speaker))
 }

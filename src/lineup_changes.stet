@@ -3,9 +3,9 @@ import error
 import server/db { Tx }
 import server/http
 import server/verbs { Verbs }
-import ./access { Organizer }
+import ./access { Contest, Organizer }
 import ./ballot_box
-import ./lineup { Lineup }
+import ./lineup { Lineup, Progress }
 
 pub fn add_routes(edit router: http.Router<access.Caller>) {
   router.change("PUT /contests/:id/lineup", change_lineup)
@@ -53,33 +53,44 @@ fn change_lineup(organizer: Organizer, edit tx: Tx, people: Lineup) {
   }
 
   check_lineup(edit tx, people)
-  id = organizer.contest.id
-  speeches = access.speeches().where("contest_id = {id}")
-  speakers = tx.all<Int>("select speaker_id from {speeches} order by turn")
-  judges = tx.all<Int>("select judge_id from {access.judges()} where contest_id = {id}")
-  is_change = people.chair_id != organizer.contest.chair_id
-    or people.timer_id != organizer.contest.timer_id
-    or people.speaker_ids != speakers
-    or people.judge_ids.sorted() != judges.sorted()
+  var progress = load_progress(edit tx, organizer.contest)
 
   // This comes before the check, so that this very change counts. A refusal rolls it back.
-  if organizer.is_chair and is_change { tx.execute(organizer.add_chair_to_officials()) }
+  if organizer.is_chair and progress.is_changed_by(people) {
+    record_chair_as_official(edit tx, organizer, edit progress)
+  }
 
-  progress = lineup.Progress {
-    speakers,
+  if progress.refusal(people) is some(refusal) { fail refusal_error(refusal) }
+  save_withdrawals(edit tx, organizer, progress, people)
+  tx.must_change(organizer.appoint(people.chair_id, people.timer_id))
+  save_judges_and_speakers(edit tx, organizer, people)
+}
+
+fn load_progress(edit tx: Tx, contest: Contest) -> Progress {
+  id = contest.id
+  speeches = access.speeches().where("contest_id = {id}")
+  Progress {
+    chair_id: contest.chair_id,
+    timer_id: contest.timer_id,
+    speakers: tx.all<Int>("select speaker_id from {speeches} order by turn"),
+    judges: tx.all<Int>("select judge_id from {access.judges()} where contest_id = {id}"),
     still_ranked: ballot_box.still_ranked(edit tx, id),
-    judges,
     timed: tx.all<Int>("select speaker_id from {speeches} where seconds is not null"),
     voters: ballot_box.voters(edit tx, id),
     officials: tx.all<Int>("select member_id from {access.officials()} where contest_id = {id}"),
   }
+}
 
-  if progress.refusal(people) is some(refusal) { fail refusal_error(refusal) }
+fn record_chair_as_official(edit tx: Tx, organizer: Organizer, edit progress: Progress) {
+  tx.execute(organizer.add_chair_to_officials())
+  progress.officials.push_unique(progress.chair_id)
+}
 
-  for speaker_id in progress.withdrawn_by(people) { tx.execute(organizer.withdraw(speaker_id)) }
-  tx.execute(organizer.put_back(people.speaker_ids))
-  tx.must_change(organizer.appoint(people.chair_id, people.timer_id))
-  save_judges_and_speakers(edit tx, organizer, people)
+// A speaker is either withdrawn or in the line-up, so one who is put back stops being withdrawn.
+fn save_withdrawals(edit tx: Tx, organizer: Organizer, progress: Progress, people: Lineup) {
+  (withdrawn, put_back) = (progress.withdrawn_by(people), progress.put_back_by(people))
+  if not withdrawn.is_empty() { tx.execute(organizer.withdraw(withdrawn)) }
+  if not put_back.is_empty() { tx.execute(organizer.put_back(put_back)) }
 }
 
 fn refusal_error(refusal: lineup.Refusal) -> error.Error {
