@@ -16,7 +16,7 @@ import ./tie_breaks { Steps }
 
 // ## Callers
 
-// In order of rank, since the library knows a role by its number.
+// Only the library goes by this, to admit a `Secretary`. It ranks the roles by their order here.
 pub type Role = member | secretary
 
 // Who has signed in, and for a member, with which token.
@@ -57,17 +57,23 @@ pub fn sign_in(request: http.SignInRequest, admin_token: keys.Key) -> auth.SignI
   }, Caller.account)
 }
 
+// Who is calling, as `confirm_caller` found in this transaction. Every check below goes by this.
+type Confirmed = secretary | member(id: Int)
+
+fn Confirmed.is_member(self, id: Int) -> Bool { self == :member(id) }
+fn Confirmed.is_secretary_or(self, id: Int) -> Bool { self is :secretary or @is_member(id) }
+
 type Lock {}
 
-// Returns none for the secretary. A member signs in before their request's body has arrived, so
-// this checks their token again, and keeps it from being ended until the transaction is over.
-fn confirm_member(edit tx: Tx, caller: Reader, lock: sql.Fragment<Lock> = "for share") -> Int? {
-  :member(id, token_hash) = caller.id else return none
+// A member signs in before their request's body has arrived, so this checks their token again, and
+// keeps it from being ended until the transaction is over.
+fn confirm_caller(edit tx: Tx, by: Reader, lock: sql.Fragment<Lock> = "for share") -> Confirmed {
+  :member(id, token_hash) = by.id else return :secretary
   confirmed = tx.one<Int>(
     "select id from {Members.rows()} where id = {id} and token_hash = {token_hash} {lock}"
   )
   if confirmed is none { fail error.new(401, code: "token_ended") }
-  id
+  :member(id)
 }
 
 data OfMember { id: Int }
@@ -79,10 +85,9 @@ pub TokenAsker is verbs.Caller<Caller> {
   checks = ["secretary or that member"]
   fn admit(take by: Reader, given: OfMember, edit tx: Tx) -> TokenAsker {
     // Two requests that each shared the row, and then changed it, would deadlock.
-    member_id = confirm_member(edit tx, by, lock: "for update")
-    is_secretary = by.role == Int(Role.secretary)
-    if not is_secretary and member_id != given.id { fail error.forbidden() }
-    TokenAsker { member_id: given.id, is_secretary }
+    caller = confirm_caller(edit tx, by, lock: "for update")
+    if not caller.is_secretary_or(given.id) { fail error.forbidden() }
+    TokenAsker { member_id: given.id, is_secretary: caller is :secretary }
   }
 }
 
@@ -95,30 +100,60 @@ pub check SpeakerOrSecretary { pub readonly season: Season, pub readonly speaker
 pub SpeakerOrSecretary is verbs.Caller<Caller> {
   checks = ["secretary or that member"]
   fn admit(take by: Reader, given: OfSpeaker, edit tx: Tx) -> SpeakerOrSecretary {
-    member_id = confirm_member(edit tx, by)
-    if by.role != Int(Role.secretary) and member_id != given.member_id {
+    if not confirm_caller(edit tx, by).is_secretary_or(given.member_id) {
       fail error.forbidden("Only the secretary or that member may do that.")
     }
 
-    season = error.found(tx.find<Season>(seasons(), given.id))
+    season = find_season(edit tx, given.id)
     speaker = error.found(tx.find<Member>(members(), given.member_id))
     SpeakerOrSecretary { season, speaker_id: speaker.id }
   }
 }
 
 // ## Duties
-// Each of these callers has a duty in the contest that the path names, and that contest is open.
+// Each of these callers has a duty in the contest that the path names, and can act only if it's
+// open.
 
 data InContest { id: Int }
 
-fn find_contest(edit tx: Tx, given: InContest) -> Contest {
-  error.found(tx.find<Contest>(contests(), given.id))
-}
-
-pub fn check_open(contest: Contest) {
+fn check_open(contest: Contest) {
   if contest.is_closed {
     fail error.conflict("The contest is closed.", code: "contest_closed")
   }
+}
+
+// An organizer is the secretary or the chair. Either may change the line-up, or cancel the contest.
+type Duty = timer | judge | chair | organizer
+
+fn check_duty(edit tx: Tx, caller: Confirmed, duty: Duty, contest: Contest) {
+  match duty {
+    :timer => if not caller.is_member(contest.timer_id) {
+      fail error.forbidden("Only its timer may do that.")
+    }
+    :judge => {
+      panel = tx.all<Int>("select judge_id from {judges()} where contest_id = {contest.id}")
+      if not panel.any(id => caller.is_member(id)) {
+        fail error.forbidden("Only its judges may do that.")
+      }
+    }
+    :chair => if not caller.is_member(contest.chair_id) {
+      fail error.forbidden("Only its chair may do that.")
+    }
+    :organizer => if not caller.is_secretary_or(contest.chair_id) {
+      fail error.forbidden("Only the secretary or its chair may do that.")
+    }
+  }
+}
+
+data OnDuty { caller: Confirmed, contest: Contest }
+
+// Its refusals come in this order: 401, 404, 403 and 409.
+fn admit_to_duty(edit tx: Tx, by: Reader, duty: Duty, given: InContest) -> OnDuty {
+  caller = confirm_caller(edit tx, by)
+  contest = find_contest(edit tx, given.id)
+  check_duty(edit tx, caller, duty, contest)
+  check_open(contest)
+  OnDuty { caller, contest }
 }
 
 pub check Timer { pub readonly contest: Contest }
@@ -126,11 +161,7 @@ pub check Timer { pub readonly contest: Contest }
 pub Timer is verbs.Caller<Caller> {
   checks = ["timer"]
   fn admit(take by: Reader, given: InContest, edit tx: Tx) -> Timer {
-    member_id = confirm_member(edit tx, by)
-    contest = find_contest(edit tx, given)
-    if member_id != contest.timer_id { fail error.forbidden("Only its timer may do that.") }
-    check_open(contest)
-    Timer { contest }
+    Timer { contest: admit_to_duty(edit tx, by, :timer, given).contest }
   }
 }
 
@@ -139,12 +170,8 @@ pub check Judge { pub readonly contest: Contest, pub readonly id: Int }
 pub Judge is verbs.Caller<Caller> {
   checks = ["judge"]
   fn admit(take by: Reader, given: InContest, edit tx: Tx) -> Judge {
-    member_id = confirm_member(edit tx, by)
-    contest = find_contest(edit tx, given)
-    panel = tx.all<Int>("select judge_id from {judges()} where contest_id = {contest.id}")
-    id = panel.first_where(judge_id => member_id == judge_id)
-      else fail error.forbidden("Only its judges may do that.")
-    check_open(contest)
+    OnDuty { caller, contest } = admit_to_duty(edit tx, by, :judge, given)
+    :member(id) = caller else panic("only a member is on a panel")
     Judge { contest, id }
   }
 }
@@ -154,31 +181,17 @@ pub check Chair { pub readonly contest: Contest }
 pub Chair is verbs.Caller<Caller> {
   checks = ["chair"]
   fn admit(take by: Reader, given: InContest, edit tx: Tx) -> Chair {
-    member_id = confirm_member(edit tx, by)
-    contest = find_contest(edit tx, given)
-    if member_id != contest.chair_id { fail error.forbidden("Only its chair may do that.") }
-    check_open(contest)
-    Chair { contest }
+    Chair { contest: admit_to_duty(edit tx, by, :chair, given).contest }
   }
 }
 
-fn check_organizer(by: Reader, member_id: Int?, contest: Contest) {
-  if by.role != Int(Role.secretary) and member_id != contest.chair_id {
-    fail error.forbidden("Only the secretary or its chair may do that.")
-  }
-}
-
-// The secretary or the contest's chair, either of whom may change its line-up.
 pub check Organizer { pub readonly contest: Contest, pub readonly is_chair: Bool }
 
 pub Organizer is verbs.Caller<Caller> {
   checks = ["secretary or chair"]
   fn admit(take by: Reader, given: InContest, edit tx: Tx) -> Organizer {
-    member_id = confirm_member(edit tx, by)
-    contest = find_contest(edit tx, given)
-    check_organizer(by, member_id, contest)
-    check_open(contest)
-    Organizer { contest, is_chair: member_id == contest.chair_id }
+    OnDuty { caller, contest } = admit_to_duty(edit tx, by, :organizer, given)
+    Organizer { contest, is_chair: caller.is_member(contest.chair_id) }
   }
 }
 
@@ -187,20 +200,25 @@ pub fn organizer_of(_: Secretary, take contest: Contest) -> Organizer {
   Organizer { contest, is_chair: false }
 }
 
-// ## Cancelling
-
-// The secretary or the chair of the contest that the path names. If there's no such contest, any
-// member is let in, so that a cancellation that's repeated under its key gets the first reply.
-pub check Canceller { pub readonly contest: Contest? }
+// An organizer whose contest may be gone. A cancellation that's repeated under its key has to be
+// admitted to get the first reply, so the 404 and the 409 wait for `cancel`.
+pub check Canceller { contest: Contest? }
 
 pub Canceller is verbs.Caller<Caller> {
   checks = ["secretary or chair"]
   fn admit(take by: Reader, given: InContest, edit tx: Tx) -> Canceller {
-    member_id = confirm_member(edit tx, by)
+    caller = confirm_caller(edit tx, by)
     contest = tx.find<Contest>(contests(), given.id)
-    if contest is some(found) { check_organizer(by, member_id, found) }
+    if contest is some(found) { check_duty(edit tx, caller, :organizer, found) }
     Canceller { contest }
   }
+}
+
+// Fails unless the contest exists and is open.
+pub fn Canceller.cancel(self) -> sql.Statement {
+  contest = error.found(@contest)
+  check_open(contest)
+  "delete from {Contests.rows()} where id = {contest.id}"
 }
 
 // ## Tables
@@ -238,6 +256,9 @@ pub Season is Json { writes_null = true }
 pub fn seasons() -> sql.Rows<Seasons> { Seasons.rows().read_only() }
 pub fn seasons_for_secretary(_: Secretary) -> sql.Writable<Seasons, sql.Everyone> { Seasons.rows() }
 
+// Gives 404 if there's no such season.
+pub fn find_season(edit tx: Tx, id: Int) -> Season { error.found(tx.find<Season>(seasons(), id)) }
+
 pub type Contests {}
 
 Contests is tables.Shared {
@@ -262,12 +283,13 @@ pub fn contests_for_secretary(_: Secretary) -> sql.Writable<Contests, sql.Everyo
   Contests.rows()
 }
 
-pub fn Organizer.appoint(self, chair_id: Int, timer_id: Int) -> sql.Statement {
-  "update {Contests.rows()} set chair_id = {chair_id}, timer_id = {timer_id} where id = {@contest.id}"
+// Gives 404 if there's no such contest.
+pub fn find_contest(edit tx: Tx, id: Int) -> Contest {
+  error.found(tx.find<Contest>(contests(), id))
 }
 
-pub fn Canceller.cancel(self) -> sql.Statement {
-  "delete from {Contests.rows()} where id = {@contest?.id}"
+pub fn Organizer.appoint(self, chair_id: Int, timer_id: Int) -> sql.Statement {
+  "update {Contests.rows()} set chair_id = {chair_id}, timer_id = {timer_id} where id = {@contest.id}"
 }
 
 pub fn Chair.close(self) -> sql.Statement {

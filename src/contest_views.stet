@@ -1,5 +1,4 @@
 // Lists contests, and shows how one stands.
-import error
 import format
 import json { Json }
 import sql { Row }
@@ -41,7 +40,7 @@ data ContestView is Json {
 }
 
 fn show_contest(_: Reader, edit tx: Tx, id: Int) -> ContestView {
-  contest = error.found(tx.find<Contest>(access.contests(), id))
+  contest = access.find_contest(edit tx, id)
 
   // A closed contest has no ballots left, but it could only close once every judge had voted.
   voters = ballot_box.voters(edit tx, id)

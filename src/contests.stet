@@ -48,7 +48,4 @@ fn add_contest(secretary: Secretary, edit tx: Tx, new: NewContest) -> Created<Ad
 }
 
 // Its times and ballots go with it.
-fn cancel(canceller: Canceller, edit tx: Tx) {
-  access.check_open(error.found(canceller.contest))
-  tx.must_change(canceller.cancel())
-}
+fn cancel(canceller: Canceller, edit tx: Tx) { tx.must_change(canceller.cancel()) }

@@ -96,7 +96,7 @@ data Results is Json {
 }
 
 fn show_results(_: Reader, edit tx: Tx, id: Int) -> Results {
-  contest = error.found(tx.find<Contest>(access.contests(), id))
+  contest = access.find_contest(edit tx, id)
   if not contest.is_closed {
     fail error.conflict("There are no results until the contest is closed.", code: "contest_open")
   }

@@ -46,7 +46,7 @@ fn add_season(secretary: Secretary, edit tx: Tx, new: NewSeason) -> Created<Adde
 data NewTieBreaks is Json { tie_breaks: Steps }
 
 fn set_tie_breaks(secretary: Secretary, edit tx: Tx, id: Int, new: NewTieBreaks) {
-  check_open(error.found(tx.find<Season>(access.seasons(), id)))
+  check_open(access.find_season(edit tx, id))
   closed_contest =
     tx.one<Int>("select id from {access.contests()} where season_id = {id} and is_closed limit 1")
   if closed_contest is not none or ballot_box.has_ballot_in_season(edit tx, id) {
@@ -96,7 +96,7 @@ data Table { season: Flat<Season>, leader_id: Int?, standings: List<TableRow> }
 Table is Json { writes_null = true }
 
 fn show_table(_: Reader, edit tx: Tx, id: Int) -> Table {
-  season = error.found(tx.find<Season>(access.seasons(), id))
+  season = access.find_season(edit tx, id)
   table = load_table(edit tx, season)
   stood_down = load_stood_down(edit tx, season)
   ids = table.map(standing => standing.score.speaker_id)
@@ -177,7 +177,7 @@ fn close(secretary: Secretary, edit tx: Tx, id: Int) -> Chosen {
     }
   }
 
-  season = error.found(tx.find<Season>(access.seasons(), id))
+  season = access.find_season(edit tx, id)
   check_open(season)
   if first_open_contest(edit tx, season) is some(contest_id) {
     fail error.conflict("Close or cancel contest {contest_id} first.", code: "contest_open")
