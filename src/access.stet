@@ -372,13 +372,14 @@ pub fn Organizer.put_back(self, speaker_ids: [Int]) -> sql.Statement {
     """
 }
 
-pub type Placements {}
-Placements is tables.Shared { name = "placement" }
+// The closed contests' placings, whose table has an older name.
+pub type Placings {}
+Placings is tables.Shared { name = "placement" }
 
-pub fn placements() -> sql.Rows<Placements> { Placements.rows().read_only() }
+pub fn placings() -> sql.Rows<Placings> { Placings.rows().read_only() }
 
-pub fn Chair.placements(self) -> sql.Writable<Placements, sql.Everyone> {
-  Placements.rows().restrict_to("contest_id = {@contest.id}")
+pub fn Chair.placings(self) -> sql.Writable<Placings, sql.Everyone> {
+  Placings.rows().restrict_to("contest_id = {@contest.id}")
 }
 
 // The speakers who have stood down in a season, and haven't taken that back.

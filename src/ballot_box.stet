@@ -57,7 +57,7 @@ pub fn voters(edit tx: Tx, contest_id: Int) -> List<Int> {
 
 // Returns the withdrawn speakers who are on every ballot. A ballot ranks just the speakers of its
 // moment, so for these, none has been cast or replaced since they were last dropped.
-pub fn still_ranked(edit tx: Tx, contest_id: Int) -> List<Int> {
+pub fn withdrawn_on_every_ballot(edit tx: Tx, contest_id: Int) -> List<Int> {
   tx.all<Int>("""
     select speaker_id from {access.withdrawals()}
     where contest_id = {contest_id} and not exists (

@@ -11,9 +11,10 @@ pub type Seconds = Int where 0 <= it <= 86_400
 pub data TimeLimits is Json, Row { min_seconds: Seconds, max_seconds: Seconds }
 pub data TimedSpeech { speaker_id: Int, seconds: Seconds }
 
-pub type Timing = too_short | in_time | too_long
+// Whether a speech kept to time.
+pub type TimeVerdict = too_short | in_time | too_long
 
-pub fn TimeLimits.timing(self, seconds: Seconds) -> Timing {
+pub fn TimeLimits.verdict(self, seconds: Seconds) -> TimeVerdict {
   claim (result is :in_time) == (@min_seconds <= seconds <= @max_seconds)
 
   if seconds < @min_seconds { return :too_short }
@@ -30,7 +31,7 @@ pub fn eligible_speakers(speeches: [TimedSpeech], limits: TimeLimits) -> List<In
   claim if speeches.all_distinct(speech => speech.speaker_id) { result.all_distinct(id => id) }
 
   speeches
-    .filter(speech => limits.timing(speech.seconds) is :in_time)
+    .filter(speech => limits.verdict(speech.seconds) is :in_time)
     .map(speech => speech.speaker_id)
 }
 

@@ -1,10 +1,10 @@
 const limits = TimeLimits { min_seconds: 270, max_seconds: 450 }
 
 test "a speech that's exactly on a limit is in time" {
-  expect limits.timing(269) == :too_short
-  expect limits.timing(270) == :in_time
-  expect limits.timing(450) == :in_time
-  expect limits.timing(451) == :too_long
+  expect limits.verdict(269) == :too_short
+  expect limits.verdict(270) == :in_time
+  expect limits.verdict(450) == :in_time
+  expect limits.verdict(451) == :too_long
 }
 
 test "only those who kept to time are eligible" {

@@ -24,14 +24,17 @@ fn list_contests(_: Reader, filter: Filter, paging: Paging) -> Page<Contest> {
 }
 
 data JudgeView is Json, Row { id: Int, name: Text, has_voted: Bool }
-data Speaker is Row { id: Int, name: Text, seconds: Seconds? }
-Speaker is Json { writes_null = true }
 
-data TimingView is Row { seconds: Seconds, timer_id: Int? }
-TimingView is Json { writes_null = true }
+// A speaker in the line-up, who may not have been timed yet.
+data ListedSpeaker is Row { id: Int, name: Text, seconds: Seconds? }
+ListedSpeaker is Json { writes_null = true }
 
-data SpeakerTiming is Row { speaker_id: Int, timing: TimingView }
-data SpeakerView is Json { speaker: format.Flat<Speaker>, timings: List<TimingView> }
+// One time that was recorded for a speaker.
+data Timing is Row { seconds: Seconds, timer_id: Int? }
+Timing is Json { writes_null = true }
+
+data SpeakerTiming is Row { speaker_id: Int, timing: Timing }
+data SpeakerView is Json { speaker: format.Flat<ListedSpeaker>, timings: List<Timing> }
 
 data ContestView is Json {
   contest: format.Flat<Contest>,
@@ -49,7 +52,7 @@ fn show_contest(_: Reader, edit tx: Tx, id: Int) -> ContestView {
     from {access.judges()} join {access.members()} as member on id = judge_id
     where contest_id = {id} order by id
     """)
-  field = tx.all<Speaker>("""
+  field = tx.all<ListedSpeaker>("""
     select id, name, seconds
     from {access.speeches()} join {access.members()} as member on id = speaker_id
     where contest_id = {id} order by turn

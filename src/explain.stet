@@ -4,9 +4,11 @@ import sql { Row }
 import ./ballots { Seconds, TimeLimits }
 import ./tie_breaks { Split }
 
-pub data Speaker is Json, Row { speaker_id: Int, name: Text, seconds: Seconds }
+// A speaker in a closed contest, whether or not they kept to time.
+pub data TimedSpeaker is Json, Row { speaker_id: Int, name: Text, seconds: Seconds }
 
-pub data Placed is Json, Row {
+// One who did, with the placing that was saved for them.
+pub data PlacedSpeaker is Json, Row {
   place: Int,
   speaker_id: Int,
   name: Text,
@@ -17,7 +19,7 @@ pub data Placed is Json, Row {
 }
 
 // `field` is everyone who was placed, in order of place.
-pub fn placing(own: Placed, field: [Placed], judges: Int) -> Text {
+pub fn placing(own: PlacedSpeaker, field: [PlacedSpeaker], judges: Int) -> Text {
   // This is always said, since an old contest may have dropped a speaker without listing them.
   var words = "Counting only speakers who kept to time, "
   words.add(
@@ -56,12 +58,12 @@ pub fn placing(own: Placed, field: [Placed], judges: Int) -> Text {
   words
 }
 
-fn Placed.is_level_with(self, other: Placed) -> Bool {
+fn PlacedSpeaker.is_level_with(self, other: PlacedSpeaker) -> Bool {
   @majority_place == other.majority_place and @majority_size == other.majority_size
 }
 
 // `level` is everyone else who has the same majority.
-fn tie(own: Placed, level: [Placed]) -> Text {
+fn tie(own: PlacedSpeaker, level: [PlacedSpeaker]) -> Text {
   others = if level is [only] { copy only.name } else { "{level.size} others" }
   place = ordinal(own.place)
   if own.settled_by.value.is_empty() {
@@ -86,8 +88,8 @@ fn score_name(split: Split) -> Text {
 }
 
 // Returns none for a speaker who kept to time.
-pub fn disqualification(speaker: Speaker, limits: TimeLimits) -> Text? {
-  fault = match limits.timing(speaker.seconds) {
+pub fn disqualification(speaker: TimedSpeaker, limits: TimeLimits) -> Text? {
+  fault = match limits.verdict(speaker.seconds) {
     :in_time => return none
     :too_short => "under the minimum of {minutes(limits.min_seconds)}"
     :too_long => "over the maximum of {minutes(limits.max_seconds)}"

@@ -6,7 +6,7 @@ expect [1, 2, 3, 4, 11, 12, 13, 21, 42].map(n => ordinal(n)).join(" ")
 fn explained(rows: [(Str, Int, Int, Int)], splits: List<Split> = []) -> List<Text> {
   field = List.filled_by(rows.size, at => {
     (name, place, majority_place, majority_size) = rows[at]
-    Placed {
+    PlacedSpeaker {
       place,
       speaker_id: at,
       name,
@@ -54,7 +54,7 @@ test "an explanation passes over those who were level, to the nearest other majo
 
 fn reason(seconds: Seconds) -> Text? {
   limits = TimeLimits { min_seconds: 270, max_seconds: 450 }
-  disqualification(Speaker { speaker_id: 1, name: "Amina", seconds }, limits)
+  disqualification(TimedSpeaker { speaker_id: 1, name: "Amina", seconds }, limits)
 }
 
 test "a disqualification gives the length and the limit" {

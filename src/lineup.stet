@@ -3,16 +3,21 @@ import json { Json }
 import ./ballots
 
 // With fewer than three, one judge can swing the result, and the result gives the ballots away.
-type Judges = List<Int> where 3 <= it.size <= 100, "must have 3 to 100 members"
+type JudgeIds = List<Int> where 3 <= it.size <= 100, "must have 3 to 100 members"
 
 // In the order that they speak.
-type Speakers = List<Int> where 1 <= it.size <= 50, "must have 1 to 50 members"
+type SpeakerIds = List<Int> where 1 <= it.size <= 50, "must have 1 to 50 members"
 
-pub data Lineup is Json { chair_id: Int, timer_id: Int, judge_ids: Judges, speaker_ids: Speakers }
+pub data Lineup is Json {
+  chair_id: Int,
+  timer_id: Int,
+  judge_ids: JudgeIds,
+  speaker_ids: SpeakerIds,
+}
 
 pub fn Lineup.everyone(self) -> List<Int> {
-  officials: List<Int> = [@chair_id, @timer_id]
-  officials + @judge_ids + @speaker_ids
+  chair_and_timer: List<Int> = [@chair_id, @timer_id]
+  chair_and_timer + @judge_ids + @speaker_ids
 }
 
 pub fn Lineup.has_one_duty_each(self) -> Bool {
@@ -48,7 +53,7 @@ pub data Progress {
   judges: List<Int>,
 
   // Of the withdrawn speakers, only these can be put back.
-  still_ranked: List<Int>,
+  withdrawn_on_every_ballot: List<Int>,
   timed: List<Int>,
   voters: List<Int>,
 
@@ -80,7 +85,7 @@ pub fn Progress.refusal(self, new: Lineup) -> Refusal? {
     if result is none
         and not @voters.is_empty()
         and ballots.covers(ballot, @speakers)
-        and ballots.covers(ballot, @still_ranked) {
+        and ballots.covers(ballot, @withdrawn_on_every_ballot) {
       ballots.covers(ballot, new.speaker_ids)
     }
   }
@@ -101,7 +106,7 @@ pub fn Progress.refusal(self, new: Lineup) -> Refusal? {
       :judge_has_voted => any judge in @voters { not new.judge_ids.has(judge) }
       :speaker_has_spoken => any speaker in @timed { not new.speaker_ids.has(speaker) }
       :late_speaker => not @voters.is_empty() and any speaker in new.speaker_ids {
-        not @speakers.has(speaker) and not @still_ranked.has(speaker)
+        not @speakers.has(speaker) and not @withdrawn_on_every_ballot.has(speaker)
       }
       :late_judge => not @voters.is_empty()
         and any judge in new.judge_ids { not @judges.has(judge) }
@@ -112,7 +117,7 @@ pub fn Progress.refusal(self, new: Lineup) -> Refusal? {
   if not @voters.all(judge => new.judge_ids.has(judge)) { return :judge_has_voted }
   if not @timed.all(speaker => new.speaker_ids.has(speaker)) { return :speaker_has_spoken }
   if not @voters.is_empty() {
-    ranked = @speakers + @still_ranked
+    ranked = @speakers + @withdrawn_on_every_ballot
     if new.speaker_ids.any(speaker => not ranked.has(speaker)) { return :late_speaker }
     if new.judge_ids.any(judge => not @judges.has(judge)) { return :late_judge }
   }
@@ -135,5 +140,5 @@ pub fn Progress.withdrawn_by(self, new: Lineup) -> List<Int> {
 
 // Returns the withdrawn speakers whom this line-up has again. `refusal` lets it have no others.
 pub fn Progress.put_back_by(self, new: Lineup) -> List<Int> {
-  @still_ranked.filter(speaker => new.speaker_ids.has(speaker))
+  @withdrawn_on_every_ballot.filter(speaker => new.speaker_ids.has(speaker))
 }

@@ -74,7 +74,7 @@ fn load_progress(edit tx: Tx, contest: Contest) -> Progress {
     timer_id: contest.timer_id,
     speakers: tx.all<Int>("select speaker_id from {speeches} order by turn"),
     judges: tx.all<Int>("select judge_id from {access.judges()} where contest_id = {id}"),
-    still_ranked: ballot_box.still_ranked(edit tx, id),
+    withdrawn_on_every_ballot: ballot_box.withdrawn_on_every_ballot(edit tx, id),
     timed: tx.all<Int>("select speaker_id from {speeches} where seconds is not null"),
     voters: ballot_box.voters(edit tx, id),
     officials: tx.all<Int>("select member_id from {access.officials()} where contest_id = {id}"),

@@ -10,7 +10,7 @@ import server/verbs { Verbs }
 import ./access { Chair, Contest, Member, Reader }
 import ./ballot_box
 import ./ballots { Seconds, TimedSpeech }
-import ./explain { Placed, Speaker }
+import ./explain { PlacedSpeaker, TimedSpeaker }
 import ./tie_breaks { Split }
 
 pub fn add_routes(edit router: http.Router<access.Caller>) {
@@ -39,7 +39,8 @@ fn count_judges(edit tx: Tx, contest_id: Int) -> Int {
   )
 }
 
-data NewPlacement is Row {
+// A `placing.Placing`, as it's saved.
+data PlacingRow is Row {
   contest_id: Int,
   speaker_id: Int,
   place: Int,
@@ -69,7 +70,7 @@ fn close(chair: Chair, edit tx: Tx) {
     fail error.conflict("{missing} of the judges still have to vote.", code: "ballots_missing")
   }
 
-  placements = ballot_box.count_and_destroy(edit tx, chair, speeches).map(placing => NewPlacement {
+  rows = ballot_box.count_and_destroy(edit tx, chair, speeches).map(placing => PlacingRow {
     contest_id,
     speaker_id: placing.speaker_id,
     place: placing.place,
@@ -78,40 +79,40 @@ fn close(chair: Chair, edit tx: Tx) {
     settled_by: json.AsText(placing.settled_by),
   })
 
-  _ = tx.insert_all(chair.placements(), placements)
+  _ = tx.insert_all(chair.placings(), rows)
   tx.must_change(chair.close())
 }
 
 // ## Showing
 
-data Placing is Json { placed: Flat<Placed>, explanation: Text }
-data Disqualified is Json { speaker: Flat<Speaker>, explanation: Text }
-data Withdrawn is Json { speaker_id: Int, name: Text, explanation: Text }
+data PlacedView is Json { placed: Flat<PlacedSpeaker>, explanation: Text }
+data DisqualifiedView is Json { speaker: Flat<TimedSpeaker>, explanation: Text }
+data WithdrawnView is Json { speaker_id: Int, name: Text, explanation: Text }
 
-data Results is Json {
+data ResultsView is Json {
   ballots: Int,
-  placings: List<Placing>,
-  disqualified: List<Disqualified>,
-  withdrawn: List<Withdrawn>,
+  placings: List<PlacedView>,
+  disqualified: List<DisqualifiedView>,
+  withdrawn: List<WithdrawnView>,
 }
 
-fn show_results(_: Reader, edit tx: Tx, id: Int) -> Results {
+fn show_results(_: Reader, edit tx: Tx, id: Int) -> ResultsView {
   contest = access.find_contest(edit tx, id)
   if not contest.is_closed {
     fail error.conflict("There are no results until the contest is closed.", code: "contest_open")
   }
 
-  speakers: sql.Rows<Speaker> = """
+  speakers: sql.Rows<TimedSpeaker> = """
     select speaker_id, name, seconds
     from {access.speeches()} join {access.members()} as member on id = speaker_id
     where contest_id = {id} and seconds is not null
     """
-  field = tx.all<Placed>("""
+  field = tx.all<PlacedSpeaker>("""
     select place, speaker_id, name, seconds, majority_place, majority_size, settled_by
-    from {access.placements()} join {speakers} as speaker using (speaker_id)
+    from {access.placings()} join {speakers} as speaker using (speaker_id)
     where contest_id = {id} order by place, speaker_id
     """)
-  everyone = tx.all<Speaker>("select * from {speakers} as speaker order by speaker_id")
+  everyone = tx.all<TimedSpeaker>("select * from {speakers} as speaker order by speaker_id")
   dropped = tx.all<Member>("""
     select id, name from {access.withdrawals()} join {access.members()} as member on id = speaker_id
     where contest_id = {id} order by id
@@ -120,21 +121,21 @@ fn show_results(_: Reader, edit tx: Tx, id: Int) -> Results {
 
   disqualified = everyone.filter_map(speaker => {
     explanation = try explain.disqualification(speaker, contest.limits)
-    Disqualified { speaker: Flat(speaker), explanation }
+    DisqualifiedView { speaker: Flat(speaker), explanation }
   })
 
   placings = field.map(own => {
     explanation = explain.placing(own, field, judges)
-    Placing { placed: Flat(own), explanation }
+    PlacedView { placed: Flat(own), explanation }
   })
 
   withdrawn = dropped.map(member => {
-    Withdrawn {
+    WithdrawnView {
       speaker_id: member.id,
       name: member.name,
       explanation: explain.withdrawal(member.name),
     }
   })
 
-  Results { ballots: judges, placings, disqualified, withdrawn }
+  ResultsView { ballots: judges, placings, disqualified, withdrawn }
 }

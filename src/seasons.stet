@@ -64,11 +64,11 @@ fn set_tie_breaks(secretary: Secretary, edit tx: Tx, id: Int, new: NewTieBreaks)
 
 data SpeakerFinish is Row { speaker_id: Int, finish: Finish }
 
-// Only a closed contest has placements.
+// Only a closed contest has placings.
 fn load_table(edit tx: Tx, season: Season) -> List<Standing> {
   rows = tx.all<SpeakerFinish>("""
     select speaker_id, contest_id, place
-    from {access.placements()} join {access.contests()} on id = contest_id
+    from {access.placings()} join {access.contests()} on id = contest_id
     where season_id = {season.id} order by speaker_id, contest_id
     """)
   scores = rows.group_by(row => row.speaker_id).map((speaker_id, own) => {
@@ -127,7 +127,7 @@ fn take_back(asker: SpeakerOrSecretary, edit tx: Tx) { set_stood_down(edit tx, a
 fn set_stood_down(edit tx: Tx, asker: SpeakerOrSecretary, has_stood_down: Bool) {
   (season_id, speaker_id) = (asker.season.id, asker.speaker_id)
   placed_in = tx.one<Int>("""
-    select contest_id from {access.placements()} join {access.contests()} on id = contest_id
+    select contest_id from {access.placings()} join {access.contests()} on id = contest_id
     where season_id = {season_id} and speaker_id = {speaker_id} limit 1
     """)
   if placed_in is none {

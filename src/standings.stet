@@ -58,14 +58,14 @@ pub fn Score.new(speaker_id: Int, finishes: [Finish], best_of: Size) -> Score {
 
 // ## The table's order, in the club's words
 
-spec fn times(finishes: [Finish], place: Int) -> Int {
+spec fn finishes_at(finishes: [Finish], place: Int) -> Int {
   finishes.count(finish => finish.place == place)
 }
 
 // `a` took this place more often than `b` did, and each better place just as often.
 spec fn wins_at(a: [Finish], b: [Finish], place: Int) -> Bool {
-  times(a, place) > times(b, place)
-    and every better in 1..place { times(a, better) == times(b, better) }
+  finishes_at(a, place) > finishes_at(b, place)
+    and every better in 1..place { finishes_at(a, better) == finishes_at(b, better) }
 }
 
 spec fn wins_countback(a: [Finish], b: [Finish]) -> Bool {

@@ -49,10 +49,10 @@ fn model_key(places: [SmallPlace], best_of: Few) -> List<Int> {
   worth = [10, 8, 6, 5, 4, 3, 2, 1, 1]
   var key: List<Int> = [0], room = Int(best_of)
   for place in 1..=9 {
-    times = places.count(own => own == place)
-    key[0] += min(times, room) * worth[place - 1]
-    room -= min(times, room)
-    key.push(times)
+    finishes = places.count(own => own == place)
+    key[0] += min(finishes, room) * worth[place - 1]
+    room -= min(finishes, room)
+    key.push(finishes)
   }
 
   key

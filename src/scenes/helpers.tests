@@ -244,10 +244,10 @@ pub fn Club.hold(self, ballots: Str, season_id: Int = 1) {
 // ## Any of a member's writes
 
 // Each write that a member can make.
-pub type Duty = vote | time | line_up | close | cancel | stand_down | take_back
+pub type MemberWrite = vote | time | line_up | close | cancel | stand_down | take_back
 
-pub fn Club.whose(self, duty: Duty) -> Person {
-  match duty {
+pub fn Club.whose(self, write: MemberWrite) -> Person {
+  match write {
     :vote => @judges[0]
     :time => @timer
     :line_up | :close | :cancel => @chair
@@ -255,8 +255,8 @@ pub fn Club.whose(self, duty: Duty) -> Person {
   }
 }
 
-pub fn Person.perform(self, duty: Duty, contest: Str) -> Reply {
-  match duty {
+pub fn Person.perform(self, write: MemberWrite, contest: Str) -> Reply {
+  match write {
     :vote => @vote(contest, "CBA")
     :time => @time(contest, 1, 500)
     :line_up => @line_up(contest, People { speaker_ids: [3, 2, 1] })

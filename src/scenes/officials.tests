@@ -1,7 +1,7 @@
 // Keeping those who have officiated in a contest from speaking in it.
 import server/scenarios
 import ./helpers {
-  Duty, People, Person, add_contest, add_member, column, expect_broken_rules, new_club, race,
+  MemberWrite, People, Person, add_contest, add_member, column, expect_broken_rules, new_club, race,
   refusal, secretary, with_server,
 }
 
@@ -154,13 +154,13 @@ test "a member may speak exactly if they've neither recorded a time nor changed 
 }
 
 test "of an official's first act and a line-up that has them speak that race, only one is accepted" {
-  duty = each(Duty.time, Duty.line_up)
+  write = each(MemberWrite.time, MemberWrite.line_up)
   with_server(() => {
     (club, contest) = (new_club(), add_contest())
-    (official, mumbi) = (club.whose(duty), add_member("Mumbi"))
+    (official, mumbi) = (club.whose(write), add_member("Mumbi"))
     people = People { chair_id: mumbi.id, timer_id: 9, speaker_ids: [1, 2, 3, official.id] }
     statuses =
-      race(() => official.perform(duty, contest), () => secretary().line_up(contest, people))
+      race(() => official.perform(write, contest), () => secretary().line_up(contest, people))
 
     expect statuses == [204, 409] or statuses == [403, 204]
   })

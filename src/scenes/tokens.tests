@@ -2,7 +2,7 @@
 import tasks
 import server/scenarios { wait }
 import ./helpers {
-  Duty, Person, add_contest, add_member, at_once, named, new_club, race, refusal, secretary,
+  MemberWrite, Person, add_contest, add_member, at_once, named, new_club, race, refusal, secretary,
   sign_in, stored_ballots, stored_contests, stranger, with_server,
 }
 
@@ -97,24 +97,24 @@ type Ending = replaced_by_secretary | replaced_by_member | revoked
 // The write either races the token's end, or is still arriving then.
 test "once the secretary or a member is told that a token has ended, it changes nothing" {
   set_time_limit(10m)
-  (duty, slowness, ending) = (each(Duty.all), each(500ms, 0s), each(Ending.all))
+  (write, slowness, ending) = (each(MemberWrite.all), each(500ms, 0s), each(Ending.all))
 
   // The secretary can only replace a judge's token before they vote, which has its own tests.
-  if duty is :vote and ending is :replaced_by_secretary { return }
+  if write is :vote and ending is :replaced_by_secretary { return }
   with_server(() => {
     (club, contest) = (new_club(), add_contest())
     club.vote(contest, "ABC ABC ABC")
     club.time(contest, "ABC")
-    if duty is :stand_down | :take_back { club.hold("ABC ABC ABC") }
-    if duty is :take_back { expect club.speakers[0].ask(:stand_down, 1).status() == 204 }
-    (person, at_first) = (club.whose(duty).slowly(slowness), stored_contests())
+    if write is :stand_down | :take_back { club.hold("ABC ABC ABC") }
+    if write is :take_back { expect club.speakers[0].ask(:stand_down, 1).status() == 204 }
+    (person, at_first) = (club.whose(write).slowly(slowness), stored_contests())
     (status, once_ended) = at_once(
-      () => person.perform(duty, contest).status(),
+      () => person.perform(write, contest).status(),
       () => {
         wait(slowness / 2)
         ended = match ending {
           :replaced_by_secretary => secretary().ask_for_token(person.id)
-          :replaced_by_member => club.whose(duty).ask_for_token(person.id)
+          :replaced_by_member => club.whose(write).ask_for_token(person.id)
           :revoked => secretary().end_token(person.id)
         }
 
