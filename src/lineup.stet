@@ -21,17 +21,11 @@ pub fn Lineup.everyone(self) -> List<Int> {
 }
 
 pub fn Lineup.has_one_duty_each(self) -> Bool {
-  // Nobody judges, times or chairs their own speech.
-  claim if result {
-    every speaker in @speaker_ids {
-      not @judge_ids.has(speaker) and speaker != @timer_id and speaker != @chair_id
-    }
-  }
-
   // There are three different judges, and so there will be three ballots.
   claim if result { Set.of(@judge_ids).size >= 3 }
 
-  // It passes exactly when nobody is listed twice, whether for one duty or for two.
+  // It passes exactly when nobody is listed twice, whether for one duty or for two. So nobody
+  // judges, times or chairs their own speech.
   claim result
     == (@chair_id != @timer_id
       and @judge_ids.all_distinct(id => id)

@@ -230,27 +230,7 @@ pub fn decide(
 }
 
 // ## What must never happen
-
-proof fn closing_up_keeps_firsts(cast: [Ballot], eligible: [Int], speaker: Int) {
-  require eligible.has(speaker)
-  claim votes(closed_up(cast, eligible), speaker, 1) >= votes(cast, speaker, 1)
-}
-
-proof fn favourite_wins(placings: [Placing], counted: [Ballot], favourite: Int) {
-  require follows_majorities(placings, counted)
-  require placings.all_distinct(placing => placing.speaker_id)
-  require any placing in placings { placing.speaker_id == favourite }
-  claim if 2 * votes(counted, favourite, 1) > counted.size {
-    every placing in placings { (placing.place == 1) == (placing.speaker_id == favourite) }
-  }
-
-  // Two majorities would share a ballot, which has only one first choice.
-  prove if 2 * votes(counted, favourite, 1) > counted.size {
-    every placing in placings {
-      (placing.majority.place == 1) == (placing.speaker_id == favourite)
-    }
-  }
-}
+// These and the claims of `decide` are the club's guarantees. placing_proofs.stet has the lemmas.
 
 // Whatever one judge writes, a speaker's majority place is no worse than the worst that the other
 // judges gave them, and no better than the best.
@@ -316,28 +296,5 @@ pub proof fn count_hides_who_cast_which(
       judges_are_interchangeable(second, counted, closed_up(shuffled, eligible), steps)
       rule_has_one_answer(first, second, counted, steps)
     }
-  }
-}
-
-proof fn rule_has_one_answer(
-  first: [Placing],
-  second: [Placing],
-  counted: [Ballot],
-  steps: [Step],
-) {
-  require follows_majorities(first, counted), follows_majorities(second, counted)
-  require follows_tie_breaks(first, counted, steps), follows_tie_breaks(second, counted, steps)
-  require first.map(placing => placing.speaker_id) == second.map(placing => placing.speaker_id)
-  claim first == second
-
-  prove every at, own in first { own == second[at] } by {
-    same_majorities_make_same_ties(first, second, counted, own.majority)
-    tie_breaks.splits_have_one_answer(
-      own.settled_by,
-      second[at].settled_by,
-      tie_at(first, counted, own.majority),
-      steps,
-      own.speaker_id,
-    )
   }
 }

@@ -1,5 +1,30 @@
-// The lemmas which show that settling ties keeps what was true of the majorities.
+// The lemmas behind the guarantees in placing.stet.
 part of placing
+
+// ## A majority's favourite wins
+
+proof fn closing_up_keeps_firsts(cast: [Ballot], eligible: [Int], speaker: Int) {
+  require eligible.has(speaker)
+  claim votes(closed_up(cast, eligible), speaker, 1) >= votes(cast, speaker, 1)
+}
+
+proof fn favourite_wins(placings: [Placing], counted: [Ballot], favourite: Int) {
+  require follows_majorities(placings, counted)
+  require placings.all_distinct(placing => placing.speaker_id)
+  require any placing in placings { placing.speaker_id == favourite }
+  claim if 2 * votes(counted, favourite, 1) > counted.size {
+    every placing in placings { (placing.place == 1) == (placing.speaker_id == favourite) }
+  }
+
+  // Two majorities would share a ballot, which has only one first choice.
+  prove if 2 * votes(counted, favourite, 1) > counted.size {
+    every placing in placings {
+      (placing.majority.place == 1) == (placing.speaker_id == favourite)
+    }
+  }
+}
+
+// ## Settling ties keeps what was true of the majorities
 
 proof fn groups_keep_their_order(placings: [Placing], better: Majority, worse: Majority) {
   claim if is_ahead(better, worse) {
@@ -23,6 +48,8 @@ proof fn same_majorities_make_same_ties(
     == second.count(other => is_ahead(other.majority, majority))
 }
 
+// ## The count has one answer, whoever cast which ballot
+
 proof fn settling_ignores_judges(
   placing: Placing,
   placings: [Placing],
@@ -42,5 +69,28 @@ proof fn settling_ignores_judges(
     wins_tie(tie, steps, id, speaker) == wins_tie(other, steps, id, speaker)
   } by {
     tie_breaks.winner_ignores_order(tie, other, steps, id, speaker)
+  }
+}
+
+proof fn rule_has_one_answer(
+  first: [Placing],
+  second: [Placing],
+  counted: [Ballot],
+  steps: [Step],
+) {
+  require follows_majorities(first, counted), follows_majorities(second, counted)
+  require follows_tie_breaks(first, counted, steps), follows_tie_breaks(second, counted, steps)
+  require first.map(placing => placing.speaker_id) == second.map(placing => placing.speaker_id)
+  claim first == second
+
+  prove every at, own in first { own == second[at] } by {
+    same_majorities_make_same_ties(first, second, counted, own.majority)
+    tie_breaks.splits_have_one_answer(
+      own.settled_by,
+      second[at].settled_by,
+      tie_at(first, counted, own.majority),
+      steps,
+      own.speaker_id,
+    )
   }
 }
