@@ -95,29 +95,22 @@ pub fn club_with_steps(steps: Str) -> Club {
 }
 
 // A test writes a ballot, or any other list of speakers, by their initials, as in "BAC".
-const speaker_initials: Str = "ABCDZ"
-const ids_by_initial = [1, 2, 3, 10, 9]
+const initialled: List<(u8, Int)> = [('A', 1), ('B', 2), ('C', 3), ('D', 10), ('Z', 9)]
 
 pub fn ids_of(initials: Str) -> List<Int> {
-  initials.bytes.map(
-    initial => ids_by_initial[
-      speaker_initials.bytes.find(initial) else panic("no speaker has that initial")
-    ]
-  )
+  ids = Map.of_pairs(initialled)
+  initials.bytes.map(initial => ids[initial])
 }
 
 pub fn initials_of(ids: [Int]) -> Text {
-  ids
-    .map(
-      id => "{Char(speaker_initials[ids_by_initial.find(id) else panic("no speaker has that id")])}"
-    )
-    .join("")
+  initials = Map.of(initialled, ((initial, id)) => (id, Char(initial)))
+  ids.map(id => "{initials[id]}").join("")
 }
 
 // Makes a ballot of generated marks, which are for Amina, Brian and so on. The lowest is best.
 pub fn ballot_by(marks: [u8]) -> Text {
   positions = List.filled_by(marks.size, at => at).sorted_by(at => marks[at])
-  initials_of(positions.map(at => ids_by_initial[at]))
+  initials_of(positions.map(at => initialled[at].1))
 }
 
 // Returns the ballots of three judges who agree.
@@ -243,7 +236,6 @@ pub fn Club.hold(self, ballots: Str, season_id: Int = 1) {
 
 // ## Any of a member's writes
 
-// Each write that a member can make.
 pub type MemberWrite = vote | time | line_up | close | cancel | stand_down | take_back
 
 pub fn Club.whose(self, write: MemberWrite) -> Person {
@@ -255,6 +247,7 @@ pub fn Club.whose(self, write: MemberWrite) -> Person {
   }
 }
 
+// Each request has a body, even if its route needs none, so that it can be sent `slowly`.
 pub fn Person.perform(self, write: MemberWrite, contest: Str) -> Reply {
   match write {
     :vote => @vote(contest, "CBA")
